@@ -1,0 +1,82 @@
+// The three headings that tax falls under, and sums of money that are kept apart by heading.
+import ./money { Amount, Rupees }
+
+pub table Heading | label: Str   | word: Str    | code: Str {
+  interstate      | "Interstate" | "interstate" | "IGST"
+  central         | "Central"    | "central"    | "CGST"
+  state           | "State"      | "state"      | "SGST"
+}
+
+// A supply is local if it stays in one state.
+pub table Supply | label: Str {
+  local          | "Local"
+  interstate     | "Interstate"
+}
+
+pub data Amounts { interstate: Amount = 0, central: Amount = 0, state: Amount = 0 }
+
+pub fn Amounts.under(self, heading: Heading) -> Amount {
+  match heading {
+    :interstate => @interstate
+    :central => @central
+    :state => @state
+  }
+}
+
+pub fn Amounts.set(edit self, heading: Heading, amount: Amount) {
+  match heading {
+    :interstate => @interstate = amount
+    :central => @central = amount
+    :state => @state = amount
+  }
+}
+
+pub fn Amounts.total(self) -> Amount { @interstate + @central + @state }
+
+pub fn Amounts.plus(self, other: Amounts) -> Amounts {
+  claim every heading: Heading {
+    result.under(heading) == @under(heading) + other.under(heading)
+  }
+
+  Amounts {
+    interstate: @interstate + other.interstate,
+    central: @central + other.central,
+    state: @state + other.state,
+  }
+}
+
+// Returns what's left under each heading once `other` has been taken from it, or zero.
+pub fn Amounts.beyond(self, other: Amounts) -> Amounts {
+  claim every heading: Heading {
+    result.under(heading) == max(@under(heading) - other.under(heading), 0)
+  }
+
+  Amounts {
+    interstate: max(@interstate - other.interstate, 0),
+    central: max(@central - other.central, 0),
+    state: max(@state - other.state, 0),
+  }
+}
+
+// Whether all of this tax is under the headings that such a supply is charged under.
+pub fn Amounts.suits(self, supply: Supply) -> Bool {
+  match supply {
+    :local => @interstate == 0
+    :interstate => @central == 0 and @state == 0
+  }
+}
+
+// Puts tax under the right headings. Local tax is halved, and an odd paisa goes to central.
+pub fn Supply.split(self, tax: Amount) -> Amounts {
+  claim result.total() == tax and result.suits(self)
+  claim 0 <= result.central - result.state <= 0.01
+
+  half = Rupees.units(tax.units / 2)
+  match self {
+    :local => Amounts { central: tax - half, state: half }
+    :interstate => Amounts { interstate: tax }
+  }
+}
+
+expect Supply.local.split(10.01) == Amounts { central: 5.01, state: 5 }
+expect Supply.interstate.split(10.01) == Amounts { interstate: 10.01 }
