@@ -23,11 +23,11 @@ pub fn Amounts.under(self, heading: Heading) -> Amount {
   }
 }
 
-pub fn Amounts.set(edit self, heading: Heading, amount: Amount) {
+pub fn Amounts.add(edit self, heading: Heading, change: Rupees) {
   match heading {
-    :interstate => @interstate = amount
-    :central => @central = amount
-    :state => @state = amount
+    :interstate => @interstate += change
+    :central => @central += change
+    :state => @state += change
   }
 }
 

@@ -1,0 +1,123 @@
+// Applies credit to tax, a step at a time, and leaves the rest of the tax to be paid in cash.
+import ./headings { Amounts, Heading }
+import ./money { Amount, Rupees }
+
+// Credit under one heading pays tax under the same or another.
+pub data Step { credit: Heading, tax: Heading }
+
+pub data Order {
+  // The permitted steps, first to last. A step that isn't listed is forbidden.
+  steps: List<Step>,
+
+  // Whether a credit that goes to both of the other headings is shared so as to save cash.
+  shares_to_save_cash: Bool,
+}
+
+// This follows sections 49 and 49A of the CGST Act, and rule 88A.
+pub const sample_order = Order {
+  steps: [
+    Step { credit: :interstate, tax: :interstate },
+    Step { credit: :interstate, tax: :central },
+    Step { credit: :interstate, tax: :state },
+    Step { credit: :central, tax: :central },
+    Step { credit: :central, tax: :interstate },
+    Step { credit: :state, tax: :state },
+    Step { credit: :state, tax: :interstate },
+  ],
+  shares_to_save_cash: true,
+}
+
+pub data Transfer { step: Step, amount: Amount }
+
+pub type SetOff {
+  pub readonly transfers: List<Transfer> = [],
+  pub readonly credit_used: Amounts = Amounts {},
+  pub readonly credit_left: Amounts,
+  pub readonly paid_by_credit: Amounts = Amounts {},
+  pub readonly cash: Amounts,
+}
+  // The totals are made of the listed transfers, and of nothing else.
+  claim every heading: Heading {
+    @credit_used.under(heading)
+        == @transfers.sum(it => if it.step.credit == heading { it.amount } else { 0 })
+      and @paid_by_credit.under(heading)
+        == @transfers.sum(it => if it.step.tax == heading { it.amount } else { 0 })
+  }
+
+pub fn apply(order: Order, credit: Amounts, tax: Amounts) -> SetOff {
+  claim result.accounts_for(credit, tax)
+
+  // Credit never offsets a heading that the rules forbid.
+  claim every transfer in result.transfers { order.steps.has(transfer.step) }
+
+  // The shop never pays cash for tax while it keeps credit that's allowed to pay that tax.
+  claim every step in order.steps { result.is_spent(step) }
+
+  var done = SetOff { credit_left: credit, cash: tax }
+  for at, step in order.steps {
+    invariant done.accounts_for(credit, tax)
+
+    // Only the latest step can have kept credit back, and then this one takes all of it.
+    invariant every earlier in 0..at {
+      done.is_spent(order.steps[earlier])
+        or (earlier == at - 1 and done.has_kept_back_for(order, earlier))
+    }
+
+    amount = done.amount_for(order, at)
+    if amount > 0 { done.transfer(step, amount) }
+  }
+
+  done
+}
+
+fn SetOff.transfer(edit self, step: Step, amount: Amount) {
+  @transfers.push(Transfer { step, amount })
+  @credit_used.add(step.credit, amount)
+  @credit_left.add(step.credit, -amount)
+  @paid_by_credit.add(step.tax, amount)
+  @cash.add(step.tax, -amount)
+}
+
+// Every paisa of credit is used or left, and every paisa of tax is paid by credit or in cash.
+pub spec fn SetOff.accounts_for(self, credit: Amounts, tax: Amounts) -> Bool {
+  every heading: Heading {
+    credit.under(heading) == @credit_used.under(heading) + @credit_left.under(heading)
+      and tax.under(heading) == @paid_by_credit.under(heading) + @cash.under(heading)
+  }
+}
+
+pub spec fn SetOff.is_spent(self, step: Step) -> Bool {
+  @credit_left.under(step.credit) == 0 or @cash.under(step.tax) == 0
+}
+
+spec fn SetOff.has_kept_back_for(self, order: Order, at: Size) -> Bool {
+  next = order.sharer(at) else return false
+  @credit_left.under(next.credit) <= @shortfall(order, next.tax)
+}
+
+// A step usually takes all that it can. But if interstate credit paid all of the central tax, the
+// shop might carry central credit forward while it paid state tax in cash. So a shared credit keeps
+// back what the next heading lacks, once this one has what it lacks.
+fn SetOff.amount_for(self, order: Order, at: Size) -> Amount {
+  step = order.steps[at]
+  (credit, tax) = (@credit_left.under(step.credit), @cash.under(step.tax))
+  next = order.sharer(at) else return min(credit, tax)
+  spare = credit - @shortfall(order, next.tax)
+  min(min(credit, tax), max(@shortfall(order, step.tax), spare))
+}
+
+// Returns the step after this one, if the two share a credit between the other headings.
+fn Order.sharer(self, at: Size) -> Step? {
+  step = @steps[at]
+  next = try @steps.get(at + 1)
+  is_shared = next.credit == step.credit and next.tax != step.tax
+  is_across = step.tax != step.credit and next.tax != next.credit
+  if @shares_to_save_cash and is_shared and is_across { next } else { none }
+}
+
+// The unpaid tax under a heading that its own credit won't cover.
+fn SetOff.shortfall(self, order: Order, heading: Heading) -> Amount {
+  unpaid = @cash.under(heading)
+  if not order.steps.has(Step { credit: heading, tax: heading }) { return unpaid }
+  max(unpaid - @credit_left.under(heading), 0)
+}

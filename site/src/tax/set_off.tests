@@ -1,0 +1,109 @@
+fn moves(done: SetOff) -> List<Text> {
+  done.transfers.map(it => "{it.step.credit.code} to {it.step.tax.code} {it.amount}")
+}
+
+const in_strict_order = Order { ..sample_order, shares_to_save_cash: false }
+
+test "interstate credit goes first, and central credit before state credit" {
+  credit = Amounts { interstate: 100, central: 90, state: 90 }
+  done = apply(sample_order, credit, Amounts { interstate: 150, central: 60, state: 60 })
+  expect moves(done) == [
+    "IGST to IGST 100.00",
+    "CGST to CGST 60.00",
+    "CGST to IGST 30.00",
+    "SGST to SGST 60.00",
+    "SGST to IGST 20.00",
+  ]
+  expect done.credit_left == Amounts { state: 10 } and done.cash == Amounts {}
+}
+
+test "central credit can't pay state tax, unless the rules are changed to let it" {
+  (credit, tax) = (Amounts { central: 500 }, Amounts { central: 100, state: 100 })
+  expect apply(sample_order, credit, tax).cash == Amounts { state: 100 }
+
+  var lenient = copy sample_order
+  lenient.steps.push(Step { credit: :central, tax: :state })
+  expect apply(lenient, credit, tax).cash == Amounts {}
+}
+
+test "sharing interstate credit saves cash that the strict order would cost" {
+  credit = Amounts { interstate: 100, central: 50, state: 50 }
+  tax = Amounts { central: 100, state: 100 }
+  expect apply(in_strict_order, credit, tax).cash == Amounts { state: 50 }
+  expect apply(in_strict_order, credit, tax).credit_left == Amounts { central: 50 }
+  expect apply(sample_order, credit, tax).cash == Amounts {}
+}
+
+test "with no permitted step, all the tax is paid in cash" (credit: Few, tax: Few) {
+  done = apply(Order { ..sample_order, steps: [] }, credit.amounts(), tax.amounts())
+  expect done.cash == tax.amounts() and done.credit_left == credit.amounts()
+}
+
+type Paise = Int where 0 <= it <= 12
+data Few { interstate: Paise, central: Paise, state: Paise }
+
+fn Few.amounts(self) -> Amounts {
+  Amounts {
+    interstate: Rupees.units(@interstate),
+    central: Rupees.units(@central),
+    state: Rupees.units(@state),
+  }
+}
+
+// Interstate credit has to pay interstate tax first. This tries every way to divide the rest of it,
+// and returns the least cash that any of them leaves.
+fn least_cash(credit: Few, tax: Few) -> Int {
+  to_divide = max(credit.interstate - tax.interstate, 0)
+  interstate_gap = max(tax.interstate - credit.interstate, 0)
+  var least = tax.interstate + tax.central + tax.state
+  for to_central in 0..=min(to_divide, tax.central) {
+    for to_state in 0..=min(to_divide - to_central, tax.state) {
+      central_gap = tax.central - to_central - credit.central
+      state_gap = tax.state - to_state - credit.state
+      spare = max(-central_gap, 0) + max(-state_gap, 0)
+      least = min(least, max(interstate_gap - spare, 0) + max(central_gap, 0) + max(state_gap, 0))
+    }
+  }
+
+  least
+}
+
+test "no lawful set-off leaves less cash than the sample order does" (credit: Few, tax: Few) {
+  done = apply(sample_order, credit.amounts(), tax.amounts())
+  expect done.cash.total().units == least_cash(credit, tax)
+}
+
+test "the sample order uses up interstate credit before any other" (credit: Few, tax: Few) {
+  done = apply(sample_order, credit.amounts(), tax.amounts())
+  if done.credit_used.central + done.credit_used.state > 0 {
+    expect done.credit_left.interstate == 0
+  }
+}
+
+test "a strict order gives each step all that it can" (steps: List<Step>, credit: Few, tax: Few) {
+  var left = [credit.interstate, credit.central, credit.state]
+  var unpaid = [tax.interstate, tax.central, tax.state]
+  var expected = List<Transfer>()
+  for step in steps {
+    paise = min(left[Int(step.credit)], unpaid[Int(step.tax)])
+    left[Int(step.credit)] -= paise
+    unpaid[Int(step.tax)] -= paise
+    if paise > 0 {
+      expected.push(Transfer { step, amount: Rupees.units(paise) })
+    }
+  }
+
+  order = Order { steps, shares_to_save_cash: false }
+  expect apply(order, credit.amounts(), tax.amounts()).transfers == expected
+}
+
+test "a step that's listed twice keeps nothing back for itself" {
+  across = Step { credit: :state, tax: :central }
+  order = Order {
+    ..sample_order,
+    steps: [across, across, Step { credit: :central, tax: :central }],
+  }
+
+  done = apply(order, Amounts { central: 1, state: 2 }, Amounts { central: 2 })
+  expect moves(done) == ["SGST to CGST 2.00"]
+}
