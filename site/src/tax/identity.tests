@@ -1,0 +1,25 @@
+fn day(text: Str) -> Date { Date.parse(text) else panic("that's a date") }
+
+fn key(number: Str, date: Str = "2026-12-04") -> DocumentKey {
+  document_key("29AAGCB7383J1Z4", number, day(date))
+}
+
+test "spacing and capitals don't make another document" {
+  for typed in ["KE / 42", " k e/4 2 ", "KE/\t42", "KE/\u{a0}42", "\u{feff}KE/4\u{200b}2"] {
+    expect key(typed) == key("KE/42")
+  }
+
+  expect document_key(" 29 aagcb7383j 1z4", "KE/42", day("2026-12-04")) == key("KE/42")
+}
+
+test "another number, supplier or financial year does" {
+  expect key("1/23") != key("12/3") and key("बिल १") != key("बिल २")
+  expect document_key("27AAPFU0939F1ZV", "7", day("2026-12-04")) != key("7")
+  expect key("7", "2026-04-01") == key("7", "2027-03-31")
+  expect key("7", "2026-04-01") != key("7", "2026-03-31")
+}
+
+test "an outline drops punctuation and the zeros before a number" {
+  expect outline("ke/0042") == "KE42" and outline("KE – 42") == "KE42"
+  expect outline("26-27/0100") == "2627100"
+}
