@@ -1,0 +1,93 @@
+// Checks one entry on its own, and says what tax it counts for.
+import time { YearMonth }
+import ./entries { Doubt, Entry, Kind }
+import ./gstin
+import ./headings { Amounts, Supply }
+import ./identity { financial_year }
+import ./money { Amount, tax_on }
+import ./rules { Rules }
+import ./states { State }
+
+// The return that an entry is being checked for.
+pub data Context { shop_gstin: Text, home: State, month: YearMonth, rules: Rules }
+
+// Returns the other party's state, or none for a supplier who has no valid GSTIN of their own.
+pub fn Context.other_state(self, entry: Entry) -> State? {
+  if not entry.kind.is_from_supplier { return entry.destination else @home }
+  if gstin.tidy(entry.gstin) == @shop_gstin { return none }
+  gstin.home_state(entry.gstin)
+}
+
+pub fn Context.supply(self, entry: Entry) -> Supply? {
+  if try @other_state(entry) == @home { :local } else { :interstate }
+}
+
+// Returns the doubts that the entry raises by itself, the gravest first.
+pub fn Context.doubts(self, entry: Entry) -> List<Doubt> {
+  Doubt.all.filter(doubt => @raises(entry, doubt))
+}
+
+pub fn Context.raises(self, entry: Entry, doubt: Doubt) -> Bool {
+  is_purchase = entry.kind == :purchase
+  match doubt {
+    :blocked => is_purchase and @rules.blocked.has(entry.category)
+    :too_late => (is_purchase or entry.kind == :customer_note) and @is_closed(entry)
+    :bad_gstin => @supply(entry) is none
+    :wrong_heading => @supply(entry) is some(supply) and not entry.tax.suits(supply)
+    :too_early => entry.date.year_month() > @month
+    :not_in_statement => is_purchase and @rules.needs_statement and not entry.is_in_statement
+    :uneven_halves => @supply(entry) == :local and @differ(entry.tax.central, entry.tax.state)
+    :wrong_amount => @differ(entry.tax.total(), tax_on(entry.value, entry.rate))
+    :unknown_rate => not @rules.rates.has(entry.rate)
+    // These take other entries to find, which is the register's job.
+    :duplicate | :lookalike | :unknown_invoice => false
+  }
+}
+
+fn Context.differ(self, one: Amount, other: Amount) -> Bool {
+  (one - other).abs() > @rules.tolerance
+}
+
+fn Context.is_closed(self, entry: Entry) -> Bool {
+  (Int(@month.year), Int(@month.month))
+    > (financial_year(entry.date) + 1, Int(@rules.closing_month))
+}
+
+// A doubt holds back what would lower the tax. What raises it is counted in the meantime.
+pub table holds_back(kind: Kind, doubt: Doubt) -> Bool {
+  :purchase      | _                                     => true
+  :customer_note | :too_early or :too_late or :lookalike => true
+  :supplier_note | :too_early                            => true
+  _              | _                                     => false
+}
+
+// Returns the tax that an entry adds to the return if it's counted. A purchase is claimed just as
+// it was billed, and anything else is moved to the right headings.
+pub fn Context.tax_to_count(self, entry: Entry) -> Amounts {
+  claim if entry.kind == :purchase { result == entry.tax }
+  claim if entry.kind != :purchase and @supply(entry) is some(supply) { result.suits(supply) }
+
+  // The shop always hands over at least the tax that it collected.
+  claim if entry.kind == :sale { result.total() >= entry.tax.total() }
+
+  if entry.kind == :purchase { return entry.tax }
+  supply = @supply(entry) else return entry.tax
+  total = @total_to_count(entry)
+  is_as_billed = total == entry.tax.total() and entry.tax.suits(supply)
+  if is_as_billed and not @is_open(entry, :uneven_halves) { entry.tax } else { supply.split(total) }
+}
+
+// Where the bill and the rate disagree, this takes whichever can't leave the tax underpaid.
+fn Context.total_to_count(self, entry: Entry) -> Amount {
+  billed = entry.tax.total()
+  if not @is_open(entry, :wrong_amount) { return billed }
+  match entry.kind {
+    :sale => max(billed, tax_on(entry.value, entry.rate))
+    :customer_note => min(billed, tax_on(entry.value, entry.rate))
+    :purchase | :supplier_note => billed
+  }
+}
+
+fn Context.is_open(self, entry: Entry, doubt: Doubt) -> Bool {
+  @raises(entry, doubt) and not entry.has_accepted(doubt)
+}

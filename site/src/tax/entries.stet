@@ -1,0 +1,78 @@
+// What the consultant enters: sales summaries, purchase invoices and credit notes.
+import time { Date }
+import ./headings { Amounts }
+import ./identity { DocumentKey, document_key }
+import ./money { Amount, Rate, max_entered }
+import ./states { State }
+
+pub table Kind  | noun: Str     | is_from_supplier: Bool {
+  sale          | "sale"        | false
+  purchase      | "invoice"     | true
+  customer_note | "credit note" | false
+  supplier_note | "credit note" | true
+}
+
+// What a purchase was for, which decides whether its tax may be claimed.
+pub table Category | label: Str {
+  stock            | "Stock for sale"
+  services         | "Shop services and rent"
+  equipment        | "Equipment"
+  vehicles         | "Cars and scooters"
+  food             | "Food and catering"
+  building         | "Building work"
+  personal         | "Personal use or gifts"
+}
+
+// Something about an entry that needs an answer. The consultant may overrule only those that are a
+// matter of judgment.
+pub table Doubt    | label: Str               | can_be_accepted: Bool {
+  duplicate        | "Entered twice"          | false
+  blocked          | "Blocked category"       | false
+  too_late         | "Too late"               | false
+  bad_gstin        | "No valid GSTIN"         | false
+  wrong_heading    | "Wrong heading"          | false
+  too_early        | "Dated after this month" | false
+  not_in_statement | "Not in GSTR-2B"         | false
+  uneven_halves    | "Uneven halves"          | true
+  wrong_amount     | "Tax doesn't match rate" | true
+  unknown_rate     | "Unlisted rate"          | true
+  lookalike        | "Looks like another"     | true
+  unknown_invoice  | "Invoice not on file"    | true
+}
+
+pub data Entry {
+  id: Int,
+  kind: Kind,
+  name: Text,         // The supplier or the customer, or what a sales summary covers.
+  number: Text = "",  // A sales summary has none.
+  date: Date,
+  value: Amount,
+  rate: Rate,
+  tax: Amounts,  // As it was billed, whether or not that's right.
+
+  destination: State? = none,  // Where the shop sent the goods, or none for its own state.
+
+  gstin: Text = "",  // The supplier's, as it was typed.
+  category: Category = :stock,
+  is_in_statement: Bool = true,  // Whether the supplier has reported it, so that GSTR-2B lists it.
+  against: Text = "",            // The number of the invoice that a supplier's credit note reduces.
+
+  accepted: List<Doubt> = [],
+} where max(max(value, tax.interstate), max(tax.central, tax.state)) <= max_entered
+
+pub type EntryKey = (Kind, DocumentKey)
+
+pub fn Entry.key(self) -> EntryKey { (@kind, document_key(@gstin, @number, @date)) }
+
+// Names the entry in a sentence, as in "invoice KE/42 from Kaveri Electricals".
+pub fn Entry.title(self) -> Text {
+  match @kind {
+    :sale => "sale “{@name}”"
+    :customer_note => "credit note {@number} to {@name}"
+    :purchase | :supplier_note => "{@kind.noun} {@number} from {@name}"
+  }
+}
+
+pub fn Entry.has_accepted(self, doubt: Doubt) -> Bool {
+  doubt.can_be_accepted and @accepted.has(doubt)
+}

@@ -1,0 +1,48 @@
+// Sound entries for a shop in Karnataka, which tests then spoil in one way or another.
+import time { Date, YearMonth }
+import ./checks { Context }
+import ./entries { Entry }
+import ./headings { Amounts }
+import ./rules { sample_rules }
+
+pub const shop_gstin = "29ABCPL1234F1Z0"
+pub const local_gstin = "29AAGCB7383J1Z4"
+pub const distant_gstin = "27AAPFU0939F1ZV"
+
+pub fn day(text: Str) -> Date { Date.parse(text) else panic("that's a date") }
+
+pub fn month(text: Str) -> YearMonth { YearMonth.parse(text) else panic("that's a month") }
+
+pub fn context(of_month: Str = "2026-12") -> Context {
+  Context { shop_gstin, home: :karnataka, month: month(of_month), rules: sample_rules }
+}
+
+pub fn sale() -> Entry {
+  Entry {
+    id: 1,
+    kind: :sale,
+    name: "Counter",
+    date: day("2026-12-04"),
+    value: 1_000,
+    rate: 18,
+    tax: Amounts { central: 90, state: 90 },
+  }
+}
+
+pub fn purchase(number: Str = "K/1") -> Entry {
+  Entry { ..sale(), kind: :purchase, name: "Kaveri", gstin: local_gstin, number }
+}
+
+pub fn customer_note() -> Entry {
+  Entry { ..sale(), kind: :customer_note, name: "Asha", number: "CN/1" }
+}
+
+pub fn supplier_note(against: Str = "K/1") -> Entry {
+  Entry {
+    ..purchase("KC/1"),
+    kind: :supplier_note,
+    against,
+    value: 100,
+    tax: Amounts { central: 9, state: 9 },
+  }
+}
