@@ -60,9 +60,17 @@ pub data Entry {
   accepted: List<Doubt> = [],
 } where max(max(value, tax.interstate), max(tax.central, tax.state)) <= max_entered
 
-pub type EntryKey = (Kind, DocumentKey)
+pub type EntryKey = summary(id: Int) | document(Kind, DocumentKey)
 
-pub fn Entry.key(self) -> EntryKey { (@kind, document_key(@gstin, @number, @date)) }
+// Entries with the same key are the same document. A sales summary isn't one, and so is only ever
+// the same as itself.
+pub fn Entry.key(self) -> EntryKey {
+  if @kind == :sale {
+    :summary(@id)
+  } else {
+    :document(@kind, document_key(@gstin, @number, @date))
+  }
+}
 
 // Names the entry in a sentence, as in "invoice KE/42 from Kaveri Electricals".
 pub fn Entry.title(self) -> Text {

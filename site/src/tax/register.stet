@@ -1,0 +1,201 @@
+// Decides what becomes of each entry, and remembers from month to month what has been counted, so
+// that nothing is counted twice.
+import time { YearMonth }
+import ./checks { Context, holds_back }
+import ./entries { Doubt, Entry, EntryKey }
+import ./gstin
+import ./headings { Amounts, Supply }
+import ./identity { financial_year, outline }
+
+pub type Outcome =
+  | counted
+  | held     // It can be counted once its doubts are settled.
+  | refused  // The rules will never let it be counted.
+  | duplicate
+  | waiting  // A supplier's credit note waits until its invoice has been claimed.
+
+// Another entry, and the return that it's in.
+pub data Twin { entry: Entry, month: YearMonth }
+
+// An entry, and what was decided about it.
+pub data Line {
+  entry: Entry,
+  outcome: Outcome,
+  supply: Supply?,
+  tax: Amounts,         // What it counts for, if it's counted.
+  doubts: List<Doubt>,  // Those that haven't been accepted.
+  twin: Twin?,          // The entry that it repeats or looks like.
+}
+
+pub fn Line.is_counted(self) -> Bool { @outcome == :counted }
+
+pub type Register {
+  pub readonly counted: Map<EntryKey, Twin> = Map(),
+  uncounted: Map<EntryKey, Twin> = Map(),
+  likenesses: Map<Text, Twin> = Map(),
+
+  // Whether each invoice on file has been claimed, by its `reference`.
+  invoices: Map<Text, Bool> = Map(),
+}
+
+pub fn Register.new() -> Register { Register {} }
+
+// Reviews one month's entries, and returns a line for each.
+pub fn Register.review(edit self, entries: [Entry], context: Context) -> List<Line> {
+  claim result.size == entries.size
+  claim counts_once(result)
+  claim every line in result {
+    if line.is_counted() { is_new(line.entry.key(), old self, self) }
+  }
+
+  claim every key, _ in old @counted { @counted.has(key) }
+  claim every line in result { line.is_sound(context) }
+
+  // Sound entries go first, so that of two copies it's the sound one that's counted.
+  in_turn = entries.sorted_by(entry => is_held(entry, open_doubts(entry, context.doubts(entry))))
+  var lines = List<Line>()
+  for entry in in_turn {
+    line = @judge(entry, context)
+    @record(line, context.month)
+    lines.push(line)
+  }
+
+  lines
+}
+
+// No two lines that are counted are the same document.
+pub spec fn counts_once(lines: [Line]) -> Bool {
+  every later in 0..lines.size {
+    every earlier in 0..later { are_apart(lines[earlier], lines[later]) }
+  }
+}
+
+pub spec fn are_apart(one: Line, other: Line) -> Bool {
+  not (one.is_counted() and other.is_counted()) or one.entry.key() != other.entry.key()
+}
+
+pub spec fn is_new(key: EntryKey, before: Register, after: Register) -> Bool {
+  not before.counted.has(key) and after.counted.has(key)
+}
+
+// An invoice that's claimed has no open doubt, and is claimed for just what was billed.
+pub spec fn Line.is_sound(self, context: Context) -> Bool {
+  if @is_counted() and @entry.kind == :purchase {
+    @tax == @entry.tax and every doubt: Doubt {
+      not context.raises(@entry, doubt) or @entry.has_accepted(doubt)
+    }
+  }
+}
+
+fn Register.judge(self, entry: Entry, context: Context) -> Line {
+  claim result.entry == entry and result.is_sound(context)
+  claim if result.is_counted() { not @counted.has(entry.key()) }
+
+  var line = @judge_as_new(entry, context)
+  if @original(line, context.month) is some(twin) {
+    (line.outcome, line.doubts, line.twin) = (:duplicate, [:duplicate], twin)
+  }
+
+  line
+}
+
+fn Register.judge_as_new(self, entry: Entry, context: Context) -> Line {
+  twin = @lookalike(entry)
+  var found = context.doubts(entry)
+  if twin is not none { found.push(:lookalike) }
+  if entry.kind == :supplier_note and @is_invoice_claimed(entry) is none {
+    found.push(:unknown_invoice)
+  }
+
+  doubts = open_doubts(entry, found)
+  outcome = @outcome(entry, doubts)
+  Line {
+    entry,
+    outcome,
+    supply: context.supply(entry),
+    tax: context.tax_to_count(entry),
+    doubts,
+    twin,
+  }
+}
+
+fn Register.lookalike(self, entry: Entry) -> Twin? {
+  for likeness in likenesses(entry) {
+    if @likenesses.get(likeness) is some(twin) { return twin }
+  }
+
+  none
+}
+
+fn Register.outcome(self, entry: Entry, doubts: [Doubt]) -> Outcome {
+  if doubts.has(:blocked) or doubts.has(:too_late) { return :refused }
+  if is_held(entry, doubts) { return :held }
+  is_early = entry.kind == :supplier_note and @is_invoice_claimed(entry) == false
+
+  // Without a valid GSTIN the note might never meet its invoice, so it isn't left to wait.
+  if is_early and not doubts.has(:bad_gstin) { :waiting } else { :counted }
+}
+
+fn open_doubts(entry: Entry, found: [Doubt]) -> List<Doubt> {
+  found.filter(doubt => not entry.has_accepted(doubt))
+}
+
+fn is_held(entry: Entry, doubts: [Doubt]) -> Bool {
+  doubts.any(doubt => holds_back(entry.kind, doubt))
+}
+
+// Returns the entry that this one repeats. One that was held in an earlier month doesn't stand in
+// the way, since entering it again is how it comes to be claimed.
+fn Register.original(self, line: Line, month: YearMonth) -> Twin? {
+  if @counted.get(line.entry.key()) is some(twin) { return twin }
+  twin = try @uncounted.get(line.entry.key())
+  if twin.month == month and not line.is_counted() { twin } else { none }
+}
+
+// Says whether the invoice that a note is against has been claimed, or none if it isn't on file.
+pub fn Register.is_invoice_claimed(self, note: Entry) -> Bool? {
+  year = financial_year(note.date)
+  @invoices.get(reference(note.gstin, note.against, year))
+    else @invoices.get(reference(note.gstin, note.against, year - 1))
+}
+
+fn Register.record(edit self, line: Line, month: YearMonth) {
+  claim every key: EntryKey {
+    @counted.has(key)
+      == ((old @counted).has(key) or (line.is_counted() and key == line.entry.key()))
+  }
+
+  if line.outcome == :duplicate { return }
+  twin = Twin { entry: line.entry, month }
+  if line.entry.kind == :purchase {
+    name = reference(line.entry.gstin, line.entry.number, financial_year(line.entry.date))
+    @invoices[name] = line.is_counted() or @invoices.get(name) == true
+  }
+
+  if not line.is_counted() {
+    @uncounted[line.entry.key()] = twin
+    return
+  }
+
+  @counted[line.entry.key()] = twin
+  for likeness in likenesses(line.entry) { @likenesses[likeness] = twin }
+}
+
+fn reference(issuer: Str, number: Str, year: Int) -> Text {
+  "{gstin.tidy(issuer)} {outline(number)} {year}"
+}
+
+// Two entries that share any of these may be one document, with a slip in its number, its year or
+// its GSTIN.
+fn likenesses(entry: Entry) -> List<Text> {
+  party = if entry.kind.is_from_supplier { gstin.tidy(entry.gstin) } else { outline(entry.name) }
+  kind = entry.kind.name
+  amounts = "{entry.value} {entry.rate} {entry.destination?.code else ""}"
+  same_day = "{kind} day {party} {entry.date} {amounts}"
+  if entry.kind == :sale { return [same_day] }
+  [
+    "{kind} issuer {reference(entry.gstin, entry.number, financial_year(entry.date))}",
+    "{kind} number {outline(entry.number)} {amounts}",
+    same_day,
+  ]
+}

@@ -1,0 +1,114 @@
+import ./entries { Category }
+import ./fixtures {
+  context, customer_note, day, distant_gstin, local_gstin, purchase, sale, supplier_note,
+}
+import ./money { Rupees }
+
+// Reviews the entries as one month's, and returns their lines in the order that they were entered.
+fn lines_of(edit register: Register, entries: [Entry], month: Str = "2026-12") -> List<Line> {
+  var numbered = List<Entry>()
+  for id, entry in entries { numbered.push(Entry { ..entry, id }) }
+  register.review(numbered, context(month)).sorted_by(line => line.entry.id)
+}
+
+fn outcomes(entries: [Entry]) -> List<Outcome> {
+  var register = Register()
+  lines_of(edit register, entries).map(line => line.outcome)
+}
+
+fn unreported(number: Str = "K/1") -> Entry { Entry { ..purchase(number), is_in_statement: false } }
+
+test "an invoice entered twice is claimed once, however it's spaced" {
+  expect outcomes([purchase("K/1"), purchase(" k / 1"), purchase("K/ 1")])
+    == [:counted, :duplicate, :duplicate]
+}
+
+test "a second copy can't be accepted" {
+  expect outcomes([purchase(), Entry { ..purchase(), accepted: Doubt.all.map(it => it) }])
+    == [:counted, :duplicate]
+}
+
+test "of two copies the sound one is claimed, and two doubtful ones are held as one" {
+  expect outcomes([unreported(), purchase()]) == [:duplicate, :counted]
+  expect outcomes([unreported(), unreported()]) == [:held, :duplicate]
+}
+
+test "an invoice that was held can be claimed in a later month, but only in one" {
+  var register = Register()
+  expect lines_of(edit register, [unreported()], "2026-12")[0].outcome == :held
+  expect lines_of(edit register, [unreported()], "2027-01")[0].outcome == :held
+  expect lines_of(edit register, [purchase()], "2027-02")[0].outcome == :counted
+  again = lines_of(edit register, [purchase("K / 1")], "2027-04")[0]
+  expect again.outcome == :duplicate
+    and "{again.twin?.month else panic("it has a twin")}" == "2027-02"
+}
+
+test "a lookalike is held until it's accepted" {
+  other_day = Entry { ..purchase(), date: day("2026-12-09") }
+  for other in [
+    Entry { ..other_day, number: "K-001", value: 1_001 },
+    Entry { ..other_day, gstin: distant_gstin, tax: Amounts { interstate: 180 } },
+    purchase("K/2"),
+  ] {
+    expect outcomes([purchase(), other]) == [:counted, :held]
+    expect outcomes([purchase(), Entry { ..other, accepted: [:lookalike] }]) == [:counted, :counted]
+  }
+
+  expect outcomes([purchase(), Entry { ..other_day, number: "K/2" }]) == [:counted, :counted]
+}
+
+test "a number may come again in the next financial year, but is doubted if the amount does too" {
+  var register = Register()
+  _ = lines_of(edit register, [purchase()])
+  again = Entry { ..purchase(), date: day("2027-04-01") }
+  expect lines_of(edit register, [again], "2027-04")[0].doubts == [:lookalike]
+  expect lines_of(edit register, [Entry { ..again, value: 1_001 }], "2027-05")[0].is_counted()
+}
+
+test "a credit note entered twice is counted once" {
+  expect outcomes([customer_note(), Entry { ..customer_note(), number: "cn / 1" }])
+    == [:counted, :duplicate]
+  expect outcomes([purchase(), supplier_note(), supplier_note()])
+    == [:counted, :counted, :duplicate]
+}
+
+test "a supplier's note waits only if its invoice is on file and unclaimed" {
+  var register = Register()
+  _ = lines_of(edit register, [unreported()])
+  expect lines_of(edit register, [supplier_note("k-01")])[0].outcome == :waiting
+  unknown = lines_of(edit register, [supplier_note("K/9")])[0]
+  expect unknown.is_counted() and unknown.doubts == [:unknown_invoice]
+}
+
+test "a sale is always counted, though one that repeats another is doubted" {
+  var register = Register()
+  lines = lines_of(edit register, [sale(), sale(), Entry { ..sale(), rate: 12 }])
+  expect lines.all(line => line.is_counted())
+  expect lines.map(line => line.doubts) == [[], [:lookalike], [:wrong_amount, :unknown_rate]]
+}
+
+type Invoice = Int where 1 <= it <= 4
+data Typed { invoice: Invoice, spaces: Invoice, is_reported: Bool }
+
+fn Typed.entry(self) -> Entry {
+  number = "K{" ".repeat(@spaces - 1)}{@invoice}"
+  Entry { ..purchase(number), value: 1_000 + Rupees(@invoice), is_in_statement: @is_reported }
+}
+
+test "over any months, each invoice that has a sound copy is claimed exactly once" (
+  months: List<List<Typed>>,
+) {
+  var register = Register(), claimed = List<Rupees>()
+  for at, copies in months[..min(months.size, 9)] {
+    for line in lines_of(edit register, copies.map(it => it.entry()), "2027-0{at + 1}") {
+      if line.is_counted() { claimed.push(line.entry.value - 1_000) }
+    }
+  }
+
+  for invoice in 1..=4 {
+    is_sound = months[..min(months.size, 9)].any(
+      copies => copies.any(it => it.invoice == invoice and it.is_reported)
+    )
+    expect claimed.count(it => it == Rupees(invoice)) == if is_sound { 1 } else { 0 }
+  }
+}
