@@ -45,13 +45,8 @@ pub type SetOff {
   }
 
 pub fn apply(order: Order, credit: Amounts, tax: Amounts) -> SetOff {
-  claim result.accounts_for(credit, tax)
-
-  // Credit never offsets a heading that the rules forbid.
-  claim every transfer in result.transfers { order.steps.has(transfer.step) }
-
-  // The shop never pays cash for tax while it keeps credit that's allowed to pay that tax.
-  claim every step in order.steps { result.is_spent(step) }
+  claim result.accounts_for(credit, tax) and result.follows(order)
+  claim result.credit_used.total() == result.paid_by_credit.total()
 
   var done = SetOff { credit_left: credit, cash: tax }
   for at, step in order.steps {
@@ -86,7 +81,14 @@ pub spec fn SetOff.accounts_for(self, credit: Amounts, tax: Amounts) -> Bool {
   }
 }
 
-pub spec fn SetOff.is_spent(self, step: Step) -> Bool {
+// Credit never offsets a heading that the order forbids. And the shop never pays cash for tax while
+// it keeps credit that's allowed to pay that tax.
+pub spec fn SetOff.follows(self, order: Order) -> Bool {
+  (every transfer in @transfers { order.steps.has(transfer.step) })
+    and every step in order.steps { @is_spent(step) }
+}
+
+spec fn SetOff.is_spent(self, step: Step) -> Bool {
   @credit_left.under(step.credit) == 0 or @cash.under(step.tax) == 0
 }
 
