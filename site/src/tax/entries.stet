@@ -84,3 +84,5 @@ pub fn Entry.title(self) -> Text {
 pub fn Entry.has_accepted(self, doubt: Doubt) -> Bool {
   doubt.can_be_accepted and @accepted.has(doubt)
 }
+
+pub fn Kind.is_note(self) -> Bool { self is :customer_note | :supplier_note }

@@ -1,0 +1,70 @@
+// All that has been entered for one shop. Its returns are worked out from this, and aren't stored.
+import time { YearMonth }
+import ./checks { Context }
+import ./entries { Entry }
+import ./gstin
+import ./headings { Amounts }
+import ./rules { Rules, sample_rules }
+import ./states { State }
+
+// Each month has its own rules, so that changing them doesn't rewrite a return that's been filed.
+pub data Month { rules: Rules, entries: List<Entry> = [] }
+
+pub data Profile {
+  name: Text,
+  gstin: Text,
+  home: State,
+  first_month: YearMonth,
+  opening_credit: Amounts,
+} where is_in_range(first_month)
+
+// GST began in July 2017.
+pub fn is_in_range(month: YearMonth) -> Bool {
+  month.year <= 2099 and (month.year > 2017 or (month.year == 2017 and month.month >= 7))
+}
+
+pub data Shop {
+  profile: Profile,
+  // They run on from the first, with no gap.
+  months: List<Month> = [Month { rules: sample_rules }],
+  next_id: Int = 1,
+} where months.size >= 1
+
+pub fn Shop.month_at(self, index: Int) -> YearMonth {
+  @profile.first_month.plus_months(index) else panic("a shop's first month is in this century")
+}
+
+pub fn Shop.context(self, index: Int) -> Context {
+  claim result.rules == @months[index].rules
+
+  Context {
+    shop_gstin: gstin.tidy(@profile.gstin),
+    home: @profile.home,
+    month: @month_at(index),
+    rules: @months[index].rules,
+  }
+}
+
+// Adds the entries to a month, each with a new id.
+pub fn Shop.add(edit self, month: Int, entries: [Entry]) {
+  for entry in entries {
+    @months[month].entries.push(Entry { ..entry, id: @next_id })
+    @next_id += 1
+  }
+}
+
+pub fn Shop.remove(edit self, id: Int) {
+  for edit month in @months { month.entries.retain(entry => entry.id != id) }
+}
+
+// Returns false if no month has an entry with this id.
+pub fn Shop.change(edit self, id: Int, make_change: fn(edit Entry)) -> Bool {
+  for edit month in @months {
+    if edit month.entries.first_where(entry => entry.id == id) is some(entry) {
+      make_change(edit entry)
+      return true
+    }
+  }
+
+  false
+}

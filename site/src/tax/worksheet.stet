@@ -1,0 +1,153 @@
+// Works out a shop's returns, each month from the one before.
+import ./account { Account, Balance, Totals }
+import ./checks { Context }
+import ./entries { Entry, Kind }
+import ./headings { Amounts, Heading }
+import ./register { Line, Register, are_apart, counts_once, is_new }
+import ./shop { Month, Shop }
+
+pub data Worksheet {
+  context: Context,
+  sales: List<Line>,
+  purchases: List<Line>,
+  notes: List<Line>,
+  account: Account,
+}
+
+pub fn Worksheet.lines(self) -> List<Line> { @sales + @purchases + @notes }
+
+pub fn work_out(shop: Shop) -> List<Worksheet> {
+  claim result.size == shop.months.size
+
+  // Each month opens with the credit that the one before carried forward.
+  claim every at, sheet in result { sheet.account.opening == opening_of(shop, result, at) }
+  claim every at, sheet in result { sheet.keeps_to(shop.months[at]) }
+
+  // No invoice is claimed in two months.
+  claim every later in 0..result.size {
+    every earlier in 0..later { share_no_invoice(result[earlier], result[later]) }
+  }
+
+  var sheets = List<Worksheet>(), register = Register(), waiting = List<Entry>()
+  for at, month in shop.months {
+    invariant every sheet in sheets {
+      every line in sheet.purchases {
+        if line.is_counted() { register.counted.has(line.entry.key()) }
+      }
+    }
+
+    invariant every later in 0..sheets.size {
+      every earlier in 0..later { share_no_invoice(sheets[earlier], sheets[later]) }
+    }
+
+    opening = opening_of(shop, sheets, at)
+    sheet = work_out_month(month.entries, shop.context(at), opening, edit register, edit waiting)
+    sheets.push(sheet)
+  }
+
+  sheets
+}
+
+fn opening_of(shop: Shop, sheets: [Worksheet], at: Size) -> Balance {
+  claim result.credit
+    == if at == 0 {
+      shop.profile.opening_credit
+    } else {
+      sheets[at - 1].account.set_off.credit_left
+    }
+
+  if at == 0 {
+    Balance { credit: shop.profile.opening_credit }
+  } else {
+    sheets[at - 1].account.closing()
+  }
+}
+
+// Credit is applied as the month's rules allow, and comes only from sound invoices, each once.
+spec fn Worksheet.keeps_to(self, month: Month) -> Bool {
+  @context.rules == month.rules and @is_sound()
+}
+
+spec fn Worksheet.is_sound(self) -> Bool {
+  @account.set_off.follows(@context.rules.order)
+    and counts_once(@purchases)
+    and is_total(@account.totals.purchases, @purchases, :purchase)
+    and every line in @purchases { line.is_sound(@context) }
+}
+
+spec fn share_no_invoice(earlier: Worksheet, later: Worksheet) -> Bool {
+  every one in earlier.purchases {
+    every other in later.purchases { are_apart(one, other) }
+  }
+}
+
+// `waiting` has the suppliers' credit notes whose invoices haven't been claimed yet. Each joins the
+// return that claims its invoice.
+fn work_out_month(
+  entries: [Entry],
+  context: Context,
+  opening: Balance,
+  edit register: Register,
+  edit waiting: List<Entry>,
+) -> Worksheet {
+  claim result.context == context and result.account.opening == opening and result.is_sound()
+  claim every line in result.purchases {
+    if line.is_counted() { is_new(line.entry.key(), old register, register) }
+  }
+
+  claim every key, _ in old register.counted { register.counted.has(key) }
+
+  purchases = register.review(entries.filter(entry => entry.kind == :purchase), context)
+  released = waiting.filter(note => register.is_invoice_claimed(note) == true)
+  waiting.retain(note => register.is_invoice_claimed(note) != true)
+  notes = register.review(released + entries.filter(entry => entry.kind.is_note()), context)
+  waiting.extend(notes.filter(line => line.outcome == :waiting).map(line => line.entry))
+  sales = register.review(entries.filter(entry => entry.kind == :sale), context)
+
+  totals = Totals {
+    sales: total(sales, :sale),
+    customer_notes: total(notes, :customer_note),
+    purchases: total(purchases, :purchase),
+    supplier_notes: total(notes, :supplier_note),
+  }
+
+  Worksheet {
+    context,
+    sales,
+    purchases,
+    notes,
+    account: account.settle(opening, totals, context.rules.order),
+  }
+}
+
+fn total(lines: [Line], kind: Kind) -> Amounts {
+  claim is_total(result, lines, kind)
+
+  var sum = Amounts {}
+  for at, line in lines {
+    invariant is_total(sum, lines[..at], kind)
+
+    if line.is_counted() and line.entry.kind == kind { sum = sum.plus(line.tax) }
+  }
+
+  sum
+}
+
+spec fn is_total(sum: Amounts, lines: [Line], kind: Kind) -> Bool {
+  every heading: Heading {
+    sum.under(heading) == lines.sum(it => if it.is_counted() and it.entry.kind == kind {
+      it.tax.under(heading)
+    } else {
+      0
+    })
+  }
+}
+
+// Starts the next month with the last one's rules, and a copy of each entry that it held back. If
+// the original is counted after all, its copy becomes a duplicate.
+pub fn start_next_month(edit shop: Shop) {
+  last = work_out(shop).pop() else panic("a shop has a month")
+  held = last.lines().filter(line => line.outcome == :held).map(line => line.entry)
+  shop.months.push(Month { rules: last.context.rules })
+  shop.add(shop.months.size - 1, held)
+}
