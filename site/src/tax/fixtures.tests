@@ -4,6 +4,7 @@ import ./checks { Context }
 import ./entries { Entry }
 import ./headings { Amounts }
 import ./rules { sample_rules }
+import ./shop { Profile, Shop }
 
 pub const shop_gstin = "29ABCPL1234F1Z0"
 pub const local_gstin = "29AAGCB7383J1Z4"
@@ -45,4 +46,19 @@ pub fn supplier_note(against: Str = "K/1") -> Entry {
     value: 100,
     tax: Amounts { central: 9, state: 9 },
   }
+}
+
+// Its first month is December 2026, and opens with ₹5 of state credit.
+pub fn shop_with(entries: [Entry]) -> Shop {
+  profile = Profile {
+    name: "Shop",
+    gstin: shop_gstin,
+    home: :karnataka,
+    first_month: month("2026-12"),
+    opening_credit: Amounts { state: 5 },
+  }
+
+  var made = Shop { profile }
+  made.add(0, entries)
+  made
 }

@@ -1,19 +1,4 @@
-import ./fixtures { customer_note, month, purchase, sale, shop_gstin, supplier_note }
-import ./shop { Profile }
-
-fn shop_with(entries: [Entry]) -> Shop {
-  profile = Profile {
-    name: "Shop",
-    gstin: shop_gstin,
-    home: :karnataka,
-    first_month: month("2026-12"),
-    opening_credit: Amounts { state: 5 },
-  }
-
-  var made = Shop { profile }
-  made.add(0, entries)
-  made
-}
+import ./fixtures { customer_note, purchase, sale, shop_with, supplier_note }
 
 fn carried(shop: Shop) -> List<Amounts> {
   work_out(shop).map(sheet => sheet.account.set_off.credit_left)

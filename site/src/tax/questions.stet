@@ -1,0 +1,118 @@
+// Turns the doubts about a month's entries into questions that a shopkeeper can answer.
+import ./calendar { month_title, short_date }
+import ./checks { Context }
+import ./entries { Doubt }
+import ./money { percent, rupees, tax_on }
+import ./register { Line, Twin }
+import ./worksheet { Worksheet }
+
+pub data Question {
+  line: Line,
+  subject: Text,
+  asks: List<Text>,
+  meanwhile: Text,  // What the return does until there's an answer.
+}
+
+// Returns a question for each doubtful entry. Those that are held back come first, the largest at
+// the top, since their answers can lower the cash due.
+pub fn questions(sheet: Worksheet) -> List<Question> {
+  doubtful = sheet.lines().filter(line => not line.doubts.is_empty())
+  in_order =
+    doubtful.sorted_by(line => (line.outcome != :held, -line.tax.total().units, line.entry.id))
+  in_order.map(line => Question {
+    line,
+    subject: subject(line),
+    asks: asks(line, sheet.context),
+    meanwhile: meanwhile(line),
+  })
+}
+
+// Writes the questions as a message that can be sent as it is.
+pub fn message(shop_name: Str, sheet: Worksheet) -> Text {
+  var text = "Questions for {shop_name}, {month_title(sheet.context.month)} GST return\n"
+  for at, question in questions(sheet) {
+    text.add("\n{at + 1}. {question.subject}\n{question.asks.join("\n")}\n")
+  }
+
+  text
+}
+
+fn subject(line: Line) -> Text {
+  title = line.entry.title()
+  dated = if line.entry.kind == :sale { "" } else { ", {short_date(line.entry.date)}" }
+  "{title[..1].upper_ascii()}{title[1..]}{dated}"
+}
+
+fn asks(line: Line, context: Context) -> List<Text> {
+  // If it can never be counted, there's no point in having its other faults put right.
+  doubts = line.doubts.filter(doubt => line.outcome != :refused or doubt is :blocked | :too_late)
+  doubts.map(doubt => ask(doubt, line, context))
+}
+
+fn ask(doubt: Doubt, line: Line, context: Context) -> Text {
+  entry = line.entry
+  match doubt {
+    :duplicate => ask_duplicate(line, context)
+    :lookalike => "It looks like {twin_title(line, context)}. Are they really two different ones?"
+    :blocked =>
+      "It's entered as “{entry.category.label}”, which earns no credit. Is that what it was for?"
+    :too_late => "The last return that could include it has passed. Is its date right?"
+    :too_early => "It's dated after {month_title(context.month)}. Is its date right?"
+    :bad_gstin if entry.gstin.is_blank() => "It has no GSTIN. What is the supplier's GSTIN?"
+    :bad_gstin => "“{entry.gstin}” can't be the supplier's GSTIN. What is printed on the bill?"
+    :wrong_heading => ask_heading(line, context)
+    :not_in_statement =>
+      "It isn't in your GSTR-2B statement. Can you ask the supplier to report it?"
+    :uneven_halves => "Central tax is {rupees(entry.tax.central)} and state tax is {rupees(entry.tax.state)}, but they should be equal. What does the bill say?"
+    :wrong_amount => "{percent(entry.rate)} of {rupees(entry.value)} is {rupees(tax_on(entry.value, entry.rate))}, but the tax billed is {rupees(entry.tax.total())}. Which is right?"
+    :unknown_rate => "{percent(entry.rate)} isn't one of the listed rates. Is that the right rate?"
+    :unknown_invoice if entry.against.is_blank() => "It names no invoice. Which invoice is it for?"
+    :unknown_invoice =>
+      "Its invoice, {entry.against}, isn't on file. Was credit claimed on that invoice?"
+  }
+}
+
+fn ask_heading(line: Line, context: Context) -> Text {
+  state = context.other_state(line.entry) else panic("only a known state makes a heading wrong")
+  (due, billed) = if line.supply == :local {
+    ("central and state tax", "interstate tax")
+  } else {
+    ("interstate tax", "central or state tax")
+  }
+
+  if line.entry.kind.is_from_supplier {
+    "The supplier is in {state.label}, so it should have {due}, but it has {billed}. Can they send a corrected one?"
+  } else {
+    "The goods went to {state.label}, so it should have {due}, but it has {billed}. Is the state right, and if so can you correct the bill?"
+  }
+}
+
+fn ask_duplicate(line: Line, context: Context) -> Text {
+  other = twin(line).entry
+  repeats = "It repeats {twin_title(line, context)}"
+  if other.tax == line.entry.tax { return "{repeats}. Is it the same one, handed in twice?" }
+  "{repeats}, whose tax is {rupees(other.tax.total())}, and is different from this one's. Which is right?"
+}
+
+fn twin(line: Line) -> Twin {
+  line.twin else panic("a duplicate or a lookalike has a twin")
+}
+
+fn twin_title(line: Line, context: Context) -> Text {
+  other = twin(line)
+  if other.month == context.month { return other.entry.title() }
+  "{other.entry.title()} in the {month_title(other.month)} return"
+}
+
+fn meanwhile(line: Line) -> Text {
+  tax = rupees(line.tax.total())
+  match (line.outcome, line.entry.kind) {
+    (:duplicate, _) => "This copy, with {tax} of tax, is left out."
+    (:waiting, _) => "It waits until its invoice is claimed."
+    (:held, :purchase) => "{tax} of credit is held back."
+    (:refused, :purchase) => "{tax} of credit isn't claimed."
+    (:held | :refused, _) => "Its {tax} of tax is left out of this return."
+    (:counted, :supplier_note) => "{tax} of credit is given back."
+    (:counted, _) => "{tax} is counted, as {if line.supply == :local { "central and state" } else { "interstate" }} tax."
+  }
+}
