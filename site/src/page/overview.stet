@@ -1,0 +1,40 @@
+// The return itself: the cash to pay, and the tables that lead to it.
+import ../tax/calendar { due_date, month_title, short_date }
+import ../tax/headings { Heading }
+import ../tax/money { rupees }
+import ../tax/report
+import ./desk
+import ./figures { Figures }
+
+pub view Overview() {
+  <div class="overview">
+    <CashDue/>
+    for at, table in report.tables(desk.sheet) key table.title {
+      <section class="sheet part">
+        <h2><span class="ordinal">"{at + 1}"</span>{table.title}</h2>
+        <Figures figures={table}/>
+      </section>
+    }
+    <p class="muted footnote">
+      "Worked out by editable sample rules, to the paisa. The GST portal rounds to whole rupees. Reverse charge, exports, cess, interest and late fees aren't covered."
+    </p>
+  </div>
+}
+
+view CashDue() {
+  live cash = desk.sheet.account.set_off.cash
+
+  <section class="cash-due" aria-label="Cash to pay">
+    <h2>"Cash to pay"</h2>
+    <p class="amount">{rupees(@cash.total())}</p>
+    <p class="when">"Usually due by {short_date(due_date(desk.sheet.context.month))}"</p>
+    <dl>
+      for heading in Heading.all {
+        <div>
+          <dt>"{heading.label} ({heading.code})"</dt>
+          <dd>{rupees(@cash.under(heading))}</dd>
+        </div>
+      }
+    </dl>
+  </section>
+}
