@@ -17,6 +17,12 @@
   --cash: light-dark(#b8324b, #f0798e);
 }
 
+[data-tone="interstate"] { --tone: var(--interstate) }
+[data-tone="central"] { --tone: var(--central) }
+[data-tone="state"] { --tone: var(--state) }
+[data-tone="cash"] { --tone: var(--cash) }
+[data-tone="carried"] { --tone: var(--input) }
+
 body { background: var(--desk) }
 main { max-width: 74rem; margin: 0 auto; padding: 1.5rem 1.25rem 4rem }
 h1, h2 { font-family: var(--font-heading); letter-spacing: 0 }
@@ -38,7 +44,7 @@ h1, h2 { font-family: var(--font-heading); letter-spacing: 0 }
 .return-title h1 { font-size: 1.9rem; overflow-wrap: anywhere }
 
 /* A sheet of paper on the desk. */
-.sheet { min-width: 0; padding: 1.25rem; border: 1px solid var(--border); border-radius: 12px; background: var(--card) }
+.sheet { --background: var(--card); min-width: 0; padding: 1.25rem; border: 1px solid var(--border); border-radius: 12px; background: var(--card) }
 .sheet h2 { font-size: 1.25rem }
 
 /* The worksheet's tables line up with each other from the right. */

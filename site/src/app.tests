@@ -36,3 +36,23 @@ test "the sample's worksheet matches one that was worked by hand" {
     "Carried forward – 4,190.40 – 4,190.40",
   ]
 }
+
+test "the picture shows what pays what, and says why credit is left" {
+  tab = open_tab("/")
+  expect tab.texts(css(".sources li")) == [
+    "Interstate credit ₹61,542.50",
+    "Central credit ₹82,050.40",
+    "State credit ₹27,500.40",
+    "Cash ₹23,579.60",
+  ]
+  expect tab.texts(css(".uses li")) == [
+    "Interstate tax ₹34,762.50",
+    "Central tax ₹77,860.00",
+    "State tax ₹77,860.00",
+    "Carried forward ₹4,190.40",
+  ]
+  expect tab.count(css(".picture path")) == 6
+  expect tab.texts(css(".reason")) == [
+    "₹4,190.40 of central credit is carried forward, since the rules don't let it pay state tax.",
+  ]
+}

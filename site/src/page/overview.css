@@ -1,6 +1,9 @@
 .overview { display: grid; grid-template-columns: minmax(0, 1fr); gap: 1rem }
 
-.cash-due { padding: 1.5rem; border-radius: 12px; background: var(--cover); color: var(--on-cover) }
+.summary { display: grid; grid-template-columns: 21rem minmax(0, 1fr); gap: 1rem }
+
+.cash-due { display: flex; flex-direction: column; padding: 1.5rem; border-radius: 12px; background: var(--cover); color: var(--on-cover) }
+.cash-due > * { margin: 0 }
 .cash-due h2 { font-size: 1.25rem; color: inherit }
 .cash-due .amount { font-size: 2.5rem; font-weight: 700; line-height: 1.25; color: var(--gold); overflow-wrap: anywhere }
 .cash-due .when { opacity: 0.85 }
@@ -11,3 +14,7 @@
 .part h2 { display: flex; align-items: center; gap: 0.6rem; margin-bottom: 0.75rem }
 .ordinal { display: grid; place-items: center; width: 1.6rem; height: 1.6rem; border-radius: 50%; background: var(--selected); color: var(--primary-text); font: 700 0.85rem var(--font-sans) }
 .footnote { font-size: 0.85rem }
+
+@media screen and (max-width: 56rem) {
+  .summary { grid-template-columns: minmax(0, 1fr) }
+}

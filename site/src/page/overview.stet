@@ -1,14 +1,18 @@
 // The return itself: the cash to pay, and the tables that lead to it.
-import ../tax/calendar { due_date, month_title, short_date }
+import ../tax/calendar { due_date, short_date }
 import ../tax/headings { Heading }
 import ../tax/money { rupees }
 import ../tax/report
 import ./desk
 import ./figures { Figures }
+import ./flow { Flow }
 
 pub view Overview() {
   <div class="overview">
-    <CashDue/>
+    <div class="summary">
+      <CashDue/>
+      <Flow done={desk.sheet.account.set_off}/>
+    </div>
     for at, table in report.tables(desk.sheet) key table.title {
       <section class="sheet part">
         <h2><span class="ordinal">"{at + 1}"</span>{table.title}</h2>
