@@ -43,9 +43,23 @@ h1, h2 { font-family: var(--font-heading); letter-spacing: 0 }
 .return-title { display: flex; flex-wrap: wrap; align-items: center; justify-content: space-between; gap: 0.75rem 1.5rem; margin-bottom: 1rem }
 .return-title h1 { font-size: 1.9rem; overflow-wrap: anywhere }
 
+.tab-bar { display: flex; flex-wrap: wrap; align-items: center; gap: 0 1rem; border-bottom: 1px solid var(--input) }
+.tab-bar [role="tablist"] { flex: 1 1 auto; min-width: 0; border: 0; box-shadow: none }
+.running-total { margin: 0; color: var(--muted-foreground) }
+.running-total b { color: var(--foreground); font-size: 1.15rem; font-variant-numeric: tabular-nums }
+
 /* A sheet of paper on the desk. */
-.sheet { --background: var(--card); min-width: 0; padding: 1.25rem; border: 1px solid var(--border); border-radius: 12px; background: var(--card) }
+.sheets { display: grid; grid-template-columns: minmax(0, 1fr); gap: 1rem; padding-top: 1rem }
+.sheet { min-width: 0; padding: 1.25rem; border: 1px solid var(--border); border-radius: 12px; background: var(--card) }
 .sheet h2 { font-size: 1.25rem }
+.sheet tr:not(:hover) { --row-background: var(--card) }
+.sheet-title { display: flex; flex-wrap: wrap; align-items: center; gap: 0.5rem }
+.sheet-title hgroup { flex: 1 1 20rem }
+
+.badge[data-outcome="counted"] { background: var(--success-soft); color: var(--success) }
+.badge[data-outcome="held"] { background: var(--warning-soft); color: var(--warning) }
+.badge[data-outcome="refused"] { background: var(--destructive-soft); color: var(--destructive) }
+.badge[data-outcome="duplicate"] { background: var(--tint-1); color: var(--ink-1) }
 
 /* The worksheet's tables line up with each other from the right. */
 .figures { font-variant-numeric: tabular-nums }

@@ -1,5 +1,3 @@
-.overview { display: grid; grid-template-columns: minmax(0, 1fr); gap: 1rem }
-
 .summary { display: grid; grid-template-columns: 21rem minmax(0, 1fr); gap: 1rem }
 
 .cash-due { display: flex; flex-direction: column; padding: 1.5rem; border-radius: 12px; background: var(--cover); color: var(--on-cover) }

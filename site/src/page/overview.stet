@@ -8,21 +8,19 @@ import ./figures { Figures }
 import ./flow { Flow }
 
 pub view Overview() {
-  <div class="overview">
-    <div class="summary">
-      <CashDue/>
-      <Flow done={desk.sheet.account.set_off}/>
-    </div>
-    for at, table in report.tables(desk.sheet) key table.title {
-      <section class="sheet part">
-        <h2><span class="ordinal">"{at + 1}"</span>{table.title}</h2>
-        <Figures figures={table}/>
-      </section>
-    }
-    <p class="muted footnote">
-      "Worked out by editable sample rules, to the paisa. The GST portal rounds to whole rupees. Reverse charge, exports, cess, interest and late fees aren't covered."
-    </p>
+  <div class="summary">
+    <CashDue/>
+    <Flow done={desk.sheet.account.set_off}/>
   </div>
+  for at, table in report.tables(desk.sheet) key table.title {
+    <section class="sheet part">
+      <h2><span class="ordinal">"{at + 1}"</span>{table.title}</h2>
+      <Figures figures={table}/>
+    </section>
+  }
+  <p class="muted footnote">
+    "Worked out by editable sample rules, to the paisa. The GST portal rounds to whole rupees. Reverse charge, exports, cess, interest and late fees aren't covered."
+  </p>
 }
 
 view CashDue() {

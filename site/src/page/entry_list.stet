@@ -1,0 +1,120 @@
+// A month's entries of one kind, as they were billed, with what became of each.
+import fields
+import time { Date }
+import extra/data_table
+import ../tax/calendar { short_date }
+import ../tax/checks { Context }
+import ../tax/entries { Kind }
+import ../tax/headings { Heading }
+import ../tax/money { Percent, Rupees, percent }
+import ../tax/register { Line, Outcome }
+import ./desk
+import ./figures { figure_or_dash }
+import ./wording { outcome_label, words_for }
+
+data Listed {
+  id: Int,
+  name: Text,
+  place: Text,
+  number: Text,
+  date: Date,
+  value: Rupees,
+  rate: Percent,
+  interstate: Rupees,
+  central: Rupees,
+  state: Rupees,
+  outcome: Text,
+  result: Outcome,
+  doubts: Text,
+}
+
+Listed is fields.Fields
+
+fn listed(line: Line, context: Context) -> Listed {
+  entry = line.entry
+  Listed {
+    id: entry.id,
+    name: entry.name,
+    place: place(line, context),
+    number: entry.number,
+    date: entry.date,
+    value: entry.value,
+    rate: entry.rate,
+    interstate: entry.tax.interstate,
+    central: entry.tax.central,
+    state: entry.tax.state,
+    outcome: outcome_label(line),
+    result: line.outcome,
+    doubts: line.doubts.filter(it => it != :duplicate).map(it => Text(it.label)).join(", "),
+  }
+}
+
+fn place(line: Line, context: Context) -> Text {
+  state = context.other_state(line.entry) else return "State unknown"
+  if line.supply == :local { "Local" } else { "Interstate, {state.label}" }
+}
+
+fn columns(kind: Kind) -> List<data_table.Column> {
+  var made: List<data_table.Column> = [
+    data_table.column("name", words_for(kind).name, cell_class: "wrap", also_shows: ["place"]),
+  ]
+  if kind != :sale {
+    made.push(data_table.column("date", "Number and date", also_shows: ["number"]))
+  }
+
+  made.push(data_table.column("value", "Taxable value"))
+  made.push(data_table.column("rate", "Rate"))
+  for heading in Heading.all { made.push(data_table.column(heading.name, heading.code)) }
+  made + [
+    data_table.column("outcome", "Outcome", filter: true, cell_class: "wrap", also_shows: [
+      "doubts",
+    ]),
+  ]
+}
+
+pub view EntryList(kind: Kind) {
+  live words = words_for(kind)
+  live lines =
+    desk.sheet.lines().filter(line => line.entry.kind == kind).sorted_by(line => line.entry.id)
+  live table = data_table.table(
+    @lines.map(line => listed(line, desk.sheet.context)),
+    row => "{row.id}",
+    columns(kind),
+  )
+
+  <section class="sheet stack entries">
+    <header class="sheet-title">
+      <hgroup><h2>{@words.title}</h2><p>{@words.about}</p></hgroup>
+    </header>
+    if @lines.is_empty() {
+      <p class="empty">"There are none in this month yet."</p>
+    } else {
+      if @lines.size > 5 or @table.shown_query.is_filtered() {
+        <div class="row">
+          <data_table.Search table={@table} label="Search {@words.title.lower_ascii()}"/>
+          <data_table.Filter table={@table} field="outcome"/>
+        </div>
+      }
+      <data_table.Table table={@table} label={@words.title}>
+        view cell(row, field) { <Cell row={row} field={field}/> }
+      </data_table.Table>
+      if @table.page_count > 1 or @lines.size > 25 { <data_table.Footer table={@table}/> }
+    }
+  </section>
+}
+
+view Cell(row: Listed, field: Str) {
+  match field {
+    "name" => <div><b>{row.name}</b> " " <small>{row.place}</small></div>
+    "date" => <div>{row.number} " " <small>{short_date(row.date)}</small></div>
+    "value" => "{figure_or_dash(row.value)}"
+    "rate" => "{percent(row.rate)}"
+    "interstate" => "{figure_or_dash(row.interstate)}"
+    "central" => "{figure_or_dash(row.central)}"
+    "state" => "{figure_or_dash(row.state)}"
+    else => <div>
+      <span class="badge" data-outcome={row.result}>{row.outcome}</span> " "
+      <small class="warning">{row.doubts}</small>
+    </div>
+  }
+}

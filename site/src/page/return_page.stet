@@ -1,0 +1,58 @@
+// One shop's return for one month, in tabs.
+import widgets/tabs
+import ../tax/calendar { month_title }
+import ../tax/money { rupees }
+import ./desk
+import ./entry_list { EntryList }
+import ./overview { Overview }
+
+table Section | label: Str {
+  worksheet   | "Worksheet"
+  sales       | "Sales"
+  purchases   | "Purchases"
+  notes       | "Credit notes"
+}
+
+var section = Section.worksheet
+
+pub view ReturnPage() {
+  live profile = desk.shop.profile
+
+  <main>
+    <header class="return-title">
+      <hgroup>
+        <h1>{@profile.name}</h1>
+        <p>
+          "GST return for {month_title(desk.sheet.context.month)} · {@profile.gstin} · {@profile.home.label}"
+        </p>
+      </hgroup>
+    </header>
+    <div class="tab-bar">
+      <tabs.Tabs
+        id="sections"
+        aria-label="Parts of the return"
+        items={Section.all}
+        selected={@section}
+        on.select={@section = value}
+      >
+        view label(it) { {it.label} }
+      </tabs.Tabs>
+      if @section != :worksheet {
+        <p class="running-total" role="status">
+          "Cash to pay " <b>{rupees(desk.sheet.account.set_off.cash.total())}</b>
+        </p>
+      }
+    </div>
+    <tabs.Panel id="sections" class="sheets">
+      match @section {
+        :worksheet => <Overview/>
+        :sales => <EntryList kind={:sale}/>
+        :purchases => <EntryList kind={:purchase}/>
+        :notes => {
+          <EntryList kind={:customer_note}/>
+          <EntryList kind={:supplier_note}/>
+        }
+      }
+    </tabs.Panel>
+  </main>
+}
