@@ -13,13 +13,21 @@ pub data Context { shop_gstin: Text, home: State, month: YearMonth, rules: Rules
 
 // Returns the other party's state, or none for a supplier who has no valid GSTIN of their own.
 pub fn Context.other_state(self, entry: Entry) -> State? {
-  if not entry.kind.is_from_supplier { return entry.destination else @home }
-  if gstin.tidy(entry.gstin) == @shop_gstin { return none }
-  gstin.home_state(entry.gstin)
+  @state_of(entry.kind, entry.gstin, entry.destination)
+}
+
+fn Context.state_of(self, kind: Kind, supplier: Str, destination: State?) -> State? {
+  if not kind.is_from_supplier { return destination else @home }
+  if gstin.tidy(supplier) == @shop_gstin { return none }
+  gstin.home_state(supplier)
 }
 
 pub fn Context.supply(self, entry: Entry) -> Supply? {
-  if try @other_state(entry) == @home { :local } else { :interstate }
+  @supply_with(entry.kind, entry.gstin, entry.destination)
+}
+
+pub fn Context.supply_with(self, kind: Kind, supplier: Str, destination: State?) -> Supply? {
+  if try @state_of(kind, supplier, destination) == @home { :local } else { :interstate }
 }
 
 // Returns the doubts that the entry raises by itself, the gravest first.
