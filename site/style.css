@@ -65,3 +65,11 @@ h1, h2 { font-family: var(--font-heading); letter-spacing: 0 }
 .figures { font-variant-numeric: tabular-nums }
 .figures :is(th, td):not(:first-child) { width: 9.5rem }
 .figures tr.sum { --row-background: var(--selected); font-weight: 700 }
+
+.form-dialog { width: 44rem; max-width: calc(100vw - 1.5rem) }
+.form-dialog form { gap: 0.75rem; max-width: none }
+.form-dialog footer .apart { margin-inline-end: auto }
+.fields { display: grid; grid-template-columns: repeat(auto-fit, minmax(9rem, 1fr)); align-items: start; gap: 0.75rem }
+.fields:empty { display: none }
+.fields :is(input, select) { width: 100% }
+.tax-hint { margin: -0.35rem 0 0; font-size: 0.85rem }

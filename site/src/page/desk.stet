@@ -1,12 +1,26 @@
 // The page's state: the saved shops, and which return is open. Every change goes through here.
 import storage
 import ../tax/book { sample_book }
+import ../tax/entries { Entry }
 import ../tax/questions
+import ../tax/shop { Shop }
 import ../tax/worksheet
 
 live store = storage.slot("shops", sample_book(), area: :unsent)
 
 pub live shop = @store.value.clients[0].shop
+pub live month: Size = @shop.months.size - 1
 pub live sheets = worksheet.work_out(@shop)
-pub live sheet = @sheets[@sheets.size - 1]
+pub live sheet = @sheets[@month]
 pub live open_questions = questions.questions(@sheet)
+
+fn change_shop(make_change: pure fn(edit Shop)) {
+  @store.change(book => make_change(edit book.clients[0].shop))
+}
+
+pub fn save_entry(id: Int?, entry: Entry) {
+  at = @month
+  change_shop(it => _ = it.save(at, id, entry))
+}
+
+pub fn remove_entry(id: Int) { change_shop(it => it.remove(id)) }

@@ -1,5 +1,6 @@
 // A month's entries of one kind, as they were billed, with what became of each.
 import fields
+import icons { Icon }
 import time { Date }
 import extra/data_table
 import ../tax/calendar { short_date }
@@ -9,11 +10,13 @@ import ../tax/headings { Heading }
 import ../tax/money { Percent, Rupees, percent }
 import ../tax/register { Line, Outcome }
 import ./desk
+import ./entry_form
 import ./figures { figure_or_dash }
 import ./wording { outcome_label, words_for }
 
 data Listed {
   id: Int,
+  title: Text,
   name: Text,
   place: Text,
   number: Text,
@@ -34,6 +37,7 @@ fn listed(line: Line, context: Context) -> Listed {
   entry = line.entry
   Listed {
     id: entry.id,
+    title: entry.title(),
     name: entry.name,
     place: place(line, context),
     number: entry.number,
@@ -85,13 +89,16 @@ pub view EntryList(kind: Kind) {
   <section class="sheet stack entries">
     <header class="sheet-title">
       <hgroup><h2>{@words.title}</h2><p>{@words.about}</p></hgroup>
+      <button class="primary" on.click={entry_form.open_new(kind)}>
+        <Icon name={icons.plus}/>"Add a {@words.one}"
+      </button>
     </header>
     if @lines.is_empty() {
       <p class="empty">"There are none in this month yet."</p>
     } else {
       if @lines.size > 5 or @table.shown_query.is_filtered() {
         <div class="row">
-          <data_table.Search table={@table} label="Search {@words.title.lower_ascii()}"/>
+          <data_table.Search table={@table} label="Search"/>
           <data_table.Filter table={@table} field="outcome"/>
         </div>
       }
@@ -103,9 +110,20 @@ pub view EntryList(kind: Kind) {
   </section>
 }
 
+fn open(id: Int) {
+  if desk.sheet.lines().first_where(line => line.entry.id == id) is some(line) {
+    entry_form.open(line.entry)
+  }
+}
+
 view Cell(row: Listed, field: Str) {
   match field {
-    "name" => <div><b>{row.name}</b> " " <small>{row.place}</small></div>
+    "name" => <div>
+      <button class="plain row-link" aria-label="Change {row.title}" on.click={open(row.id)}>
+        {row.name}
+      </button>
+      " " <small>{row.place}</small>
+    </div>
     "date" => <div>{row.number} " " <small>{short_date(row.date)}</small></div>
     "value" => "{figure_or_dash(row.value)}"
     "rate" => "{percent(row.rate)}"

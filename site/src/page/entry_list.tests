@@ -36,7 +36,7 @@ test "each entry is listed as it was billed, with what became of it" {
 test "invoices can be searched by their numbers" {
   tab = open_tab("/")
   tab.click("Purchases")
-  tab.type("Search purchase invoices", "118")
+  tab.type("Search", "118")
   wait(1s)
   expect tab.texts(css("td .badge")) == ["Claimed", "Entered twice"]
 }

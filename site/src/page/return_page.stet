@@ -3,6 +3,7 @@ import widgets/tabs
 import ../tax/calendar { month_title }
 import ../tax/money { rupees }
 import ./desk
+import ./entry_form { EntryDialog }
 import ./entry_list { EntryList }
 import ./overview { Overview }
 
@@ -55,4 +56,5 @@ pub view ReturnPage() {
       }
     </tabs.Panel>
   </main>
+  <EntryDialog/>
 }

@@ -1,4 +1,5 @@
 // What the page calls each kind of entry, and each outcome.
+import ../tax/drafts { Field }
 import ../tax/entries { Kind }
 import ../tax/register { Line }
 
@@ -30,6 +31,24 @@ pub fn words_for(kind: Kind) -> Words {
       name: "Supplier",
       about: "These take credit back. One whose invoice hasn't been claimed waits until it is.",
     }
+  }
+}
+
+pub fn field_label(kind: Kind, field: Field) -> Text {
+  match field {
+    :name => words_for(kind).name
+    :gstin => "Supplier's GSTIN"
+    :destination => "Sold to"
+    :number => if kind.is_note() { "Note number" } else { "Invoice number" }
+    :date => "Date"
+    :against => "Against invoice"
+    :category => "Category"
+    :in_statement => "In GSTR-2B"
+    :value => "Taxable value"
+    :rate => "Rate (%)"
+    :interstate => "Interstate tax (IGST)"
+    :central => "Central tax (CGST)"
+    :state => "State tax (SGST)"
   }
 }
 

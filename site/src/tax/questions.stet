@@ -43,7 +43,7 @@ fn subject(line: Line) -> Text {
   "{title[..1].upper_ascii()}{title[1..]}{dated}"
 }
 
-fn asks(line: Line, context: Context) -> List<Text> {
+pub fn asks(line: Line, context: Context) -> List<Text> {
   // If it can never be counted, there's no point in having its other faults put right.
   doubts = line.doubts.filter(doubt => line.outcome != :refused or doubt is :blocked | :too_late)
   doubts.map(doubt => ask(doubt, line, context))

@@ -53,12 +53,28 @@ pub fn Shop.add(edit self, month: Int, entries: [Entry]) {
   }
 }
 
+// Puts the entry in place of the one with this id, or else adds it, and returns its id. What was
+// accepted about an entry no longer stands once it's been changed.
+pub fn Shop.save(edit self, month: Int, id: Int?, entry: Entry) -> ignorable Int {
+  if id is some(known) {
+    is_found = @change(known, saved => {
+      changed = Entry { ..entry, id: known }
+      if changed != (Entry { ..saved, accepted: [] }) { saved = changed }
+    })
+
+    if is_found { return known }
+  }
+
+  @add(month, [entry])
+  @next_id - 1
+}
+
 pub fn Shop.remove(edit self, id: Int) {
   for edit month in @months { month.entries.retain(entry => entry.id != id) }
 }
 
 // Returns false if no month has an entry with this id.
-pub fn Shop.change(edit self, id: Int, make_change: fn(edit Entry)) -> Bool {
+pub fn Shop.change(edit self, id: Int, make_change: fn(edit Entry)) -> ignorable Bool {
   for edit month in @months {
     if edit month.entries.first_where(entry => entry.id == id) is some(entry) {
       make_change(edit entry)

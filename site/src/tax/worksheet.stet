@@ -143,6 +143,14 @@ spec fn is_total(sum: Amounts, lines: [Line], kind: Kind) -> Bool {
   }
 }
 
+// Returns the month's worksheet as it would be if the entry were saved, and the entry's line in it.
+pub fn try_out(take shop: Shop, month: Size, id: Int?, entry: Entry) -> (Worksheet, Line?) {
+  shop.months.truncate(month + 1)
+  saved_id = shop.save(month, id, entry)
+  sheet = work_out(shop).pop() else panic("a shop has a month")
+  (sheet, sheet.lines().first_where(line => line.entry.id == saved_id))
+}
+
 // Starts the next month with the last one's rules, and a copy of each entry that it held back. If
 // the original is counted after all, its copy becomes a duplicate.
 pub fn start_next_month(edit shop: Shop) {

@@ -1,0 +1,111 @@
+// The dialog in which an entry is added or changed. It checks the entry while it's being typed.
+import widgets/toasts
+import ../tax/drafts { EntryDraft, Problem, draft_of }
+import ../tax/entries { Entry, Kind }
+import ../tax/money { rupees }
+import ../tax/questions
+import ../tax/worksheet
+import ./controls { FormDialog }
+import ./desk
+import ./entry_fields { EntryFields }
+import ./wording { outcome_label, words_for }
+
+// `id` is none for a new entry.
+data Opened { id: Int?, draft: EntryDraft }
+
+var opened: Opened? = none
+
+pub fn open_new(kind: Kind) { @opened = Opened { id: none, draft: blank_draft(kind) } }
+
+pub fn open(entry: Entry) { @opened = Opened { id: entry.id, draft: draft_of(entry) } }
+
+fn blank_draft(kind: Kind) -> EntryDraft {
+  var draft = EntryDraft { kind }
+  draft.texts[:category] = "stock"
+  draft
+}
+
+pub view EntryDialog() {
+  if @opened is some(it) {
+    <EntryForm id={it.id} start={it.draft} on.close={@opened = none}/>
+  }
+}
+
+view EntryForm(id: Int?, start: EntryDraft, on.close) {
+  var draft = start
+  var has_tried = false
+
+  live reading = @draft.read(desk.sheet.context)
+  live problems: List<Problem> = if @has_tried and @reading is :unreadable(found) {
+    found
+  } else {
+    []
+  }
+
+  live title = "{if id is none { "Add a" } else { "Change the" }} {words_for(start.kind).one}"
+
+  fn save() -> Bool {
+    @has_tried = true
+    :readable(entry) = copy @reading else return false
+    desk.save_entry(id, entry)
+    true
+  }
+
+  fn save_and_add_another() {
+    if not save() { return }
+    toasts.show("Added. Here's a blank form for the next.", kind: :success)
+    (@draft, @has_tried) = (start, false)
+    Window.focus("entry-name")
+  }
+
+  <FormDialog title={@title} is_dirty={@draft != start} on.close={on.close()}>
+    <form novalidate on.submit={if save() { on.close() }}>
+      <EntryFields draft={edit @draft} problems={@problems}/>
+      <div class="verdict" role="status">
+        if @reading is :readable(entry) {
+          <Verdict id={id} entry={entry}/>
+        } else {
+          <p class="muted">"The entry is checked here once it's filled in."</p>
+        }
+      </div>
+      <footer>
+        if id is some(saved_id) {
+          <button
+            type="button"
+            class="ghost danger apart"
+            on.click={
+              desk.remove_entry(saved_id)
+              on.close()
+            }
+          >
+            "Delete"
+          </button>
+        }
+        <button type="button" class="ghost" on.click={on.close()}>"Cancel"</button>
+        if id is none {
+          <button type="button" on.click={save_and_add_another()}>"Save and add another"</button>
+        }
+        <button class="primary">"Save"</button>
+      </footer>
+    </form>
+  </FormDialog>
+}
+
+// What saving the entry would do to the return.
+view Verdict(id: Int?, entry: Entry) {
+  live trial = worksheet.try_out(desk.shop, desk.month, id, entry)
+
+  (sheet, found) = @trial
+
+  <p class="row">
+    if found is some(line) {
+      <span class="badge" data-outcome={line.outcome}>{outcome_label(line)}</span> " "
+    }
+    <span class="end">
+      "Cash to pay would be " <b>{rupees(sheet.account.set_off.cash.total())}</b>
+    </span>
+  </p>
+  if found is some(line) {
+    for ask in questions.asks(line, sheet.context) { <p>{ask}</p> }
+  }
+}

@@ -1,0 +1,102 @@
+import test_tabs { BrowserTab, css, open_tab }
+import ./steps { cash_due, fill, rows, start_invoice }
+
+with test_tabs
+
+fn verdict(tab: BrowserTab) -> List<Text> { tab.texts(css(".verdict p")) }
+
+test "a new invoice takes its tax from the rate, lowers the cash due, and outlasts a reload" {
+  tab = open_tab("/")
+  start_invoice(tab, "KC/2026/140", "10,000")
+  expect tab.is_visible("Karnataka, so it's local")
+  expect tab.attribute("State tax (SGST)", "placeholder") == "900.00"
+  expect verdict(tab) == ["Claimed Cash to pay would be ₹22,679.60"]
+  tab.click("Save")
+  expect rows(tab, "Purchase invoices")[9]
+    == "Kaveri Cables Local KC/2026/140 20 Dec 2026 10,000.00 18% – 900.00 900.00 Claimed"
+  tab.reload()
+  expect cash_due(tab) == "₹22,679.60"
+}
+
+test "an invoice that's typed again with other spacing is caught, and isn't claimed" {
+  tab = open_tab("/")
+  start_invoice(tab, "kc/2026/1 18", "2,40,000")
+  expect verdict(tab) == [
+    "Entered twice Cash to pay would be ₹23,579.60",
+    "It repeats invoice KC/2026/118 from Kaveri Cables. Is it the same one, handed in twice?",
+  ]
+  tab.click("Save")
+  expect cash_due(tab) == "₹23,579.60"
+}
+
+test "correcting an invoice's heading releases its credit" {
+  tab = open_tab("/")
+  tab.click("Purchases")
+  tab.click("Change invoice CS-2210 from Chola Switchgear")
+  expect verdict(tab)[0] == "Held back Cash to pay would be ₹23,579.60"
+  tab.click("Take the tax from the rate")
+  tab.click("Save")
+  expect cash_due(tab) == "₹14,219.60" and rows(tab, "Purchase invoices").size == 9
+}
+
+test "deleting the copy that was claimed lets the other be claimed" {
+  tab = open_tab("/")
+  tab.click("Purchases")
+  tab.click("Change invoice KC/2026/118 from Kaveri Cables")
+  tab.click("Delete")
+  expect tab.texts(css("td .badge"))[..3] == ["Claimed", "Claimed", "Claimed"]
+  expect cash_due(tab) == "₹23,579.60" and rows(tab, "Purchase invoices").size == 8
+}
+
+test "a form that can't be read says why, and saves nothing" {
+  tab = open_tab("/")
+  tab.click("Sales")
+  tab.click("Add a sales summary")
+  fill(tab, [("Taxable value", "12,50"), ("Rate (%)", "18")])
+  tab.click("Save")
+  expect tab.texts(css("dialog [role=alert]"))
+    == ["This can't be blank.", "Enter an amount such as 1,250.50, with no minus sign."]
+  tab.click("Cancel")
+  expect rows(tab, "Sales summaries").size == 5
+}
+
+test "several sales are entered in a row, and a second press adds nothing" {
+  tab = open_tab("/")
+  tab.click("Sales")
+  tab.click("Add a sales summary")
+  fill(tab, [
+    ("Description", "Fair"), ("Sold to", "Goa"), ("Taxable value", "1000"), ("Rate (%)", "5"),
+  ])
+  tab.click("Save and add another")
+  expect tab.value("Description") == "" and tab.is_focused("Description")
+  tab.click("Save and add another")
+  tab.click("Cancel")
+  expect rows(tab, "Sales summaries")[5..] == ["Fair Interstate, Goa 1,000.00 5% 50.00 – – Counted"]
+  expect cash_due(tab) == "₹23,629.60"
+}
+
+test "a credit note to a customer lowers the tax" {
+  tab = open_tab("/")
+  tab.click("Credit notes")
+  tab.click("Add a customer's note")
+  fill(tab, [
+    ("Customer", "Asha"), ("Note number", "CN/015"), ("Date", "2026-12-30"),
+    ("Taxable value", "500"), ("Rate (%)", "18"),
+  ])
+  tab.click("Save")
+  expect cash_due(tab) == "₹23,534.60"
+}
+
+test "Escape asks before it throws away a half-filled form" {
+  tab = open_tab("/")
+  start_invoice(tab, "7", "100")
+  tab.press("escape")
+  tab.click("Keep editing")
+  expect tab.value("Invoice number") == "7"
+  tab.press("escape")
+  tab.click("Discard")
+  tab.click("Add a purchase invoice")
+  expect tab.value("Invoice number") == ""
+  tab.press("escape")
+  expect tab.count(css("dialog")) == 0
+}
