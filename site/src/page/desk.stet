@@ -1,7 +1,7 @@
 // The page's state: the saved shops, and which return is open. Every change goes through here.
 import storage
 import ../tax/book { sample_book }
-import ../tax/entries { Entry }
+import ../tax/entries { Doubt, Entry }
 import ../tax/questions
 import ../tax/shop { Shop }
 import ../tax/worksheet
@@ -24,3 +24,11 @@ pub fn save_entry(id: Int?, entry: Entry) {
 }
 
 pub fn remove_entry(id: Int) { change_shop(it => it.remove(id)) }
+
+pub fn mark_reported(id: Int) {
+  change_shop(it => _ = it.change(id, entry => entry.is_in_statement = true))
+}
+
+pub fn set_accepted(id: Int, doubts: List<Doubt>) {
+  change_shop(it => _ = it.change(id, entry => entry.accepted = doubts))
+}

@@ -8,6 +8,10 @@
 .cash-due dl { display: block; margin-top: 1.25rem; font-variant-numeric: tabular-nums }
 .cash-due dl div { display: flex; justify-content: space-between; gap: 1rem; padding: 0.45rem 0; border-top: 1px solid #ffffff26 }
 .cash-due :is(dt, dd) { margin: 0; color: inherit }
+.cash-due footer { display: grid; gap: 0.6rem; margin-top: auto; padding-top: 1rem }
+.cash-due footer p { margin: 0 }
+.cash-due button { border: 0; background: var(--gold); color: #20302c; font-weight: 600 }
+.cash-due button:hover { filter: brightness(1.07) }
 
 .part h2 { display: flex; align-items: center; gap: 0.6rem; margin-bottom: 0.75rem }
 .ordinal { display: grid; place-items: center; width: 1.6rem; height: 1.6rem; border-radius: 50%; background: var(--selected); color: var(--primary-text); font: 700 0.85rem var(--font-sans) }

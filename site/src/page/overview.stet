@@ -7,9 +7,9 @@ import ./desk
 import ./figures { Figures }
 import ./flow { Flow }
 
-pub view Overview() {
+pub view Overview(on.answer) {
   <div class="summary">
-    <CashDue/>
+    <CashDue on.answer={on.answer()}/>
     <Flow done={desk.sheet.account.set_off}/>
   </div>
   for at, table in report.tables(desk.sheet) key table.title {
@@ -23,7 +23,8 @@ pub view Overview() {
   </p>
 }
 
-view CashDue() {
+view CashDue(on.answer) {
+  live held = desk.sheet.purchases.filter(line => line.outcome == :held)
   live cash = desk.sheet.account.set_off.cash
 
   <section class="cash-due" aria-label="Cash to pay">
@@ -38,5 +39,17 @@ view CashDue() {
         </div>
       }
     </dl>
+    if not desk.open_questions.is_empty() {
+      <footer>
+        if not @held.is_empty() {
+          <p>
+            "{rupees(@held.sum(line => line.tax.total()))} of credit is held back on {@held.size.with_noun("invoice", "invoices")}."
+          </p>
+        }
+        <button on.click={on.answer()}>
+          "Answer {desk.open_questions.size.with_noun("question", "questions")}"
+        </button>
+      </footer>
+    }
   </section>
 }

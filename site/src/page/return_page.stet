@@ -6,12 +6,14 @@ import ./desk
 import ./entry_form { EntryDialog }
 import ./entry_list { EntryList }
 import ./overview { Overview }
+import ./question_list { QuestionList }
 
 table Section | label: Str {
   worksheet   | "Worksheet"
   sales       | "Sales"
   purchases   | "Purchases"
   notes       | "Credit notes"
+  questions   | "Questions"
 }
 
 var section = Section.worksheet
@@ -36,7 +38,12 @@ pub view ReturnPage() {
         selected={@section}
         on.select={@section = value}
       >
-        view label(it) { {it.label} }
+        view label(it) {
+          {it.label}
+          if it == :questions and not desk.open_questions.is_empty() {
+            " " <span class="badge warning">"{desk.open_questions.size}"</span>
+          }
+        }
       </tabs.Tabs>
       if @section != :worksheet {
         <p class="running-total" role="status">
@@ -46,7 +53,8 @@ pub view ReturnPage() {
     </div>
     <tabs.Panel id="sections" class="sheets">
       match @section {
-        :worksheet => <Overview/>
+        :worksheet => <Overview on.answer={@section = :questions}/>
+        :questions => <QuestionList/>
         :sales => <EntryList kind={:sale}/>
         :purchases => <EntryList kind={:purchase}/>
         :notes => {

@@ -1,7 +1,7 @@
 // Turns the doubts about a month's entries into questions that a shopkeeper can answer.
 import ./calendar { month_title, short_date }
 import ./checks { Context }
-import ./entries { Doubt }
+import ./entries { Doubt, Entry }
 import ./money { percent, rupees, tax_on }
 import ./register { Line, Twin }
 import ./worksheet { Worksheet }
@@ -21,7 +21,7 @@ pub fn questions(sheet: Worksheet) -> List<Question> {
     doubtful.sorted_by(line => (line.outcome != :held, -line.tax.total().units, line.entry.id))
   in_order.map(line => Question {
     line,
-    subject: subject(line),
+    subject: subject(line.entry),
     asks: asks(line, sheet.context),
     meanwhile: meanwhile(line),
   })
@@ -37,9 +37,9 @@ pub fn message(shop_name: Str, sheet: Worksheet) -> Text {
   text
 }
 
-fn subject(line: Line) -> Text {
-  title = line.entry.title()
-  dated = if line.entry.kind == :sale { "" } else { ", {short_date(line.entry.date)}" }
+pub fn subject(entry: Entry) -> Text {
+  title = entry.title()
+  dated = if entry.kind == :sale { "" } else { ", {short_date(entry.date)}" }
   "{title[..1].upper_ascii()}{title[1..]}{dated}"
 }
 

@@ -51,8 +51,7 @@ pub fn Register.review(edit self, entries: [Entry], context: Context) -> List<Li
   claim every key, _ in old @counted { @counted.has(key) }
   claim every line in result { line.is_sound(context) }
 
-  // Sound entries go first, so that of two copies it's the sound one that's counted.
-  in_turn = entries.sorted_by(entry => is_held(entry, open_doubts(entry, context.doubts(entry))))
+  in_turn = entries.sorted_by(entry => turn(entry, context))
   var lines = List<Line>()
   for entry in in_turn {
     line = @judge(entry, context)
@@ -61,6 +60,12 @@ pub fn Register.review(edit self, entries: [Entry], context: Context) -> List<Li
   }
 
   lines
+}
+
+// Sound entries go first, so that of two copies it's the sound one that's counted. An accepted
+// lookalike goes after the entry that it looks like, which would otherwise be doubted in its turn.
+fn turn(entry: Entry, context: Context) -> (Bool, Bool) {
+  (is_held(entry, open_doubts(entry, context.doubts(entry))), entry.has_accepted(:lookalike))
 }
 
 // No two lines that are counted are the same document.

@@ -52,6 +52,7 @@ test "a lookalike is held until it's accepted" {
   ] {
     expect outcomes([purchase(), other]) == [:counted, :held]
     expect outcomes([purchase(), Entry { ..other, accepted: [:lookalike] }]) == [:counted, :counted]
+    expect outcomes([Entry { ..other, accepted: [:lookalike] }, purchase()]) == [:counted, :counted]
   }
 
   expect outcomes([purchase(), Entry { ..other_day, number: "K/2" }]) == [:counted, :counted]

@@ -1,0 +1,120 @@
+// The questions for the shopkeeper, each with the ways to settle it.
+import icons { Icon }
+import widgets/toasts
+import ../tax/entries { Entry }
+import ../tax/questions { Question }
+import ../tax/register { Line }
+import ./desk
+import ./entry_form
+import ./wording { outcome_label }
+
+action copy_message() {
+  skip if running
+
+  if await Clipboard.write(questions.message(desk.shop.profile.name, desk.sheet)) {
+    toasts.show("Copied. Paste it into a message to the shopkeeper.", kind: :success)
+  } else {
+    toasts.show("This browser wouldn't copy it.", kind: :error)
+  }
+}
+
+pub view QuestionList() {
+  <section class="sheet stack">
+    <header class="sheet-title">
+      <hgroup>
+        <h2>"Questions for the shopkeeper"</h2>
+        <p>"Those that hold something back come first, the largest at the top."</p>
+      </hgroup>
+      <button class="primary" disabled={desk.open_questions.is_empty()} on.click={copy_message()}>
+        <Icon name={icons.message_square_text}/>"Copy as a message"
+      </button>
+    </header>
+    if desk.open_questions.is_empty() {
+      <p class="empty">"There's nothing to ask about this month."</p>
+    }
+    <ol class="questions" tabindex="-1">
+      for question in desk.open_questions key question.line.entry.id {
+        <Asked question={question}/>
+      }
+    </ol>
+  </section>
+  <Accepted/>
+}
+
+view Asked(question: Question) {
+  <li>
+    <div class="question">
+      <h3>{question.subject}</h3>
+      for ask in question.asks { <p class="ask">{ask}</p> }
+      <p class="meanwhile">
+        <span class="badge" data-outcome={question.line.outcome}>
+          {outcome_label(question.line)}
+        </span>
+        " {question.meanwhile}"
+      </p>
+    </div>
+    <Answers line={question.line}/>
+  </li>
+}
+
+view Answers(line: Line) {
+  (id, title) = (line.entry.id, line.entry.title())
+
+  <div class="answers">
+    if line.doubts.has(:not_in_statement) and line.outcome == :held {
+      <button
+        class="small"
+        aria-label="It's in GSTR-2B now: {title}"
+        on.click={desk.mark_reported(id)}
+      >
+        "It's in GSTR-2B now"
+      </button>
+    }
+    if line.doubts.all(doubt => doubt.can_be_accepted) {
+      <button
+        class="small"
+        aria-label="Accept as it is: {title}"
+        on.click={desk.set_accepted(id, line.entry.accepted + line.doubts)}
+      >
+        "Accept as it is"
+      </button>
+    }
+    if line.doubts.has(:duplicate) or line.doubts.has(:lookalike) {
+      <button class="small" aria-label="Delete this copy: {title}" on.click={desk.remove_entry(id)}>
+        "Delete this copy"
+      </button>
+    }
+    <button class="small ghost" aria-label="Change {title}" on.click={entry_form.open(line.entry)}>
+      <Icon name={icons.pencil}/>"Change"
+    </button>
+  </div>
+}
+
+// What the consultant has overruled stays in sight, and can be taken back.
+view Accepted() {
+  live entries: List<Entry> =
+    desk.sheet.lines().map(line => line.entry).filter(it => not it.accepted.is_empty())
+
+  if not @entries.is_empty() {
+    <section class="sheet stack">
+      <h2>"Accepted as they are"</h2>
+      <ul class="list accepted">
+        for entry in @entries key entry.id {
+          <li>
+            <div>
+              {questions.subject(entry)} " "
+              <small>{entry.accepted.map(it => Text(it.label)).join(", ")}</small>
+            </div>
+            <button
+              class="small"
+              aria-label="Ask again: {entry.title()}"
+              on.click={desk.set_accepted(entry.id, [])}
+            >
+              "Ask again"
+            </button>
+          </li>
+        }
+      </ul>
+    </section>
+  }
+}
