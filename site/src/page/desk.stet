@@ -3,6 +3,7 @@ import storage
 import ../tax/book { sample_book }
 import ../tax/entries { Doubt, Entry }
 import ../tax/questions
+import ../tax/rules { Rules }
 import ../tax/shop { Shop }
 import ../tax/worksheet
 
@@ -31,4 +32,9 @@ pub fn mark_reported(id: Int) {
 
 pub fn set_accepted(id: Int, doubts: List<Doubt>) {
   change_shop(it => _ = it.change(id, entry => entry.accepted = doubts))
+}
+
+pub fn change_rules(make_change: pure fn(edit Rules)) {
+  at = @month
+  change_shop(it => make_change(edit it.months[at].rules))
 }

@@ -7,6 +7,7 @@ import ./entry_form { EntryDialog }
 import ./entry_list { EntryList }
 import ./overview { Overview }
 import ./question_list { QuestionList }
+import ./rule_editor { RuleEditor }
 
 table Section | label: Str {
   worksheet   | "Worksheet"
@@ -14,6 +15,7 @@ table Section | label: Str {
   purchases   | "Purchases"
   notes       | "Credit notes"
   questions   | "Questions"
+  rules       | "Rules"
 }
 
 var section = Section.worksheet
@@ -55,6 +57,7 @@ pub view ReturnPage() {
       match @section {
         :worksheet => <Overview on.answer={@section = :questions}/>
         :questions => <QuestionList/>
+        :rules => <RuleEditor/>
         :sales => <EntryList kind={:sale}/>
         :purchases => <EntryList kind={:purchase}/>
         :notes => {

@@ -27,3 +27,7 @@ pub const sample_rules = Rules {
   tolerance: 1,
   closing_month: 10,
 }
+
+pub fn Rules.block(edit self, category: Category, is_blocked: Bool) {
+  @blocked = Category.all.filter(it => if it == category { is_blocked } else { @blocked.has(it) })
+}

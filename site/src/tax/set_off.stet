@@ -27,6 +27,22 @@ pub const sample_order = Order {
   shares_to_save_cash: true,
 }
 
+// Allows a step or forbids it. A newly allowed step goes where the sample order has it, or else
+// last.
+pub fn Order.permit(edit self, step: Step, is_allowed: Bool) {
+  claim @steps.has(step) == is_allowed
+  claim every other: Step {
+    other == step or @steps.has(other) == (old @steps).has(other)
+  }
+
+  if not is_allowed { return @steps.retain(other => other != step) }
+  if @steps.has(step) { return }
+  place = @steps.find_where(other => usual_place(other) > usual_place(step)) else @steps.size
+  @steps.insert(place, step)
+}
+
+fn usual_place(step: Step) -> Int { sample_order.steps.find(step) else sample_order.steps.size }
+
 pub data Transfer { step: Step, amount: Amount }
 
 pub type SetOff {
