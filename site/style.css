@@ -73,3 +73,6 @@ h1, h2 { font-family: var(--font-heading); letter-spacing: 0 }
 .fields:empty { display: none }
 .fields :is(input, select) { width: 100% }
 .tax-hint { margin: -0.35rem 0 0; font-size: 0.85rem }
+
+.month-picker select { width: auto }
+.notice { margin-bottom: 0.75rem }

@@ -1,22 +1,58 @@
 // The page's state: the saved shops, and which return is open. Every change goes through here.
+import json { Json }
 import storage
-import ../tax/book { sample_book }
+import ../tax/book { Book, sample_book }
 import ../tax/entries { Doubt, Entry }
 import ../tax/questions
 import ../tax/rules { Rules }
 import ../tax/shop { Shop }
 import ../tax/worksheet
 
+// A shop's id, and the index of one of its months.
+pub data Place { client: Int, month: Size }
+pub Place is Json
+
 live store = storage.slot("shops", sample_book(), area: :unsent)
 
-pub live shop = @store.value.clients[0].shop
-pub live month: Size = @shop.months.size - 1
+// Each tab has its own place, which outlasts a reload.
+live chosen = storage.slot<Place?>("place", none, area: :session)
+
+pub live book = @store.value
+pub live place = nearest_place(@book, @chosen.value)
+pub live shop = @book.shop(@place.client) else panic("the place is in the book")
+pub live month = @place.month
+pub live is_latest_month = @month == @shop.months.size - 1
 pub live sheets = worksheet.work_out(@shop)
 pub live sheet = @sheets[@month]
 pub live open_questions = questions.questions(@sheet)
 
+// If what was chosen has gone, this falls back on the newest shop and its latest month.
+fn nearest_place(saved: Book, wanted: Place?) -> Place {
+  if wanted is some(it) and saved.shop(it.client) is some(found) {
+    return Place { client: it.client, month: min(it.month, found.months.size - 1) }
+  }
+
+  newest = saved.clients[saved.clients.size - 1]
+  Place { client: newest.id, month: newest.shop.months.size - 1 }
+}
+
+// This keeps the tab where it is when another tab adds a shop or a month.
+task remember_place {
+  restart on @place
+
+  @chosen.set(@place)
+}
+
+pub fn open_month(index: Size) { @chosen.set(Place { ..@place, month: index }) }
+
 fn change_shop(make_change: pure fn(edit Shop)) {
-  @store.change(book => make_change(edit book.clients[0].shop))
+  id = @place.client
+  @store.change(saved => saved.change(id, make_change))
+}
+
+pub fn start_next_month() {
+  change_shop(it => worksheet.start_next_month(edit it))
+  open_month(@shop.months.size - 1)
 }
 
 pub fn save_entry(id: Int?, entry: Entry) {

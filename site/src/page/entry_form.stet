@@ -25,6 +25,13 @@ fn blank_draft(kind: Kind) -> EntryDraft {
   draft
 }
 
+// If another tab removes the shop or the month, the entry mustn't be saved in a different one.
+task close_on_leaving {
+  restart on desk.place
+
+  @opened = none
+}
+
 pub view EntryDialog() {
   if @opened is some(it) {
     <EntryForm id={it.id} start={it.draft} on.close={@opened = none}/>

@@ -5,6 +5,7 @@ import ../tax/money { rupees }
 import ./desk
 import ./entry_form { EntryDialog }
 import ./entry_list { EntryList }
+import ./months { EarlierMonthNotice, MonthPicker }
 import ./overview { Overview }
 import ./question_list { QuestionList }
 import ./rule_editor { RuleEditor }
@@ -31,7 +32,9 @@ pub view ReturnPage() {
           "GST return for {month_title(desk.sheet.context.month)} · {@profile.gstin} · {@profile.home.label}"
         </p>
       </hgroup>
+      <MonthPicker/>
     </header>
+    <EarlierMonthNotice/>
     <div class="tab-bar">
       <tabs.Tabs
         id="sections"
@@ -53,7 +56,7 @@ pub view ReturnPage() {
         </p>
       }
     </div>
-    <tabs.Panel id="sections" class="sheets">
+    <tabs.Panel id="sections" key={desk.place} class="sheets">
       match @section {
         :worksheet => <Overview on.answer={@section = :questions}/>
         :questions => <QuestionList/>

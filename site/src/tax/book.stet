@@ -11,3 +11,12 @@ pub Book is Json
 pub fn sample_book() -> Book {
   Book { clients: [Client { id: 1, shop: sample_shop() }], next_id: 2 }
 }
+
+pub fn Book.shop(self, id: Int) -> Shop? { @clients.first_where(client => client.id == id)?.shop }
+
+// This does nothing if the shop has gone.
+pub fn Book.change(edit self, id: Int, make_change: fn(edit Shop)) {
+  if edit @clients.first_where(client => client.id == id) is some(client) {
+    make_change(edit client.shop)
+  }
+}

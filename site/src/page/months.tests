@@ -1,0 +1,48 @@
+import test_tabs { css, open_tab }
+import ./steps { cash_due, rows, start_invoice }
+
+with test_tabs
+
+test "the next month opens with the credit carried forward and the invoices that were held" {
+  tab = open_tab("/")
+  tab.click("Start January 2027")
+  expect tab.is_visible("Brought forward 3 entries that were held back.")
+  expect cash_due(tab) == "₹0.00" and tab.is_visible("Usually due by 20 Feb 2027")
+  expect rows(tab, "Credit ledger")[0] == "Opening credit – 4,190.40 – 4,190.40"
+
+  tab.click("Answer 3 questions")
+  tab.click("It's in GSTR-2B now: invoice NL/455 from Nandi Lighting")
+  tab.click("Worksheet")
+  expect rows(tab, "Credit ledger")[3] == "Carried forward – 7,250.40 3,060.00 10,310.40"
+
+  tab.type("Month", "December 2026")
+  expect cash_due(tab) == "₹23,579.60" and tab.count(css(".notice")) == 1
+  tab.reload()
+  expect cash_due(tab) == "₹23,579.60"
+}
+
+test "an invoice that December claimed is caught in January" {
+  tab = open_tab("/")
+  tab.click("Start January 2027")
+  start_invoice(tab, "KC/ 2026/ 118", "2,40,000")
+  expect tab.texts(css(".verdict p"))[1]
+    == "It repeats invoice KC/2026/118 from Kaveri Cables in the December 2026 return. Is it the same one, handed in twice?"
+  tab.click("Save")
+  tab.click("Worksheet")
+  expect rows(tab, "Credit ledger")[1] == "New credit – – – –"
+}
+
+test "a double click starts one month" {
+  tab = open_tab("/")
+  tab.double_click("Start January 2027")
+  expect tab.texts(css(".month-picker option")) == ["December 2026", "January 2027"]
+}
+
+test "a form is saved in the month that it was opened in, whatever another tab does meanwhile" {
+  (tab, other) = (open_tab("/"), open_tab("/"))
+  start_invoice(tab, "KC/2026/140", "10,000")
+  other.click("Start January 2027")
+  tab.click("Save")
+  expect cash_due(tab) == "₹22,679.60"
+  expect rows(other, "Credit ledger")[0] == "Opening credit – 5,090.40 – 5,090.40"
+}
