@@ -39,6 +39,10 @@ h1, h2 { font-family: var(--font-heading); letter-spacing: 0 }
 
 .top-bar .brand { display: flex; align-items: center; gap: 0.5rem; margin-right: auto; color: inherit; font-weight: 600 }
 .top-bar .brand svg { color: var(--gold) }
+.on-cover { border: 0; background: #ffffff1a; color: var(--on-cover) }
+.on-cover:hover { background: #ffffff30 }
+.on-cover:disabled { opacity: 0.45 }
+.on-cover svg { color: inherit }
 
 .return-title { display: flex; flex-wrap: wrap; align-items: center; justify-content: space-between; gap: 0.75rem 1.5rem; margin-bottom: 1rem }
 .return-title h1 { font-size: 1.9rem; overflow-wrap: anywhere }

@@ -1,17 +1,17 @@
 // A worksheet for a shop's monthly GST return. The rules are in tax/, and the views in page/.
-import icons { Icon }
 import site
 import widgets/dialog
 import widgets/toasts
 import ./page/return_page { ReturnPage }
+import ./page/shop_form { ShopDialog }
+import ./page/top_bar { TopBar }
 
 const config = site.Config { base: "./" }
 
 view Page() {
-  <header class="top-bar">
-    <span class="brand"><Icon name={icons.receipt_indian_rupee}/>"Shop Tax Return Worksheet"</span>
-  </header>
+  <TopBar/>
   <ReturnPage/>
+  <ShopDialog/>
   <dialog.ConfirmDialog/>
   <toasts.ToastList/>
 }

@@ -5,7 +5,7 @@ import ../tax/book { Book, sample_book }
 import ../tax/entries { Doubt, Entry }
 import ../tax/questions
 import ../tax/rules { Rules }
-import ../tax/shop { Shop }
+import ../tax/shop { Profile, Shop }
 import ../tax/worksheet
 
 // A shop's id, and the index of one of its months.
@@ -45,9 +45,26 @@ task remember_place {
 
 pub fn open_month(index: Size) { @chosen.set(Place { ..@place, month: index }) }
 
+pub fn open_shop(id: Int) {
+  found = @book.shop(id) else return
+  @chosen.set(Place { client: id, month: found.months.size - 1 })
+}
+
+fn change_book<R: Owned>(make_change: pure fn(edit Book) -> R) -> R { @store.change(make_change) }
+
 fn change_shop(make_change: pure fn(edit Shop)) {
   id = @place.client
-  @store.change(saved => saved.change(id, make_change))
+  change_book(saved => saved.change(id, make_change))
+}
+
+pub fn add_shop(profile: Profile) { open_shop(change_book(saved => saved.add(Shop { profile }))) }
+
+pub fn set_profile(profile: Profile) { change_shop(it => it.profile = profile) }
+
+pub fn remove_shop(id: Int) { change_book(saved => saved.remove(id)) }
+
+pub fn remove_month(at: Place) {
+  change_book(saved => saved.change(at.client, it => it.remove_if_latest(at.month)))
 }
 
 pub fn start_next_month() {

@@ -28,3 +28,19 @@ pub fn start_invoice(tab: BrowserTab, number: Str, value: Str) {
 pub fn rows(tab: BrowserTab, label: Str) -> List<Text> {
   tab.texts(css("table[aria-label='{label}'] tbody tr"))
 }
+
+pub fn choose(tab: BrowserTab, item: Str) {
+  tab.click("Shops")
+  tab.click(css("[role^=menuitem]", text: item))
+}
+
+pub fn add_shop(tab: BrowserTab) {
+  tab.click("Add a shop")
+  fill(tab, [
+    ("Shop's name", " Patil Stores"),
+    ("Shop's GSTIN", "27 aapfu0939f1zv"),
+    ("First month to prepare", "November"),
+    ("Year", "2026"),
+  ])
+  tab.click("Save")
+}

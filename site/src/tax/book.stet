@@ -20,3 +20,16 @@ pub fn Book.change(edit self, id: Int, make_change: fn(edit Shop)) {
     make_change(edit client.shop)
   }
 }
+
+// Returns the new shop's id.
+pub fn Book.add(edit self, take added: Shop) -> Int {
+  @clients.push(Client { id: @next_id, shop: added })
+  @next_id += 1
+  @next_id - 1
+}
+
+// The page always has a shop to show, so the sample takes the place of the last one.
+pub fn Book.remove(edit self, id: Int) {
+  if @clients.all(client => client.id == id) { _ = @add(sample_shop()) }
+  @clients.retain(client => client.id != id)
+}

@@ -42,7 +42,7 @@ pub fn Context.raises(self, entry: Entry, doubt: Doubt) -> Bool {
     :too_late => (is_purchase or entry.kind == :customer_note) and @is_closed(entry)
     :bad_gstin => @supply(entry) is none
     :wrong_heading => @supply(entry) is some(supply) and not entry.tax.suits(supply)
-    :too_early => entry.date.year_month() > @month
+    :too_early => entry.kind != :sale and entry.date.year_month() > @month
     :not_in_statement => is_purchase and @rules.needs_statement and not entry.is_in_statement
     :uneven_halves => @supply(entry) == :local and @differ(entry.tax.central, entry.tax.state)
     :wrong_amount => @differ(entry.tax.total(), tax_on(entry.value, entry.rate))

@@ -45,6 +45,11 @@ pub fn Shop.context(self, index: Int) -> Context {
   }
 }
 
+// Months have no gaps, so only the latest can go, and not if it's the only one.
+pub fn Shop.remove_if_latest(edit self, month: Int) {
+  if month > 0 and month == @months.size - 1 { @months.pop() }
+}
+
 // Adds the entries to a month, each with a new id.
 pub fn Shop.add(edit self, month: Int, entries: [Entry]) {
   for entry in entries {

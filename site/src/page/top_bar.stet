@@ -1,0 +1,65 @@
+// The bar along the top, with the menu of shops.
+import icons { Icon }
+import widgets/dialog
+import widgets/menus
+import ../tax/calendar { month_title }
+import ./desk
+import ./shop_form
+
+pub view TopBar() {
+  <header class="top-bar">
+    <span class="brand">
+      <Icon name={icons.receipt_indian_rupee}/><span>"Shop Tax Return Worksheet"</span>
+    </span>
+    <ShopMenu/>
+    <button class="on-cover wide-only" on.click={shop_form.open_new()}>
+      <Icon name={icons.plus}/>"Add a shop"
+    </button>
+  </header>
+}
+
+view ShopMenu() {
+  <menus.Menu class="on-cover" aria-label="Shops">
+    view label() {
+      <Icon name={icons.store}/> "Shops" <Icon name={icons.chevron_down}/>
+    }
+    for client in desk.book.clients key client.id {
+      <menus.RadioItem
+        checked={client.id == desk.place.client}
+        on.click={desk.open_shop(client.id)}
+      >
+        {client.shop.profile.name}
+      </menus.RadioItem>
+    }
+    <menus.MenuItem on.click={shop_form.open_new()}>"Add a shop…"</menus.MenuItem>
+    <hr/>
+    <menus.MenuItem on.click={shop_form.open()}>"Details and opening credit…"</menus.MenuItem>
+    if desk.is_latest_month and desk.month > 0 {
+      <menus.MenuItem on.click={remove_month()}>"Remove this month…"</menus.MenuItem>
+    }
+    <menus.MenuItem on.click={remove_shop()}>"Remove this shop…"</menus.MenuItem>
+  </menus.Menu>
+}
+
+action remove_month() {
+  skip if running
+
+  place = copy desk.place
+  title = month_title(desk.sheet.context.month)
+  if await is_sure("Remove {title}?", "Its entries and its rules go with it.") {
+    desk.remove_month(place)
+  }
+}
+
+action remove_shop() {
+  skip if running
+
+  id = desk.place.client
+  if await is_sure("Remove {desk.shop.profile.name}?", "All of its months go with it.") {
+    desk.remove_shop(id)
+  }
+}
+
+fn is_sure(question: Str, detail: Str) -> Bool {
+  await dialog.confirm(question, detail: detail, accept: "Remove", is_destructive: true)
+}
