@@ -1,17 +1,39 @@
 // A worksheet for a shop's monthly GST return. The rules are in tax/, and the views in page/.
 import site
 import widgets/dialog
+import widgets/shortcuts
 import widgets/toasts
+import widgets/tooltips
+import ./page/desk
 import ./page/return_page { ReturnPage }
 import ./page/shop_form { ShopDialog }
 import ./page/top_bar { TopBar }
 
 const config = site.Config { base: "./" }
 
+type Shortcut = undo | redo
+
+const commands = [
+  shortcuts.Command { id: Shortcut.undo, label: "Undo", keys: "mod+z" },
+  shortcuts.Command { id: Shortcut.redo, label: "Redo", keys: "mod+shift+z" },
+]
+
 view Page() {
-  <TopBar/>
-  <ReturnPage/>
-  <ShopDialog/>
-  <dialog.ConfirmDialog/>
-  <toasts.ToastList/>
+  var listener = shortcuts.Listener()
+
+  <div on.keydown={if @listener.press(event, commands) is some(shortcut) { run(shortcut) }}>
+    <TopBar/>
+    <ReturnPage/>
+    <ShopDialog/>
+    <dialog.ConfirmDialog/>
+    <toasts.ToastList/>
+    <tooltips.Tooltips/>
+  </div>
+}
+
+fn run(shortcut: Shortcut) {
+  match shortcut {
+    :undo => desk.undo_change()
+    :redo => desk.redo_change()
+  }
 }

@@ -1,6 +1,7 @@
 // The page's state: the saved shops, and which return is open. Every change goes through here.
 import json { Json }
 import storage
+import extra/undo
 import ../tax/book { Book, sample_book }
 import ../tax/entries { Doubt, Entry }
 import ../tax/questions
@@ -12,12 +13,22 @@ import ../tax/worksheet
 pub data Place { client: Int, month: Size }
 pub Place is Json
 
-live store = storage.slot("shops", sample_book(), area: :unsent)
+// Undo goes back to where the change was made, so that it can be seen.
+data Snapshot { book: Book, place: Place }
+
+var history = undo.History<Snapshot>.new(max_steps: 50)
+
+// Undo would erase what another tab has saved since, so its history ends there.
+live store =
+  storage.slot("shops", sample_book(), area: :unsent, on.outside_change: @history.clear())
 
 // Each tab has its own place, which outlasts a reload.
 live chosen = storage.slot<Place?>("place", none, area: :session)
 
 pub live book = @store.value
+pub live is_unreadable = @store.is_unreadable
+pub live can_undo = @history.can_undo()
+pub live can_redo = @history.can_redo()
 pub live place = nearest_place(@book, @chosen.value)
 pub live shop = @book.shop(@place.client) else panic("the place is in the book")
 pub live month = @place.month
@@ -50,7 +61,29 @@ pub fn open_shop(id: Int) {
   @chosen.set(Place { client: id, month: found.months.size - 1 })
 }
 
-fn change_book<R: Owned>(make_change: pure fn(edit Book) -> R) -> R { @store.change(make_change) }
+fn change_book<R: Owned>(make_change: pure fn(edit Book) -> R) -> R {
+  before = snapshot()
+  answer = @store.change(make_change)
+  if @book != before.book { @history.record(before) }
+  answer
+}
+
+fn snapshot() -> Snapshot { Snapshot { book: @book, place: @place } }
+
+pub fn undo_change() {
+  var now = snapshot()
+  if @history.undo(edit now) { go_to(now) }
+}
+
+pub fn redo_change() {
+  var now = snapshot()
+  if @history.redo(edit now) { go_to(now) }
+}
+
+fn go_to(wanted: Snapshot) {
+  @store.set(wanted.book)
+  @chosen.set(wanted.place)
+}
 
 fn change_shop(make_change: pure fn(edit Shop)) {
   id = @place.client

@@ -34,6 +34,11 @@ pub view ReturnPage() {
       </hgroup>
       <MonthPicker/>
     </header>
+    if desk.is_unreadable {
+      <p class="alert danger notice" role="alert">
+        "What this browser had saved can't be read, so this is the sample."
+      </p>
+    }
     <EarlierMonthNotice/>
     <div class="tab-bar">
       <tabs.Tabs

@@ -11,6 +11,24 @@ pub view TopBar() {
     <span class="brand">
       <Icon name={icons.receipt_indian_rupee}/><span>"Shop Tax Return Worksheet"</span>
     </span>
+    <button
+      class="on-cover icon"
+      aria-label="Undo"
+      data-tip="Undo"
+      disabled={not desk.can_undo}
+      on.click={desk.undo_change()}
+    >
+      <Icon name={icons.undo_2}/>
+    </button>
+    <button
+      class="on-cover icon"
+      aria-label="Redo"
+      data-tip="Redo"
+      disabled={not desk.can_redo}
+      on.click={desk.redo_change()}
+    >
+      <Icon name={icons.redo_2}/>
+    </button>
     <ShopMenu/>
     <button class="on-cover wide-only" on.click={shop_form.open_new()}>
       <Icon name={icons.plus}/>"Add a shop"

@@ -1,0 +1,54 @@
+import test_tabs { css, open_tab }
+import ./steps { cash_due, choose, rows, start_invoice }
+
+with test_tabs
+
+test "a change can be undone and redone, by button or by key" {
+  tab = open_tab("/")
+  expect tab.is_disabled("Undo") and tab.is_disabled("Redo")
+  start_invoice(tab, "KC/2026/140", "10,000")
+  tab.click("Save")
+  tab.click("Undo")
+  expect cash_due(tab) == "₹23,579.60" and tab.is_disabled("Undo")
+  tab.press("ctrl+shift+z")
+  expect cash_due(tab) == "₹22,679.60"
+  tab.press("ctrl+z")
+  tab.reload()
+  expect cash_due(tab) == "₹23,579.60"
+}
+
+test "undo brings a removed shop back, and opens it" {
+  tab = open_tab("/")
+  steps.add_shop(tab)
+  choose(tab, "Remove this shop…")
+  tab.click("Remove")
+  tab.click("Undo")
+  expect tab.texts(css("h1")) == ["Patil Stores"]
+}
+
+test "saving an entry unchanged leaves nothing to undo" {
+  tab = open_tab("/")
+  tab.click("Sales")
+  tab.click("Change sale “Hotel order”")
+  tab.click("Save")
+  expect tab.is_disabled("Undo")
+}
+
+test "two tabs that enter the same invoice claim it once, and neither can undo the other's work" {
+  (tab, other) = (open_tab("/"), open_tab("/"))
+  start_invoice(tab, "KC/140", "10,000")
+  start_invoice(other, "KC / 140", "10,000")
+  tab.click("Save")
+  other.click("Save")
+  expect rows(tab, "Purchase invoices").size == 11
+  expect cash_due(tab) == "₹22,679.60" and cash_due(other) == "₹22,679.60"
+  expect tab.is_disabled("Undo") and not other.is_disabled("Undo")
+}
+
+test "the page says so if what was saved can't be read" {
+  tab = open_tab("/")
+  expect tab.count(css(".notice")) == 0
+  tab.store(:unsent, "shops", `{"clients":[],"next_id":1}`)
+  tab.reload()
+  expect tab.has_text(css(".notice"), "can't be read")
+}

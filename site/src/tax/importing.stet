@@ -1,0 +1,146 @@
+// Reads many entries at once, from CSV or from cells that were copied out of a spreadsheet.
+import csv
+import ./checks { Context }
+import ./drafts { EntryDraft, Field, has_field, tax_fields }
+import ./entries { Entry, Kind }
+
+pub data Batch {
+  entries: List<Entry> = [],
+  problems: List<Text> = [],  // Nothing should be imported while there are any.
+  remarks: List<Text> = [],   // What was assumed or left out.
+}
+
+// The first name is the one that the page suggests, and the rest are those that other software
+// uses.
+fn column_names(field: Field) -> List<Text> {
+  match field {
+    :name => [
+      "Name", "Supplier", "Customer", "Description", "Party", "Supplier name", "Party name",
+      "Trade/Legal name",
+    ]
+    :gstin => ["GSTIN", "Supplier's GSTIN", "Supplier GSTIN", "GSTIN of supplier"]
+    :destination => ["Sold to", "Place of supply"]
+    :number => ["Number", "Invoice number", "Invoice no", "Bill no", "Note number", "Note no"]
+    :date => ["Date", "Invoice date", "Note date"]
+    :against => ["Against invoice", "Original invoice"]
+    :category => ["Category"]
+    :in_statement => ["In GSTR-2B", "GSTR-2B"]
+    :value => ["Taxable value", "Taxable amount"]
+    :rate => ["Rate", "Tax rate", "GST rate"]
+    :interstate => ["IGST", "Interstate tax", "Integrated tax"]
+    :central => ["CGST", "Central tax"]
+    :state => ["SGST", "State tax", "State/UT tax", "UTGST"]
+  }
+}
+
+pub fn suggested_columns(kind: Kind) -> List<Text> {
+  Field.all.filter(field => has_field(kind, field)).map(field => column_names(field)[0])
+}
+
+fn field_named(title: Str, kind: Kind) -> Field? {
+  // On a credit note, this column would be the invoice's and not the note's own.
+  if kind.is_note() and bare(title).starts_with("invoice") { return none }
+  Field.all.first_where(
+    field => has_field(kind, field) and column_names(field).any(name => bare(name) == bare(title))
+  )
+}
+
+// Keeps just the letters and digits, so that "Rate (%)" is "rate".
+fn bare(title: Str) -> Text {
+  var kept = ""
+  for c in title.lower_ascii().chars {
+    if c is 'a'..='z' | '0'..='9' { kept.push_char(c) }
+  }
+
+  kept
+}
+
+pub fn read_batch(text: Str, kind: Kind, context: Context) -> Batch {
+  separator = csv.guess_separator(text)
+  repaired = csv.repair(text, separator, csv.Leniency { quotes: :allow_bare })
+  var reader = csv.reader(repaired, separator)
+  read_rows(edit reader, kind, context) catch problem {
+    Batch { problems: ["This isn't a table: {problem}"] }
+  }
+}
+
+fn read_rows(edit reader: csv.Reader, kind: Kind, context: Context) -> Batch {
+  if not reader.next() { return Batch {} }
+  titles = copy reader.row
+  columns = titles.map(title => field_named(title, kind))
+  var batch = Batch {
+    problems: header_problems(columns, kind),
+    remarks: remarks(titles, columns, kind),
+  }
+
+  if not batch.problems.is_empty() { return batch }
+
+  while reader.next() {
+    if reader.row.all(cell => cell.is_blank()) { continue }
+    if reader.row.size > columns.size {
+      batch.problems.push("Line {reader.line} has more cells than the first line.")
+      continue
+    }
+
+    match row_draft(reader.row, columns, kind).read(context) {
+      :readable(entry) => batch.entries.push(entry)
+      :unreadable(problems) => for problem in problems {
+        batch.problems.push(
+          "Line {reader.line}, {column_names(problem.field)[0]}: {problem.message}"
+        )
+      }
+    }
+  }
+
+  batch
+}
+
+// In a column that's there, a blank cell doesn't vouch for any tax, or for the invoice's reporting.
+fn row_draft(cells: [Text], columns: [Field?], kind: Kind) -> EntryDraft {
+  var draft = EntryDraft { kind }
+  for at, column in columns {
+    field = column else continue
+    cell = cells.get(at) else ""
+    draft.texts[field] = match field {
+      :interstate | :central | :state if cell.is_blank() => "0"
+      :in_statement if cell.is_blank() => "no"
+      else => cell
+    }
+  }
+
+  draft
+}
+
+fn header_problems(columns: [Field?], kind: Kind) -> List<Text> {
+  Field.all.filter(field => has_field(kind, field)).filter_map(field => {
+    (count, name) = (columns.count(it => it == field), column_names(field)[0])
+    is_needed = field is :name | :gstin | :number | :date | :value | :rate
+    if count > 1 { return "The first line has {count} columns for “{name}”." }
+    if count == 0 and is_needed { "The first line needs a column called “{name}”." } else { none }
+  })
+}
+
+fn remarks(titles: [Text], columns: [Field?], kind: Kind) -> List<Text> {
+  var found = List<Text>()
+  for at, title in titles {
+    if columns[at] is none and not title.is_blank() {
+      found.push("The column “{title.trim()}” is left out.")
+    }
+  }
+
+  if not tax_fields.any(field => columns.has(field)) {
+    found.push("There's no tax column, so the tax is taken from the rate.")
+  }
+
+  for (field, assumed) in assumptions {
+    if has_field(kind, field) and not columns.has(field) {
+      found.push("There's no “{column_names(field)[0]}” column, so each is taken to be {assumed}.")
+    }
+  }
+
+  found
+}
+
+const assumptions: List<(Field, Text)> = [
+  (:destination, "local"), (:category, "stock"), (:in_statement, "listed"),
+]

@@ -1,0 +1,65 @@
+import ./fixtures { context, purchase }
+import ./headings { Amounts }
+
+fn invoices(lines: [Str]) -> Batch { read_batch(lines.join("\n"), :purchase, context()) }
+
+test "columns are found by the names that the GST portal uses, in any order" {
+  batch = invoices([
+    "\u{feff}GSTIN of supplier,Trade/Legal name,Invoice number,Invoice Date,Rate(%),Taxable Value (₹),Cess(₹),Integrated Tax(₹),Central Tax(₹),State/UT Tax(₹)",
+    `29AAGCB7383J1Z4,Kaveri,K/1,04/12/2026,18,"1,000.00",0,,90,90`,
+    ",,,",
+  ])
+
+  expect batch.entries == [Entry { ..purchase(), id: 0 }] and batch.problems == []
+  expect batch.remarks == [
+    "The column “Cess(₹)” is left out.",
+    "There's no “Category” column, so each is taken to be stock.",
+    "There's no “In GSTR-2B” column, so each is taken to be listed.",
+  ]
+}
+
+test "pasted cells are read, and without tax columns the tax comes from the rate" {
+  batch = read_batch(
+    "Description\tSold to\tTaxable value\tRate\n12\" fans\t30-Goa\t1,000\t18%",
+    :sale,
+    context(),
+  )
+  expect batch.entries.map(it => (it.name, it.tax)) == [("12\" fans", Amounts { interstate: 180 })]
+}
+
+test "a blank cell claims no tax, and doesn't put an invoice in GSTR-2B" {
+  batch = invoices([
+    "Name,GSTIN,Number,Date,Taxable value,Rate,CGST,GSTR-2B",
+    "Kaveri,29AAGCB7383J1Z4,1,4/12/26,100,18",
+  ])
+  expect batch.entries.map(it => (it.tax, it.is_in_statement)) == [(Amounts {}, false)]
+}
+
+test "a problem names its line and its column" {
+  expect invoices([
+    "Name,GSTIN,Number,Date,Taxable value,Rate",
+    "",
+    "Kaveri,29AAGCB7383J1Z4,1,12/31/26,100,18",
+    "Kaveri,29AAGCB7383J1Z4,2,1/12/26,1,000,18",
+  ]).problems
+    == [
+      "Line 3, Date: Enter a real date, with the day before the month.",
+      "Line 4 has more cells than the first line.",
+    ]
+}
+
+test "a missing or repeated column stops the import" {
+  expect invoices(["Supplier,Party,GSTIN,Number,Date,Rate", "a,b,c,d,e,f"]).problems == [
+    "The first line has 2 columns for “Name”.",
+    "The first line needs a column called “Taxable value”.",
+  ]
+}
+
+test "the suggested columns are all understood" (kind: Kind) {
+  expect read_batch(suggested_columns(kind).join(","), kind, context()) == Batch {}
+}
+
+test "no text makes the reader panic" (kind: Kind, text: Text) {
+  _ = read_batch(text, kind, context())
+  _ = read_batch("{suggested_columns(kind).join(",")}\n{text}", kind, context())
+}
