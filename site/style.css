@@ -80,3 +80,7 @@ h1, h2 { font-family: var(--font-heading); letter-spacing: 0 }
 
 .month-picker select { width: auto }
 .notice { margin-bottom: 0.75rem }
+
+/* What a form would do to the return, if it were saved. */
+.verdict { display: grid; gap: 0.4rem; align-content: center; min-height: 3rem; padding: 0.6rem 0.8rem; border-radius: var(--radius); background: var(--muted); border: 1px solid var(--border) }
+.verdict p { margin: 0 }

@@ -110,6 +110,11 @@ pub fn save_entry(id: Int?, entry: Entry) {
   change_shop(it => _ = it.save(at, id, entry))
 }
 
+pub fn add_entries(entries: List<Entry>) {
+  at = @month
+  change_shop(it => it.add(at, entries))
+}
+
 pub fn remove_entry(id: Int) { change_shop(it => it.remove(id)) }
 
 pub fn mark_reported(id: Int) {

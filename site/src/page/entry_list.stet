@@ -12,6 +12,7 @@ import ../tax/register { Line, Outcome }
 import ./desk
 import ./entry_form
 import ./figures { figure_or_dash }
+import ./import_form { ImportForm }
 import ./wording { outcome_label, words_for }
 
 data Listed {
@@ -77,6 +78,8 @@ fn columns(kind: Kind) -> List<data_table.Column> {
 }
 
 pub view EntryList(kind: Kind) {
+  var is_importing = false
+
   live words = words_for(kind)
   live lines =
     desk.sheet.lines().filter(line => line.entry.kind == kind).sorted_by(line => line.entry.id)
@@ -89,6 +92,9 @@ pub view EntryList(kind: Kind) {
   <section class="sheet stack entries">
     <header class="sheet-title">
       <hgroup><h2>{@words.title}</h2><p>{@words.about}</p></hgroup>
+      <button aria-label="Import {@words.title.lower_ascii()}" on.click={@is_importing = true}>
+        <Icon name={icons.sheet}/>"Import"
+      </button>
       <button class="primary" on.click={entry_form.open_new(kind)}>
         <Icon name={icons.plus}/>"Add a {@words.one}"
       </button>
@@ -108,6 +114,9 @@ pub view EntryList(kind: Kind) {
       if @table.page_count > 1 or @lines.size > 25 { <data_table.Footer table={@table}/> }
     }
   </section>
+  if @is_importing {
+    <ImportForm kind={kind} on.close={@is_importing = false}/>
+  }
 }
 
 fn open(id: Int) {

@@ -151,6 +151,15 @@ pub fn try_out(take shop: Shop, month: Size, id: Int?, entry: Entry) -> (Workshe
   (sheet, sheet.lines().first_where(line => line.entry.id == saved_id))
 }
 
+// The same for several new entries.
+pub fn try_adding(take shop: Shop, month: Size, entries: [Entry]) -> (Worksheet, List<Line>) {
+  first_id = shop.next_id
+  shop.months.truncate(month + 1)
+  shop.add(month, entries)
+  sheet = work_out(shop).pop() else panic("a shop has a month")
+  (sheet, sheet.lines().filter(line => line.entry.id >= first_id))
+}
+
 // Starts the next month with the last one's rules, and a copy of each entry that it held back. If
 // the original is counted after all, its copy becomes a duplicate.
 pub fn start_next_month(edit shop: Shop) {

@@ -1,0 +1,111 @@
+// The dialog that takes many entries at once, and shows what they'd do before they're added.
+import icons { Icon }
+import uploads
+import widgets/toasts
+import ../tax/entries { Entry, Kind }
+import ../tax/importing { read_batch, suggested_columns }
+import ../tax/money { rupees }
+import ../tax/worksheet
+import ./controls { FormDialog }
+import ./desk
+import ./wording { words_for }
+
+const most_problems_shown = 5
+
+pub view ImportForm(kind: Kind, on.close) {
+  var text = ""
+
+  live batch = read_batch(@text, kind, desk.sheet.context)
+  live is_ready = @batch.problems.is_empty() and not @batch.entries.is_empty()
+
+  action open_file(files: List<File>) {
+    restart if running
+
+    file = files.first() else return
+    if await Files.read_text(file) is some(contents) {
+      @text = contents
+    } else {
+      toasts.show(
+        "That isn't a text file. Save the sheet as CSV UTF-8, or paste its cells.",
+        kind: :error,
+      )
+    }
+  }
+
+  fn add_all() {
+    if not @is_ready { return }
+    desk.add_entries(@batch.entries)
+    on.close()
+  }
+
+  <FormDialog
+    title="Import {words_for(kind).title.lower_ascii()}"
+    is_dirty={not @text.is_blank()}
+    on.close={on.close()}
+  >
+    <form on.submit={add_all()}>
+      <p class="muted">
+        "Paste cells from a spreadsheet, or drop a CSV file here. The first line names the columns, in any order: "
+        <b>{suggested_columns(kind).join(", ")}</b>
+      </p>
+      <uploads.DropZone class="stack" on.files={open_file(value)}>
+        <textarea
+          aria-label="Rows to import"
+          wrap="off"
+          spellcheck="false"
+          autofocus
+          value={edit @text}
+        ></textarea>
+      </uploads.DropZone>
+      if not @batch.problems.is_empty() {
+        <Problems problems={@batch.problems}/>
+      } else if @is_ready {
+        <Preview entries={@batch.entries} remarks={@batch.remarks}/>
+      }
+      <footer>
+        <uploads.FileButton
+          class="apart"
+          accept=".csv,.tsv,.txt"
+          multiple={false}
+          on.files={open_file(value)}
+        >
+          <Icon name={icons.file_up}/>"Choose a file"
+        </uploads.FileButton>
+        <button type="button" class="ghost" on.click={on.close()}>"Cancel"</button>
+        <button class="primary" disabled={not @is_ready}>"Add these"</button>
+      </footer>
+    </form>
+  </FormDialog>
+}
+
+view Problems(problems: [Text]) {
+  <div class="verdict danger" role="alert">
+    for at, problem in problems[..min(problems.size, most_problems_shown)] key at {
+      <p>{problem}</p>
+    }
+    if problems.size > most_problems_shown {
+      <p>"And {problems.size - most_problems_shown} more."</p>
+    }
+  </div>
+}
+
+view Preview(entries: [Entry], remarks: [Text]) {
+  live trial = worksheet.try_adding(desk.shop, desk.month, entries)
+
+  (sheet, lines) = @trial
+  repeats = lines.count(line => line.twin is not none)
+  doubtful = lines.count(line => not line.doubts.is_empty())
+
+  <div class="verdict" role="status">
+    <p>
+      <b>{entries.size.with_noun("entry", "entries")}</b>
+      ", with {rupees(entries.sum(entry => entry.tax.total()))} of tax. Cash to pay would be "
+      <b>{rupees(sheet.account.set_off.cash.total())}</b>
+    </p>
+    if doubtful > 0 { <p class="warning">"{doubtful} would raise a question."</p> }
+    if repeats > 0 {
+      <p class="warning">"{repeats} may have been entered already."</p>
+    }
+    for at, remark in remarks key at { <p class="muted">{remark}</p> }
+  </div>
+}
