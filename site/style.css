@@ -84,3 +84,12 @@ h1, h2 { font-family: var(--font-heading); letter-spacing: 0 }
 /* What a form would do to the return, if it were saved. */
 .verdict { display: grid; gap: 0.4rem; align-content: center; min-height: 3rem; padding: 0.6rem 0.8rem; border-radius: var(--radius); background: var(--muted); border: 1px solid var(--border) }
 .verdict p { margin: 0 }
+
+@media print {
+  body { background: none }
+  main { padding: 0 }
+  .top-bar, .tab-bar, .month-picker, .notice, .sheet-title button { display: none }
+  .sheet { padding: 0; border: 0 }
+  .figures :is(th, td) { height: auto; padding-block: 0.25rem }
+  .figures :is(th, td):not(:first-child) { width: 6.5rem }
+}

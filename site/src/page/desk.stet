@@ -92,6 +92,13 @@ fn change_shop(make_change: pure fn(edit Shop)) {
 
 pub fn add_shop(profile: Profile) { open_shop(change_book(saved => saved.add(Shop { profile }))) }
 
+// Opens the first shop that's added, and returns how many were.
+pub fn add_missing_shops(shops: List<Shop>) -> Int {
+  ids = change_book(saved => saved.add_missing(shops))
+  if ids.first() is some(id) { open_shop(id) }
+  ids.size
+}
+
 pub fn set_profile(profile: Profile) { change_shop(it => it.profile = profile) }
 
 pub fn remove_shop(id: Int) { change_book(saved => saved.remove(id)) }

@@ -20,3 +20,15 @@
 @media screen and (max-width: 56rem) {
   .summary { grid-template-columns: minmax(0, 1fr) }
 }
+
+@media screen {
+  .printed-questions { display: none }
+}
+
+@media print {
+  .summary { grid-template-columns: 14rem minmax(0, 1fr) }
+  .cash-due { padding: 0 1rem 0 0; background: none; color: inherit }
+  .cash-due .amount { font-size: 1.75rem; color: inherit }
+  .cash-due button { display: none }
+  .part, .printed-questions li { break-inside: avoid }
+}

@@ -18,6 +18,7 @@ pub view Overview(on.answer) {
       <Figures figures={table}/>
     </section>
   }
+  <PrintedQuestions/>
   <p class="muted footnote">
     "Worked out by editable sample rules, to the paisa. The GST portal rounds to whole rupees. Reverse charge, exports, cess, interest and late fees aren't covered."
   </p>
@@ -52,4 +53,20 @@ view CashDue(on.answer) {
       </footer>
     }
   </section>
+}
+
+// On the screen the questions have a tab of their own, but on paper they follow the figures.
+view PrintedQuestions() {
+  if not desk.open_questions.is_empty() {
+    <section class="printed-questions">
+      <h2>"Questions for the shopkeeper"</h2>
+      <ol>
+        for question in desk.open_questions key question.line.entry.id {
+          <li>
+            <b>"{question.subject}. "</b>"{question.asks.join(" ")} " <i>{question.meanwhile}</i>
+          </li>
+        }
+      </ol>
+    </section>
+  }
 }

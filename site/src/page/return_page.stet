@@ -1,10 +1,12 @@
 // One shop's return for one month, in tabs.
+import icons { Icon }
 import widgets/tabs
 import ../tax/calendar { month_title }
 import ../tax/money { rupees }
 import ./desk
 import ./entry_form { EntryDialog }
 import ./entry_list { EntryList }
+import ./files
 import ./months { EarlierMonthNotice, MonthPicker }
 import ./overview { Overview }
 import ./question_list { QuestionList }
@@ -55,7 +57,16 @@ pub view ReturnPage() {
           }
         }
       </tabs.Tabs>
-      if @section != :worksheet {
+      if @section == :worksheet {
+        <div class="row">
+          <button class="ghost" on.click={files.download_worksheet()}>
+            <Icon name={icons.download}/>"Download CSV"
+          </button>
+          <button class="ghost" on.click={Window.print()}>
+            <Icon name={icons.printer}/>"Print"
+          </button>
+        </div>
+      } else {
         <p class="running-total" role="status">
           "Cash to pay " <b>{rupees(desk.sheet.account.set_off.cash.total())}</b>
         </p>

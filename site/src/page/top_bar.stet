@@ -3,6 +3,7 @@ import icons { Icon }
 import widgets/dialog
 import widgets/menus
 import ../tax/calendar { month_title }
+import ./backup_form { BackupForm }
 import ./desk
 import ./shop_form
 
@@ -37,6 +38,8 @@ pub view TopBar() {
 }
 
 view ShopMenu() {
+  var shows_backups = false
+
   <menus.Menu class="on-cover" aria-label="Shops">
     view label() {
       <Icon name={icons.store}/> "Shops" <Icon name={icons.chevron_down}/>
@@ -56,7 +59,10 @@ view ShopMenu() {
       <menus.MenuItem on.click={remove_month()}>"Remove this month…"</menus.MenuItem>
     }
     <menus.MenuItem on.click={remove_shop()}>"Remove this shop…"</menus.MenuItem>
+    <hr/>
+    <menus.MenuItem on.click={@shows_backups = true}>"Backups…"</menus.MenuItem>
   </menus.Menu>
+  if @shows_backups { <BackupForm on.close={@shows_backups = false}/> }
 }
 
 action remove_month() {

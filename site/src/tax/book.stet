@@ -33,3 +33,19 @@ pub fn Book.remove(edit self, id: Int) {
   if @clients.all(client => client.id == id) { _ = @add(sample_shop()) }
   @clients.retain(client => client.id != id)
 }
+
+// Returns the shops in a backup, or none if it's damaged or isn't one.
+pub fn read_backup(text: Str) -> List<Shop>? {
+  shops = (try json.try_decode<Book>(text)).clients.map(client => client.shop)
+  if shops.all(it => it.has_no_repeats()) { shops } else { none }
+}
+
+// Adds each shop that isn't here already just as it is, and returns their ids.
+pub fn Book.add_missing(edit self, shops: [Shop]) -> List<Int> {
+  var ids = List<Int>()
+  for other in shops {
+    if not @clients.any(client => client.shop == other) { ids.push(@add(other)) }
+  }
+
+  ids
+}

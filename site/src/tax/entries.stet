@@ -58,7 +58,7 @@ pub data Entry {
   against: Text = "",            // The number of the invoice that a supplier's credit note reduces.
 
   accepted: List<Doubt> = [],
-} where max(max(value, tax.interstate), max(tax.central, tax.state)) <= max_entered
+} where value <= max_entered and tax.could_be_entered()
 
 pub type EntryKey = summary(id: Int) | document(Kind, DocumentKey)
 

@@ -1,5 +1,5 @@
 // The three headings that tax falls under, and sums of money that are kept apart by heading.
-import ./money { Amount, Rupees }
+import ./money { Amount, Rupees, max_entered }
 
 pub table Heading | label: Str   | word: Str    | code: Str {
   interstate      | "Interstate" | "interstate" | "IGST"
@@ -32,6 +32,10 @@ pub fn Amounts.add(edit self, heading: Heading, change: Rupees) {
 }
 
 pub fn Amounts.total(self) -> Amount { @interstate + @central + @state }
+
+pub fn Amounts.could_be_entered(self) -> Bool {
+  max(@interstate, max(@central, @state)) <= max_entered
+}
 
 pub fn Amounts.plus(self, other: Amounts) -> Amounts {
   claim every heading: Heading {

@@ -107,7 +107,7 @@ fn counted_row(label: Str, lines: [Line]) -> Row {
   lines_row(label, lines.filter(line => line.is_counted()))
 }
 
-fn lines_row(label: Str, lines: [Line]) -> Row {
+pub fn lines_row(label: Str, lines: [Line]) -> Row {
   var tax = Amounts {}
   for line in lines { tax = tax.plus(line.tax) }
   Row { ..row(label, tax), value: lines.sum(line => line.entry.value) }

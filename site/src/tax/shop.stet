@@ -16,7 +16,7 @@ pub data Profile {
   home: State,
   first_month: YearMonth,
   opening_credit: Amounts,
-} where is_in_range(first_month)
+} where is_in_range(first_month) and opening_credit.could_be_entered()
 
 // GST began in July 2017.
 pub fn is_in_range(month: YearMonth) -> Bool {
@@ -89,3 +89,15 @@ pub fn Shop.change(edit self, id: Int, make_change: fn(edit Entry)) -> ignorable
 
   false
 }
+
+// The page never repeats an id, a rate or a step, but a file that's been edited by hand may.
+pub fn Shop.has_no_repeats(self) -> Bool {
+  ids = @months.flat_map(month => month.entries.map(entry => entry.id))
+  are_distinct(ids)
+    and ids.all(id => id < @next_id)
+    and @months.all(
+      month => are_distinct(month.rules.rates) and are_distinct(month.rules.order.steps)
+    )
+}
+
+fn are_distinct<T: Key + Copy + Owned>(items: [T]) -> Bool { Set.of(items).size == items.size }

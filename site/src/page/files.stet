@@ -1,0 +1,31 @@
+// What goes into files, and comes back from them.
+import browser
+import json
+import widgets/toasts
+import ../tax/book { read_backup }
+import ../tax/exporting { worksheet_csv }
+import ./desk
+
+pub fn download_worksheet() {
+  name = "{desk.shop.profile.gstin}-{desk.sheet.context.month}.csv"
+  Files.download(File([worksheet_csv(desk.shop.profile, desk.sheet)], name))
+}
+
+pub fn download_backup() {
+  Files.download(File([json.encode(desk.book)], "shop-returns.json"))
+}
+
+pub action restore_backup(files: List<File>) {
+  queue if running
+
+  file = files.first() else return
+  shops = read_backup(await Files.read_text(file) else "")
+    else return toasts.show("That isn't a backup from this page.", kind: :error)
+
+  added = desk.add_missing_shops(shops)
+  if added == 0 {
+    return toasts.show("Everything in that backup is here already.")
+  }
+
+  toasts.show("Added {added.with_noun("shop", "shops")} from the backup.", kind: :success)
+}

@@ -1,0 +1,42 @@
+// Writes a worksheet for a spreadsheet: its tables, what became of each entry, and the questions.
+import csv
+import ./calendar { month_title }
+import ./headings { Heading }
+import ./questions { questions }
+import ./register { Line }
+import ./report { Row, tables }
+import ./shop { Profile }
+import ./worksheet { Worksheet }
+
+pub fn worksheet_csv(profile: Profile, sheet: Worksheet) -> Text {
+  amount_titles = ["Taxable value"] + Heading.all.map(heading => Text(heading.code)) + ["Total"]
+  var out = csv.Writer.for_people(',')
+  out.write_row([profile.name, profile.gstin, "GST return for {month_title(sheet.context.month)}"])
+  for table in tables(sheet) {
+    begin_part(edit out, [table.title] + amount_titles)
+    for row in table.rows { out.write_row(cells(row)) }
+  }
+
+  begin_part(edit out, ["Entries"] + amount_titles + ["Date", "Outcome"])
+  for line in sheet.lines() { out.write_row(entry_cells(line)) }
+
+  begin_part(edit out, ["Questions"])
+  for question in questions(sheet) { out.write_row([question.subject, question.asks.join(" ")]) }
+
+  // Excel needs this mark to read the file as UTF-8.
+  "\u{feff}{out.take_text()}"
+}
+
+fn begin_part(edit out: csv.Writer, titles: [Text]) {
+  out.write_row(["", ""])
+  out.write_row(titles)
+}
+
+fn cells(row: Row) -> List<Text> {
+  value = row.value.map(it => "{it}") else ""
+  [row.label, value, "{row.interstate}", "{row.central}", "{row.state}", "{row.total()}"]
+}
+
+fn entry_cells(line: Line) -> List<Text> {
+  cells(report.lines_row(line.entry.title(), [line])) + ["{line.entry.date}", line.outcome.name]
+}
