@@ -23,7 +23,7 @@
 [data-tone="cash"] { --tone: var(--cash) }
 [data-tone="carried"] { --tone: var(--input) }
 
-body { background: var(--desk) }
+html, body { background: var(--desk) }
 main { max-width: 74rem; margin: 0 auto; padding: 1.5rem 1.25rem 4rem }
 h1, h2 { font-family: var(--font-heading); letter-spacing: 0 }
 
@@ -65,9 +65,7 @@ h1, h2 { font-family: var(--font-heading); letter-spacing: 0 }
 .badge[data-outcome="refused"] { background: var(--destructive-soft); color: var(--destructive) }
 .badge[data-outcome="duplicate"] { background: var(--tint-1); color: var(--ink-1) }
 
-/* The worksheet's tables line up with each other from the right. */
 .figures { font-variant-numeric: tabular-nums }
-.figures :is(th, td):not(:first-child) { width: 9.5rem }
 .figures tr.sum { --row-background: var(--selected); font-weight: 700 }
 
 .form-dialog { width: 44rem; max-width: calc(100vw - 1.5rem) }
@@ -85,9 +83,35 @@ h1, h2 { font-family: var(--font-heading); letter-spacing: 0 }
 .verdict { display: grid; gap: 0.4rem; align-content: center; min-height: 3rem; padding: 0.6rem 0.8rem; border-radius: var(--radius); background: var(--muted); border: 1px solid var(--border) }
 .verdict p { margin: 0 }
 
+/* The worksheet's tables line up with each other from the right. */
+@media screen and (min-width: 60rem) {
+  .figures :is(th, td):not(:first-child) { width: 9.5rem }
+}
+
+/* On a tablet, an entry's value and rate make way for its outcome. */
+@media screen and (min-width: 40.01rem) and (max-width: 60rem) {
+  .entries :is(th, td):is(:nth-last-child(5), :nth-last-child(6)) { display: none }
+}
+
+@media screen and (max-width: 40rem) {
+  main { padding: 1rem 0.75rem 3rem }
+  .top-bar { padding: 0 0.75rem }
+  .top-bar .brand { line-height: 1.15 }
+  .return-title h1 { font-size: 1.45rem }
+  .tab-bar { row-gap: 0.6rem; justify-content: end; border: 0 }
+  .tab-bar [role="tablist"] { display: grid; grid-template-columns: repeat(3, 1fr); flex-basis: 100%; gap: 0 }
+  .tab-bar [role="tab"] { justify-content: center; border-bottom: 1px solid var(--border) }
+  .sheet { padding: 1rem }
+  .fields:first-child { grid-template-columns: minmax(0, 1fr) }
+
+  /* A row is a card here, and has no need of the headings that are empty. */
+  .sheet td:has(> .nil) { display: none }
+  .figures tr { padding-inline: 0.5rem }
+}
+
 @media print {
-  body { background: none }
-  main { padding: 0 }
+  html, body { background: none }
+  main { padding: 0 0.75rem }
   .top-bar, .tab-bar, .month-picker, .notice, .sheet-title button { display: none }
   .sheet { padding: 0; border: 0 }
   .figures :is(th, td) { height: auto; padding-block: 0.25rem }

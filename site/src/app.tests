@@ -56,3 +56,12 @@ test "the picture shows what pays what, and says why credit is left" {
     "₹4,190.40 of central credit is carried forward, since the rules don't let it pay state tax.",
   ]
 }
+
+test "every tab fits a phone" {
+  tab = open_tab("/")
+  tab.resize(360, 740)
+  for name in ["Sales", "Purchases", "Credit notes", "Questions 6", "Rules", "Worksheet"] {
+    tab.click(name)
+    expect not tab.overflows_horizontally(css("html"))
+  }
+}

@@ -20,7 +20,7 @@ pub view BackupForm(on.close) {
           "Choose a backup"
         </uploads.FileButton>
       </uploads.DropZone>
-      <button class="ghost" on.click={on.close()}>"Close"</button>
+      <div class="row"><button class="end" on.click={on.close()}>"Close"</button></div>
     </div>
   </dialog.Dialog>
 }

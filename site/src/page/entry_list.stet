@@ -11,7 +11,7 @@ import ../tax/money { Percent, Rupees, percent }
 import ../tax/register { Line, Outcome }
 import ./desk
 import ./entry_form
-import ./figures { figure_or_dash }
+import ./figures { Figure }
 import ./import_form { ImportForm }
 import ./wording { outcome_label, words_for }
 
@@ -134,11 +134,11 @@ view Cell(row: Listed, field: Str) {
       " " <small>{row.place}</small>
     </div>
     "date" => <div>{row.number} " " <small>{short_date(row.date)}</small></div>
-    "value" => "{figure_or_dash(row.value)}"
+    "value" => <Figure amount={row.value}/>
     "rate" => "{percent(row.rate)}"
-    "interstate" => "{figure_or_dash(row.interstate)}"
-    "central" => "{figure_or_dash(row.central)}"
-    "state" => "{figure_or_dash(row.state)}"
+    "interstate" => <Figure amount={row.interstate}/>
+    "central" => <Figure amount={row.central}/>
+    "state" => <Figure amount={row.state}/>
     else => <div>
       <span class="badge" data-outcome={row.result}>{row.outcome}</span> " "
       <small class="warning">{row.doubts}</small>

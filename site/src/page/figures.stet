@@ -7,11 +7,11 @@ import ../tax/report { Row, Table }
 
 data Cells {
   label: Text,
-  value: Text,
-  interstate: Text,
-  central: Text,
-  state: Text,
-  total: Text,
+  value: Rupees?,
+  interstate: Rupees,
+  central: Rupees,
+  state: Rupees,
+  total: Rupees,
   is_sum: Bool,
 }
 
@@ -20,17 +20,33 @@ Cells is fields.Fields
 fn cells(row: Row) -> Cells {
   Cells {
     label: row.label,
-    value: row.value.map(figure_or_dash) else "",
-    interstate: figure_or_dash(row.interstate),
-    central: figure_or_dash(row.central),
-    state: figure_or_dash(row.state),
-    total: figure_or_dash(row.total()),
+    value: row.value,
+    interstate: row.interstate,
+    central: row.central,
+    state: row.state,
+    total: row.total(),
     is_sum: row.weight == :sum,
   }
 }
 
-pub fn figure_or_dash(amount: Rupees) -> Text {
-  if amount == 0 { "–" } else { figure(amount) }
+// A dash is easier to skip over than 0.00.
+pub view Figure(amount: Rupees) {
+  if amount == 0 { <span class="nil">"–"</span> } else { "{figure(amount)}" }
+}
+
+view Cell(row: Cells, field: Text) {
+  match field {
+    "label" => "{row.label}"
+    "value" => if row.value is some(amount) {
+      <Figure amount={amount}/>
+    } else {
+      <span class="nil"></span>
+    }
+    "interstate" => <Figure amount={row.interstate}/>
+    "central" => <Figure amount={row.central}/>
+    "state" => <Figure amount={row.state}/>
+    else => if row.total == 0 { "–" } else { "{figure(row.total)}" }
+  }
 }
 
 fn columns(table: Table) -> List<data_table.Column> {
@@ -53,9 +69,15 @@ fn amount_column(field: Str, label: Str) -> data_table.Column {
 pub view Figures(figures: Table) {
   live table = data_table.table(figures.rows.map(cells), row => row.label, columns(figures))
 
-  <data_table.Table table={@table} label={figures.title} class="figures" cards={false}>
+  <data_table.Table table={@table} label={figures.title} class="figures">
     view row(index, row) {
-      <data_table.TableRow table={@table} index={index} row={row} class.sum={row.record.is_sum}/>
+      <data_table.TableRow
+        table={@table}
+        index={index}
+        row={row}
+        cell={Cell}
+        class.sum={row.record.is_sum}
+      />
     }
   </data_table.Table>
 }

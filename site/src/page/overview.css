@@ -6,7 +6,7 @@
 .cash-due .amount { font-size: 2.5rem; font-weight: 700; line-height: 1.25; color: var(--gold); overflow-wrap: anywhere }
 .cash-due .when { opacity: 0.85 }
 .cash-due dl { display: block; margin-top: 1.25rem; font-variant-numeric: tabular-nums }
-.cash-due dl div { display: flex; justify-content: space-between; gap: 1rem; padding: 0.45rem 0; border-top: 1px solid #ffffff26 }
+.cash-due dl div { display: flex; align-items: baseline; justify-content: space-between; gap: 1rem; padding: 0.45rem 0; border-top: 1px solid #ffffff26 }
 .cash-due :is(dt, dd) { margin: 0; color: inherit }
 .cash-due footer { display: grid; gap: 0.6rem; margin-top: auto; padding-top: 1rem }
 .cash-due footer p { margin: 0 }

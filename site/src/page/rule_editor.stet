@@ -10,7 +10,7 @@ import ../tax/rules { ClosingMonth, sample_rules }
 import ../tax/set_off { Step, sample_order }
 import ./controls { Remark }
 import ./desk
-import ./figures { figure_or_dash }
+import ./figures { Figure }
 
 live current = desk.sheet.context.rules
 
@@ -82,7 +82,7 @@ view StepOrder() {
         <span class="badge" data-tone={step.credit.name}>{step.credit.code}</span>
         " pays "
         <span class="badge" data-tone={step.tax.name}>{step.tax.code}</span>
-        " " <b>{figure_or_dash(@transfers.filter(it => it.step == step).sum(it => it.amount))}</b>
+        " " <b><Figure amount={@transfers.filter(it => it.step == step).sum(it => it.amount)}/></b>
       </span>
     }
   </Sortable>
