@@ -39,13 +39,7 @@ pub view EntryFields(edit draft: EntryDraft, problems: [Problem]) {
   </div>
   <div class="fields">
     <Typed draft={edit @draft} field={:value} problems={problems} inputmode="decimal"/>
-    <Typed
-      draft={edit @draft}
-      field={:rate}
-      problems={problems}
-      inputmode="decimal"
-      hint="Listed: {@context.rules.rates.map(percent).join(", ")}"
-    />
+    <Typed draft={edit @draft} field={:rate} problems={problems} hint={rate_hint(@draft)}/>
   </div>
   <div class="fields">
     for heading in Heading.all {
@@ -81,6 +75,11 @@ pub view EntryFields(edit draft: EntryDraft, problems: [Problem]) {
       "It's listed in GSTR-2B"
     </label>
   }
+}
+
+fn rate_hint(draft: EntryDraft) -> Text {
+  listed = desk.sheet.context.rules.rates.map(percent).join(", ")
+  if draft.kind == :sale { listed } else { "{listed} or “mixed”" }
 }
 
 fn gstin_hint(draft: EntryDraft) -> Text {

@@ -100,3 +100,22 @@ test "Escape asks before it throws away a half-filled form" {
   tab.press("escape")
   expect tab.count(css("dialog")) == 0
 }
+
+test "a bill with several rates is entered once, with its totals" {
+  tab = open_tab("/")
+  start_invoice(tab, "KC/2026/118", "1,000")
+  fill(tab, [("Rate (%)", "5")])
+  expect verdict(tab)[1].contains("Is it one bill with several rates?")
+  tab.click("Cancel")
+
+  tab.click("Change invoice KC/2026/118 from Kaveri Cables")
+  fill(tab, [("Taxable value", "2,41,000"), ("Rate (%)", "Mixed")])
+  tab.click("Take the tax from the rate")
+  tab.click("Save")
+  expect tab.is_visible("With several rates, enter the tax as billed.")
+  fill(tab, [("Central tax (CGST)", "21,625"), ("State tax (SGST)", "21,625")])
+  tab.click("Save")
+  expect rows(tab, "Purchase invoices")[1]
+    .ends_with("2,41,000.00 Mixed – 21,625.00 21,625.00 Claimed")
+  expect cash_due(tab) == "₹23,554.60"
+}

@@ -23,7 +23,7 @@ data Listed {
   number: Text,
   date: Date,
   value: Rupees,
-  rate: Percent,
+  rate: Percent?,
   interstate: Rupees,
   central: Rupees,
   state: Rupees,
@@ -135,7 +135,7 @@ view Cell(row: Listed, field: Str) {
     </div>
     "date" => <div>{row.number} " " <small>{short_date(row.date)}</small></div>
     "value" => <Figure amount={row.value}/>
-    "rate" => "{percent(row.rate)}"
+    "rate" => if row.rate is some(rate) { "{percent(rate)}" } else { "Mixed" }
     "interstate" => <Figure amount={row.interstate}/>
     "central" => <Figure amount={row.central}/>
     "state" => <Figure amount={row.state}/>

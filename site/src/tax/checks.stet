@@ -45,11 +45,17 @@ pub fn Context.raises(self, entry: Entry, doubt: Doubt) -> Bool {
     :too_early => entry.kind != :sale and entry.date.year_month() > @month
     :not_in_statement => is_purchase and @rules.needs_statement and not entry.is_in_statement
     :uneven_halves => @supply(entry) == :local and @differ(entry.tax.central, entry.tax.state)
-    :wrong_amount => @differ(entry.tax.total(), tax_on(entry.value, entry.rate))
-    :unknown_rate => not @rules.rates.has(entry.rate)
+    :wrong_amount => @differ(entry.tax.total(), @expected_tax(entry))
+    :unknown_rate => entry.rate is some(rate) and not @rules.rates.has(rate)
     // These take other entries to find, which is the register's job.
     :duplicate | :lookalike | :unknown_invoice => false
   }
+}
+
+// Of a bill with several rates, all that's known is that its tax can't be above the highest one's.
+pub fn Context.expected_tax(self, entry: Entry) -> Amount {
+  if entry.rate is some(rate) { return tax_on(entry.value, rate) }
+  min(entry.tax.total(), tax_on(entry.value, @rules.rates.max() else 0))
 }
 
 fn Context.differ(self, one: Amount, other: Amount) -> Bool {
@@ -90,8 +96,8 @@ fn Context.total_to_count(self, entry: Entry) -> Amount {
   billed = entry.tax.total()
   if not @is_open(entry, :wrong_amount) { return billed }
   match entry.kind {
-    :sale => max(billed, tax_on(entry.value, entry.rate))
-    :customer_note => min(billed, tax_on(entry.value, entry.rate))
+    :sale => max(billed, @expected_tax(entry))
+    :customer_note => min(billed, @expected_tax(entry))
     :purchase | :supplier_note => billed
   }
 }

@@ -65,3 +65,9 @@ test "where the bill and the rate disagree, the tax isn't underpaid" {
   expect context().tax_to_count(Entry { ..customer_note(), tax: high }) == sale().tax
   expect context().tax_to_count(Entry { ..sale(), tax: low, accepted: [:wrong_amount] }) == low
 }
+
+test "a bill with several rates is doubted only if its tax is above the highest listed rate" {
+  mixed = Entry { ..purchase(), rate: none }
+  expect doubts(Entry { ..mixed, tax: Amounts { central: 200, state: 200 } }) == []
+  expect doubts(Entry { ..mixed, tax: Amounts { central: 201, state: 201 } }) == [:wrong_amount]
+}

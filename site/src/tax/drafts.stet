@@ -60,7 +60,7 @@ fn text_of(entry: Entry, field: Field) -> Text {
     :category => entry.category.name
     :in_statement => if entry.is_in_statement { "yes" } else { "no" }
     :value => "{entry.value}"
-    :rate => entry.rate.text().without_trailing_zeros()
+    :rate => entry.rate_text().trim_suffix("%")
     :interstate => "{entry.tax.interstate}"
     :central => "{entry.tax.central}"
     :state => "{entry.tax.state}"
@@ -84,6 +84,11 @@ pub fn EntryDraft.read(self, context: Context) -> Reading {
 
 pub fn EntryDraft.is_tax_blank(self) -> Bool { tax_fields.all(field => @trimmed(field).is_empty()) }
 
+// Sales are summed up rate by rate, but a bill may have several.
+fn EntryDraft.is_mixed(self) -> Bool {
+  @kind != :sale and @trimmed(:rate).equals_no_case_ascii("mixed")
+}
+
 // Returns what the rate comes to under the right headings, once enough has been typed to know.
 pub fn EntryDraft.tax_by_rate(self, context: Context) -> Amounts? {
   supply = try context.supply_with(@kind, @trimmed(:gstin), read_state(@trimmed(:destination)))
@@ -100,7 +105,8 @@ fn EntryDraft.problem(self, field: Field) -> Text? {
     :destination if not text.is_empty() and read_state(text) is none => "That isn't a state."
     :category if read_category(text) is none => "That isn't one of the categories."
     :in_statement if read_answer(text) is none => "Write yes or no."
-    :rate if read_rate(text) is none => "Enter a percentage, such as 18."
+    :rate if @is_mixed() and @is_tax_blank() => "With several rates, enter the tax as billed."
+    :rate if not @is_mixed() and read_rate(text) is none => "Enter a percentage, such as 18."
     :value if read_amount(text) is none => not_an_amount
     :interstate | :central | :state if read_optional_amount(text) is none => not_an_amount
     else => none
@@ -117,7 +123,7 @@ fn EntryDraft.as_billed(self, context: Context) -> Entry? {
     number: @trimmed(:number),
     date: if @kind == :sale { context.month.last_day() } else { try read_date(@trimmed(:date)) },
     value: try read_amount(@trimmed(:value)),
-    rate: try read_rate(@trimmed(:rate)),
+    rate: read_rate(@trimmed(:rate)),
     tax: Amounts {
       interstate: try read_optional_amount(@trimmed(:interstate)),
       central: try read_optional_amount(@trimmed(:central)),

@@ -13,7 +13,7 @@ fn faulty_fields(reading: Reading) -> List<Field> {
 test "an entry that's opened and saved is unchanged" {
   for entry in [
     Entry { ..sale(), date: day("2026-12-31"), destination: :goa, rate: 0.25 },
-    Entry { ..purchase(), category: :food, is_in_statement: false },
+    Entry { ..purchase(), category: :food, is_in_statement: false, rate: none },
     customer_note(),
     supplier_note(),
   ] {

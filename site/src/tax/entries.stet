@@ -2,7 +2,7 @@
 import time { Date }
 import ./headings { Amounts }
 import ./identity { DocumentKey, document_key }
-import ./money { Amount, Rate, max_entered }
+import ./money { Amount, Rate, max_entered, percent }
 import ./states { State }
 
 pub table Kind  | noun: Str     | is_from_supplier: Bool {
@@ -47,7 +47,7 @@ pub data Entry {
   number: Text = "",  // A sales summary has none.
   date: Date,
   value: Amount,
-  rate: Rate,
+  rate: Rate?,   // This is none for a bill that has goods at several rates.
   tax: Amounts,  // As it was billed, whether or not that's right.
 
   destination: State? = none,  // Where the shop sent the goods, or none for its own state.
@@ -80,6 +80,8 @@ pub fn Entry.title(self) -> Text {
     :purchase | :supplier_note => "{@kind.noun} {@number} from {@name}"
   }
 }
+
+pub fn Entry.rate_text(self) -> Text { @rate.map(percent) else "mixed" }
 
 pub fn Entry.has_accepted(self, doubt: Doubt) -> Bool {
   doubt.can_be_accepted and @accepted.has(doubt)

@@ -2,7 +2,7 @@
 import ./calendar { month_title, short_date }
 import ./checks { Context }
 import ./entries { Doubt, Entry }
-import ./money { percent, rupees, tax_on }
+import ./money { percent, rupees }
 import ./register { Line, Twin }
 import ./worksheet { Worksheet }
 
@@ -64,12 +64,17 @@ fn ask(doubt: Doubt, line: Line, context: Context) -> Text {
     :not_in_statement =>
       "It isn't in your GSTR-2B statement. Can you ask the supplier to report it?"
     :uneven_halves => "Central tax is {rupees(entry.tax.central)} and state tax is {rupees(entry.tax.state)}, but they should be equal. What does the bill say?"
-    :wrong_amount => "{percent(entry.rate)} of {rupees(entry.value)} is {rupees(tax_on(entry.value, entry.rate))}, but the tax billed is {rupees(entry.tax.total())}. Which is right?"
-    :unknown_rate => "{percent(entry.rate)} isn't one of the listed rates. Is that the right rate?"
+    :wrong_amount => ask_amount(entry, context)
+    :unknown_rate => "{entry.rate_text()} isn't one of the listed rates. Is that the right rate?"
     :unknown_invoice if entry.against.is_blank() => "It names no invoice. Which invoice is it for?"
     :unknown_invoice =>
       "Its invoice, {entry.against}, isn't on file. Was credit claimed on that invoice?"
   }
+}
+
+fn ask_amount(entry: Entry, context: Context) -> Text {
+  rate = entry.rate.map(percent) else "The highest listed rate"
+  "{rate} of {rupees(entry.value)} is {rupees(context.expected_tax(entry))}, but the tax billed is {rupees(entry.tax.total())}. Which is right?"
 }
 
 fn ask_heading(line: Line, context: Context) -> Text {
@@ -91,6 +96,10 @@ fn ask_duplicate(line: Line, context: Context) -> Text {
   other = twin(line).entry
   repeats = "It repeats {twin_title(line, context)}"
   if other.tax == line.entry.tax { return "{repeats}. Is it the same one, handed in twice?" }
+  if other.rate != line.entry.rate {
+    return "{repeats}, at another rate. Is it one bill with several rates? If so it's entered once, with its totals and the rate “mixed”."
+  }
+
   "{repeats}, whose tax is {rupees(other.tax.total())}, and is different from this one's. Which is right?"
 }
 

@@ -195,7 +195,7 @@ fn reference(issuer: Str, number: Str, year: Int) -> Text {
 fn likenesses(entry: Entry) -> List<Text> {
   party = if entry.kind.is_from_supplier { gstin.tidy(entry.gstin) } else { outline(entry.name) }
   kind = entry.kind.name
-  amounts = "{entry.value} {entry.rate} {entry.destination?.code else ""}"
+  amounts = "{entry.value} {entry.rate_text()} {entry.destination?.code else ""}"
   same_day = "{kind} day {party} {entry.date} {amounts}"
   if entry.kind == :sale { return [same_day] }
   [
