@@ -72,6 +72,7 @@ h1, h2 { font-family: var(--font-heading); letter-spacing: 0 }
 .form-dialog form { gap: 0.75rem; max-width: none }
 .form-dialog footer .apart { margin-inline-end: auto }
 .fields { display: grid; grid-template-columns: repeat(auto-fit, minmax(9rem, 1fr)); align-items: start; gap: 0.75rem }
+.fields .supplier { display: grid; gap: 0.3125rem }
 .fields:empty { display: none }
 .fields :is(input, select) { width: 100% }
 .tax-hint { margin: -0.35rem 0 0; font-size: 0.85rem }

@@ -1,10 +1,12 @@
 // The fields of the entry form. Which of them are drawn depends on the entry's kind.
+import widgets/combobox
 import ../tax/drafts { EntryDraft, Field, Problem, has_field }
 import ../tax/entries { Category }
 import ../tax/gstin
 import ../tax/headings { Heading }
 import ../tax/money { figure, percent }
 import ../tax/states { State }
+import ../tax/suppliers { Supplier, known_suppliers, matching }
 import ./controls { Remark }
 import ./desk
 import ./wording { field_label }
@@ -14,7 +16,11 @@ pub view EntryFields(edit draft: EntryDraft, problems: [Problem]) {
   live by_rate = if @draft.is_tax_blank() { @draft.tax_by_rate(@context) } else { none }
 
   <div class="fields">
-    <Typed draft={edit @draft} field={:name} problems={problems} id="entry-name" autofocus/>
+    if @draft.kind.is_from_supplier {
+      <SupplierField draft={edit @draft} problem={problem_with(:name, problems)}/>
+    } else {
+      <Typed draft={edit @draft} field={:name} problems={problems} id="entry-name" autofocus/>
+    }
     <Typed
       draft={edit @draft}
       field={:gstin}
@@ -90,10 +96,44 @@ fn gstin_hint(draft: EntryDraft) -> Text {
   "{gstin.home_state(typed)?.label else ""}, so it's {supply.name}"
 }
 
+fn problem_with(field: Field, problems: [Problem]) -> Text? {
+  problems.first_where(it => it.field == field)?.message
+}
+
+view SupplierField(edit draft: EntryDraft, problem: Text?) {
+  live known = known_suppliers(desk.shop)
+
+  fn pick(supplier: Supplier) {
+    @draft.texts[:name] = supplier.name
+    @draft.texts[:gstin] = supplier.gstin
+    @draft.texts[:category] = supplier.category.name
+  }
+
+  <div class="supplier">
+    <label for="entry-name">"Supplier"</label>
+    <combobox.Combobox
+      id="entry-name"
+      aria-label="Supplier"
+      aria-invalid={if problem is not none { "true" }}
+      autofocus
+      no_options=""
+      text={@draft.text(:name)}
+      options={matching(@known, @draft.text(:name))}
+      on.input={@draft.texts[:name] = value}
+      on.pick={pick(value)}
+    >
+      view row(supplier) {
+        "{supplier.name} " <small class="muted">{supplier.gstin}</small>
+      }
+    </combobox.Combobox>
+    <Remark problem={problem}/>
+  </div>
+}
+
 view Typed(edit draft: EntryDraft, field: Field, problems: [Problem], hint: Str = "", ...input) {
   if has_field(@draft.kind, field) {
     label = field_label(@draft.kind, field)
-    problem = problems.first_where(it => it.field == field)?.message
+    problem = problem_with(field, problems)
     <label>
       {label}
       <input

@@ -119,3 +119,12 @@ test "a bill with several rates is entered once, with its totals" {
     .ends_with("2,41,000.00 Mixed – 21,625.00 21,625.00 Claimed")
   expect cash_due(tab) == "₹23,554.60"
 }
+
+test "picking a known supplier fills in the GSTIN and the category" {
+  tab = open_tab("/")
+  tab.click("Purchases")
+  tab.click("Add a purchase invoice")
+  fill(tab, [("Supplier", "mys")])
+  tab.click("Mysuru Properties 29AAAFM0004D1Z2")
+  expect tab.value("Supplier's GSTIN") == "29AAAFM0004D1Z2" and tab.value("Category") == "services"
+}

@@ -101,6 +101,7 @@ fn EntryDraft.problem(self, field: Field) -> Text? {
   match field {
     :name if text.is_empty() => "This can't be blank."
     :number if squeezed(text).is_empty() => "Enter the number that's printed on it."
+    :date if text.is_empty() => "Enter its date."
     :date if read_date(text) is none => "Enter a real date, with the day before the month."
     :destination if not text.is_empty() and read_state(text) is none => "That isn't a state."
     :category if read_category(text) is none => "That isn't one of the categories."
