@@ -100,7 +100,17 @@ view EntryForm(id: Int?, start: EntryDraft, on.close) {
 
 // What saving the entry would do to the return.
 view Verdict(id: Int?, entry: Entry) {
-  live trial = worksheet.try_out(desk.shop, desk.month, id, entry)
+  var tried = entry
+
+  live trial = worksheet.try_out(desk.shop, desk.month, id, @tried)
+
+  // A trial works out every month again, which is too slow for each key once a shop is large.
+  task follow_typing {
+    restart on entry
+
+    await sleep(250ms)
+    @tried = entry
+  }
 
   (sheet, found) = @trial
 

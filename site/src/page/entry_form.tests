@@ -1,9 +1,7 @@
-import test_tabs { BrowserTab, css, open_tab }
-import ./steps { cash_due, fill, rows, start_invoice }
+import test_tabs { css, open_tab }
+import ./steps { cash_due, fill, rows, start_invoice, verdict }
 
 with test_tabs
-
-fn verdict(tab: BrowserTab) -> List<Text> { tab.texts(css(".verdict p")) }
 
 test "a new invoice takes its tax from the rate, lowers the cash due, and outlasts a reload" {
   tab = open_tab("/")
@@ -35,6 +33,7 @@ test "correcting an invoice's heading releases its credit" {
   tab.click("Change invoice CS-2210 from Chola Switchgear")
   expect verdict(tab)[0] == "Held back Cash to pay would be ₹23,579.60"
   tab.click("Take the tax from the rate")
+  expect verdict(tab) == ["Claimed Cash to pay would be ₹14,219.60"]
   tab.click("Save")
   expect cash_due(tab) == "₹14,219.60" and rows(tab, "Purchase invoices").size == 9
 }

@@ -1,5 +1,5 @@
 import test_tabs { css, open_tab }
-import ./steps { cash_due, rows, start_invoice }
+import ./steps { cash_due, rows, start_invoice, verdict }
 
 with test_tabs
 
@@ -25,7 +25,7 @@ test "an invoice that December claimed is caught in January" {
   tab = open_tab("/")
   tab.click("Start January 2027")
   start_invoice(tab, "KC/ 2026/ 118", "2,40,000")
-  expect tab.texts(css(".verdict p"))[1]
+  expect verdict(tab)[1]
     == "It repeats invoice KC/2026/118 from Kaveri Cables in the December 2026 return. Is it the same one, handed in twice?"
   tab.click("Save")
   tab.click("Worksheet")

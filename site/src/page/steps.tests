@@ -1,5 +1,5 @@
 // What the page tests share.
-import test_tabs { BrowserTab, css }
+import test_tabs { BrowserTab, css, wait }
 
 // The worksheet shows this in its own box, and the other tabs show it beside their bar.
 pub fn cash_due(tab: BrowserTab) -> Text {
@@ -43,4 +43,10 @@ pub fn add_shop(tab: BrowserTab) {
     ("Year", "2026"),
   ])
   tab.click("Save")
+}
+
+// Returns what the entry form says of its entry, once the typing has paused.
+pub fn verdict(tab: BrowserTab) -> List<Text> {
+  wait(1s)
+  tab.texts(css(".verdict p"))
 }

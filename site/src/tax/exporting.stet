@@ -9,15 +9,14 @@ import ./shop { Profile }
 import ./worksheet { Worksheet }
 
 pub fn worksheet_csv(profile: Profile, sheet: Worksheet) -> Text {
-  amount_titles = ["Taxable value"] + Heading.all.map(heading => Text(heading.code)) + ["Total"]
   var out = csv.Writer.for_people(',')
   out.write_row([profile.name, profile.gstin, "GST return for {month_title(sheet.context.month)}"])
   for table in tables(sheet) {
-    begin_part(edit out, [table.title] + amount_titles)
+    begin_part(edit out, [table.title] + amount_titles())
     for row in table.rows { out.write_row(cells(row)) }
   }
 
-  begin_part(edit out, ["Entries"] + amount_titles + ["Date", "Outcome"])
+  begin_part(edit out, ["Entries"] + amount_titles() + ["Date", "Outcome"])
   for line in sheet.lines() { out.write_row(entry_cells(line)) }
 
   begin_part(edit out, ["Questions"])
@@ -25,6 +24,10 @@ pub fn worksheet_csv(profile: Profile, sheet: Worksheet) -> Text {
 
   // Excel needs this mark to read the file as UTF-8.
   "\u{feff}{out.take_text()}"
+}
+
+fn amount_titles() -> List<Text> {
+  ["Taxable value"] + Heading.all.map(heading => Text(heading.code)) + ["Total"]
 }
 
 fn begin_part(edit out: csv.Writer, titles: [Text]) {
