@@ -65,3 +65,13 @@ test "every tab fits a phone" {
     expect not tab.overflows_horizontally(css("html"))
   }
 }
+
+test "clicking and typing at random never breaks the page" {
+  set_time_limit(180s)
+  tab = open_tab("/")
+  for name in ["Purchases", "Credit notes", "Rules"] {
+    tab.reload()
+    tab.click(name)
+    tab.run_random_steps(40)
+  }
+}

@@ -19,14 +19,20 @@ data Snapshot { book: Book, place: Place }
 var history = undo.History<Snapshot>.new(max_steps: 50)
 
 // Undo would erase what another tab has saved since, so its history ends there.
-live store =
-  storage.slot("shops", sample_book(), area: :unsent, on.outside_change: @history.clear())
+live store = storage.slot(
+  "shops",
+  sample_book(),
+  area: :unsent,
+  shows_notice: false,
+  on.outside_change: @history.clear(),
+)
 
 // Each tab has its own place, which outlasts a reload.
 live chosen = storage.slot<Place?>("place", none, area: :session)
 
 pub live book = @store.value
 pub live is_unreadable = @store.is_unreadable
+pub live has_save_failed = @store.has_failed
 pub live can_undo = @history.can_undo()
 pub live can_redo = @history.can_redo()
 pub live place = nearest_place(@book, @chosen.value)

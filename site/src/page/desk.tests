@@ -52,3 +52,16 @@ test "the page says so if what was saved can't be read" {
   tab.reload()
   expect tab.has_text(css(".notice"), "can't be read")
 }
+
+test "a full browser is reported, and the work can still be backed up" {
+  tab = open_tab("/")
+  tab.set_storage_full(true)
+  start_invoice(tab, "KC/2026/140", "10,000")
+  tab.click("Save")
+  expect tab.is_visible(
+    "The last change isn't saved, since this browser's storage is full or off. Download a backup, and then remove a shop that's no longer needed."
+  )
+  choose(tab, "Backups…")
+  tab.click("Download a backup of all shops")
+  expect tab.downloads()[0].text().contains("KC/2026/140")
+}

@@ -62,32 +62,33 @@ view Answers(line: Line) {
 
   <div class="answers">
     if line.doubts.has(:not_in_statement) and line.outcome == :held {
-      <button
-        class="small"
-        aria-label="It's in GSTR-2B now: {title}"
-        on.click={desk.mark_reported(id)}
-      >
-        "It's in GSTR-2B now"
-      </button>
+      <Answer label="It's in GSTR-2B now" about={title} on.give={desk.mark_reported(id)}/>
     }
     if line.doubts.all(doubt => doubt.can_be_accepted) {
-      <button
-        class="small"
-        aria-label="Accept as it is: {title}"
-        on.click={desk.set_accepted(id, line.entry.accepted + line.doubts)}
-      >
-        "Accept as it is"
-      </button>
+      <Answer
+        label="Accept as it is"
+        about={title}
+        on.give={desk.set_accepted(id, line.entry.accepted + line.doubts)}
+      />
     }
     if line.doubts.has(:duplicate) or line.doubts.has(:lookalike) {
-      <button class="small" aria-label="Delete this copy: {title}" on.click={desk.remove_entry(id)}>
-        "Delete this copy"
-      </button>
+      <Answer label="Delete this copy" about={title} on.give={desk.remove_entry(id)}/>
     }
     <button class="small ghost" aria-label="Change {title}" on.click={entry_form.open(line.entry)}>
       <Icon name={icons.pencil}/>"Change"
     </button>
   </div>
+}
+
+// An answer takes its row away, so the second click of a double click would answer the next one.
+view Answer(label: Str, about: Str, on.give) {
+  <button
+    class="small"
+    aria-label="{label}: {about}"
+    on.click={if event.click_count <= 1 { on.give() }}
+  >
+    {label}
+  </button>
 }
 
 // What the consultant has overruled stays in sight, and can be taken back.
@@ -105,13 +106,11 @@ view Accepted() {
               {questions.subject(entry)} " "
               <small>{entry.accepted.map(it => Text(it.label)).join(", ")}</small>
             </div>
-            <button
-              class="small"
-              aria-label="Ask again: {entry.title()}"
-              on.click={desk.set_accepted(entry.id, [])}
-            >
-              "Ask again"
-            </button>
+            <Answer
+              label="Ask again"
+              about={entry.title()}
+              on.give={desk.set_accepted(entry.id, [])}
+            />
           </li>
         }
       </ul>

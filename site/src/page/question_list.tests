@@ -66,3 +66,11 @@ test "the questions are copied as a numbered message" {
   expect lines[0] == "Questions for Lakshmi Electricals (sample), December 2026 GST return"
   expect lines[17] == "6. Invoice 88 from Udupi Caterers, 26 Dec 2026" and lines.size == 19
 }
+
+test "a double click answers one question, and not the one that moves up in its place" {
+  tab = open_questions()
+  tab.resize(1280, 900)
+  expect tab.bounding_box("Accept as it is: invoice YW-3067 from Yamuna Wires").height > 0.0
+  tab.double_click("It's in GSTR-2B now: invoice NL/455 from Nandi Lighting")
+  expect cash_due(tab) == "₹20,519.60" and tab.count(css(".question")) == 5
+}

@@ -36,11 +36,7 @@ pub view ReturnPage() {
       </hgroup>
       <MonthPicker/>
     </header>
-    if desk.is_unreadable {
-      <p class="alert danger notice" role="alert">
-        "What this browser had saved can't be read, so this is the sample."
-      </p>
-    }
+    <StorageNotices/>
     <EarlierMonthNotice/>
     <div class="tab-bar">
       <tabs.Tabs
@@ -87,4 +83,17 @@ pub view ReturnPage() {
     </tabs.Panel>
   </main>
   <EntryDialog/>
+}
+
+view StorageNotices() {
+  if desk.is_unreadable {
+    <p class="alert danger notice" role="alert">
+      "What this browser had saved can't be read, so this is the sample."
+    </p>
+  }
+  if desk.has_save_failed {
+    <p class="alert danger notice" role="alert">
+      "The last change isn't saved, since this browser's storage is full or off. Download a backup, and then remove a shop that's no longer needed."
+    </p>
+  }
 }
