@@ -27,6 +27,11 @@ pub fn Context.supply(self, entry: Entry) -> Supply? {
 }
 
 pub fn Context.supply_with(self, kind: Kind, supplier: Str, destination: State?) -> Supply? {
+  // A supply from a supplier is local just if their GSTIN is registered in the shop's state.
+  claim if kind.is_from_supplier and result is not none {
+    gstin.home_state(supplier) is some(state) and (result == :local) == (state == @home)
+  }
+
   if try @state_of(kind, supplier, destination) == @home { :local } else { :interstate }
 }
 

@@ -92,6 +92,20 @@ pub spec fn Line.is_sound(self, context: Context) -> Bool {
   }
 }
 
+// The shop never claims credit that an officer would strike out at a glance, whatever has been
+// accepted: from a supplier with no valid GSTIN, under the wrong heading, or for a blocked
+// category.
+pub proof fn claims_stand_up(line: Line, context: Context) {
+  require line.is_sound(context) and line.is_counted() and line.entry.kind == :purchase
+
+  claim if context.supply(line.entry) returns supply {
+    (supply == :local and line.tax.interstate == 0)
+      or (supply == :interstate and line.tax.central == 0 and line.tax.state == 0)
+  }
+
+  claim not context.rules.blocked.has(line.entry.category)
+}
+
 fn Register.judge(self, entry: Entry, context: Context) -> Line {
   claim result.entry == entry and result.is_sound(context)
   claim if result.is_counted() { not @counted.has(entry.key()) }
