@@ -3,6 +3,7 @@ import ../tax/calendar { due_date, short_date }
 import ../tax/headings { Heading }
 import ../tax/money { rupees }
 import ../tax/report
+import ../tax/rules { sample_rules }
 import ./desk
 import ./figures { Figures }
 import ./flow { Flow }
@@ -20,7 +21,12 @@ pub view Overview(on.answer) {
   }
   <PrintedQuestions/>
   <p class="muted footnote">
-    "Worked out by editable sample rules, to the paisa. The GST portal rounds to whole rupees. Reverse charge, exports, cess, interest and late fees aren't covered."
+    if desk.sheet.context.rules == sample_rules {
+      "Worked out by the sample rules, to the paisa. "
+    } else {
+      "Worked out by rules that differ from the samples, to the paisa. "
+    }
+    "The GST portal rounds to whole rupees. Reverse charge, exports, cess, interest and late fees aren't covered."
   </p>
 }
 

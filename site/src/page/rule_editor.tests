@@ -1,5 +1,5 @@
 import test_tabs { BrowserTab, css, open_tab }
-import ./steps { cash_due }
+import ./steps { cash_due, fill, start_invoice }
 
 with test_tabs
 
@@ -69,4 +69,23 @@ test "a rate that's taken off the list holds its invoices back, until it's typed
   tab.type("Listed rates", "5")
   tab.press("enter")
   expect cash_due(tab) == "₹23,579.60" and tab.is_disabled("Go back to the sample rules")
+}
+
+test "the worksheet says when its rules aren't the samples" {
+  tab = open_tab("/")
+  expect tab.has_text(css(".footnote"), "by the sample rules")
+  for target in ["Rules", "Equipment", "Worksheet"] { tab.click(target) }
+  expect tab.has_text(css(".footnote"), "by rules that differ from the samples")
+}
+
+test "a later closing month lets an old invoice be claimed" {
+  tab = open_tab("/")
+  start_invoice(tab, "KC/2025/300", "10,000")
+  fill(tab, [("Date", "2026-03-31")])
+  tab.click("Save")
+  tab.click("Rules")
+  for (month, cash) in [("November", "₹23,579.60"), ("December", "₹22,679.60")] {
+    tab.type("Last return to claim the year before", month)
+    expect cash_due(tab) == cash
+  }
 }
