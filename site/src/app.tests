@@ -57,6 +57,20 @@ test "the picture shows what pays what, and says why credit is left" {
   ]
 }
 
+test "the band of cash runs from its bar to the bar of the tax that it pays" {
+  tab = open_tab("/")
+  band = tab.bounding_box(css("path[data-tone=cash]"))
+  cash = tab.bounding_box(css(".sources [data-tone=cash]"))
+  tax = tab.bounding_box(css(".uses [data-tone=state]"))
+  expect (band.y + band.height - (cash.y + cash.height)).abs() < 1.0
+  expect (band.y + cash.height - (tax.y + tax.height)).abs() < 1.0
+
+  // It starts at the left, level with the cash, which is below the tax.
+  path = tab.attribute(css("path[data-tone=cash]"), "d") else ""
+  start = path.words().list()[1].to_float() else panic("a path begins with a point")
+  expect (tab.bounding_box(css(".picture")).y + start - cash.y).abs() < 1.0
+}
+
 test "every tab fits a phone" {
   tab = open_tab("/")
   tab.resize(360, 740)

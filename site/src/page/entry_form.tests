@@ -127,3 +127,10 @@ test "picking a known supplier fills in the GSTIN and the category" {
   tab.click("Mysuru Properties 29AAAFM0004D1Z2")
   expect tab.value("Supplier's GSTIN") == "29AAAFM0004D1Z2" and tab.value("Category") == "services"
 }
+
+test "an invoice that isn't in GSTR-2B is held back" {
+  tab = open_tab("/")
+  start_invoice(tab, "KC/2026/140", "10,000")
+  tab.click("It's listed in GSTR-2B")
+  expect verdict(tab)[0] == "Held back Cash to pay would be ₹23,579.60"
+}

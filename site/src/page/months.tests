@@ -46,3 +46,14 @@ test "a form is saved in the month that it was opened in, whatever another tab d
   expect cash_due(tab) == "₹22,679.60"
   expect rows(other, "Credit ledger")[0] == "Opening credit – 5,090.40 – 5,090.40"
 }
+
+test "a month's rules pass to the next, and not to the one before" {
+  tab = open_tab("/")
+  for target in ["Start January 2027", "Rules", "Equipment", "Start February 2027"] {
+    tab.click(target)
+  }
+
+  expect tab.is_checked("Equipment")
+  tab.type("Month", "December 2026")
+  expect not tab.is_checked("Equipment")
+}

@@ -80,15 +80,21 @@ view Answers(line: Line) {
   </div>
 }
 
-// An answer takes its row away, so the second click of a double click would answer the next one.
+// An answer takes its row away, so without this a double click would answer the next one too.
+action pause_answers() {
+  skip if running
+
+  await sleep(500ms)
+}
+
 view Answer(label: Str, about: Str, on.give) {
-  <button
-    class="small"
-    aria-label="{label}: {about}"
-    on.click={if event.click_count <= 1 { on.give() }}
-  >
-    {label}
-  </button>
+  fn give() {
+    if pause_answers.running { return }
+    pause_answers()
+    on.give()
+  }
+
+  <button class="small" aria-label="{label}: {about}" on.click={give()}>{label}</button>
 }
 
 // What the consultant has overruled stays in sight, and can be taken back.

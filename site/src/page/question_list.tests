@@ -1,4 +1,4 @@
-import test_tabs { BrowserTab, css, open_tab }
+import test_tabs { BrowserTab, css, open_tab, wait }
 import ./steps { cash_due, fill }
 
 with test_tabs
@@ -36,6 +36,7 @@ test "only a matter of judgment can be accepted, and that can be taken back" {
   expect cash_due(tab) == "₹18,089.60"
   expect tab.texts(css(".accepted div"))
     == ["Invoice YW-3067 from Yamuna Wires, 18 Dec 2026 Tax doesn't match rate"]
+  wait(1s)
   tab.click("Ask again: invoice YW-3067 from Yamuna Wires")
   expect cash_due(tab) == "₹23,579.60"
 }
@@ -70,7 +71,12 @@ test "the questions are copied as a numbered message" {
 test "a double click answers one question, and not the one that moves up in its place" {
   tab = open_questions()
   tab.resize(1280, 900)
-  expect tab.bounding_box("Accept as it is: invoice YW-3067 from Yamuna Wires").height > 0.0
-  tab.double_click("It's in GSTR-2B now: invoice NL/455 from Nandi Lighting")
+  tab.point_at("It's in GSTR-2B now: invoice NL/455 from Nandi Lighting", 100.0, 10.0)
+  for _ in 0..2 {
+    tab.pointer_down()
+    tab.pointer_up()
+    wait(100ms)
+  }
+
   expect cash_due(tab) == "₹20,519.60" and tab.count(css(".question")) == 5
 }

@@ -113,3 +113,30 @@ test "over any months, each invoice that has a sound copy is claimed exactly onc
     expect claimed.count(it => it == Rupees(invoice)) == if is_sound { 1 } else { 0 }
   }
 }
+
+test "a doubtful note to a customer doesn't lower the tax" {
+  expect outcomes([Entry { ..customer_note(), date: day("2027-01-01") }]) == [:held]
+  expect outcomes([Entry { ..customer_note(), date: day("2026-03-31") }]) == [:refused]
+  expect outcomes([customer_note(), Entry { ..customer_note(), number: "CN-1" }])
+    == [:counted, :held]
+}
+
+test "a supplier's note takes credit back however old it is, but not before its month" {
+  expect outcomes([Entry { ..supplier_note(), date: day("2025-01-01") }]) == [:counted]
+  expect outcomes([Entry { ..supplier_note(), date: day("2027-01-01") }]) == [:held]
+}
+
+test "a supplier's note finds an invoice of the financial year before" {
+  var register = Register()
+  _ = lines_of(edit register, [unreported()])
+  april = Entry { ..supplier_note(), date: day("2027-04-02") }
+  expect lines_of(edit register, [april], "2027-04")[0].outcome == :waiting
+}
+
+test "a supplier's note doesn't wait on a lookalike, or without a valid GSTIN" {
+  expect outcomes([purchase(), purchase("K-1"), supplier_note()]) == [:counted, :held, :counted]
+
+  var register = Register()
+  _ = lines_of(edit register, [Entry { ..purchase(), gstin: "" }])
+  expect lines_of(edit register, [Entry { ..supplier_note(), gstin: "" }])[0].is_counted()
+}
