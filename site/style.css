@@ -37,24 +37,60 @@ h1, h2 { font-family: var(--font-heading); letter-spacing: 0 }
   color: var(--on-cover);
 }
 
-.top-bar .brand { display: flex; align-items: center; gap: 0.5rem; margin-right: auto; color: inherit; font-weight: 600 }
+.top-bar .brand {
+  display: flex;
+  align-items: center;
+  gap: 0.5rem;
+  margin-right: auto;
+  color: inherit;
+  font-weight: 600;
+}
+
 .top-bar .brand svg { color: var(--gold) }
 .on-cover { border: 0; background: #ffffff1a; color: var(--on-cover) }
 .on-cover:hover { background: #ffffff30 }
 .on-cover:disabled { opacity: 0.45 }
 .on-cover svg { color: inherit }
 
-.return-title { display: flex; flex-wrap: wrap; align-items: center; justify-content: space-between; gap: 0.75rem 1.5rem; margin-bottom: 1rem }
+.return-title {
+  display: flex;
+  flex-wrap: wrap;
+  align-items: center;
+  justify-content: space-between;
+  gap: 0.75rem 1.5rem;
+  margin-bottom: 1rem;
+}
+
 .return-title h1 { font-size: 1.9rem; overflow-wrap: anywhere }
 
-.tab-bar { display: flex; flex-wrap: wrap; align-items: center; gap: 0 1rem; border-bottom: 1px solid var(--input) }
+.tab-bar {
+  display: flex;
+  flex-wrap: wrap;
+  align-items: center;
+  gap: 0 1rem;
+  border-bottom: 1px solid var(--input);
+}
+
 .tab-bar [role="tablist"] { flex: 1 1 auto; min-width: 0; border: 0; box-shadow: none }
 .running-total { margin: 0; color: var(--muted-foreground) }
-.running-total b { color: var(--foreground); font-size: 1.15rem; font-variant-numeric: tabular-nums }
+
+.running-total b {
+  color: var(--foreground);
+  font-size: 1.15rem;
+  font-variant-numeric: tabular-nums;
+}
 
 /* A sheet of paper on the desk. */
 .sheets { display: grid; grid-template-columns: minmax(0, 1fr); gap: 1rem; padding-top: 1rem }
-.sheet { min-width: 0; padding: 1.25rem; border: 1px solid var(--border); border-radius: 12px; background: var(--card) }
+
+.sheet {
+  min-width: 0;
+  padding: 1.25rem;
+  border: 1px solid var(--border);
+  border-radius: 12px;
+  background: var(--card);
+}
+
 .sheet h2 { font-size: 1.25rem }
 .sheet tr:not(:hover) { --row-background: var(--card) }
 .sheet-title { display: flex; flex-wrap: wrap; align-items: center; gap: 0.5rem }
@@ -71,7 +107,14 @@ h1, h2 { font-family: var(--font-heading); letter-spacing: 0 }
 .form-dialog { width: 44rem; max-width: calc(100vw - 1.5rem) }
 .form-dialog form { gap: 0.75rem; max-width: none }
 .form-dialog footer .apart { margin-inline-end: auto }
-.fields { display: grid; grid-template-columns: repeat(auto-fit, minmax(9rem, 1fr)); align-items: start; gap: 0.75rem }
+
+.fields {
+  display: grid;
+  grid-template-columns: repeat(auto-fit, minmax(9rem, 1fr));
+  align-items: start;
+  gap: 0.75rem;
+}
+
 .fields .supplier { display: grid; gap: 0.3125rem }
 .fields:empty { display: none }
 .fields :is(input, select) { width: 100% }
@@ -81,7 +124,17 @@ h1, h2 { font-family: var(--font-heading); letter-spacing: 0 }
 .notice { margin-bottom: 0.75rem }
 
 /* What a form would do to the return, if it were saved. */
-.verdict { display: grid; gap: 0.4rem; align-content: center; min-height: 3rem; padding: 0.6rem 0.8rem; border-radius: var(--radius); background: var(--muted); border: 1px solid var(--border) }
+.verdict {
+  display: grid;
+  gap: 0.4rem;
+  align-content: center;
+  min-height: 3rem;
+  padding: 0.6rem 0.8rem;
+  border-radius: var(--radius);
+  background: var(--muted);
+  border: 1px solid var(--border);
+}
+
 .verdict p { margin: 0 }
 
 /* The worksheet's tables line up with each other from the right. */
@@ -100,7 +153,14 @@ h1, h2 { font-family: var(--font-heading); letter-spacing: 0 }
   .top-bar .brand { line-height: 1.15 }
   .return-title h1 { font-size: 1.45rem }
   .tab-bar { row-gap: 0.6rem; justify-content: end; border: 0 }
-  .tab-bar [role="tablist"] { display: grid; grid-template-columns: repeat(3, 1fr); flex-basis: 100%; gap: 0 }
+
+  .tab-bar [role="tablist"] {
+    display: grid;
+    grid-template-columns: repeat(3, 1fr);
+    flex-basis: 100%;
+    gap: 0;
+  }
+
   .tab-bar [role="tab"] { justify-content: center; border-bottom: 1px solid var(--border) }
   .sheet { padding: 1rem }
   .fields:first-child { grid-template-columns: minmax(0, 1fr) }

@@ -5,7 +5,22 @@ path { fill: var(--tone); opacity: 0.35; transition: opacity 0.15s }
 path:hover { opacity: 0.7 }
 
 ul { position: relative; margin: 0; padding: 0; list-style: none }
-li { position: absolute; inset-inline: 0; display: flex; flex-direction: column; justify-content: center; min-height: 1px; margin: 0; padding: 0 0.6rem; font-size: 0.85rem; line-height: 1.25; white-space: nowrap; color: var(--muted-foreground) }
+
+li {
+  position: absolute;
+  inset-inline: 0;
+  display: flex;
+  flex-direction: column;
+  justify-content: center;
+  min-height: 1px;
+  margin: 0;
+  padding: 0 0.6rem;
+  font-size: 0.85rem;
+  line-height: 1.25;
+  white-space: nowrap;
+  color: var(--muted-foreground);
+}
+
 li b { color: var(--foreground); font-size: 0.95rem; font-variant-numeric: tabular-nums }
 .sources li { align-items: end; border-right: 8px solid var(--tone) }
 .uses li { border-left: 8px solid var(--tone) }
