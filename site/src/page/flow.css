@@ -1,4 +1,5 @@
 .flow-chart { display: flex; flex-direction: column; gap: 0.75rem }
+.empty { margin: auto }
 .picture { display: grid; grid-template-columns: 8.5rem minmax(0, 1fr) 8.5rem; margin: auto 0 }
 svg { width: 100%; height: 100%; min-height: 0; overflow: visible }
 path { fill: var(--tone); opacity: 0.35; transition: opacity 0.15s }

@@ -13,6 +13,10 @@ pub view Flow(done: SetOff) {
       <p class="empty">
         "There's no tax or credit yet. Begin by entering the month's sales and purchases."
       </p>
+    } else if done.transfers.is_empty() and done.cash.total() == 0 {
+      <p class="empty">
+        "No tax is due so far, so all {rupees(done.credit_left.total())} of credit is carried forward."
+      </p>
     } else {
       <div class="picture" style.height="{@layout.height}px">
         <Bars bars={@layout.sources} class="sources" aria-label="Paid from"/>

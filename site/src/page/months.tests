@@ -8,6 +8,7 @@ test "the next month opens with the credit carried forward and the invoices that
   tab.click("Start January 2027")
   expect tab.is_visible("Brought forward 3 entries that were held back.")
   expect cash_due(tab) == "₹0.00" and tab.is_visible("Usually due by 20 Feb 2027")
+  expect tab.is_visible("No tax is due so far, so all ₹4,190.40 of credit is carried forward.")
   expect rows(tab, "Credit ledger")[0] == "Opening credit – 4,190.40 – 4,190.40"
 
   tab.click("Answer 3 questions")
