@@ -36,7 +36,7 @@ without a panic, is only tested.
 | Opening credit plus new credit equals credit used plus credit carried forward, to the paisa, under every heading. Each month opens with what the one before carried forward. | account, worksheet |
 | Credit never offsets a heading that the month's rules forbid. | set_off, worksheet |
 | All the tax due is paid by credit or in cash, and none in cash while there's credit left that may pay it. | account, set_off |
-| An invoice is never claimed twice, in one month or in two. It's known by its supplier's GSTIN, its number and its financial year, and spaces in the number make no difference. | register, worksheet, identity |
+| An invoice is never claimed twice, in one month or in two. It's known by its supplier's GSTIN, its number and its financial year, and spaces in the number make no difference. | register, worksheet, entries |
 | The credit from purchases is just the tax billed on the invoices that are claimed. None of those is in a blocked category, under the wrong heading for its supplier's state, or from a GSTIN that was found invalid. | worksheet, register, checks |
 
 ## What's only tested
@@ -45,17 +45,18 @@ without a panic, is only tested.
 - That capitals, tabs, and no-break or invisible spaces in a number make no difference either.
 - That the steps are taken in their order, and that the sample order leaves the least cash that the
   law allows, which is compared with a search of every way to divide small amounts.
-- Telling a valid GSTIN and its state, the checks on rates, amounts, dates and GSTR-2B, and finding
-  lookalikes.
+- Telling a valid GSTIN and its state, finding a date's financial year, the checks on rates, amounts,
+  dates and GSTR-2B, and finding lookalikes.
 - The totals of sales and credit notes, and which month a credit note counts in.
 - Reading what's typed or imported, the questions, saving, and all that's drawn or downloaded. Page
   tests compare the sample's figures with ones worked by hand.
 
 ## Where the brief is silent
 
-- **A doubt never lowers the tax.** A doubtful invoice is held back. A sale or a credit note under
+- **Doubts err toward paying.** A doubtful invoice is held back. A sale or a credit note under
   the wrong heading is counted under the right one. If its tax doesn't match its rate, a sale counts
-  for the higher figure, a note to a customer for the lower, and a supplier's note as billed.
+  for the higher figure, a note to a customer for the lower, and a supplier's note as billed. A note
+  that's dated after the month is held until its own.
 - **The consultant may accept** an odd amount, uneven halves, an unlisted rate, a lookalike, or a
   note whose invoice isn't on file, until the entry is next changed. Nothing else can be overruled.
 - **A lookalike** has another's number but for punctuation or zeros, or its number and amount, or

@@ -72,6 +72,17 @@ pub fn Entry.key(self) -> EntryKey {
   }
 }
 
+// An invoice that's entered again is the same invoice, even if its number is spaced differently.
+pub proof fn respaced_is_the_same(one: Entry, other: Entry) {
+  require one.kind == :purchase and other.kind == :purchase
+  require one.gstin == other.gstin and one.date == other.date
+  require one.number.char_list().filter(c => c != ' ')
+    == other.number.char_list().filter(c => c != ' ')
+  claim one.key() == other.key()
+
+  identity.spacing_is_ignored(one.gstin, one.number, other.number, one.date)
+}
+
 // Names the entry in a sentence, as in "invoice KE/42 from Kaveri Electricals".
 pub fn Entry.title(self) -> Text {
   match @kind {
