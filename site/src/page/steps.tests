@@ -34,12 +34,12 @@ pub fn choose(tab: BrowserTab, item: Str) {
   tab.click(css("[role^=menuitem]", text: item))
 }
 
-pub fn add_shop(tab: BrowserTab) {
+pub fn add_shop(tab: BrowserTab, first_month: Str = "November") {
   tab.click("Add a shop")
   fill(tab, [
     ("Shop's name", " Patil Stores"),
     ("Shop's GSTIN", "27 aapfu0939f1zv"),
-    ("First month to prepare", "November"),
+    ("First month to prepare", first_month),
     ("Year", "2026"),
   ])
   tab.click("Save")

@@ -1,0 +1,149 @@
+// What a consultant sees when a shopkeeper sends the same purchase list again.
+import test_tabs { BrowserTab, css, open_tab, wait }
+import ./steps { add_shop, cash_due, fill }
+
+with test_tabs
+
+const header = "Name,GSTIN,Number,Date,Taxable value,Rate,IGST,CGST,SGST"
+const cables = "Pune Cables,27AAAFK0001A1ZH,PC/101,03/12/2026,200000,18,,18000,18000"
+const motors = "Pune Motors,27AAAFK0002A1ZG,PM/77,10/12/2026,100000,18,,9000,9000"
+
+// It's December 2026, with one sale, and both invoices have been imported once.
+fn open_shop() -> BrowserTab {
+  tab = open_tab("/")
+  add_shop(tab, first_month: "December")
+  add_sale(tab)
+  _ = import_lines(tab, [header, cables, motors])
+  expect cash_due(tab) == "₹36,000.00"
+  tab
+}
+
+fn add_sale(tab: BrowserTab) {
+  tab.click("Sales")
+  tab.click("Add a sales summary")
+  fill(tab, [("Description", "Counter"), ("Taxable value", "5,00,000"), ("Rate (%)", "18")])
+  tab.click("Save")
+}
+
+fn start_january(tab: BrowserTab) {
+  tab.click("Start January 2027")
+  add_sale(tab)
+}
+
+// Returns the warnings that the preview gave.
+fn import_lines(tab: BrowserTab, lines: [Str]) -> List<Text> {
+  tab.click("Purchases")
+  tab.click("Import purchase invoices")
+  tab.type("Rows to import", lines.join("\n"))
+  warnings = tab.texts(css(".verdict .warning"))
+  tab.click("Add these")
+  warnings
+}
+
+fn type_motors(tab: BrowserTab, number: Str, category: Str) {
+  tab.click("Purchases")
+  tab.click("Add a purchase invoice")
+  fill(tab, [
+    ("Supplier", "Pune Motors"), ("Supplier's GSTIN", "27AAAFK0002A1ZG"),
+    ("Invoice number", number), ("Date", "2026-12-10"), ("Category", category),
+    ("Taxable value", "1,00,000"), ("Rate (%)", "18"),
+  ])
+  tab.click("Save")
+}
+
+fn set_category(tab: BrowserTab, number: Str, category: Str) {
+  tab.click("Change invoice {number} from Pune Motors")
+  fill(tab, [("Category", category)])
+  tab.click("Save")
+}
+
+fn outcomes(tab: BrowserTab) -> List<Text> {
+  tab.click("Purchases")
+  tab.texts(css("td .badge"))
+}
+
+fn open_questions(tab: BrowserTab) -> List<Text> {
+  tab.click(css("[role=tab]:nth-of-type(5)"))
+  tab.texts(css(".ask"))
+}
+
+fn answer(tab: BrowserTab, label: Str) {
+  _ = open_questions(tab)
+  tab.click(label)
+  wait(1s)
+}
+
+fn december_cash(tab: BrowserTab) -> Text {
+  tab.type("Month", "December 2026")
+  cash = cash_due(tab)
+  tab.type("Month", "January 2027")
+  cash
+}
+
+test "a blocked invoice stays unclaimed when its list is imported again" {
+  tab = open_shop()
+  set_category(tab, "PM/77", "Cars and scooters")
+  expect cash_due(tab) == "₹54,000.00"
+  _ = import_lines(tab, [header, cables, motors])
+  expect cash_due(tab) == "₹54,000.00"
+  expect outcomes(tab) == ["Claimed", "Not claimable", "Entered twice", "Entered twice"]
+  expect open_questions(tab) == [
+    "It repeats invoice PC/101 from Pune Cables. Is it the same one, handed in twice?",
+    "It's entered as “Cars and scooters”, which earns no credit. Is that what it was for?",
+    "It repeats invoice PM/77 from Pune Motors. Is it the same one, handed in twice?",
+    "This copy is entered as “Stock for sale”, but the other as “Cars and scooters”, which earns no credit. What was it for?",
+  ]
+
+  answer(tab, "Delete this copy: invoice PC/101 from Pune Cables")
+  answer(tab, "Delete this copy: invoice PM/77 from Pune Motors")
+  expect cash_due(tab) == "₹54,000.00" and outcomes(tab) == ["Claimed", "Not claimable"]
+  tab.click("Change invoice PM/77 from Pune Motors")
+  expect tab.value("Category") == "vehicles"
+}
+
+test "a blocked copy that's typed later stops the claim, for as long as it's blocked" {
+  tab = open_shop()
+  type_motors(tab, "pm / 77", "Cars and scooters")
+  expect outcomes(tab) == ["Claimed", "Entered twice", "Not claimable"]
+  expect cash_due(tab) == "₹54,000.00"
+  set_category(tab, "pm / 77", "Equipment")
+  expect outcomes(tab) == ["Claimed", "Claimed", "Entered twice"]
+  expect cash_due(tab) == "₹36,000.00"
+}
+
+test "an invoice that December blocked is held in January until that's accepted" {
+  tab = open_shop()
+  set_category(tab, "PM/77", "Cars and scooters")
+  start_january(tab)
+  _ = import_lines(tab, [header, motors.replace("PM/77", "PM / 77")])
+  expect cash_due(tab) == "₹90,000.00" and december_cash(tab) == "₹54,000.00"
+  expect outcomes(tab) == ["Held back"]
+  expect open_questions(tab) == [
+    "The December 2026 return has it as “Cars and scooters”, which earns no credit. Was it really for “Stock for sale”?",
+  ]
+
+  answer(tab, "Accept as it is: invoice PM / 77 from Pune Motors")
+  expect cash_due(tab) == "₹72,000.00" and december_cash(tab) == "₹54,000.00"
+  tab.reload()
+  expect cash_due(tab) == "₹72,000.00"
+  answer(tab, "Ask again: invoice PM / 77 from Pune Motors")
+  expect cash_due(tab) == "₹90,000.00"
+}
+
+test "a blocked copy of an invoice that an earlier month claimed is only a repeat" {
+  tab = open_shop()
+  start_january(tab)
+  type_motors(tab, "PM/77", "Cars and scooters")
+  expect outcomes(tab) == ["Entered twice"]
+  expect cash_due(tab) == "₹90,000.00" and december_cash(tab) == "₹36,000.00"
+}
+
+test "another supplier's invoice is claimed, though it has a blocked one's number" {
+  tab = open_shop()
+  set_category(tab, "PM/77", "Cars and scooters")
+  _ = import_lines(tab, [
+    header,
+    "Pune Cables,27AAAFK0001A1ZH,PM/77,15/12/2026,50000,18,,4500,4500",
+  ])
+  expect outcomes(tab) == ["Claimed", "Not claimable", "Claimed"] and cash_due(tab) == "₹45,000.00"
+}
