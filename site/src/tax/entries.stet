@@ -33,6 +33,7 @@ pub table Doubt    | label: Str               | can_be_accepted: Bool {
   wrong_heading    | "Wrong heading"          | false
   too_early        | "Dated after this month" | false
   not_in_statement | "Not in GSTR-2B"         | false
+  blocked_earlier  | "Blocked in an earlier month" | true
   uneven_halves    | "Uneven halves"          | true
   wrong_amount     | "Tax doesn't match rate" | true
   unknown_rate     | "Unlisted rate"          | true

@@ -56,6 +56,7 @@ fn ask(doubt: Doubt, line: Line, context: Context) -> Text {
     :lookalike => "It looks like {twin_title(line, context)}. Are they really two different ones?"
     :blocked =>
       "It's entered as “{entry.category.label}”, which earns no credit. Is that what it was for?"
+    :blocked_earlier => "An earlier return has it in a blocked category. What was it for?"
     :too_late => "The last return that could include it has passed. Is its date right?"
     :too_early => "It's dated after {month_title(context.month)}. Is its date right?"
     :bad_gstin if entry.gstin.is_blank() => "It has no GSTIN. What is the supplier's GSTIN?"

@@ -4,6 +4,7 @@ import ./checks { Context }
 import ./entries { Entry, Kind }
 import ./headings { Amounts, Heading }
 import ./register { Line, Register, are_apart, counts_once, is_new }
+import ./rules { Rules }
 import ./shop { Month, Shop }
 
 pub data Worksheet {
@@ -27,6 +28,10 @@ pub fn work_out(shop: Shop) -> List<Worksheet> {
   claim every later in 0..result.size {
     every earlier in 0..later { share_no_invoice(result[earlier], result[later]) }
   }
+
+  // A month never claims an invoice that it also has in a blocked category. If an earlier month has
+  // it so, it's claimed only once the consultant has accepted that.
+  claim every at, sheet in result { sheet.heeds_blocked_copies(shop, at) }
 
   var sheets = List<Worksheet>(), register = Register(), waiting = List<Entry>()
   for at, month in shop.months {
@@ -70,6 +75,25 @@ spec fn Worksheet.is_sound(self) -> Bool {
     and counts_once(@purchases)
     and is_total(@account.totals.purchases, @purchases, :purchase)
     and every line in @purchases { line.is_sound(@context) }
+}
+
+spec fn Worksheet.heeds_blocked_copies(self, shop: Shop, at: Size) -> Bool {
+  rules = shop.months[at].rules
+  every line in @purchases {
+    if line.is_counted() {
+      not has_blocked_copy(shop.months[at], line.entry, rules) and every earlier in 0..at {
+        if has_blocked_copy(shop.months[earlier], line.entry, rules) {
+          line.entry.accepted.has(:blocked_earlier)
+        }
+      }
+    }
+  }
+}
+
+spec fn has_blocked_copy(month: Month, invoice: Entry, rules: Rules) -> Bool {
+  any other in month.entries {
+    other.kind == :purchase and other.key() == invoice.key() and rules.blocked.has(other.category)
+  }
 }
 
 spec fn share_no_invoice(earlier: Worksheet, later: Worksheet) -> Bool {

@@ -1,0 +1,86 @@
+// Compares what becomes of an invoice's copies with a plain model, over generated months.
+import ./entries { Category, Entry }
+import ./fixtures { purchase, shop_with }
+import ./headings { Amounts }
+import ./money { Rupees }
+import ./register { Outcome }
+import ./rules { Rules, sample_rules }
+import ./shop { Month, Shop }
+import ./worksheet { work_out }
+
+type Invoice = Int where 1 <= it <= 2
+type Use = Category where it is :stock | :equipment | :vehicles
+type Flaw = sound | unreported | wrong_heading
+
+data Typed { invoice: Invoice, is_spaced: Bool, category: Use, flaw: Flaw, is_accepted: Bool }
+data Period { blocked: List<Use>, copies: List<Typed> } where copies.size <= 5
+type Periods = List<Period> where 1 <= it.size <= 4
+
+fn Typed.entry(self) -> Entry {
+  Entry {
+    ..purchase(if @is_spaced { "k / {@invoice}" } else { "K/{@invoice}" }),
+    value: 1_000 + Rupees(@invoice),  // This keeps the two from looking alike.
+    tax: if @flaw == :wrong_heading { Amounts { interstate: 180 } } else { purchase().tax },
+    category: @category,
+    is_in_statement: @flaw != :unreported,
+    accepted: if @is_accepted { [:blocked_earlier] } else { [] },
+  }
+}
+
+fn shop_of(periods: [Period]) -> Shop {
+  var books = shop_with([])
+  books.months = periods.map(period => Month {
+    rules: Rules { ..sample_rules, blocked: period.blocked.map(it => it) },
+  })
+
+  for at, period in periods { books.add(at, period.copies.map(it => it.entry())) }
+  books
+}
+
+// Returns the position of the one copy that isn't "Entered twice", and what becomes of it, in a
+// month that has some copy of an invoice which hasn't been claimed yet.
+fn standing_copy(period: Period, invoice: Invoice, earlier: [Typed]) -> (Int?, Outcome) {
+  copies = period.copies
+  blocked = copies.find_where(it => it.invoice == invoice and period.blocked.has(it.category))
+  if blocked is some(at) { return (at, :refused) }
+
+  was_blocked = earlier.any(it => it.invoice == invoice and period.blocked.has(it.category))
+  claimable = copies.find_where(
+    it => it.invoice == invoice and it.flaw == :sound and (it.is_accepted or not was_blocked)
+  )
+  if claimable is some(at) { return (at, :counted) }
+  (copies.find_where(it => it.invoice == invoice and it.flaw == :sound), :held)
+}
+
+test "of an invoice's copies, the right one is claimed, held or refused" (periods: Periods) {
+  var earlier = List<Typed>(), claimed = Set<Int>()
+  for month, sheet in work_out(shop_of(periods)) {
+    period = periods[month]
+    lines = sheet.purchases.sorted_by(line => line.entry.id)
+    for invoice in 1..=2 {
+      var standing = List<Int>()
+      for at, line in lines {
+        if period.copies[at].invoice == invoice and line.outcome != :duplicate { standing.push(at) }
+      }
+
+      if claimed.has(invoice) or period.copies.all(it => it.invoice != invoice) {
+        expect standing == []
+        continue
+      }
+
+      (position, outcome) = standing_copy(period, invoice, earlier)
+      expect standing.map(at => lines[at].outcome) == [outcome]
+      if position is some(at) { expect standing == [at] }
+      if outcome == :counted { claimed.add(invoice) }
+    }
+
+    earlier.extend(period.copies)
+  }
+}
+
+test "nothing in a later month changes an earlier month's return" (periods: Periods) {
+  sheets = work_out(shop_of(periods))
+  for count in 1..=periods.size {
+    expect work_out(shop_of(periods[..count])) == sheets[..count]
+  }
+}
