@@ -26,6 +26,21 @@ The first visit opens a made-up shop whose month has the usual slips in it.
 and the other checks. The last 50 changes can be undone until the page is reloaded or another tab
 saves. The **Shops** menu has backups, which matter, since the browser holds the only copy.
 
+## An invoice that's entered again
+
+Copies of an invoice have the same GSTIN, number and financial year, and may be typed or imported.
+The first of these rules that fits them applies.
+
+1. **If an earlier month claimed it,** every later copy is "Entered twice", whatever its category.
+2. **If any copy in the month is in a blocked category,** the month claims none. The first blocked
+   copy is "Not claimable" and the rest are "Entered twice". The question about a repeat in another
+   category names both.
+3. **If an earlier month has it in a category that this month's rules block,** it's held back, and
+   its question names the latest such month and the category. Once its other faults are put right,
+   that can be accepted, and it's then claimed in this month.
+4. **Otherwise the sound copy is claimed,** so a corrected bill takes the place of one with a wrong
+   heading or amount.
+
 ## What's proved
 
 These hold for any entries and any rules, whenever the calculation returns. That it does return,
@@ -37,11 +52,14 @@ without a panic, is only tested.
 | Credit never offsets a heading that the month's rules forbid. | set_off, worksheet |
 | All the tax due is paid by credit or in cash, and none in cash while there's credit left that may pay it. | account, set_off |
 | An invoice is never claimed twice, in one month or in two. It's known by its supplier's GSTIN, its number and its financial year, and spaces in the number make no difference. | register, worksheet, entries |
+| A month never claims an invoice that it also has in a category that its rules block. If an earlier month has it in such a category, it's claimed only if the copy that's claimed is marked as accepted for that. | worksheet, copies |
 | The credit from purchases is just the tax billed on the invoices that are claimed. None of those is in a blocked category, under the wrong heading for its supplier's state, or from a GSTIN that was found invalid. | worksheet, register, checks |
 
 ## What's only tested
 
-- That a sound invoice does get claimed, which is compared with a simple model over generated months.
+- That a sound invoice does get claimed, and which of its copies is claimed, held or refused. These
+  are compared with simple models over generated months.
+- That nothing entered in a later month changes an earlier month's return.
 - That capitals, tabs, and no-break or invisible spaces in a number make no difference either.
 - That the steps are taken in their order, and that the sample order leaves the least cash that the
   law allows, which is compared with a search of every way to divide small amounts.
@@ -57,12 +75,12 @@ without a panic, is only tested.
   the wrong heading is counted under the right one. If its tax doesn't match its rate, a sale counts
   for the higher figure, a note to a customer for the lower, and a supplier's note as billed. A note
   that's dated after the month is held until its own.
-- **The consultant may accept** an odd amount, uneven halves, an unlisted rate, a lookalike, or a
-  note whose invoice isn't on file, until the entry is next changed. Nothing else can be overruled.
+- **The consultant may accept** an odd amount, uneven halves, an unlisted rate, a lookalike, an
+  invoice that an earlier month has in a blocked category, or a note whose invoice isn't on file,
+  until the entry is next changed. Nothing else can be overruled.
 - **A lookalike** has another's number but for punctuation or zeros, or its number and amount, or
   its supplier, day and amount. It may be a different invoice, so it's held and not dropped.
-- **Of two copies,** the sound one is claimed. A bill with several rates is entered once, with its
-  totals and the rate "mixed".
+- **A bill with several rates** is entered once, with its totals and the rate "mixed".
 - **Interstate credit is shared** between central and state tax so as to save cash, unless that's
   turned off. The rules can be set to what the law forbids. The page warns if central and state
   credit may pay each other's tax, and the worksheet says when its rules aren't the samples.

@@ -1,5 +1,5 @@
 // Compares what becomes of an invoice's copies with a plain model, over generated months.
-import ./entries { Category, Entry }
+import ./entries { Category, Doubt, Entry }
 import ./fixtures { purchase, shop_with }
 import ./headings { Amounts }
 import ./money { Rupees }
@@ -83,4 +83,14 @@ test "nothing in a later month changes an earlier month's return" (periods: Peri
   for count in 1..=periods.size {
     expect work_out(shop_of(periods[..count])) == sheets[..count]
   }
+}
+
+fn outcomes(books: Shop, month: Size = 0) -> List<Outcome> {
+  work_out(books)[month].purchases.sorted_by(line => line.entry.id).map(line => line.outcome)
+}
+
+test "the first blocked copy is the one that's refused, whatever has been accepted about it" {
+  car = Entry { ..purchase(), category: :vehicles }
+  expect outcomes(shop_with([purchase(), Entry { ..car, accepted: Doubt.all.map(it => it) }, car]))
+    == [:duplicate, :refused, :duplicate]
 }

@@ -25,20 +25,20 @@ pub table Category | label: Str {
 
 // Something about an entry that needs an answer. The consultant may overrule only those that are a
 // matter of judgment.
-pub table Doubt    | label: Str               | can_be_accepted: Bool {
-  duplicate        | "Entered twice"          | false
-  blocked          | "Blocked category"       | false
-  too_late         | "Too late"               | false
-  bad_gstin        | "No valid GSTIN"         | false
-  wrong_heading    | "Wrong heading"          | false
-  too_early        | "Dated after this month" | false
-  not_in_statement | "Not in GSTR-2B"         | false
+pub table Doubt    | label: Str                    | can_be_accepted: Bool {
+  duplicate        | "Entered twice"               | false
+  blocked          | "Blocked category"            | false
+  too_late         | "Too late"                    | false
+  bad_gstin        | "No valid GSTIN"              | false
+  wrong_heading    | "Wrong heading"               | false
+  too_early        | "Dated after this month"      | false
+  not_in_statement | "Not in GSTR-2B"              | false
   blocked_earlier  | "Blocked in an earlier month" | true
-  uneven_halves    | "Uneven halves"          | true
-  wrong_amount     | "Tax doesn't match rate" | true
-  unknown_rate     | "Unlisted rate"          | true
-  lookalike        | "Looks like another"     | true
-  unknown_invoice  | "Invoice not on file"    | true
+  uneven_halves    | "Uneven halves"               | true
+  wrong_amount     | "Tax doesn't match rate"      | true
+  unknown_rate     | "Unlisted rate"               | true
+  lookalike        | "Looks like another"          | true
+  unknown_invoice  | "Invoice not on file"         | true
 }
 
 pub data Entry {

@@ -46,7 +46,9 @@ pub fn subject(entry: Entry) -> Text {
 pub fn asks(line: Line, context: Context) -> List<Text> {
   // If it can never be counted, there's no point in having its other faults put right.
   doubts = line.doubts.filter(doubt => line.outcome != :refused or doubt is :blocked | :too_late)
-  doubts.map(doubt => ask(doubt, line, context))
+  var asked = doubts.map(doubt => ask(doubt, line, context))
+  if ask_category(line, context) is some(text) { asked.push(text) }
+  asked
 }
 
 fn ask(doubt: Doubt, line: Line, context: Context) -> Text {
@@ -56,7 +58,7 @@ fn ask(doubt: Doubt, line: Line, context: Context) -> Text {
     :lookalike => "It looks like {twin_title(line, context)}. Are they really two different ones?"
     :blocked =>
       "It's entered as “{entry.category.label}”, which earns no credit. Is that what it was for?"
-    :blocked_earlier => "An earlier return has it in a blocked category. What was it for?"
+    :blocked_earlier => ask_blocked_earlier(line)
     :too_late => "The last return that could include it has passed. Is its date right?"
     :too_early => "It's dated after {month_title(context.month)}. Is its date right?"
     :bad_gstin if entry.gstin.is_blank() => "It has no GSTIN. What is the supplier's GSTIN?"
@@ -102,6 +104,19 @@ fn ask_duplicate(line: Line, context: Context) -> Text {
   }
 
   "{repeats}, whose tax is {rupees(other.tax.total())}, and is different from this one's. Which is right?"
+}
+
+// This is asked only of a repeat of the month's blocked copy, if their categories differ.
+fn ask_category(line: Line, context: Context) -> Text? {
+  blocked = try line.blocked_copy
+  (own, other) = (line.entry.category, blocked.entry.category)
+  if line.twin != blocked or blocked.month != context.month or own == other { return none }
+  "This copy is entered as “{own.label}”, but the other as “{other.label}”, which earns no credit. What was it for?"
+}
+
+fn ask_blocked_earlier(line: Line) -> Text {
+  blocked = line.blocked_copy else panic("only a blocked copy raises this doubt")
+  "The {month_title(blocked.month)} return has it as “{blocked.entry.category.label}”, which earns no credit. Was it really for “{line.entry.category.label}”?"
 }
 
 fn twin(line: Line) -> Twin {

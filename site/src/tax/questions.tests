@@ -48,6 +48,37 @@ test "a duplicate names the return that claimed it, and any other amount" {
     """
 }
 
+test "a repeat of a blocked copy names both categories if they differ, whatever else does" {
+  (car, lunch) =
+    (Entry { ..purchase(), category: :vehicles }, Entry { ..purchase(), category: :food })
+  expect asked([car, car]).size == 2
+  expect asked([car, Entry { ..lunch, tax: Amounts { central: 9, state: 9 } }])[1..] == [
+    "It repeats invoice K/1 from Kaveri, whose tax is ₹180.00, and is different from this one's. Which is right?",
+    "This copy is entered as “Food and catering”, but the other as “Cars and scooters”, which earns no credit. What was it for?",
+  ]
+}
+
+test "a repeat of an invoice that was claimed isn't asked about a category that's blocked since" {
+  var books = shop_with([Entry { ..purchase(), category: :equipment }])
+  start_next_month(edit books)
+  books.months[1].rules.block(:equipment, true)
+  books.add(1, [purchase()])
+  expect questions(work_out(books)[1]).flat_map(it => it.asks) == [
+    "It repeats invoice K/1 from Kaveri in the December 2026 return. Is it the same one, handed in twice?",
+  ]
+}
+
+test "a copy that's brought forward still names the month that blocked it, and any lookalike" {
+  var books = shop_with([Entry { ..purchase(), category: :food }])
+  start_next_month(edit books)
+  books.add(1, [purchase(), purchase("K/2")])
+  start_next_month(edit books)
+  expect questions(work_out(books)[2]).flat_map(it => it.asks) == [
+    "The December 2026 return has it as “Food and catering”, which earns no credit. Was it really for “Stock for sale”?",
+    "It looks like invoice K/2 from Kaveri in the January 2027 return. Are they really two different ones?",
+  ]
+}
+
 test "whatever is left out of a return is asked about, or waits for its invoice" (
   entries: List<Entry>,
 ) {

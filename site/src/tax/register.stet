@@ -25,6 +25,7 @@ pub data Line {
   tax: Amounts,         // What it counts for, if it's counted.
   doubts: List<Doubt>,  // Those that haven't been accepted.
   twin: Twin?,          // The entry that it repeats or looks like.
+  blocked_copy: Twin?,  // The invoice's copy in a blocked category, which may be this one.
 }
 
 pub fn Line.is_counted(self) -> Bool { @outcome == :counted }
@@ -40,8 +41,13 @@ pub type Register {
 
 pub fn Register.new() -> Register { Register {} }
 
-// Reviews one month's entries, and returns a line for each.
-pub fn Register.review(edit self, entries: [Entry], context: Context) -> List<Line> {
+// Reviews one month's entries, and returns a line for each. Only invoices have `blocked_copies`.
+pub fn Register.review(
+  edit self,
+  entries: [Entry],
+  context: Context,
+  blocked_copies: Map<EntryKey, Twin> = Map(),
+) -> List<Line> {
   claim result.size == entries.size
   claim counts_once(result)
   claim every line in result {
@@ -50,11 +56,12 @@ pub fn Register.review(edit self, entries: [Entry], context: Context) -> List<Li
 
   claim every key, _ in old @counted { @counted.has(key) }
   claim every line in result { line.is_sound(context) }
+  claim every line in result { line.heeds(blocked_copies.get(line.entry.key()), context) }
 
-  in_turn = entries.sorted_by(entry => turn(entry, context))
+  in_turn = entries.sorted_by(entry => turn(entry, blocked_copies.get(entry.key()), context))
   var lines = List<Line>()
   for entry in in_turn {
-    line = @judge(entry, context)
+    line = @judge(entry, blocked_copies.get(entry.key()), context)
     @record(line, context.month)
     lines.push(line)
   }
@@ -62,10 +69,19 @@ pub fn Register.review(edit self, entries: [Entry], context: Context) -> List<Li
   lines
 }
 
-// Sound entries go first, so that of two copies it's the sound one that's counted. An accepted
-// lookalike goes after the entry that it looks like, which would otherwise be doubted in its turn.
-fn turn(entry: Entry, context: Context) -> (Bool, Bool) {
-  (is_held(entry, open_doubts(entry, context.doubts(entry))), entry.has_accepted(:lookalike))
+// Sound entries go first, so that of two copies it's the sound one that's counted, and of those the
+// one whose earlier block has been accepted. An accepted lookalike goes after the entry that it
+// looks like, which would otherwise be doubted in its turn.
+fn turn(entry: Entry, blocked_copy: read Twin?, context: Context) -> (Bool, Bool, Bool) {
+  (
+    is_held(entry, open_doubts(entry, context.doubts(entry))),
+    is_earlier(blocked_copy, context) and not entry.has_accepted(:blocked_earlier),
+    entry.has_accepted(:lookalike),
+  )
+}
+
+fn is_earlier(twin: read Twin?, context: Context) -> Bool {
+  twin is some(it) and it.month != context.month
 }
 
 // No two lines that are counted are the same document.
@@ -92,6 +108,17 @@ pub spec fn Line.is_sound(self, context: Context) -> Bool {
   }
 }
 
+// An invoice that has a blocked copy is claimed only if that copy is in another month, and the
+// consultant has accepted it.
+pub spec fn Line.heeds(self, blocked_copy: Twin?, context: Context) -> Bool {
+  if @is_counted()
+      and @entry.kind == :purchase
+      and blocked_copy is some(twin)
+      and context.rules.blocked.has(twin.entry.category) {
+    twin.month != context.month and @entry.accepted.has(:blocked_earlier)
+  }
+}
+
 // The shop never claims credit that an officer would strike out at a glance, whatever has been
 // accepted: from a supplier with no valid GSTIN, under the wrong heading, or for a blocked
 // category.
@@ -106,11 +133,11 @@ pub proof fn claims_stand_up(line: Line, context: Context) {
   claim not context.rules.blocked.has(line.entry.category)
 }
 
-fn Register.judge(self, entry: Entry, context: Context) -> Line {
-  claim result.entry == entry and result.is_sound(context)
+fn Register.judge(self, entry: Entry, blocked_copy: read Twin?, context: Context) -> Line {
+  claim result.entry == entry and result.is_sound(context) and result.heeds(blocked_copy, context)
   claim if result.is_counted() { not @counted.has(entry.key()) }
 
-  var line = @judge_as_new(entry, context)
+  var line = @judge_as_new(entry, blocked_copy, context)
   if @original(line, context.month) is some(twin) {
     (line.outcome, line.doubts, line.twin) = (:duplicate, [:duplicate], twin)
   }
@@ -118,9 +145,10 @@ fn Register.judge(self, entry: Entry, context: Context) -> Line {
   line
 }
 
-fn Register.judge_as_new(self, entry: Entry, context: Context) -> Line {
+fn Register.judge_as_new(self, entry: Entry, blocked_copy: read Twin?, context: Context) -> Line {
   twin = @lookalike(entry)
   var found = context.doubts(entry)
+  if is_earlier(blocked_copy, context) { found.push(:blocked_earlier) }
   if twin is not none { found.push(:lookalike) }
   if entry.kind == :supplier_note and @is_invoice_claimed(entry) is none {
     found.push(:unknown_invoice)
@@ -135,6 +163,7 @@ fn Register.judge_as_new(self, entry: Entry, context: Context) -> Line {
     tax: context.tax_to_count(entry),
     doubts,
     twin,
+    blocked_copy,
   }
 }
 
@@ -164,10 +193,16 @@ fn is_held(entry: Entry, doubts: [Doubt]) -> Bool {
 }
 
 // Returns the entry that this one repeats. One that was held in an earlier month doesn't stand in
-// the way, since entering it again is how it comes to be claimed.
+// the way, since entering it again is how it comes to be claimed. A month's blocked copy stands for
+// all its others, however sound they are.
 fn Register.original(self, line: Line, month: YearMonth) -> Twin? {
-  if @counted.get(line.entry.key()) is some(twin) { return twin }
-  twin = try @uncounted.get(line.entry.key())
+  key = line.entry.key()
+  if @counted.get(key) is some(twin) { return twin }
+  if line.blocked_copy is some(twin) and twin.month == month and twin.entry != line.entry {
+    return twin
+  }
+
+  twin = try @uncounted.get(key)
   if twin.month == month and not line.is_counted() { twin } else { none }
 }
 

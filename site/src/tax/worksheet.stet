@@ -1,9 +1,10 @@
 // Works out a shop's returns, each month from the one before.
 import ./account { Account, Balance, Totals }
 import ./checks { Context }
-import ./entries { Entry, Kind }
+import ./copies { blocked_copies }
+import ./entries { Entry, EntryKey, Kind }
 import ./headings { Amounts, Heading }
-import ./register { Line, Register, are_apart, counts_once, is_new }
+import ./register { Line, Register, Twin, are_apart, counts_once, is_new }
 import ./rules { Rules }
 import ./shop { Month, Shop }
 
@@ -43,7 +44,8 @@ pub fn work_out(shop: Shop) -> List<Worksheet> {
     }
 
     opening = opening_of(shop, sheets, at)
-    sheet = work_out_month(month.entries, shop.context(at), opening, edit register, edit waiting)
+    (context, blocked) = (shop.context(at), blocked_copies(shop, at))
+    sheet = work_out_month(month.entries, context, blocked, opening, edit register, edit waiting)
     sheets.push(sheet)
   }
 
@@ -107,6 +109,7 @@ spec fn share_no_invoice(earlier: Worksheet, later: Worksheet) -> Bool {
 fn work_out_month(
   entries: [Entry],
   context: Context,
+  blocked: Map<EntryKey, Twin>,
   opening: Balance,
   edit register: Register,
   edit waiting: List<Entry>,
@@ -116,9 +119,17 @@ fn work_out_month(
     if line.is_counted() { is_new(line.entry.key(), old register, register) }
   }
 
+  claim every line in result.purchases {
+    line.entry.kind == :purchase and line.heeds(blocked.get(line.entry.key()), context)
+  }
+
   claim every key, _ in old register.counted { register.counted.has(key) }
 
-  purchases = register.review(entries.filter(entry => entry.kind == :purchase), context)
+  purchases = register.review(
+    entries.filter(entry => entry.kind == :purchase),
+    context,
+    blocked_copies: blocked,
+  )
   released = waiting.filter(note => register.is_invoice_claimed(note) == true)
   waiting.retain(note => register.is_invoice_claimed(note) != true)
   notes = register.review(released + entries.filter(entry => entry.kind.is_note()), context)
