@@ -57,6 +57,12 @@ fn set_category(tab: BrowserTab, number: Str, category: Str) {
   tab.click("Save")
 }
 
+fn clear_box(tab: BrowserTab, invoice: Str) {
+  tab.click("Change invoice {invoice}")
+  tab.click("It's listed in GSTR-2B")
+  tab.click("Save")
+}
+
 fn outcomes(tab: BrowserTab) -> List<Text> {
   tab.click("Purchases")
   tab.texts(css("td .badge"))
@@ -146,4 +152,40 @@ test "another supplier's invoice is claimed, though it has a blocked one's numbe
     "Pune Cables,27AAAFK0001A1ZH,PM/77,15/12/2026,50000,18,,4500,4500",
   ])
   expect outcomes(tab) == ["Claimed", "Not claimable", "Claimed"] and cash_due(tab) == "₹45,000.00"
+}
+
+test "an invoice stays out of GSTR-2B when its list is imported again, until a list says yes" {
+  tab = open_shop()
+  clear_box(tab, "PC/101 from Pune Cables")
+  expect cash_due(tab) == "₹72,000.00"
+  warnings = import_lines(tab, [header, cables, motors])
+  expect cash_due(tab) == "₹72,000.00"
+  expect warnings == [
+    "2 would raise a question.",
+    "2 may have been entered already.",
+    "1 stays out of GSTR-2B, as it's marked on file.",
+  ]
+
+  _ = import_lines(tab, ["{header},In GSTR-2B", "{cables},yes"])
+  expect cash_due(tab) == "₹36,000.00"
+  expect outcomes(tab) == ["Entered twice", "Claimed", "Entered twice", "Entered twice", "Claimed"]
+}
+
+test "an invoice that's brought forward stays out of GSTR-2B until it's said to be in it" {
+  tab = open_shop()
+  clear_box(tab, "PC/101 from Pune Cables")
+  start_january(tab)
+  _ = import_lines(tab, [header, cables, motors])
+  expect cash_due(tab) == "₹90,000.00" and december_cash(tab) == "₹72,000.00"
+  expect outcomes(tab) == ["Held back", "Entered twice", "Entered twice"]
+  answer(tab, "It's in GSTR-2B now: invoice PC/101 from Pune Cables")
+  expect cash_due(tab) == "₹54,000.00" and december_cash(tab) == "₹72,000.00"
+}
+
+test "a typed copy with its box ticked releases an invoice that wasn't in GSTR-2B" {
+  tab = open_shop()
+  clear_box(tab, "PM/77 from Pune Motors")
+  expect cash_due(tab) == "₹54,000.00"
+  type_motors(tab, "PM/77", "Stock for sale")
+  expect cash_due(tab) == "₹36,000.00" and outcomes(tab) == ["Claimed", "Entered twice", "Claimed"]
 }
