@@ -1,7 +1,8 @@
 // Compares what becomes of an invoice's copies with a plain model, over generated months.
 import ./entries { Category, Doubt, Entry }
-import ./fixtures { purchase, shop_with }
+import ./fixtures { local_gstin, purchase, shop_with }
 import ./headings { Amounts }
+import ./importing { Batch, read_batch }
 import ./money { Rupees }
 import ./register { Outcome }
 import ./rules { Rules, sample_rules }
@@ -93,4 +94,52 @@ test "the first blocked copy is the one that's refused, whatever has been accept
   car = Entry { ..purchase(), category: :vehicles }
   expect outcomes(shop_with([purchase(), Entry { ..car, accepted: Doubt.all.map(it => it) }, car]))
     == [:duplicate, :refused, :duplicate]
+}
+
+type Said = nothing | yes | no
+type Rows = List<Invoice> where it.size <= 3
+
+// The numbers are spaced as no copy on file has them.
+fn batch_of(rows: [Invoice], said: Said, books: Shop, month: Size) -> Batch {
+  (title, cell) = if said == :nothing { ("", "") } else { (",In GSTR-2B", ",{said.name}") }
+  lines = rows.map(it => "Kaveri,{local_gstin},K /{it},04/12/2026,100{it},18{cell}")
+  text = "Name,GSTIN,Number,Date,Taxable value,Rate{title}\n{lines.join("\n")}"
+  read_batch(text, :purchase, books.context(month))
+}
+
+fn is_known_unreported(invoice: Invoice, periods: [Period]) -> Bool {
+  on_file = periods.flat_map(period => period.copies.filter(it => it.invoice == invoice))
+  not on_file.is_empty() and on_file.all(it => it.flaw == :unreported)
+}
+
+test "an imported row is in GSTR-2B as its list says, or else as its copies so far do" (
+  periods: Periods,
+  rows: Rows,
+  said: Said,
+) {
+  books = shop_of(periods)
+  for month in 0..periods.size {
+    listed = rows.map(it => match said {
+      :yes => true
+      :no => false
+      :nothing => not is_known_unreported(it, periods[..=month])
+    })
+
+    expect batch_of(rows, said, books, month).entries.map(it => it.is_in_statement) == listed
+  }
+}
+
+test "a list that's silent on GSTR-2B never gets an invoice claimed that was marked as not in it" (
+  periods: Periods,
+  rows: Rows,
+) {
+  var books = shop_of(periods)
+  month = periods.size - 1
+  books.add(month, batch_of(rows, :nothing, books, month).entries)
+  claimed = work_out(books)[month].purchases.filter(line => line.is_counted())
+  for invoice in 1..=2 {
+    if is_known_unreported(invoice, periods) {
+      expect claimed.all(line => line.entry.value != 1_000 + Rupees(invoice))
+    }
+  }
 }
