@@ -41,6 +41,11 @@ The first of these rules that fits them applies.
 4. **Otherwise the sound copy is claimed,** so a corrected bill takes the place of one with a wrong
    heading or amount.
 
+If an import has no "In GSTR-2B" column, and a row repeats an invoice whose copies in this and
+earlier months all have that box cleared, the row's box is cleared too. The preview says how many
+rows that applies to. An imported "yes", a typed copy with its box ticked, or "It's in GSTR-2B now"
+releases the invoice.
+
 ## What's proved
 
 These hold for any entries and any rules, whenever the calculation returns. That it does return,
@@ -59,6 +64,7 @@ without a panic, is only tested.
 
 - That a sound invoice does get claimed, and which of its copies is claimed, held or refused. These
   are compared with simple models over generated months.
+- That an import which says nothing about GSTR-2B leaves an invoice out of it.
 - That nothing entered in a later month changes an earlier month's return.
 - That capitals, tabs, and no-break or invisible spaces in a number make no difference either.
 - That the steps are taken in their order, and that the sample order leaves the least cash that the
@@ -90,7 +96,7 @@ without a panic, is only tested.
 - **A new month** starts with a copy of the last one's rules and of its held entries. An earlier
   month isn't locked, and a change to it alters those that follow, as the page warns.
 - **GSTR-2B isn't fetched.** An invoice is taken to be in it unless its box is cleared, or its cell
-  in an imported "In GSTR-2B" column is blank or says no.
+  in an imported "In GSTR-2B" column is blank or says no, or it's imported again as described above.
 
 It doesn't cover reverse charge, exports, cess, interest, late fees, composition or quarterly
 filing, or rule 86B's minimum in cash. Union territory tax is treated as state tax. Nothing is

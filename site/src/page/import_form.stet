@@ -2,8 +2,8 @@
 import icons { Icon }
 import uploads
 import widgets/toasts
-import ../tax/entries { Entry, Kind }
-import ../tax/importing { read_batch, suggested_columns }
+import ../tax/entries { Kind }
+import ../tax/importing { Batch, read_batch, suggested_columns }
 import ../tax/money { rupees }
 import ../tax/worksheet
 import ./controls { FormDialog }
@@ -15,7 +15,7 @@ const most_problems_shown = 5
 pub view ImportForm(kind: Kind, on.close) {
   var text = ""
 
-  live batch = read_batch(@text, kind, desk.sheet.context)
+  live batch = read_batch(@text, kind, desk.shop, desk.month)
   live is_ready = @batch.problems.is_empty() and not @batch.entries.is_empty()
 
   action open_file(files: List<File>) {
@@ -60,7 +60,7 @@ pub view ImportForm(kind: Kind, on.close) {
       if not @batch.problems.is_empty() {
         <Problems problems={@batch.problems}/>
       } else if @is_ready {
-        <Preview entries={@batch.entries} remarks={@batch.remarks}/>
+        <Preview batch={@batch}/>
       }
       <footer>
         <uploads.FileButton
@@ -89,10 +89,11 @@ view Problems(problems: [Text]) {
   </div>
 }
 
-view Preview(entries: [Entry], remarks: [Text]) {
-  live trial = worksheet.try_adding(desk.shop, desk.month, entries)
+view Preview(batch: Batch) {
+  live trial = worksheet.try_adding(desk.shop, desk.month, batch.entries)
 
   (sheet, lines) = @trial
+  (entries, unreported) = (batch.entries, batch.kept_unreported)
   repeats = lines.count(line => line.twin is not none)
   doubtful = lines.count(line => not line.doubts.is_empty())
 
@@ -106,6 +107,11 @@ view Preview(entries: [Entry], remarks: [Text]) {
     if repeats > 0 {
       <p class="warning">"{repeats} may have been entered already."</p>
     }
-    for at, remark in remarks key at { <p class="muted">{remark}</p> }
+    if unreported > 0 {
+      <p class="warning">
+        "{unreported.with_noun("stays", "stay")} out of GSTR-2B, as marked on file."
+      </p>
+    }
+    for at, remark in batch.remarks key at { <p class="muted">{remark}</p> }
   </div>
 }

@@ -163,7 +163,7 @@ test "an invoice stays out of GSTR-2B when its list is imported again, until a l
   expect warnings == [
     "2 would raise a question.",
     "2 may have been entered already.",
-    "1 stays out of GSTR-2B, as it's marked on file.",
+    "1 stays out of GSTR-2B, as marked on file.",
   ]
 
   _ = import_lines(tab, ["{header},In GSTR-2B", "{cables},yes"])

@@ -51,3 +51,15 @@ pub spec fn is_found(
     found.get(entry.key()) is some(twin) and (at < month or twin.month == shop.month_at(month))
   }
 }
+
+// Returns the invoices whose copies in this and earlier months are all marked as not in GSTR-2B.
+pub fn unreported_invoices(shop: Shop, month: Size) -> Set<EntryKey> {
+  invoices =
+    shop.months[..=month].flat_map(it => it.entries.filter(entry => entry.kind == :purchase))
+  var found = Set.of(invoices.filter(it => not it.is_in_statement).map(it => it.key()))
+  for invoice in invoices {
+    if invoice.is_in_statement { _ = found.swap_remove(invoice.key()) }
+  }
+
+  found
+}

@@ -104,7 +104,7 @@ fn batch_of(rows: [Invoice], said: Said, books: Shop, month: Size) -> Batch {
   (title, cell) = if said == :nothing { ("", "") } else { (",In GSTR-2B", ",{said.name}") }
   lines = rows.map(it => "Kaveri,{local_gstin},K /{it},04/12/2026,100{it},18{cell}")
   text = "Name,GSTIN,Number,Date,Taxable value,Rate{title}\n{lines.join("\n")}"
-  read_batch(text, :purchase, books.context(month))
+  read_batch(text, :purchase, books, month)
 }
 
 fn is_known_unreported(invoice: Invoice, periods: [Period]) -> Bool {

@@ -1,13 +1,15 @@
 // Reads many entries at once, from CSV or from cells that were copied out of a spreadsheet.
 import csv
-import ./checks { Context }
+import ./copies { unreported_invoices }
 import ./drafts { EntryDraft, Field, has_field, tax_fields }
 import ./entries { Entry, Kind }
+import ./shop { Shop }
 
 pub data Batch {
   entries: List<Entry> = [],
   problems: List<Text> = [],  // Nothing should be imported while there are any.
   remarks: List<Text> = [],   // What was assumed or left out.
+  kept_unreported: Int = 0,   // How many rows have their GSTR-2B box cleared by what's on file.
 }
 
 // The first name is the one that the page suggests, and the rest are those that other software
@@ -55,26 +57,24 @@ fn bare(title: Str) -> Text {
   kept
 }
 
-pub fn read_batch(text: Str, kind: Kind, context: Context) -> Batch {
+// Reads entries that are to be added to one of the shop's months.
+pub fn read_batch(text: Str, kind: Kind, shop: Shop, month: Size) -> Batch {
   separator = csv.guess_separator(text)
   repaired = csv.repair(text, separator, csv.Leniency { quotes: :allow_bare })
   var reader = csv.reader(repaired, separator)
-  read_rows(edit reader, kind, context) catch problem {
+  read_rows(edit reader, kind, shop, month) catch problem {
     Batch { problems: ["This isn't a table: {problem}"] }
   }
 }
 
-fn read_rows(edit reader: csv.Reader, kind: Kind, context: Context) -> Batch {
+fn read_rows(edit reader: csv.Reader, kind: Kind, shop: Shop, month: Size) -> Batch {
   if not reader.next() { return Batch {} }
   titles = copy reader.row
   columns = titles.map(title => field_named(title, kind))
-  var batch = Batch {
-    problems: header_problems(columns, kind),
-    remarks: remarks(titles, columns, kind),
-  }
-
+  var batch = Batch { problems: header_problems(columns, kind) }
   if not batch.problems.is_empty() { return batch }
 
+  context = shop.context(month)
   while reader.next() {
     if reader.row.all(cell => cell.is_blank()) { continue }
     if reader.row.size > columns.size {
@@ -92,7 +92,20 @@ fn read_rows(edit reader: csv.Reader, kind: Kind, context: Context) -> Batch {
     }
   }
 
+  if kind == :purchase and not columns.has(:in_statement) { batch.keep_unreported(shop, month) }
+  batch.remarks = remarks(titles, columns, kind, batch.kept_unreported)
   batch
+}
+
+// A list that says nothing about GSTR-2B is no news of an invoice that's marked as not in it.
+fn Batch.keep_unreported(edit self, shop: Shop, month: Size) {
+  unreported = unreported_invoices(shop, month)
+  for edit entry in @entries {
+    if unreported.has(entry.key()) {
+      entry.is_in_statement = false
+      @kept_unreported += 1
+    }
+  }
 }
 
 // In a column that's there, a blank cell doesn't vouch for any tax, or for the invoice's reporting.
@@ -120,7 +133,7 @@ fn header_problems(columns: [Field?], kind: Kind) -> List<Text> {
   })
 }
 
-fn remarks(titles: [Text], columns: [Field?], kind: Kind) -> List<Text> {
+fn remarks(titles: [Text], columns: [Field?], kind: Kind, kept_unreported: Int) -> List<Text> {
   var found = List<Text>()
   for at, title in titles {
     if columns[at] is none and not title.is_blank() {
@@ -134,7 +147,10 @@ fn remarks(titles: [Text], columns: [Field?], kind: Kind) -> List<Text> {
 
   for (field, assumed) in assumptions {
     if has_field(kind, field) and not columns.has(field) {
-      found.push("There's no “{column_names(field)[0]}” column, so each is taken to be {assumed}.")
+      rows = if field == :in_statement and kept_unreported > 0 { "any other" } else { "each" }
+      found.push(
+        "There's no “{column_names(field)[0]}” column, so {rows} is taken to be {assumed}."
+      )
     }
   }
 

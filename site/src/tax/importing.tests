@@ -1,7 +1,7 @@
-import ./fixtures { context, purchase }
+import ./fixtures { purchase, shop_with }
 import ./headings { Amounts }
 
-fn invoices(lines: [Str]) -> Batch { read_batch(lines.join("\n"), :purchase, context()) }
+fn invoices(lines: [Str]) -> Batch { read_batch(lines.join("\n"), :purchase, shop_with([]), 0) }
 
 test "columns are found by the names that the GST portal uses, in any order" {
   batch = invoices([
@@ -22,7 +22,8 @@ test "pasted cells are read, and without tax columns the tax comes from the rate
   batch = read_batch(
     "Description\tSold to\tTaxable value\tRate\n12\" fans\t30-Goa\t1,000\t18%",
     :sale,
-    context(),
+    shop_with([]),
+    0,
   )
   expect batch.entries.map(it => (it.name, it.tax)) == [("12\" fans", Amounts { interstate: 180 })]
 }
@@ -33,6 +34,19 @@ test "a blank cell claims no tax, and doesn't put an invoice in GSTR-2B" {
     "Kaveri,29AAGCB7383J1Z4,1,4/12/26,100,18",
   ])
   expect batch.entries.map(it => (it.tax, it.is_in_statement)) == [(Amounts {}, false)]
+}
+
+test "the rows that stay out of GSTR-2B are counted, and aren't said to be listed" {
+  rows = ["k / 1", "K/1", "K/2", "K/3"].map(it => "Kaveri,29AAGCB7383J1Z4,{it},4/12/26,100,18")
+  batch = read_batch(
+    "Name,GSTIN,Number,Date,Taxable value,Rate\n{rows.join("\n")}",
+    :purchase,
+    shop_with([Entry { ..purchase(), is_in_statement: false }, purchase("K/2")]),
+    0,
+  )
+  expect batch.entries.map(it => it.is_in_statement) == [false, false, true, true]
+  expect batch.kept_unreported == 2
+  expect batch.remarks[2] == "There's no “In GSTR-2B” column, so any other is taken to be listed."
 }
 
 test "a problem names its line and its column" {
@@ -56,10 +70,10 @@ test "a missing or repeated column stops the import" {
 }
 
 test "the suggested columns are all understood" (kind: Kind) {
-  expect read_batch(suggested_columns(kind).join(","), kind, context()) == Batch {}
+  expect read_batch(suggested_columns(kind).join(","), kind, shop_with([]), 0) == Batch {}
 }
 
 test "no text makes the reader panic" (kind: Kind, text: Text) {
-  _ = read_batch(text, kind, context())
-  _ = read_batch("{suggested_columns(kind).join(",")}\n{text}", kind, context())
+  _ = read_batch(text, kind, shop_with([]), 0)
+  _ = read_batch("{suggested_columns(kind).join(",")}\n{text}", kind, shop_with([]), 0)
 }
