@@ -7,7 +7,7 @@ import ./money { Rupees }
 import ./register { Outcome }
 import ./rules { Rules, sample_rules }
 import ./shop { Month, Shop }
-import ./worksheet { work_out }
+import ./worksheet { start_next_month, work_out }
 
 type Invoice = Int where 1 <= it <= 2
 type Use = Category where it is :stock | :equipment | :vehicles
@@ -142,4 +142,14 @@ test "a list that's silent on GSTR-2B never gets an invoice claimed that was mar
       expect claimed.all(line => line.entry.value != 1_000 + Rupees(invoice))
     }
   }
+}
+
+test "a corrected bill takes the wrong one's place while both wait for GSTR-2B" {
+  var books =
+    shop_with([Entry { ..purchase(), tax: Amounts { interstate: 180 }, is_in_statement: false }])
+  books.add(0, batch_of([1], :nothing, books, 0).entries)
+  expect outcomes(books) == [:duplicate, :held]
+  start_next_month(edit books)
+  expect books.change(3, entry => entry.is_in_statement = true)
+  expect outcomes(books, month: 1) == [:counted]
 }

@@ -69,13 +69,19 @@ pub fn Register.review(
   lines
 }
 
-// Sound entries go first, so that of two copies it's the sound one that's counted, and of those the
-// one whose earlier block has been accepted. An accepted lookalike goes after the entry that it
-// looks like, which would otherwise be doubted in its turn.
-fn turn(entry: Entry, blocked_copy: read Twin?, context: Context) -> (Bool, Bool, Bool) {
+// Of two copies, the one with the earlier turn is counted or asked about, and the other repeats it.
+fn turn(entry: Entry, blocked_copy: read Twin?, context: Context) -> (Bool, Bool, Bool, Bool) {
+  doubts = open_doubts(entry, context.doubts(entry))
   (
-    is_held(entry, open_doubts(entry, context.doubts(entry))),
+    // Sound entries go first.
+    is_held(entry, doubts),
+    // A corrected bill goes before a wrong one, even if neither is in GSTR-2B yet.
+    doubts.has(:not_in_statement) and doubts.size > 1,
+    // A copy on which an earlier month's block has been accepted goes before one on which it
+    // hasn't.
     is_earlier(blocked_copy, context) and not entry.has_accepted(:blocked_earlier),
+    // An accepted lookalike goes after the entry that it looks like, which would otherwise be
+    // doubted in its turn.
     entry.has_accepted(:lookalike),
   )
 }
