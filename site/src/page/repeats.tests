@@ -90,7 +90,8 @@ test "a blocked invoice stays unclaimed when its list is imported again" {
   tab = open_shop()
   set_category(tab, "PM/77", "Cars and scooters")
   expect cash_due(tab) == "₹54,000.00"
-  _ = import_lines(tab, [header, cables, motors])
+  expect import_lines(tab, [header, cables, motors])
+    == ["2 would raise a question.", "2 may have been entered already."]
   expect cash_due(tab) == "₹54,000.00"
   expect outcomes(tab) == ["Claimed", "Not claimable", "Entered twice", "Entered twice"]
   expect open_questions(tab) == [
@@ -188,4 +189,11 @@ test "a typed copy with its box ticked releases an invoice that wasn't in GSTR-2
   expect cash_due(tab) == "₹54,000.00"
   type_motors(tab, "PM/77", "Stock for sale")
   expect cash_due(tab) == "₹36,000.00" and outcomes(tab) == ["Claimed", "Entered twice", "Claimed"]
+}
+
+test "the preview counts a row that repeats an entry, even if it's the copy that gets claimed" {
+  tab = open_shop()
+  clear_box(tab, "PC/101 from Pune Cables")
+  expect import_lines(tab, ["{header},In GSTR-2B", "{cables},yes", "{motors},yes"])
+    == ["1 would raise a question.", "2 may have been entered already."]
 }
