@@ -2,6 +2,7 @@
 import icons { Icon }
 import uploads
 import widgets/toasts
+import ../tax/copies { count_repeats }
 import ../tax/entries { Kind }
 import ../tax/importing { Batch, read_batch, suggested_columns }
 import ../tax/money { rupees }
@@ -94,7 +95,7 @@ view Preview(batch: Batch) {
 
   (sheet, lines) = @trial
   (entries, unreported) = (batch.entries, batch.kept_unreported)
-  repeats = lines.count(line => line.twin is not none)
+  repeats = count_repeats(desk.shop, lines)
   doubtful = lines.count(line => not line.doubts.is_empty())
 
   <div class="verdict" role="status">

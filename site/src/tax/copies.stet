@@ -1,7 +1,7 @@
 // Finds what the consultant has decided about an invoice on any of its copies, so that entering it
 // again doesn't undo that.
 import ./entries { Entry, EntryKey }
-import ./register { Twin }
+import ./register { Line, Twin }
 import ./shop { Shop }
 
 // Returns a copy of each invoice that this month or an earlier one has in a category that this
@@ -62,4 +62,9 @@ pub fn unreported_invoices(shop: Shop, month: Size) -> Set<EntryKey> {
   }
 
   found
+}
+
+// Counts the lines of an import that may have been entered already. The shop doesn't have them yet.
+pub fn count_repeats(shop: Shop, added: [Line]) -> Int {
+  added.count(line => line.twin is not none)
 }

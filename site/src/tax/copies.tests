@@ -7,7 +7,7 @@ import ./money { Rupees }
 import ./register { Outcome }
 import ./rules { Rules, sample_rules }
 import ./shop { Month, Shop }
-import ./worksheet { start_next_month, work_out }
+import ./worksheet { start_next_month, try_adding, work_out }
 
 type Invoice = Int where 1 <= it <= 2
 type Use = Category where it is :stock | :equipment | :vehicles
@@ -152,4 +152,18 @@ test "a corrected bill takes the wrong one's place while both wait for GSTR-2B" 
   start_next_month(edit books)
   expect books.change(3, entry => entry.is_in_statement = true)
   expect outcomes(books, month: 1) == [:counted]
+}
+
+test "every row of an import is counted as a repeat, but for one of each invoice that's new" (
+  periods: Periods,
+  rows: Rows,
+  said: Said,
+) {
+  books = shop_of(periods)
+  on_file = periods.flat_map(period => period.copies.map(it => it.invoice))
+  new_invoices = Set.of(rows.filter(it => not on_file.has(it)))
+  for month in 0..periods.size {
+    (_, added) = try_adding(books, month, batch_of(rows, said, books, month).entries)
+    expect count_repeats(books, added) == rows.size - new_invoices.size
+  }
 }
