@@ -46,6 +46,10 @@ earlier months all have that box cleared, the row's box is cleared too. The prev
 rows that applies to. An imported "yes", a typed copy with its box ticked, or "It's in GSTR-2B now"
 releases the invoice.
 
+The preview also counts the rows that may have been entered already. That's each one that repeats an
+entry in any of the shop's months, whichever copy ends up counted, as well as the lookalikes and the
+repeats within the list.
+
 ## What's proved
 
 These hold for any entries and any rules, whenever the calculation returns. That it does return,

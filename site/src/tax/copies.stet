@@ -1,5 +1,5 @@
-// Finds what the consultant has decided about an invoice on any of its copies, so that entering it
-// again doesn't undo that.
+// Looks up the copies of an invoice that a shop has on file, so that entering it again is noticed,
+// and doesn't undo what the consultant has decided about it.
 import ./entries { Entry, EntryKey }
 import ./register { Line, Twin }
 import ./shop { Shop }
@@ -64,7 +64,9 @@ pub fn unreported_invoices(shop: Shop, month: Size) -> Set<EntryKey> {
   found
 }
 
-// Counts the lines of an import that may have been entered already. The shop doesn't have them yet.
+// Counts the lines of an import that may have been entered already, in a shop that doesn't have
+// them yet. A line that takes the place of a copy on file has no twin, but is still a repeat.
 pub fn count_repeats(shop: Shop, added: [Line]) -> Int {
-  added.count(line => line.twin is not none)
+  on_file = Set.of(shop.months.flat_map(month => month.entries.map(entry => entry.key())))
+  added.count(line => line.twin is not none or on_file.has(line.entry.key()))
 }
