@@ -68,6 +68,7 @@ without a panic, is only tested.
 
 - That a sound invoice does get claimed, and which of its copies is claimed, held or refused. These
   are compared with simple models over generated months.
+- That a copy is marked as accepted only by the consultant's answer.
 - That an import which says nothing about GSTR-2B leaves an invoice out of it.
 - That nothing entered in a later month changes an earlier month's return.
 - That capitals, tabs, and no-break or invisible spaces in a number make no difference either.

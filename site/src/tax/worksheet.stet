@@ -46,6 +46,7 @@ pub fn work_out(shop: Shop) -> List<Worksheet> {
     opening = opening_of(shop, sheets, at)
     (context, blocked) = (shop.context(at), blocked_copies(shop, at))
     sheet = work_out_month(month.entries, context, blocked, opening, edit register, edit waiting)
+    prove sheet.heeds_blocked_copies(shop, at)
     sheets.push(sheet)
   }
 
