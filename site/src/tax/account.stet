@@ -39,6 +39,19 @@ pub type Account {
   claim every heading: Heading {
     @tax_due.under(heading) == @set_off.paid_by_credit.under(heading) + @set_off.cash.under(heading)
   }
+  // Credit is repaid only as far as suppliers' notes go beyond the credit under their own heading.
+  claim every heading: Heading {
+    credit = @opening.credit.under(heading) + @totals.purchases.under(heading)
+    @credit_repaid.under(heading) == max(@totals.supplier_notes.under(heading) - credit, 0)
+  }
+  // The tax due is that on sales and the credit repaid, less the notes to customers under the same
+  // heading. What's left of those notes is carried forward.
+  claim every heading: Heading {
+    owed = @totals.sales.under(heading) + @credit_repaid.under(heading)
+    notes = @totals.customer_notes.under(heading) + @opening.unused_notes.under(heading)
+    @tax_due.under(heading) == max(owed - notes, 0)
+      and @unused_notes.under(heading) == max(notes - owed, 0)
+  }
 
 fn new_credit(totals: Totals, repaid: Amounts, heading: Heading) -> Rupees {
   totals.purchases.under(heading) - totals.supplier_notes.under(heading) + repaid.under(heading)
@@ -46,10 +59,17 @@ fn new_credit(totals: Totals, repaid: Amounts, heading: Heading) -> Rupees {
 
 // This is negative if suppliers took back more than the month's invoices brought.
 pub fn Account.new_credit(self, heading: Heading) -> Rupees {
+  claim result
+    == @totals.purchases.under(heading)
+      - @totals.supplier_notes.under(heading)
+      + @credit_repaid.under(heading)
+
   new_credit(@totals, @credit_repaid, heading)
 }
 
 pub fn Account.closing(self) -> Balance {
+  claim result.credit == @set_off.credit_left and result.unused_notes == @unused_notes
+
   Balance { credit: @set_off.credit_left, unused_notes: @unused_notes }
 }
 

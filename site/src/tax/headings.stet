@@ -23,6 +23,12 @@ pub fn Amounts.under(self, heading: Heading) -> Amount {
   }
 }
 
+// Most claims about money read it through `under`.
+pub proof fn headings_are_kept_apart(tax: Amounts) {
+  claim tax.under(:interstate) == tax.interstate
+  claim tax.under(:central) == tax.central and tax.under(:state) == tax.state
+}
+
 pub fn Amounts.add(edit self, heading: Heading, change: Rupees) {
   match heading {
     :interstate => @interstate += change
@@ -31,7 +37,11 @@ pub fn Amounts.add(edit self, heading: Heading, change: Rupees) {
   }
 }
 
-pub fn Amounts.total(self) -> Amount { @interstate + @central + @state }
+pub fn Amounts.total(self) -> Amount {
+  claim result == @under(:interstate) + @under(:central) + @under(:state)
+
+  @interstate + @central + @state
+}
 
 pub fn Amounts.could_be_entered(self) -> Bool {
   max(@interstate, max(@central, @state)) <= max_entered

@@ -81,6 +81,15 @@ pub fn apply(order: Order, credit: Amounts, tax: Amounts) -> SetOff {
   done
 }
 
+// Under the sample rules, however much central credit the shop has, its state tax is paid in cash
+// once its state and interstate credit have run out. The same goes the other way round.
+pub proof fn local_credits_never_cross(done: SetOff, credit: Amounts, tax: Amounts) {
+  require done.accounts_for(credit, tax) and done.follows(sample_order)
+
+  claim done.cash.state >= tax.state - credit.state - credit.interstate
+  claim done.cash.central >= tax.central - credit.central - credit.interstate
+}
+
 fn SetOff.transfer(edit self, step: Step, amount: Amount) {
   @transfers.push(Transfer { step, amount })
   @credit_used.add(step.credit, amount)
