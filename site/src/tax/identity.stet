@@ -18,10 +18,15 @@ pub fn squeezed(text: Str) -> List<Char> {
   text.char_list().filter(c => not is_spacing(c)).map(c => c.upper_ascii())
 }
 
-// This has the no-break and invisible spaces too, which come along with text copied from a PDF.
+// This has the no-break spaces and the invisible marks too, which come along with text that's
+// copied from a PDF or a chat. They're what Unicode calls white space or default ignorable.
 fn is_spacing(c: Char) -> Bool {
-  c is ' ' | '\t'..='\r' | '\u{85}' | '\u{a0}' | '\u{ad}' | '\u{1680}' | '\u{2000}'..='\u{200f}'
-    | '\u{2028}'..='\u{202f}' | '\u{205f}' | '\u{2060}' | '\u{3000}' | '\u{feff}'
+  if c <= '~' { return c is ' ' | '\t'..='\r' }
+  c is '\u{85}' | '\u{a0}' | '\u{ad}' | '\u{34f}' | '\u{61c}' | '\u{115f}'..='\u{1160}' | '\u{1680}'
+    | '\u{17b4}'..='\u{17b5}' | '\u{180b}'..='\u{180f}' | '\u{2000}'..='\u{200f}'
+    | '\u{2028}'..='\u{202f}' | '\u{205f}'..='\u{206f}' | '\u{3000}' | '\u{3164}'
+    | '\u{fe00}'..='\u{fe0f}' | '\u{feff}' | '\u{ffa0}' | '\u{fff0}'..='\u{fff8}'
+    | '\u{1bca0}'..='\u{1bca3}' | '\u{1d173}'..='\u{1d17a}' | '\u{e0000}'..='\u{e0fff}'
 }
 
 // Returns just the letters and the numbers, without zeros in front, so "KE/0042" gives "KE42". That

@@ -1,3 +1,5 @@
+import unicode
+
 fn day(text: Str) -> Date { Date.parse(text) else panic("that's a date") }
 
 fn key(number: Str, date: Str = "2026-12-04") -> DocumentKey {
@@ -22,4 +24,16 @@ test "another number, supplier or financial year does" {
 test "an outline drops punctuation and the zeros before a number" {
   expect outline("ke/0042") == "KE42" and outline("KE – 42") == "KE42"
   expect outline("26-27/0100") == "2627100"
+}
+
+// Unicode says which characters are spaces, and which are drawn as nothing at all.
+test "a character is dropped from a number just if it's a space or can't be seen" {
+  var mistaken = List<Int>()
+  for code in 0..=0x10ffff {
+    c = Char.of(u32(code)) else continue
+    is_unseen = unicode.trim("{c}").is_empty() or unicode.is_default_ignorable(c)
+    if is_spacing(c) != is_unseen { mistaken.push(code) }
+  }
+
+  expect mistaken == []
 }

@@ -23,6 +23,11 @@ test "an invoice entered twice is claimed once, however it's spaced" {
     == [:counted, :duplicate, :duplicate]
 }
 
+test "an invoice is claimed once, though a chat program wraps its number in invisible marks" {
+  copied = Entry { ..purchase("\u{2066}K/1\u{2069}"), date: day("2026-12-05") }
+  expect outcomes([purchase("K/1"), copied]) == [:counted, :duplicate]
+}
+
 test "a second copy can't be accepted" {
   expect outcomes([purchase(), Entry { ..purchase(), accepted: Doubt.all.map(it => it) }])
     == [:counted, :duplicate]
