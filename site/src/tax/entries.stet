@@ -1,7 +1,7 @@
 // What the consultant enters: sales summaries, purchase invoices and credit notes.
 import time { Date }
 import ./headings { Amounts }
-import ./identity { DocumentKey, document_key }
+import ./identity { DocumentKey, document_key, is_respaced, reads_alike, share_a_financial_year }
 import ./money { Amount, Rate, max_entered, percent }
 import ./states { State }
 
@@ -73,15 +73,31 @@ pub fn Entry.key(self) -> EntryKey {
   }
 }
 
-// An invoice that's entered again is the same invoice, even if its number is spaced differently.
+// An invoice or a note that's entered again is the same one, however its number and its GSTIN are
+// spaced, and whichever day of the financial year it's given.
 pub proof fn respaced_is_the_same(one: Entry, other: Entry) {
-  require one.kind == :purchase and other.kind == :purchase
-  require one.gstin == other.gstin and one.date == other.date
-  require one.number.char_list().filter(c => c != ' ')
-    == other.number.char_list().filter(c => c != ' ')
+  require one.kind == other.kind and one.kind != :sale
+  require is_respaced(one.gstin, other.gstin) and is_respaced(one.number, other.number)
+  require share_a_financial_year(one.date, other.date)
   claim one.key() == other.key()
 
-  identity.spacing_is_ignored(one.gstin, one.number, other.number, one.date)
+  identity.squeezing_drops_only_spacing(one.gstin, other.gstin)
+  identity.squeezing_drops_only_spacing(one.number, other.number)
+}
+
+// An entry is never taken for a repeat of a different one.
+pub proof fn others_are_kept_apart(one: Entry, other: Entry) {
+  require one.key() == other.key()
+  claim one.kind == other.kind
+  claim if one.kind == :sale { one.id == other.id }
+  claim if one.kind != :sale {
+    reads_alike(one.gstin, other.gstin)
+      and reads_alike(one.number, other.number)
+      and share_a_financial_year(one.date, other.date)
+  }
+
+  identity.squeezing_drops_only_spacing(one.gstin, other.gstin)
+  identity.squeezing_drops_only_spacing(one.number, other.number)
 }
 
 // Names the entry in a sentence, as in "invoice KE/42 from Kaveri Electricals".

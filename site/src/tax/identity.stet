@@ -10,6 +10,8 @@ pub fn document_key(gstin: Str, number: Str, date: Date) -> DocumentKey {
 
 // Returns the year in whose April the date's financial year began.
 pub fn financial_year(date: Date) -> Int {
+  claim 4 <= (Int(date.year) - result) * 12 + Int(date.month) <= 12 + 3
+
   if date.month >= 4 { date.year } else { date.year - 1 }
 }
 
@@ -42,18 +44,47 @@ pub fn outline(number: Str) -> Text {
   kept
 }
 
-// Putting spaces anywhere in a number, or taking them out, leaves it the same document.
-pub proof fn spacing_is_ignored(gstin: Str, one: Str, other: Str, date: Date) {
-  require one.char_list().filter(c => c != ' ') == other.char_list().filter(c => c != ' ')
-  claim document_key(gstin, one, date) == document_key(gstin, other, date)
-
-  drops_spaces(one.char_list())
-  drops_spaces(other.char_list())
+// Tabs, line breaks, Unicode's spaces, and the invisible marks that are commonly pasted with them.
+pub spec fn is_a_space(c: Char) -> Bool {
+  c is ' ' | '\t'..='\r' | '\u{85}' | '\u{a0}' | '\u{ad}' | '\u{1680}' | '\u{180e}'
+    | '\u{2000}'..='\u{200f}' | '\u{2028}'..='\u{202f}' | '\u{205f}'..='\u{2069}' | '\u{3000}'
+    | '\u{feff}'
 }
 
-proof fn drops_spaces(chars: [Char]) {
-  claim chars.filter(c => c != ' ').filter(c => not is_spacing(c))
-    == chars.filter(c => not is_spacing(c))
+// The two differ only in their spacing and their capitals.
+pub spec fn is_respaced(one: Str, other: Str) -> Bool {
+  one.char_list().filter(c => not is_a_space(c)).map(c => c.upper_ascii())
+    == other.char_list().filter(c => not is_a_space(c)).map(c => c.upper_ascii())
+}
 
-  if chars.size > 0 { drops_spaces(chars[..chars.size - 1]) }
+// The two have the same English letters, digits and punctuation, in the same order.
+pub spec fn reads_alike(one: Str, other: Str) -> Bool {
+  one.char_list().filter(c => c is '!'..='~').map(c => c.upper_ascii())
+    == other.char_list().filter(c => c is '!'..='~').map(c => c.upper_ascii())
+}
+
+// No April begins after one of the two days and by the other.
+pub spec fn share_a_financial_year(one: Date, other: Date) -> Bool {
+  (Int(one.year) * 12 + Int(one.month) - 4).floor_div(12)
+    == (Int(other.year) * 12 + Int(other.month) - 4).floor_div(12)
+}
+
+pub proof fn squeezing_drops_only_spacing(one: Str, other: Str) {
+  claim if is_respaced(one, other) { squeezed(one) == squeezed(other) }
+  claim if squeezed(one) == squeezed(other) { reads_alike(one, other) }
+
+  filters_agree(one.char_list())
+  filters_agree(other.char_list())
+}
+
+proof fn filters_agree(chars: [Char]) {
+  claim chars
+      .filter(c => not is_a_space(c))
+      .map(c => c.upper_ascii())
+      .filter(c => not is_spacing(c))
+    == chars.filter(c => not is_spacing(c)).map(c => c.upper_ascii())
+  claim chars.filter(c => not is_spacing(c)).map(c => c.upper_ascii()).filter(c => c is '!'..='~')
+    == chars.filter(c => c is '!'..='~').map(c => c.upper_ascii())
+
+  if chars.size > 0 { filters_agree(chars[..chars.size - 1]) }
 }
