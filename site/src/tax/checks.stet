@@ -1,6 +1,7 @@
 // Checks one entry on its own, and says what tax it counts for.
 import time { YearMonth }
 import ./entries { Doubt, Entry, Kind }
+import ./faults { counts_for, has_fault, true_supply }
 import ./gstin
 import ./headings { Amounts, Supply }
 import ./identity { financial_year }
@@ -23,6 +24,8 @@ fn Context.state_of(self, kind: Kind, supplier: Str, destination: State?) -> Sta
 }
 
 pub fn Context.supply(self, entry: Entry) -> Supply? {
+  claim result == true_supply(entry, self)
+
   @supply_with(entry.kind, entry.gstin, entry.destination)
 }
 
@@ -37,10 +40,14 @@ pub fn Context.supply_with(self, kind: Kind, supplier: Str, destination: State?)
 
 // Returns the doubts that the entry raises by itself, the gravest first.
 pub fn Context.doubts(self, entry: Entry) -> List<Doubt> {
+  claim every doubt: Doubt { result.has(doubt) == has_fault(entry, doubt, self) }
+
   Doubt.all.filter(doubt => @raises(entry, doubt))
 }
 
 pub fn Context.raises(self, entry: Entry, doubt: Doubt) -> Bool {
+  claim result == has_fault(entry, doubt, self)
+
   is_purchase = entry.kind == :purchase
   match doubt {
     :blocked => is_purchase and @rules.blocked.has(entry.category)
@@ -83,6 +90,7 @@ pub table holds_back(kind: Kind, doubt: Doubt) -> Bool {
 // Returns the tax that an entry adds to the return if it's counted. A purchase is claimed just as
 // it was billed, and anything else is moved to the right headings.
 pub fn Context.tax_to_count(self, entry: Entry) -> Amounts {
+  claim counts_for(entry, result, self)
   claim if entry.kind == :purchase { result == entry.tax }
   claim if entry.kind != :purchase and @supply(entry) is some(supply) { result.suits(supply) }
 

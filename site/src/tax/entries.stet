@@ -1,5 +1,6 @@
 // What the consultant enters: sales summaries, purchase invoices and credit notes.
 import time { Date }
+import ./faults { is_overruled }
 import ./headings { Amounts }
 import ./identity { DocumentKey, document_key, is_respaced, reads_alike, share_a_financial_year }
 import ./money { Amount, Rate, max_entered, percent }
@@ -112,6 +113,8 @@ pub fn Entry.title(self) -> Text {
 pub fn Entry.rate_text(self) -> Text { @rate.map(percent) else "mixed" }
 
 pub fn Entry.has_accepted(self, doubt: Doubt) -> Bool {
+  claim result == is_overruled(self, doubt)
+
   doubt.can_be_accepted and @accepted.has(doubt)
 }
 

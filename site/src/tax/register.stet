@@ -3,6 +3,7 @@
 import time { YearMonth }
 import ./checks { Context, holds_back }
 import ./entries { Doubt, Entry, EntryKey }
+import ./faults { has_open_fault, most_paise_due, paise, true_supply }
 import ./gstin
 import ./headings { Amounts, Supply }
 import ./identity { financial_year, outline }
@@ -108,9 +109,7 @@ pub spec fn is_new(key: EntryKey, before: Register, after: Register) -> Bool {
 // An invoice that's claimed has no open doubt, and is claimed for just what was billed.
 pub spec fn Line.is_sound(self, context: Context) -> Bool {
   if @is_counted() and @entry.kind == :purchase {
-    @tax == @entry.tax and every doubt: Doubt {
-      not context.raises(@entry, doubt) or @entry.has_accepted(doubt)
-    }
+    @tax == @entry.tax and every doubt: Doubt { not has_open_fault(@entry, doubt, context) }
   }
 }
 
@@ -126,8 +125,8 @@ pub spec fn Line.heeds(self, blocked_copy: Twin?, context: Context) -> Bool {
 }
 
 // The shop never claims credit that an officer would strike out at a glance, whatever has been
-// accepted: from a supplier with no valid GSTIN, under the wrong heading, or for a blocked
-// category.
+// accepted: from a supplier with no valid GSTIN, under the wrong heading, for a blocked category,
+// missing from GSTR-2B, or dated in the future or before last year.
 pub proof fn claims_stand_up(line: Line, context: Context) {
   require line.is_sound(context) and line.is_counted() and line.entry.kind == :purchase
 
@@ -137,6 +136,13 @@ pub proof fn claims_stand_up(line: Line, context: Context) {
   }
 
   claim not context.rules.blocked.has(line.entry.category)
+  claim line.entry.is_in_statement or not context.rules.needs_statement
+  claim line.entry.date.year_month() <= context.month
+  claim Int(line.entry.date.year) >= Int(context.month.year) - 1
+
+  // Nor does it claim more than the rate gives, unless the consultant has accepted that.
+  claim line.entry.accepted.has(:wrong_amount)
+    or paise(line.tax) <= most_paise_due(line.entry, context) + context.rules.tolerance.units
 }
 
 fn Register.judge(self, entry: Entry, blocked_copy: read Twin?, context: Context) -> Line {
