@@ -1,12 +1,13 @@
 // Looks up the copies of an invoice that a shop has on file, so that entering it again is noticed,
 // and doesn't undo what the consultant has decided about it.
 import ./entries { Entry, EntryKey }
-import ./register { Line, Twin }
+import ./register { Line, Twin, is_filed_by_key }
 import ./shop { Shop }
 
 // Returns a copy of each invoice that this month or an earlier one has in a category that this
 // month's rules block. It's the first such copy in the latest of those months.
 pub fn blocked_copies(shop: Shop, month: Size) -> Map<EntryKey, Twin> {
+  claim is_filed_by_key(result)
   claim every _, twin in result { shop.months[month].rules.blocked.has(twin.entry.category) }
   claim every at in 0..=month {
     every entry in shop.months[at].entries { is_found(entry, at, result, shop, month) }

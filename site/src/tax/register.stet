@@ -3,7 +3,7 @@
 import time { YearMonth }
 import ./checks { Context, holds_back }
 import ./entries { Doubt, Entry, EntryKey }
-import ./faults { has_open_fault, most_paise_due, paise, true_supply }
+import ./faults { counts_for, has_open_fault, is_overruled, most_paise_due, paise, true_supply }
 import ./gstin
 import ./headings { Amounts, Supply }
 import ./identity { financial_year, outline }
@@ -39,6 +39,11 @@ pub type Register {
   // Whether each invoice on file has been claimed, by its `reference`.
   invoices: Map<Text, Bool> = Map(),
 }
+  claim is_filed_by_key(@counted) and is_filed_by_key(@uncounted)
+
+pub spec fn is_filed_by_key(twins: Map<EntryKey, Twin>) -> Bool {
+  every key, twin in twins { twin.entry.key() == key }
+}
 
 pub fn Register.new() -> Register { Register {} }
 
@@ -49,10 +54,12 @@ pub fn Register.review(
   context: Context,
   blocked_copies: Map<EntryKey, Twin> = Map(),
 ) -> List<Line> {
-  claim result.size == entries.size
+  proved require is_filed_by_key(blocked_copies)
+  claim is_permutation(result.map(line => line.entry), entries)
+  claim every line in result { line.is_fair(context) }
   claim counts_once(result)
   claim every line in result {
-    if line.is_counted() { is_new(line.entry.key(), old self, self) }
+    if line.is_counted_document() { is_new(line.entry.key(), old self, self) }
   }
 
   claim every key, _ in old @counted { @counted.has(key) }
@@ -99,8 +106,12 @@ pub spec fn counts_once(lines: [Line]) -> Bool {
 }
 
 pub spec fn are_apart(one: Line, other: Line) -> Bool {
-  not (one.is_counted() and other.is_counted()) or one.entry.key() != other.entry.key()
+  not (one.is_counted_document() and other.is_counted_document())
+    or one.entry.key() != other.entry.key()
 }
+
+// An invoice or a credit note is a document, and a sales summary isn't.
+pub spec fn Line.is_counted_document(self) -> Bool { @outcome == :counted and @entry.kind != :sale }
 
 pub spec fn is_new(key: EntryKey, before: Register, after: Register) -> Bool {
   not before.counted.has(key) and after.counted.has(key)
@@ -110,6 +121,44 @@ pub spec fn is_new(key: EntryKey, before: Register, after: Register) -> Bool {
 pub spec fn Line.is_sound(self, context: Context) -> Bool {
   if @is_counted() and @entry.kind == :purchase {
     @tax == @entry.tax and every doubt: Doubt { not has_open_fault(@entry, doubt, context) }
+  }
+}
+
+// A line has its entry's own figures, and leaves the entry out only for a reason that it gives.
+pub spec fn Line.is_fair(self, context: Context) -> Bool {
+  opaque
+  @supply == true_supply(@entry, context)
+    and counts_for(@entry, @tax, context)
+    and (@entry.kind != :sale or @outcome == :counted)
+    and if @outcome == :duplicate {
+      @doubts == [:duplicate] and @twin is some(twin) and twin.entry.key() == @entry.key()
+    } else {
+      @has_true_doubts(context) and @follows_from_doubts()
+    }
+}
+
+// Every open fault is among the doubts, and each other doubt is about some other entry.
+spec fn Line.has_true_doubts(self, context: Context) -> Bool {
+  every doubt: Doubt {
+    is_open = not is_overruled(@entry, doubt)
+    match doubt {
+      :lookalike => @doubts.has(doubt) == (is_open and @twin is not none)
+      :blocked_earlier => not @doubts.has(doubt) or (is_open and @blocked_copy is not none)
+      :unknown_invoice => not @doubts.has(doubt) or (is_open and @entry.kind == :supplier_note)
+      else => @doubts.has(doubt) == has_open_fault(@entry, doubt, context)
+    }
+  }
+}
+
+// A doubt holds back only what would lower the tax, unless the entry belongs to a later month.
+spec fn Line.follows_from_doubts(self) -> Bool {
+  if @doubts.has(:blocked) or @doubts.has(:too_late) { return @outcome == :refused }
+  is_early = @doubts.has(:too_early)
+  match @entry.kind {
+    :sale => @outcome == :counted
+    :purchase => @outcome == if @doubts.is_empty() { :counted } else { :held }
+    :customer_note => @outcome == if is_early or @doubts.has(:lookalike) { :held } else { :counted }
+    :supplier_note => if is_early { @outcome == :held } else { @outcome is :counted | :waiting }
   }
 }
 
@@ -146,11 +195,13 @@ pub proof fn claims_stand_up(line: Line, context: Context) {
 }
 
 fn Register.judge(self, entry: Entry, blocked_copy: read Twin?, context: Context) -> Line {
+  proved require if blocked_copy is some(twin) { twin.entry.key() == entry.key() }
   claim result.entry == entry and result.is_sound(context) and result.heeds(blocked_copy, context)
-  claim if result.is_counted() { not @counted.has(entry.key()) }
+  claim result.is_fair(context)
+  claim if result.is_counted_document() { not @counted.has(entry.key()) }
 
   var line = @judge_as_new(entry, blocked_copy, context)
-  if @original(line, context.month) is some(twin) {
+  if entry.kind != :sale and @original(line, context.month) is some(twin) {
     (line.outcome, line.doubts, line.twin) = (:duplicate, [:duplicate], twin)
   }
 
@@ -158,6 +209,15 @@ fn Register.judge(self, entry: Entry, blocked_copy: read Twin?, context: Context
 }
 
 fn Register.judge_as_new(self, entry: Entry, blocked_copy: read Twin?, context: Context) -> Line {
+  claim result.entry == entry and result.blocked_copy == blocked_copy
+  claim result.supply == true_supply(entry, context) and counts_for(entry, result.tax, context)
+  claim entry.kind != :sale or result.outcome == :counted
+  claim result.has_true_doubts(context) and result.follows_from_doubts()
+  claim result.is_sound(context)
+  claim if blocked_copy is some(it) and it.month != context.month {
+    result.doubts.has(:blocked_earlier) or entry.accepted.has(:blocked_earlier)
+  }
+
   twin = @lookalike(entry)
   var found = context.doubts(entry)
   if is_earlier(blocked_copy, context) { found.push(:blocked_earlier) }
@@ -197,6 +257,10 @@ fn Register.outcome(self, entry: Entry, doubts: [Doubt]) -> Outcome {
 }
 
 fn open_doubts(entry: Entry, found: [Doubt]) -> List<Doubt> {
+  claim every doubt: Doubt {
+    result.has(doubt) == (found.has(doubt) and not is_overruled(entry, doubt))
+  }
+
   found.filter(doubt => not entry.has_accepted(doubt))
 }
 

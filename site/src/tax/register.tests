@@ -93,6 +93,12 @@ test "a sale is always counted, though one that repeats another is doubted" {
   expect lines.map(line => line.doubts) == [[], [:lookalike], [:wrong_amount, :unknown_rate]]
 }
 
+test "a sale is counted even if damaged storage gives it another's id" {
+  var register = Register()
+  lines = register.review([sale(), Entry { ..sale(), value: 1_001 }], context())
+  expect lines.map(line => line.outcome) == [:counted, :counted]
+}
+
 type Invoice = Int where 1 <= it <= 4
 data Typed { invoice: Invoice, spaces: Invoice, is_reported: Bool }
 

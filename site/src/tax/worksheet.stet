@@ -4,19 +4,38 @@ import ./checks { Context }
 import ./copies { blocked_copies }
 import ./entries { Entry, EntryKey, Kind }
 import ./headings { Amounts, Heading }
-import ./register { Line, Register, Twin, are_apart, counts_once, is_new }
+import ./register { Line, Register, Twin, are_apart, counts_once, is_filed_by_key, is_new }
 import ./rules { Rules }
 import ./shop { Month, Shop }
 
-pub data Worksheet {
-  context: Context,
-  sales: List<Line>,
-  purchases: List<Line>,
-  notes: List<Line>,
-  account: Account,
-}
+pub type Worksheet {
+  pub readonly context: Context,
+  pub readonly sales: List<Line>,
+  pub readonly purchases: List<Line>,
+  pub readonly notes: List<Line>,
 
-pub fn Worksheet.lines(self) -> List<Line> { @sales + @purchases + @notes }
+  // Suppliers' notes from earlier months whose invoices this month doesn't claim either.
+  pub readonly still_waiting: List<Entry>,
+
+  pub readonly account: Account,
+}
+  claim every line in @sales { line.entry.kind == :sale and line.is_fair(@context) }
+  claim every line in @purchases { line.entry.kind == :purchase and line.is_fair(@context) }
+  claim every line in @notes {
+    line.entry.kind is :customer_note | :supplier_note and line.is_fair(@context)
+  }
+  claim every note in @still_waiting { note.kind == :supplier_note }
+  // The account is worked out from the lines that are counted, and from nothing else.
+  claim is_total(@account.totals.sales, @sales, :sale)
+  claim is_total(@account.totals.customer_notes, @notes, :customer_note)
+  claim is_total(@account.totals.purchases, @purchases, :purchase)
+  claim is_total(@account.totals.supplier_notes, @notes, :supplier_note)
+
+pub fn Worksheet.lines(self) -> List<Line> {
+  claim is_permutation(result, @sales + @purchases + @notes)
+
+  @sales + @purchases + @notes
+}
 
 pub fn work_out(shop: Shop) -> List<Worksheet> {
   claim result.size == shop.months.size
@@ -24,6 +43,11 @@ pub fn work_out(shop: Shop) -> List<Worksheet> {
   // Each month opens with the credit that the one before carried forward.
   claim every at, sheet in result { sheet.account.opening == opening_of(shop, result, at) }
   claim every at, sheet in result { sheet.keeps_to(shop.months[at]) }
+
+  // A month lists each of its entries once, and nothing else but notes that have waited for it.
+  claim every at, sheet in result {
+    sheet.lists(shop.months[at].entries, if at == 0 { [] } else { result[at - 1].left_waiting() })
+  }
 
   // No invoice is claimed in two months.
   claim every later in 0..result.size {
@@ -34,7 +58,7 @@ pub fn work_out(shop: Shop) -> List<Worksheet> {
   // it so, it's claimed only once the consultant has accepted that.
   claim every at, sheet in result { sheet.heeds_blocked_copies(shop, at) }
 
-  var sheets = List<Worksheet>(), register = Register(), waiting = List<Entry>()
+  var sheets = List<Worksheet>(), register = Register()
   for at, month in shop.months {
     // The register has every invoice claimed so far, and a month claims only those that it hasn't.
     invariant every sheet in sheets {
@@ -43,9 +67,9 @@ pub fn work_out(shop: Shop) -> List<Worksheet> {
       }
     }
 
-    opening = opening_of(shop, sheets, at)
+    (opening, waiting) = (opening_of(shop, sheets, at), waiting_at(sheets, at))
     (context, blocked) = (shop.context(at), blocked_copies(shop, at))
-    sheet = work_out_month(month.entries, context, blocked, opening, edit register, edit waiting)
+    sheet = work_out_month(month.entries, context, blocked, opening, waiting, edit register)
     prove sheet.heeds_blocked_copies(shop, at)
     sheets.push(sheet)
   }
@@ -68,6 +92,31 @@ fn opening_of(shop: Shop, sheets: [Worksheet], at: Size) -> Balance {
   }
 }
 
+// Returns the suppliers' notes that are waiting for their invoices as a month begins.
+fn waiting_at(sheets: [Worksheet], at: Size) -> List<Entry> {
+  claim identical(result, if at == 0 { [] } else { sheets[at - 1].left_waiting() })
+  claim every note in result { note.kind == :supplier_note }
+
+  if at == 0 { return [] }
+  last = sheets[at - 1]
+  last.still_waiting + last.notes.filter(line => line.outcome == :waiting).map(line => line.entry)
+}
+
+spec fn Worksheet.left_waiting(self) -> [Entry] {
+  @still_waiting + entries_of(@notes.filter(line => line.outcome == :waiting))
+}
+
+spec fn entries_of(lines: [Line]) -> [Entry] { lines.map(line => line.entry) }
+
+spec fn Worksheet.lists(self, entries: [Entry], waiting: [Entry]) -> Bool {
+  opaque
+  notes = entries.filter(entry => entry.kind is :customer_note | :supplier_note)
+  is_permutation(entries_of(@sales), entries.filter(entry => entry.kind == :sale))
+    and is_permutation(entries_of(@purchases), entries.filter(entry => entry.kind == :purchase))
+    and is_permutation(entries_of(@notes) + @still_waiting, waiting + notes)
+    and every note in @still_waiting { waiting.has(note) }
+}
+
 // Credit is applied as the month's rules allow, and comes only from sound invoices, each once.
 spec fn Worksheet.keeps_to(self, month: Month) -> Bool {
   @context.rules == month.rules and @is_sound()
@@ -76,7 +125,6 @@ spec fn Worksheet.keeps_to(self, month: Month) -> Bool {
 spec fn Worksheet.is_sound(self) -> Bool {
   @account.set_off.follows(@context.rules.order)
     and counts_once(@purchases)
-    and is_total(@account.totals.purchases, @purchases, :purchase)
     and every line in @purchases { line.is_sound(@context) }
 }
 
@@ -112,10 +160,13 @@ fn work_out_month(
   context: Context,
   blocked: Map<EntryKey, Twin>,
   opening: Balance,
+  waiting: [Entry],
   edit register: Register,
-  edit waiting: List<Entry>,
 ) -> Worksheet {
+  proved require every note in waiting { note.kind == :supplier_note }
+  proved require is_filed_by_key(blocked)
   claim result.context == context and result.account.opening == opening and result.is_sound()
+  claim result.lists(entries, waiting)
   claim every line in result.purchases {
     if line.is_counted() { is_new(line.entry.key(), old register, register) }
   }
@@ -132,9 +183,8 @@ fn work_out_month(
     blocked_copies: blocked,
   )
   released = waiting.filter(note => register.is_invoice_claimed(note) == true)
-  waiting.retain(note => register.is_invoice_claimed(note) != true)
+  still_waiting = waiting.filter(note => register.is_invoice_claimed(note) != true)
   notes = register.review(released + entries.filter(entry => entry.kind.is_note()), context)
-  waiting.extend(notes.filter(line => line.outcome == :waiting).map(line => line.entry))
   sales = register.review(entries.filter(entry => entry.kind == :sale), context)
 
   totals = Totals {
@@ -149,6 +199,7 @@ fn work_out_month(
     sales,
     purchases,
     notes,
+    still_waiting,
     account: account.settle(opening, totals, context.rules.order),
   }
 }
@@ -164,7 +215,7 @@ fn total(lines: [Line], kind: Kind) -> Amounts {
   sum
 }
 
-spec fn is_total(sum: Amounts, lines: [Line], kind: Kind) -> Bool {
+pub spec fn is_total(sum: Amounts, lines: [Line], kind: Kind) -> Bool {
   every heading: Heading {
     sum.under(heading) == lines.sum(it => if it.is_counted() and it.entry.kind == kind {
       it.tax.under(heading)
