@@ -2,37 +2,42 @@
 // and doesn't undo what the consultant has decided about it.
 import ./entries { Entry, EntryKey }
 import ./register { Line, Twin, is_filed_by_key }
-import ./shop { Shop }
+import ./shop { Month, Profile, Shop }
 
-// Returns a copy of each invoice that this month or an earlier one has in a category that this
-// month's rules block. It's the first such copy in the latest of those months.
-pub fn blocked_copies(shop: Shop, month: Size) -> Map<EntryKey, Twin> {
+// Returns a copy of each invoice that these months have in a category that the last one's rules
+// block. It's the first such copy in the latest month that has one.
+pub fn blocked_copies(profile: Profile, months: [Month]) -> Map<EntryKey, Twin> {
+  require months.size >= 1
   claim is_filed_by_key(result)
-  claim every _, twin in result { shop.months[month].rules.blocked.has(twin.entry.category) }
-  claim every at in 0..=month {
-    every entry in shop.months[at].entries { is_found(entry, at, result, shop, month) }
+  claim every _, twin in result {
+    months[months.size - 1].rules.blocked.has(twin.entry.category)
   }
 
-  blocked = shop.months[month].rules.blocked
+  claim every at, month in months {
+    every entry in month.entries { is_found(entry, at, result, profile, months) }
+  }
+
+  last = months.size - 1
+  blocked = months[last].rules.blocked
   var found = Map<EntryKey, Twin>()
-  for at in reverse 0..=month {
-    invariant at < month or found.is_empty()
-    invariant every done in at + 1..=month {
-      every entry in shop.months[done].entries { is_found(entry, done, found, shop, month) }
+  for at in reverse 0..=last {
+    invariant at < last or found.is_empty()
+    invariant every done in at + 1..=last {
+      every entry in months[done].entries { is_found(entry, done, found, profile, months) }
     }
 
-    for place, entry in shop.months[at].entries {
-      invariant at < month or every _, twin in found { twin.month == shop.month_at(month) }
-      invariant every done in at + 1..=month {
-        every other in shop.months[done].entries { is_found(other, done, found, shop, month) }
+    for place, entry in months[at].entries {
+      invariant at < last or every _, twin in found { twin.month == profile.month_at(last) }
+      invariant every done in at + 1..=last {
+        every other in months[done].entries { is_found(other, done, found, profile, months) }
       }
 
-      invariant every other in shop.months[at].entries[..place] {
-        is_found(other, at, found, shop, month)
+      invariant every other in months[at].entries[..place] {
+        is_found(other, at, found, profile, months)
       }
 
       if entry.kind == :purchase and blocked.has(entry.category) {
-        _ = found.get_or_insert(entry.key(), Twin { entry, month: shop.month_at(at) })
+        _ = found.get_or_insert(entry.key(), Twin { entry, month: profile.month_at(at) })
       }
     }
   }
@@ -40,16 +45,18 @@ pub fn blocked_copies(shop: Shop, month: Size) -> Map<EntryKey, Twin> {
   found
 }
 
-// An invoice in a blocked category has a copy in `found`, which is this month's if the invoice is.
+// An invoice in a blocked category has a copy in `found`, which is the last month's if the invoice
+// is.
 pub spec fn is_found(
   entry: Entry,
   at: Int,
   found: Map<EntryKey, Twin>,
-  shop: Shop,
-  month: Size,
+  profile: Profile,
+  months: [Month],
 ) -> Bool {
-  if entry.kind == :purchase and shop.months[month].rules.blocked.has(entry.category) {
-    found.get(entry.key()) is some(twin) and (at < month or twin.month == shop.month_at(month))
+  last = months.size - 1
+  if entry.kind == :purchase and months[last].rules.blocked.has(entry.category) {
+    found.get(entry.key()) is some(twin) and (at < last or twin.month == profile.month_at(last))
   }
 }
 

@@ -30,19 +30,29 @@ pub data Shop {
   next_id: Int = 1,
 } where months.size >= 1
 
-pub fn Shop.month_at(self, index: Int) -> YearMonth {
-  @profile.first_month.plus_months(index) else panic("a shop's first month is in this century")
+pub fn Profile.month_at(self, index: Int) -> YearMonth {
+  claim (Int(result.year) - Int(@first_month.year)) * 12 + Int(result.month)
+    == Int(@first_month.month) + index
+
+  @first_month.plus_months(index) else panic("a shop's first month is in this century")
+}
+
+pub fn Profile.context(self, index: Int, rules: Rules) -> Context {
+  claim result.rules == rules and is_context_of(result, self, index)
+
+  Context { shop_gstin: gstin.tidy(@gstin), home: @home, month: @month_at(index), rules }
+}
+
+pub spec fn is_context_of(context: Context, profile: Profile, index: Int) -> Bool {
+  context.home == profile.home
+    and context.shop_gstin == gstin.tidy(profile.gstin)
+    and context.month == profile.month_at(index)
 }
 
 pub fn Shop.context(self, index: Int) -> Context {
   claim result.rules == @months[index].rules
 
-  Context {
-    shop_gstin: gstin.tidy(@profile.gstin),
-    home: @profile.home,
-    month: @month_at(index),
-    rules: @months[index].rules,
-  }
+  @profile.context(index, @months[index].rules)
 }
 
 // Months have no gaps, so only the latest can go, and not if it's the only one.

@@ -6,7 +6,7 @@ import ./entries { Entry, EntryKey, Kind }
 import ./headings { Amounts, Heading }
 import ./register { Line, Register, Twin, are_apart, counts_once, is_filed_by_key, is_new }
 import ./rules { Rules }
-import ./shop { Month, Shop }
+import ./shop { Month, Profile, Shop, is_context_of }
 
 pub type Worksheet {
   pub readonly context: Context,
@@ -41,55 +41,117 @@ pub fn work_out(shop: Shop) -> List<Worksheet> {
   claim result.size == shop.months.size
 
   // Each month opens with the credit that the one before carried forward.
-  claim every at, sheet in result { sheet.account.opening == opening_of(shop, result, at) }
-  claim every at, sheet in result { sheet.keeps_to(shop.months[at]) }
+  claim result[0].account.opening == Balance { credit: shop.profile.opening_credit }
+  claim every at in 1..result.size { result[at].follows_on(result[at - 1]) }
+  claim every at, sheet in result {
+    is_context_of(sheet.context, shop.profile, at) and sheet.keeps_to(shop.months[at])
+  }
 
   // A month lists each of its entries once, and nothing else but notes that have waited for it.
   claim every at, sheet in result {
     sheet.lists(shop.months[at].entries, if at == 0 { [] } else { result[at - 1].left_waiting() })
   }
 
-  // No invoice is claimed in two months.
+  // No invoice is claimed in two months, and no credit note is counted in two.
   claim every later in 0..result.size {
-    every earlier in 0..later { share_no_invoice(result[earlier], result[later]) }
+    every earlier in 0..later { share_no_document(result[earlier], result[later]) }
   }
 
   // A month never claims an invoice that it also has in a blocked category. If an earlier month has
   // it so, it's claimed only once the consultant has accepted that.
-  claim every at, sheet in result { sheet.heeds_blocked_copies(shop, at) }
+  claim every at, sheet in result { sheet.heeds_blocked_copies(shop.months[..=at]) }
 
-  var sheets = List<Worksheet>(), register = Register()
-  for at, month in shop.months {
-    // The register has every invoice claimed so far, and a month claims only those that it hasn't.
-    invariant every sheet in sheets {
-      every line in sheet.purchases {
-        if line.is_counted() { register.counted.has(line.entry.key()) }
-      }
-    }
-
-    (opening, waiting) = (opening_of(shop, sheets, at), waiting_at(sheets, at))
-    (context, blocked) = (shop.context(at), blocked_copies(shop, at))
-    sheet = work_out_month(month.entries, context, blocked, opening, waiting, edit register)
-    prove sheet.heeds_blocked_copies(shop, at)
-    sheets.push(sheet)
+  // A month's worksheet depends only on the shop's details and on the months up to it.
+  claim every at, sheet in result {
+    progress_through(shop.profile, shop.months[..=at]) is some(it)
+      and identical(it.sheets[at], sheet)
   }
 
-  sheets
+  var done = Progress {}
+  for at in 0..shop.months.size {
+    invariant done.sheets.size == at
+    invariant identical(progress_through(shop.profile, shop.months[..at]), some(done))
+
+    prove shop.months[..=at][..at] == shop.months[..at]
+    done = with_last_month(done, shop.profile, shop.months[..=at])
+    prove done.sheets[at].heeds_blocked_copies(shop.months[..=at])
+  }
+
+  done.sheets
 }
 
-fn opening_of(shop: Shop, sheets: [Worksheet], at: Size) -> Balance {
-  claim result.credit
-    == if at == 0 {
-      shop.profile.opening_credit
-    } else {
-      sheets[at - 1].account.set_off.credit_left
-    }
+// Nothing that a later month has, or whether there is one, changes an earlier month's return.
+pub proof fn later_months_change_nothing(one: Shop, other: Shop, at: Size) {
+  require at < one.months.size and at < other.months.size
+  require one.profile == other.profile and one.months[..=at] == other.months[..=at]
 
+  claim if work_out(one) returns ones and work_out(other) returns others { ones[at] == others[at] }
+}
+
+// The months that have been worked out so far.
+type Progress { sheets: List<Worksheet> = [], register: Register = Register() }
+  // The register has every document counted so far, and a month counts only those that it hasn't.
+  claim every sheet in @sheets { sheet.is_in(@register) }
+
+// Works out the last of these months. It isn't given any later one, so none can affect it.
+fn with_last_month(take done: Progress, profile: Profile, months: [Month]) -> Progress {
+  require months.size == done.sheets.size + 1
+  spec before = old done.sheets
+  claim result.sheets.size == months.size and identical(result.sheets[..before.size], before)
+  claim is_context_of(result.sheets[before.size].context, profile, before.size)
+  claim result.sheets[before.size].keeps_to(months[before.size])
+  claim result.sheets[before.size].heeds_blocked_copies(months)
+  claim every sheet in before { share_no_document(sheet, result.sheets[before.size]) }
+  claim if before.last() is some(last) {
+    result.sheets[before.size].follows_on(last)
+      and result.sheets[before.size].lists(months[before.size].entries, last.left_waiting())
+  } else {
+    result.sheets[0].account.opening == Balance { credit: profile.opening_credit }
+      and result.sheets[0].lists(months[0].entries, [])
+  }
+
+  at = done.sheets.size
+  (context, blocked) = (profile.context(at, months[at].rules), blocked_copies(profile, months))
+  (opening, waiting) = (opening_of(profile, done.sheets, at), waiting_at(done.sheets, at))
+  sheet = work_out_month(months[at].entries, context, blocked, opening, waiting, edit done.register)
+  prove sheet.heeds_blocked_copies(months)
+  done.sheets.push(sheet)
+  done
+}
+
+spec fn progress_through(profile: Profile, months: [Month]) -> Progress? {
+  if months.is_empty() { return first_stage() }
+  next_stage(try progress_through(profile, months[..months.size - 1]), profile, months)
+}
+
+// A recursive spec can call code only if its result is optional, which to a proof is none if the
+// call doesn't return. Nothing else uses these two.
+fn first_stage() -> Progress? { Progress {} }
+
+fn next_stage(done: Progress, profile: Profile, months: [Month]) -> Progress? {
+  if months.size == done.sheets.size + 1 { with_last_month(done, profile, months) } else { none }
+}
+
+fn opening_of(profile: Profile, sheets: [Worksheet], at: Size) -> Balance {
   if at == 0 {
-    Balance { credit: shop.profile.opening_credit }
+    Balance { credit: profile.opening_credit }
   } else {
     sheets[at - 1].account.closing()
   }
+}
+
+spec fn Worksheet.follows_on(self, last: Worksheet) -> Bool {
+  @account.opening.credit == last.account.set_off.credit_left
+    and @account.opening.unused_notes == last.account.unused_notes
+}
+
+spec fn Worksheet.is_in(self, register: Register) -> Bool {
+  (every line in @purchases {
+    if line.is_counted() { register.counted.has(line.entry.key()) }
+  })
+    and every line in @notes {
+      if line.is_counted() { register.counted.has(line.entry.key()) }
+    }
 }
 
 // Returns the suppliers' notes that are waiting for their invoices as a month begins.
@@ -125,15 +187,18 @@ spec fn Worksheet.keeps_to(self, month: Month) -> Bool {
 spec fn Worksheet.is_sound(self) -> Bool {
   @account.set_off.follows(@context.rules.order)
     and counts_once(@purchases)
+    and counts_once(@notes)
     and every line in @purchases { line.is_sound(@context) }
 }
 
-spec fn Worksheet.heeds_blocked_copies(self, shop: Shop, at: Size) -> Bool {
-  rules = shop.months[at].rules
+// This is the worksheet of the last of these months.
+spec fn Worksheet.heeds_blocked_copies(self, months: [Month]) -> Bool {
+  at = months.size - 1
+  rules = months.last()?.rules else return false
   every line in @purchases {
     if line.is_counted() {
-      not has_blocked_copy(shop.months[at], line.entry, rules) and every earlier in 0..at {
-        if has_blocked_copy(shop.months[earlier], line.entry, rules) {
+      not has_blocked_copy(months[at], line.entry, rules) and every earlier in 0..at {
+        if has_blocked_copy(months[earlier], line.entry, rules) {
           line.entry.accepted.has(:blocked_earlier)
         }
       }
@@ -147,10 +212,13 @@ spec fn has_blocked_copy(month: Month, invoice: Entry, rules: Rules) -> Bool {
   }
 }
 
-spec fn share_no_invoice(earlier: Worksheet, later: Worksheet) -> Bool {
-  every one in earlier.purchases {
+spec fn share_no_document(earlier: Worksheet, later: Worksheet) -> Bool {
+  (every one in earlier.purchases {
     every other in later.purchases { are_apart(one, other) }
-  }
+  })
+    and every one in earlier.notes {
+      every other in later.notes { are_apart(one, other) }
+    }
 }
 
 // `waiting` has the suppliers' credit notes whose invoices haven't been claimed yet. Each joins the
@@ -168,6 +236,10 @@ fn work_out_month(
   claim result.context == context and result.account.opening == opening and result.is_sound()
   claim result.lists(entries, waiting)
   claim every line in result.purchases {
+    if line.is_counted() { is_new(line.entry.key(), old register, register) }
+  }
+
+  claim every line in result.notes {
     if line.is_counted() { is_new(line.entry.key(), old register, register) }
   }
 
