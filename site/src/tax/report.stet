@@ -3,7 +3,8 @@ import ./entries { Kind }
 import ./headings { Amounts, Heading, Supply }
 import ./money { Rupees }
 import ./register { Line, Outcome }
-import ./worksheet { Worksheet }
+import ./set_off { Step }
+import ./worksheet { Worksheet, counted_tax }
 
 pub type Weight = plain | sum
 
@@ -17,11 +18,36 @@ pub data Row {
   weight: Weight = :plain,
 }
 
-pub fn Row.total(self) -> Rupees { @interstate + @central + @state }
+pub fn Row.total(self) -> Rupees {
+  claim result == @under(:interstate) + @under(:central) + @under(:state)
+
+  @interstate + @central + @state
+}
+
+pub spec fn Row.under(self, heading: Heading) -> Rupees {
+  match heading {
+    :interstate => @interstate
+    :central => @central
+    :state => @state
+  }
+}
 
 pub data Table { title: Text, rows: List<Row> }
 
 pub fn tables(sheet: Worksheet) -> List<Table> {
+  spec account = sheet.account
+  claim result.size == 4
+
+  // In every table, each heading's column adds up to the last row, which is the account's figure.
+  claim every heading: Heading {
+    add_up_to(result[0].rows, heading, account.tax_due.under(heading))
+      and add_up_to(result[1].rows, heading, account.new_credit(heading))
+      and add_up_to(result[2].rows, heading, account.set_off.cash.under(heading))
+      and add_up_to(result[3].rows, heading, account.set_off.credit_left.under(heading))
+  }
+
+  claim is_payment(result[2].rows, sheet) and is_ledger(result[3].rows, sheet)
+
   [
     Table { title: "Tax on sales", rows: tax_rows(sheet) },
     Table { title: "Credit from purchases", rows: credit_rows(sheet) },
@@ -30,55 +56,97 @@ pub fn tables(sheet: Worksheet) -> List<Table> {
   ]
 }
 
-fn tax_rows(sheet: Worksheet) -> List<Row> {
-  account = sheet.account
-  var rows = Supply.all.map(supply => {
-    counted_row("{supply.label} sales", sheet.sales.filter(line => line.supply == supply))
-  })
+spec fn add_up_to(rows: [Row], heading: Heading, sum: Rupees) -> Bool {
+  rows.last() is some(last)
+    and last.under(heading) == sum
+    and column(rows[..rows.size - 1], heading) == sum
+}
 
-  rows.push(
-    counted_row("Credit notes to customers", of_kind(sheet.notes, :customer_note)).negated()
+spec fn column(rows: [Row], heading: Heading) -> Rupees { rows.sum(row => row.under(heading)) }
+
+// The payment starts from the tax due, and never shows a credit paying a tax that it may not.
+spec fn is_payment(rows: [Row], sheet: Worksheet) -> Bool {
+  rows.size == 5 and every tax: Heading {
+    rows[0].under(tax) == sheet.account.tax_due.under(tax) and every credit: Heading {
+      paid = rows[1 + Int(credit)]
+      paid.under(tax) == 0 or sheet.context.rules.order.steps.has(Step { credit, tax })
+    }
+  }
+}
+
+// Its rows are the opening credit, the new credit, the credit used and what's carried forward.
+spec fn is_ledger(rows: [Row], sheet: Worksheet) -> Bool {
+  rows.size == 4 and every heading: Heading {
+    rows[0].under(heading) == sheet.account.opening.credit.under(heading)
+      and rows[1].under(heading) == sheet.account.new_credit(heading)
+      and rows[2].under(heading) == -sheet.account.set_off.credit_used.under(heading)
+  }
+}
+
+fn tax_rows(sheet: Worksheet) -> List<Row> {
+  claim every heading: Heading {
+    add_up_to(result, heading, sheet.account.tax_due.under(heading))
+  }
+
+  account = sheet.account
+  var rows = sales_rows(sheet)
+  rows.push(notes_row("Credit notes to customers", sheet.notes, :customer_note))
+  add_unless_nil(
+    edit rows,
+    row("Credit notes brought forward", account.opening.unused_notes).negated(),
   )
-  rows.extend(
-    [
-      row("Credit notes brought forward", account.opening.unused_notes).negated(),
-      row("Credit to repay", account.credit_repaid),
-      row("Credit notes carried forward", account.unused_notes),
-    ].filter(it => it.total() != 0)
-  )
-  rows + [row("Tax due", account.tax_due).as_sum()]
+  add_unless_nil(edit rows, row("Credit to repay", account.credit_repaid))
+  add_unless_nil(edit rows, row("Credit notes carried forward", account.unused_notes))
+  ending_with(rows, row("Tax due", account.tax_due))
+}
+
+fn sales_rows(sheet: Worksheet) -> List<Row> {
+  claim every heading: Heading {
+    column(result, heading) == sheet.account.totals.sales.under(heading)
+  }
+
+  proof every_sale_is_in_a_row(sheet.sales)
+  Supply.all.map(supply => {
+    lines_row("{supply.label} sales", sheet.sales.filter(line => line.supply == supply))
+  })
 }
 
 fn credit_rows(sheet: Worksheet) -> List<Row> {
-  var rows: List<Row> = [lines_row("Invoices entered", sheet.purchases)]
-  for (label, outcome) in [
-    ("Entered twice", Outcome.duplicate),
-    ("Held back", :held),
-    ("Not claimable", :refused),
-  ] {
-    rows.push(lines_row(label, sheet.purchases.filter(line => line.outcome == outcome)).negated())
+  claim every heading: Heading {
+    add_up_to(result, heading, sheet.account.new_credit(heading))
   }
 
-  rows.push(
-    counted_row("Credit notes from suppliers", of_kind(sheet.notes, :supplier_note)).negated()
-  )
-  repaid = row("Repaid as tax", sheet.account.credit_repaid)
-  if repaid.total() != 0 { rows.push(repaid) }
-  rows + [new_credit_row(sheet).as_sum()]
+  var rows = invoice_rows(sheet)
+  rows.push(notes_row("Credit notes from suppliers", sheet.notes, :supplier_note))
+  add_unless_nil(edit rows, row("Repaid as tax", sheet.account.credit_repaid))
+  ending_with(rows, new_credit_row(sheet))
+}
+
+fn invoice_rows(sheet: Worksheet) -> List<Row> {
+  claim every heading: Heading {
+    column(result, heading) == sheet.account.totals.purchases.under(heading)
+  }
+
+  proof every_invoice_is_in_a_row(sheet.purchases)
+  [
+    lines_row("Invoices entered", sheet.purchases),
+    lines_row("Entered twice", with_outcome(sheet.purchases, :duplicate)).negated(),
+    lines_row("Held back", with_outcome(sheet.purchases, :held)).negated(),
+    lines_row("Not claimable", with_outcome(sheet.purchases, :refused)).negated(),
+  ]
 }
 
 fn payment_rows(sheet: Worksheet) -> List<Row> {
+  claim is_payment(result, sheet)
+  claim every heading: Heading {
+    add_up_to(result, heading, sheet.account.set_off.cash.under(heading))
+  }
+
   done = sheet.account.set_off
-  by_credit = Heading.all.map(credit => {
-    var paid = Amounts {}
-    for transfer in done.transfers {
-      if transfer.step.credit == credit { paid.add(transfer.step.tax, transfer.amount) }
-    }
-
-    row("Paid by {credit.word} credit", paid).negated()
-  })
-
-  [row("Tax due", sheet.account.tax_due)] + by_credit + [row("Cash to pay", done.cash).as_sum()]
+  by_credit =
+    Heading.all.map(credit => row("Paid by {credit.word} credit", done.paid_by(credit)).negated())
+  proof set_off.payments_add_up(done.transfers, sheet.context.rules.order)
+  ending_with([row("Tax due", sheet.account.tax_due)] + by_credit, row("Cash to pay", done.cash))
 }
 
 fn ledger_rows(sheet: Worksheet) -> List<Row> {
@@ -99,15 +167,29 @@ fn new_credit_row(sheet: Worksheet) -> Row {
   }
 }
 
-fn of_kind(lines: [Line], kind: Kind) -> List<Line> {
-  lines.filter(line => line.entry.kind == kind)
+fn notes_row(label: Str, notes: [Line], kind: Kind) -> Row {
+  claim every heading: Heading { result.under(heading) == -counted_tax(notes, kind, heading) }
+
+  lines_row(label, notes.filter(line => line.is_counted() and line.entry.kind == kind)).negated()
 }
 
-fn counted_row(label: Str, lines: [Line]) -> Row {
-  lines_row(label, lines.filter(line => line.is_counted()))
+fn with_outcome(lines: [Line], outcome: Outcome) -> List<Line> {
+  lines.filter(line => line.outcome == outcome)
 }
+
+fn add_unless_nil(edit rows: List<Row>, added: Row) {
+  claim every heading: Heading {
+    column(rows, heading) == column(old rows, heading) + added.under(heading)
+  }
+
+  if added.interstate != 0 or added.central != 0 or added.state != 0 { rows.push(added) }
+}
+
+fn ending_with(rows: [Row], sum: Row) -> List<Row> { rows + [sum.as_sum()] }
 
 pub fn lines_row(label: Str, lines: [Line]) -> Row {
+  claim every heading: Heading { result.under(heading) == tax_of(lines, heading) }
+
   var tax = Amounts {}
   for line in lines { tax = tax.plus(line.tax) }
   Row { ..row(label, tax), value: lines.sum(line => line.entry.value) }
@@ -128,3 +210,34 @@ fn Row.negated(self) -> Row {
 }
 
 fn Row.as_sum(self) -> Row { Row { ..self, weight: :sum } }
+
+spec fn tax_of(lines: [Line], heading: Heading) -> Rupees {
+  lines.sum(line => line.tax.under(heading))
+}
+
+proof fn every_sale_is_in_a_row(sales: [Line]) {
+  require every line in sales {
+    line.entry.kind == :sale and line.is_counted() and line.supply is not none
+  }
+
+  claim every heading: Heading {
+    counted_tax(sales, :sale, heading)
+      == tax_of(sales.filter(line => line.supply == Supply.local), heading)
+        + tax_of(sales.filter(line => line.supply == Supply.interstate), heading)
+  }
+
+  if sales.size > 0 { every_sale_is_in_a_row(sales[..sales.size - 1]) }
+}
+
+proof fn every_invoice_is_in_a_row(invoices: [Line]) {
+  require every line in invoices { line.entry.kind == :purchase and line.outcome != :waiting }
+  claim every heading: Heading {
+    counted_tax(invoices, :purchase, heading)
+      == tax_of(invoices, heading)
+        - tax_of(invoices.filter(line => line.outcome == :duplicate), heading)
+        - tax_of(invoices.filter(line => line.outcome == :held), heading)
+        - tax_of(invoices.filter(line => line.outcome == :refused), heading)
+  }
+
+  if invoices.size > 0 { every_invoice_is_in_a_row(invoices[..invoices.size - 1]) }
+}

@@ -90,6 +90,39 @@ pub proof fn local_credits_never_cross(done: SetOff, credit: Amounts, tax: Amoun
   claim done.cash.central >= tax.central - credit.central - credit.interstate
 }
 
+// Returns the tax that one heading's credit paid.
+pub fn SetOff.paid_by(self, credit: Heading) -> Amounts {
+  claim every tax: Heading { result.under(tax) == moved(@transfers, Step { credit, tax }) }
+
+  var paid = Amounts {}
+  for at, transfer in @transfers {
+    invariant every tax: Heading {
+      paid.under(tax) == moved(@transfers[..at], Step { credit, tax })
+    }
+
+    if transfer.step.credit == credit { paid.add(transfer.step.tax, transfer.amount) }
+  }
+
+  paid
+}
+
+pub spec fn moved(transfers: [Transfer], step: Step) -> Rupees {
+  transfers.sum(it => if it.step == step { it.amount } else { 0 })
+}
+
+pub proof fn payments_add_up(transfers: [Transfer], order: Order) {
+  require every transfer in transfers { order.steps.has(transfer.step) }
+  claim every step: Step { order.steps.has(step) or moved(transfers, step) == 0 }
+  claim every tax: Heading {
+    transfers.sum(it => if it.step.tax == tax { it.amount } else { 0 })
+      == moved(transfers, Step { credit: :interstate, tax })
+        + moved(transfers, Step { credit: :central, tax })
+        + moved(transfers, Step { credit: :state, tax })
+  }
+
+  if transfers.size > 0 { payments_add_up(transfers[..transfers.size - 1], order) }
+}
+
 fn SetOff.transfer(edit self, step: Step, amount: Amount) {
   @transfers.push(Transfer { step, amount })
   @credit_used.add(step.credit, amount)

@@ -4,6 +4,7 @@ import ./checks { Context }
 import ./copies { blocked_copies }
 import ./entries { Entry, EntryKey, Kind }
 import ./headings { Amounts, Heading }
+import ./money { Rupees }
 import ./register { Line, Register, Twin, are_apart, counts_once, is_filed_by_key, is_new }
 import ./rules { Rules }
 import ./shop { Month, Profile, Shop, is_context_of }
@@ -30,6 +31,7 @@ pub type Worksheet {
   claim is_total(@account.totals.customer_notes, @notes, :customer_note)
   claim is_total(@account.totals.purchases, @purchases, :purchase)
   claim is_total(@account.totals.supplier_notes, @notes, :supplier_note)
+  claim @account.set_off.follows(@context.rules.order)
 
 pub fn Worksheet.lines(self) -> List<Line> {
   claim is_permutation(result, @sales + @purchases + @notes)
@@ -287,14 +289,16 @@ fn total(lines: [Line], kind: Kind) -> Amounts {
   sum
 }
 
-pub spec fn is_total(sum: Amounts, lines: [Line], kind: Kind) -> Bool {
-  every heading: Heading {
-    sum.under(heading) == lines.sum(it => if it.is_counted() and it.entry.kind == kind {
-      it.tax.under(heading)
-    } else {
-      0
-    })
-  }
+spec fn is_total(sum: Amounts, lines: [Line], kind: Kind) -> Bool {
+  every heading: Heading { sum.under(heading) == counted_tax(lines, kind, heading) }
+}
+
+pub spec fn counted_tax(lines: [Line], kind: Kind, heading: Heading) -> Rupees {
+  lines.sum(it => if it.outcome == :counted and it.entry.kind == kind {
+    it.tax.under(heading)
+  } else {
+    0
+  })
 }
 
 // Returns the month's worksheet as it would be if the entry were saved, and the entry's line in it.

@@ -1,0 +1,42 @@
+import ./entries { Entry }
+import ./fixtures { local_gstin, shop_with }
+import ./money { Rupees }
+import ./worksheet { work_out }
+
+// Returns the rows below a title, as far as the next blank row.
+fn part(text: Str, title: Str) -> List<List<Text>> {
+  rows = csv.rows(text.trim_prefix("\u{feff}"), ',')
+  start = 1 + (rows.find_where(cells => cells[0] == title) else panic("it has that part"))
+  count = rows[start..].find_where(cells => cells == ["", ""]) else rows.size - start
+  rows[start..start + count]
+}
+
+// Reads the three headings and the total.
+fn figures(cells: [Text]) -> List<Rupees> {
+  cells[2..6].map(cell => Rupees.read(cell) else panic("it's an amount"))
+}
+
+test "the download reads back as the tables and the lines, whatever is entered" (
+  entries: List<Entry>,
+) {
+  books = shop_with(entries.map(entry => Entry { ..entry, gstin: local_gstin }))
+  sheet = work_out(books)[0]
+  text = worksheet_csv(books.profile, sheet)
+  for table in tables(sheet) {
+    written = part(text, table.title)
+    expect written.map(cells => cells[0]) == table.rows.map(row => row.label)
+    expect written.map(cells => Rupees.read(cells[1])) == table.rows.map(row => row.value)
+    expect written.map(cells => figures(cells))
+      == table.rows.map(row => [row.interstate, row.central, row.state, row.total()].map(it => it))
+  }
+
+  listed = part(text, "Entries")
+  expect listed.size == entries.size
+  for at, line in sheet.lines() {
+    tax = line.tax
+    expect figures(listed[at]) == [tax.interstate, tax.central, tax.state, tax.total()]
+    expect listed[at][7] == line.outcome.name
+  }
+
+  expect part(text, "Questions").size == sheet.lines().count(line => not line.doubts.is_empty())
+}
