@@ -62,14 +62,47 @@ pub spec fn is_found(
 
 // Returns the invoices whose copies in this and earlier months are all marked as not in GSTR-2B.
 pub fn unreported_invoices(shop: Shop, month: Size) -> Set<EntryKey> {
-  invoices =
-    shop.months[..=month].flat_map(it => it.entries.filter(entry => entry.kind == :purchase))
-  var found = Set.of(invoices.filter(it => not it.is_in_statement).map(it => it.key()))
-  for invoice in invoices {
-    if invoice.is_in_statement { _ = found.swap_remove(invoice.key()) }
+  claim every key: EntryKey { result.has(key) == is_unreported(key, shop.months[..=month]) }
+
+  var found = invoices_marked(shop.months[..=month], false)
+  for key in invoices_marked(shop.months[..=month], true) { _ = found.swap_remove(key) }
+  found
+}
+
+fn invoices_marked(months: [Month], is_ticked: Bool) -> Set<EntryKey> {
+  claim every key: EntryKey { result.has(key) == has_copy(key, months, is_ticked) }
+
+  var found = Set<EntryKey>()
+  for at, month in months {
+    invariant every key: EntryKey { found.has(key) == has_copy(key, months[..at], is_ticked) }
+
+    for place, entry in month.entries {
+      invariant every key: EntryKey {
+        found.has(key)
+          == (has_copy(key, months[..at], is_ticked)
+            or is_among(key, month.entries[..place], is_ticked))
+      }
+
+      if entry.kind == :purchase and entry.is_in_statement == is_ticked { found.add(entry.key()) }
+    }
   }
 
   found
+}
+
+// These months have the invoice, and no copy of it has its GSTR-2B box ticked.
+pub spec fn is_unreported(key: EntryKey, months: [Month]) -> Bool {
+  has_copy(key, months, false) and not has_copy(key, months, true)
+}
+
+spec fn has_copy(key: EntryKey, months: [Month], is_ticked: Bool) -> Bool {
+  any month in months { is_among(key, month.entries, is_ticked) }
+}
+
+spec fn is_among(key: EntryKey, entries: [Entry], is_ticked: Bool) -> Bool {
+  any entry in entries {
+    entry.kind == :purchase and entry.key() == key and entry.is_in_statement == is_ticked
+  }
 }
 
 // Counts the lines of an import that may have been entered already, in a shop that doesn't have

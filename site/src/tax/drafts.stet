@@ -69,6 +69,8 @@ fn text_of(entry: Entry, field: Field) -> Text {
 
 // This refuses only what can't be read. An entry that's readable but wrong is kept, and questioned.
 pub fn EntryDraft.read(self, context: Context) -> Reading {
+  claim if result is :readable(entry) { entry.kind == @kind and entry.accepted.is_empty() }
+
   problems =
     Field.all.filter_map(field => @problem(field).map(message => Problem { field, message }))
   if not problems.is_empty() { return :unreadable(problems) }

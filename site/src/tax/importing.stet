@@ -1,15 +1,16 @@
 // Reads many entries at once, from CSV or from cells that were copied out of a spreadsheet.
 import csv
-import ./copies { unreported_invoices }
+import ./copies { is_unreported, unreported_invoices }
 import ./drafts { EntryDraft, Field, has_field, tax_fields }
 import ./entries { Entry, Kind }
-import ./shop { Shop }
+import ./shop { Month, Shop }
 
 pub data Batch {
   entries: List<Entry> = [],
   problems: List<Text> = [],  // Nothing should be imported while there are any.
   remarks: List<Text> = [],   // What was assumed or left out.
   kept_unreported: Int = 0,   // How many rows have their GSTR-2B box cleared by what's on file.
+  has_statement_column: Bool = false,
 }
 
 // The first name is the one that the page suggests, and the rest are those that other software
@@ -59,6 +60,9 @@ fn bare(title: Str) -> Text {
 
 // Reads entries that are to be added to one of the shop's months.
 pub fn read_batch(text: Str, kind: Kind, shop: Shop, month: Size) -> Batch {
+  require month < shop.months.size
+  claim result.is_faithful(kind, shop.months[..=month])
+
   separator = csv.guess_separator(text)
   repaired = csv.repair(text, separator, csv.Leniency { quotes: :allow_bare })
   var reader = csv.reader(repaired, separator)
@@ -67,15 +71,33 @@ pub fn read_batch(text: Str, kind: Kind, shop: Shop, month: Size) -> Batch {
   }
 }
 
+// An import accepts no doubt. If it says nothing about GSTR-2B, it doesn't put an invoice in that
+// whose copies in these months are all marked as not.
+pub spec fn Batch.is_faithful(self, kind: Kind, months: [Month]) -> Bool {
+  every entry in @entries {
+    entry.kind == kind
+      and entry.accepted.is_empty()
+      and (kind != :purchase
+        or @has_statement_column
+        or not (entry.is_in_statement and is_unreported(entry.key(), months)))
+  }
+}
+
 fn read_rows(edit reader: csv.Reader, kind: Kind, shop: Shop, month: Size) -> Batch {
+  require month < shop.months.size
+  claim if succeeds { result.is_faithful(kind, shop.months[..=month]) }
+
   if not reader.next() { return Batch {} }
   titles = copy reader.row
   columns = titles.map(title => field_named(title, kind))
   var batch = Batch { problems: header_problems(columns, kind) }
   if not batch.problems.is_empty() { return batch }
 
+  batch.has_statement_column = columns.has(:in_statement)
   context = shop.context(month)
   while reader.next() {
+    invariant every entry in batch.entries { entry.kind == kind and entry.accepted.is_empty() }
+
     if reader.row.all(cell => cell.is_blank()) { continue }
     if reader.row.size > columns.size {
       batch.problems.push("Line {reader.line} has more cells than the first line.")
@@ -92,13 +114,20 @@ fn read_rows(edit reader: csv.Reader, kind: Kind, shop: Shop, month: Size) -> Ba
     }
   }
 
-  if kind == :purchase and not columns.has(:in_statement) { batch.keep_unreported(shop, month) }
+  if kind == :purchase and not batch.has_statement_column { batch.keep_unreported(shop, month) }
   batch.remarks = remarks(titles, columns, kind, batch.kept_unreported)
   batch
 }
 
 // A list that says nothing about GSTR-2B is no news of an invoice that's marked as not in it.
 fn Batch.keep_unreported(edit self, shop: Shop, month: Size) {
+  require month < shop.months.size
+  claim @has_statement_column == old @has_statement_column and @entries.size == old @entries.size
+  claim every at, entry in old @entries {
+    is_kept_out = is_unreported(entry.key(), shop.months[..=month])
+    @entries[at] == Entry { ..entry, is_in_statement: entry.is_in_statement and not is_kept_out }
+  }
+
   unreported = unreported_invoices(shop, month)
   for edit entry in @entries {
     if unreported.has(entry.key()) {

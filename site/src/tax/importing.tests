@@ -70,7 +70,8 @@ test "a missing or repeated column stops the import" {
 }
 
 test "the suggested columns are all understood" (kind: Kind) {
-  expect read_batch(suggested_columns(kind).join(","), kind, shop_with([]), 0) == Batch {}
+  expect read_batch(suggested_columns(kind).join(","), kind, shop_with([]), 0)
+    == Batch { has_statement_column: kind == :purchase }
 }
 
 test "no text makes the reader panic" (kind: Kind, text: Text) {

@@ -3,6 +3,7 @@ import ./account { Account, Balance, Totals }
 import ./checks { Context }
 import ./copies { blocked_copies }
 import ./entries { Entry, EntryKey, Kind }
+import ./faults { paise }
 import ./headings { Amounts, Heading }
 import ./money { Rupees }
 import ./register { Line, Register, Twin, are_apart, counts_once, is_filed_by_key, is_new }
@@ -88,6 +89,32 @@ pub proof fn later_months_change_nothing(one: Shop, other: Shop, at: Size) {
   require one.profile == other.profile and one.months[..=at] == other.months[..=at]
 
   claim if work_out(one) returns ones and work_out(other) returns others { ones[at] == others[at] }
+}
+
+// The shop claims only invoices that it has entered in the month, and while the rules ask for
+// GSTR-2B, only those whose boxes are ticked. It always counts at least the tax that it collected.
+pub proof fn returns_stand_up(sheet: Worksheet, month: Month, waiting: [Entry]) {
+  require sheet.keeps_to(month) and sheet.lists(month.entries, waiting)
+
+  claim every line in sheet.purchases { month.entries.has(line.entry) }
+  claim every line in sheet.purchases {
+    if line.is_counted() and month.rules.needs_statement { line.entry.is_in_statement }
+  }
+
+  claim paise(sheet.account.totals.sales)
+    >= month.entries.filter(entry => entry.kind == :sale).sum(entry => paise(entry.tax))
+
+  sales_are_not_understated(sheet.sales, sheet.context)
+}
+
+proof fn sales_are_not_understated(sales: [Line], context: Context) {
+  require every line in sales { line.entry.kind == :sale and line.is_fair(context) }
+  claim counted_tax(sales, :sale, :interstate).units
+      + counted_tax(sales, :sale, :central).units
+      + counted_tax(sales, :sale, :state).units
+    >= entries_of(sales).sum(entry => paise(entry.tax))
+
+  if sales.size > 0 { sales_are_not_understated(sales[..sales.size - 1], context) }
 }
 
 // The months that have been worked out so far.
