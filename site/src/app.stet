@@ -5,11 +5,16 @@ import widgets/shortcuts
 import widgets/toasts
 import widgets/tooltips
 import ./page/desk
+import ./page/question_list
 import ./page/return_page { ReturnPage }
 import ./page/shop_form { ShopDialog }
 import ./page/top_bar { TopBar }
+import ./tax/shop { Shop }
 
 const config = site.Config { base: "./" }
+
+// Only the buttons under the questions record what the consultant accepts.
+claim never uses Shop.set_accepted except [question_list.Answers, question_list.Accepted]
 
 type Shortcut = undo | redo
 

@@ -130,13 +130,9 @@ pub fn add_entries(entries: List<Entry>) {
 
 pub fn remove_entry(id: Int) { change_shop(it => it.remove(id)) }
 
-pub fn mark_reported(id: Int) {
-  change_shop(it => _ = it.change(id, entry => entry.is_in_statement = true))
-}
+pub fn mark_reported(id: Int) { change_shop(it => it.mark_reported(id)) }
 
-pub fn set_accepted(id: Int, doubts: List<Doubt>) {
-  change_shop(it => _ = it.change(id, entry => entry.accepted = doubts))
-}
+pub fn set_accepted(id: Int, doubts: List<Doubt>) { change_shop(it => it.set_accepted(id, doubts)) }
 
 pub fn change_rules(make_change: pure fn(edit Rules)) {
   at = @month

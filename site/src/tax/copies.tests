@@ -150,7 +150,7 @@ test "a corrected bill takes the wrong one's place while both wait for GSTR-2B" 
   books.add(0, batch_of([1], :nothing, books, 0).entries)
   expect outcomes(books) == [:duplicate, :held]
   start_next_month(edit books)
-  expect books.change(3, entry => entry.is_in_statement = true)
+  books.mark_reported(3)
   expect outcomes(books, month: 1) == [:counted]
 }
 

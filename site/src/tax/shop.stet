@@ -1,7 +1,7 @@
 // All that has been entered for one shop. Its returns are worked out from this, and aren't stored.
 import time { YearMonth }
 import ./checks { Context }
-import ./entries { Entry }
+import ./entries { Doubt, Entry }
 import ./gstin
 import ./headings { Amounts }
 import ./rules { Rules, sample_rules }
@@ -57,11 +57,20 @@ pub fn Shop.context(self, index: Int) -> Context {
 
 // Months have no gaps, so only the latest can go, and not if it's the only one.
 pub fn Shop.remove_if_latest(edit self, month: Int) {
+  claim accepts_no_more(self, old self)
+
   if month > 0 and month == @months.size - 1 { @months.pop() }
 }
 
 // Adds the entries to a month, each with a new id.
 pub fn Shop.add(edit self, month: Int, entries: [Entry]) {
+  require 0 <= month < @months.size
+  claim @profile == old @profile and @months.size == old @months.size
+  claim every at, before in old @months { at == month or @months[at] == before }
+  claim if every entry in entries { was_accepted(entry, old self) } {
+    accepts_no_more(self, old self)
+  }
+
   for entry in entries {
     @months[month].entries.push(Entry { ..entry, id: @next_id })
     @next_id += 1
@@ -71,13 +80,15 @@ pub fn Shop.add(edit self, month: Int, entries: [Entry]) {
 // Puts the entry in place of the one with this id, or else adds it, and returns its id. What was
 // accepted about an entry no longer stands once it's been changed.
 pub fn Shop.save(edit self, month: Int, id: Int?, entry: Entry) -> ignorable Int {
-  if id is some(known) {
-    is_found = @change(known, saved => {
-      changed = Entry { ..entry, id: known }
-      if changed != (Entry { ..saved, accepted: [] }) { saved = changed }
-    })
+  claim if entry.accepted.is_empty() { accepts_no_more(self, old self) }
 
-    if is_found { return known }
+  if id is some(known) and @find(known) is some((at, place)) {
+    changed = Entry { ..entry, id: known }
+    if changed != (Entry { ..@months[at].entries[place], accepted: [] }) {
+      @months[at].entries[place] = changed
+    }
+
+    return known
   }
 
   @add(month, [entry])
@@ -85,19 +96,60 @@ pub fn Shop.save(edit self, month: Int, id: Int?, entry: Entry) -> ignorable Int
 }
 
 pub fn Shop.remove(edit self, id: Int) {
+  claim accepts_no_more(self, old self)
+
   for edit month in @months { month.entries.retain(entry => entry.id != id) }
 }
 
-// Returns false if no month has an entry with this id.
-pub fn Shop.change(edit self, id: Int, make_change: fn(edit Entry)) -> ignorable Bool {
-  for edit month in @months {
-    if edit month.entries.first_where(entry => entry.id == id) is some(entry) {
-      make_change(edit entry)
-      return true
-    }
+// Ticks an invoice's GSTR-2B box.
+pub fn Shop.mark_reported(edit self, id: Int) {
+  claim accepts_no_more(self, old self)
+
+  (month, place) = @find(id) else return
+  @months[month].entries[place].is_in_statement = true
+}
+
+// Records the consultant's answer. Nothing else accepts a doubt.
+pub fn Shop.set_accepted(edit self, id: Int, doubts: List<Doubt>) {
+  claim every month in @months {
+    every entry in month.entries { entry.id == id or was_accepted(entry, old self) }
   }
 
-  false
+  (month, place) = @find(id) else return
+  @months[month].entries[place].accepted = doubts
+}
+
+// Returns the index of the month that has this entry, and its place in that month.
+fn Shop.find(self, id: Int) -> (Size, Size)? {
+  claim if result is some((month, place)) {
+    month < @months.size and @months[month].entries.get(place)?.id == id
+  }
+
+  for at, month in @months {
+    if month.entries.find_where(entry => entry.id == id) is some(place) { return (at, place) }
+  }
+
+  none
+}
+
+pub spec fn Shop.has(self, entry: Entry) -> Bool {
+  any month in @months { month.entries.has(entry) }
+}
+
+pub spec fn accepts_no_more(now: Shop, before: Shop) -> Bool {
+  every month in now.months {
+    every entry in month.entries { was_accepted(entry, before) }
+  }
+}
+
+// If anything is accepted about the entry, the shop has one with the same acceptances and the same
+// details. Only its GSTR-2B box may differ, and its id if it's been brought forward.
+pub spec fn was_accepted(entry: Entry, shop: Shop) -> Bool {
+  entry.accepted.is_empty() or any month in shop.months {
+    any other in month.entries {
+      Entry { ..other, id: entry.id, is_in_statement: entry.is_in_statement } == entry
+    }
+  }
 }
 
 // The page never repeats an id, a rate or a step, but a file that's been edited by hand may.

@@ -8,7 +8,7 @@ import ./headings { Amounts, Heading }
 import ./money { Rupees }
 import ./register { Line, Register, Twin, are_apart, counts_once, is_filed_by_key, is_new }
 import ./rules { Rules }
-import ./shop { Month, Profile, Shop, is_context_of }
+import ./shop { Month, Profile, Shop, accepts_no_more, is_context_of, was_accepted }
 
 pub type Worksheet {
   pub readonly context: Context,
@@ -55,6 +55,8 @@ pub fn work_out(shop: Shop) -> List<Worksheet> {
     sheet.lists(shop.months[at].entries, if at == 0 { [] } else { result[at - 1].left_waiting() })
   }
 
+  claim every sheet in result { sheet.is_on_file(shop) }
+
   // No invoice is claimed in two months, and no credit note is counted in two.
   claim every later in 0..result.size {
     every earlier in 0..later { share_no_document(result[earlier], result[later]) }
@@ -73,11 +75,13 @@ pub fn work_out(shop: Shop) -> List<Worksheet> {
   var done = Progress {}
   for at in 0..shop.months.size {
     invariant done.sheets.size == at
+    invariant every sheet in done.sheets { sheet.is_on_file(shop) }
     invariant identical(progress_through(shop.profile, shop.months[..at]), some(done))
 
     prove shop.months[..=at][..at] == shop.months[..at]
     done = with_last_month(done, shop.profile, shop.months[..=at])
     prove done.sheets[at].heeds_blocked_copies(shop.months[..=at])
+    proof lists_only_whats_on_file(done.sheets, shop, at)
   }
 
   done.sheets
@@ -167,6 +171,27 @@ fn opening_of(profile: Profile, sheets: [Worksheet], at: Size) -> Balance {
   } else {
     sheets[at - 1].account.closing()
   }
+}
+
+spec fn Worksheet.is_on_file(self, shop: Shop) -> Bool {
+  opaque
+  (every line in @sales + @purchases + @notes { shop.has(line.entry) })
+    and every note in @still_waiting { shop.has(note) }
+}
+
+proof fn lists_only_whats_on_file(sheets: [Worksheet], shop: Shop, at: Size) {
+  require at < sheets.size and at < shop.months.size
+  require at == 0 or sheets[at - 1].is_on_file(shop)
+
+  spec waiting = if at == 0 { [] } else { sheets[at - 1].left_waiting() }
+
+  require sheets[at].lists(shop.months[at].entries, waiting)
+
+  claim sheets[at].is_on_file(shop)
+
+  prove every note in waiting { shop.has(note) }
+  prove every entry in shop.months[at].entries { shop.has(entry) }
+  prove every entry in entries_of(sheets[at].notes) + sheets[at].still_waiting { shop.has(entry) }
 }
 
 spec fn Worksheet.follows_on(self, last: Worksheet) -> Bool {
@@ -348,8 +373,16 @@ pub fn try_adding(take shop: Shop, month: Size, entries: [Entry]) -> (Worksheet,
 // Starts the next month with the last one's rules, and a copy of each entry that it held back. If
 // the original is counted after all, its copy becomes a duplicate.
 pub fn start_next_month(edit shop: Shop) {
+  claim shop.profile == old shop.profile and shop.months.size == old shop.months.size + 1
+  claim every at, before in old shop.months { shop.months[at] == before }
+  claim accepts_no_more(shop, old shop)
+
   last = work_out(shop).pop() else panic("a shop has a month")
   held = last.lines().filter(line => line.outcome == :held).map(line => line.entry)
+  prove last.is_on_file(shop)
+  prove every entry in held { shop.has(entry) }
   shop.months.push(Month { rules: last.context.rules })
+  prove every entry in held { shop.has(entry) }
+  prove every entry in held { was_accepted(entry, shop) }
   shop.add(shop.months.size - 1, held)
 }

@@ -4,10 +4,6 @@ fn carried(shop: Shop) -> List<Amounts> {
   work_out(shop).map(sheet => sheet.account.set_off.credit_left)
 }
 
-fn report(edit shop: Shop, id: Int) {
-  expect shop.change(id, entry => entry.is_in_statement = true)
-}
-
 fn unreported() -> Entry { Entry { ..purchase(), is_in_statement: false } }
 
 test "each kind of entry goes to its own total" {
@@ -27,7 +23,7 @@ test "credit is carried into the next month, where the same invoice adds nothing
 test "a held invoice is brought forward, and its credit note follows it when it's claimed" {
   var books = shop_with([unreported(), supplier_note()])
   for _ in 0..3 { start_next_month(edit books) }
-  report(edit books, books.months[2].entries[0].id)
+  books.mark_reported(books.months[2].entries[0].id)
   (before, after) = (Amounts { state: 5 }, Amounts { central: 81, state: 86 })
   expect carried(books) == [before, before, after, after]
   expect work_out(books).map(sheet => sheet.notes.map(line => line.outcome))
@@ -37,8 +33,8 @@ test "a held invoice is brought forward, and its credit note follows it when it'
 test "settling both the original and its copy claims the invoice once" {
   var books = shop_with([unreported()])
   start_next_month(edit books)
-  report(edit books, 1)
-  report(edit books, 2)
+  books.mark_reported(1)
+  books.mark_reported(2)
   expect work_out(books).map(sheet => sheet.purchases[0].outcome) == [:counted, :duplicate]
 }
 
@@ -47,7 +43,7 @@ test "a waiting note that's entered again takes the credit back once" {
   start_next_month(edit books)
   books.add(1, [supplier_note()])
   start_next_month(edit books)
-  report(edit books, books.months[2].entries[0].id)
+  books.mark_reported(books.months[2].entries[0].id)
   expect carried(books)[2] == Amounts { central: 81, state: 86 }
 }
 
