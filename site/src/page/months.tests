@@ -1,5 +1,5 @@
 import test_tabs { css, open_tab }
-import ./steps { cash_due, rows, start_invoice, verdict }
+import ./steps { cash_due, fill, rows, start_invoice, verdict }
 
 with test_tabs
 
@@ -31,6 +31,21 @@ test "an invoice that December claimed is caught in January" {
   tab.click("Save")
   tab.click("Worksheet")
   expect rows(tab, "Credit ledger")[1] == "New credit – – – –"
+}
+
+test "changing a note in January that had waited since December leaves December's cash alone" {
+  tab = open_tab("/")
+  tab.click("Start January 2027")
+  tab.click("Answer 3 questions")
+  tab.click("It's in GSTR-2B now: invoice NL/455 from Nandi Lighting")
+  tab.click("Credit notes")
+  tab.click("Change credit note NL/CN/9 from Nandi Lighting")
+  fill(tab, [("Against invoice", "NL/454")])
+  tab.click("Save")
+  tab.click("Worksheet")
+  expect rows(tab, "Credit ledger")[3] == "Carried forward – 7,250.40 3,060.00 10,310.40"
+  tab.type("Month", "December 2026")
+  expect cash_due(tab) == "₹23,579.60"
 }
 
 test "a double click starts one month" {

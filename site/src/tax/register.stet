@@ -279,7 +279,11 @@ fn Register.original(self, line: Line, month: YearMonth) -> Twin? {
   }
 
   twin = try @uncounted.get(key)
-  if twin.month == month and not line.is_counted() { twin } else { none }
+  if twin.month != month or line.is_counted() { return none }
+
+  // If copies of a note name different invoices, both wait, since either may be claimed first.
+  is_against_another = outline(line.entry.against) != outline(twin.entry.against)
+  if line.outcome == :waiting and is_against_another { none } else { twin }
 }
 
 // Says whether the invoice that a note is against has been claimed, or none if it isn't on file.

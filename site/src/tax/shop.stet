@@ -79,13 +79,29 @@ pub fn Shop.add(edit self, month: Int, entries: [Entry]) {
 
 // Puts the entry in place of the one with this id, or else adds it, and returns its id. What was
 // accepted about an entry no longer stands once it's been changed.
+//
+// A month may show a supplier's note that has waited since an earlier one. If that's changed, it
+// moves to this month, since otherwise it might come to count in a return that's been filed.
 pub fn Shop.save(edit self, month: Int, id: Int?, entry: Entry) -> ignorable Int {
+  require 0 <= month < @months.size
   claim if entry.accepted.is_empty() { accepts_no_more(self, old self) }
+
+  // No other month gains anything, and it loses nothing but the entry that's saved.
+  claim @profile == old @profile and @months.size == old @months.size
+  claim every at, before in old @months {
+    at == month
+      or @months[at] == before
+      or @months[at] == Month { ..before, entries: before.entries.filter(it => it.id != result) }
+  }
 
   if id is some(known) and @find(known) is some((at, place)) {
     changed = Entry { ..entry, id: known }
-    if changed != (Entry { ..@months[at].entries[place], accepted: [] }) {
-      @months[at].entries[place] = changed
+    if changed == (Entry { ..@months[at].entries[place], accepted: [] }) { return known }
+    if at == month {
+      @months[month].entries[place] = changed
+    } else {
+      @months[at].entries.retain(it => it.id != known)
+      @months[month].entries.push(changed)
     }
 
     return known

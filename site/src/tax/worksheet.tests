@@ -47,6 +47,17 @@ test "a waiting note that's entered again takes the credit back once" {
   expect carried(books)[2] == Amounts { central: 81, state: 86 }
 }
 
+test "copies of a note that name different invoices both wait, and the first to be claimed takes it" {
+  other = Entry { ..unreported(), number: "K/2", value: 1_001 }
+  var books = shop_with([unreported(), other, supplier_note("K/1"), supplier_note("K/2")])
+  start_next_month(edit books)
+  books.mark_reported(books.months[1].entries[1].id)
+  start_next_month(edit books)
+  books.mark_reported(books.months[2].entries[0].id)
+  expect work_out(books).map(sheet => sheet.notes.map(line => line.outcome))
+    == [[:waiting, :waiting], [:counted], [:duplicate]]
+}
+
 test "a change to one month's rules leaves the months before it alone" {
   var books = shop_with([purchase(), sale()])
   start_next_month(edit books)
