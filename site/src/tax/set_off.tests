@@ -34,6 +34,14 @@ test "sharing interstate credit saves cash that the strict order would cost" {
   expect apply(sample_order, credit, tax).cash == Amounts {}
 }
 
+test "interstate credit is kept back for a tax whose own credit may not pay it" {
+  var order = copy sample_order
+  order.permit(Step { credit: :state, tax: :state }, false)
+  credit = Amounts { interstate: 100, central: 100, state: 100 }
+  done = apply(order, credit, Amounts { central: 100, state: 100 })
+  expect moves(done) == ["IGST to SGST 100.00", "CGST to CGST 100.00"]
+}
+
 test "with no permitted step, all the tax is paid in cash" (credit: Few, tax: Few) {
   done = apply(Order { ..sample_order, steps: [] }, credit.amounts(), tax.amounts())
   expect done.cash == tax.amounts() and done.credit_left == credit.amounts()

@@ -1,4 +1,7 @@
 // Plays drawn sessions of what the page lets a consultant do, and checks the shop after each step.
+import json
+import ./book { Book, Client, read_backup }
+import ./entries { Kind }
 import ./fixtures { customer_note, day, purchase, sale, shop_with, supplier_note }
 import ./money { Rupees }
 import ./register { Line }
@@ -115,4 +118,67 @@ test "a note that has waited moves to the month in which it's changed" {
   books.save(1, 2, supplier_note("K/9"))
   expect figures(books)[0] == december
   expect work_out(books).map(sheet => sheet.account.totals.supplier_notes.total()) == [0, 18]
+}
+
+fn after(notes: [(Number, Number)], actions: [Action]) -> Shop {
+  var books = with_waiting_notes(notes)
+  for action in actions { take_step(edit books, action) }
+  books
+}
+
+fn numbers(entries: [Entry], kind: Kind) -> List<Text> {
+  Set.of(entries.filter(it => it.kind == kind).map(it => it.number)).keys().sorted()
+}
+
+test "a supplier's note has been counted just if its invoice is claimed or wasn't on file" (
+  notes: Notes,
+  actions: Actions,
+) {
+  books = after(notes, actions)
+  var on_file = List<Entry>(), counted = List<Entry>(), without_invoice = List<Entry>()
+  for at, sheet in work_out(books) {
+    entered = books.months[at].entries
+    on_file.extend(entered)
+    counted.extend(sheet.lines().filter(line => line.is_counted()).map(line => line.entry))
+    (invoices, claimed) = (numbers(on_file, :purchase), numbers(counted, :purchase))
+    without_invoice.extend(entered.filter(it => not invoices.has(it.against)))
+    due = without_invoice + on_file.filter(it => claimed.has(it.against))
+    expect numbers(counted, :supplier_note) == numbers(due, :supplier_note)
+  }
+}
+
+test "a note to a customer has been counted just if it's entered between its month and October" (
+  actions: Actions,
+) {
+  // December has a note that's dated January, which has to be brought forward.
+  early = Typed.customer_note(1, :next_month).entry()
+  var books = shop_with([early]), counted = List<Entry>(), due = List<Entry>()
+  for action in actions { take_step(edit books, action) }
+  for at, sheet in work_out(books) {
+    counted.extend(sheet.notes.filter(line => line.is_counted()).map(line => line.entry))
+    if sheet.context.month <= fixtures.month("2027-10") {
+      due.extend(books.months[at].entries.filter(it => at > 0 or it.date != early.date))
+    }
+
+    expect numbers(counted, :customer_note) == numbers(due, :customer_note)
+  }
+}
+
+test "a new month starts with the last one's rules, and just the entries that it held" (
+  notes: Notes,
+  actions: Actions,
+) {
+  var books = after(notes, actions)
+  last = books.months.size - 1
+  held = work_out(books)[last].lines().filter(line => line.outcome == :held)
+  start_next_month(edit books)
+  expect books.months[last + 1].rules == books.months[last].rules
+  expect books.months[last + 1].entries.map(it => Entry { ..it, id: 0 })
+    == held.map(line => Entry { ..line.entry, id: 0 })
+}
+
+test "a shop's backup reads back as it was" (notes: Notes, actions: Actions) {
+  books = after(notes, actions)
+  saved = Book { clients: [Client { id: 1, shop: books }], next_id: 2 }
+  expect read_backup(json.encode(saved)) == some([books])
 }
