@@ -13,6 +13,9 @@ import ./tax/shop { Shop }
 
 const config = site.Config { base: "./" }
 
+// A shop's figures stay in this browser.
+claim never uses network
+
 // Only the buttons under the questions record what the consultant accepts.
 claim never uses Shop.set_accepted except [question_list.Answers, question_list.Accepted]
 
