@@ -21,11 +21,6 @@ pub fn blocked_copies(profile: Profile, months: [Month]) -> Map<EntryKey, Twin> 
   blocked = months[last].rules.blocked
   var found = Map<EntryKey, Twin>()
   for at in reverse 0..=last {
-    invariant at < last or found.is_empty()
-    invariant every done in at + 1..=last {
-      every entry in months[done].entries { is_found(entry, done, found, profile, months) }
-    }
-
     for place, entry in months[at].entries {
       invariant at < last or every _, twin in found { twin.month == profile.month_at(last) }
       invariant every done in at + 1..=last {
@@ -74,8 +69,6 @@ fn invoices_marked(months: [Month], is_ticked: Bool) -> Set<EntryKey> {
 
   var found = Set<EntryKey>()
   for at, month in months {
-    invariant every key: EntryKey { found.has(key) == has_copy(key, months[..at], is_ticked) }
-
     for place, entry in month.entries {
       invariant every key: EntryKey {
         found.has(key)

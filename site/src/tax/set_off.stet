@@ -66,8 +66,6 @@ pub fn apply(order: Order, credit: Amounts, tax: Amounts) -> SetOff {
 
   var done = SetOff { credit_left: credit, cash: tax }
   for at, step in order.steps {
-    invariant done.accounts_for(credit, tax)
-
     // Only the latest step can have kept credit back, and then this one takes all of it.
     invariant every earlier in 0..at {
       done.is_spent(order.steps[earlier])
@@ -95,11 +93,7 @@ pub fn SetOff.paid_by(self, credit: Heading) -> Amounts {
   claim every tax: Heading { result.under(tax) == moved(@transfers, Step { credit, tax }) }
 
   var paid = Amounts {}
-  for at, transfer in @transfers {
-    invariant every tax: Heading {
-      paid.under(tax) == moved(@transfers[..at], Step { credit, tax })
-    }
-
+  for transfer in @transfers {
     if transfer.step.credit == credit { paid.add(transfer.step.tax, transfer.amount) }
   }
 

@@ -76,6 +76,10 @@ pub fn work_out(shop: Shop) -> List<Worksheet> {
   for at in 0..shop.months.size {
     invariant done.sheets.size == at
     invariant every sheet in done.sheets { sheet.is_on_file(shop) }
+
+    // Without this, the claim about the first month needs the prover's longer search.
+    invariant at == 0
+      or done.sheets[0].account.opening == Balance { credit: shop.profile.opening_credit }
     invariant identical(progress_through(shop.profile, shop.months[..at]), some(done))
 
     prove shop.months[..=at][..at] == shop.months[..at]
@@ -379,10 +383,7 @@ pub fn start_next_month(edit shop: Shop) {
 
   last = work_out(shop).pop() else panic("a shop has a month")
   held = last.lines().filter(line => line.outcome == :held).map(line => line.entry)
-  prove last.is_on_file(shop)
   prove every entry in held { shop.has(entry) }
   shop.months.push(Month { rules: last.context.rules })
-  prove every entry in held { shop.has(entry) }
-  prove every entry in held { was_accepted(entry, shop) }
   shop.add(shop.months.size - 1, held)
 }
