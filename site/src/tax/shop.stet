@@ -67,6 +67,14 @@ pub fn Shop.add(edit self, month: Int, entries: [Entry]) {
   require 0 <= month < @months.size
   claim @profile == old @profile and @months.size == old @months.size
   claim every at, before in old @months { at == month or @months[at] == before }
+  spec had = old @months[month].entries
+  claim @months[month].entries.size == had.size + entries.size
+  claim every at, entry in had { @months[month].entries[at] == entry }
+  claim every at, entry in entries {
+    added = @months[month].entries[had.size + at]
+    added.id == old @next_id + at and Entry { ..added, id: entry.id } == entry
+  }
+
   claim if every entry in entries { was_accepted(entry, old self) } {
     accepts_no_more(self, old self)
   }
@@ -84,6 +92,12 @@ pub fn Shop.add(edit self, month: Int, entries: [Entry]) {
 // moves to this month, since otherwise it might come to count in a return that's been filed.
 pub fn Shop.save(edit self, month: Int, id: Int?, entry: Entry) -> ignorable Int {
   require 0 <= month < @months.size
+  claim any saved_in in @months {
+    any saved in saved_in.entries {
+      saved.id == result and Entry { ..saved, id: entry.id, accepted: entry.accepted } == entry
+    }
+  }
+
   claim if entry.accepted.is_empty() { accepts_no_more(self, old self) }
 
   // No other month gains anything, and it loses nothing but the entry that's saved.
