@@ -53,32 +53,47 @@ repeats within the list.
 ## What's proved
 
 These hold for any entries and any rules, whenever the calculation returns. That it does return,
-without a panic, is only tested.
+without a panic, is only tested. The files are in site/src/tax.
 
-| Rule | In site/src/tax |
-|-|-|
-| Opening credit plus new credit equals credit used plus credit carried forward, to the paisa, under every heading. Each month opens with what the one before carried forward. | account, worksheet |
-| Credit never offsets a heading that the month's rules forbid. | set_off, worksheet |
-| All the tax due is paid by credit or in cash, and none in cash while there's credit left that may pay it. | account, set_off |
-| An invoice is never claimed twice, in one month or in two. It's known by its supplier's GSTIN, its number and its financial year, and spaces in the number make no difference. | register, worksheet, entries |
-| A month never claims an invoice that it also has in a category that its rules block. If an earlier month has it in such a category, it's claimed only if the copy that's claimed is marked as accepted for that. | worksheet, copies |
-| The credit from purchases is just the tax billed on the invoices that are claimed. None of those is in a blocked category, under the wrong heading for its supplier's state, or from a GSTIN that was found invalid. | worksheet, register, checks |
+| Rule | Where the proof stops | In |
+|-|-|-|
+| Opening credit plus new credit equals credit used plus credit carried forward, to the paisa, under every heading. Each month opens with the credit and the unused notes that the one before carried forward. | | account, worksheet |
+| Credit never offsets a heading that the month's rules forbid. Under the sample rules, central and state credit never pay each other's tax. | | set_off, worksheet |
+| Under each heading, the tax due is the tax on sales and any credit repaid, less the notes to customers. Credit is repaid only as far as suppliers' notes exceed that heading's credit. | | account |
+| All the tax due is paid by credit or in cash, and none in cash while there's credit left that may pay it. | The order of the steps is only tested. | account, set_off |
+| A worksheet lists each of the month's entries once, and nothing else but suppliers' notes that have waited for it. A note that waits isn't lost. | When a note waits, and for how long, is only tested. | worksheet, register |
+| The totals of sales, purchases and both kinds of note are those of the lines that are counted, each for the figure that "Doubts err toward paying" gives below. Every sale is counted, and for no less than was billed. | | worksheet, checks, faults |
+| An entry's doubts about its heading, rate, amounts, date, category and GSTR-2B are just those that it has and that haven't been accepted, unless it's "Entered twice". They're compared with a second statement of each rule. | Telling a valid GSTIN and its state is only tested. | checks, faults, register |
+| An invoice that isn't "Entered twice" is claimed just if it has no open doubt, and for the tax that was billed. So none that's claimed is blocked, late, early, under the wrong heading, from a GSTIN that was found invalid, or out of GSTR-2B while the rules ask for that. | Finding lookalikes is only tested. So is that one "Entered twice" really has another copy on file, and which copy is claimed. | register, worksheet |
+| An invoice is never claimed twice, and a credit note is never counted twice, in one month or in two. | | register, worksheet |
+| Two entries of a kind are the same document if their GSTINs and numbers differ only in spaces or capitals, and they're dated in one financial year. They aren't if an English letter, a digit, a punctuation mark or that year differs. | It covers tabs, Unicode's spaces and the common invisible marks. The rarer ones are tested, every one. | entries, identity |
+| A month never claims an invoice that it also has in a category that its rules block. If an earlier month has it in such a category, it's claimed only if the copy that's claimed is marked as accepted for that. | | worksheet, copies |
+| In each of the worksheet's four tables, every heading's column adds up to the last row, which is the figure that was worked out. The payment never shows a forbidden step. | The labels, the taxable values, which row a sale or an invoice is in, and drawing or downloading the rows are only tested. | report |
+| A month's worksheet depends only on the shop's details and on the months up to it. Adding entries to a month, or starting the next, leaves the others as they are. | Changing or deleting a note that has waited takes it off its own month's list. That this leaves that month's figures alone is only tested. | worksheet, shop |
+| An import with no "In GSTR-2B" column never ticks the box of an invoice whose copies so far all have it cleared. | Finding that column, and reading it if it's there, are only tested. | importing, copies |
+| Nothing that's typed or imported comes in accepted. Saving, adding or deleting such entries, ticking a box and starting a month accept nothing new, and a changed entry keeps no acceptance. | That the page passes on just what was read is only tested. Undo and backups bring back what they hold, and no claim would stop new code from writing the field itself. | drafts, importing, shop, worksheet |
+
+The compiler also checks two claims in site/src/app.stet. The page's code never uses the network, and
+only the views that have "Accept as it is" and "Ask again" can reach `Shop.set_accepted`.
 
 ## What's only tested
 
-- That a sound invoice does get claimed, and which of its copies is claimed, held or refused. These
-  are compared with simple models over generated months.
-- That a copy is marked as accepted only by the consultant's answer.
-- That an import which says nothing about GSTR-2B leaves an invoice out of it.
-- That nothing entered in a later month changes an earlier month's return.
-- That capitals, tabs, and no-break or invisible spaces in a number make no difference either.
-- That the steps are taken in their order, and that the sample order leaves the least cash that the
-  law allows, which is compared with a search of every way to divide small amounts.
-- Telling a valid GSTIN and its state, finding a date's financial year, the checks on rates, amounts,
-  dates and GSTR-2B, and finding lookalikes.
-- The totals of sales and credit notes, and which month a credit note counts in.
-- Reading what's typed or imported, the questions, saving, and all that's drawn or downloaded. Page
-  tests compare the sample's figures with ones worked by hand.
+Besides the middle column above:
+
+- Which of an invoice's copies is claimed, held or refused, which month a credit note counts in, and
+  what's brought forward. These are compared with simple models over generated months and sessions.
+- That the sample order leaves the least cash that the law allows, which is compared with a search of
+  every way to divide small amounts.
+- That no two entries get the same id.
+- Reading what's typed or imported, the preview, the questions, saving, and all that's drawn. Page
+  tests compare the sample's figures with ones worked by hand, and generated downloads and backups
+  are read back.
+
+## What's checked as it runs
+
+An amount that's out of range is refused as it's read from a form, a list, a backup or the browser's
+storage. A backup is also refused if it repeats an id, a rate or a step. Arithmetic that would
+overflow stops with an error, and never gives a wrong figure.
 
 ## Where the brief is silent
 
@@ -89,8 +104,9 @@ without a panic, is only tested.
 - **The consultant may accept** an odd amount, uneven halves, an unlisted rate, a lookalike, an
   invoice that an earlier month has in a blocked category, or a note whose invoice isn't on file,
   until the entry is next changed. Nothing else can be overruled.
-- **A lookalike** has another's number but for punctuation or zeros, or its number and amount, or
-  its supplier, day and amount. It may be a different invoice, so it's held and not dropped.
+- **A lookalike** has a counted entry's number but for punctuation or zeros, or its number and
+  amount, or its supplier, day and amount. It may be a different invoice, so it's held and not
+  dropped. Entries that are held or blocked aren't compared.
 - **A bill with several rates** is entered once, with its totals and the rate "mixed".
 - **Interstate credit is shared** between central and state tax so as to save cash, unless that's
   turned off. The rules can be set to what the law forbids. The page warns if central and state
@@ -98,6 +114,9 @@ without a panic, is only tested.
 - **A supplier's credit note** waits while its invoice is on file and unclaimed. If it takes back
   more credit than there is, the rest is added to the tax due. Notes to customers beyond the month's
   tax are carried forward under the same heading.
+- **A note that has waited** is shown again in the month that claims its invoice. If it's changed
+  there, it moves to that month. If copies of a note name different invoices, each waits, and one
+  is counted.
 - **A new month** starts with a copy of the last one's rules and of its held entries. An earlier
   month isn't locked, and a change to it alters those that follow, as the page warns.
 - **GSTR-2B isn't fetched.** An invoice is taken to be in it unless its box is cleared, or its cell
@@ -111,7 +130,8 @@ when it's full. With 3,600 in one shop, a change takes about a third of a second
 ## The code
 
 site/src/tax has the rules, with no vars or views, and `work_out` in worksheet.stet is the place to
-start. site/src/page has the views, and its desk.stet has the state.
+start. faults.stet and worksheet_claims.stet say what the claims mean, and never run.
+site/src/page has the views, and its desk.stet has the state.
 
 It uses Stet's look, data_table, sortable, undo, uploads, icons, dialog, toasts, tabs, menus,
 tooltips, shortcuts and combobox. It leaves out data_table's editable grid, since an entry's fields
