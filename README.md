@@ -66,7 +66,7 @@ without a panic, is only tested. The files are in site/src/tax.
 | An entry's doubts about its heading, rate, amounts, date, category and GSTR-2B are just those that it has and that haven't been accepted, unless it's "Entered twice". They're compared with a second statement of each rule. | Telling a valid GSTIN and its state is only tested. | checks, faults, register |
 | An invoice that isn't "Entered twice" is claimed just if it has no open doubt, and for the tax that was billed. So none that's claimed is blocked, late, early, under the wrong heading, from a GSTIN that was found invalid, or out of GSTR-2B while the rules ask for that. | Finding lookalikes is only tested. So is that one "Entered twice" really has another copy on file, and which copy is claimed. | register, worksheet |
 | An invoice is never claimed twice, and a credit note is never counted twice, in one month or in two. | | register, worksheet |
-| Two entries of a kind are the same document if their GSTINs and numbers differ only in spaces or capitals, and they're dated in one financial year. They aren't if an English letter, a digit, a punctuation mark or that year differs. | It covers tabs, Unicode's spaces and the common invisible marks. The rarer ones are tested, every one. | entries, identity |
+| Two entries of a kind are the same document if their GSTINs and numbers differ only in spaces or capitals, and they're dated in one financial year. They aren't if a letter, a digit, a punctuation mark or that year differs. | It covers ASCII's letters, digits and punctuation, and tabs, Unicode's spaces and the common invisible marks. Every other character is tested for whether it's dropped. | entries, identity |
 | A month never claims an invoice that it also has in a category that its rules block. If an earlier month has it in such a category, it's claimed only if the copy that's claimed is marked as accepted for that. | | worksheet, copies |
 | In each of the worksheet's four tables, every heading's column adds up to the last row, which is the figure that was worked out. The payment never shows a forbidden step. | The labels, the taxable values, which row a sale or an invoice is in, and drawing or downloading the rows are only tested. | report |
 | A month's worksheet depends only on the shop's details and on the months up to it. Adding entries to a month, or starting the next, leaves the others as they are. | Changing or deleting a note that has waited takes it off its own month's list. That this leaves that month's figures alone is only tested. | worksheet, shop |
