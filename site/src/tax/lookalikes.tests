@@ -1,8 +1,9 @@
 // Which entries are doubted because they may be another one, entered with a slip.
 import ./entries { Entry }
-import ./fixtures { day, purchase, sale, shop_with }
+import ./fixtures { customer_note, day, purchase, sale, shop_with }
 import ./register { Line, Outcome }
 import ./shop { Shop }
+import ./states { State }
 import ./worksheet { work_out }
 
 fn lines(books: Shop, month: Size = 0) -> List<Line> {
@@ -27,4 +28,39 @@ test "an invoice that's entered again with other punctuation is held" {
 test "a local sale that's entered again is doubted, though only one names the shop's state" {
   books = shop_with([sale(), Entry { ..sale(), destination: :karnataka }])
   expect lines(books).map(line => line.doubts) == [[], [:lookalike]]
+}
+
+const characters = "A0012"
+const marks = `!"#$%&'()*+,-./:;<=>?@[\]^_{|}~ –—−’“”·•`
+
+// A character of an invoice's number, and the mark that goes before it in each of two entries.
+data Written { character: u8, one: u8?, other: u8? }
+type Number = List<Written> where 1 <= it.size <= 6
+
+fn pick(choices: Str, place: u8?) -> Text {
+  all = choices.char_list()
+  if place is some(at) { "{all[Int(at) % all.size]}" } else { "" }
+}
+
+test "an invoice is claimed once, however its number is punctuated" (number: Number) {
+  one = number.map(it => pick(marks, it.one) + pick(characters, it.character)).join("")
+  other = number.map(it => pick(marks, it.other) + pick(characters, it.character)).join("")
+  expect outcomes([purchase(one), later_purchase(other)]).count(it => it == :counted) == 1
+}
+
+test "invoices whose numbers are different numbers are both claimed" (one: u16, other: u16) {
+  expect (outcomes([purchase("K/{one}"), later_purchase("K/{other}")]) == [:counted, :counted])
+    == (one != other)
+}
+
+test "a sale or a customer's note looks like another just if the goods went to the same state" {
+  places: List<State?> = [none, :karnataka, :goa, :kerala]
+  (one, other, entry) = (each(places), each(places), each(sale(), customer_note()))
+  books = shop_with([
+    Entry { ..entry, destination: one },
+    Entry { ..entry, destination: other, number: entry.number.replace("1", "2") },
+  ])
+
+  is_same_state = (one else State.karnataka) == (other else State.karnataka)
+  expect lines(books)[1].doubts.has(:lookalike) == is_same_state
 }
