@@ -1,5 +1,6 @@
 // Decides when two entries are the same document, however each was typed.
 import time { Date }
+import unicode
 
 // A supplier may use a number again in another financial year, so the year is part of the key.
 pub data DocumentKey { issuer: List<Char>, number: List<Char>, year: Int }
@@ -38,10 +39,22 @@ pub fn outline(number: Str) -> Text {
   for c in squeezed(number) {
     if c == '0' and not is_in_number { continue }
     is_in_number = c.is_digit()
-    if c is not '-' | '/' | '\\' | '.' | '_' | '#' | '\u{2010}'..='\u{2015}' { kept.push_char(c) }
+    if not unicode.is_punctuation_or_symbol(c) { kept.push_char(c) }
   }
 
   kept
+}
+
+// Returns the outline, and the number with only its punctuation dropped if that's different. Zeros
+// that were in front may not be once a mark has gone, as in "26/001" and "26001".
+pub fn spellings(number: Str) -> List<Text> {
+  var unpunctuated = ""
+  for c in squeezed(number) {
+    if not unicode.is_punctuation_or_symbol(c) { unpunctuated.push_char(c) }
+  }
+
+  outlined = outline(number)
+  if outlined == unpunctuated { [outlined] } else { [outlined, unpunctuated] }
 }
 
 // Tabs, line breaks, Unicode's spaces, and the invisible marks that are commonly pasted with them.

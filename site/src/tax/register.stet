@@ -6,7 +6,7 @@ import ./entries { Doubt, Entry, EntryKey }
 import ./faults { counts_for, has_open_fault, is_overruled, most_paise_due, paise, true_supply }
 import ./gstin
 import ./headings { Amounts, Supply }
-import ./identity { financial_year, outline }
+import ./identity { financial_year, outline, spellings }
 
 pub type Outcome =
   | counted
@@ -70,7 +70,7 @@ pub fn Register.review(
   var lines = List<Line>()
   for entry in in_turn {
     line = @judge(entry, blocked_copies.get(entry.key()), context)
-    @record(line, context.month)
+    @record(line, context)
     lines.push(line)
   }
 
@@ -218,7 +218,7 @@ fn Register.judge_as_new(self, entry: Entry, blocked_copy: read Twin?, context: 
     result.doubts.has(:blocked_earlier) or entry.accepted.has(:blocked_earlier)
   }
 
-  twin = @lookalike(entry)
+  twin = @lookalike(entry, context)
   var found = context.doubts(entry)
   if is_earlier(blocked_copy, context) { found.push(:blocked_earlier) }
   if twin is not none { found.push(:lookalike) }
@@ -239,8 +239,8 @@ fn Register.judge_as_new(self, entry: Entry, blocked_copy: read Twin?, context: 
   }
 }
 
-fn Register.lookalike(self, entry: Entry) -> Twin? {
-  for likeness in likenesses(entry) {
+fn Register.lookalike(self, entry: Entry, context: Context) -> Twin? {
+  for likeness in likenesses(entry, context) {
     if @likenesses.get(likeness) is some(twin) { return twin }
   }
 
@@ -293,14 +293,14 @@ pub fn Register.is_invoice_claimed(self, note: Entry) -> Bool? {
     else @invoices.get(reference(note.gstin, note.against, year - 1))
 }
 
-fn Register.record(edit self, line: Line, month: YearMonth) {
+fn Register.record(edit self, line: Line, context: Context) {
   claim every key: EntryKey {
     @counted.has(key)
       == ((old @counted).has(key) or (line.is_counted() and key == line.entry.key()))
   }
 
   if line.outcome == :duplicate { return }
-  twin = Twin { entry: line.entry, month }
+  twin = Twin { entry: line.entry, month: context.month }
   if line.entry.kind == :purchase {
     name = reference(line.entry.gstin, line.entry.number, financial_year(line.entry.date))
     @invoices[name] = line.is_counted() or @invoices.get(name) == true
@@ -312,7 +312,7 @@ fn Register.record(edit self, line: Line, month: YearMonth) {
   }
 
   @counted[line.entry.key()] = twin
-  for likeness in likenesses(line.entry) { @likenesses[likeness] = twin }
+  for likeness in likenesses(line.entry, context) { @likenesses[likeness] = twin }
 }
 
 fn reference(issuer: Str, number: Str, year: Int) -> Text {
@@ -321,15 +321,15 @@ fn reference(issuer: Str, number: Str, year: Int) -> Text {
 
 // Two entries that share any of these may be one document, with a slip in its number, its year or
 // its GSTIN.
-fn likenesses(entry: Entry) -> List<Text> {
-  party = if entry.kind.is_from_supplier { gstin.tidy(entry.gstin) } else { outline(entry.name) }
-  kind = entry.kind.name
-  amounts = "{entry.value} {entry.rate_text()} {entry.destination?.code else ""}"
+fn likenesses(entry: Entry, context: Context) -> List<Text> {
+  (kind, issuer, year) = (entry.kind.name, gstin.tidy(entry.gstin), financial_year(entry.date))
+  party = if entry.kind.is_from_supplier { issuer } else { outline(entry.name) }
+  destination = entry.destination else context.home
+  amounts = "{entry.value} {entry.rate_text()} {destination.code}"
   same_day = "{kind} day {party} {entry.date} {amounts}"
   if entry.kind == :sale { return [same_day] }
-  [
-    "{kind} issuer {reference(entry.gstin, entry.number, financial_year(entry.date))}",
-    "{kind} number {outline(entry.number)} {amounts}",
-    same_day,
-  ]
+  numbers = spellings(entry.number)
+  numbers.map(number => "{kind} issuer {issuer} {number} {year}")
+    + numbers.map(number => "{kind} number {number} {amounts}")
+    + [same_day]
 }
