@@ -197,3 +197,15 @@ test "the preview counts a row that repeats an entry, even if it's the copy that
   expect import_lines(tab, ["{header},In GSTR-2B", "{cables},yes", "{motors},yes"])
     == ["1 would raise a question.", "2 may have been entered already."]
 }
+
+test "a blocked invoice that's entered again with another mark in its number is held" {
+  tab = open_shop()
+  set_category(tab, "PM/77", "Cars and scooters")
+  warnings = import_lines(tab, [header, motors.replace("PM/77", "PM-77")])
+  expect cash_due(tab) == "₹54,000.00"
+  expect warnings == ["1 would raise a question.", "1 may have been entered already."]
+  expect open_questions(tab)[0]
+    == "It looks like invoice PM/77 from Pune Motors, whose category “Cars and scooters” earns no credit. Are they really two different ones?"
+  answer(tab, "Accept as it is: invoice PM-77 from Pune Motors")
+  expect cash_due(tab) == "₹36,000.00"
+}
