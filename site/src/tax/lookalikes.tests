@@ -1,8 +1,10 @@
 // Which entries are doubted because they may be another one, entered with a slip.
 import ./entries { Entry }
 import ./fixtures { customer_note, day, purchase, sale, shop_with }
+import ./money { Rupees }
 import ./register { Line, Outcome }
-import ./shop { Shop }
+import ./rules { sample_rules }
+import ./shop { Month, Shop }
 import ./states { State }
 import ./worksheet { work_out }
 
@@ -63,4 +65,49 @@ test "a sale or a customer's note looks like another just if the goods went to t
 
   is_same_state = (one else State.karnataka) == (other else State.karnataka)
   expect lines(books)[1].doubts.has(:lookalike) == is_same_state
+}
+
+type Few = Int where 1 <= it <= 3
+data Typed { number: Few, has_dash: Bool, day: Few, amount: Few, is_blocked: Bool }
+data Period { invoices: List<Typed> } where invoices.size <= 4
+type Periods = List<Period> where 1 <= it.size <= 3
+
+fn Typed.entry(self) -> Entry {
+  Entry {
+    ..purchase("K{if @has_dash { "-" } else { "/" }}{@number}"),
+    date: day("2026-12-0{@day}"),
+    value: 1_000 + Rupees(@amount),
+    category: if @is_blocked { :vehicles } else { :stock },
+  }
+}
+
+// They're all from one supplier, and in one financial year.
+fn Typed.looks_like(self, other: Typed) -> Bool {
+  @number == other.number or (@day == other.day and @amount == other.amount)
+}
+
+fn shop_of(periods: [Period]) -> Shop {
+  var books = shop_with([])
+  books.months = periods.map(_ => Month { rules: sample_rules })
+  for at, period in periods { books.add(at, period.invoices.map(it => it.entry())) }
+  books
+}
+
+test "an invoice is claimed just if it looks like none that's been claimed or blocked" (
+  periods: Periods,
+) {
+  books = shop_of(periods)
+  var claimed = List<Typed>(), blocked = Map<Text, Typed>()
+  for month, period in periods {
+    // The month's first blocked copy of an invoice stands for the others.
+    for typed in period.invoices.reversed() {
+      if typed.is_blocked { blocked[typed.entry().number] = typed }
+    }
+
+    for at, line in lines(books, month) {
+      typed = period.invoices[at]
+      expect line.is_counted() == not (claimed + blocked.values()).any(it => it.looks_like(typed))
+      if line.is_counted() { claimed.push(typed) }
+    }
+  }
 }
