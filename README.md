@@ -104,9 +104,9 @@ overflow stops with an error, and never gives a wrong figure.
 - **The consultant may accept** an odd amount, uneven halves, an unlisted rate, a lookalike, an
   invoice that an earlier month has in a blocked category, or a note whose invoice isn't on file,
   until the entry is next changed. Nothing else can be overruled.
-- **A lookalike** has a counted entry's number but for punctuation or zeros, or its number and
-  amount, or its supplier, day and amount. It may be a different invoice, so it's held and not
-  dropped. Entries that are held or blocked aren't compared.
+- **A lookalike** has a counted or blocked entry's number but for punctuation or leading zeros. Or it
+  has that entry's taxable value and rate, and either its number or its supplier and day. It may be a
+  different invoice, so it's held and not dropped. Nothing is doubted for looking like a held entry.
 - **A bill with several rates** is entered once, with its totals and the rate "mixed".
 - **Interstate credit is shared** between central and state tax so as to save cash, unless that's
   turned off. The rules can be set to what the law forbids. The page warns if central and state

@@ -55,7 +55,7 @@ fn ask(doubt: Doubt, line: Line, context: Context) -> Text {
   entry = line.entry
   match doubt {
     :duplicate => ask_duplicate(line, context)
-    :lookalike => "It looks like {twin_title(line, context)}. Are they really two different ones?"
+    :lookalike => ask_lookalike(line, context)
     :blocked =>
       "It's entered as “{entry.category.label}”, which earns no credit. Is that what it was for?"
     :blocked_earlier => ask_blocked_earlier(line)
@@ -104,6 +104,17 @@ fn ask_duplicate(line: Line, context: Context) -> Text {
   }
 
   "{repeats}, whose tax is {rupees(other.tax.total())}, and is different from this one's. Which is right?"
+}
+
+fn ask_lookalike(line: Line, context: Context) -> Text {
+  other = twin(line).entry
+  blocked = if context.raises(other, :blocked) {
+    ", whose category “{other.category.label}” earns no credit"
+  } else {
+    ""
+  }
+
+  "It looks like {twin_title(line, context)}{blocked}. Are they really two different ones?"
 }
 
 // This is asked only of a repeat of the month's blocked copy, if their categories differ.

@@ -71,7 +71,7 @@ test "a repeat of an invoice that was claimed isn't asked about a category that'
 test "a copy that's brought forward still names the month that blocked it, and any lookalike" {
   var books = shop_with([Entry { ..purchase(), category: :food }])
   start_next_month(edit books)
-  books.add(1, [purchase(), purchase("K/2")])
+  books.add(1, [purchase(), Entry { ..purchase("K/2"), accepted: [:lookalike] }])
   start_next_month(edit books)
   expect questions(work_out(books)[2]).flat_map(it => it.asks) == [
     "The December 2026 return has it as “Food and catering”, which earns no credit. Was it really for “Stock for sale”?",

@@ -67,9 +67,10 @@ pub fn Register.review(
   claim every line in result { line.heeds(blocked_copies.get(line.entry.key()), context) }
 
   in_turn = entries.sorted_by(entry => turn(entry, blocked_copies.get(entry.key()), context))
+  blocked_likenesses = by_likeness(blocked_copies.values(), context)
   var lines = List<Line>()
   for entry in in_turn {
-    line = @judge(entry, blocked_copies.get(entry.key()), context)
+    line = @judge(entry, blocked_copies.get(entry.key()), blocked_likenesses, context)
     @record(line, context)
     lines.push(line)
   }
@@ -194,13 +195,19 @@ pub proof fn claims_stand_up(line: Line, context: Context) {
     or paise(line.tax) <= most_paise_due(line.entry, context) + context.rules.tolerance.units
 }
 
-fn Register.judge(self, entry: Entry, blocked_copy: read Twin?, context: Context) -> Line {
+fn Register.judge(
+  self,
+  entry: Entry,
+  blocked_copy: read Twin?,
+  blocked_likenesses: Map<Text, Twin>,
+  context: Context,
+) -> Line {
   proved require if blocked_copy is some(twin) { twin.entry.key() == entry.key() }
   claim result.entry == entry and result.is_sound(context) and result.heeds(blocked_copy, context)
   claim result.is_fair(context)
   claim if result.is_counted_document() { not @counted.has(entry.key()) }
 
-  var line = @judge_as_new(entry, blocked_copy, context)
+  var line = @judge_as_new(entry, blocked_copy, blocked_likenesses, context)
   if entry.kind != :sale and @original(line, context.month) is some(twin) {
     (line.outcome, line.doubts, line.twin) = (:duplicate, [:duplicate], twin)
   }
@@ -208,7 +215,13 @@ fn Register.judge(self, entry: Entry, blocked_copy: read Twin?, context: Context
   line
 }
 
-fn Register.judge_as_new(self, entry: Entry, blocked_copy: read Twin?, context: Context) -> Line {
+fn Register.judge_as_new(
+  self,
+  entry: Entry,
+  blocked_copy: read Twin?,
+  blocked_likenesses: Map<Text, Twin>,
+  context: Context,
+) -> Line {
   claim result.entry == entry and result.blocked_copy == blocked_copy
   claim result.supply == true_supply(entry, context) and counts_for(entry, result.tax, context)
   claim entry.kind != :sale or result.outcome == :counted
@@ -218,7 +231,9 @@ fn Register.judge_as_new(self, entry: Entry, blocked_copy: read Twin?, context: 
     result.doubts.has(:blocked_earlier) or entry.accepted.has(:blocked_earlier)
   }
 
-  twin = @lookalike(entry, context)
+  // An invoice that has a blocked copy of its own is asked about that instead.
+  twin = lookalike(entry, @likenesses, context)
+    else if blocked_copy is none { lookalike(entry, blocked_likenesses, context) } else { none }
   var found = context.doubts(entry)
   if is_earlier(blocked_copy, context) { found.push(:blocked_earlier) }
   if twin is not none { found.push(:lookalike) }
@@ -239,12 +254,22 @@ fn Register.judge_as_new(self, entry: Entry, blocked_copy: read Twin?, context: 
   }
 }
 
-fn Register.lookalike(self, entry: Entry, context: Context) -> Twin? {
+fn lookalike(entry: Entry, others: Map<Text, Twin>, context: Context) -> Twin? {
+  if others.is_empty() { return none }
   for likeness in likenesses(entry, context) {
-    if @likenesses.get(likeness) is some(twin) { return twin }
+    if others.get(likeness) is some(twin) { return twin }
   }
 
   none
+}
+
+fn by_likeness(twins: [Twin], context: Context) -> Map<Text, Twin> {
+  var found = Map<Text, Twin>()
+  for twin in twins {
+    for likeness in likenesses(twin.entry, context) { found[likeness] = twin }
+  }
+
+  found
 }
 
 fn Register.outcome(self, entry: Entry, doubts: [Doubt]) -> Outcome {
