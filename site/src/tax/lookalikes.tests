@@ -111,3 +111,8 @@ test "an invoice is claimed just if it looks like none that's been claimed or bl
     }
   }
 }
+
+test "an invoice that was accepted as a lookalike is still claimed only once" {
+  accepted = Entry { ..purchase("K/2"), accepted: [:lookalike] }
+  expect outcomes([purchase(), accepted, later_purchase("K-2")]) == [:counted, :counted, :held]
+}
