@@ -116,3 +116,30 @@ test "an invoice that was accepted as a lookalike is still claimed only once" {
   accepted = Entry { ..purchase("K/2"), accepted: [:lookalike] }
   expect outcomes([purchase(), accepted, later_purchase("K-2")]) == [:counted, :counted, :held]
 }
+
+fn claimed_ids(books: Shop, month: Size) -> List<Int> {
+  lines(books, month).filter(line => line.is_counted()).map(line => line.entry.id)
+}
+
+test "whatever has been accepted, adding a lookalike of a claimed invoice changes no claim" (
+  periods: Periods,
+  answers: List<u8>,
+  added: Typed,
+) {
+  var books = shop_of(periods)
+  month = periods.size - 1
+  for answer in answers[..min(answers.size, 3)] {
+    held = lines(books, month).filter(line => line.doubts == [:lookalike])
+    if held.is_empty() { break }
+    books.set_accepted(held[Int(answer) % held.size].entry.id, [:lookalike])
+  }
+
+  before = claimed_ids(books, month)
+  for at, line in lines(books, month) {
+    if not line.is_counted() { continue }
+    again = Typed { ..added, number: periods[month].invoices[at].number, is_blocked: false }
+    var with_copy = copy books
+    with_copy.add(month, [again.entry()])
+    expect claimed_ids(with_copy, month) == before
+  }
+}
