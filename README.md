@@ -107,6 +107,7 @@ overflow stops with an error, and never gives a wrong figure.
 - **A lookalike** has a counted or blocked entry's number but for punctuation or leading zeros. Or it
   has that entry's taxable value and rate, and either its number or its supplier and day. It may be a
   different invoice, so it's held and not dropped. Nothing is doubted for looking like a held entry.
+  Accepting one answers for all that it looks like, but a later entry is still compared with it.
 - **A bill with several rates** is entered once, with its totals and the rate "mixed".
 - **Interstate credit is shared** between central and state tax so as to save cash, unless that's
   turned off. The rules can be set to what the law forbids. The page warns if central and state

@@ -79,7 +79,7 @@ pub fn Register.review(
 }
 
 // Of two copies, the one with the earlier turn is counted or asked about, and the other repeats it.
-fn turn(entry: Entry, blocked_copy: read Twin?, context: Context) -> (Bool, Bool, Bool, Bool) {
+fn turn(entry: Entry, blocked_copy: read Twin?, context: Context) -> (Bool, Bool, Bool) {
   doubts = open_doubts(entry, context.doubts(entry))
   (
     // Sound entries go first.
@@ -89,9 +89,6 @@ fn turn(entry: Entry, blocked_copy: read Twin?, context: Context) -> (Bool, Bool
     // A copy on which an earlier month's block has been accepted goes before one on which it
     // hasn't.
     is_earlier(blocked_copy, context) and not entry.has_accepted(:blocked_earlier),
-    // An accepted lookalike goes after the entry that it looks like, which would otherwise be
-    // doubted in its turn.
-    entry.has_accepted(:lookalike),
   )
 }
 

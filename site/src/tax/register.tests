@@ -57,7 +57,9 @@ test "a lookalike is held until it's accepted" {
   ] {
     expect outcomes([purchase(), other]) == [:counted, :held]
     expect outcomes([purchase(), Entry { ..other, accepted: [:lookalike] }]) == [:counted, :counted]
-    expect outcomes([Entry { ..other, accepted: [:lookalike] }, purchase()]) == [:counted, :counted]
+
+    // An acceptance says nothing about an entry that comes after it.
+    expect outcomes([Entry { ..other, accepted: [:lookalike] }, purchase()]) == [:counted, :held]
   }
 
   expect outcomes([purchase(), Entry { ..other_day, number: "K/2" }]) == [:counted, :counted]
