@@ -143,3 +143,8 @@ test "whatever has been accepted, adding a lookalike of a claimed invoice change
     expect claimed_ids(with_copy, month) == before
   }
 }
+
+test "a held lookalike is only a repeat once a corrected copy of it is claimed" {
+  expect outcomes([purchase(), purchase("K/2"), later_purchase("K/2")])
+    == [:counted, :duplicate, :counted]
+}
