@@ -62,6 +62,9 @@ pub fn Register.review(
     if line.is_counted_document() { is_new(line.entry.key(), old self, self) }
   }
 
+  // Nothing is shown as held back if a copy of it has been counted.
+  claim every line in result { line.outcome != :held or not @counted.has(line.entry.key()) }
+
   claim every key, _ in old @counted { @counted.has(key) }
   claim every line in result { line.is_sound(context) }
   claim every line in result { line.heeds(blocked_copies.get(line.entry.key()), context) }
