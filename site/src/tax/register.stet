@@ -78,7 +78,18 @@ pub fn Register.review(
     lines.push(line)
   }
 
+  // A lookalike is found only in its turn, so a sound copy of it may have been counted since.
+  for edit line in lines {
+    if line.outcome == :held and @counted.get(line.entry.key()) is some(twin) {
+      line.make_repeat_of(twin)
+    }
+  }
+
   lines
+}
+
+fn Line.make_repeat_of(edit self, twin: Twin) {
+  (@outcome, @doubts, @twin) = (:duplicate, [:duplicate], twin)
 }
 
 // Of two copies, the one with the earlier turn is counted or asked about, and the other repeats it.
@@ -209,7 +220,7 @@ fn Register.judge(
 
   var line = @judge_as_new(entry, blocked_copy, blocked_likenesses, context)
   if entry.kind != :sale and @original(line, context.month) is some(twin) {
-    (line.outcome, line.doubts, line.twin) = (:duplicate, [:duplicate], twin)
+    line.make_repeat_of(twin)
   }
 
   line
