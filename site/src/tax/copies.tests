@@ -154,6 +154,17 @@ test "a corrected bill takes the wrong one's place while both wait for GSTR-2B" 
   expect outcomes(books, month: 1) == [:counted]
 }
 
+test "a corrected bill that isn't in GSTR-2B yet takes the place of a wrong one that is" {
+  var books = shop_with([
+    Entry { ..purchase(), tax: Amounts { interstate: 180 } },
+    Entry { ..purchase(), is_in_statement: false },
+  ])
+  expect outcomes(books) == [:duplicate, :held]
+  start_next_month(edit books)
+  books.mark_reported(3)
+  expect outcomes(books, month: 1) == [:counted]
+}
+
 test "every row of an import is counted as a repeat, but for one of each invoice that's new" (
   periods: Periods,
   rows: Rows,
