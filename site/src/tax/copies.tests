@@ -79,6 +79,18 @@ test "of an invoice's copies, the right one is claimed, held or refused" (period
   }
 }
 
+test "a wrong bill is held and brought forward only if the month has no right one" (
+  periods: Periods,
+) {
+  for sheet in work_out(shop_of(periods)) {
+    for line in sheet.purchases {
+      if line.outcome != :held { continue }
+      copies = sheet.purchases.filter(other => other.entry.value == line.entry.value)
+      expect (line.entry.tax == purchase().tax) == copies.any(it => it.entry.tax == purchase().tax)
+    }
+  }
+}
+
 test "nothing in a later month changes an earlier month's return" (periods: Periods) {
   sheets = work_out(shop_of(periods))
   for count in 1..=periods.size {
