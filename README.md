@@ -39,7 +39,7 @@ The first of these rules that fits them applies.
    its question names the latest such month and the category. Once its other faults are put right,
    that can be accepted, and it's then claimed in this month.
 4. **Otherwise the sound copy is claimed,** so a corrected bill takes the place of one with a wrong
-   heading or amount. If neither is in GSTR-2B yet, the corrected one is held and brought forward.
+   heading or amount. If the corrected one isn't in GSTR-2B yet, it's held and brought forward.
 
 If an import has no "In GSTR-2B" column, and a row repeats an invoice whose copies in this and
 earlier months all have that box cleared, the row's box is cleared too. The preview says how many

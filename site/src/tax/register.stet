@@ -98,8 +98,8 @@ fn turn(entry: Entry, blocked_copy: read Twin?, context: Context) -> (Bool, Bool
   (
     // Sound entries go first.
     is_held(entry, doubts),
-    // A corrected bill goes before a wrong one, even if neither is in GSTR-2B yet.
-    doubts.has(:not_in_statement) and doubts.size > 1,
+    // A corrected bill goes before a wrong one, even if it isn't in GSTR-2B yet.
+    is_held(entry, doubts.filter(doubt => doubt != :not_in_statement)),
     // A copy on which an earlier month's block has been accepted goes before one on which it
     // hasn't.
     is_earlier(blocked_copy, context) and not entry.has_accepted(:blocked_earlier),
