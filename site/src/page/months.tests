@@ -48,6 +48,18 @@ test "changing a note in January that had waited since December leaves December'
   expect cash_due(tab) == "₹23,579.60"
 }
 
+test "a note that has waited still counts once its invoice's number has been corrected" {
+  tab = open_tab("/")
+  tab.click("Start January 2027")
+  tab.click("Purchases")
+  tab.click("Change invoice NL/455 from Nandi Lighting")
+  fill(tab, [("Invoice number", "NL/26-27/455")])
+  tab.click("It's listed in GSTR-2B")
+  tab.click("Save")
+  tab.click("Worksheet")
+  expect rows(tab, "Credit ledger")[3] == "Carried forward – 7,250.40 3,060.00 10,310.40"
+}
+
 test "a double click starts one month" {
   tab = open_tab("/")
   tab.double_click("Start January 2027")

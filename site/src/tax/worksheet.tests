@@ -1,4 +1,4 @@
-import ./fixtures { customer_note, purchase, sale, shop_with, supplier_note }
+import ./fixtures { customer_note, day, purchase, sale, shop_with, supplier_note }
 
 fn carried(shop: Shop) -> List<Amounts> {
   work_out(shop).map(sheet => sheet.account.set_off.credit_left)
@@ -56,6 +56,14 @@ test "copies of a note that name different invoices both wait, and the first to 
   books.mark_reported(books.months[2].entries[0].id)
   expect work_out(books).map(sheet => sheet.notes.map(line => line.outcome))
     == [[:waiting, :waiting], [:counted], [:duplicate]]
+}
+
+test "a note counts though its invoice has been entered again with a date in the next year" {
+  var books = shop_with([purchase()])
+  for _ in 0..4 { start_next_month(edit books) }
+  april = day("2027-04-01")
+  books.add(4, [Entry { ..purchase(), date: april }, Entry { ..supplier_note(), date: april }])
+  expect carried(books)[4] == Amounts { central: 81, state: 86 }
 }
 
 test "a change to one month's rules leaves the months before it alone" {
