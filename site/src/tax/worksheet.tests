@@ -1,4 +1,4 @@
-import ./fixtures { customer_note, day, purchase, sale, shop_with, supplier_note }
+import ./fixtures { customer_note, day, distant_gstin, purchase, sale, shop_with, supplier_note }
 
 fn carried(shop: Shop) -> List<Amounts> {
   work_out(shop).map(sheet => sheet.account.set_off.credit_left)
@@ -64,6 +64,47 @@ test "a note counts though its invoice has been entered again with a date in the
   april = day("2027-04-01")
   books.add(4, [Entry { ..purchase(), date: april }, Entry { ..supplier_note(), date: april }])
   expect carried(books)[4] == Amounts { central: 81, state: 86 }
+}
+
+// What GSTR-2B turns out to have differently from the bill.
+type Difference = nothing | number | day | year | gstin
+type Way = by_changing | by_adding | by_adding_and_deleting
+
+fn as_reported(difference: Difference) -> Entry {
+  match difference {
+    :nothing => purchase()
+    :number => purchase("K/26/1")
+    :day => Entry { ..purchase(), date: day("2026-12-09") }
+    :year => Entry { ..purchase(), date: day("2027-04-01") }
+    :gstin => Entry { ..purchase(), gstin: distant_gstin, tax: Amounts { interstate: 180 } }
+  }
+}
+
+test "however a held invoice is put right, its note counts in the month that claims it" {
+  (reported, way, note_month) = (as_reported(each(Difference.all)), each(Way.all), each(0..=5))
+  var books = shop_with([unreported()])
+  for month in 0..=5 {
+    if month == note_month { books.add(month, [supplier_note()]) }
+    if month == 4 {
+      held = books.months[month].entries[0].id
+      books.save(month, if way == :by_changing { held } else { none }, reported)
+      if way == :by_adding_and_deleting { books.remove(held) }
+    }
+
+    start_next_month(edit books)
+  }
+
+  for month, sheet in work_out(books) {
+    expect sheet.account.totals.purchases.total() == if month == 4 { 180 } else { 0 }
+    expect sheet.account.totals.supplier_notes.total()
+      == if month == max(note_month, 4) { 18 } else { 0 }
+  }
+}
+
+test "a note takes nothing back for a blocked invoice, though a lookalike of that is claimed" {
+  (car, other) = (Entry { ..purchase(), category: :vehicles }, purchase("K/2"))
+  books = shop_with([car, Entry { ..other, accepted: [:lookalike] }, supplier_note()])
+  expect carried(books) == [Amounts { central: 90, state: 95 }]
 }
 
 test "a change to one month's rules leaves the months before it alone" {
