@@ -112,9 +112,10 @@ overflow stops with an error, and never gives a wrong figure.
 - **Interstate credit is shared** between central and state tax so as to save cash, unless that's
   turned off. The rules can be set to what the law forbids. The page warns if central and state
   credit may pay each other's tax, and the worksheet says when its rules aren't the samples.
-- **A supplier's credit note** waits while its invoice is on file and unclaimed. If it takes back
-  more credit than there is, the rest is added to the tax due. Notes to customers beyond the month's
-  tax are carried forward under the same heading.
+- **A supplier's credit note** waits while its invoice is on file and unclaimed, unless that invoice
+  is held and one that looks like it has been claimed. If it takes back more credit than there is,
+  the rest is added to the tax due. Notes to customers beyond the month's tax are carried forward
+  under the same heading.
 - **A note that has waited** is shown again in the month that claims its invoice. If it's changed
   there, it moves to that month. If copies of a note name different invoices, each waits, and one
   is counted.

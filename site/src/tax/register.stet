@@ -31,13 +31,16 @@ pub data Line {
 
 pub fn Line.is_counted(self) -> Bool { @outcome == :counted }
 
+// What has become of an invoice so far.
+type Standing = claimed | held(Entry) | refused
+
 pub type Register {
   pub readonly counted: Map<EntryKey, Twin> = Map(),
   uncounted: Map<EntryKey, Twin> = Map(),
   likenesses: Map<Text, Twin> = Map(),
 
-  // Whether each invoice on file has been claimed, by its `reference`.
-  invoices: Map<Text, Bool> = Map(),
+  // Each invoice on file, by its `reference`.
+  invoices: Map<Text, Standing> = Map(),
 }
   claim is_filed_by_key(@counted) and is_filed_by_key(@uncounted)
 
@@ -248,12 +251,12 @@ fn Register.judge_as_new(
   var found = context.doubts(entry)
   if is_earlier(blocked_copy, context) { found.push(:blocked_earlier) }
   if twin is not none { found.push(:lookalike) }
-  if entry.kind == :supplier_note and @is_invoice_claimed(entry) is none {
+  if entry.kind == :supplier_note and @is_invoice_claimed(entry, context) is none {
     found.push(:unknown_invoice)
   }
 
   doubts = open_doubts(entry, found)
-  outcome = @outcome(entry, doubts)
+  outcome = @outcome(entry, doubts, context)
   Line {
     entry,
     outcome,
@@ -283,10 +286,10 @@ fn by_likeness(twins: [Twin], context: Context) -> Map<Text, Twin> {
   found
 }
 
-fn Register.outcome(self, entry: Entry, doubts: [Doubt]) -> Outcome {
+fn Register.outcome(self, entry: Entry, doubts: [Doubt], context: Context) -> Outcome {
   if doubts.has(:blocked) or doubts.has(:too_late) { return :refused }
   if is_held(entry, doubts) { return :held }
-  is_early = entry.kind == :supplier_note and @is_invoice_claimed(entry) == false
+  is_early = entry.kind == :supplier_note and @is_invoice_claimed(entry, context) == false
 
   // Without a valid GSTIN the note might never meet its invoice, so it isn't left to wait.
   if is_early and not doubts.has(:bad_gstin) { :waiting } else { :counted }
@@ -323,10 +326,16 @@ fn Register.original(self, line: Line, month: YearMonth) -> Twin? {
 }
 
 // Says whether the invoice that a note is against has been claimed, or none if it isn't on file.
-pub fn Register.is_invoice_claimed(self, note: Entry) -> Bool? {
+// A held invoice may have been claimed as a lookalike, such as one with its number corrected.
+pub fn Register.is_invoice_claimed(self, note: Entry, context: Context) -> Bool? {
   year = financial_year(note.date)
-  @invoices.get(reference(note.gstin, note.against, year))
+  standing: read Standing? = @invoices.get(reference(note.gstin, note.against, year))
     else @invoices.get(reference(note.gstin, note.against, year - 1))
+  match try standing {
+    :claimed => true
+    :held(invoice) => lookalike(invoice, @likenesses, context) is not none
+    :refused => false
+  }
 }
 
 fn Register.record(edit self, line: Line, context: Context) {
@@ -339,7 +348,13 @@ fn Register.record(edit self, line: Line, context: Context) {
   twin = Twin { entry: line.entry, month: context.month }
   if line.entry.kind == :purchase {
     name = reference(line.entry.gstin, line.entry.number, financial_year(line.entry.date))
-    @invoices[name] = line.is_counted() or @invoices.get(name) == true
+    @invoices[name] = if line.is_counted() or @invoices.get(name) is some(:claimed) {
+      :claimed
+    } else if line.outcome == :held {
+      :held(line.entry)
+    } else {
+      :refused
+    }
   }
 
   if not line.is_counted() {

@@ -175,8 +175,8 @@ fn work_out_month(
     context,
     blocked_copies: blocked,
   )
-  released = waiting.filter(note => register.is_invoice_claimed(note) == true)
-  still_waiting = waiting.filter(note => register.is_invoice_claimed(note) != true)
+  released = waiting.filter(note => register.is_invoice_claimed(note, context) == true)
+  still_waiting = waiting.filter(note => register.is_invoice_claimed(note, context) != true)
   notes = register.review(released + entries.filter(entry => entry.kind.is_note()), context)
   sales = register.review(entries.filter(entry => entry.kind == :sale), context)
 
