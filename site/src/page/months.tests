@@ -1,4 +1,4 @@
-import test_tabs { css, open_tab }
+import test_tabs { BrowserTab, css, open_tab }
 import ./steps { cash_due, fill, rows, start_invoice, verdict }
 
 with test_tabs
@@ -84,4 +84,30 @@ test "a month's rules pass to the next, and not to the one before" {
   expect tab.is_checked("Equipment")
   tab.type("Month", "December 2026")
   expect not tab.is_checked("Equipment")
+}
+
+fn add_january_note(tab: BrowserTab) {
+  tab.click("Credit notes")
+  tab.click("Add a supplier's note")
+  fill(tab, [
+    ("Supplier", "Kaveri Cables"), ("Supplier's GSTIN", "29AAAFK0001A1ZD"),
+    ("Note number", "KC/CN/3"), ("Date", "2027-01-04"), ("Against invoice", "KC/2026/118"),
+    ("Taxable value", "1,000"), ("Rate (%)", "18"),
+  ])
+  tab.click("Save")
+}
+
+test "a note that December holds after January was started can still be counted in January" {
+  tab = open_tab("/")
+  tab.click("Start January 2027")
+  tab.type("Month", "December 2026")
+  expect not tab.is_visible("Bring forward")
+  add_january_note(tab)
+  expect tab.is_visible("1 entry that's held back here isn't in January 2027.")
+  tab.click("Bring forward")
+  expect not tab.is_visible("Bring forward") and cash_due(tab) == "₹23,579.60"
+  tab.type("Month", "January 2027")
+  tab.click("Worksheet")
+  expect rows(tab, "Credit from purchases")[4]
+    == "Credit notes from suppliers −1,000.00 – −90.00 −90.00 −180.00"
 }
