@@ -111,3 +111,53 @@ test "a note that December holds after January was started can still be counted 
   expect rows(tab, "Credit from purchases")[4]
     == "Credit notes from suppliers −1,000.00 – −90.00 −90.00 −180.00"
 }
+
+type Cause = new_invoice | cleared_box | changed_rule
+
+// Returns the invoice that the open month now holds.
+fn hold_an_invoice(tab: BrowserTab, cause: Cause) -> Text {
+  match cause {
+    :new_invoice => {
+      start_invoice(tab, "KC/2026/140", "10,000")
+      tab.click("It's listed in GSTR-2B")
+      tab.click("Save")
+      "KC/2026/140 from Kaveri Cables"
+    }
+    :cleared_box => {
+      tab.click("Purchases")
+      tab.click("Change invoice DF-7741 from Deccan Fans")
+      tab.click("It's listed in GSTR-2B")
+      tab.click("Save")
+      "DF-7741 from Deccan Fans"
+    }
+    :changed_rule => {
+      // Once it isn't blocked, the caterer's bill is held for its GSTR-2B box.
+      tab.click("Purchases")
+      tab.click("Change invoice 88 from Udupi Caterers")
+      tab.click("It's listed in GSTR-2B")
+      tab.click("Save")
+      tab.click("Rules")
+      tab.click("Food and catering")
+      "88 from Udupi Caterers"
+    }
+  }
+}
+
+test "whatever makes an earlier month hold an invoice, it can be brought to the months after" {
+  (cause, later) = (each(Cause.all), ["January 2027", "February 2027"][..each(1, 2)])
+  tab = open_tab("/")
+  for month in later { tab.click("Start {month}") }
+  tab.type("Month", "December 2026")
+  invoice = hold_an_invoice(tab, cause)
+  tab.click("Bring forward")
+
+  // January's rules still block the caterer's bill, so it goes no further.
+  for at, month in later {
+    tab.type("Month", month)
+    tab.click("Purchases")
+    has_it = at == 0 or cause != :changed_rule
+    expect tab.is_visible("Change invoice {invoice}") == has_it
+    expect rows(tab, "Purchase invoices").size == if has_it { 4 } else { 3 }
+    expect not tab.is_visible("Bring forward")
+  }
+}
