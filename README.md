@@ -120,7 +120,8 @@ overflow stops with an error, and never gives a wrong figure.
   there, it moves to that month. If copies of a note name different invoices, each waits, and one
   is counted.
 - **A new month** starts with a copy of the last one's rules and of its held entries. An earlier
-  month isn't locked, and a change to it alters those that follow, as the page warns.
+  month isn't locked, and a change to it alters those that follow, as the page warns. If it holds an
+  entry that the next month has no copy of, it says so, and offers to bring that forward.
 - **GSTR-2B isn't fetched.** An invoice is taken to be in it unless its box is cleared, or its cell
   in an imported "In GSTR-2B" column is blank or says no, or it's imported again as described above.
 

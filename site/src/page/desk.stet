@@ -118,6 +118,11 @@ pub fn start_next_month() {
   open_month(@shop.months.size - 1)
 }
 
+pub fn bring_forward() {
+  at = @month
+  change_shop(it => worksheet.bring_forward(edit it, at))
+}
+
 pub fn save_entry(id: Int?, entry: Entry) {
   at = @month
   change_shop(it => _ = it.save(at, id, entry))

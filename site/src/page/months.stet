@@ -2,6 +2,7 @@
 import icons { Icon }
 import widgets/toasts
 import ../tax/calendar { month_after, month_title }
+import ../tax/worksheet { left_behind }
 import ./desk
 
 pub view MonthPicker() {
@@ -41,5 +42,23 @@ pub view EarlierMonthNotice() {
     <p class="alert notice">
       "A later month has been started, so a change here alters its return too. If this one has been filed, settle its questions in the latest month."
     </p>
+    <LeftBehindNotice/>
+  }
+}
+
+view LeftBehindNotice() {
+  live count =
+    desk.shop.months.get(desk.month + 1).map(next => left_behind(desk.sheet, next).size) else 0
+
+  if @count > 0 {
+    next = month_title(month_after(desk.sheet.context.month))
+    entries = @count.with_noun(
+      "entry that's held back here isn't",
+      "entries that are held back here aren't",
+    )
+    <div class="alert warning notice row" role="status">
+      <p>"{entries} in {next}."</p>
+      <button class="small end" on.click={desk.bring_forward()}>"Bring forward"</button>
+    </div>
   }
 }

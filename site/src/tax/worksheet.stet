@@ -42,6 +42,10 @@ pub fn Worksheet.lines(self) -> List<Line> {
   @sales + @purchases + @notes
 }
 
+fn Worksheet.held(self) -> List<Entry> {
+  @lines().filter(line => line.outcome == :held).map(line => line.entry)
+}
+
 pub fn work_out(shop: Shop) -> List<Worksheet> {
   claim result.size == shop.months.size
 
@@ -233,8 +237,42 @@ pub fn start_next_month(edit shop: Shop) {
   claim accepts_no_more(shop, old shop)
 
   last = work_out(shop).pop() else panic("a shop has a month")
-  held = last.lines().filter(line => line.outcome == :held).map(line => line.entry)
+  held = last.held()
   prove every entry in held { shop.has(entry) }
   shop.months.push(Month { rules: last.context.rules })
   shop.add(shop.months.size - 1, held)
+}
+
+// Returns the entries that a month holds back and the next has no copy of, as happens if they came
+// to be held after it was started.
+pub fn left_behind(sheet: Worksheet, next: Month) -> List<Entry> {
+  claim every entry in result {
+    any line in sheet.sales + sheet.purchases + sheet.notes { line.entry == entry }
+  }
+
+  copies = Set.of(next.entries.map(entry => entry.key()))
+  sheet.held().filter(entry => not copies.has(entry.key()))
+}
+
+// Copies what a month has left behind to the next, and on for as long as it's held.
+pub fn bring_forward(edit shop: Shop, month: Size) {
+  claim accepts_no_more(shop, old shop)
+
+  var first_id = 0
+  for at in month..shop.months.size - 1 {
+    invariant accepts_no_more(shop, old shop)
+
+    held = left_behind_by(shop, at).filter(entry => entry.id >= first_id)
+    if held.is_empty() { return }
+    first_id = shop.next_id
+    shop.add(at + 1, held)
+  }
+}
+
+fn left_behind_by(shop: Shop, month: Size) -> List<Entry> {
+  claim every entry in result { shop.has(entry) }
+
+  sheet = work_out(shop)[month]
+  prove every line in sheet.sales + sheet.purchases + sheet.notes { shop.has(line.entry) }
+  left_behind(sheet, shop.months[month + 1])
 }
