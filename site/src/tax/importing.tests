@@ -62,6 +62,20 @@ test "a problem names its line and its column" {
     ]
 }
 
+fn pasted_sales(rows: [Text]) -> Batch {
+  read_batch(
+    "Description\tTaxable value\tRate\tRemarks\n{rows.join("\n")}",
+    :sale,
+    shop_with([]),
+    0,
+  )
+}
+
+test "ditto marks in pasted cells don't make two rows into one" {
+  expect pasted_sales(["Fans\t500\t18", "\"\t1,000\t5", "\"\t2,000\t40"]).problems
+    == ["Line 3 runs on into the next, since a cell begins with a \". Take that mark out."]
+}
+
 test "a missing or repeated column stops the import" {
   expect invoices(["Supplier,Party,GSTIN,Number,Date,Rate", "a,b,c,d,e,f"]).problems == [
     "The first line has 2 columns for “Name”.",
