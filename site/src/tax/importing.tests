@@ -1,5 +1,6 @@
 import ./fixtures { purchase, shop_with }
 import ./headings { Amounts }
+import ./money { Rupees }
 
 fn invoices(lines: [Str]) -> Batch { read_batch(lines.join("\n"), :purchase, shop_with([]), 0) }
 
@@ -74,6 +75,35 @@ fn pasted_sales(rows: [Text]) -> Batch {
 test "ditto marks in pasted cells don't make two rows into one" {
   expect pasted_sales(["Fans\t500\t18", "\"\t1,000\t5", "\"\t2,000\t40"]).problems
     == ["Line 3 runs on into the next, since a cell begins with a \". Take that mark out."]
+}
+
+// A spreadsheet copies a cell as it is, unless it has a line break.
+table Pasted | text: Str {
+  plain      | "Fans, lamps"
+  inches     | "Pipes 12\""
+  two_lines  | "\"Shop 4,\nMG Road\""
+  ditto      | "\""
+  unclosed   | "\"Best fans"
+}
+
+// A row's name and its remark. A longer list would nearly always be refused.
+type PastedRows = List<(Pasted, Pasted)> where it.size <= 3
+
+test "every pasted row is read with its own amount, unless the list is refused" (
+  cells: PastedRows,
+) {
+  var rows = List<Text>(), values = List<Rupees>()
+  for at, (name, remark) in cells {
+    rows.push("{name.text}\t{at}\t18\t{remark.text}")
+    values.push(Rupees(at))
+  }
+
+  batch = pasted_sales(rows)
+  if batch.problems.is_empty() {
+    expect batch.entries.map(it => Rupees.units(it.value.units)) == values
+  } else {
+    expect cells.any(((name, remark)) => [name, remark].any(it => it is :ditto | :unclosed))
+  }
 }
 
 test "a missing or repeated column stops the import" {
