@@ -99,6 +99,15 @@ fn read_rows(edit reader: csv.Reader, kind: Kind, shop: Shop, month: Size) -> Ba
     invariant every entry in batch.entries { entry.kind == kind and entry.accepted.is_empty() }
 
     if reader.row.all(cell => cell.is_blank()) { continue }
+
+    // A spreadsheet doesn't escape a ditto mark, so two of them quote the rows in between.
+    if reader.row.any(cell => cell.has('\t') and (cell.has('\n') or cell.has('\r'))) {
+      batch.problems.push(
+        "Line {reader.line} runs on into the next, since a cell begins with a \". Take that mark out."
+      )
+      continue
+    }
+
     if reader.row.size > columns.size {
       batch.problems.push("Line {reader.line} has more cells than the first line.")
       continue
