@@ -45,6 +45,19 @@ test "two tabs that enter the same invoice claim it once, and neither can undo t
   expect tab.is_disabled("Undo") and not other.is_disabled("Undo")
 }
 
+test "a form that was left open doesn't replace another entry that has taken its id" {
+  (tab, other) = (open_tab("/"), open_tab("/"))
+  start_invoice(tab, "KC/140", "1,000")
+  tab.click("Save")
+  other.click("Purchases")
+  other.click("Change invoice KC/140 from Kaveri Cables")
+  tab.click("Undo")
+  start_invoice(tab, "KC/141", "2,000")
+  tab.click("Save")
+  other.press_in("Taxable value", "enter")
+  expect tab.is_visible("Change invoice KC/141 from Kaveri Cables")
+}
+
 test "the page says so if what was saved can't be read" {
   tab = open_tab("/")
   expect tab.count(css(".notice")) == 0
