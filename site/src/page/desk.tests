@@ -1,5 +1,5 @@
-import test_tabs { css, open_tab }
-import ./steps { cash_due, choose, rows, start_invoice }
+import test_tabs { BrowserTab, css, open_tab }
+import ./steps { cash_due, choose, fill, rows, start_invoice }
 
 with test_tabs
 
@@ -56,6 +56,41 @@ test "a form that was left open doesn't replace another entry that has taken its
   tab.click("Save")
   other.press_in("Taxable value", "enter")
   expect tab.is_visible("Change invoice KC/141 from Kaveri Cables")
+}
+
+table Form | field: Str {
+  sale     | "Taxable value"
+  invoice  | "Interstate tax (IGST)"
+  shop     | "Opening state credit"
+}
+
+fn open_form(tab: BrowserTab, form: Form) {
+  match form {
+    :sale => {
+      tab.click("Sales")
+      tab.click("Change sale “Hotel order”")
+    }
+    :invoice => {
+      tab.click("Purchases")
+      tab.click("Change invoice DF-7741 from Deccan Fans")
+    }
+    :shop => choose(tab, "Details and opening credit…")
+  }
+}
+
+test "a form is saved just if no other tab has changed what it shows" {
+  (form, changed) = (each(Form.all), each(Form.all))
+  (tab, other) = (open_tab("/"), open_tab("/"))
+  open_form(tab, form)
+  fill(tab, [(form.field, "111")])
+  open_form(other, changed)
+  fill(other, [(changed.field, "222")])
+  other.click("Save")
+
+  tab.press_in(form.field, "enter")
+  open_form(other, form)
+  expect other.value(form.field) == if form == changed { "222.00" } else { "111.00" }
+  expect tab.count(css("dialog [role=alert]")) == if form == changed { 1 } else { 0 }
 }
 
 test "the page says so if what was saved can't be read" {
