@@ -24,7 +24,8 @@ The first visit opens a made-up shop whose month has the usual slips in it.
 
 **Rules** has which credit may pay which tax and in what order, the rates, the blocked categories
 and the other checks. The last 50 changes can be undone until the page is reloaded or another tab
-saves. The **Shops** menu has backups, which matter, since the browser holds the only copy.
+saves. A form can't be saved if another tab has changed what it shows. The **Shops** menu has
+backups, which matter, since the browser holds the only copy.
 
 ## An invoice that's entered again
 

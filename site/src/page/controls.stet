@@ -9,6 +9,13 @@ pub view Remark(problem: Text?, hint: Str = "") {
   }
 }
 
+// Saving a form that's out of date would erase the other tab's work.
+pub view OutOfDate() {
+  <p class="alert danger" role="alert">
+    "Another tab has changed this since you opened it. Cancel, and open it again."
+  </p>
+}
+
 // A dialog that asks first if Escape or a stray click would throw away what's been typed.
 pub view FormDialog(title: Str, is_dirty: Bool, on.close, children: view()) {
   action close_if_sure() {

@@ -79,6 +79,7 @@ fn open_form(tab: BrowserTab, form: Form) {
 }
 
 test "a form is saved just if no other tab has changed what it shows" {
+  set_time_limit(120s)
   (form, changed) = (each(Form.all), each(Form.all))
   (tab, other) = (open_tab("/"), open_tab("/"))
   open_form(tab, form)

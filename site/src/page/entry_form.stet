@@ -5,7 +5,7 @@ import ../tax/entries { Entry, Kind }
 import ../tax/money { rupees }
 import ../tax/questions
 import ../tax/worksheet
-import ./controls { FormDialog }
+import ./controls { FormDialog, OutOfDate }
 import ./desk
 import ./entry_fields { EntryFields }
 import ./wording { outcome_label, words_for }
@@ -51,6 +51,9 @@ view EntryForm(id: Int?, start: EntryDraft, on.close) {
 
   live title = "{if id is none { "Add a" } else { "Change the" }} {words_for(start.kind).one}"
 
+  live is_out_of_date =
+    id is some(known) and desk.shop.entry(known) is some(on_file) and draft_of(on_file) != start
+
   fn save() -> Bool {
     @has_tried = true
     :readable(entry) = copy @reading else return false
@@ -75,11 +78,13 @@ view EntryForm(id: Int?, start: EntryDraft, on.close) {
           <p class="muted">"The entry is checked here once it's filled in."</p>
         }
       </div>
+      if @is_out_of_date { <OutOfDate/> }
       <footer>
         if id is some(saved_id) {
           <button
             type="button"
             class="ghost danger apart"
+            disabled={@is_out_of_date}
             on.click={
               desk.remove_entry(saved_id)
               on.close()
@@ -92,7 +97,7 @@ view EntryForm(id: Int?, start: EntryDraft, on.close) {
         if id is none {
           <button type="button" on.click={save_and_add_another()}>"Save and add another"</button>
         }
-        <button class="primary">"Save"</button>
+        <button class="primary" disabled={@is_out_of_date}>"Save"</button>
       </footer>
     </form>
   </FormDialog>

@@ -3,7 +3,7 @@ import locale
 import ../tax/calendar { month_names }
 import ../tax/gstin
 import ../tax/profile_draft { ProfileDraft, amount_problem, blank_profile, draft_of }
-import ./controls { FormDialog, Remark }
+import ./controls { FormDialog, OutOfDate, Remark }
 import ./desk
 
 data Opened { is_new: Bool, draft: ProfileDraft }
@@ -37,6 +37,8 @@ pub view ShopDialog() {
 view ShopForm(is_new: Bool, start: ProfileDraft, on.close) {
   var draft = start
   var has_tried = false
+
+  live is_out_of_date = not is_new and draft_of(desk.shop.profile) != start
 
   fn shown(problem: Text?) -> Text? {
     if @has_tried { problem } else { none }
@@ -107,9 +109,10 @@ view ShopForm(is_new: Bool, start: ProfileDraft, on.close) {
       <p class="muted tax-hint">
         "This is the credit at the start of the first month. Later months open with what's carried forward."
       </p>
+      if @is_out_of_date { <OutOfDate/> }
       <footer>
         <button type="button" class="ghost" on.click={on.close()}>"Cancel"</button>
-        <button class="primary">"Save"</button>
+        <button class="primary" disabled={@is_out_of_date}>"Save"</button>
       </footer>
     </form>
   </FormDialog>

@@ -149,6 +149,11 @@ pub fn Shop.set_accepted(edit self, id: Int, doubts: List<Doubt>) {
   @months[month].entries[place].accepted = doubts
 }
 
+pub fn Shop.entry(self, id: Int) -> Entry? {
+  (month, place) = try @find(id)
+  @months[month].entries[place]
+}
+
 // Returns the index of the month that has this entry, and its place in that month.
 fn Shop.find(self, id: Int) -> (Size, Size)? {
   claim if result is some((month, place)) {
