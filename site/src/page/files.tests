@@ -70,3 +70,13 @@ test "a damaged backup changes nothing" {
     expect tab.is_visible("That isn't a backup from this page.") and tab.is_disabled("Undo")
   }
 }
+
+test "two backups that are dropped together are turned away" {
+  set_time_limit(120s)
+  backup = backup_of_changed_sample()
+  tab = open_tab("/", browser: "office")
+  choose(tab, "Backups…")
+  for name in ["first.json", "second.json"] { tab.add_file(name, "application/json", backup.bytes) }
+  tab.drop_files(css(".drop-zone p"), ["first.json", "second.json"])
+  expect tab.is_visible("Drop one file at a time.") and cash_due(tab) == "₹23,579.60"
+}

@@ -57,3 +57,10 @@ test "a file that isn't text is turned away" {
   tab.drop_files(css(".drop-zone"), ["december.xlsx"])
   expect tab.is_visible("That isn't a text file. Save the sheet as CSV UTF-8, or paste its cells.")
 }
+
+test "two files that are dropped together are turned away, and neither is half imported" {
+  tab = open_import()
+  for name in ["first.csv", "second.csv"] { tab.add_file(name, "text/csv", invoices.bytes) }
+  tab.drop_files(css(".drop-zone"), ["first.csv", "second.csv"])
+  expect tab.is_visible("Drop one file at a time.") and tab.is_disabled("Add these")
+}
