@@ -5,6 +5,7 @@ import widgets/shortcuts
 import widgets/toasts
 import widgets/tooltips
 import ./page/desk
+import ./page/files
 import ./page/question_list
 import ./page/return_page { ReturnPage }
 import ./page/shop_form { ShopDialog }
@@ -18,6 +19,9 @@ claim never uses network
 
 // Only the buttons under the questions record what the consultant accepts.
 claim never uses Shop.set_accepted except [question_list.Answers, question_list.Accepted]
+
+// No file is passed over without a word.
+claim never uses Files.read_text except [files.read_one]
 
 type Shortcut = undo | redo
 

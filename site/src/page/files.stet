@@ -15,6 +15,18 @@ pub fn download_backup() {
   Files.download(File([json.encode(desk.book)], "shop-returns.json"))
 }
 
+// Returns the text of the one file that was chosen or dropped, or else says what's wrong.
+pub fn read_one(files: List<File>, if_not_text: Text) -> Text? {
+  if files.size > 1 {
+    toasts.show("Drop one file at a time.", kind: :error)
+    return none
+  }
+
+  text = await Files.read_text(try files.first())
+  if text is none { toasts.show(if_not_text, kind: :error) }
+  text
+}
+
 pub action restore_backup(files: List<File>) {
   queue if running
 
