@@ -74,8 +74,9 @@ without a panic, is only tested. The files are in site/src/tax.
 | An import with no "In GSTR-2B" column never ticks the box of an invoice whose copies so far all have it cleared. | Finding that column, and reading it if it's there, are only tested. | importing, copies |
 | Nothing that's typed or imported comes in accepted. Saving, adding or deleting such entries, ticking a box and starting a month accept nothing new, and a changed entry keeps no acceptance. | That the page passes on just what was read is only tested. Undo and backups bring back what they hold, and no claim would stop new code from writing the field itself. | drafts, importing, shop, worksheet |
 
-The compiler also checks two claims in site/src/app.stet. The page's code never uses the network, and
-only the views that have "Accept as it is" and "Ask again" can reach `Shop.set_accepted`.
+The compiler also checks three claims in site/src/app.stet. The page's code never uses the network.
+Only the views that have "Accept as it is" and "Ask again" can reach `Shop.set_accepted`. And a file's
+text is read only by `read_one`, which turns away several files at once.
 
 ## What's only tested
 

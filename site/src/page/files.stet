@@ -27,12 +27,13 @@ pub fn read_one(files: List<File>, if_not_text: Text) -> Text? {
   text
 }
 
+const not_a_backup = "That isn't a backup from this page."
+
 pub action restore_backup(files: List<File>) {
   queue if running
 
-  file = files.first() else return
-  shops = read_backup(await Files.read_text(file) else "")
-    else return toasts.show("That isn't a backup from this page.", kind: :error)
+  text = await read_one(files, not_a_backup) else return
+  shops = read_backup(text) else return toasts.show(not_a_backup, kind: :error)
 
   added = desk.add_missing_shops(shops)
   if added == 0 {

@@ -1,7 +1,6 @@
 // The dialog that takes many entries at once, and shows what they'd do before they're added.
 import icons { Icon }
 import uploads
-import widgets/toasts
 import ../tax/copies { count_repeats }
 import ../tax/entries { Kind }
 import ../tax/importing { Batch, read_batch, suggested_columns }
@@ -9,9 +8,11 @@ import ../tax/money { rupees }
 import ../tax/worksheet
 import ./controls { FormDialog }
 import ./desk
+import ./files { read_one }
 import ./wording { words_for }
 
 const most_problems_shown = 5
+const not_text = "That isn't a text file. Save the sheet as CSV UTF-8, or paste its cells."
 
 pub view ImportForm(kind: Kind, on.close) {
   var text = ""
@@ -19,18 +20,10 @@ pub view ImportForm(kind: Kind, on.close) {
   live batch = read_batch(@text, kind, desk.shop, desk.month)
   live is_ready = @batch.problems.is_empty() and not @batch.entries.is_empty()
 
-  action open_file(files: List<File>) {
+  action open_file(chosen: List<File>) {
     restart if running
 
-    file = files.first() else return
-    if await Files.read_text(file) is some(contents) {
-      @text = contents
-    } else {
-      toasts.show(
-        "That isn't a text file. Save the sheet as CSV UTF-8, or paste its cells.",
-        kind: :error,
-      )
-    }
+    @text = await read_one(chosen, not_text) else return
   }
 
   fn add_all() {
