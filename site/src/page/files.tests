@@ -20,6 +20,15 @@ test "the download has the worksheet's figures, each entry's outcome and the que
   }
 }
 
+test "the download says so if its rules aren't the samples" {
+  tab = open_tab("/")
+  for target in ["Rules", "Central credit pays state tax", "Worksheet", "Download CSV"] {
+    tab.click(target)
+  }
+
+  expect tab.downloads()[0].text().contains("Worked out by rules that differ from the samples")
+}
+
 test "a printout has the questions, and none of the controls" {
   tab = open_tab("/")
   expect not tab.is_visible("Questions for the shopkeeper")
