@@ -1,6 +1,7 @@
 import ./entries { Entry }
 import ./fixtures { local_gstin, shop_with }
 import ./money { Rupees }
+import ./rules { Rules, sample_rules }
 import ./worksheet { work_out }
 
 // Returns the rows below a title, as far as the next blank row.
@@ -39,4 +40,13 @@ test "the download reads back as the tables and the lines, whatever is entered" 
   }
 
   expect part(text, "Questions").size == sheet.lines().count(line => not line.doubts.is_empty())
+}
+
+test "the download says whether its rules are the samples, whatever they are" (drawn: Rules) {
+  var books = shop_with([])
+  books.months[0].rules = each(sample_rules, drawn, Rules { ..sample_rules, order: drawn.order })
+  text = worksheet_csv(books.profile, work_out(books)[0])
+  are_samples = books.months[0].rules == sample_rules
+  expect text.contains("by the sample rules") == are_samples
+  expect text.contains("by rules that differ from the samples") == not are_samples
 }
