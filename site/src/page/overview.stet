@@ -3,7 +3,6 @@ import ../tax/calendar { due_date, short_date }
 import ../tax/headings { Heading }
 import ../tax/money { rupees }
 import ../tax/report
-import ../tax/rules { sample_rules }
 import ./desk
 import ./figures { Figures }
 import ./flow { Flow }
@@ -21,11 +20,7 @@ pub view Overview(on.answer) {
   }
   <PrintedQuestions/>
   <p class="muted footnote">
-    if desk.sheet.context.rules == sample_rules {
-      "Worked out by the sample rules, to the paisa. "
-    } else {
-      "Worked out by rules that differ from the samples, to the paisa. "
-    }
+    "{desk.sheet.context.rules.remark()} "
     "The GST portal rounds to whole rupees. Reverse charge, exports, cess, interest and late fees aren't covered."
   </p>
 }

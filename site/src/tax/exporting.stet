@@ -11,6 +11,7 @@ import ./worksheet { Worksheet }
 pub fn worksheet_csv(profile: Profile, sheet: Worksheet) -> Text {
   var out = csv.Writer.for_people(',')
   out.write_row([profile.name, profile.gstin, "GST return for {month_title(sheet.context.month)}"])
+  out.write_row([sheet.context.rules.remark()])
   for table in tables(sheet) {
     begin_part(edit out, [table.title] + amount_titles())
     for row in table.rows { out.write_row(cells(row)) }

@@ -31,3 +31,14 @@ pub const sample_rules = Rules {
 pub fn Rules.block(edit self, category: Category, is_blocked: Bool) {
   @blocked = Category.all.filter(it => if it == category { is_blocked } else { @blocked.has(it) })
 }
+
+// Every copy of a worksheet says this, since the rules can be set to what the law forbids.
+pub fn Rules.remark(self) -> Text {
+  which = if self == sample_rules {
+    "the sample rules"
+  } else {
+    "rules that differ from the samples"
+  }
+
+  "Worked out by {which}, to the paisa."
+}
