@@ -245,9 +245,11 @@ fn Register.judge_as_new(
     result.doubts.has(:blocked_earlier) or entry.accepted.has(:blocked_earlier)
   }
 
+  own = likenesses(entry, context)
+
   // An invoice that has a blocked copy of its own is asked about that instead.
-  twin = lookalike(entry, @likenesses, context)
-    else if blocked_copy is none { lookalike(entry, blocked_likenesses, context) } else { none }
+  twin = lookalike(own, @likenesses)
+    else if blocked_copy is none { lookalike(own, blocked_likenesses) } else { none }
   var found = context.doubts(entry)
   if is_earlier(blocked_copy, context) { found.push(:blocked_earlier) }
   if twin is not none { found.push(:lookalike) }
@@ -268,9 +270,9 @@ fn Register.judge_as_new(
   }
 }
 
-fn lookalike(entry: Entry, others: Map<Text, Twin>, context: Context) -> Twin? {
-  if others.is_empty() { return none }
-  for likeness in likenesses(entry, context) {
+// Returns the entry that shares the first of these likenesses.
+fn lookalike(own: [Text], others: Map<Text, Twin>) -> Twin? {
+  for likeness in own {
     if others.get(likeness) is some(twin) { return twin }
   }
 
@@ -333,7 +335,7 @@ pub fn Register.is_invoice_claimed(self, note: Entry, context: Context) -> Bool?
     else @invoices.get(reference(note.gstin, note.against, year - 1))
   match try standing {
     :claimed => true
-    :held(invoice) => lookalike(invoice, @likenesses, context) is not none
+    :held(invoice) => lookalike(likenesses(invoice, context), @likenesses) is not none
     :refused => false
   }
 }
