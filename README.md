@@ -12,6 +12,25 @@ are experimental, and has been tried only in Chromium. Its rules are samples, an
     stet prove          # proves the claims
     stet release        # writes the site to site/dist
 
+## Open questions for the owner
+
+The brief doesn't settle these. In each, the return can come out too low.
+
+1. **Should a customer's note at an unlisted rate be held back?** It's counted and asked about, so
+   81% typed for 18% lowers the tax until that's answered. Holding it would delay notes at old rates.
+2. **Should the larger of two copies of a supplier's note count, and the smaller of two sound
+   invoices?** The first one entered counts, and the question gives the difference.
+3. **Should accepting a lookalike cover just the entry that the question named?** It covers any, so
+   an accepted invoice stays claimed if a blocked lookalike of it is entered later, with no question
+   about the pair. Tying it to one entry would add to what's saved.
+4. **Should later months show the notes that are still waiting?** They don't. If a held invoice's
+   number and day are both changed, it's claimed in full and its note waits unseen.
+5. **Should an invoice be held for looking like a held one?** It's claimed, as suits a number that
+   GSTR-2B spells differently, and the held one is asked about. So a list with no "In GSTR-2B"
+   column gets PM-77 claimed while PM/77 is marked as not in it.
+6. **Should removing a month give back a note that moved to it?** The note goes with the month, so
+   its invoice can then be claimed in full. Undo brings it back.
+
 ## Using it
 
 The first visit opens a made-up shop whose month has the usual slips in it.
@@ -62,17 +81,17 @@ without a panic, is only tested. The files are in site/src/tax.
 | Credit never offsets a heading that the month's rules forbid. Under the sample rules, central and state credit never pay each other's tax. | | set_off, worksheet |
 | Under each heading, the tax due is the tax on sales and any credit repaid, less the notes to customers. Credit is repaid only as far as suppliers' notes exceed that heading's credit. | | account |
 | All the tax due is paid by credit or in cash, and none in cash while there's credit left that may pay it. | The order of the steps is only tested. | account, set_off |
-| A worksheet lists each of the month's entries once, and nothing else but suppliers' notes that have waited for it. A note that waits isn't lost. | When a note waits, and for how long, is only tested. | worksheet, register |
+| A worksheet lists each of the month's entries once, and nothing else but suppliers' notes that have waited for it. A note that waits is carried from month to month. | When a note waits, and for how long, is only tested. It may wait for ever. | worksheet, register |
 | The totals of sales, purchases and both kinds of note are those of the lines that are counted, each for the figure that "Doubts err toward paying" gives below. Every sale is counted, and for no less than was billed. | | worksheet, checks, faults |
 | An entry's doubts about its heading, rate, amounts, date, category and GSTR-2B are just those that it has and that haven't been accepted, unless it's "Entered twice". They're compared with a second statement of each rule. | Telling a valid GSTIN and its state is only tested. | checks, faults, register |
 | An invoice that isn't "Entered twice" is claimed just if it has no open doubt, and for the tax that was billed. So none that's claimed is blocked, late, early, under the wrong heading, from a GSTIN that was found invalid, or out of GSTR-2B while the rules ask for that. | Finding lookalikes is only tested. So is that one "Entered twice" really has another copy on file, and which copy is claimed. | register, worksheet |
-| An invoice is never claimed twice, and a credit note is never counted twice, in one month or in two. | | register, worksheet |
+| An invoice is never claimed twice, and a credit note is never counted twice, in one month or in two. Nothing is shown as held back once a copy of it has been counted. | A lookalike isn't a copy, so this says nothing about one. | register, worksheet |
 | Two entries of a kind are the same document if their GSTINs and numbers differ only in spaces or capitals, and they're dated in one financial year. They aren't if a letter, a digit, a punctuation mark or that year differs. | It covers ASCII's letters, digits and punctuation, and tabs, Unicode's spaces and the common invisible marks. Every other character is tested for whether it's dropped. | entries, identity |
 | A month never claims an invoice that it also has in a category that its rules block. If an earlier month has it in such a category, it's claimed only if the copy that's claimed is marked as accepted for that. | | worksheet, copies |
 | In each of the worksheet's four tables, every heading's column adds up to the last row, which is the figure that was worked out. The payment never shows a forbidden step. | The labels, the taxable values, which row a sale or an invoice is in, and drawing or downloading the rows are only tested. | report |
-| A month's worksheet depends only on the shop's details and on the months up to it. Adding entries to a month, or starting the next, leaves the others as they are. | Changing or deleting a note that has waited takes it off its own month's list. That this leaves that month's figures alone is only tested. | worksheet, shop |
+| A month's worksheet depends only on the shop's details and on the months up to it. Adding entries to a month, or starting the next, leaves the other months' entries as they are. | Changing or deleting a note that has waited takes it off its own month's list. That this leaves that month's figures alone is only tested. | worksheet, shop |
 | An import with no "In GSTR-2B" column never ticks the box of an invoice whose copies so far all have it cleared. | Finding that column, and reading it if it's there, are only tested. | importing, copies |
-| Nothing that's typed or imported comes in accepted. Saving, adding or deleting such entries, ticking a box and starting a month accept nothing new, and a changed entry keeps no acceptance. | That the page passes on just what was read is only tested. Undo and backups bring back what they hold, and no claim would stop new code from writing the field itself. | drafts, importing, shop, worksheet |
+| Nothing that's typed or imported comes in accepted. Saving, adding or deleting such entries, ticking a box, starting a month and bringing entries forward accept nothing new, and a changed entry keeps no acceptance. | That the page passes on just what was read is only tested. Undo and backups bring back what they hold, and no claim would stop new code from writing the field itself. | drafts, importing, shop, worksheet |
 
 The compiler also checks three claims in site/src/app.stet. The page's code never uses the network.
 Only the views that have "Accept as it is" and "Ask again" can reach `Shop.set_accepted`. And a file's
@@ -84,6 +103,7 @@ Besides the middle column above:
 
 - Which of an invoice's copies is claimed, held or refused, which month a credit note counts in, and
   what's brought forward. These are compared with simple models over generated months and sessions.
+- Finding lookalikes, which is compared with a model that tries every pair.
 - That the sample order leaves the least cash that the law allows, which is compared with a search of
   every way to divide small amounts.
 - That no two entries get the same id.
@@ -106,10 +126,10 @@ overflow stops with an error, and never gives a wrong figure.
 - **The consultant may accept** an odd amount, uneven halves, an unlisted rate, a lookalike, an
   invoice that an earlier month has in a blocked category, or a note whose invoice isn't on file,
   until the entry is next changed. Nothing else can be overruled.
-- **A lookalike** has a counted or blocked entry's number but for punctuation or leading zeros. Or it
-  has that entry's taxable value and rate, and either its number or its supplier and day. It may be a
-  different invoice, so it's held and not dropped. Nothing is doubted for looking like a held entry.
-  Accepting one answers for all that it looks like, but a later entry is still compared with it.
+- **A lookalike** shares one of these with a counted or blocked entry: its supplier, number and
+  financial year; its number, taxable value and rate; or its supplier, day, taxable value and rate.
+  A number's punctuation and leading zeros are ignored. It may be a different invoice, so it's held
+  and not dropped. Once it's accepted, later entries are compared with it too.
 - **A bill with several rates** is entered once, with its totals and the rate "mixed".
 - **Interstate credit is shared** between central and state tax so as to save cash, unless that's
   turned off. The rules can be set to what the law forbids. The page warns if central and state
