@@ -1,44 +1,12 @@
 // What a consultant sees when a shopkeeper sends the same purchase list again.
-import test_tabs { BrowserTab, css, open_tab, wait }
-import ./steps { add_shop, cash_due, fill }
+import test_tabs { BrowserTab }
+import ./patil {
+  answer, cables, clear_box, december_cash, header, import_lines, motors, open_questions, open_shop,
+  outcomes, start_january,
+}
+import ./steps { cash_due, fill }
 
 with test_tabs
-
-const header = "Name,GSTIN,Number,Date,Taxable value,Rate,IGST,CGST,SGST"
-const cables = "Pune Cables,27AAAFK0001A1ZH,PC/101,03/12/2026,200000,18,,18000,18000"
-const motors = "Pune Motors,27AAAFK0002A1ZG,PM/77,10/12/2026,100000,18,,9000,9000"
-
-// It's December 2026, with one sale, and both invoices have been imported once.
-fn open_shop() -> BrowserTab {
-  tab = open_tab("/")
-  add_shop(tab, first_month: "December")
-  add_sale(tab)
-  _ = import_lines(tab, [header, cables, motors])
-  expect cash_due(tab) == "₹36,000.00"
-  tab
-}
-
-fn add_sale(tab: BrowserTab) {
-  tab.click("Sales")
-  tab.click("Add a sales summary")
-  fill(tab, [("Description", "Counter"), ("Taxable value", "5,00,000"), ("Rate (%)", "18")])
-  tab.click("Save")
-}
-
-fn start_january(tab: BrowserTab) {
-  tab.click("Start January 2027")
-  add_sale(tab)
-}
-
-// Returns the warnings that the preview gave.
-fn import_lines(tab: BrowserTab, lines: [Str]) -> List<Text> {
-  tab.click("Purchases")
-  tab.click("Import purchase invoices")
-  tab.type("Rows to import", lines.join("\n"))
-  warnings = tab.texts(css(".verdict .warning"))
-  tab.click("Add these")
-  warnings
-}
 
 fn type_motors(tab: BrowserTab, number: Str, category: Str) {
   tab.click("Purchases")
@@ -55,35 +23,6 @@ fn set_category(tab: BrowserTab, number: Str, category: Str) {
   tab.click("Change invoice {number} from Pune Motors")
   fill(tab, [("Category", category)])
   tab.click("Save")
-}
-
-fn clear_box(tab: BrowserTab, invoice: Str) {
-  tab.click("Change invoice {invoice}")
-  tab.click("It's listed in GSTR-2B")
-  tab.click("Save")
-}
-
-fn outcomes(tab: BrowserTab) -> List<Text> {
-  tab.click("Purchases")
-  tab.texts(css("td .badge"))
-}
-
-fn open_questions(tab: BrowserTab) -> List<Text> {
-  tab.click(css("[role=tab]:nth-of-type(5)"))
-  tab.texts(css(".ask"))
-}
-
-fn answer(tab: BrowserTab, label: Str) {
-  _ = open_questions(tab)
-  tab.click(label)
-  wait(1s)
-}
-
-fn december_cash(tab: BrowserTab) -> Text {
-  tab.type("Month", "December 2026")
-  cash = cash_due(tab)
-  tab.type("Month", "January 2027")
-  cash
 }
 
 test "a blocked invoice stays unclaimed when its list is imported again" {
