@@ -66,3 +66,25 @@ pub fn december_cash(tab: BrowserTab) -> Text {
   tab.type("Month", "January 2027")
   cash
 }
+
+// The entry has to be in the list that's showing.
+pub fn change(tab: BrowserTab, title: Str, fields: [(Str, Str)]) {
+  tab.click("Change {title}")
+  fill(tab, fields)
+  tab.click("Save")
+}
+
+pub fn add_joshi_note(tab: BrowserTab, number: Str, value: Str, rate: Str = "18") {
+  tab.click("Credit notes")
+  tab.click("Add a customer's note")
+  fill(tab, [
+    ("Customer", "Joshi"), ("Note number", number), ("Date", "2026-12-15"),
+    ("Taxable value", value), ("Rate (%)", rate),
+  ])
+  tab.click("Save")
+}
+
+pub fn note_outcomes(tab: BrowserTab) -> List<Text> {
+  tab.click("Credit notes")
+  tab.texts(css("td:last-child"))
+}
