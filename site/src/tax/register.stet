@@ -172,8 +172,15 @@ spec fn Line.follows_from_doubts(self) -> Bool {
   match @entry.kind {
     :sale => @outcome == :counted
     :purchase => @outcome == if @doubts.is_empty() { :counted } else { :held }
-    :customer_note => @outcome == if is_early or @doubts.has(:lookalike) { :held } else { :counted }
+    :customer_note => @outcome == if @has_safe_figure() { :counted } else { :held }
     :supplier_note => if is_early { @outcome == :held } else { @outcome is :counted | :waiting }
+  }
+}
+
+// Its only doubts are those for which `counts_for` has a figure that can't leave the tax underpaid.
+spec fn Line.has_safe_figure(self) -> Bool {
+  every doubt: Doubt {
+    not @doubts.has(doubt) or doubt is :wrong_heading | :uneven_halves | :wrong_amount
   }
 }
 
