@@ -16,8 +16,6 @@ are experimental, and has been tried only in Chromium. Its rules are samples, an
 
 The brief doesn't settle these. In each, the return can come out too low.
 
-1. **Should a customer's note at an unlisted rate be held back?** It's counted and asked about, so
-   81% typed for 18% lowers the tax until that's answered. Holding it would delay notes at old rates.
 2. **Should the larger of two copies of a supplier's note count, and the smaller of two sound
    invoices?** The first one entered counts, and the question gives the difference.
 3. **Should accepting a lookalike cover just the entry that the question named?** It covers any, so
@@ -122,7 +120,9 @@ overflow stops with an error, and never gives a wrong figure.
 - **Doubts err toward paying.** A doubtful invoice is held back. A sale or a credit note under
   the wrong heading is counted under the right one. If its tax doesn't match its rate, a sale counts
   for the higher figure, a note to a customer for the lower, and a supplier's note as billed. A note
-  that's dated after the month is held until its own.
+  that's dated after the month is held until its own. A customer's note at an unlisted rate is held,
+  and brought forward, until it's corrected or accepted. A sale or a supplier's note at such a rate
+  is counted while it's asked about.
 - **The consultant may accept** an odd amount, uneven halves, an unlisted rate, a lookalike, an
   invoice that an earlier month has in a blocked category, or a note whose invoice isn't on file,
   until the entry is next changed. Nothing else can be overruled.

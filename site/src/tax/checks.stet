@@ -81,10 +81,10 @@ fn Context.is_closed(self, entry: Entry) -> Bool {
 
 // A doubt holds back what would lower the tax. What raises it is counted in the meantime.
 pub table holds_back(kind: Kind, doubt: Doubt) -> Bool {
-  :purchase      | _                                     => true
-  :customer_note | :too_early or :too_late or :lookalike => true
-  :supplier_note | :too_early                            => true
-  _              | _                                     => false
+  :purchase      | _          => true
+  :customer_note | :too_early or :too_late or :unknown_rate or :lookalike => true
+  :supplier_note | :too_early => true
+  _              | _          => false
 }
 
 // Returns the tax that an entry adds to the return if it's counted. A purchase is claimed just as

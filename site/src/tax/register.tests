@@ -153,3 +153,9 @@ test "a supplier's note doesn't wait on a lookalike, or without a valid GSTIN" {
   _ = lines_of(edit register, [Entry { ..purchase(), gstin: "" }])
   expect lines_of(edit register, [Entry { ..supplier_note(), gstin: "" }])[0].is_counted()
 }
+
+test "at an unlisted rate, only what would lower the tax is held" {
+  entries = [sale(), purchase(), customer_note(), supplier_note("K/9")]
+  expect outcomes(entries.map(it => Entry { ..it, value: it.value * 2, rate: 9 }))
+    == [:counted, :held, :held, :counted]
+}
