@@ -84,6 +84,18 @@ pub fn add_joshi_note(tab: BrowserTab, number: Str, value: Str, rate: Str = "18"
   tab.click("Save")
 }
 
+// The note is against the invoice in this row of a list.
+pub fn add_supplier_note(tab: BrowserTab, invoice_row: Str, number: Str, value: Str) {
+  cells = invoice_row.split(',').list()
+  tab.click("Credit notes")
+  tab.click("Add a supplier's note")
+  fill(tab, [
+    ("Supplier", cells[0]), ("Supplier's GSTIN", cells[1]), ("Against invoice", cells[2]),
+    ("Note number", number), ("Date", "2026-12-20"), ("Taxable value", value), ("Rate (%)", "18"),
+  ])
+  tab.click("Save")
+}
+
 pub fn note_outcomes(tab: BrowserTab) -> List<Text> {
   tab.click("Credit notes")
   tab.texts(css("td:last-child"))
