@@ -48,6 +48,19 @@ test "a duplicate names the return that claimed it, and any other amount" {
     """
 }
 
+test "a repeat is asked about its headings just if they're all that's different about its tax" {
+  taxes = [
+    Amounts { central: 90, state: 90 },
+    Amounts { central: 90.5, state: 89.5 },
+    Amounts { interstate: 180 },
+    Amounts { interstate: 18 },
+  ]
+  one = Entry { ..purchase(), tax: each(taxes) }
+  other = Entry { ..purchase(), tax: each(taxes), rate: each(one.rate, none) }
+  is_split_otherwise = one.tax != other.tax and one.tax.total() == other.tax.total()
+  expect asked([one, other]).any(it => it.contains("the headings differ")) == is_split_otherwise
+}
+
 test "a repeat of a blocked copy names both categories if they differ, whatever else does" {
   (car, lunch) =
     (Entry { ..purchase(), category: :vehicles }, Entry { ..purchase(), category: :food })
