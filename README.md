@@ -16,8 +16,6 @@ are experimental, and has been tried only in Chromium. Its rules are samples, an
 
 The brief doesn't settle these. In each, the return can come out too low.
 
-2. **Should the larger of two copies of a supplier's note count, and the smaller of two sound
-   invoices?** The first one entered counts, and the question gives the difference.
 3. **Should accepting a lookalike cover just the entry that the question named?** It covers any, so
    an accepted invoice stays claimed if a blocked lookalike of it is entered later, with no question
    about the pair. Tying it to one entry would add to what's saved.
@@ -59,6 +57,12 @@ The first of these rules that fits them applies.
 4. **Otherwise the sound copy is claimed,** so a corrected bill takes the place of one with a wrong
    heading or amount. If the corrected one isn't in GSTR-2B yet, it's held and brought forward.
 
+Where a month could count either of two copies, it counts the invoice or the customer's note with
+the least total tax, and the supplier's note with the most. They're compared by what they'd count
+for, and on a tie it's the first entered. The same goes for which of two doubtful copies is held.
+What an earlier month counted stands. If their taxes differ only in their headings, the question
+says so.
+
 If an import has no "In GSTR-2B" column, and a row repeats an invoice whose copies in this and
 earlier months all have that box cleared, the row's box is cleared too. The preview says how many
 rows that applies to. An imported "yes", a typed copy with its box ticked, or "It's in GSTR-2B now"
@@ -83,7 +87,7 @@ without a panic, is only tested. The files are in site/src/tax.
 | The totals of sales, purchases and both kinds of note are those of the lines that are counted, each for the figure that "Doubts err toward paying" gives below. Every sale is counted, and for no less than was billed. | | worksheet, checks, faults |
 | An entry's doubts about its heading, rate, amounts, date, category and GSTR-2B are just those that it has and that haven't been accepted, unless it's "Entered twice". They're compared with a second statement of each rule. | Telling a valid GSTIN and its state is only tested. | checks, faults, register |
 | An invoice that isn't "Entered twice" is claimed just if it has no open doubt, and for the tax that was billed. So none that's claimed is blocked, late, early, under the wrong heading, from a GSTIN that was found invalid, or out of GSTR-2B while the rules ask for that. | Finding lookalikes is only tested. So is that one "Entered twice" really has another copy on file, and which copy is claimed. | register, worksheet |
-| An invoice is never claimed twice, and a credit note is never counted twice, in one month or in two. Nothing is shown as held back once a copy of it has been counted. | A lookalike isn't a copy, so this says nothing about one. | register, worksheet |
+| An invoice is never claimed twice, and a credit note is never counted twice, in one month or in two. Nothing is shown as held back or waiting once a copy of it has been counted. | A lookalike isn't a copy, so this says nothing about one. | register, worksheet |
 | Two entries of a kind are the same document if their GSTINs and numbers differ only in spaces or capitals, and they're dated in one financial year. They aren't if a letter, a digit, a punctuation mark or that year differs. | It covers ASCII's letters, digits and punctuation, and tabs, Unicode's spaces and the common invisible marks. Every other character is tested for whether it's dropped. | entries, identity |
 | A month never claims an invoice that it also has in a category that its rules block. If an earlier month has it in such a category, it's claimed only if the copy that's claimed is marked as accepted for that. | | worksheet, copies |
 | In each of the worksheet's four tables, every heading's column adds up to the last row, which is the figure that was worked out. The payment never shows a forbidden step. | The labels, the taxable values, which row a sale or an invoice is in, and drawing or downloading the rows are only tested. | report |

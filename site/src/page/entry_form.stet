@@ -4,7 +4,7 @@ import ../tax/drafts { EntryDraft, Problem, draft_of }
 import ../tax/entries { Entry, Kind }
 import ../tax/money { rupees }
 import ../tax/questions
-import ../tax/worksheet
+import ../tax/worksheet { displaced_by }
 import ./controls { FormDialog, OutOfDate }
 import ./desk
 import ./entry_fields { EntryFields }
@@ -129,5 +129,11 @@ view Verdict(id: Int?, entry: Entry) {
   </p>
   if found is some(line) {
     for ask in questions.asks(line, sheet.context) { <p>{ask}</p> }
+    if displaced_by(line.entry, desk.sheet, sheet) is some(other) {
+      <p>
+        "It takes the place of {other.entry.title()}, whose question would be: "
+        {questions.asks(other, sheet.context).join(" ")}
+      </p>
+    }
   }
 }

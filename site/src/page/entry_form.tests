@@ -114,6 +114,11 @@ test "a bill with several rates is entered once, with its totals" {
   expect tab.is_visible("With several rates, enter the tax as billed.")
   fill(tab, [("Central tax (CGST)", "21,625"), ("State tax (SGST)", "21,625")])
   tab.click("Save")
+
+  // The sample's second copy now has less tax, so it's the one that's claimed until it's deleted.
+  expect cash_due(tab) == "₹23,579.60"
+  tab.click("Change invoice KC / 2026 / 118 from Kaveri Cables")
+  tab.click("Delete")
   expect rows(tab, "Purchase invoices")[1]
     .ends_with("2,41,000.00 Mixed – 21,625.00 21,625.00 Claimed")
   expect cash_due(tab) == "₹23,554.60"
@@ -133,4 +138,12 @@ test "an invoice that isn't in GSTR-2B is held back" {
   start_invoice(tab, "KC/2026/140", "10,000")
   tab.click("It's listed in GSTR-2B")
   expect verdict(tab)[0] == "Held back Cash to pay would be ₹23,579.60"
+}
+
+test "the form says when an entry would take the place of a copy that's claimed" {
+  tab = open_tab("/")
+  start_invoice(tab, "KC/2026/ 118", "24,000")
+  expect verdict(tab)[1..] == [
+    "It takes the place of invoice KC/2026/118 from Kaveri Cables, whose question would be: It repeats invoice KC/2026/ 118 from Kaveri Cables, whose tax is ₹4,320.00, and is different from this one's. Which is right?",
+  ]
 }

@@ -79,10 +79,12 @@ fn Context.is_closed(self, entry: Entry) -> Bool {
     > (financial_year(entry.date) + 1, Int(@rules.closing_month))
 }
 
-// A doubt holds back what would lower the tax. What raises it is counted in the meantime.
+// A doubt holds back what would lower the tax, unless `tax_to_count` has a safe figure for it. What
+// raises the tax is counted in the meantime.
 pub table holds_back(kind: Kind, doubt: Doubt) -> Bool {
   :purchase      | _          => true
-  :customer_note | :too_early or :too_late or :unknown_rate or :lookalike => true
+  :customer_note | :wrong_heading or :uneven_halves or :wrong_amount => false
+  :customer_note | _          => true
   :supplier_note | :too_early => true
   _              | _          => false
 }

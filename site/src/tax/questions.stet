@@ -99,6 +99,10 @@ fn ask_duplicate(line: Line, context: Context) -> Text {
   other = twin(line).entry
   repeats = "It repeats {twin_title(line, context)}"
   if other.tax == line.entry.tax { return "{repeats}. Is it the same one, handed in twice?" }
+  if other.tax.total() == line.entry.tax.total() {
+    return "{repeats}. Both have {rupees(other.tax.total())} of tax, but the headings differ. Which is right?"
+  }
+
   if other.rate != line.entry.rate {
     return "{repeats}, at another rate. Is it one bill with several rates? If so it's entered once, with its totals and the rate “mixed”."
   }

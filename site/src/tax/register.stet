@@ -7,6 +7,7 @@ import ./faults { counts_for, has_open_fault, is_overruled, most_paise_due, pais
 import ./gstin
 import ./headings { Amounts, Supply }
 import ./identity { financial_year, outline, spellings }
+import ./money { Rupees }
 
 pub type Outcome =
   | counted
@@ -65,14 +66,16 @@ pub fn Register.review(
     if line.is_counted_document() { is_new(line.entry.key(), old self, self) }
   }
 
-  // Nothing is shown as held back if a copy of it has been counted.
-  claim every line in result { line.outcome != :held or not @counted.has(line.entry.key()) }
+  // Nothing is shown as held back or waiting if a copy of it has been counted.
+  claim every line in result {
+    line.outcome is not :held | :waiting or not @counted.has(line.entry.key())
+  }
 
   claim every key, _ in old @counted { @counted.has(key) }
   claim every line in result { line.is_sound(context) }
   claim every line in result { line.heeds(blocked_copies.get(line.entry.key()), context) }
 
-  in_turn = entries.sorted_by(entry => turn(entry, blocked_copies.get(entry.key()), context))
+  in_turn = queue_up(entries, blocked_copies, context)
   blocked_likenesses = by_likeness(blocked_copies.values(), context)
   var lines = List<Line>()
   for entry in in_turn {
@@ -81,9 +84,9 @@ pub fn Register.review(
     lines.push(line)
   }
 
-  // A lookalike is found only in its turn, so a sound copy of it may have been counted since.
+  // A lookalike or a wait is found only in its turn, so another copy may have been counted since.
   for edit line in lines {
-    if line.outcome == :held and @counted.get(line.entry.key()) is some(twin) {
+    if line.outcome is :held | :waiting and @counted.get(line.entry.key()) is some(twin) {
       line.make_repeat_of(twin)
     }
   }
@@ -95,7 +98,45 @@ fn Line.make_repeat_of(edit self, twin: Twin) {
   (@outcome, @doubts, @twin) = (:duplicate, [:duplicate], twin)
 }
 
-// Of two copies, the one with the earlier turn is counted or asked about, and the other repeats it.
+// Of two copies, the one that's ahead is counted or asked about, and the other repeats it. Within a
+// turn, an entry moves only to get ahead of a copy that saves more tax. Sorting them all by their
+// tax would change which of two lookalikes is counted.
+fn queue_up(
+  entries: [Entry],
+  blocked_copies: Map<EntryKey, Twin>,
+  context: Context,
+) -> List<Entry> {
+  claim is_permutation(result, entries)
+
+  var queue = List<(Rank, Entry)>(), ranks = Map<EntryKey, List<Rank>>()
+  for place, entry in entries {
+    invariant queue.map(it => it.1) == entries[..place]
+
+    key = entry.key()
+    var rank = Rank {
+      turn: turn(entry, blocked_copies.get(key), context),
+      place,
+      tax_saved: tax_saved(entry, context),
+    }
+
+    edit copies = ranks.get_or_insert(key, [])
+    riskier = copies.first_where(it => it.turn == rank.turn and it.tax_saved > rank.tax_saved)
+    rank.place = riskier?.place else place
+    copies.push(rank)
+    queue.push((rank, entry))
+  }
+
+  queue.sorted_by(it => it.0).map(it => it.1)
+}
+
+data Rank { turn: (Bool, Bool, Bool), place: Int, tax_saved: Rupees }
+Rank is Ordered
+
+fn tax_saved(entry: Entry, context: Context) -> Rupees {
+  tax = context.tax_to_count(entry).total()
+  if entry.kind is :purchase | :customer_note { tax } else { -tax }
+}
+
 fn turn(entry: Entry, blocked_copy: read Twin?, context: Context) -> (Bool, Bool, Bool) {
   doubts = open_doubts(entry, context.doubts(entry))
   (

@@ -229,6 +229,14 @@ pub fn try_adding(take shop: Shop, month: Size, entries: [Entry]) -> (Worksheet,
   (sheet, sheet.lines().filter(line => line.entry.id >= first_id))
 }
 
+// Returns the line in a trial for a copy of the entry that's counted now, and no longer would be.
+pub fn displaced_by(entry: Entry, now: Worksheet, trial: Worksheet) -> Line? {
+  counted = Set.of(now.lines().filter(line => line.is_counted()).map(line => line.entry.id))
+  trial.lines().first_where(
+    line => line.outcome == :duplicate and line.twin?.entry == entry and counted.has(line.entry.id)
+  )
+}
+
 // Starts the next month with the last one's rules, and a copy of each entry that it held back. If
 // the original is counted after all, its copy becomes a duplicate.
 pub fn start_next_month(edit shop: Shop) {
