@@ -1,6 +1,6 @@
 // Patil Stores, the small shop that several files of page tests start from.
 import test_tabs { BrowserTab, css, open_tab, wait }
-import ./steps { add_shop, cash_due, fill }
+import ./steps { add_shop, cash_due, choose, fill }
 
 pub const header = "Name,GSTIN,Number,Date,Taxable value,Rate,IGST,CGST,SGST"
 pub const cables = "Pune Cables,27AAAFK0001A1ZH,PC/101,03/12/2026,200000,18,,18000,18000"
@@ -26,6 +26,11 @@ fn add_sale(tab: BrowserTab) {
 pub fn start_january(tab: BrowserTab) {
   tab.click("Start January 2027")
   add_sale(tab)
+}
+
+pub fn remove_month(tab: BrowserTab) {
+  choose(tab, "Remove this month…")
+  tab.click("Remove")
 }
 
 // Returns the warnings that the preview gave.

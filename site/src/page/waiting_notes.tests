@@ -1,0 +1,40 @@
+// What a consultant sees of a supplier's note that waits from one month to the next.
+import test_tabs { BrowserTab }
+import ./patil {
+  add_supplier_note, answer, cables, change, clear_box, open_shop, remove_month, start_january,
+}
+import ./steps { cash_due, rows }
+
+with test_tabs
+
+const cables_note = "credit note CN/5 from Pune Cables"
+const now_reported = "It's in GSTR-2B now: invoice PC/101 from Pune Cables"
+
+fn notes(tab: BrowserTab) -> List<Text> {
+  tab.click("Credit notes")
+  rows(tab, "Credit notes from suppliers")
+}
+
+// PC/101 isn't in GSTR-2B, and CN/5 has waited for it since December.
+fn open_january() -> BrowserTab {
+  tab = open_shop()
+  clear_box(tab, "PC/101 from Pune Cables")
+  add_supplier_note(tab, cables, "CN/5", "20,000")
+  start_january(tab)
+  tab
+}
+
+test "removing a month gives back a note that was changed in it" {
+  tab = open_january()
+  answer(tab, now_reported)
+  expect cash_due(tab) == "₹57,600.00"
+  tab.click("Credit notes")
+  change(tab, cables_note, [("Date", "2026-12-21")])
+  remove_month(tab)
+  expect notes(tab)
+    == ["Pune Cables Local CN/5 20 Dec 2026 20,000.00 18% – 1,800.00 1,800.00 Waits for invoice"]
+  expect cash_due(tab) == "₹72,000.00"
+  start_january(tab)
+  answer(tab, now_reported)
+  expect cash_due(tab) == "₹57,600.00"
+}
