@@ -58,6 +58,7 @@ pub fn Shop.context(self, index: Int) -> Context {
 // Months have no gaps, so only the latest can go, and not if it's the only one.
 pub fn Shop.remove_if_latest(edit self, month: Int) {
   claim accepts_no_more(self, old self)
+  claim @profile == old @profile and @months == (old @months)[..@months.size]
 
   if month > 0 and month == @months.size - 1 { @months.pop() }
 }
@@ -65,8 +66,7 @@ pub fn Shop.remove_if_latest(edit self, month: Int) {
 // Adds the entries to a month, each with a new id.
 pub fn Shop.add(edit self, month: Int, entries: [Entry]) {
   require 0 <= month < @months.size
-  claim @profile == old @profile and @months.size == old @months.size
-  claim every at, before in old @months { at == month or @months[at] == before }
+  claim changes_only(month, self, old self)
   spec had = old @months[month].entries
   claim @months[month].entries.size == had.size + entries.size
   claim every at, entry in had { @months[month].entries[at] == entry }
@@ -99,14 +99,7 @@ pub fn Shop.save(edit self, month: Int, id: Int?, entry: Entry) -> ignorable Int
   }
 
   claim if entry.accepted.is_empty() { accepts_no_more(self, old self) }
-
-  // No other month gains anything, and it loses nothing but the entry that's saved.
-  claim @profile == old @profile and @months.size == old @months.size
-  claim every at, before in old @months {
-    at == month
-      or @months[at] == before
-      or @months[at] == Month { ..before, entries: before.entries.filter(it => it.id != result) }
-  }
+  claim changes_only(month, self, old self)
 
   if id is some(known) and @find(known) is some((at, place)) {
     changed = Entry { ..entry, id: known }
@@ -169,6 +162,13 @@ fn Shop.find(self, id: Int) -> (Size, Size)? {
 
 pub spec fn Shop.has(self, entry: Entry) -> Bool {
   any month in @months { month.entries.has(entry) }
+}
+
+// What's done in a month is kept in that month, and so goes with it if it's removed.
+spec fn changes_only(month: Int, now: Shop, before: Shop) -> Bool {
+  now.profile == before.profile
+    and now.months.size == before.months.size
+    and every at, was in before.months { at == month or now.months[at] == was }
 }
 
 pub spec fn accepts_no_more(now: Shop, before: Shop) -> Bool {

@@ -51,9 +51,12 @@ fn spoiled(sound: Entry, number: Number, flaw: Flaw) -> Entry {
   }
 }
 
-// Takes the step in the latest month, if that has a line to take it on.
 fn take_step(edit books: Shop, action: Action) {
-  month = books.months.size - 1
+  take_step_in(edit books, books.months.size - 1, action)
+}
+
+// This does nothing if the month has no line to take the step on.
+fn take_step_in(edit books: Shop, month: Size, action: Action) {
   lines = work_out(books)[month].lines()
   match action {
     :add(typed) => books.save(month, none, typed.entry())
@@ -104,6 +107,36 @@ test "nothing that's done in the latest month changes an earlier month's figures
     take_step(edit books, action)
     expect figures(books)[..earlier] == before[..earlier]
     expect books.has_no_repeats()
+  }
+}
+
+test "whatever was done in the later months, removing them leaves the first as it was" (
+  notes: Notes,
+  actions: Actions,
+) {
+  var books = after(notes, actions)
+  for month in reverse 1..books.months.size { books.remove_if_latest(month) }
+  expect books.months == with_waiting_notes(notes).months[..1]
+}
+
+// A visit's number picks the month in which its step is taken.
+type Visits = List<(u8, Action)> where it.size <= 12
+
+test "in whatever order the months are worked on, none changes an earlier one, even by going" (
+  notes: Notes,
+  visits: Visits,
+) {
+  var books = with_waiting_notes(notes)
+  for (place, action) in visits {
+    (before, month) = (work_out(books), Int(place) % books.months.size)
+    take_step_in(edit books, month, action)
+    expect work_out(books)[..month] == before[..month]
+  }
+
+  sheets = work_out(books)
+  for month in reverse 1..sheets.size {
+    books.remove_if_latest(month)
+    expect work_out(books) == sheets[..month]
   }
 }
 
