@@ -24,8 +24,6 @@ The brief doesn't settle these. In each, the return can come out too low.
 5. **Should an invoice be held for looking like a held one?** It's claimed, as suits a number that
    GSTR-2B spells differently, and the held one is asked about. So a list with no "In GSTR-2B"
    column gets PM-77 claimed while PM/77 is marked as not in it.
-6. **Should removing a month give back a note that moved to it?** The note goes with the month, so
-   its invoice can then be claimed in full. Undo brings it back.
 
 ## Using it
 
@@ -83,7 +81,7 @@ without a panic, is only tested. The files are in site/src/tax.
 | Credit never offsets a heading that the month's rules forbid. Under the sample rules, central and state credit never pay each other's tax. | | set_off, worksheet |
 | Under each heading, the tax due is the tax on sales and any credit repaid, less the notes to customers. Credit is repaid only as far as suppliers' notes exceed that heading's credit. | | account |
 | All the tax due is paid by credit or in cash, and none in cash while there's credit left that may pay it. | The order of the steps is only tested. | account, set_off |
-| A worksheet lists each of the month's entries once, and nothing else but suppliers' notes that have waited for it. A note that waits is carried from month to month. | When a note waits, and for how long, is only tested. It may wait for ever. | worksheet, register |
+| A worksheet lists each of the month's entries once, and nothing else but suppliers' notes that have waited for it. A note that waits is carried from month to month, until one changes or deletes it. | When a note waits, and for how long, is only tested. It may wait for ever. | worksheet, register |
 | The totals of sales, purchases and both kinds of note are those of the lines that are counted, each for the figure that "Doubts err toward paying" gives below. Every sale is counted, and for no less than was billed. | | worksheet, checks, faults |
 | An entry's doubts about its heading, rate, amounts, date, category and GSTR-2B are just those that it has and that haven't been accepted, unless it's "Entered twice". They're compared with a second statement of each rule. | Telling a valid GSTIN and its state is only tested. | checks, faults, register |
 | An invoice that isn't "Entered twice" is claimed just if it has no open doubt, and for the tax that was billed. So none that's claimed is blocked, late, early, under the wrong heading, from a GSTIN that was found invalid, or out of GSTR-2B while the rules ask for that. | Finding lookalikes is only tested. So is that one "Entered twice" really has another copy on file, and which copy is claimed. | register, worksheet |
@@ -91,7 +89,7 @@ without a panic, is only tested. The files are in site/src/tax.
 | Two entries of a kind are the same document if their GSTINs and numbers differ only in spaces or capitals, and they're dated in one financial year. They aren't if a letter, a digit, a punctuation mark or that year differs. | It covers ASCII's letters, digits and punctuation, and tabs, Unicode's spaces and the common invisible marks. Every other character is tested for whether it's dropped. | entries, identity |
 | A month never claims an invoice that it also has in a category that its rules block. If an earlier month has it in such a category, it's claimed only if the copy that's claimed is marked as accepted for that. | | worksheet, copies |
 | In each of the worksheet's four tables, every heading's column adds up to the last row, which is the figure that was worked out. The payment never shows a forbidden step. | The labels, the taxable values, which row a sale or an invoice is in, and drawing or downloading the rows are only tested. | report |
-| A month's worksheet depends only on the shop's details and on the months up to it. Adding entries to a month, or starting the next, leaves the other months' entries as they are. | Changing or deleting a note that has waited takes it off its own month's list. That this leaves that month's figures alone is only tested. | worksheet, shop |
+| A month's worksheet depends only on the shop's details and on the months up to it. Adding, changing, deleting or accepting an entry in a month, even a note that has waited, leaves the other months' entries as they are. So does starting or removing a month. | That ticking a box, changing the rules and bringing entries forward leave earlier months alone is only tested. | worksheet, shop |
 | An import with no "In GSTR-2B" column never ticks the box of an invoice whose copies so far all have it cleared. | Finding that column, and reading it if it's there, are only tested. | importing, copies |
 | Nothing that's typed or imported comes in accepted. Saving, adding or deleting such entries, ticking a box, starting a month and bringing entries forward accept nothing new, and a changed entry keeps no acceptance. | That the page passes on just what was read is only tested. Undo and backups bring back what they hold, and no claim would stop new code from writing the field itself. | drafts, importing, shop, worksheet |
 
@@ -142,9 +140,13 @@ overflow stops with an error, and never gives a wrong figure.
   is held and one that looks like it has been claimed. If it takes back more credit than there is,
   the rest is added to the tax due. Notes to customers beyond the month's tax are carried forward
   under the same heading.
-- **A note that has waited** is shown again in the month that claims its invoice. If it's changed
-  there, it moves to that month. If copies of a note name different invoices, each waits, and one
-  is counted.
+- **A note that has waited** is shown again in the month that claims its invoice. If copies of a note
+  name different invoices, each waits, and one is counted.
+- **Changing or deleting such a note** holds from the month in which that's done. A changed note
+  moves to that month, and so does one whose doubt is accepted. Any repeat of it is judged again
+  there. Its own month still lists it as it was, and names the later one. Removing the later month
+  gives it back, and so does changing it in its own. If an earlier month claims its invoice after
+  all, that month counts the note as it was.
 - **A new month** starts with a copy of the last one's rules and of its held entries. An earlier
   month isn't locked, and a change to it alters those that follow, as the page warns. If it holds an
   entry that the next month has no copy of, it says so, and offers to bring that forward.

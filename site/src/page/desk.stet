@@ -133,11 +133,17 @@ pub fn add_entries(entries: List<Entry>) {
   change_shop(it => it.add(at, entries))
 }
 
-pub fn remove_entry(id: Int) { change_shop(it => it.remove(id)) }
+pub fn remove_entry(id: Int) {
+  at = @month
+  change_shop(it => it.remove(at, id))
+}
 
 pub fn mark_reported(id: Int) { change_shop(it => it.mark_reported(id)) }
 
-pub fn set_accepted(id: Int, doubts: List<Doubt>) { change_shop(it => it.set_accepted(id, doubts)) }
+pub fn set_accepted(id: Int, doubts: List<Doubt>) {
+  at = @month
+  change_shop(it => it.set_accepted(at, id, doubts))
+}
 
 pub fn change_rules(make_change: pure fn(edit Rules)) {
   at = @month

@@ -51,8 +51,10 @@ view EntryForm(id: Int?, start: EntryDraft, on.close) {
 
   live title = "{if id is none { "Add a" } else { "Change the" }} {words_for(start.kind).one}"
 
-  live is_out_of_date =
-    id is some(known) and desk.shop.entry(known) is some(on_file) and draft_of(on_file) != start
+  live is_out_of_date = id is some(known)
+    and desk.shop.entry(known) is some(on_file)
+    and (draft_of(on_file) != start
+      or desk.shop.months[..=desk.month].any(it => it.has_withdrawn(on_file)))
 
   fn save() -> Bool {
     @has_tried = true

@@ -3,9 +3,9 @@ import fields
 import icons { Icon }
 import time { Date }
 import extra/data_table
-import ../tax/calendar { short_date }
+import ../tax/calendar { month_title, short_date }
 import ../tax/checks { Context }
-import ../tax/entries { Kind }
+import ../tax/entries { Entry, Kind }
 import ../tax/headings { Heading }
 import ../tax/money { Percent, Rupees, percent }
 import ../tax/register { Line, Outcome }
@@ -30,6 +30,7 @@ data Listed {
   outcome: Text,
   result: Outcome,
   doubts: Text,
+  other_months: Text,
 }
 
 Listed is fields.Fields
@@ -51,7 +52,13 @@ fn listed(line: Line, context: Context) -> Listed {
     outcome: outcome_label(line),
     result: line.outcome,
     doubts: line.doubts.filter(it => it != :duplicate).map(it => Text(it.label)).join(", "),
+    other_months: other_months(entry),
   }
+}
+
+fn other_months(entry: Entry) -> Text {
+  later = desk.shop.withdrawn_in(desk.month, entry) else return ""
+  "Changed or deleted in {month_title(later)}"
 }
 
 fn place(line: Line, context: Context) -> Text {
@@ -72,7 +79,7 @@ fn columns(kind: Kind) -> List<data_table.Column> {
   for heading in Heading.all { made.push(data_table.column(heading.name, heading.code)) }
   made + [
     data_table.column("outcome", "Outcome", filter: true, cell_class: "wrap", also_shows: [
-      "doubts",
+      "doubts", "other_months",
     ]),
   ]
 }
@@ -142,6 +149,7 @@ view Cell(row: Listed, field: Str) {
     else => <div>
       <span class="badge" data-outcome={row.result}>{row.outcome}</span> " "
       <small class="warning">{row.doubts}</small>
+      if not row.other_months.is_empty() { " " <small>{row.other_months}</small> }
     </div>
   }
 }

@@ -1,5 +1,5 @@
 // What a consultant sees of a supplier's note that waits from one month to the next.
-import test_tabs { BrowserTab }
+import test_tabs { BrowserTab, open_tab }
 import ./patil {
   add_supplier_note, answer, cables, change, clear_box, open_shop, remove_month, start_january,
 }
@@ -37,4 +37,29 @@ test "removing a month gives back a note that was changed in it" {
   start_january(tab)
   answer(tab, now_reported)
   expect cash_due(tab) == "₹57,600.00"
+}
+
+test "a note that January deletes stays in December, and comes back if January is removed" {
+  tab = open_january()
+  answer(tab, now_reported)
+  for target in ["Credit notes", "Change {cables_note}", "Delete"] { tab.click(target) }
+  tab.reload()
+  expect notes(tab) == [] and cash_due(tab) == "₹54,000.00"
+  tab.type("Month", "December 2026")
+  expect notes(tab)[0].ends_with("Waits for invoice Changed or deleted in January 2027")
+  tab.type("Month", "January 2027")
+  remove_month(tab)
+  start_january(tab)
+  answer(tab, now_reported)
+  expect cash_due(tab) == "₹57,600.00"
+}
+
+test "a note that has waited can't be saved over another tab's change to it" {
+  tab = open_january()
+  answer(tab, now_reported)
+  other = open_tab("/")
+  for target in ["Credit notes", "Change {cables_note}"] { tab.click(target) }
+  other.click("Credit notes")
+  change(other, cables_note, [("Date", "2026-12-21")])
+  expect tab.is_disabled("Save") and tab.is_disabled("Delete")
 }

@@ -131,7 +131,7 @@ test "whatever has been accepted, adding a lookalike of a claimed invoice change
   for answer in answers[..min(answers.size, 3)] {
     held = lines(books, month).filter(line => line.doubts == [:lookalike])
     if held.is_empty() { break }
-    books.set_accepted(held[Int(answer) % held.size].entry.id, [:lookalike])
+    books.set_accepted(month, held[Int(answer) % held.size].entry.id, [:lookalike])
   }
 
   before = claimed_ids(books, month)

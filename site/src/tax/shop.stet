@@ -8,7 +8,24 @@ import ./rules { Rules, sample_rules }
 import ./states { State }
 
 // Each month has its own rules, so that changing them doesn't rewrite a return that's been filed.
-pub data Month { rules: Rules, entries: List<Entry> = [] }
+pub data Month {
+  rules: Rules,
+  entries: List<Entry> = [],
+
+  // The earlier months' waiting notes that were changed or deleted in this one, as they then were.
+  // Their own months keep them, but they wait no longer.
+  withdrawn: List<Entry> = [],
+}
+
+// A note that its own month has changed since then is no longer the one that was withdrawn.
+pub fn Month.has_withdrawn(self, note: Entry) -> Bool {
+  was = @withdrawn.last_where(it => it.id == note.id) else return false
+  Entry { ..was, accepted: note.accepted } == note
+}
+
+pub fn Month.has_withdrawn_a_copy(self, note: Entry) -> Bool {
+  @withdrawn.any(it => it.key() == note.key())
+}
 
 pub data Profile {
   name: Text,
@@ -88,8 +105,8 @@ pub fn Shop.add(edit self, month: Int, entries: [Entry]) {
 // Puts the entry in place of the one with this id, or else adds it, and returns its id. What was
 // accepted about an entry no longer stands once it's been changed.
 //
-// A month may show a supplier's note that has waited since an earlier one. If that's changed, it
-// moves to this month, since otherwise it might come to count in a return that's been filed.
+// A month may show a supplier's note that has waited since an earlier one. If that's changed, it's
+// withdrawn and entered in this month, or else it might count in a return that's been filed.
 pub fn Shop.save(edit self, month: Int, id: Int?, entry: Entry) -> ignorable Int {
   require 0 <= month < @months.size
   claim any saved_in in @months {
@@ -106,22 +123,28 @@ pub fn Shop.save(edit self, month: Int, id: Int?, entry: Entry) -> ignorable Int
     if changed == (Entry { ..@months[at].entries[place], accepted: [] }) { return known }
     if at == month {
       @months[month].entries[place] = changed
-    } else {
-      @months[at].entries.retain(it => it.id != known)
-      @months[month].entries.push(changed)
+      return known
     }
 
-    return known
+    @remove(month, known)
   }
 
   @add(month, [entry])
   @next_id - 1
 }
 
-pub fn Shop.remove(edit self, id: Int) {
+// Deletes one of the month's entries, or withdraws a note that has waited since an earlier month.
+pub fn Shop.remove(edit self, month: Int, id: Int) {
+  require 0 <= month < @months.size
   claim accepts_no_more(self, old self)
+  claim changes_only(month, self, old self)
 
-  for edit month in @months { month.entries.retain(entry => entry.id != id) }
+  (at, place) = @find(id) else return
+  if at == month {
+    @months[month].entries.retain(entry => entry.id != id)
+  } else {
+    @months[month].withdrawn.push(@months[at].entries[place])
+  }
 }
 
 // Ticks an invoice's GSTR-2B box.
@@ -132,14 +155,32 @@ pub fn Shop.mark_reported(edit self, id: Int) {
   @months[month].entries[place].is_in_statement = true
 }
 
-// Records the consultant's answer. Nothing else accepts a doubt.
-pub fn Shop.set_accepted(edit self, id: Int, doubts: List<Doubt>) {
-  claim every month in @months {
-    every entry in month.entries { entry.id == id or was_accepted(entry, old self) }
+// Records the consultant's answer. Nothing else accepts a doubt. For a note that has waited, that's
+// a change like any other, and so it's entered in this month.
+pub fn Shop.set_accepted(edit self, month: Int, id: Int, doubts: List<Doubt>) {
+  require 0 <= month < @months.size
+  claim changes_only(month, self, old self)
+  claim every entry in @months[month].entries {
+    was_accepted(entry, old self) or any before in old @months {
+      any answered in before.entries {
+        Entry { ..entry, id, accepted: answered.accepted } == answered
+      }
+    }
   }
 
-  (month, place) = @find(id) else return
-  @months[month].entries[place].accepted = doubts
+  (at, place) = @find(id) else return
+  answered = Entry { ..@months[at].entries[place], accepted: doubts }
+  if at == month {
+    @months[month].entries[place] = answered
+  } else {
+    @remove(month, id)
+    @add(month, [answered])
+  }
+}
+
+// Returns the first month, from this one on, that has changed or deleted a note that was waiting.
+pub fn Shop.withdrawn_in(self, from: Size, note: Entry) -> YearMonth? {
+  @profile.month_at(from + try @months[from..].find_where(month => month.has_withdrawn(note)))
 }
 
 pub fn Shop.entry(self, id: Int) -> Entry? {

@@ -65,7 +65,7 @@ fn take_step_in(edit books: Shop, month: Size, action: Action) {
       line = pick(lines.filter(it => it.entry.kind == entry.kind), place) else return
       books.save(month, line.entry.id, entry)
     }
-    :delete(place) => if pick(lines, place) is some(line) { books.remove(line.entry.id) }
+    :delete(place) => if pick(lines, place) is some(line) { books.remove(month, line.entry.id) }
     :mark_reported(place) => {
       line = pick(lines.filter(it => it.outcome == :held), place) else return
       books.mark_reported(line.entry.id)
@@ -73,7 +73,7 @@ fn take_step_in(edit books: Shop, month: Size, action: Action) {
     :accept(place) => {
       doubtful = lines.filter(it => it.doubts.any(doubt => doubt.can_be_accepted))
       line = pick(doubtful, place) else return
-      books.set_accepted(line.entry.id, line.entry.accepted + line.doubts)
+      books.set_accepted(month, line.entry.id, line.entry.accepted + line.doubts)
     }
     :need_statement(is_needed) => books.months[month].rules.needs_statement = is_needed
     :start_next_month => start_next_month(edit books)
@@ -153,6 +153,48 @@ test "a note that has waited moves to the month in which it's changed" {
   expect work_out(books).map(sheet => sheet.account.totals.supplier_notes.total()) == [0, 18]
 }
 
+fn notes_counted(books: Shop) -> List<Rupees> {
+  work_out(books).map(sheet => sheet.account.totals.supplier_notes.total())
+}
+
+test "a note's repeat takes its place in the month that deletes it or gives it another number" {
+  var books = with_waiting_notes([(1, 1), (1, 1)])
+  is_deleted = each(true, false)
+  if is_deleted { books.remove(1, 3) } else { books.save(1, 3, Typed.supplier_note(2, 1).entry()) }
+  expect notes_counted(books) == [0, if is_deleted { 18 } else { 36 }]
+}
+
+test "a note that January changed counts once, in December, if that claims its invoice after all" {
+  var books = with_waiting_notes([(1, 1)])
+  books.save(1, 3, supplier_note())
+  books.mark_reported(1)
+  expect notes_counted(books) == [18, 0]
+  books.remove_if_latest(1)
+  expect notes_counted(books) == [18]
+}
+
+test "a note that January deleted waits again if it's then changed in December" {
+  var books = with_waiting_notes([(1, 1)])
+  books.remove(1, 3)
+  books.set_accepted(0, 3, [:wrong_amount])
+  expect notes_counted(books) == [0, 0]
+  books.save(0, 3, Typed.supplier_note(2, 1).entry())
+  expect notes_counted(books) == [0, 18]
+}
+
+test "what January accepts about December's note is kept in January" {
+  var books = shop_with([
+    Entry { ..purchase(), is_in_statement: false },
+    Entry { ..supplier_note(), value: 200 },
+  ])
+  start_next_month(edit books)
+  books.mark_reported(3)
+  books.set_accepted(1, 2, [:wrong_amount])
+  expect work_out(books).map(sheet => sheet.notes.map(line => line.doubts))
+    == [[[:wrong_amount]], [[]]]
+  expect notes_counted(books) == [0, 18]
+}
+
 fn after(notes: [(Number, Number)], actions: [Action]) -> Shop {
   var books = with_waiting_notes(notes)
   for action in actions { take_step(edit books, action) }
@@ -171,6 +213,7 @@ test "a supplier's note has been counted just if its invoice is claimed or wasn'
   var on_file = List<Entry>(), counted = List<Entry>(), without_invoice = List<Entry>()
   for at, sheet in work_out(books) {
     entered = books.months[at].entries
+    on_file.retain(it => not books.months[at].withdrawn.has(it))
     on_file.extend(entered)
     counted.extend(sheet.lines().filter(line => line.is_counted()).map(line => line.entry))
     (invoices, claimed) = (numbers(on_file, :purchase), numbers(counted, :purchase))

@@ -21,6 +21,9 @@ pub type Worksheet {
   // Suppliers' notes from earlier months whose invoices this month doesn't claim either.
   pub readonly still_waiting: List<Entry>,
 
+  // The repeats of notes that are waiting. One takes its note's place if that's withdrawn.
+  pub readonly spares: List<Entry>,
+
   pub readonly account: Account,
 }
   claim every line in @sales { line.entry.kind == :sale and line.is_fair(@context) }
@@ -29,6 +32,7 @@ pub type Worksheet {
     line.entry.kind is :customer_note | :supplier_note and line.is_fair(@context)
   }
   claim every note in @still_waiting { note.kind == :supplier_note }
+  claim every note in @spares { note.kind == :supplier_note }
   // The account is worked out from the lines that are counted, and from nothing else.
   claim is_total(@account.totals.sales, @sales, :sale)
   claim is_total(@account.totals.customer_notes, @notes, :customer_note)
@@ -58,7 +62,7 @@ pub fn work_out(shop: Shop) -> List<Worksheet> {
 
   // A month lists each of its entries once, and nothing else but notes that have waited for it.
   claim every at, sheet in result {
-    sheet.lists(shop.months[at].entries, if at == 0 { [] } else { result[at - 1].left_waiting() })
+    sheet.lists(shop.months[at].entries, waiting_for(shop.months[at], result, at))
   }
 
   claim every sheet in result { sheet.is_on_file(shop) }
@@ -111,9 +115,13 @@ fn with_last_month(take done: Progress, profile: Profile, months: [Month]) -> Pr
   claim result.sheets[before.size].keeps_to(months[before.size])
   claim result.sheets[before.size].heeds_blocked_copies(months)
   claim every sheet in before { share_no_document(sheet, result.sheets[before.size]) }
+  claim result.sheets[before.size].has_spares_from(spares_before(before, before.size))
   claim if before.last() is some(last) {
     result.sheets[before.size].follows_on(last)
-      and result.sheets[before.size].lists(months[before.size].entries, last.left_waiting())
+      and result.sheets[before.size].lists(
+        months[before.size].entries,
+        last.passed_to(months[before.size]),
+      )
   } else {
     result.sheets[0].account.opening == Balance { credit: profile.opening_credit }
       and result.sheets[0].lists(months[0].entries, [])
@@ -121,8 +129,18 @@ fn with_last_month(take done: Progress, profile: Profile, months: [Month]) -> Pr
 
   at = done.sheets.size
   (context, blocked) = (profile.context(at, months[at].rules), blocked_copies(profile, months))
-  (opening, waiting) = (opening_of(profile, done.sheets, at), waiting_at(done.sheets, at))
-  sheet = work_out_month(months[at].entries, context, blocked, opening, waiting, edit done.register)
+  opening = opening_of(profile, done.sheets, at)
+  waiting = waiting_at(months[at], done.sheets, at)
+  spares = spares_at(months[at], done.sheets, at)
+  sheet = work_out_month(
+    months[at].entries,
+    context,
+    blocked,
+    opening,
+    waiting,
+    spares,
+    edit done.register,
+  )
   prove sheet.heeds_blocked_copies(months)
   done.sheets.push(sheet)
   done
@@ -137,13 +155,24 @@ fn opening_of(profile: Profile, sheets: [Worksheet], at: Size) -> Balance {
 }
 
 // Returns the suppliers' notes that are waiting for their invoices as a month begins.
-fn waiting_at(sheets: [Worksheet], at: Size) -> List<Entry> {
-  claim identical(result, if at == 0 { [] } else { sheets[at - 1].left_waiting() })
+fn waiting_at(month: Month, sheets: [Worksheet], at: Size) -> List<Entry> {
+  claim identical(result, waiting_for(month, sheets, at))
   claim every note in result { note.kind == :supplier_note }
 
   if at == 0 { return [] }
   last = sheets[at - 1]
-  last.still_waiting + last.notes.filter(line => line.outcome == :waiting).map(line => line.entry)
+  left = last.still_waiting + last.notes.filter(it => it.outcome == :waiting).map(it => it.entry)
+  stand_ins = last.spares.filter(note => month.has_withdrawn_a_copy(note))
+  prove every note in left { note.kind == :supplier_note }
+  prove every note in left + stand_ins { note.kind == :supplier_note }
+  (left + stand_ins).filter(note => not month.has_withdrawn(note))
+}
+
+fn spares_at(month: Month, sheets: [Worksheet], at: Size) -> List<Entry> {
+  claim every note in result { note.kind == :supplier_note and spares_before(sheets, at).has(note) }
+
+  if at == 0 { return [] }
+  sheets[at - 1].spares.filter(note => not month.has_withdrawn_a_copy(note))
 }
 
 // `waiting` has the suppliers' credit notes whose invoices haven't been claimed yet. Each joins the
@@ -154,12 +183,13 @@ fn work_out_month(
   blocked: Map<EntryKey, Twin>,
   opening: Balance,
   waiting: [Entry],
+  spares: [Entry],
   edit register: Register,
 ) -> Worksheet {
-  proved require every note in waiting { note.kind == :supplier_note }
+  proved require every note in waiting + spares { note.kind == :supplier_note }
   proved require is_filed_by_key(blocked)
   claim result.context == context and result.account.opening == opening and result.is_sound()
-  claim result.lists(entries, waiting)
+  claim result.lists(entries, waiting) and result.has_spares_from(spares)
   claim every line in result.purchases {
     if line.is_counted() { is_new(line.entry.key(), old register, register) }
   }
@@ -183,6 +213,7 @@ fn work_out_month(
   still_waiting = waiting.filter(note => register.is_invoice_claimed(note, context) != true)
   notes = register.review(released + entries.filter(entry => entry.kind.is_note()), context)
   sales = register.review(entries.filter(entry => entry.kind == :sale), context)
+  repeats = notes.filter(line => could_stand_in(line, context)).map(line => line.entry)
 
   totals = Totals {
     sales: total(sales, :sale),
@@ -197,8 +228,15 @@ fn work_out_month(
     purchases,
     notes,
     still_waiting,
+    spares: (spares + repeats).filter(note => not register.counted.has(note.key())),
     account: account.settle(opening, totals, context.rules.order),
   }
+}
+
+fn could_stand_in(line: Line, context: Context) -> Bool {
+  line.entry.kind == :supplier_note
+    and line.outcome == :duplicate
+    and not context.raises(line.entry, :too_early)
 }
 
 fn total(lines: [Line], kind: Kind) -> Amounts {

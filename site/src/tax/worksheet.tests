@@ -88,7 +88,7 @@ test "however a held invoice is put right, its note counts in the month that cla
     if month == 4 {
       held = books.months[month].entries[0].id
       books.save(month, if way == :by_changing { held } else { none }, reported)
-      if way == :by_adding_and_deleting { books.remove(held) }
+      if way == :by_adding_and_deleting { books.remove(month, held) }
     }
 
     start_next_month(edit books)

@@ -28,7 +28,7 @@ pub proof fn returns_stand_up(sheet: Worksheet, month: Month, waiting: [Entry]) 
 spec fn Worksheet.is_on_file(self, shop: Shop) -> Bool {
   opaque
   (every line in @sales + @purchases + @notes { shop.has(line.entry) })
-    and every note in @still_waiting { shop.has(note) }
+    and every note in @still_waiting + @spares { shop.has(note) }
 }
 
 spec fn Worksheet.follows_on(self, last: Worksheet) -> Bool {
@@ -47,6 +47,26 @@ spec fn Worksheet.is_in(self, register: Register) -> Bool {
 
 spec fn Worksheet.left_waiting(self) -> [Entry] {
   @still_waiting + entries_of(@notes.filter(line => line.outcome == :waiting))
+}
+
+// A note goes on waiting unless the next month withdraws it, and then its spares take its place.
+spec fn Worksheet.passed_to(self, next: Month) -> [Entry] {
+  (@left_waiting() + @spares.filter(note => next.has_withdrawn_a_copy(note))).filter(
+    note => not next.has_withdrawn(note)
+  )
+}
+
+spec fn waiting_for(month: Month, sheets: [Worksheet], at: Int) -> [Entry] {
+  if at == 0 { [] } else { sheets[at - 1].passed_to(month) }
+}
+
+spec fn spares_before(sheets: [Worksheet], at: Int) -> [Entry] {
+  if at == 0 { [] } else { sheets[at - 1].spares }
+}
+
+spec fn Worksheet.has_spares_from(self, earlier: [Entry]) -> Bool {
+  opaque
+  every note in @spares { earlier.has(note) or entries_of(@notes).has(note) }
 }
 
 spec fn entries_of(lines: [Line]) -> [Entry] { lines.map(line => line.entry) }
@@ -141,9 +161,10 @@ proof fn lists_only_whats_on_file(sheets: [Worksheet], shop: Shop, at: Size) {
   require at < sheets.size and at < shop.months.size
   require at == 0 or sheets[at - 1].is_on_file(shop)
 
-  spec waiting = if at == 0 { [] } else { sheets[at - 1].left_waiting() }
+  spec waiting = waiting_for(shop.months[at], sheets, at)
 
   require sheets[at].lists(shop.months[at].entries, waiting)
+  require sheets[at].has_spares_from(spares_before(sheets, at))
 
   claim sheets[at].is_on_file(shop)
 
