@@ -1,7 +1,8 @@
 // What a consultant sees of a supplier's note that waits from one month to the next.
 import test_tabs { BrowserTab, open_tab }
 import ./patil {
-  add_supplier_note, answer, cables, change, clear_box, open_shop, remove_month, start_january,
+  add_supplier_note, answer, cables, change, clear_box, december_cash, header, import_lines,
+  open_questions, open_shop, remove_month, start_january,
 }
 import ./steps { cash_due, rows }
 
@@ -62,4 +63,34 @@ test "a note that has waited can't be saved over another tab's change to it" {
   other.click("Credit notes")
   change(other, cables_note, [("Date", "2026-12-21")])
   expect tab.is_disabled("Save") and tab.is_disabled("Delete")
+}
+
+test "a waiting note is listed in January, and asked about once its invoice has gone" {
+  metals = "Mysore Metals,29AAAFK0003A1ZB,M/5,05/12/2026,100000,18,,9000,9000"
+  tab = open_shop()
+  _ = import_lines(tab, [header, metals])
+  add_supplier_note(tab, metals, "CN/9", "20,000")
+  start_january(tab)
+  expect cash_due(tab) == "₹90,000.00" and december_cash(tab) == "₹36,000.00"
+  expect notes(tab) == [
+    "Mysore Metals Interstate, Karnataka CN/9 20 Dec 2026 20,000.00 18% 3,600.00 – – Waits for invoice From December 2026",
+  ]
+  expect open_questions(tab) == [
+    "The supplier is in Karnataka, so it should have interstate tax, but it has central or state tax. Can they send a corrected one?",
+  ]
+
+  tab.click("Purchases")
+  change(tab, "invoice M/5 from Mysore Metals", [
+    ("Invoice number", "M/5-R"), ("Date", "2027-01-06"), ("Interstate tax (IGST)", "18,000"),
+    ("Central tax (CGST)", ""), ("State tax (SGST)", ""),
+  ])
+  expect cash_due(tab) == "₹72,000.00" and december_cash(tab) == "₹36,000.00"
+  expect open_questions(tab) == [
+    "Its invoice, M/5, hasn't been claimed, and isn't in the January 2027 return. Which invoice is it for?",
+  ]
+  expect not tab.is_visible("Accept as it is: credit note CN/9 from Mysore Metals")
+
+  change(tab, "credit note CN/9 from Mysore Metals", [("Against invoice", "M/5-R")])
+  expect cash_due(tab) == "₹75,600.00" and december_cash(tab) == "₹36,000.00"
+  expect open_questions(tab) == []
 }
