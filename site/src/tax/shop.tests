@@ -4,7 +4,8 @@ import ./book { Book, Client, read_backup }
 import ./entries { Kind }
 import ./fixtures { customer_note, day, purchase, sale, shop_with, supplier_note }
 import ./money { Rupees }
-import ./register { Line }
+import ./questions { asks }
+import ./register { Line, Outcome }
 import ./report { Table, tables }
 import ./worksheet { start_next_month, work_out }
 
@@ -220,6 +221,41 @@ test "a supplier's note has been counted just if its invoice is claimed or wasn'
     without_invoice.extend(entered.filter(it => not invoices.has(it.against)))
     due = without_invoice + on_file.filter(it => claimed.has(it.against))
     expect numbers(counted, :supplier_note) == numbers(due, :supplier_note)
+  }
+}
+
+test "each month lists the notes that still wait, and asks about those whose invoice it lacks" (
+  notes: Notes,
+  visits: Visits,
+) {
+  var books = with_waiting_notes(notes)
+  for (place, action) in visits {
+    take_step_in(edit books, Int(place) % books.months.size, action)
+  }
+
+  var waiting = List<Entry>(), invoices = Map<Text, Outcome>()
+  for at, sheet in work_out(books) {
+    month = books.months[at]
+    for line in sheet.purchases {
+      if line.outcome != :duplicate { invoices[line.entry.number] = line.outcome }
+    }
+
+    waiting.retain(note => not month.withdrawn.has(note))
+    for note in waiting {
+      expect sheet.notes.any(it => it.entry == note) == (invoices.get(note.against) != :refused)
+    }
+
+    for line in sheet.notes {
+      note = line.entry
+      lacks_invoice = line.outcome == :waiting
+        and invoices.get(note.against) == :held
+        and not numbers(month.entries, :purchase).has(note.against)
+      is_asked = asks(line, sheet.context).any(it => it.ends_with("Which invoice is it for?"))
+      expect is_asked == lacks_invoice
+
+      waiting.retain(it => it != note and not (line.is_counted() and it.number == note.number))
+      if line.outcome == :waiting { waiting.push(note) }
+    }
   }
 }
 
