@@ -19,8 +19,6 @@ The brief doesn't settle these. In each, the return can come out too low.
 3. **Should accepting a lookalike cover just the entry that the question named?** It covers any, so
    an accepted invoice stays claimed if a blocked lookalike of it is entered later, with no question
    about the pair. Tying it to one entry would add to what's saved.
-4. **Should later months show the notes that are still waiting?** They don't. If a held invoice's
-   number and day are both changed, it's claimed in full and its note waits unseen.
 5. **Should an invoice be held for looking like a held one?** It's claimed, as suits a number that
    GSTR-2B spells differently, and the held one is asked about. So a list with no "In GSTR-2B"
    column gets PM-77 claimed while PM/77 is marked as not in it.
@@ -81,7 +79,7 @@ without a panic, is only tested. The files are in site/src/tax.
 | Credit never offsets a heading that the month's rules forbid. Under the sample rules, central and state credit never pay each other's tax. | | set_off, worksheet |
 | Under each heading, the tax due is the tax on sales and any credit repaid, less the notes to customers. Credit is repaid only as far as suppliers' notes exceed that heading's credit. | | account |
 | All the tax due is paid by credit or in cash, and none in cash while there's credit left that may pay it. | The order of the steps is only tested. | account, set_off |
-| A worksheet lists each of the month's entries once, and nothing else but suppliers' notes that have waited for it. A note that waits is carried from month to month, until one changes or deletes it. | When a note waits, and for how long, is only tested. It may wait for ever. | worksheet, register |
+| A worksheet lists each of the month's entries once, and nothing else but suppliers' notes that have waited for it. A note that waits is carried from month to month, until one changes or deletes it. | When a note waits, and for how long, is only tested. It may wait for ever. That a carried note is listed unless its invoice is "Not claimable" is only tested too. | worksheet, register |
 | The totals of sales, purchases and both kinds of note are those of the lines that are counted, each for the figure that "Doubts err toward paying" gives below. Every sale is counted, and for no less than was billed. | | worksheet, checks, faults |
 | An entry's doubts about its heading, rate, amounts, date, category and GSTR-2B are just those that it has and that haven't been accepted, unless it's "Entered twice". They're compared with a second statement of each rule. | Telling a valid GSTIN and its state is only tested. | checks, faults, register |
 | An invoice that isn't "Entered twice" is claimed just if it has no open doubt, and for the tax that was billed. So none that's claimed is blocked, late, early, under the wrong heading, from a GSTIN that was found invalid, or out of GSTR-2B while the rules ask for that. | Finding lookalikes is only tested. So is that one "Entered twice" really has another copy on file, and which copy is claimed. | register, worksheet |
@@ -140,8 +138,11 @@ overflow stops with an error, and never gives a wrong figure.
   is held and one that looks like it has been claimed. If it takes back more credit than there is,
   the rest is added to the tax due. Notes to customers beyond the month's tax are carried forward
   under the same heading.
-- **A note that has waited** is shown again in the month that claims its invoice. If copies of a note
-  name different invoices, each waits, and one is counted.
+- **A note that has waited** is listed in every later month, with the month that it came from, until
+  it's counted. It's left off the list while its invoice is "Not claimable". If a month has no copy of
+  the held invoice, a question asks which invoice the note is for. That can't be accepted, so it's
+  settled by changing or deleting the note, or entering the invoice. If copies of a note name
+  different invoices, each waits until one is counted.
 - **Changing or deleting such a note** holds from the month in which that's done. A changed note
   moves to that month, and so does one whose doubt is accepted. Any repeat of it is judged again
   there. Its own month still lists it as it was, and names the later one. Removing the later month

@@ -57,8 +57,16 @@ fn listed(line: Line, context: Context) -> Listed {
 }
 
 fn other_months(entry: Entry) -> Text {
-  later = desk.shop.withdrawn_in(desk.month, entry) else return ""
-  "Changed or deleted in {month_title(later)}"
+  var parts = List<Text>()
+  if desk.shop.came_from(entry, desk.sheet.context.month) is some(earlier) {
+    parts.push("From {month_title(earlier)}")
+  }
+
+  if desk.shop.withdrawn_in(desk.month, entry) is some(later) {
+    parts.push("Changed or deleted in {month_title(later)}")
+  }
+
+  parts.join(". ")
 }
 
 fn place(line: Line, context: Context) -> Text {

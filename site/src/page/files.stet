@@ -8,7 +8,7 @@ import ./desk
 
 pub fn download_worksheet() {
   name = "{desk.shop.profile.gstin}-{desk.sheet.context.month}.csv"
-  Files.download(File([worksheet_csv(desk.shop.profile, desk.sheet)], name))
+  Files.download(File([worksheet_csv(desk.shop, desk.sheet)], name))
 }
 
 pub fn download_backup() {

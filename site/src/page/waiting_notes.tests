@@ -94,3 +94,19 @@ test "a waiting note is listed in January, and asked about once its invoice has 
   expect cash_due(tab) == "₹75,600.00" and december_cash(tab) == "₹36,000.00"
   expect open_questions(tab) == []
 }
+
+test "a note that's still waiting can be changed in one later month, and deleted in the next" {
+  tab = open_january()
+  tab.click("Credit notes")
+  change(tab, cables_note, [("Date", "2026-12-21")])
+  tab.click("Start February 2027")
+  expect notes(tab) == [
+    "Pune Cables Local CN/5 21 Dec 2026 20,000.00 18% – 1,800.00 1,800.00 Waits for invoice From January 2027",
+  ]
+  for target in ["Change {cables_note}", "Delete"] { tab.click(target) }
+  expect notes(tab) == []
+  for date in ["21 Dec", "20 Dec"] {
+    remove_month(tab)
+    expect notes(tab).map(row => row.contains(date)) == [true]
+  }
+}

@@ -60,7 +60,7 @@ pub fn Context.raises(self, entry: Entry, doubt: Doubt) -> Bool {
     :wrong_amount => @differ(entry.tax.total(), @expected_tax(entry))
     :unknown_rate => entry.rate is some(rate) and not @rules.rates.has(rate)
     // These take other entries to find, which is the register's job.
-    :duplicate | :blocked_earlier | :lookalike | :unknown_invoice => false
+    :duplicate | :blocked_earlier | :lookalike | :unknown_invoice | :missing_invoice => false
   }
 }
 

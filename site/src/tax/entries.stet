@@ -40,6 +40,7 @@ pub table Doubt    | label: Str                    | can_be_accepted: Bool {
   unknown_rate     | "Unlisted rate"               | true
   lookalike        | "Looks like another"          | true
   unknown_invoice  | "Invoice not on file"         | true
+  missing_invoice  | "Invoice not in this month"   | false
 }
 
 pub data Entry {

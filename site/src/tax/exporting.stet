@@ -5,10 +5,11 @@ import ./headings { Heading }
 import ./questions { questions }
 import ./register { Line }
 import ./report { Row, tables }
-import ./shop { Profile }
+import ./shop { Shop }
 import ./worksheet { Worksheet }
 
-pub fn worksheet_csv(profile: Profile, sheet: Worksheet) -> Text {
+pub fn worksheet_csv(shop: Shop, sheet: Worksheet) -> Text {
+  profile = shop.profile
   var out = csv.Writer.for_people(',')
   out.write_row([profile.name, profile.gstin, "GST return for {month_title(sheet.context.month)}"])
   out.write_row([sheet.context.rules.remark()])
@@ -18,7 +19,14 @@ pub fn worksheet_csv(profile: Profile, sheet: Worksheet) -> Text {
   }
 
   begin_part(edit out, ["Entries"] + amount_titles() + ["Date", "Outcome"])
-  for line in sheet.lines() { out.write_row(entry_cells(line)) }
+  for line in sheet.lines() {
+    var row = entry_cells(line)
+    if shop.came_from(line.entry, sheet.context.month) is some(earlier) {
+      row.push("From {month_title(earlier)}")
+    }
+
+    out.write_row(row)
+  }
 
   begin_part(edit out, ["Questions"])
   for question in questions(sheet) { out.write_row([question.subject, question.asks.join(" ")]) }

@@ -1,8 +1,8 @@
 import ./entries { Entry }
-import ./fixtures { local_gstin, shop_with }
+import ./fixtures { local_gstin, purchase, shop_with, supplier_note }
 import ./money { Rupees }
 import ./rules { Rules, sample_rules }
-import ./worksheet { work_out }
+import ./worksheet { start_next_month, work_out }
 
 // Returns the rows below a title, as far as the next blank row.
 fn part(text: Str, title: Str) -> List<List<Text>> {
@@ -22,7 +22,7 @@ test "the download reads back as the tables and the lines, whatever is entered" 
 ) {
   books = shop_with(entries.map(entry => Entry { ..entry, gstin: local_gstin }))
   sheet = work_out(books)[0]
-  text = worksheet_csv(books.profile, sheet)
+  text = worksheet_csv(books, sheet)
   for table in tables(sheet) {
     written = part(text, table.title)
     expect written.map(cells => cells[0]) == table.rows.map(row => row.label)
@@ -45,8 +45,16 @@ test "the download reads back as the tables and the lines, whatever is entered" 
 test "the download says whether its rules are the samples, whatever they are" (drawn: Rules) {
   var books = shop_with([])
   books.months[0].rules = each(sample_rules, drawn, Rules { ..sample_rules, order: drawn.order })
-  text = worksheet_csv(books.profile, work_out(books)[0])
+  text = worksheet_csv(books, work_out(books)[0])
   are_samples = books.months[0].rules == sample_rules
   expect text.contains("by the sample rules") == are_samples
   expect text.contains("by rules that differ from the samples") == not are_samples
+}
+
+test "the download says which month a waiting note came from" {
+  var books = shop_with([Entry { ..purchase(), is_in_statement: false }, supplier_note()])
+  for _ in 0..2 { start_next_month(edit books) }
+  expect work_out(books)
+      .map(sheet => part(worksheet_csv(books, sheet), "Entries")[1][7..].join(", "))
+    == ["waiting", "waiting, From December 2026", "waiting, From December 2026"]
 }

@@ -22,7 +22,7 @@ pub spec fn has_fault(entry: Entry, doubt: Doubt, context: Context) -> Bool {
       and (entry.tax.central.units - entry.tax.state.units).abs() > rules.tolerance.units
     :wrong_amount => is_overbilled(entry, context) or is_underbilled(entry, context)
     :unknown_rate => entry.rate is some(rate) and not rules.rates.has(rate)
-    :duplicate | :blocked_earlier | :lookalike | :unknown_invoice => false
+    :duplicate | :blocked_earlier | :lookalike | :unknown_invoice | :missing_invoice => false
   }
 }
 

@@ -72,6 +72,7 @@ fn ask(doubt: Doubt, line: Line, context: Context) -> Text {
     :unknown_invoice if entry.against.is_blank() => "It names no invoice. Which invoice is it for?"
     :unknown_invoice =>
       "Its invoice, {entry.against}, isn't on file. Was credit claimed on that invoice?"
+    :missing_invoice => "Its invoice, {entry.against}, hasn't been claimed, and isn't in the {month_title(context.month)} return. Which invoice is it for?"
   }
 }
 

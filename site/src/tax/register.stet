@@ -33,7 +33,7 @@ pub data Line {
 pub fn Line.is_counted(self) -> Bool { @outcome == :counted }
 
 // What has become of an invoice so far.
-type Standing = claimed | held(Entry) | refused
+type Standing = claimed | held(Twin) | refused
 
 pub type Register {
   pub readonly counted: Map<EntryKey, Twin> = Map(),
@@ -201,6 +201,7 @@ spec fn Line.has_true_doubts(self, context: Context) -> Bool {
       :lookalike => @doubts.has(doubt) == (is_open and @twin is not none)
       :blocked_earlier => not @doubts.has(doubt) or (is_open and @blocked_copy is not none)
       :unknown_invoice => not @doubts.has(doubt) or (is_open and @entry.kind == :supplier_note)
+      :missing_invoice => not @doubts.has(doubt) or @outcome == :waiting
       else => @doubts.has(doubt) == has_open_fault(@entry, doubt, context)
     }
   }
@@ -305,8 +306,12 @@ fn Register.judge_as_new(
     found.push(:unknown_invoice)
   }
 
-  doubts = open_doubts(entry, found)
+  var doubts = open_doubts(entry, found)
   outcome = @outcome(entry, doubts, context)
+  if outcome == :waiting and @is_invoice_missing(entry, context.month) {
+    doubts.push(:missing_invoice)
+  }
+
   Line {
     entry,
     outcome,
@@ -370,6 +375,10 @@ fn Register.original(self, line: Line, month: YearMonth) -> Twin? {
   twin = try @uncounted.get(key)
   if twin.month != month or line.is_counted() { return none }
 
+  // A note that's dated after the month is brought forward, since a copy that waits may meet it.
+  is_early_note = line.entry.kind == :supplier_note and line.outcome == :held
+  if is_early_note and twin.entry.date.year_month() <= month { return none }
+
   // If copies of a note name different invoices, both wait, since either may be claimed first.
   is_against_another = outline(line.entry.against) != outline(twin.entry.against)
   if line.outcome == :waiting and is_against_another { none } else { twin }
@@ -377,15 +386,27 @@ fn Register.original(self, line: Line, month: YearMonth) -> Twin? {
 
 // Says whether the invoice that a note is against has been claimed, or none if it isn't on file.
 // A held invoice may have been claimed as a lookalike, such as one with its number corrected.
-pub fn Register.is_invoice_claimed(self, note: Entry, context: Context) -> Bool? {
-  year = financial_year(note.date)
-  standing: read Standing? = @invoices.get(reference(note.gstin, note.against, year))
-    else @invoices.get(reference(note.gstin, note.against, year - 1))
-  match try standing {
+fn Register.is_invoice_claimed(self, note: Entry, context: Context) -> Bool? {
+  match try @invoice_of(note) {
     :claimed => true
-    :held(invoice) => lookalike(likenesses(invoice, context), @likenesses) is not none
+    :held(invoice) => lookalike(likenesses(invoice.entry, context), @likenesses) is not none
     :refused => false
   }
+}
+
+pub fn Register.is_invoice_refused(self, note: Entry) -> Bool {
+  @invoice_of(note) is some(:refused)
+}
+
+// An earlier month held the note's invoice, and this one has no copy of it.
+fn Register.is_invoice_missing(self, note: Entry, month: YearMonth) -> Bool {
+  @invoice_of(note) is some(:held(invoice)) and invoice.month != month
+}
+
+fn Register.invoice_of(self, note: Entry) -> read Standing? {
+  year = financial_year(note.date)
+  @invoices.get(reference(note.gstin, note.against, year))
+    else @invoices.get(reference(note.gstin, note.against, year - 1))
 }
 
 fn Register.record(edit self, line: Line, context: Context) {
@@ -398,13 +419,7 @@ fn Register.record(edit self, line: Line, context: Context) {
   twin = Twin { entry: line.entry, month: context.month }
   if line.entry.kind == :purchase {
     name = reference(line.entry.gstin, line.entry.number, financial_year(line.entry.date))
-    @invoices[name] = if line.is_counted() or @invoices.get(name) is some(:claimed) {
-      :claimed
-    } else if line.outcome == :held {
-      :held(line.entry)
-    } else {
-      :refused
-    }
+    @invoices[name] = standing_after(@invoices.get(name), line.outcome, twin)
   }
 
   if not line.is_counted() {
@@ -414,6 +429,18 @@ fn Register.record(edit self, line: Line, context: Context) {
 
   @counted[line.entry.key()] = twin
   for likeness in likenesses(line.entry, context) { @likenesses[likeness] = twin }
+}
+
+// Lookalikes such as K/1 and K-1 share a standing. A month that refuses one and holds the other
+// leaves it as held, so that a note against the held one stays in sight.
+fn standing_after(before: read Standing?, outcome: Outcome, invoice: Twin) -> Standing {
+  if outcome == :counted or before is some(:claimed) { return :claimed }
+  if outcome == :held { return :held(invoice) }
+  if before is some(:held(other)) and other.month == invoice.month {
+    :held(other)
+  } else {
+    :refused
+  }
 }
 
 fn reference(issuer: Str, number: Str, year: Int) -> Text {

@@ -178,6 +178,13 @@ pub fn Shop.set_accepted(edit self, month: Int, id: Int, doubts: List<Doubt>) {
   }
 }
 
+// Returns the month of a note that has waited for a later one, or none for that one's own entry.
+pub fn Shop.came_from(self, entry: Entry, listed_in: YearMonth) -> YearMonth? {
+  if entry.kind != :supplier_note { return none }
+  own = @profile.month_at((try @find(entry.id)).0)
+  if own == listed_in { none } else { own }
+}
+
 // Returns the first month, from this one on, that has changed or deleted a note that was waiting.
 pub fn Shop.withdrawn_in(self, from: Size, note: Entry) -> YearMonth? {
   @profile.month_at(from + try @months[from..].find_where(month => month.has_withdrawn(note)))

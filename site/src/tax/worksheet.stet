@@ -18,8 +18,9 @@ pub type Worksheet {
   pub readonly purchases: List<Line>,
   pub readonly notes: List<Line>,
 
-  // Suppliers' notes from earlier months whose invoices this month doesn't claim either.
-  pub readonly still_waiting: List<Entry>,
+  // Suppliers' notes from earlier months that aren't listed, since their invoices are refused. They
+  // go on waiting, in case a later month has such an invoice after all.
+  pub readonly unlisted: List<Entry>,
 
   // The repeats of notes that are waiting. One takes its note's place if that's withdrawn.
   pub readonly spares: List<Entry>,
@@ -31,7 +32,7 @@ pub type Worksheet {
   claim every line in @notes {
     line.entry.kind is :customer_note | :supplier_note and line.is_fair(@context)
   }
-  claim every note in @still_waiting { note.kind == :supplier_note }
+  claim every note in @unlisted { note.kind == :supplier_note }
   claim every note in @spares { note.kind == :supplier_note }
   // The account is worked out from the lines that are counted, and from nothing else.
   claim is_total(@account.totals.sales, @sales, :sale)
@@ -161,7 +162,7 @@ fn waiting_at(month: Month, sheets: [Worksheet], at: Size) -> List<Entry> {
 
   if at == 0 { return [] }
   last = sheets[at - 1]
-  left = last.still_waiting + last.notes.filter(it => it.outcome == :waiting).map(it => it.entry)
+  left = last.unlisted + last.notes.filter(it => it.outcome == :waiting).map(it => it.entry)
   stand_ins = last.spares.filter(note => month.has_withdrawn_a_copy(note))
   prove every note in left { note.kind == :supplier_note }
   prove every note in left + stand_ins { note.kind == :supplier_note }
@@ -169,14 +170,16 @@ fn waiting_at(month: Month, sheets: [Worksheet], at: Size) -> List<Entry> {
 }
 
 fn spares_at(month: Month, sheets: [Worksheet], at: Size) -> List<Entry> {
-  claim every note in result { note.kind == :supplier_note and spares_before(sheets, at).has(note) }
+  claim every note in result {
+    note.kind == :supplier_note and spares_before(sheets, at).has(note)
+  }
 
   if at == 0 { return [] }
   sheets[at - 1].spares.filter(note => not month.has_withdrawn_a_copy(note))
 }
 
-// `waiting` has the suppliers' credit notes whose invoices haven't been claimed yet. Each joins the
-// return that claims its invoice.
+// `waiting` has the suppliers' credit notes whose invoices haven't been claimed yet. Each is judged
+// again, and counts in the return that claims its invoice.
 fn work_out_month(
   entries: [Entry],
   context: Context,
@@ -209,9 +212,9 @@ fn work_out_month(
     context,
     blocked_copies: blocked,
   )
-  released = waiting.filter(note => register.is_invoice_claimed(note, context) == true)
-  still_waiting = waiting.filter(note => register.is_invoice_claimed(note, context) != true)
-  notes = register.review(released + entries.filter(entry => entry.kind.is_note()), context)
+  listed = waiting.filter(note => not register.is_invoice_refused(note))
+  unlisted = waiting.filter(note => register.is_invoice_refused(note))
+  notes = register.review(listed + entries.filter(entry => entry.kind.is_note()), context)
   sales = register.review(entries.filter(entry => entry.kind == :sale), context)
   repeats = notes.filter(line => could_stand_in(line, context)).map(line => line.entry)
 
@@ -227,7 +230,7 @@ fn work_out_month(
     sales,
     purchases,
     notes,
-    still_waiting,
+    unlisted,
     spares: (spares + repeats).filter(note => not register.counted.has(note.key())),
     account: account.settle(opening, totals, context.rules.order),
   }

@@ -27,7 +27,7 @@ test "a held invoice is brought forward, and its credit note follows it when it'
   (before, after) = (Amounts { state: 5 }, Amounts { central: 81, state: 86 })
   expect carried(books) == [before, before, after, after]
   expect work_out(books).map(sheet => sheet.notes.map(line => line.outcome))
-    == [[:waiting], [], [:counted], []]
+    == [[:waiting], [:waiting], [:counted], []]
 }
 
 test "settling both the original and its copy claims the invoice once" {
@@ -55,7 +55,47 @@ test "copies of a note that name different invoices both wait, and the first to 
   start_next_month(edit books)
   books.mark_reported(books.months[2].entries[0].id)
   expect work_out(books).map(sheet => sheet.notes.map(line => line.outcome))
-    == [[:waiting, :waiting], [:counted], [:duplicate]]
+    == [[:waiting, :waiting], [:duplicate, :counted], []]
+}
+
+fn note_outcomes(shop: Shop) -> List<List<register.Outcome>> {
+  work_out(shop).map(sheet => sheet.notes.sorted_by(it => it.entry.id).map(it => it.outcome))
+}
+
+test "a note isn't listed again while its invoice is refused, but is once that's held" {
+  var books = shop_with([Entry { ..purchase(), category: :food }, supplier_note()])
+  for _ in 0..2 { start_next_month(edit books) }
+  books.add(2, [purchase()])
+  expect note_outcomes(books) == [[:waiting], [], [:waiting]]
+}
+
+test "a held invoice's note is listed, though the month refuses a lookalike of that invoice" {
+  var books = shop_with([unreported(), supplier_note()])
+  start_next_month(edit books)
+  books.add(1, [Entry { ..purchase("K-1"), category: :food }])
+  expect note_outcomes(books) == [[:waiting], [:waiting]]
+}
+
+fn larger_note() -> Entry {
+  Entry { ..supplier_note(), value: 200, tax: Amounts { central: 18, state: 18 } }
+}
+
+test "a note's larger copy counts, whichever months the copies have waited from" {
+  var books = shop_with([unreported()])
+  for _ in 0..2 { start_next_month(edit books) }
+  books.mark_reported(3)
+  books.add(each(0..=2), [supplier_note()])
+  books.add(each(0..=2), [larger_note()])
+  expect work_out(books).map(sheet => sheet.account.totals.supplier_notes.total()) == [0, 0, 36]
+}
+
+test "a waiting note's copy that's dated next month is brought forward, and may be the one to count" {
+  var books = shop_with([unreported(), supplier_note()])
+  start_next_month(edit books)
+  books.add(1, [Entry { ..larger_note(), date: day("2027-02-01") }])
+  start_next_month(edit books)
+  books.mark_reported(books.months[2].entries[0].id)
+  expect note_outcomes(books) == [[:waiting], [:waiting, :held], [:duplicate, :counted]]
 }
 
 test "a note counts though its invoice has been entered again with a date in the next year" {

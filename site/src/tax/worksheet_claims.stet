@@ -28,7 +28,7 @@ pub proof fn returns_stand_up(sheet: Worksheet, month: Month, waiting: [Entry]) 
 spec fn Worksheet.is_on_file(self, shop: Shop) -> Bool {
   opaque
   (every line in @sales + @purchases + @notes { shop.has(line.entry) })
-    and every note in @still_waiting + @spares { shop.has(note) }
+    and every note in @unlisted + @spares { shop.has(note) }
 }
 
 spec fn Worksheet.follows_on(self, last: Worksheet) -> Bool {
@@ -46,7 +46,7 @@ spec fn Worksheet.is_in(self, register: Register) -> Bool {
 }
 
 spec fn Worksheet.left_waiting(self) -> [Entry] {
-  @still_waiting + entries_of(@notes.filter(line => line.outcome == :waiting))
+  @unlisted + entries_of(@notes.filter(line => line.outcome == :waiting))
 }
 
 // A note goes on waiting unless the next month withdraws it, and then its spares take its place.
@@ -76,8 +76,8 @@ spec fn Worksheet.lists(self, entries: [Entry], waiting: [Entry]) -> Bool {
   notes = entries.filter(entry => entry.kind is :customer_note | :supplier_note)
   is_permutation(entries_of(@sales), entries.filter(entry => entry.kind == :sale))
     and is_permutation(entries_of(@purchases), entries.filter(entry => entry.kind == :purchase))
-    and is_permutation(entries_of(@notes) + @still_waiting, waiting + notes)
-    and every note in @still_waiting { waiting.has(note) }
+    and is_permutation(entries_of(@notes) + @unlisted, waiting + notes)
+    and every note in @unlisted { waiting.has(note) }
 }
 
 // Credit is applied as the month's rules allow, and comes only from sound invoices, each once.
@@ -170,5 +170,5 @@ proof fn lists_only_whats_on_file(sheets: [Worksheet], shop: Shop, at: Size) {
 
   prove every note in waiting { shop.has(note) }
   prove every entry in shop.months[at].entries { shop.has(entry) }
-  prove every entry in entries_of(sheets[at].notes) + sheets[at].still_waiting { shop.has(entry) }
+  prove every entry in entries_of(sheets[at].notes) + sheets[at].unlisted { shop.has(entry) }
 }
