@@ -1,8 +1,8 @@
 // A doubt that's still open doesn't lower the cash that the page shows.
-import test_tabs
+import test_tabs { css }
 import ./patil {
-  add_joshi_note, add_supplier_note, answer, cables, change, december_cash, header, import_lines,
-  note_outcomes, open_questions, open_shop, outcomes, start_january,
+  add_joshi_note, add_supplier_note, answer, cables, change, clear_box, december_cash, header,
+  import_lines, motors, note_outcomes, open_questions, open_shop, outcomes, start_january,
 }
 import ./steps { cash_due }
 
@@ -58,4 +58,44 @@ test "copies whose taxes differ only in their headings are asked about that" {
   expect open_questions(tab) == [
     "It repeats invoice PC/101 from Pune Cables. Both have ₹36,000.00 of tax, but the headings differ. Which is right?",
   ]
+}
+
+test "a list that's silent on GSTR-2B doesn't release a lookalike of an invoice that isn't in it" {
+  tab = open_shop()
+  clear_box(tab, "PC/101 from Pune Cables")
+  expect cash_due(tab) == "₹72,000.00"
+  dashed = cables.replace("PC/101", "PC-101")
+  warnings = import_lines(tab, [header, dashed])
+  expect cash_due(tab) == "₹72,000.00"
+  expect warnings == ["1 would raise a question.", "1 stays out of GSTR-2B, as marked on file."]
+  _ = import_lines(tab, ["{header},In GSTR-2B", "{dashed},yes"])
+  expect cash_due(tab) == "₹36,000.00"
+}
+
+fn without_tax(line: Str) -> Text { line.split(',').list()[..6].join(",") }
+
+const cables_left_out = "Invoice PC/101 from Pune Cables, 3 Dec 2026, is left out, since a copy on file has different tax."
+
+test "a list with no tax columns doesn't correct an invoice's heading" {
+  tab = open_shop()
+  change(tab, "invoice PC/101 from Pune Cables", [
+    ("Interstate tax (IGST)", "36,000"),
+    ("Central tax (CGST)", ""),
+    ("State tax (SGST)", ""),
+  ])
+  expect cash_due(tab) == "₹72,000.00"
+  warnings = import_lines(tab, [without_tax(header), without_tax(cables), without_tax(motors)])
+  expect cash_due(tab) == "₹72,000.00"
+  expect warnings
+    == ["1 would raise a question.", "1 may have been entered already.", cables_left_out]
+  expect outcomes(tab) == ["Held back", "Claimed", "Entered twice"]
+  _ = import_lines(tab, [header, cables])
+  expect cash_due(tab) == "₹36,000.00" and open_questions(tab)[0].contains("the headings differ")
+}
+
+test "the preview says why there's nothing to add, if every row is left out" {
+  tab = open_shop()
+  tab.click("Import purchase invoices")
+  tab.type("Rows to import", "{without_tax(header)}\n{without_tax(cables.replace(",18,", ",5,"))}")
+  expect tab.texts(css(".verdict p")) == [cables_left_out] and tab.is_disabled("Add these")
 }
