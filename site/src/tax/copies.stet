@@ -98,6 +98,13 @@ spec fn is_among(key: EntryKey, entries: [Entry], is_ticked: Bool) -> Bool {
   }
 }
 
+// These months have a copy of the invoice whose tax differs from it under some heading.
+pub spec fn has_other_tax(invoice: Entry, months: [Month]) -> Bool {
+  any month in months {
+    any other in month.entries { other.key() == invoice.key() and other.tax != invoice.tax }
+  }
+}
+
 // Counts the lines of an import that may have been entered already, in a shop that doesn't have
 // them yet. A line that takes the place of a copy on file has no twin, but is still a repeat.
 pub fn count_repeats(shop: Shop, added: [Line]) -> Int {

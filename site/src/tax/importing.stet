@@ -1,6 +1,6 @@
 // Reads many entries at once, from CSV or from cells that were copied out of a spreadsheet.
 import csv
-import ./copies { is_unreported, unreported_invoices }
+import ./copies { has_other_tax, is_unreported, unreported_invoices }
 import ./drafts { EntryDraft, Field, has_field, tax_fields }
 import ./entries { Entry, Kind }
 import ./shop { Month, Shop }
@@ -11,6 +11,7 @@ pub data Batch {
   remarks: List<Text> = [],   // What was assumed or left out.
   kept_unreported: Int = 0,   // How many rows have their GSTR-2B box cleared by what's on file.
   has_statement_column: Bool = false,
+  has_tax_column: Bool = false,
 }
 
 // The first name is the one that the page suggests, and the rest are those that other software
@@ -72,7 +73,8 @@ pub fn read_batch(text: Str, kind: Kind, shop: Shop, month: Size) -> Batch {
 }
 
 // An import accepts no doubt. If it says nothing about GSTR-2B, it doesn't put an invoice in that
-// whose copies in these months are all marked as not.
+// whose copies in these months are all marked as not. If it says nothing about tax, none of its
+// invoices disagrees with a copy about that.
 pub spec fn Batch.is_faithful(self, kind: Kind, months: [Month]) -> Bool {
   every entry in @entries {
     entry.kind == kind
@@ -80,6 +82,7 @@ pub spec fn Batch.is_faithful(self, kind: Kind, months: [Month]) -> Bool {
       and (kind != :purchase
         or @has_statement_column
         or not (entry.is_in_statement and is_unreported(entry.key(), months)))
+      and (kind != :purchase or @has_tax_column or not has_other_tax(entry, months))
   }
 }
 
@@ -94,6 +97,7 @@ fn read_rows(edit reader: csv.Reader, kind: Kind, shop: Shop, month: Size) -> Ba
   if not batch.problems.is_empty() { return batch }
 
   batch.has_statement_column = columns.has(:in_statement)
+  batch.has_tax_column = tax_fields.any(field => columns.has(field))
   context = shop.context(month)
   while reader.next() {
     invariant every entry in batch.entries { entry.kind == kind and entry.accepted.is_empty() }
@@ -132,6 +136,7 @@ fn read_rows(edit reader: csv.Reader, kind: Kind, shop: Shop, month: Size) -> Ba
 fn Batch.keep_unreported(edit self, shop: Shop, month: Size) {
   require month < shop.months.size
   claim @has_statement_column == old @has_statement_column and @entries.size == old @entries.size
+  claim @has_tax_column == old @has_tax_column
   claim every at, entry in old @entries {
     is_kept_out = is_unreported(entry.key(), shop.months[..=month])
     @entries[at] == Entry { ..entry, is_in_statement: entry.is_in_statement and not is_kept_out }

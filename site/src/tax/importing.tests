@@ -115,7 +115,7 @@ test "a missing or repeated column stops the import" {
 
 test "the suggested columns are all understood" (kind: Kind) {
   expect read_batch(suggested_columns(kind).join(","), kind, shop_with([]), 0)
-    == Batch { has_statement_column: kind == :purchase }
+    == Batch { has_statement_column: kind == :purchase, has_tax_column: true }
 }
 
 test "no text makes the reader panic" (kind: Kind, text: Text) {
