@@ -19,9 +19,6 @@ The brief doesn't settle these. In each, the return can come out too low.
 3. **Should accepting a lookalike cover just the entry that the question named?** It covers any, so
    an accepted invoice stays claimed if a blocked lookalike of it is entered later, with no question
    about the pair. Tying it to one entry would add to what's saved.
-5. **Should an invoice be held for looking like a held one?** It's claimed, as suits a number that
-   GSTR-2B spells differently, and the held one is asked about. So a list with no "In GSTR-2B"
-   column gets PM-77 claimed while PM/77 is marked as not in it.
 
 ## Using it
 
@@ -60,9 +57,14 @@ What an earlier month counted stands. If their taxes differ only in their headin
 says so.
 
 If an import has no "In GSTR-2B" column, and a row repeats an invoice whose copies in this and
-earlier months all have that box cleared, the row's box is cleared too. The preview says how many
-rows that applies to. An imported "yes", a typed copy with its box ticked, or "It's in GSTR-2B now"
-releases the invoice.
+earlier months all have that box cleared, the row's box is cleared too. So is that of a row which
+looks like such an invoice. The preview says how many rows that applies to. An imported "yes", a
+typed copy with its box ticked, or "It's in GSTR-2B now" releases the invoice. Otherwise a lookalike
+of a held invoice is claimed, since it may be the corrected bill.
+
+Tax that's only taken from the rate corrects nothing. If an import has no tax columns, a purchase row
+is left out if this or an earlier month has a copy whose tax differs from it under any heading. The
+preview names those rows, and the rest can be added.
 
 The preview also counts the rows that may have been entered already. That's each one that repeats an
 entry in any of the shop's months, whichever copy ends up counted, as well as the lookalikes and the
@@ -88,7 +90,8 @@ without a panic, is only tested. The files are in site/src/tax.
 | A month never claims an invoice that it also has in a category that its rules block. If an earlier month has it in such a category, it's claimed only if the copy that's claimed is marked as accepted for that. | | worksheet, copies |
 | In each of the worksheet's four tables, every heading's column adds up to the last row, which is the figure that was worked out. The payment never shows a forbidden step. | The labels, the taxable values, which row a sale or an invoice is in, and drawing or downloading the rows are only tested. | report |
 | A month's worksheet depends only on the shop's details and on the months up to it. Adding, changing, deleting or accepting an entry in a month, even a note that has waited, leaves the other months' entries as they are. So does starting or removing a month. | That ticking a box, changing the rules and bringing entries forward leave earlier months alone is only tested. | worksheet, shop |
-| An import with no "In GSTR-2B" column never ticks the box of an invoice whose copies so far all have it cleared. | Finding that column, and reading it if it's there, are only tested. | importing, copies |
+| An import with no "In GSTR-2B" column never ticks the box of an invoice whose copies so far all have it cleared. | Finding that column, reading it if it's there, and clearing a lookalike's box are only tested. | importing, copies |
+| An import with no tax columns never has an invoice whose tax differs from that of a copy in this or an earlier month. | Finding those columns, and that the other rows come in, are only tested. | importing, copies |
 | Nothing that's typed or imported comes in accepted. Saving, adding or deleting such entries, ticking a box, starting a month and bringing entries forward accept nothing new, and a changed entry keeps no acceptance. | That the page passes on just what was read is only tested. Undo and backups bring back what they hold, and no claim would stop new code from writing the field itself. | drafts, importing, shop, worksheet |
 
 The compiler also checks three claims in site/src/app.stet. The page's code never uses the network.

@@ -2,9 +2,10 @@
 import icons { Icon }
 import uploads
 import ../tax/copies { count_repeats }
-import ../tax/entries { Kind }
+import ../tax/entries { Entry, Kind }
 import ../tax/importing { Batch, read_batch, suggested_columns }
 import ../tax/money { rupees }
+import ../tax/questions { subject }
 import ../tax/worksheet
 import ./controls { FormDialog }
 import ./desk
@@ -55,6 +56,8 @@ pub view ImportForm(kind: Kind, on.close) {
         <Problems problems={@batch.problems}/>
       } else if @is_ready {
         <Preview batch={@batch}/>
+      } else if not @batch.left_out.is_empty() {
+        <div class="verdict" role="status"><LeftOut rows={@batch.left_out}/></div>
       }
       <footer>
         <uploads.FileButton
@@ -106,6 +109,13 @@ view Preview(batch: Batch) {
         "{unreported.with_noun("stays", "stay")} out of GSTR-2B, as marked on file."
       </p>
     }
+    <LeftOut rows={batch.left_out}/>
     for at, remark in batch.remarks key at { <p class="muted">{remark}</p> }
   </div>
+}
+
+view LeftOut(rows: [Entry]) {
+  for at, row in rows key at {
+    <p class="warning">"{subject(row)}, is left out, since a copy on file has different tax."</p>
+  }
 }

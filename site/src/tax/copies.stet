@@ -1,7 +1,9 @@
 // Looks up the copies of an invoice that a shop has on file, so that entering it again is noticed,
 // and doesn't undo what the consultant has decided about it.
+import ./checks { Context }
 import ./entries { Entry, EntryKey }
-import ./register { Line, Twin, is_filed_by_key }
+import ./headings { Amounts }
+import ./register { Line, Twin, is_filed_by_key, likenesses }
 import ./shop { Month, Profile, Shop }
 
 // Returns a copy of each invoice that these months have in a category that the last one's rules
@@ -96,6 +98,51 @@ spec fn is_among(key: EntryKey, entries: [Entry], is_ticked: Bool) -> Bool {
   any entry in entries {
     entry.kind == :purchase and entry.key() == key and entry.is_in_statement == is_ticked
   }
+}
+
+// Returns the likenesses of every copy that these months have of these invoices.
+pub fn likenesses_of(invoices: Set<EntryKey>, months: [Month], context: Context) -> Set<Text> {
+  found = months.flat_map(month => month.entries.filter(entry => invoices.has(entry.key())))
+  Set.of(found.flat_map(entry => likenesses(entry, context)))
+}
+
+pub fn has_a_likeness(entry: Entry, among: Set<Text>, context: Context) -> Bool {
+  likenesses(entry, context).any(it => among.has(it))
+}
+
+// The taxes that each entry's copies were billed with.
+pub type Taxes { by_key: Map<EntryKey, List<Amounts>> }
+
+pub fn taxes_on_file(months: [Month]) -> Taxes {
+  claim every key: EntryKey {
+    every tax: Amounts {
+      result.has(key, tax) == any month in months { is_billed(key, tax, month.entries) }
+    }
+  }
+
+  entries = months.flat_map(month => month.entries)
+  var found = Taxes { by_key: Map() }
+  for at, entry in entries {
+    invariant every key: EntryKey {
+      every tax: Amounts { found.has(key, tax) == is_billed(key, tax, entries[..at]) }
+    }
+
+    found.by_key.get_or_insert(entry.key(), []).push(entry.tax)
+  }
+
+  found
+}
+
+spec fn Taxes.has(self, key: EntryKey, tax: Amounts) -> Bool {
+  @by_key.get(key) is some(taxes) and taxes.has(tax)
+}
+
+spec fn is_billed(key: EntryKey, tax: Amounts, entries: [Entry]) -> Bool {
+  any entry in entries { entry.key() == key and entry.tax == tax }
+}
+
+pub fn Taxes.dispute(self, entry: Entry) -> Bool {
+  @by_key.get(entry.key()) is some(taxes) and taxes.any(tax => tax != entry.tax)
 }
 
 // These months have a copy of the invoice whose tax differs from it under some heading.

@@ -114,8 +114,8 @@ type Rows = List<Invoice> where it.size <= 3
 // The numbers are spaced as no copy on file has them.
 fn batch_of(rows: [Invoice], said: Said, books: Shop, month: Size) -> Batch {
   (title, cell) = if said == :nothing { ("", "") } else { (",In GSTR-2B", ",{said.name}") }
-  lines = rows.map(it => "Kaveri,{local_gstin},K /{it},04/12/2026,100{it},18{cell}")
-  text = "Name,GSTIN,Number,Date,Taxable value,Rate{title}\n{lines.join("\n")}"
+  lines = rows.map(it => "Kaveri,{local_gstin},K /{it},04/12/2026,100{it},18,90,90{cell}")
+  text = "Name,GSTIN,Number,Date,Taxable value,Rate,CGST,SGST{title}\n{lines.join("\n")}"
   read_batch(text, :purchase, books, month)
 }
 

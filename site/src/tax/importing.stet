@@ -1,15 +1,19 @@
 // Reads many entries at once, from CSV or from cells that were copied out of a spreadsheet.
 import csv
-import ./copies { has_other_tax, is_unreported, unreported_invoices }
+import ./checks { Context }
+import ./copies {
+  has_a_likeness, has_other_tax, is_unreported, likenesses_of, taxes_on_file, unreported_invoices,
+}
 import ./drafts { EntryDraft, Field, has_field, tax_fields }
-import ./entries { Entry, Kind }
+import ./entries { Entry, EntryKey, Kind }
 import ./shop { Month, Shop }
 
 pub data Batch {
   entries: List<Entry> = [],
-  problems: List<Text> = [],  // Nothing should be imported while there are any.
-  remarks: List<Text> = [],   // What was assumed or left out.
-  kept_unreported: Int = 0,   // How many rows have their GSTR-2B box cleared by what's on file.
+  left_out: List<Entry> = [],  // Rows whose tax came from the rate, and disagrees with a copy's.
+  problems: List<Text> = [],   // Nothing should be imported while there are any.
+  remarks: List<Text> = [],    // What was assumed or left out.
+  kept_unreported: Int = 0,    // How many rows have their GSTR-2B box cleared by what's on file.
   has_statement_column: Bool = false,
   has_tax_column: Bool = false,
 }
@@ -127,24 +131,49 @@ fn read_rows(edit reader: csv.Reader, kind: Kind, shop: Shop, month: Size) -> Ba
     }
   }
 
-  if kind == :purchase and not batch.has_statement_column { batch.keep_unreported(shop, month) }
+  months = shop.months[..=month]
+  if kind == :purchase and not batch.has_tax_column {
+    (batch.entries, batch.left_out) = split_off_disputed(batch.entries, months)
+  }
+
+  if kind == :purchase and not batch.has_statement_column {
+    unreported = unreported_invoices(shop, month)
+    batch.keep_unreported(unreported, likenesses_of(unreported, months, context), context)
+  }
+
   batch.remarks = remarks(titles, columns, kind, batch.kept_unreported)
   batch
 }
 
-// A list that says nothing about GSTR-2B is no news of an invoice that's marked as not in it.
-fn Batch.keep_unreported(edit self, shop: Shop, month: Size) {
-  require month < shop.months.size
+// Tax that's only taken from the rate corrects nothing. This returns the rows that agree with their
+// copies in these months, and then those that don't.
+fn split_off_disputed(rows: [Entry], months: [Month]) -> (List<Entry>, List<Entry>) {
+  claim result.0 == rows.filter(row => not has_other_tax(row, months))
+  claim result.1 == rows.filter(row => has_other_tax(row, months))
+
+  taxes = taxes_on_file(months)
+  var agreed = List<Entry>(), disputed = List<Entry>()
+  for row in rows {
+    is_disputed = taxes.dispute(row)
+    prove is_disputed == has_other_tax(row, months)
+    if is_disputed { disputed.push(row) } else { agreed.push(row) }
+  }
+
+  (agreed, disputed)
+}
+
+// A list that says nothing about GSTR-2B is no news of an invoice that's marked as not in it, even
+// if it spells that invoice differently.
+fn Batch.keep_unreported(edit self, unreported: Set<EntryKey>, alike: Set<Text>, context: Context) {
   claim @has_statement_column == old @has_statement_column and @entries.size == old @entries.size
   claim @has_tax_column == old @has_tax_column
   claim every at, entry in old @entries {
-    is_kept_out = is_unreported(entry.key(), shop.months[..=month])
+    is_kept_out = unreported.has(entry.key()) or has_a_likeness(entry, alike, context)
     @entries[at] == Entry { ..entry, is_in_statement: entry.is_in_statement and not is_kept_out }
   }
 
-  unreported = unreported_invoices(shop, month)
   for edit entry in @entries {
-    if unreported.has(entry.key()) {
+    if unreported.has(entry.key()) or has_a_likeness(entry, alike, context) {
       entry.is_in_statement = false
       @kept_unreported += 1
     }

@@ -38,7 +38,7 @@ test "a blank cell claims no tax, and doesn't put an invoice in GSTR-2B" {
 }
 
 test "the rows that stay out of GSTR-2B are counted, and aren't said to be listed" {
-  rows = ["k / 1", "K/1", "K/2", "K/3"].map(it => "Kaveri,29AAGCB7383J1Z4,{it},4/12/26,100,18")
+  rows = ["k / 1", "K/1", "K/2", "K/3"].map(it => "Kaveri,29AAGCB7383J1Z4,{it},9/12/26,1000,18")
   batch = read_batch(
     "Name,GSTIN,Number,Date,Taxable value,Rate\n{rows.join("\n")}",
     :purchase,

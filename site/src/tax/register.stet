@@ -449,7 +449,7 @@ fn reference(issuer: Str, number: Str, year: Int) -> Text {
 
 // Two entries that share any of these may be one document, with a slip in its number, its year or
 // its GSTIN.
-fn likenesses(entry: Entry, context: Context) -> List<Text> {
+pub fn likenesses(entry: Entry, context: Context) -> List<Text> {
   (kind, issuer, year) = (entry.kind.name, gstin.tidy(entry.gstin), financial_year(entry.date))
   party = if entry.kind.is_from_supplier { issuer } else { outline(entry.name) }
   destination = entry.destination else context.home
