@@ -115,8 +115,9 @@ Besides the middle column above:
 ## What's checked as it runs
 
 An amount that's out of range is refused as it's read from a form, a list, a backup or the browser's
-storage. A backup is also refused if it repeats an id, a rate or a step. Arithmetic that would
-overflow stops with an error, and never gives a wrong figure.
+storage. A backup is also refused if it repeats an id, a rate or a step. A form or an import
+can't save an entry that's already marked as accepted. Arithmetic that would overflow stops with an
+error, and never gives a wrong figure.
 
 ## Where the brief is silent
 

@@ -124,11 +124,15 @@ pub fn bring_forward() {
 }
 
 pub fn save_entry(id: Int?, entry: Entry) {
+  require entry.accepted.is_empty()
+
   at = @month
   change_shop(it => _ = it.save(at, id, entry))
 }
 
 pub fn add_entries(entries: List<Entry>) {
+  require entries.all(entry => entry.accepted.is_empty())
+
   at = @month
   change_shop(it => it.add(at, entries))
 }

@@ -99,3 +99,13 @@ test "the preview says why there's nothing to add, if every row is left out" {
   tab.type("Rows to import", "{without_tax(header)}\n{without_tax(cables.replace(",18,", ",5,"))}")
   expect tab.texts(css(".verdict p")) == [cables_left_out] and tab.is_disabled("Add these")
 }
+
+test "an imported invoice at an unlisted rate is held until the consultant accepts it" {
+  tab = open_shop()
+  _ = import_lines(tab, [header, "Nashik Wires,27AAAFK0004A1ZE,N/1,07/12/2026,10000,12,,600,600"])
+  expect tab.texts(css("td:last-child"))[2] == "Held back Unlisted rate"
+  expect open_questions(tab).size == 1 and not tab.is_visible("Accepted as they are")
+  expect cash_due(tab) == "₹36,000.00"
+  answer(tab, "Accept as it is: invoice N/1 from Nashik Wires")
+  expect cash_due(tab) == "₹34,800.00" and tab.is_visible("Accepted as they are")
+}
