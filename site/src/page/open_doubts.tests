@@ -109,3 +109,15 @@ test "an imported invoice at an unlisted rate is held until the consultant accep
   answer(tab, "Accept as it is: invoice N/1 from Nashik Wires")
   expect cash_due(tab) == "₹34,800.00" and tab.is_visible("Accepted as they are")
 }
+
+test "an invoice is held if its GSTIN can't be real, though the check character is right" {
+  tab = open_shop()
+  _ = import_lines(tab, [
+    header,
+    "Akash Traders,45AAAFK0001A1ZJ,X/1,08/12/2026,10000,18,1800,,",
+    "Bharat Traders,27AAAF10001A1Z0,Y/1,09/12/2026,10000,18,,900,900",
+  ])
+  expect tab.texts(css("td:last-child"))[2..]
+    == ["Held back No valid GSTIN", "Held back No valid GSTIN"]
+  expect cash_due(tab) == "₹36,000.00"
+}

@@ -69,3 +69,30 @@ test "any one mistyped character is caught" {
     }
   }
 }
+
+test "only a state's code can begin a GSTIN, and it gives that state" {
+  for number in 0..=99 {
+    front = "{number.zero_pad(2)}AAPFU0939F1Z"
+    state = home_state("{front}{Char(check_character(front))}")
+
+    // 25 and 28 are no longer in use.
+    expect (state is not none) == (number is 1..=24 | 26 | 27 | 29..=38)
+    if state is some(found) { expect found.code == number.zero_pad(2) }
+  }
+}
+
+test "each place takes only its own kind of character, even with the right check character" {
+  valid = "27AAPFU0939F1Z"
+  for at in 2..valid.size {
+    for c in alphabet.chars {
+      front = "{valid[..at]}{c}{valid[at + 1..]}"
+      fits = match at {
+        2..=6 | 11 => not c.is_digit()
+        7..=10 => c.is_digit()
+        else => true
+      }
+
+      expect (home_state("{front}{Char(check_character(front))}") is not none) == fits
+    }
+  }
+}
