@@ -121,3 +121,14 @@ test "an invoice is held if its GSTIN can't be real, though the check character 
     == ["Held back No valid GSTIN", "Held back No valid GSTIN"]
   expect cash_due(tab) == "₹36,000.00"
 }
+
+test "tax that's imported under the portal's titles is claimed under its own headings" {
+  tab = open_shop()
+  _ = import_lines(tab, [
+    "{without_tax(header)},Integrated tax,Central tax,State/UT tax",
+    "Nashik Wires,27AAAFK0004A1ZE,N/2,07/12/2026,10000,18,,900.50,899.50",
+  ])
+  expect outcomes(tab)[2] == "Claimed" and cash_due(tab) == "₹34,200.00"
+  tab.click("Worksheet")
+  expect tab.texts(css(".cash-due dd")) == ["₹0.00", "₹17,099.50", "₹17,100.50"]
+}

@@ -1,4 +1,4 @@
-import ./fixtures { purchase, shop_with }
+import ./fixtures { day, local_gstin, purchase, shop_with }
 import ./headings { Amounts }
 import ./money { Rupees }
 
@@ -17,6 +17,71 @@ test "columns are found by the names that the GST portal uses, in any order" {
     "There's no “Category” column, so each is taken to be stock.",
     "There's no “In GSTR-2B” column, so each is taken to be listed.",
   ]
+}
+
+// A cell, and the titles that its column may have. No two cells agree, and none is what a missing
+// column would be taken for. The titles are written out again, to catch a slip in the code's.
+const titled_cells: List<(Text, List<Text>)> = [
+  (
+    "Kaveri",
+    [
+      "Name", "Supplier", "Customer", "Description", "Party", "Supplier name", "Party name",
+      "Trade/Legal name",
+    ],
+  ),
+  (local_gstin, ["GSTIN", "Supplier's GSTIN", "Supplier GSTIN", "GSTIN of supplier"]),
+  ("Goa", ["Sold to", "Place of supply"]),
+  ("N/7", ["Number", "Invoice number", "Invoice no", "Bill no", "Note number", "Note no"]),
+  ("9/12/26", ["Date", "Invoice date", "Note date"]),
+  ("K/3", ["Against invoice", "Original invoice"]),
+  ("Equipment", ["Category"]),
+  ("no", ["In GSTR-2B", "GSTR-2B"]),
+  ("500", ["Taxable value", "Taxable amount"]),
+  ("5", ["Rate", "Tax rate", "GST rate"]),
+  ("1", ["IGST", "Interstate tax", "Integrated tax"]),
+  ("2", ["CGST", "Central tax"]),
+  ("3", ["SGST", "State tax", "State/UT tax", "UTGST"]),
+]
+
+fn entry_in_cells(kind: Kind) -> Entry {
+  tax = Amounts { interstate: 1, central: 2, state: 3 }
+  entry = Entry {
+    id: 0,
+    kind,
+    name: "Kaveri",
+    number: "N/7",
+    date: day("2026-12-09"),
+    value: 500,
+    rate: 5,
+    tax,
+  }
+
+  match kind {
+    :sale => Entry { ..entry, number: "", date: day("2026-12-31"), destination: :goa }
+    :purchase => Entry { ..entry, gstin: local_gstin, category: :equipment, is_in_statement: false }
+    :customer_note => Entry { ..entry, destination: :goa }
+    :supplier_note => Entry { ..entry, gstin: local_gstin, against: "K/3" }
+  }
+}
+
+test "each column goes to its own field, by any of its names" {
+  kind = each(Kind.all)
+  expect titled_cells.sum(it => it.1.size) == Field.all.sum(it => column_names(it).size)
+  for at, (_, names) in titled_cells {
+    for name in names {
+      var titles = titled_cells.map(it => it.1[0])
+      titles[at] = name
+      text = "{titles.join(",")}\n{titled_cells.map(it => it.0).join(",")}"
+      entries = read_batch(text, kind, shop_with([]), 0).entries
+
+      // A note's own number and date can't come from its invoice's columns.
+      if kind.is_note() and name.starts_with("Invoice") {
+        expect entries == []
+      } else {
+        expect entries == [entry_in_cells(kind)]
+      }
+    }
+  }
 }
 
 test "pasted cells are read, and without tax columns the tax comes from the rate" {
