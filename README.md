@@ -133,7 +133,8 @@ error, and never gives a wrong figure.
 - **A lookalike** shares one of these with a counted or blocked entry: its supplier, number and
   financial year; its number, taxable value and rate; or its supplier, day, taxable value and rate.
   A number's punctuation and leading zeros are ignored. It may be a different invoice, so it's held
-  and not dropped. Once it's accepted, later entries are compared with it too.
+  and not dropped. Once it's accepted, later entries are compared with it too. They're also still
+  compared with an entry whose place a later copy has taken for its tax.
 - **A bill with several rates** is entered once, with its totals and the rate "mixed".
 - **Interstate credit is shared** between central and state tax so as to save cash, unless that's
   turned off. The rules can be set to what the law forbids. The page warns if central and state

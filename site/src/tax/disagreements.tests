@@ -70,6 +70,12 @@ test "of two lookalikes the first is claimed, whatever tax they and their copies
   expect outcomes(entries)[1] == :held
 }
 
+test "a lookalike stays held when a smaller copy takes the place of the entry that it's like" {
+  first = sized(each(purchase(), customer_note()), 2)
+  expect outcomes([first, Entry { ..first, number: "N/9" }, sized(first, 1)])
+    == [:duplicate, :held, :counted]
+}
+
 test "a note's larger copy is only a repeat if it would have to wait, and the smaller needn't" {
   unreported = Entry { ..sized(purchase("K/2"), 5), is_in_statement: false }
   notes = [supplier_note("K/1"), sized(supplier_note("K/2"), 2)]

@@ -415,8 +415,18 @@ fn Register.record(edit self, line: Line, context: Context) {
       == ((old @counted).has(key) or (line.is_counted() and key == line.entry.key()))
   }
 
-  if line.outcome == :duplicate { return }
   twin = Twin { entry: line.entry, month: context.month }
+  if line.outcome == :duplicate {
+    // This may yet prove to be the right copy, so what looks like it is still in doubt.
+    if @is_displaced(line.entry, context) {
+      for likeness in likenesses(line.entry, context) {
+        _ = @likenesses.get_or_insert(likeness, twin)
+      }
+    }
+
+    return
+  }
+
   if line.entry.kind == :purchase {
     name = reference(line.entry.gstin, line.entry.number, financial_year(line.entry.date))
     @invoices[name] = standing_after(@invoices.get(name), line.outcome, twin)
@@ -429,6 +439,15 @@ fn Register.record(edit self, line: Line, context: Context) {
 
   @counted[line.entry.key()] = twin
   for likeness in likenesses(line.entry, context) { @likenesses[likeness] = twin }
+}
+
+// The entry is sound, but the month has counted a later copy, for saving less tax.
+fn Register.is_displaced(self, entry: Entry, context: Context) -> Bool {
+  other = @counted.get(entry.key()) else return false
+  other.month == context.month
+    and other.entry.id > entry.id
+    and tax_saved(other.entry, context) < tax_saved(entry, context)
+    and not is_held(entry, open_doubts(entry, context.doubts(entry)))
 }
 
 // Lookalikes such as K/1 and K-1 share a standing. A month that refuses one and holds the other
