@@ -12,13 +12,15 @@ are experimental, and has been tried only in Chromium. Its rules are samples, an
     stet prove          # proves the claims
     stet release        # writes the site to site/dist
 
-## Open questions for the owner
+## Limits
 
-The brief doesn't settle these. In each, the return can come out too low.
+In these, the return can come out too low.
 
-3. **Should accepting a lookalike cover just the entry that the question named?** It covers any, so
-   an accepted invoice stays claimed if a blocked lookalike of it is entered later, with no question
-   about the pair. Tying it to one entry would add to what's saved.
+- **Accepting a lookalike covers any entry,** and not just the one that the question named. So an
+  accepted invoice stays claimed if a blocked lookalike of it is entered later, with no question
+  about the pair.
+- **A lookalike of a held invoice is claimed** if it's sound, since it may be the corrected bill.
+  That's so even if an import took its tax from the rate. The held one is still asked about.
 
 ## Using it
 
@@ -59,12 +61,11 @@ says so.
 If an import has no "In GSTR-2B" column, and a row repeats an invoice whose copies in this and
 earlier months all have that box cleared, the row's box is cleared too. So is that of a row which
 looks like such an invoice. The preview says how many rows that applies to. An imported "yes", a
-typed copy with its box ticked, or "It's in GSTR-2B now" releases the invoice. Otherwise a lookalike
-of a held invoice is claimed, since it may be the corrected bill.
+typed copy with its box ticked, or "It's in GSTR-2B now" releases the invoice.
 
-Tax that's only taken from the rate corrects nothing. If an import has no tax columns, a purchase row
-is left out if this or an earlier month has a copy whose tax differs from it under any heading. The
-preview names those rows, and the rest can be added.
+Tax that's only taken from the rate corrects nothing. If an import has no tax columns, a purchase
+row is left out if this or an earlier month has a copy whose tax differs from it under any heading.
+The preview names those rows, and the rest can be added.
 
 The preview also counts the rows that may have been entered already. That's each one that repeats an
 entry in any of the shop's months, whichever copy ends up counted, as well as the lookalikes and the
@@ -85,6 +86,7 @@ without a panic, is only tested. The files are in site/src/tax.
 | The totals of sales, purchases and both kinds of note are those of the lines that are counted, each for the figure that "Doubts err toward paying" gives below. Every sale is counted, and for no less than was billed. | | worksheet, checks, faults |
 | An entry's doubts about its heading, rate, amounts, date, category and GSTR-2B are just those that it has and that haven't been accepted, unless it's "Entered twice". They're compared with a second statement of each rule. | Telling a valid GSTIN and its state is only tested. | checks, faults, register |
 | An invoice that isn't "Entered twice" is claimed just if it has no open doubt, and for the tax that was billed. So none that's claimed is blocked, late, early, under the wrong heading, from a GSTIN that was found invalid, or out of GSTR-2B while the rules ask for that. | Finding lookalikes is only tested. So is that one "Entered twice" really has another copy on file, and which copy is claimed. | register, worksheet |
+| A customer's note that isn't "Entered twice" is counted just if its only open doubts are about its heading or its amounts. So none at an unlisted rate is counted until that's accepted. | Bringing it forward is only tested. | register, worksheet |
 | An invoice is never claimed twice, and a credit note is never counted twice, in one month or in two. Nothing is shown as held back or waiting once a copy of it has been counted. | A lookalike isn't a copy, so this says nothing about one. | register, worksheet |
 | Two entries of a kind are the same document if their GSTINs and numbers differ only in spaces or capitals, and they're dated in one financial year. They aren't if a letter, a digit, a punctuation mark or that year differs. | It covers ASCII's letters, digits and punctuation, and tabs, Unicode's spaces and the common invisible marks. Every other character is tested for whether it's dropped. | entries, identity |
 | A month never claims an invoice that it also has in a category that its rules block. If an earlier month has it in such a category, it's claimed only if the copy that's claimed is marked as accepted for that. | | worksheet, copies |
@@ -92,7 +94,7 @@ without a panic, is only tested. The files are in site/src/tax.
 | A month's worksheet depends only on the shop's details and on the months up to it. Adding, changing, deleting or accepting an entry in a month, even a note that has waited, leaves the other months' entries as they are. So does starting or removing a month. | That ticking a box, changing the rules and bringing entries forward leave earlier months alone is only tested. | worksheet, shop |
 | An import with no "In GSTR-2B" column never ticks the box of an invoice whose copies so far all have it cleared. | Finding that column, reading it if it's there, and clearing a lookalike's box are only tested. | importing, copies |
 | An import with no tax columns never has an invoice whose tax differs from that of a copy in this or an earlier month. | Finding those columns, and that the other rows come in, are only tested. | importing, copies |
-| Nothing that's typed or imported comes in accepted. Saving, adding or deleting such entries, ticking a box, starting a month and bringing entries forward accept nothing new, and a changed entry keeps no acceptance. | That the page passes on just what was read is only tested. Undo and backups bring back what they hold, and no claim would stop new code from writing the field itself. | drafts, importing, shop, worksheet |
+| Nothing that's typed or imported comes in accepted. Saving, adding or deleting such entries, ticking a box, starting a month and bringing entries forward accept nothing new, and a changed entry keeps no acceptance. | That the page passes on no acceptance is checked on every call, and that it passes on just what was read is only tested. Undo and backups bring back what they hold, and no claim would stop new code from writing the field itself. | drafts, importing, shop, worksheet |
 
 The compiler also checks three claims in site/src/app.stet. The page's code never uses the network.
 Only the views that have "Accept as it is" and "Ask again" can reach `Shop.set_accepted`. And a file's
@@ -102,11 +104,12 @@ text is read only by `read_one`, which turns away several files at once.
 
 Besides the middle column above:
 
-- Which of an invoice's copies is claimed, held or refused, which month a credit note counts in, and
-  what's brought forward. These are compared with simple models over generated months and sessions.
+- Which of an invoice's or a note's copies is counted, held or refused, which month a credit note
+  counts in, and what's brought forward. These are compared with simple models over generated months
+  and sessions.
 - Finding lookalikes, which is compared with a model that tries every pair.
-- That the sample order leaves the least cash that the law allows, which is compared with a search of
-  every way to divide small amounts.
+- That the sample order leaves the least cash that the law allows, which is compared with a search
+  of every way to divide small amounts.
 - That no two entries get the same id.
 - Reading what's typed or imported, the preview, the questions, saving, and all that's drawn. Page
   tests compare the sample's figures with ones worked by hand, and generated downloads and backups
@@ -144,15 +147,16 @@ error, and never gives a wrong figure.
   the rest is added to the tax due. Notes to customers beyond the month's tax are carried forward
   under the same heading.
 - **A note that has waited** is listed in every later month, with the month that it came from, until
-  it's counted. It's left off the list while its invoice is "Not claimable". If a month has no copy of
-  the held invoice, a question asks which invoice the note is for. That can't be accepted, so it's
-  settled by changing or deleting the note, or entering the invoice. If copies of a note name
+  it's counted. It's left off the list while its invoice is "Not claimable". If a month has no copy
+  of the held invoice, a question asks which invoice the note is for. That can't be accepted, so
+  it's settled by changing or deleting the note, or entering the invoice. If copies of a note name
   different invoices, each waits until one is counted.
 - **Changing or deleting such a note** holds from the month in which that's done. A changed note
   moves to that month, and so does one whose doubt is accepted. Any repeat of it is judged again
   there. Its own month still lists it as it was, and names the later one. Removing the later month
   gives it back, and so does changing it in its own. If an earlier month claims its invoice after
-  all, that month counts the note as it was.
+  all, that month counts the note as it was. The changed one is then "Entered twice", unless it was
+  given another number or GSTIN, and so counts as well.
 - **A new month** starts with a copy of the last one's rules and of its held entries. An earlier
   month isn't locked, and a change to it alters those that follow, as the page warns. If it holds an
   entry that the next month has no copy of, it says so, and offers to bring that forward.
