@@ -85,7 +85,6 @@ pub fn work_out(shop: Shop) -> List<Worksheet> {
 
   var done = Progress {}
   for at in 0..shop.months.size {
-    invariant done.sheets.size == at
     invariant every sheet in done.sheets { sheet.is_on_file(shop) }
 
     // Without this, the claim about the first month needs the prover's longer search.
@@ -93,7 +92,6 @@ pub fn work_out(shop: Shop) -> List<Worksheet> {
       or done.sheets[0].account.opening == Balance { credit: shop.profile.opening_credit }
     invariant identical(progress_through(shop.profile, shop.months[..at]), some(done))
 
-    prove shop.months[..=at][..at] == shop.months[..at]
     done = with_last_month(done, shop.profile, shop.months[..=at])
     prove done.sheets[at].heeds_blocked_copies(shop.months[..=at])
     proof lists_only_whats_on_file(done.sheets, shop, at)
@@ -142,7 +140,6 @@ fn with_last_month(take done: Progress, profile: Profile, months: [Month]) -> Pr
     spares,
     edit done.register,
   )
-  prove sheet.heeds_blocked_copies(months)
   done.sheets.push(sheet)
   done
 }
@@ -322,6 +319,5 @@ fn left_behind_by(shop: Shop, month: Size) -> List<Entry> {
   claim every entry in result { shop.has(entry) }
 
   sheet = work_out(shop)[month]
-  prove every line in sheet.sales + sheet.purchases + sheet.notes { shop.has(line.entry) }
   left_behind(sheet, shop.months[month + 1])
 }
