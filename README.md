@@ -29,8 +29,9 @@ The first visit opens a made-up shop whose month has the usual slips in it.
 1. **Add a shop,** with its GSTIN and its opening credit.
 2. Type in its **Sales, Purchases and Credit notes,** or import them from pasted cells or a CSV
    file. The form shows what will become of an entry before it's saved.
-3. Copy the **Questions** into a message, and settle each as its answer comes.
-4. Print or download the **Worksheet,** and **start the next month.**
+3. Import the month's **GSTR-2B,** to have the purchases matched with it.
+4. Copy the **Questions** into a message, and settle each as its answer comes.
+5. Print or download the **Worksheet,** and **start the next month.**
 
 **Rules** has which credit may pay which tax and in what order, the rates, the blocked categories
 and the other checks. The last 50 changes can be undone until the page is reloaded or another tab
@@ -70,6 +71,53 @@ The preview names those rows, and the rest can be added.
 The preview also counts the rows that may have been entered already. That's each one that repeats an
 entry in any of the shop's months, whichever copy ends up counted, as well as the lookalikes and the
 repeats within the list.
+
+A purchase list may have a row for each rate of one bill. The preview names such bills, and offers
+to add each into one "mixed" invoice, which is off at first. All of a bill's rows must agree in
+date, category and GSTR-2B box, and have different listed rates, each fitting its tax. The rules
+above about missing columns then apply to the invoice that they add up to.
+
+## Matching with GSTR-2B
+
+**The statement.** A month takes one, pasted or from a CSV file. Importing again replaces it, and it
+can be removed. GSTR-2B's credit notes and amendments aren't read.
+
+- It needs columns for GSTIN, number, date, taxable value and all three taxes, by the names that
+  imports know. The supplier's name is optional. Titles may take two lines, where the lower wins.
+- Lines above the titles are skipped, as are rows with neither GSTIN nor number. What isn't shaped
+  like a GSTIN, such as "Total", isn't one. A row with just one of the two is unreadable.
+- Rows that would be copies of one invoice are added into one record, with the first one's date. A
+  row that repeats another in every cell counts once.
+- A record is unavailable if any of its rows has "No" under "ITC Availability", or "Yes" under
+  "Supply Attract Reverse Charge". Those cells may be blank, and otherwise must say yes or no.
+- A statement may be empty. An unreadable row refuses it all, and is named.
+
+**Matching.** From the first month with a statement onward, wherever the rules ask for GSTR-2B,
+statements decide, and the boxes are ignored. An invoice is matched, as copies are, with its record
+in the latest statement that has one, up to this month.
+
+- With no record, or an unavailable one, it's held back. Neither can be accepted. If the month has
+  no statement yet, one notice replaces the questions about missing records.
+- If its tax differs from the record's under any heading by more than the rules allow for rounding,
+  it's held back until that's accepted. Importing another statement doesn't take that back.
+- An invoice that's claimed counts for the lesser of the two figures under each heading. The
+  worksheet shows the rest as "More than GSTR-2B has".
+- Every other rule still applies, and held invoices are brought forward. Of two doubtful copies, one
+  whose only doubts are about its record is held before one with a fault of its own.
+
+**Not in the books.** That's a record of which this and earlier months have no copy. It earns
+nothing, and stays listed in later months until it's entered. Its own month asks for the bill, even
+if the rules don't ask for GSTR-2B.
+
+Such a record may be an invoice that's held for having none. If they share a GSTIN and financial
+year, and either their date and taxable value, or their number apart from punctuation and leading
+zeros, one question names both, even in a month with no statement yet. It offers to give the invoice
+that record's number, which is a change like any other. Of several such records, it names the first
+in the oldest statement.
+
+The tab and the download list the month's records, after any earlier ones that aren't in the books,
+and say what became of each one's invoice. They total each outcome by heading, in the records' own
+figures. What an earlier month claimed names that month, and has a total of its own.
 
 ## What's proved
 
@@ -130,9 +178,9 @@ error, and never gives a wrong figure.
   that's dated after the month is held until its own. A customer's note at an unlisted rate is held,
   and brought forward, until it's corrected or accepted. A sale or a supplier's note at such a rate
   is counted while it's asked about.
-- **The consultant may accept** an odd amount, uneven halves, an unlisted rate, a lookalike, an
-  invoice that an earlier month has in a blocked category, or a note whose invoice isn't on file,
-  until the entry is next changed. Nothing else can be overruled.
+- **The consultant may accept** an odd amount, uneven halves, an unlisted rate, a lookalike, tax
+  that differs from its record's, an invoice that an earlier month has in a blocked category, or a
+  note whose invoice isn't on file, until the entry is next changed. Nothing else can be overruled.
 - **A lookalike** shares one of these with a counted or blocked entry: its supplier, number and
   financial year; its number, taxable value and rate; or its supplier, day, taxable value and rate.
   A number's punctuation and leading zeros are ignored. It may be a different invoice, so it's held
@@ -160,8 +208,9 @@ error, and never gives a wrong figure.
 - **A new month** starts with a copy of the last one's rules and of its held entries. An earlier
   month isn't locked, and a change to it alters those that follow, as the page warns. If it holds an
   entry that the next month has no copy of, it says so, and offers to bring that forward.
-- **GSTR-2B isn't fetched.** An invoice is taken to be in it unless its box is cleared, or its cell
-  in an imported "In GSTR-2B" column is blank or says no, or it's imported again as described above.
+- **GSTR-2B isn't fetched.** Until a shop has a statement, an invoice is taken to be in it unless
+  its box is cleared, or its cell in an imported "In GSTR-2B" column is blank or says no, or it's
+  imported again as described above.
 
 It doesn't cover reverse charge, exports, cess, interest, late fees, composition or quarterly
 filing, or rule 86B's minimum in cash. Union territory tax is treated as state tax. Nothing is
