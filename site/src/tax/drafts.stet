@@ -97,7 +97,7 @@ pub fn EntryDraft.tax_by_rate(self, context: Context) -> Amounts? {
   supply.split(tax_on(try read_amount(@trimmed(:value)), try read_rate(@trimmed(:rate))))
 }
 
-fn EntryDraft.problem(self, field: Field) -> Text? {
+pub fn EntryDraft.problem(self, field: Field) -> Text? {
   if not has_field(@kind, field) { return none }
   text = @trimmed(field)
   match field {
@@ -152,7 +152,7 @@ fn read_category(text: Str) -> Category? {
   )
 }
 
-fn read_answer(text: Str) -> Bool? {
+pub fn read_answer(text: Str) -> Bool? {
   match text.lower_ascii() {
     "" | "yes" | "y" | "true" => true
     "no" | "n" | "false" => false

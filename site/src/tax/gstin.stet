@@ -22,6 +22,8 @@ pub fn home_state(typed: Str) -> State? {
   State.all.first_where(state => text.starts_with(state.code))
 }
 
+pub fn is_shaped_like_one(typed: Str) -> Bool { has_shape(tidy(typed)) }
+
 fn has_shape(text: Str) -> Bool {
   if text.size != shape.size { return false }
   for at, c in text.bytes {

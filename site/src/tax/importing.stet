@@ -20,7 +20,7 @@ pub data Batch {
 
 // The first name is the one that the page suggests, and the rest are those that other software
 // uses.
-fn column_names(field: Field) -> List<Text> {
+pub fn column_names(field: Field) -> List<Text> {
   match field {
     :name => [
       "Name", "Supplier", "Customer", "Description", "Party", "Supplier name", "Party name",
@@ -54,7 +54,7 @@ fn field_named(title: Str, kind: Kind) -> Field? {
 }
 
 // Keeps just the letters and digits, so that "Rate (%)" is "rate".
-fn bare(title: Str) -> Text {
+pub fn bare(title: Str) -> Text {
   var kept = ""
   for c in title.lower_ascii().chars {
     if c is 'a'..='z' | '0'..='9' { kept.push_char(c) }
@@ -108,16 +108,8 @@ fn read_rows(edit reader: csv.Reader, kind: Kind, shop: Shop, month: Size) -> Ba
 
     if reader.row.all(cell => cell.is_blank()) { continue }
 
-    // A spreadsheet doesn't escape a ditto mark, so two of them quote the rows in between.
-    if reader.row.any(cell => cell.has('\t') and (cell.has('\n') or cell.has('\r'))) {
-      batch.problems.push(
-        "Line {reader.line} runs on into the next, since a cell begins with a \". Take that mark out."
-      )
-      continue
-    }
-
-    if reader.row.size > columns.size {
-      batch.problems.push("Line {reader.line} has more cells than the first line.")
+    if row_problem(reader.row, reader.line, columns.size, "the first line") is some(problem) {
+      batch.problems.push(problem)
       continue
     }
 
@@ -125,7 +117,7 @@ fn read_rows(edit reader: csv.Reader, kind: Kind, shop: Shop, month: Size) -> Ba
       :readable(entry) => batch.entries.push(entry)
       :unreadable(problems) => for problem in problems {
         batch.problems.push(
-          "Line {reader.line}, {column_names(problem.field)[0]}: {problem.message}"
+          cell_problem(reader.line, column_names(problem.field)[0], problem.message)
         )
       }
     }
@@ -143,6 +135,20 @@ fn read_rows(edit reader: csv.Reader, kind: Kind, shop: Shop, month: Size) -> Ba
 
   batch.remarks = remarks(titles, columns, kind, batch.kept_unreported)
   batch
+}
+
+// Says why a row's cells may not be under the right titles.
+pub fn row_problem(cells: [Text], line: Int, width: Size, titles: Str) -> Text? {
+  // A spreadsheet doesn't escape a ditto mark, so two of them quote the rows in between.
+  if cells.any(cell => cell.has('\t') and (cell.has('\n') or cell.has('\r'))) {
+    return "Line {line} runs on into the next, since a cell begins with a \". Take that mark out."
+  }
+
+  if cells.size > width { "Line {line} has more cells than {titles}." } else { none }
+}
+
+pub fn cell_problem(line: Int, column: Str, message: Str) -> Text {
+  "Line {line}, {column}: {message}"
 }
 
 // Tax that's only taken from the rate corrects nothing. This returns the rows that agree with their
