@@ -1,16 +1,35 @@
 // Checks one entry on its own, and says what tax it counts for.
 import time { YearMonth }
 import ./entries { Doubt, Entry, Kind }
-import ./faults { counts_for, has_fault, true_supply }
+import ./faults { counts_for, has_fault, has_record_fault, true_supply }
 import ./gstin
-import ./headings { Amounts, Supply }
+import ./headings { Amounts, Heading, Supply }
 import ./identity { financial_year }
 import ./money { Amount, tax_on }
 import ./rules { Rules }
+import ./statement { Record }
 import ./states { State }
 
+// Which of the months so far have a GSTR-2B statement.
+pub type Statements = none_yet | only_earlier | this_month
+
 // The return that an entry is being checked for.
-pub data Context { shop_gstin: Text, home: State, month: YearMonth, rules: Rules }
+pub data Context {
+  shop_gstin: Text,
+  home: State,
+  month: YearMonth,
+  rules: Rules,
+  statements: Statements = :none_yet,
+}
+
+// Whether invoices go by their records, and not by their boxes.
+pub fn Context.do_statements_decide(self) -> Bool {
+  @rules.needs_statement and @statements != :none_yet
+}
+
+pub fn Context.awaits_statement(self) -> Bool {
+  @rules.needs_statement and @statements == :only_earlier
+}
 
 // Returns the other party's state, or none for a supplier who has no valid GSTIN of their own.
 pub fn Context.other_state(self, entry: Entry) -> State? {
@@ -55,13 +74,34 @@ pub fn Context.raises(self, entry: Entry, doubt: Doubt) -> Bool {
     :bad_gstin => @supply(entry) is none
     :wrong_heading => @supply(entry) is some(supply) and not entry.tax.suits(supply)
     :too_early => entry.kind != :sale and entry.date.year_month() > @month
-    :not_in_statement => is_purchase and @rules.needs_statement and not entry.is_in_statement
+    :not_in_statement => is_purchase
+      and @rules.needs_statement
+      and @statements == :none_yet
+      and not entry.is_in_statement
     :uneven_halves => @supply(entry) == :local and @differ(entry.tax.central, entry.tax.state)
     :wrong_amount => @differ(entry.tax.total(), @expected_tax(entry))
     :unknown_rate => entry.rate is some(rate) and not @rules.rates.has(rate)
     // These take other entries to find, which is the register's job.
     :duplicate | :blocked_earlier | :lookalike | :unknown_invoice | :missing_invoice => false
+    :no_record | :unavailable | :unlike_record => false  // See `record_doubts`.
   }
+}
+
+// Returns the doubts that come of comparing an invoice with its record in GSTR-2B.
+pub fn Context.record_doubts(self, entry: Entry, record: read Record?) -> List<Doubt> {
+  claim every doubt: Doubt {
+    result.has(doubt) == has_record_fault(entry, record, doubt, self)
+  }
+
+  if entry.kind != :purchase or not @do_statements_decide() { return [] }
+  reported = record else return [:no_record]
+  var found = List<Doubt>()
+  if not reported.is_available { found.push(:unavailable) }
+  if Heading.all.any(it => @differ(entry.tax.under(it), reported.tax.under(it))) {
+    found.push(:unlike_record)
+  }
+
+  found
 }
 
 // Of a bill with several rates, all that's known is that its tax can't be above the highest one's.
@@ -89,8 +129,8 @@ pub table holds_back(kind: Kind, doubt: Doubt) -> Bool {
   _              | _          => false
 }
 
-// Returns the tax that an entry adds to the return if it's counted. A purchase is claimed just as
-// it was billed, and anything else is moved to the right headings.
+// Returns the tax that an entry adds to the return if it's counted, unless a record limits that. A
+// purchase is claimed as it was billed, and anything else is moved to the right headings.
 pub fn Context.tax_to_count(self, entry: Entry) -> Amounts {
   claim counts_for(entry, result, self)
   claim if entry.kind == :purchase { result == entry.tax }

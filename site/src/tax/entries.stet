@@ -25,7 +25,7 @@ pub table Category | label: Str {
 }
 
 // Something about an entry that needs an answer. The consultant may overrule only those that are a
-// matter of judgment.
+// matter of judgment. `not_in_statement` goes by an invoice's box, and `no_record` by statements.
 pub table Doubt    | label: Str                    | can_be_accepted: Bool {
   duplicate        | "Entered twice"               | false
   blocked          | "Blocked category"            | false
@@ -34,6 +34,9 @@ pub table Doubt    | label: Str                    | can_be_accepted: Bool {
   wrong_heading    | "Wrong heading"               | false
   too_early        | "Dated after this month"      | false
   not_in_statement | "Not in GSTR-2B"              | false
+  no_record        | "Not in GSTR-2B"              | false
+  unavailable      | "Unavailable in GSTR-2B"      | false
+  unlike_record    | "Differs from GSTR-2B"        | true
   blocked_earlier  | "Blocked in an earlier month" | true
   uneven_halves    | "Uneven halves"               | true
   wrong_amount     | "Tax doesn't match rate"      | true
@@ -41,6 +44,10 @@ pub table Doubt    | label: Str                    | can_be_accepted: Bool {
   lookalike        | "Looks like another"          | true
   unknown_invoice  | "Invoice not on file"         | true
   missing_invoice  | "Invoice not in this month"   | false
+}
+
+pub fn Doubt.is_about_gstr2b(self) -> Bool {
+  self is :not_in_statement | :no_record | :unavailable | :unlike_record
 }
 
 pub data Entry {

@@ -4,8 +4,9 @@
 import ./checks { Context }
 import ./entries { Doubt, Entry }
 import ./gstin
-import ./headings { Amounts, Supply }
+import ./headings { Amounts, Heading, Supply }
 import ./money { Rate }
+import ./statement { Record }
 
 pub spec fn has_fault(entry: Entry, doubt: Doubt, context: Context) -> Bool {
   opaque
@@ -17,12 +18,47 @@ pub spec fn has_fault(entry: Entry, doubt: Doubt, context: Context) -> Bool {
     :bad_gstin => supply is none
     :wrong_heading => not is_under_right_headings(entry.tax, supply)
     :not_in_statement =>
-      entry.kind == :purchase and rules.needs_statement and not entry.is_in_statement
+      entry.kind == :purchase and goes_by_boxes(context) and not entry.is_in_statement
     :uneven_halves => supply == :local
       and (entry.tax.central.units - entry.tax.state.units).abs() > rules.tolerance.units
     :wrong_amount => is_overbilled(entry, context) or is_underbilled(entry, context)
     :unknown_rate => entry.rate is some(rate) and not rules.rates.has(rate)
     :duplicate | :blocked_earlier | :lookalike | :unknown_invoice | :missing_invoice => false
+    :no_record | :unavailable | :unlike_record => false
+  }
+}
+
+pub spec fn goes_by_boxes(context: Context) -> Bool {
+  context.rules.needs_statement and context.statements is :none_yet
+}
+
+pub spec fn goes_by_record(entry: Entry, context: Context) -> Bool {
+  entry.kind == :purchase
+    and context.rules.needs_statement
+    and context.statements is :only_earlier | :this_month
+}
+
+pub spec fn has_record_fault(
+  entry: Entry,
+  record: Record?,
+  doubt: Doubt,
+  context: Context,
+) -> Bool {
+  goes_by_record(entry, context) and match doubt {
+    :no_record => record is none
+    :unavailable => record is some(it) and not it.is_available
+    :unlike_record => record is some(it) and any heading: Heading {
+      (entry.tax.under(heading).units - it.tax.under(heading).units).abs()
+        > context.rules.tolerance.units
+    }
+    else => false
+  }
+}
+
+// Under each heading, this is the lesser of what was billed and what was reported.
+pub spec fn is_the_lesser(tax: Amounts, entry: Entry, record: Record) -> Bool {
+  every heading: Heading {
+    tax.under(heading) == min(entry.tax.under(heading), record.tax.under(heading))
   }
 }
 
@@ -30,7 +66,7 @@ pub spec fn has_fault(entry: Entry, doubt: Doubt, context: Context) -> Bool {
 pub spec fn is_overruled(entry: Entry, doubt: Doubt) -> Bool {
   entry.accepted.has(doubt)
     and doubt is :wrong_amount | :uneven_halves | :unknown_rate | :lookalike | :blocked_earlier
-      | :unknown_invoice
+      | :unknown_invoice | :unlike_record
 }
 
 pub spec fn has_open_fault(entry: Entry, doubt: Doubt, context: Context) -> Bool {
@@ -89,9 +125,10 @@ spec fn is_underbilled(entry: Entry, context: Context) -> Bool {
     and paise(entry.tax) < paise_at(rate, entry) - context.rules.tolerance.units
 }
 
-// What an entry adds to the return. An invoice counts as it was billed, and so does anything else
-// that has no open fault in its tax. Otherwise the tax goes under the right headings, and where it
-// doesn't match the rate, it's whichever figure can't leave the shop's tax underpaid.
+// What an entry adds to the return, unless a record limits that. An invoice counts as it was
+// billed, and so does anything else that has no open fault in its tax. Otherwise the tax goes under
+// the right headings, and where it doesn't match the rate, it's whichever figure can't leave the
+// shop's tax underpaid.
 pub spec fn counts_for(entry: Entry, tax: Amounts, context: Context) -> Bool {
   opaque
   supply = true_supply(entry, context)

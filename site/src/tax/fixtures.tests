@@ -5,6 +5,7 @@ import ./entries { Entry }
 import ./headings { Amounts }
 import ./rules { sample_rules }
 import ./shop { Profile, Shop }
+import ./statement { Record }
 
 pub const shop_gstin = "29ABCPL1234F1Z0"
 pub const local_gstin = "29AAGCB7383J1Z4"
@@ -45,6 +46,19 @@ pub fn supplier_note(against: Str = "K/1") -> Entry {
     against,
     value: 100,
     tax: Amounts { central: 9, state: 9 },
+  }
+}
+
+// The invoice, as a statement that agrees with it would have it.
+pub fn reported(invoice: Entry = purchase()) -> Record {
+  Record {
+    name: invoice.name,
+    gstin: invoice.gstin,
+    number: invoice.number,
+    date: invoice.date,
+    value: invoice.value,
+    tax: invoice.tax,
+    is_available: true,
   }
 }
 

@@ -72,6 +72,18 @@ pub fn Amounts.beyond(self, other: Amounts) -> Amounts {
   }
 }
 
+pub fn Amounts.at_most(self, limit: Amounts) -> Amounts {
+  claim every heading: Heading {
+    result.under(heading) == min(@under(heading), limit.under(heading))
+  }
+
+  Amounts {
+    interstate: min(@interstate, limit.interstate),
+    central: min(@central, limit.central),
+    state: min(@state, limit.state),
+  }
+}
+
 // Whether all of this tax is under the headings that such a supply is charged under.
 pub fn Amounts.suits(self, supply: Supply) -> Bool {
   match supply {

@@ -2,6 +2,7 @@
 import ./calendar { month_title, short_date }
 import ./checks { Context }
 import ./entries { Doubt, Entry }
+import ./headings { Heading }
 import ./money { percent, rupees }
 import ./register { Line, Twin }
 import ./worksheet { Worksheet }
@@ -64,8 +65,12 @@ fn ask(doubt: Doubt, line: Line, context: Context) -> Text {
     :bad_gstin if entry.gstin.is_blank() => "It has no GSTIN. What is the supplier's GSTIN?"
     :bad_gstin => "“{entry.gstin}” can't be the supplier's GSTIN. What is printed on the bill?"
     :wrong_heading => ask_heading(line, context)
-    :not_in_statement =>
+    :no_record if context.awaits_statement() =>
+      "No earlier GSTR-2B statement has it, and {month_title(context.month)} has none yet."
+    :not_in_statement | :no_record =>
       "It isn't in your GSTR-2B statement. Can you ask the supplier to report it?"
+    :unavailable => "GSTR-2B has it, but its credit is unavailable or under reverse charge. Can you ask the supplier whether that's right?"
+    :unlike_record => ask_record(line)
     :uneven_halves => "Central tax is {rupees(entry.tax.central)} and state tax is {rupees(entry.tax.state)}, but they should be equal. What does the bill say?"
     :wrong_amount => ask_amount(entry, context)
     :unknown_rate => "{entry.rate_text()} isn't one of the listed rates. Is that the right rate?"
@@ -79,6 +84,16 @@ fn ask(doubt: Doubt, line: Line, context: Context) -> Text {
 fn ask_amount(entry: Entry, context: Context) -> Text {
   rate = entry.rate.map(percent) else "The highest listed rate"
   "{rate} of {rupees(entry.value)} is {rupees(context.expected_tax(entry))}, but the tax billed is {rupees(entry.tax.total())}. Which is right?"
+}
+
+fn ask_record(line: Line) -> Text {
+  (billed, reported) = (line.entry.tax, line.record?.tax else panic("only a record can differ"))
+  differences = Heading.all
+    .filter(it => billed.under(it) != reported.under(it))
+    .map(
+      it => "{it.label} tax is {rupees(billed.under(it))} on the bill, and {rupees(reported.under(it))} in GSTR-2B."
+    )
+  "{differences.join(" ")} Which is right?"
 }
 
 fn ask_heading(line: Line, context: Context) -> Text {

@@ -3,11 +3,15 @@
 import time { YearMonth }
 import ./checks { Context, holds_back }
 import ./entries { Doubt, Entry, EntryKey }
-import ./faults { counts_for, has_open_fault, is_overruled, most_paise_due, paise, true_supply }
+import ./faults {
+  counts_for, goes_by_boxes, goes_by_record, has_open_fault, has_record_fault, is_overruled,
+  is_the_lesser, most_paise_due, paise, true_supply,
+}
 import ./gstin
 import ./headings { Amounts, Supply }
 import ./identity { financial_year, outline, spellings }
 import ./money { Rupees }
+import ./statement { Record }
 
 pub type Outcome =
   | counted
@@ -24,10 +28,11 @@ pub data Line {
   entry: Entry,
   outcome: Outcome,
   supply: Supply?,
-  tax: Amounts,         // What it counts for, if it's counted.
+  tax: Amounts,         // What it counts for. An invoice that isn't claimed has what was billed.
   doubts: List<Doubt>,  // Those that haven't been accepted.
   twin: Twin?,          // The entry that it repeats or looks like.
   blocked_copy: Twin?,  // The invoice's copy in a blocked category, which may be this one.
+  record: Record?,      // The invoice's record in GSTR-2B, if statements decide and have one.
 }
 
 pub fn Line.is_counted(self) -> Bool { @outcome == :counted }
@@ -51,12 +56,14 @@ pub spec fn is_filed_by_key(twins: Map<EntryKey, Twin>) -> Bool {
 
 pub fn Register.new() -> Register { Register {} }
 
-// Reviews one month's entries, and returns a line for each. Only invoices have `blocked_copies`.
+// Reviews one month's entries, and returns a line for each. Only invoices have `blocked_copies` and
+// `records`.
 pub fn Register.review(
   edit self,
   entries: [Entry],
   context: Context,
   blocked_copies: Map<EntryKey, Twin> = Map(),
+  records: Map<EntryKey, Record> = Map(),
 ) -> List<Line> {
   proved require is_filed_by_key(blocked_copies)
   claim is_permutation(result.map(line => line.entry), entries)
@@ -74,12 +81,15 @@ pub fn Register.review(
   claim every key, _ in old @counted { @counted.has(key) }
   claim every line in result { line.is_sound(context) }
   claim every line in result { line.heeds(blocked_copies.get(line.entry.key()), context) }
+  claim every line in result { line.is_matched_in(records, context) }
 
-  in_turn = queue_up(entries, blocked_copies, context)
+  in_turn = queue_up(entries, blocked_copies, records, context)
   blocked_likenesses = by_likeness(blocked_copies.values(), context)
   var lines = List<Line>()
   for entry in in_turn {
-    line = @judge(entry, blocked_copies.get(entry.key()), blocked_likenesses, context)
+    key = entry.key()
+    record = record_of(key, records, context)
+    line = @judge(entry, record, blocked_copies.get(key), blocked_likenesses, context)
     @record(line, context)
     lines.push(line)
   }
@@ -94,6 +104,14 @@ pub fn Register.review(
   lines
 }
 
+fn record_of(key: EntryKey, records: Map<EntryKey, Record>, context: Context) -> read Record? {
+  if context.do_statements_decide() and key is :document(:purchase, _) {
+    records.get(key)
+  } else {
+    none
+  }
+}
+
 fn Line.make_repeat_of(edit self, twin: Twin) {
   (@outcome, @doubts, @twin) = (:duplicate, [:duplicate], twin)
 }
@@ -104,6 +122,7 @@ fn Line.make_repeat_of(edit self, twin: Twin) {
 fn queue_up(
   entries: [Entry],
   blocked_copies: Map<EntryKey, Twin>,
+  records: Map<EntryKey, Record>,
   context: Context,
 ) -> List<Entry> {
   claim is_permutation(result, entries)
@@ -113,10 +132,11 @@ fn queue_up(
     invariant queue.map(it => it.1) == entries[..place]
 
     key = entry.key()
+    record = record_of(key, records, context)
     var rank = Rank {
-      turn: turn(entry, blocked_copies.get(key), context),
+      turn: turn(entry, record, blocked_copies.get(key), context),
       place,
-      tax_saved: tax_saved(entry, context),
+      tax_saved: tax_saved(entry, record, context),
     }
 
     edit copies = ranks.get_or_insert(key, [])
@@ -132,18 +152,32 @@ fn queue_up(
 data Rank { turn: (Bool, Bool, Bool), place: Int, tax_saved: Rupees }
 Rank is Ordered
 
-fn tax_saved(entry: Entry, context: Context) -> Rupees {
-  tax = context.tax_to_count(entry).total()
+fn tax_saved(entry: Entry, record: read Record?, context: Context) -> Rupees {
+  tax = within(record, context.tax_to_count(entry)).total()
   if entry.kind is :purchase | :customer_note { tax } else { -tax }
 }
 
-fn turn(entry: Entry, blocked_copy: read Twin?, context: Context) -> (Bool, Bool, Bool) {
-  doubts = open_doubts(entry, context.doubts(entry))
+fn within(record: read Record?, tax: Amounts) -> Amounts {
+  if record is some(it) { tax.at_most(it.tax) } else { tax }
+}
+
+// Returns the doubts that it takes no other entry to find.
+fn own_doubts(entry: Entry, record: read Record?, context: Context) -> List<Doubt> {
+  context.doubts(entry) + context.record_doubts(entry, record)
+}
+
+fn turn(
+  entry: Entry,
+  record: read Record?,
+  blocked_copy: read Twin?,
+  context: Context,
+) -> (Bool, Bool, Bool) {
+  doubts = open_doubts(entry, own_doubts(entry, record, context))
   (
     // Sound entries go first.
     is_held(entry, doubts),
     // A corrected bill goes before a wrong one, even if it isn't in GSTR-2B yet.
-    is_held(entry, doubts.filter(doubt => doubt != :not_in_statement)),
+    is_held(entry, doubts.filter(doubt => not doubt.is_about_gstr2b())),
     // A copy on which an earlier month's block has been accepted goes before one on which it
     // hasn't.
     is_earlier(blocked_copy, context) and not entry.has_accepted(:blocked_earlier),
@@ -173,10 +207,24 @@ pub spec fn is_new(key: EntryKey, before: Register, after: Register) -> Bool {
   not before.counted.has(key) and after.counted.has(key)
 }
 
-// An invoice that's claimed has no open doubt, and is claimed for just what was billed.
+// An invoice that's claimed has no open doubt. It's claimed for just what was billed, or where
+// statements decide, for as much of that as its record makes available.
 pub spec fn Line.is_sound(self, context: Context) -> Bool {
   if @is_counted() and @entry.kind == :purchase {
-    @tax == @entry.tax and every doubt: Doubt { not has_open_fault(@entry, doubt, context) }
+    (every doubt: Doubt { not has_open_fault(@entry, doubt, context) })
+      and if goes_by_record(@entry, context) {
+        @record is some(it) and it.is_available and is_the_lesser(@tax, @entry, it)
+      } else {
+        @tax == @entry.tax
+      }
+  }
+}
+
+pub spec fn Line.is_matched_in(self, records: Map<EntryKey, Record>, context: Context) -> Bool {
+  if goes_by_record(@entry, context) {
+    @record == records.get(@entry.key())
+  } else {
+    @record is none
   }
 }
 
@@ -184,7 +232,12 @@ pub spec fn Line.is_sound(self, context: Context) -> Bool {
 pub spec fn Line.is_fair(self, context: Context) -> Bool {
   opaque
   @supply == true_supply(@entry, context)
-    and counts_for(@entry, @tax, context)
+    and (@record is none or goes_by_record(@entry, context))
+    and (if @is_counted() and @record is some(it) {
+      is_the_lesser(@tax, @entry, it)
+    } else {
+      counts_for(@entry, @tax, context)
+    })
     and (@entry.kind != :sale or @outcome == :counted)
     and if @outcome == :duplicate {
       @doubts == [:duplicate] and @twin is some(twin) and twin.entry.key() == @entry.key()
@@ -202,6 +255,8 @@ spec fn Line.has_true_doubts(self, context: Context) -> Bool {
       :blocked_earlier => not @doubts.has(doubt) or (is_open and @blocked_copy is not none)
       :unknown_invoice => not @doubts.has(doubt) or (is_open and @entry.kind == :supplier_note)
       :missing_invoice => not @doubts.has(doubt) or @outcome == :waiting
+      :no_record | :unavailable | :unlike_record =>
+        @doubts.has(doubt) == (is_open and has_record_fault(@entry, @record, doubt, context))
       else => @doubts.has(doubt) == has_open_fault(@entry, doubt, context)
     }
   }
@@ -249,7 +304,14 @@ pub proof fn claims_stand_up(line: Line, context: Context) {
   }
 
   claim not context.rules.blocked.has(line.entry.category)
-  claim line.entry.is_in_statement or not context.rules.needs_statement
+  claim if context.rules.needs_statement {
+    if goes_by_boxes(context) {
+      line.entry.is_in_statement
+    } else {
+      line.record?.is_available == true
+    }
+  }
+
   claim line.entry.date.year_month() <= context.month
   claim Int(line.entry.date.year) >= Int(context.month.year) - 1
 
@@ -261,35 +323,40 @@ pub proof fn claims_stand_up(line: Line, context: Context) {
 fn Register.judge(
   self,
   entry: Entry,
+  record: read Record?,
   blocked_copy: read Twin?,
   blocked_likenesses: Map<Text, Twin>,
   context: Context,
 ) -> Line {
   proved require if blocked_copy is some(twin) { twin.entry.key() == entry.key() }
-  claim result.entry == entry and result.is_sound(context) and result.heeds(blocked_copy, context)
+  proved require record is none or goes_by_record(entry, context)
+  claim result.entry == entry and result.record == record
+  claim result.is_sound(context) and result.heeds(blocked_copy, context)
   claim result.is_fair(context)
   claim if result.is_counted_document() { not @counted.has(entry.key()) }
 
-  var line = @judge_as_new(entry, blocked_copy, blocked_likenesses, context)
+  var line = @judge_as_new(entry, record, blocked_copy, blocked_likenesses, context)
   if entry.kind != :sale and @original(line, context.month) is some(twin) {
     line.make_repeat_of(twin)
   }
 
+  if line.is_counted() { line.tax = within(record, line.tax) }
   line
 }
 
 fn Register.judge_as_new(
   self,
   entry: Entry,
+  record: read Record?,
   blocked_copy: read Twin?,
   blocked_likenesses: Map<Text, Twin>,
   context: Context,
 ) -> Line {
-  claim result.entry == entry and result.blocked_copy == blocked_copy
+  claim result.entry == entry and result.record == record and result.blocked_copy == blocked_copy
   claim result.supply == true_supply(entry, context) and counts_for(entry, result.tax, context)
   claim entry.kind != :sale or result.outcome == :counted
   claim result.has_true_doubts(context) and result.follows_from_doubts()
-  claim result.is_sound(context)
+  claim if result.is_counted() and entry.kind == :purchase { result.doubts.is_empty() }
   claim if blocked_copy is some(it) and it.month != context.month {
     result.doubts.has(:blocked_earlier) or entry.accepted.has(:blocked_earlier)
   }
@@ -299,7 +366,7 @@ fn Register.judge_as_new(
   // An invoice that has a blocked copy of its own is asked about that instead.
   twin = lookalike(own, @likenesses)
     else if blocked_copy is none { lookalike(own, blocked_likenesses) } else { none }
-  var found = context.doubts(entry)
+  var found = own_doubts(entry, record, context)
   if is_earlier(blocked_copy, context) { found.push(:blocked_earlier) }
   if twin is not none { found.push(:lookalike) }
   if entry.kind == :supplier_note and @is_invoice_claimed(entry, context) is none {
@@ -320,6 +387,7 @@ fn Register.judge_as_new(
     doubts,
     twin,
     blocked_copy,
+    record,
   }
 }
 
@@ -418,7 +486,7 @@ fn Register.record(edit self, line: Line, context: Context) {
   twin = Twin { entry: line.entry, month: context.month }
   if line.outcome == :duplicate {
     // This may yet prove to be the right copy, so what looks like it is still in doubt.
-    if @is_displaced(line.entry, context) {
+    if @is_displaced(line.entry, line.record, context) {
       for likeness in likenesses(line.entry, context) {
         _ = @likenesses.get_or_insert(likeness, twin)
       }
@@ -442,12 +510,12 @@ fn Register.record(edit self, line: Line, context: Context) {
 }
 
 // The entry is sound, but the month has counted a later copy, for saving less tax.
-fn Register.is_displaced(self, entry: Entry, context: Context) -> Bool {
+fn Register.is_displaced(self, entry: Entry, record: read Record?, context: Context) -> Bool {
   other = @counted.get(entry.key()) else return false
   other.month == context.month
     and other.entry.id > entry.id
-    and tax_saved(other.entry, context) < tax_saved(entry, context)
-    and not is_held(entry, open_doubts(entry, context.doubts(entry)))
+    and tax_saved(other.entry, record, context) < tax_saved(entry, record, context)
+    and not is_held(entry, open_doubts(entry, own_doubts(entry, record, context)))
 }
 
 // Lookalikes such as K/1 and K-1 share a standing. A month that refuses one and holds the other

@@ -128,12 +128,25 @@ fn invoice_rows(sheet: Worksheet) -> List<Row> {
   }
 
   proof every_invoice_is_in_a_row(sheet.purchases)
-  [
-    lines_row("Invoices entered", sheet.purchases),
+  excess = beyond_records(sheet.purchases)
+  var rows: List<Row> = [
+    lines_row("Invoices entered", sheet.purchases).plus(excess),
     lines_row("Entered twice", with_outcome(sheet.purchases, :duplicate)).negated(),
     lines_row("Held back", with_outcome(sheet.purchases, :held)).negated(),
     lines_row("Not claimable", with_outcome(sheet.purchases, :refused)).negated(),
   ]
+  add_unless_nil(edit rows, row("More than GSTR-2B has", excess).negated())
+  rows
+}
+
+// Returns the tax that was billed and isn't claimed, on the invoices that are.
+fn beyond_records(invoices: [Line]) -> Amounts {
+  var excess = Amounts {}
+  for line in invoices {
+    if line.record is not none { excess = excess.plus(line.entry.tax.beyond(line.tax)) }
+  }
+
+  excess
 }
 
 fn payment_rows(sheet: Worksheet) -> List<Row> {
@@ -197,6 +210,15 @@ pub fn lines_row(label: Str, lines: [Line]) -> Row {
 
 fn row(label: Str, tax: Amounts) -> Row {
   Row { label, interstate: tax.interstate, central: tax.central, state: tax.state }
+}
+
+fn Row.plus(self, tax: Amounts) -> Row {
+  Row {
+    ..self,
+    interstate: @interstate + tax.interstate,
+    central: @central + tax.central,
+    state: @state + tax.state,
+  }
 }
 
 fn Row.negated(self) -> Row {

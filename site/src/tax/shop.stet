@@ -1,10 +1,11 @@
 // All that has been entered for one shop. Its returns are worked out from this, and aren't stored.
 import time { YearMonth }
-import ./checks { Context }
+import ./checks { Context, Statements }
 import ./entries { Doubt, Entry }
 import ./gstin
 import ./headings { Amounts }
 import ./rules { Rules, sample_rules }
+import ./statement { Record }
 import ./states { State }
 
 // Each month has its own rules, so that changing them doesn't rewrite a return that's been filed.
@@ -15,7 +16,11 @@ pub data Month {
   // The earlier months' waiting notes that were changed or deleted in this one, as they then were.
   // Their own months keep them, but they wait no longer.
   withdrawn: List<Entry> = [],
+
+  statement: List<Record>? = none,  // Its GSTR-2B, which may be empty.
 }
+
+pub fn Month.records(self) -> List<Record> { @statement else [] }
 
 // A note that its own month has changed since then is no longer the one that was withdrawn.
 pub fn Month.has_withdrawn(self, note: Entry) -> Bool {
@@ -54,22 +59,44 @@ pub fn Profile.month_at(self, index: Int) -> YearMonth {
   @first_month.plus_months(index) else panic("a shop's first month is in this century")
 }
 
-pub fn Profile.context(self, index: Int, rules: Rules) -> Context {
-  claim result.rules == rules and is_context_of(result, self, index)
+// Returns the context of the last of these months.
+pub fn Profile.context(self, months: [Month]) -> Context {
+  require months.size >= 1
+  claim result.rules == months[months.size - 1].rules and is_context_of(result, self, months)
 
-  Context { shop_gstin: gstin.tidy(@gstin), home: @home, month: @month_at(index), rules }
+  last = months.size - 1
+  statements: Statements = if months[last].statement is not none {
+    :this_month
+  } else if months.any(month => month.statement is not none) {
+    :only_earlier
+  } else {
+    :none_yet
+  }
+
+  Context {
+    shop_gstin: gstin.tidy(@gstin),
+    home: @home,
+    month: @month_at(last),
+    rules: months[last].rules,
+    statements,
+  }
 }
 
-pub spec fn is_context_of(context: Context, profile: Profile, index: Int) -> Bool {
+pub spec fn is_context_of(context: Context, profile: Profile, months: [Month]) -> Bool {
   context.home == profile.home
     and context.shop_gstin == gstin.tidy(profile.gstin)
-    and context.month == profile.month_at(index)
+    and context.month == profile.month_at(months.size - 1)
+    and (context.statements != :none_yet) == has_a_statement(months)
 }
 
-pub fn Shop.context(self, index: Int) -> Context {
+pub spec fn has_a_statement(months: [Month]) -> Bool {
+  any month in months { month.statement is not none }
+}
+
+pub fn Shop.context(self, index: Size) -> Context {
   claim result.rules == @months[index].rules
 
-  @profile.context(index, @months[index].rules)
+  @profile.context(@months[..=index])
 }
 
 // Months have no gaps, so only the latest can go, and not if it's the only one.
@@ -145,6 +172,16 @@ pub fn Shop.remove(edit self, month: Int, id: Int) {
   } else {
     @months[month].withdrawn.push(@months[at].entries[place])
   }
+}
+
+// Gives a month its GSTR-2B in place of any that it had, or with none takes that away.
+pub fn Shop.set_statement(edit self, month: Int, records: List<Record>?) {
+  require 0 <= month < @months.size
+  claim @months[month] == Month { ..old @months[month], statement: records }
+  claim changes_only(month, self, old self)
+  claim accepts_no_more(self, old self)
+
+  @months[month].statement = records
 }
 
 // Ticks an invoice's GSTR-2B box.
@@ -235,13 +272,16 @@ pub spec fn was_accepted(entry: Entry, shop: Shop) -> Bool {
   }
 }
 
-// The page never repeats an id, a rate or a step, but a file that's been edited by hand may.
+// The page never repeats an id, a rate, a step or a record, but a file that's been edited by hand
+// may.
 pub fn Shop.has_no_repeats(self) -> Bool {
   ids = @months.flat_map(month => month.entries.map(entry => entry.id))
   are_distinct(ids)
     and ids.all(id => id < @next_id)
     and @months.all(
-      month => are_distinct(month.rules.rates) and are_distinct(month.rules.order.steps)
+      month => are_distinct(month.rules.rates)
+        and are_distinct(month.rules.order.steps)
+        and are_distinct(month.records().map(record => record.key()))
     )
 }
 

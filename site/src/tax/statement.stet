@@ -19,6 +19,8 @@ pub data Record {
 // A record has the key that its invoice would.
 pub fn Record.key(self) -> EntryKey { :document(:purchase, document_key(@gstin, @number, @date)) }
 
-pub fn Record.supplier(self) -> Text { if @name.is_empty() { @gstin } else { @name } }
+pub fn Record.supplier(self) -> Text {
+  if @name.is_empty() { @gstin } else { @name }
+}
 
 pub fn Record.title(self) -> Text { "invoice {@number} from {@supplier()}" }

@@ -3,12 +3,15 @@ import ./account { Account, Balance, Totals }
 import ./checks { Context }
 import ./copies { blocked_copies }
 import ./entries { Entry, EntryKey, Kind }
-import ./faults { paise }
+import ./faults { goes_by_boxes, paise }
 import ./headings { Amounts, Heading }
 import ./money { Rupees }
 import ./register { Line, Register, Twin, are_apart, counts_once, is_filed_by_key, is_new }
 import ./rules { Rules }
-import ./shop { Month, Profile, Shop, accepts_no_more, is_context_of, was_accepted }
+import ./shop {
+  Month, Profile, Shop, accepts_no_more, has_a_statement, is_context_of, was_accepted,
+}
+import ./statement { Record }
 
 part worksheet_claims
 
@@ -58,7 +61,8 @@ pub fn work_out(shop: Shop) -> List<Worksheet> {
   claim result[0].account.opening == Balance { credit: shop.profile.opening_credit }
   claim every at in 1..result.size { result[at].follows_on(result[at - 1]) }
   claim every at, sheet in result {
-    is_context_of(sheet.context, shop.profile, at) and sheet.keeps_to(shop.months[at])
+    is_context_of(sheet.context, shop.profile, shop.months[..=at])
+      and sheet.keeps_to(shop.months[at])
   }
 
   // A month lists each of its entries once, and nothing else but notes that have waited for it.
@@ -77,6 +81,9 @@ pub fn work_out(shop: Shop) -> List<Worksheet> {
   // it so, it's claimed only once the consultant has accepted that.
   claim every at, sheet in result { sheet.heeds_blocked_copies(shop.months[..=at]) }
 
+  // Where statements decide, no invoice is claimed for more than its record makes available.
+  claim every at, sheet in result { sheet.heeds_statements(shop.months[..=at]) }
+
   // A month's worksheet depends only on the shop's details and on the months up to it.
   claim every at, sheet in result {
     progress_through(shop.profile, shop.months[..=at]) is some(it)
@@ -86,6 +93,7 @@ pub fn work_out(shop: Shop) -> List<Worksheet> {
   var done = Progress {}
   for at in 0..shop.months.size {
     invariant every sheet in done.sheets { sheet.is_on_file(shop) }
+    invariant are_latest(done.records, shop.months[..at])
 
     // Without this, the claim about the first month needs the prover's longer search.
     invariant at == 0
@@ -101,7 +109,12 @@ pub fn work_out(shop: Shop) -> List<Worksheet> {
 }
 
 // The months that have been worked out so far.
-type Progress { sheets: List<Worksheet> = [], register: Register = Register() }
+type Progress {
+  sheets: List<Worksheet> = [],
+  register: Register = Register(),
+  // Each invoice's, from the latest statement that has one.
+  records: Map<EntryKey, Record> = Map(),
+}
   // The register has every document counted so far, and a month counts only those that it hasn't.
   claim every sheet in @sheets { sheet.is_in(@register) }
 
@@ -110,9 +123,13 @@ fn with_last_month(take done: Progress, profile: Profile, months: [Month]) -> Pr
   require months.size == done.sheets.size + 1
   spec before = old done.sheets
   claim result.sheets.size == months.size and identical(result.sheets[..before.size], before)
-  claim is_context_of(result.sheets[before.size].context, profile, before.size)
+  claim is_context_of(result.sheets[before.size].context, profile, months)
   claim result.sheets[before.size].keeps_to(months[before.size])
   claim result.sheets[before.size].heeds_blocked_copies(months)
+  claim if are_latest(old done.records, months[..before.size]) {
+    are_latest(result.records, months) and result.sheets[before.size].heeds_statements(months)
+  }
+
   claim every sheet in before { share_no_document(sheet, result.sheets[before.size]) }
   claim result.sheets[before.size].has_spares_from(spares_before(before, before.size))
   claim if before.last() is some(last) {
@@ -127,7 +144,8 @@ fn with_last_month(take done: Progress, profile: Profile, months: [Month]) -> Pr
   }
 
   at = done.sheets.size
-  (context, blocked) = (profile.context(at, months[at].rules), blocked_copies(profile, months))
+  (context, blocked) = (profile.context(months), blocked_copies(profile, months))
+  take_in(edit done.records, months[at].records())
   opening = opening_of(profile, done.sheets, at)
   waiting = waiting_at(months[at], done.sheets, at)
   spares = spares_at(months[at], done.sheets, at)
@@ -135,6 +153,7 @@ fn with_last_month(take done: Progress, profile: Profile, months: [Month]) -> Pr
     months[at].entries,
     context,
     blocked,
+    done.records,
     opening,
     waiting,
     spares,
@@ -142,6 +161,14 @@ fn with_last_month(take done: Progress, profile: Profile, months: [Month]) -> Pr
   )
   done.sheets.push(sheet)
   done
+}
+
+fn take_in(edit records: Map<EntryKey, Record>, statement: [Record]) {
+  claim every key: EntryKey {
+    records.get(key) == (statement.last_where(it => it.key() == key) else (old records).get(key))
+  }
+
+  for record in statement { records[record.key()] = record }
 }
 
 fn opening_of(profile: Profile, sheets: [Worksheet], at: Size) -> Balance {
@@ -181,6 +208,7 @@ fn work_out_month(
   entries: [Entry],
   context: Context,
   blocked: Map<EntryKey, Twin>,
+  records: Map<EntryKey, Record>,
   opening: Balance,
   waiting: [Entry],
   spares: [Entry],
@@ -202,12 +230,14 @@ fn work_out_month(
     line.entry.kind == :purchase and line.heeds(blocked.get(line.entry.key()), context)
   }
 
+  claim every line in result.purchases { line.is_matched_in(records, context) }
   claim every key, _ in old register.counted { register.counted.has(key) }
 
   purchases = register.review(
     entries.filter(entry => entry.kind == :purchase),
     context,
     blocked_copies: blocked,
+    records: records,
   )
   listed = waiting.filter(note => not register.is_invoice_refused(note))
   unlisted = waiting.filter(note => register.is_invoice_refused(note))

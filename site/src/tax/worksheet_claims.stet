@@ -9,14 +9,15 @@ pub proof fn later_months_change_nothing(one: Shop, other: Shop, at: Size) {
   claim if work_out(one) returns ones and work_out(other) returns others { ones[at] == others[at] }
 }
 
-// The shop claims only invoices that it has entered in the month, and while the rules ask for
-// GSTR-2B, only those whose boxes are ticked. It always counts at least the tax that it collected.
+// The shop claims only invoices that it has entered in the month. While the rules ask for GSTR-2B
+// and there's no statement yet, it claims only those whose boxes are ticked. It always counts at
+// least the tax that it collected.
 pub proof fn returns_stand_up(sheet: Worksheet, month: Month, waiting: [Entry]) {
   require sheet.keeps_to(month) and sheet.lists(month.entries, waiting)
 
   claim every line in sheet.purchases { month.entries.has(line.entry) }
   claim every line in sheet.purchases {
-    if line.is_counted() and month.rules.needs_statement { line.entry.is_in_statement }
+    if line.is_counted() and goes_by_boxes(sheet.context) { line.entry.is_in_statement }
   }
 
   claim paise(sheet.account.totals.sales)
@@ -105,6 +106,31 @@ spec fn Worksheet.heeds_blocked_copies(self, months: [Month]) -> Bool {
       }
     }
   }
+}
+
+// This is the worksheet of the last of these months. Where statements decide, each invoice is
+// compared with its latest record. However it's ticked and whatever has been accepted, it's claimed
+// only if that's available, and for no more than that has under any heading.
+spec fn Worksheet.heeds_statements(self, months: [Month]) -> Bool {
+  opaque
+  if months.last()?.rules.needs_statement == true and has_a_statement(months) {
+    every line in @purchases {
+      line.record == latest_record(line.entry.key(), months)
+        and if line.is_counted() {
+          line.record is some(record)
+            and record.is_available
+            and every heading: Heading { line.tax.under(heading) <= record.tax.under(heading) }
+        }
+    }
+  }
+}
+
+spec fn latest_record(key: EntryKey, months: [Month]) -> Record? {
+  months.flat_map(month => month.records()).last_where(it => it.key() == key)
+}
+
+spec fn are_latest(records: Map<EntryKey, Record>, months: [Month]) -> Bool {
+  every key: EntryKey { records.get(key) == latest_record(key, months) }
 }
 
 spec fn has_blocked_copy(month: Month, invoice: Entry, rules: Rules) -> Bool {

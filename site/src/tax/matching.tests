@@ -1,0 +1,221 @@
+// What becomes of invoices once a shop has statements, which is compared with a plain model.
+import json
+import ./book { Book, Client, read_backup }
+import ./entries { Category, Doubt, Entry }
+import ./fixtures { day, distant_gstin, purchase, reported, shop_with, supplier_note }
+import ./headings { Amounts }
+import ./money { Amount, Rupees }
+import ./questions { asks }
+import ./register { Outcome }
+import ./report { tables }
+import ./rules { Rules, sample_rules }
+import ./shop { Month, Shop }
+import ./statement { Record }
+import ./worksheet { start_next_month, work_out }
+
+pub type Invoice = Int where 1 <= it <= 2
+type Use = Category where it is :stock | :services | :equipment | :food
+
+// Central or state tax. The rules allow ₹1 for rounding.
+pub table Half | amount: Amount {
+  usual        | 90
+  rupee_less   | 89
+  just_too_low | 88.99
+  rupee_more   | 91
+  double       | 180
+}
+
+pub data Typed { invoice: Invoice, half: Half, is_ticked: Bool, is_accepted: Bool, category: Use }
+pub data Reported { central: Half, state: Half, is_available: Bool }
+
+// A statement has a place for each invoice's record.
+pub data Period { is_rule_off: Bool, copies: List<Typed>, statement: (Reported?, Reported?)? }
+  where copies.size <= 4
+
+pub type Periods = List<Period> where 1 <= it.size <= 4
+
+// Each invoice has a day of its own, so that the two don't look alike.
+fn bill(invoice: Invoice, number: Str) -> Entry {
+  Entry { ..purchase(number), date: day("2026-12-0{invoice}"), rate: none }
+}
+
+fn Typed.entry(self) -> Entry {
+  Entry {
+    ..bill(@invoice, "K/{@invoice}"),
+    tax: Amounts { central: @half.amount, state: @half.amount },
+    category: @category,
+    is_in_statement: @is_ticked,
+    accepted: if @is_accepted { Doubt.all.map(it => it) } else { [] },
+  }
+}
+
+pub fn Period.record(self, invoice: Invoice) -> Reported? {
+  (first, second) = try @statement
+  if invoice == 1 { first } else { second }
+}
+
+fn Period.month(self) -> Month {
+  records = [Invoice(1), 2].filter_map(invoice => @record(invoice).map(it => Record {
+    ..reported(bill(invoice, "k / {invoice}")),
+    tax: Amounts { central: it.central.amount, state: it.state.amount },
+    is_available: it.is_available,
+  }))
+
+  Month {
+    rules: Rules { ..sample_rules, needs_statement: not @is_rule_off },
+    statement: if @statement is none { none } else { records },
+  }
+}
+
+pub fn shop_of(periods: [Period]) -> Shop {
+  var books = shop_with([])
+  books.months = periods.map(period => period.month())
+  for at, period in periods { books.add(at, period.copies.map(it => it.entry())) }
+  books
+}
+
+// Returns the central and state tax that a copy in the last of these months could be claimed for.
+fn claimable(typed: Typed, periods: [Period]) -> (Rupees, Rupees)? {
+  was_blocked = periods.any(
+    period => period.copies.any(it => it.invoice == typed.invoice and it.category == :food)
+  )
+  if was_blocked and not typed.is_accepted { return none }
+
+  billed: Rupees = typed.half.amount
+  if periods[periods.size - 1].is_rule_off { return (billed, billed) }
+  if periods.all(it => it.statement is none) {
+    return if typed.is_ticked { (billed, billed) } else { none }
+  }
+
+  record = try periods.filter_map(it => it.record(typed.invoice)).last()
+  (central, state) = (record.central.amount, record.state.amount)
+  agrees = (billed - central).abs() <= 1 and (billed - state).abs() <= 1
+  if not record.is_available or not (agrees or typed.is_accepted) { return none }
+  (min(billed, central), min(billed, state))
+}
+
+test "an invoice is claimed once, in the first month that can, for the least that it could be" (
+  periods: Periods,
+) {
+  var claimed = Set<Int>()
+  for at, sheet in work_out(shop_of(periods)) {
+    var expected = Amounts {}
+    for invoice in 1..=2 {
+      copies = periods[at].copies.filter(it => it.invoice == invoice)
+      least = copies.filter_map(it => claimable(it, periods[..=at])).min_by(it => it.0 + it.1)
+      standing =
+        sheet.purchases.filter(it => it.entry.number == "K/{invoice}" and it.outcome != :duplicate)
+      if claimed.has(invoice) or copies.is_empty() {
+        expect standing == []
+      } else if copies.any(it => it.category == :food) {
+        expect standing.map(it => it.outcome) == [:refused]
+      } else if least is some((central, state)) {
+        expect standing.map(it => it.outcome) == [:counted]
+        expected = expected.plus(Amounts { central, state })
+        claimed.add(invoice)
+      } else {
+        expect standing.map(it => it.outcome) == [:held]
+      }
+    }
+
+    expect sheet.account.totals.purchases == expected
+  }
+}
+
+test "giving a month a statement, or taking it away, leaves the earlier months as they were" (
+  periods: Periods,
+  other: Period,
+) {
+  sheets = work_out(shop_of(periods))
+  for at in 0..periods.size {
+    var books = shop_of(periods)
+    books.set_statement(at, other.month().statement)
+    expect work_out(books)[..at] == sheets[..at]
+  }
+}
+
+test "the worksheet starts from what was billed, whatever the records take off" (periods: Periods) {
+  for at, sheet in work_out(shop_of(periods)) {
+    expect tables(sheet)[1].rows[0].central == periods[at].copies.sum(it => Rupees(it.half.amount))
+  }
+}
+
+fn backup_of(books: Shop) -> Text {
+  json.encode(Book { clients: [Client { id: 1, shop: books }], next_id: 2 })
+}
+
+test "a backup keeps each statement, and tells an empty one from none" (periods: Periods) {
+  expect read_backup(backup_of(shop_of(periods))) == some([shop_of(periods)])
+}
+
+pub fn shop_reporting(entries: [Entry], records: [Record]) -> Shop {
+  var books = shop_with(entries)
+  books.set_statement(0, records.map(it => it))
+  books
+}
+
+test "a backup is refused if a statement has an invoice twice" {
+  expect read_backup(backup_of(shop_reporting([], [reported(), reported(purchase("k/ 1"))])))
+    is none
+}
+
+fn outcomes(books: Shop) -> List<Outcome> {
+  work_out(books)[0].lines().sorted_by(it => it.entry.id).map(it => it.outcome)
+}
+
+test "a record is for one supplier's invoice, of one number and one financial year" {
+  other = each(
+    Record { ..reported(), gstin: distant_gstin },
+    Record { ..reported(), number: "K-1" },
+    Record { ..reported(), date: day("2026-03-31") },
+  )
+  expect outcomes(shop_reporting([purchase()], [other])) == [:held]
+  expect outcomes(shop_reporting([purchase()], [Record { ..reported(), date: day("2026-04-01") }]))
+    == [:counted]
+}
+
+test "a record under another heading holds its invoice, which earns nothing if that's accepted" {
+  record = Record { ..reported(), tax: Amounts { interstate: 180 } }
+  sheet = work_out(shop_reporting([purchase()], [record]))[0]
+  expect asks(sheet.purchases[0], sheet.context) == [
+    "Interstate tax is ₹0.00 on the bill, and ₹180.00 in GSTR-2B. Central tax is ₹90.00 on the bill, and ₹0.00 in GSTR-2B. State tax is ₹90.00 on the bill, and ₹0.00 in GSTR-2B. Which is right?",
+  ]
+
+  accepted =
+    work_out(shop_reporting([Entry { ..purchase(), accepted: [:unlike_record] }], [record]))
+  expect accepted[0].purchases[0].is_counted() and accepted[0].account.totals.purchases.total() == 0
+}
+
+test "a record doesn't excuse an invoice's other faults" {
+  for (invoice, outcome) in [
+    (Entry { ..purchase(), tax: Amounts { interstate: 180 } }, Outcome.held),
+    (Entry { ..purchase(), date: day("2027-01-01") }, Outcome.held),
+    (Entry { ..purchase(), date: day("2025-01-01") }, Outcome.refused),
+  ] {
+    expect outcomes(shop_reporting([invoice], [reported(invoice)])) == [outcome]
+  }
+
+  alike = [purchase(), purchase("K/2")]
+  expect outcomes(shop_reporting(alike, alike.map(it => reported(it)))) == [:counted, :held]
+}
+
+test "a corrected bill is the one that's held, whatever GSTR-2B has so far" {
+  wrong = Entry { ..purchase(), tax: Amounts { interstate: 180 } }
+  records: List<Record> = each(
+    [],
+    [reported(wrong)],
+    [Record { ..reported(), is_available: false }],
+    [Record { ..reported(), tax: Amounts { central: 81, state: 81 } }],
+  )
+  var books = shop_reporting([wrong, purchase()], records)
+  expect outcomes(books) == [:duplicate, :held]
+  start_next_month(edit books)
+  books.set_statement(1, [reported()])
+  expect work_out(books)[1].account.totals.purchases == purchase().tax
+}
+
+test "a supplier's note needs no record, and isn't limited by one that has its number" {
+  record = Record { ..reported(supplier_note()), tax: Amounts {} }
+  sheet = work_out(shop_reporting([purchase(), supplier_note()], [reported(), record]))[0]
+  expect sheet.account.totals.supplier_notes == supplier_note().tax
+}
