@@ -1,5 +1,6 @@
 import ./entries { Entry }
-import ./fixtures { local_gstin, purchase, shop_with, supplier_note }
+import ./fixtures { local_gstin, purchase, reported, shop_with, supplier_note }
+import ./headings { Amounts }
 import ./money { Rupees }
 import ./rules { Rules, sample_rules }
 import ./worksheet { start_next_month, work_out }
@@ -57,4 +58,29 @@ test "the download says which month a waiting note came from" {
   expect work_out(books)
       .map(sheet => part(worksheet_csv(books, sheet), "Entries")[1][7..].join(", "))
     == ["waiting", "waiting, From December 2026", "waiting, From December 2026"]
+}
+
+test "the download lists and totals the records, but only if there are any or there's a statement" {
+  var books = shop_with([purchase()])
+  expect not worksheet_csv(books, work_out(books)[0]).contains("GSTR-2B")
+
+  other = Entry {
+    ..purchase("K/2"),
+    name: "",
+    tax: Amounts { interstate: 1, central: 2, state: 3 },
+  }
+
+  books.set_statement(0, [reported(), reported(other)])
+  start_next_month(edit books)
+  books.set_statement(1, [reported()])
+  text = worksheet_csv(books, work_out(books)[1])
+  expect part(text, "GSTR-2B records").map(cells => cells.join(",")) == [
+    "invoice K/2 from {local_gstin},1000.00,1.00,2.00,3.00,6.00,2026-12-04,Not in the books,From December 2026",
+    "invoice K/1 from Kaveri,1000.00,0.00,90.00,90.00,180.00,2026-12-04,Claimed in December 2026",
+  ]
+  expect part(text, "GSTR-2B by outcome").map(cells => cells.join(",")) == [
+    "Claimed in an earlier month,1000.00,0.00,90.00,90.00,180.00",
+    "Not in the books,1000.00,1.00,2.00,3.00,6.00",
+    "Total,2000.00,1.00,92.00,93.00,186.00",
+  ]
 }

@@ -43,6 +43,7 @@ type Standing = claimed | held(Twin) | refused
 pub type Register {
   pub readonly counted: Map<EntryKey, Twin> = Map(),
   uncounted: Map<EntryKey, Twin> = Map(),
+  refused: Set<EntryKey> = Set(),  // Those in `uncounted` whose latest copy was refused.
   likenesses: Map<Text, Twin> = Map(),
 
   // Each invoice on file, by its `reference`.
@@ -462,6 +463,12 @@ fn Register.is_invoice_claimed(self, note: Entry, context: Context) -> Bool? {
   }
 }
 
+// Says what has become of an invoice, and in which month, or none if there's been no copy of it.
+pub fn Register.decision(self, invoice: EntryKey) -> (Outcome, YearMonth)? {
+  if @counted.get(invoice) is some(twin) { return (:counted, twin.month) }
+  (if @refused.has(invoice) { :refused } else { :held }, (try @uncounted.get(invoice)).month)
+}
+
 pub fn Register.is_invoice_refused(self, note: Entry) -> Bool {
   @invoice_of(note) is some(:refused)
 }
@@ -501,7 +508,9 @@ fn Register.record(edit self, line: Line, context: Context) {
   }
 
   if not line.is_counted() {
-    @uncounted[line.entry.key()] = twin
+    key = line.entry.key()
+    if line.outcome == :refused { @refused.add(key) } else { _ = @refused.swap_remove(key) }
+    @uncounted[key] = twin
     return
   }
 

@@ -2,8 +2,10 @@
 import ./entries { Kind }
 import ./headings { Amounts, Heading, Supply }
 import ./money { Rupees }
+import ./reconciling { Fate }
 import ./register { Line, Outcome }
 import ./set_off { Step }
+import ./statement { Record }
 import ./worksheet { Worksheet, counted_tax }
 
 pub type Weight = plain | sum
@@ -206,6 +208,23 @@ pub fn lines_row(label: Str, lines: [Line]) -> Row {
   var tax = Amounts {}
   for line in lines { tax = tax.plus(line.tax) }
   Row { ..row(label, tax), value: lines.sum(line => line.entry.value) }
+}
+
+// Adds up the records that a month lists, by what became of their invoices.
+pub fn record_totals(sheet: Worksheet) -> Table {
+  rows = Fate.all.filter_map(fate => {
+    records = sheet.findings.filter(it => it.fate == fate).map(it => it.record)
+    if records.is_empty() { none } else { some(records_row(fate.label, records)) }
+  })
+
+  total = records_row("Total", sheet.findings.map(it => it.record))
+  Table { title: "GSTR-2B by outcome", rows: ending_with(rows, total) }
+}
+
+pub fn records_row(label: Str, records: [Record]) -> Row {
+  var tax = Amounts {}
+  for record in records { tax = tax.plus(record.tax) }
+  Row { ..row(label, tax), value: records.sum(record => record.value) }
 }
 
 fn row(label: Str, tax: Amounts) -> Row {

@@ -6,6 +6,7 @@ import ./entries { Entry, EntryKey, Kind }
 import ./faults { goes_by_boxes, paise }
 import ./headings { Amounts, Heading }
 import ./money { Rupees }
+import ./reconciling { Finding, reconcile }
 import ./register { Line, Register, Twin, are_apart, counts_once, is_filed_by_key, is_new }
 import ./rules { Rules }
 import ./shop {
@@ -28,6 +29,9 @@ pub type Worksheet {
   // The repeats of notes that are waiting. One takes its note's place if that's withdrawn.
   pub readonly spares: List<Entry>,
 
+  // The month's records in GSTR-2B, after any earlier ones that aren't in the books.
+  pub readonly findings: List<Finding>,
+
   pub readonly account: Account,
 }
   claim every line in @sales { line.entry.kind == :sale and line.is_fair(@context) }
@@ -48,6 +52,10 @@ pub fn Worksheet.lines(self) -> List<Line> {
   claim is_permutation(result, @sales + @purchases + @notes)
 
   @sales + @purchases + @notes
+}
+
+pub fn Worksheet.shows_gstr2b(self) -> Bool {
+  @context.statements == :this_month or not @findings.is_empty()
 }
 
 fn Worksheet.held(self) -> List<Entry> {
@@ -149,14 +157,16 @@ fn with_last_month(take done: Progress, profile: Profile, months: [Month]) -> Pr
   opening = opening_of(profile, done.sheets, at)
   waiting = waiting_at(months[at], done.sheets, at)
   spares = spares_at(months[at], done.sheets, at)
+  findings: [Finding] = if at == 0 { [] } else { done.sheets[at - 1].findings }
   sheet = work_out_month(
-    months[at].entries,
+    months[at],
     context,
     blocked,
     done.records,
     opening,
     waiting,
     spares,
+    findings,
     edit done.register,
   )
   done.sheets.push(sheet)
@@ -205,19 +215,20 @@ fn spares_at(month: Month, sheets: [Worksheet], at: Size) -> List<Entry> {
 // `waiting` has the suppliers' credit notes whose invoices haven't been claimed yet. Each is judged
 // again, and counts in the return that claims its invoice.
 fn work_out_month(
-  entries: [Entry],
+  month: Month,
   context: Context,
   blocked: Map<EntryKey, Twin>,
   records: Map<EntryKey, Record>,
   opening: Balance,
   waiting: [Entry],
   spares: [Entry],
+  earlier_findings: [Finding],
   edit register: Register,
 ) -> Worksheet {
   proved require every note in waiting + spares { note.kind == :supplier_note }
   proved require is_filed_by_key(blocked)
   claim result.context == context and result.account.opening == opening and result.is_sound()
-  claim result.lists(entries, waiting) and result.has_spares_from(spares)
+  claim result.lists(month.entries, waiting) and result.has_spares_from(spares)
   claim every line in result.purchases {
     if line.is_counted() { is_new(line.entry.key(), old register, register) }
   }
@@ -233,6 +244,7 @@ fn work_out_month(
   claim every line in result.purchases { line.is_matched_in(records, context) }
   claim every key, _ in old register.counted { register.counted.has(key) }
 
+  entries = month.entries
   purchases = register.review(
     entries.filter(entry => entry.kind == :purchase),
     context,
@@ -259,6 +271,7 @@ fn work_out_month(
     notes,
     unlisted,
     spares: (spares + repeats).filter(note => not register.counted.has(note.key())),
+    findings: reconcile(earlier_findings, month.records(), context.month, register),
     account: account.settle(opening, totals, context.rules.order),
   }
 }

@@ -1,0 +1,70 @@
+// Says what became of the invoices that GSTR-2B has, and finds those that aren't in the books.
+import time { YearMonth }
+import ./calendar { month_title }
+import ./register { Register }
+import ./statement { Record }
+
+pub table Fate    | label: Str {
+  claimed         | "Claimed"
+  claimed_earlier | "Claimed in an earlier month"
+  held            | "Held back"
+  refused         | "Not claimable"
+  unentered       | "Not in the books"
+}
+
+// A record, and what has become of its invoice by some month.
+pub data Finding {
+  record: Record,
+  reported_in: YearMonth,
+  fate: Fate,
+  decided_in: YearMonth?,  // The month that claimed the invoice, or else the last that had it.
+}
+
+// Returns the last month's records that still aren't in the books, and then this month's own. The
+// register has to have reviewed this month's invoices.
+pub fn reconcile(
+  earlier: [Finding],
+  statement: [Record],
+  month: YearMonth,
+  register: Register,
+) -> List<Finding> {
+  own = Set.of(statement.map(record => record.key()))
+  carried = earlier.filter(it => {
+    it.fate == :unentered
+      and not own.has(it.record.key())
+      and register.decision(it.record.key()) is none
+  })
+
+  carried + statement.map(record => finding(record, month, register))
+}
+
+fn finding(record: Record, month: YearMonth, register: Register) -> Finding {
+  decision = register.decision(record.key())
+  fate: Fate = match decision {
+    none => :unentered
+    some((:counted, counted_in)) => if counted_in == month { :claimed } else { :claimed_earlier }
+    some((:refused, _)) => :refused
+    some(_) => :held
+  }
+
+  Finding { record, reported_in: month, fate, decided_in: decision.map(it => it.1) }
+}
+
+pub fn Finding.label(self) -> Text {
+  if @fate == :claimed_earlier and @decided_in is some(month) {
+    "Claimed in {month_title(month)}"
+  } else {
+    @fate.label
+  }
+}
+
+pub fn Finding.remarks(self, listed_in: YearMonth) -> List<Text> {
+  var found = List<Text>()
+  if not @record.is_available { found.push("Unavailable in GSTR-2B") }
+  if @reported_in != listed_in { found.push("From {month_title(@reported_in)}") }
+  if @fate is :held | :refused and @decided_in is some(month) and month != listed_in {
+    found.push("Last entered in {month_title(month)}")
+  }
+
+  found
+}
