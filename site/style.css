@@ -173,7 +173,7 @@ h1, h2 { font-family: var(--font-heading); letter-spacing: 0 }
 @media print {
   html, body { background: none }
   main { padding: 0 0.75rem }
-  .top-bar, .tab-bar, .month-picker, .notice, .sheet-title button { display: none }
+  .top-bar, .tab-bar, .month-picker, .notice:not(.printed), .sheet-title button { display: none }
   .sheet { padding: 0; border: 0 }
   .figures :is(th, td) { height: auto; padding-block: 0.25rem }
   .figures :is(th, td):not(:first-child) { width: 6.5rem }

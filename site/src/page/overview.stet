@@ -41,16 +41,18 @@ view CashDue(on.answer) {
         </div>
       }
     </dl>
-    if not desk.open_questions.is_empty() {
+    if not @held.is_empty() or not desk.open_questions.is_empty() {
       <footer>
         if not @held.is_empty() {
           <p>
             "{rupees(@held.sum(line => line.tax.total()))} of credit is held back on {@held.size.with_noun("invoice", "invoices")}."
           </p>
         }
-        <button on.click={on.answer()}>
-          "Answer {desk.open_questions.size.with_noun("question", "questions")}"
-        </button>
+        if not desk.open_questions.is_empty() {
+          <button on.click={on.answer()}>
+            "Answer {desk.open_questions.size.with_noun("question", "questions")}"
+          </button>
+        }
       </footer>
     }
   </section>
@@ -62,7 +64,7 @@ view PrintedQuestions() {
     <section class="printed-questions">
       <h2>"Questions for the shopkeeper"</h2>
       <ol>
-        for question in desk.open_questions key question.line.entry.id {
+        for question in desk.open_questions key question.id() {
           <li>
             <b>"{question.subject}. "</b>"{question.asks.join(" ")} " <i>{question.meanwhile}</i>
           </li>

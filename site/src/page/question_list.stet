@@ -3,7 +3,9 @@ import icons { Icon }
 import widgets/toasts
 import ../tax/entries { Entry }
 import ../tax/questions { Question }
+import ../tax/reconciling { Fate }
 import ../tax/register { Line }
+import ../tax/statement { Record }
 import ./desk
 import ./entry_form
 import ./wording { outcome_label }
@@ -33,7 +35,7 @@ pub view QuestionList() {
       <p class="empty">"There's nothing to ask about this month."</p>
     }
     <ol class="questions" tabindex="-1">
-      for question in desk.open_questions key question.line.entry.id {
+      for question in desk.open_questions key question.id() {
         <Asked question={question}/>
       }
     </ol>
@@ -47,20 +49,29 @@ view Asked(question: Question) {
       <h3>{question.subject}</h3>
       for ask in question.asks { <p class="ask">{ask}</p> }
       <p class="meanwhile">
-        <span class="badge" data-outcome={question.line.outcome}>
-          {outcome_label(question.line)}
-        </span>
+        if question.line is some(line) {
+          <span class="badge" data-outcome={line.outcome}>{outcome_label(line)}</span>
+        } else {
+          <span class="badge" data-outcome={Fate.unentered}>{Fate.unentered.label}</span>
+        }
         " {question.meanwhile}"
       </p>
     </div>
-    <Answers line={question.line}/>
+    if question.line is some(line) { <Answers line={line} likely={question.record}/> }
   </li>
 }
 
-view Answers(line: Line) {
+view Answers(line: Line, likely: Record?) {
   (id, title) = (line.entry.id, line.entry.title())
 
   <div class="answers">
+    if likely is some(record) {
+      <Answer
+        label="Take the record's number"
+        about={title}
+        on.give={desk.save_entry(id, Entry { ..line.entry, number: record.number, accepted: [] })}
+      />
+    }
     if line.doubts.has(:not_in_statement) and line.outcome == :held {
       <Answer label="It's in GSTR-2B now" about={title} on.give={desk.mark_reported(id)}/>
     }

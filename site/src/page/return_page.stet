@@ -3,6 +3,7 @@ import icons { Icon }
 import widgets/tabs
 import ../tax/calendar { month_title }
 import ../tax/money { rupees }
+import ../tax/questions { statement_notice }
 import ./desk
 import ./entry_form { EntryDialog }
 import ./entry_list { EntryList }
@@ -38,6 +39,9 @@ pub view ReturnPage() {
     </header>
     <StorageNotices/>
     <EarlierMonthNotice/>
+    if statement_notice(desk.sheet) is some(notice) {
+      <p class="alert warning notice printed" role="status">{notice}</p>
+    }
     <div class="tab-bar">
       <tabs.Tabs
         id="sections"

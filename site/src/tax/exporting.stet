@@ -3,7 +3,7 @@
 import csv
 import ./calendar { month_title }
 import ./headings { Heading }
-import ./questions { questions }
+import ./questions { questions, statement_notice }
 import ./register { Line }
 import ./report { Row, Table, record_totals, records_row, tables }
 import ./shop { Shop }
@@ -14,6 +14,7 @@ pub fn worksheet_csv(shop: Shop, sheet: Worksheet) -> Text {
   var out = csv.Writer.for_people(',')
   out.write_row([profile.name, profile.gstin, "GST return for {month_title(sheet.context.month)}"])
   out.write_row([sheet.context.rules.remark()])
+  if statement_notice(sheet) is some(notice) { out.write_row([notice]) }
   for table in tables(sheet) { write_table(edit out, table) }
 
   begin_part(edit out, ["Entries"] + amount_titles() + ["Date", "Outcome"])

@@ -4,28 +4,85 @@ import ./checks { Context }
 import ./entries { Doubt, Entry }
 import ./headings { Heading }
 import ./money { percent, rupees }
+import ./reconciling { likely_records }
 import ./register { Line, Twin }
+import ./statement { Record }
 import ./worksheet { Worksheet }
 
+// A question is about an entry, a record that isn't in the books, or both if they may be the same.
 pub data Question {
-  line: Line,
+  line: Line?,
+  record: Record?,
   subject: Text,
   asks: List<Text>,
   meanwhile: Text,  // What the return does until there's an answer.
 }
 
+// No two of a month's questions have the same.
+pub fn Question.id(self) -> Text {
+  if @line is some(line) { return "{line.entry.id}" }
+  record = @record else panic("a question is about something")
+  "{record.gstin} {record.date} {record.number}"
+}
+
 // Returns a question for each doubtful entry. Those that are held back come first, the largest at
-// the top, since their answers can lower the cash due.
+// the top, since their answers can lower the cash due. Last come the bills that are missing.
 pub fn questions(sheet: Worksheet) -> List<Question> {
+  context = sheet.context
+  likely = likely_records(sheet.purchases, sheet.findings)
   doubtful = sheet.lines().filter(line => not line.doubts.is_empty())
   in_order =
     doubtful.sorted_by(line => (line.outcome != :held, -line.tax.total().units, line.entry.id))
-  in_order.map(line => Question {
+
+  named = Set.of(likely.values())
+  missing = sheet.findings
+    .filter(it => it.fate == :unentered and it.reported_in == context.month)
+    .filter(it => not named.has(it.record))
+    .sorted_by(it => -it.record.tax.total().units)
+
+  in_order.filter_map(line => entry_question(line, likely.get(line.entry.id), context))
+    + missing.map(it => bill_question(it.record))
+}
+
+// Returns none if the month's notice says all that there is to.
+fn entry_question(line: Line, likely: read Record?, context: Context) -> Question? {
+  var doubts = line.doubts, asked = List<Text>()
+  if likely is some(record) { asked.push(ask_same(line.entry, record)) }
+  if likely is not none or context.awaits_statement() { doubts.retain(it => it != :no_record) }
+  asked.append(asks(Line { ..line, doubts }, context))
+  if asked.is_empty() { return none }
+  Question {
     line,
+    record: likely,
     subject: subject(line.entry),
-    asks: asks(line, sheet.context),
+    asks: asked,
     meanwhile: meanwhile(line),
-  })
+  }
+}
+
+fn ask_same(invoice: Entry, record: Record) -> Text {
+  "GSTR-2B doesn't have {invoice.number}, but has {record.number} of {short_date(record.date)} for {rupees(record.value)}, which isn't in the books. Are they the same invoice?"
+}
+
+fn bill_question(record: Record) -> Question {
+  Question {
+    line: none,
+    record,
+    subject: "{capitalized(record.title())}, {short_date(record.date)}",
+    asks: [
+      "GSTR-2B has it, for {rupees(record.value)} before tax, but it isn't in the books. Can you send the bill?",
+    ],
+    meanwhile: "Its {rupees(record.tax.total())} of tax earns no credit.",
+  }
+}
+
+// This takes the place of the questions about missing records, until the month has its statement.
+pub fn statement_notice(sheet: Worksheet) -> Text? {
+  if not sheet.context.awaits_statement() { return none }
+  lack = "{month_title(sheet.context.month)} has no GSTR-2B statement yet"
+  held = sheet.purchases.count(line => line.outcome == :held and line.doubts.has(:no_record))
+  if held == 0 { return "{lack}." }
+  "{lack}, so {held.with_noun("invoice that has no record is", "invoices that have no record are")} held back."
 }
 
 // Writes the questions as a message that can be sent as it is.
@@ -39,10 +96,11 @@ pub fn message(shop_name: Str, sheet: Worksheet) -> Text {
 }
 
 pub fn subject(entry: Entry) -> Text {
-  title = entry.title()
   dated = if entry.kind == :sale { "" } else { ", {short_date(entry.date)}" }
-  "{title[..1].upper_ascii()}{title[1..]}{dated}"
+  "{capitalized(entry.title())}{dated}"
 }
+
+fn capitalized(title: Str) -> Text { "{title[..1].upper_ascii()}{title[1..]}" }
 
 pub fn asks(line: Line, context: Context) -> List<Text> {
   // If it can never be counted, there's no point in having its other faults put right.

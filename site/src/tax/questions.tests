@@ -96,7 +96,8 @@ test "whatever is left out of a return is asked about, or waits for its invoice"
   entries: List<Entry>,
 ) {
   sheet = work_out(shop_with(entries))[0]
-  asked_ids = questions(sheet).filter(it => not it.asks.is_empty()).map(it => it.line.entry.id)
+  asked_ids =
+    questions(sheet).filter(it => not it.asks.is_empty()).filter_map(it => it.line?.entry.id)
   expect sheet.lines().size == entries.size
   for line in sheet.lines() {
     expect line.outcome is :counted | :waiting or asked_ids.has(line.entry.id)

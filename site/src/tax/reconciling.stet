@@ -1,7 +1,10 @@
 // Says what became of the invoices that GSTR-2B has, and finds those that aren't in the books.
-import time { YearMonth }
+import time { Date, YearMonth }
 import ./calendar { month_title }
-import ./register { Register }
+import ./gstin
+import ./identity { financial_year, spellings }
+import ./money { Amount }
+import ./register { Line, Register }
 import ./statement { Record }
 
 pub table Fate    | label: Str {
@@ -67,4 +70,34 @@ pub fn Finding.remarks(self, listed_in: YearMonth) -> List<Text> {
   }
 
   found
+}
+
+// Returns the first record that isn't in the books and may be its own, by the id of each invoice
+// that's held for having none.
+pub fn likely_records(invoices: [Line], findings: [Finding]) -> Map<Int, Record> {
+  var first_with = Map<Text, Size>(), found = Map<Int, Record>()
+  for at, finding in findings {
+    if finding.fate != :unentered { continue }
+    record = finding.record
+    for clue in clues(record.gstin, record.number, record.date, record.value) {
+      _ = first_with.get_or_insert(clue, at)
+    }
+  }
+
+  for line in invoices {
+    if line.outcome != :held or not line.doubts.has(:no_record) { continue }
+    entry = line.entry
+    own = clues(entry.gstin, entry.number, entry.date, entry.value)
+    at = own.filter_map(clue => first_with.get(clue).map(it => it)).min() else continue
+    found[entry.id] = findings[at].record
+  }
+
+  found
+}
+
+// An invoice and a record that share any of these may be the same.
+fn clues(issuer: Str, number: Str, date: Date, value: Amount) -> List<Text> {
+  supplier = gstin.tidy(issuer)
+  spellings(number).map(it => "number {supplier} {financial_year(date)} {it}")
+    + ["day {supplier} {date} {value}"]
 }
