@@ -96,10 +96,18 @@ h1, h2 { font-family: var(--font-heading); letter-spacing: 0 }
 .sheet-title { display: flex; flex-wrap: wrap; align-items: center; gap: 0.5rem }
 .sheet-title hgroup { flex: 1 1 20rem }
 
-.badge[data-outcome="counted"] { background: var(--success-soft); color: var(--success) }
+.badge:is([data-outcome="counted"], [data-outcome="claimed"]) {
+  background: var(--success-soft);
+  color: var(--success);
+}
+
 .badge[data-outcome="held"] { background: var(--warning-soft); color: var(--warning) }
 .badge[data-outcome="refused"] { background: var(--destructive-soft); color: var(--destructive) }
-.badge[data-outcome="duplicate"] { background: var(--tint-1); color: var(--ink-1) }
+
+.badge:is([data-outcome="duplicate"], [data-outcome="unentered"]) {
+  background: var(--tint-1);
+  color: var(--ink-1);
+}
 
 .figures { font-variant-numeric: tabular-nums }
 .figures tr.sum { --row-background: var(--selected); font-weight: 700 }
@@ -154,14 +162,15 @@ h1, h2 { font-family: var(--font-heading); letter-spacing: 0 }
   .return-title h1 { font-size: 1.45rem }
   .tab-bar { row-gap: 0.6rem; justify-content: end; border: 0 }
 
-  .tab-bar [role="tablist"] {
-    display: grid;
-    grid-template-columns: repeat(3, 1fr);
-    flex-basis: 100%;
-    gap: 0;
+  .tab-bar [role="tablist"] { flex-wrap: wrap; flex-basis: 100%; gap: 0 }
+
+  .tab-bar [role="tab"] {
+    flex: 1 1 auto;
+    justify-content: center;
+    padding-inline: 0.4rem;
+    border-bottom: 1px solid var(--border);
   }
 
-  .tab-bar [role="tab"] { justify-content: center; border-bottom: 1px solid var(--border) }
   .sheet { padding: 1rem }
   .fields:first-child { grid-template-columns: minmax(0, 1fr) }
 

@@ -74,7 +74,9 @@ test "the band of cash runs from its bar to the bar of the tax that it pays" {
 test "every tab fits a phone" {
   tab = open_tab("/")
   tab.resize(360, 740)
-  for name in ["Sales", "Purchases", "Credit notes", "Questions 6", "Rules", "Worksheet"] {
+  for name in [
+    "Sales", "Purchases", "Credit notes", "Questions 6", "GSTR-2B", "Rules", "Worksheet",
+  ] {
     tab.click(name)
     expect not tab.overflows_horizontally(css("html"))
   }

@@ -7,6 +7,7 @@ import ../tax/entries { Doubt, Entry }
 import ../tax/questions
 import ../tax/rules { Rules }
 import ../tax/shop { Profile, Shop }
+import ../tax/statement { Record }
 import ../tax/worksheet
 
 // A shop's id, and the index of one of its months.
@@ -140,6 +141,11 @@ pub fn add_entries(entries: List<Entry>) {
 pub fn remove_entry(id: Int) {
   at = @month
   change_shop(it => it.remove(at, id))
+}
+
+pub fn set_statement(records: List<Record>?) {
+  at = @month
+  change_shop(it => it.set_statement(at, records))
 }
 
 pub fn mark_reported(id: Int) { change_shop(it => it.mark_reported(id)) }

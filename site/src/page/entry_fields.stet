@@ -80,6 +80,9 @@ pub view EntryFields(edit draft: EntryDraft, problems: [Problem]) {
       />
       "It's listed in GSTR-2B"
     </label>
+    if @context.do_statements_decide() {
+      <p class="muted tax-hint">"This box is ignored, since the imported statements decide."</p>
+    }
   }
 }
 

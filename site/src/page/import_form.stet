@@ -21,28 +21,53 @@ pub view ImportForm(kind: Kind, on.close) {
   live batch = read_batch(@text, kind, desk.shop, desk.month)
   live is_ready = @batch.problems.is_empty() and not @batch.entries.is_empty()
 
+  <PasteDialog
+    title="Import {words_for(kind).title.lower_ascii()}"
+    verb="Add these"
+    text={edit @text}
+    is_ready={@is_ready}
+    on.import={desk.add_entries(@batch.entries)}
+    on.close={on.close()}
+  >
+    view hint() {
+      "The first line names the columns, in any order: " <b>{suggested_columns(kind).join(", ")}</b>
+    }
+    if not @batch.problems.is_empty() {
+      <Problems problems={@batch.problems}/>
+    } else if @is_ready {
+      <Preview batch={@batch}/>
+    } else if not @batch.left_out.is_empty() {
+      <div class="verdict" role="status"><LeftOut rows={@batch.left_out}/></div>
+    }
+  </PasteDialog>
+}
+
+// Takes a table as pasted cells or from a file. Its children say what importing that would do.
+pub view PasteDialog(
+  title: Str,
+  verb: Str,
+  edit text: Text,
+  is_ready: Bool,
+  on.import,
+  on.close,
+  hint: view(),
+  children: view(),
+) {
   action open_file(chosen: List<File>) {
     restart if running
 
     @text = await read_one(chosen, not_text) else return
   }
 
-  fn add_all() {
-    if not @is_ready { return }
-    desk.add_entries(@batch.entries)
+  fn submit() {
+    if not is_ready { return }
+    on.import()
     on.close()
   }
 
-  <FormDialog
-    title="Import {words_for(kind).title.lower_ascii()}"
-    is_dirty={not @text.is_blank()}
-    on.close={on.close()}
-  >
-    <form on.submit={add_all()}>
-      <p class="muted">
-        "Paste cells from a spreadsheet, or drop a CSV file here. The first line names the columns, in any order: "
-        <b>{suggested_columns(kind).join(", ")}</b>
-      </p>
+  <FormDialog title={title} is_dirty={not @text.is_blank()} on.close={on.close()}>
+    <form on.submit={submit()}>
+      <p class="muted">"Paste cells from a spreadsheet, or drop a CSV file here. " hint()</p>
       <uploads.DropZone class="stack" on.files={open_file(value)}>
         <textarea
           aria-label="Rows to import"
@@ -52,13 +77,7 @@ pub view ImportForm(kind: Kind, on.close) {
           value={edit @text}
         ></textarea>
       </uploads.DropZone>
-      if not @batch.problems.is_empty() {
-        <Problems problems={@batch.problems}/>
-      } else if @is_ready {
-        <Preview batch={@batch}/>
-      } else if not @batch.left_out.is_empty() {
-        <div class="verdict" role="status"><LeftOut rows={@batch.left_out}/></div>
-      }
+      children()
       <footer>
         <uploads.FileButton
           class="apart"
@@ -69,13 +88,13 @@ pub view ImportForm(kind: Kind, on.close) {
           <Icon name={icons.file_up}/>"Choose a file"
         </uploads.FileButton>
         <button type="button" class="ghost" on.click={on.close()}>"Cancel"</button>
-        <button class="primary" disabled={not @is_ready}>"Add these"</button>
+        <button class="primary" disabled={not is_ready}>{verb}</button>
       </footer>
     </form>
   </FormDialog>
 }
 
-view Problems(problems: [Text]) {
+pub view Problems(problems: [Text]) {
   <div class="verdict danger" role="alert">
     for at, problem in problems[..min(problems.size, most_problems_shown)] key at {
       <p>{problem}</p>
@@ -104,7 +123,7 @@ view Preview(batch: Batch) {
     if repeats > 0 {
       <p class="warning">"{repeats} may have been entered already."</p>
     }
-    if unreported > 0 {
+    if unreported > 0 and not sheet.context.do_statements_decide() {
       <p class="warning">
         "{unreported.with_noun("stays", "stay")} out of GSTR-2B, as marked on file."
       </p>

@@ -7,8 +7,8 @@ pub const cables = "Pune Cables,27AAAFK0001A1ZH,PC/101,03/12/2026,200000,18,,180
 pub const motors = "Pune Motors,27AAAFK0002A1ZG,PM/77,10/12/2026,100000,18,,9000,9000"
 
 // It's December 2026, with one sale, and both invoices have been imported once.
-pub fn open_shop() -> BrowserTab {
-  tab = open_tab("/")
+pub fn open_shop(browser: Str = "tab") -> BrowserTab {
+  tab = open_tab("/", browser: browser)
   add_shop(tab, first_month: "December")
   add_sale(tab)
   _ = import_lines(tab, [header, cables, motors])

@@ -11,6 +11,7 @@ import ./files
 import ./months { EarlierMonthNotice, MonthPicker }
 import ./overview { Overview }
 import ./question_list { QuestionList }
+import ./record_list { RecordList }
 import ./rule_editor { RuleEditor }
 
 table Section | label: Str {
@@ -19,6 +20,7 @@ table Section | label: Str {
   purchases   | "Purchases"
   notes       | "Credit notes"
   questions   | "Questions"
+  statement   | "GSTR-2B"
   rules       | "Rules"
 }
 
@@ -76,6 +78,7 @@ pub view ReturnPage() {
       match @section {
         :worksheet => <Overview on.answer={@section = :questions}/>
         :questions => <QuestionList/>
+        :statement => <RecordList/>
         :rules => <RuleEditor/>
         :sales => <EntryList kind={:sale}/>
         :purchases => <EntryList kind={:purchase}/>

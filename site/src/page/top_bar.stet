@@ -70,7 +70,8 @@ action remove_month() {
 
   place = copy desk.place
   title = month_title(desk.sheet.context.month)
-  if await is_sure("Remove {title}?", "Its entries and its rules go with it.") {
+  statement = if desk.sheet.context.statements == :this_month { ", its GSTR-2B" } else { "" }
+  if await is_sure("Remove {title}?", "Its entries{statement} and its rules go with it.") {
     desk.remove_month(place)
   }
 }

@@ -133,7 +133,7 @@ fn read_rows(edit reader: csv.Reader, kind: Kind, shop: Shop, month: Size) -> Ba
     batch.keep_unreported(unreported, likenesses_of(unreported, months, context), context)
   }
 
-  batch.remarks = remarks(titles, columns, kind, batch.kept_unreported)
+  batch.remarks = remarks(titles, columns, kind, batch.kept_unreported, context)
   batch
 }
 
@@ -211,7 +211,13 @@ fn header_problems(columns: [Field?], kind: Kind) -> List<Text> {
   })
 }
 
-fn remarks(titles: [Text], columns: [Field?], kind: Kind, kept_unreported: Int) -> List<Text> {
+fn remarks(
+  titles: [Text],
+  columns: [Field?],
+  kind: Kind,
+  kept_unreported: Int,
+  context: Context,
+) -> List<Text> {
   var found = List<Text>()
   for at, title in titles {
     if columns[at] is none and not title.is_blank() {
@@ -224,6 +230,7 @@ fn remarks(titles: [Text], columns: [Field?], kind: Kind, kept_unreported: Int) 
   }
 
   for (field, assumed) in assumptions {
+    if field == :in_statement and context.do_statements_decide() { continue }
     if has_field(kind, field) and not columns.has(field) {
       rows = if field == :in_statement and kept_unreported > 0 { "any other" } else { "each" }
       found.push(

@@ -310,6 +310,13 @@ pub fn try_adding(take shop: Shop, month: Size, entries: [Entry]) -> (Worksheet,
   (sheet, sheet.lines().filter(line => line.entry.id >= first_id))
 }
 
+// Returns the month's worksheet as it would be with this statement.
+pub fn try_statement(take shop: Shop, month: Size, records: List<Record>) -> Worksheet {
+  shop.months.truncate(month + 1)
+  shop.set_statement(month, records)
+  work_out(shop).pop() else panic("a shop has a month")
+}
+
 // Returns the line in a trial for a copy of the entry that's counted now, and no longer would be.
 pub fn displaced_by(entry: Entry, now: Worksheet, trial: Worksheet) -> Line? {
   counted = Set.of(now.lines().filter(line => line.is_counted()).map(line => line.entry.id))
