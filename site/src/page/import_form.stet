@@ -17,8 +17,9 @@ const not_text = "That isn't a text file. Save the sheet as CSV UTF-8, or paste 
 
 pub view ImportForm(kind: Kind, on.close) {
   var text = ""
+  var joins_rates = false
 
-  live batch = read_batch(@text, kind, desk.shop, desk.month)
+  live batch = read_batch(@text, kind, desk.shop, desk.month, joins_rates: @joins_rates)
   live is_ready = @batch.problems.is_empty() and not @batch.entries.is_empty()
 
   <PasteDialog
@@ -38,6 +39,9 @@ pub view ImportForm(kind: Kind, on.close) {
       <Preview batch={@batch}/>
     } else if not @batch.left_out.is_empty() {
       <div class="verdict" role="status"><LeftOut rows={@batch.left_out}/></div>
+    }
+    if @batch.problems.is_empty() and not @batch.mixed_bills.is_empty() {
+      <MixedBills bills={@batch.mixed_bills} is_taken={edit @joins_rates}/>
     }
   </PasteDialog>
 }
@@ -130,6 +134,20 @@ view Preview(batch: Batch) {
     }
     <LeftOut rows={batch.left_out}/>
     for at, remark in batch.remarks key at { <p class="muted">{remark}</p> }
+  </div>
+}
+
+view MixedBills(bills: [Entry], edit is_taken: Bool) {
+  <div class="verdict">
+    <label>
+      <input type="checkbox" checked={edit @is_taken}/>
+      "Add each bill below into one “mixed” invoice"
+    </label>
+    for at, bill in bills key at {
+      <p class="warning">
+        "{subject(bill)}, has a row for each rate, with {rupees(bill.tax.total())} of tax in all."
+      </p>
+    }
   </div>
 }
 

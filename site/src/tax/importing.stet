@@ -6,14 +6,16 @@ import ./copies {
 }
 import ./drafts { EntryDraft, Field, has_field, tax_fields }
 import ./entries { Entry, EntryKey, Kind }
+import ./several_rates { mixed_bills, with_bills }
 import ./shop { Month, Shop }
 
 pub data Batch {
   entries: List<Entry> = [],
-  left_out: List<Entry> = [],  // Rows whose tax came from the rate, and disagrees with a copy's.
-  problems: List<Text> = [],   // Nothing should be imported while there are any.
-  remarks: List<Text> = [],    // What was assumed or left out.
-  kept_unreported: Int = 0,    // How many rows have their GSTR-2B box cleared by what's on file.
+  left_out: List<Entry> = [],     // Rows whose tax came from the rate, and disagrees with a copy's.
+  mixed_bills: List<Entry> = [],  // What the bills that have a row for each rate add up to.
+  problems: List<Text> = [],      // Nothing should be imported while there are any.
+  remarks: List<Text> = [],       // What was assumed or left out.
+  kept_unreported: Int = 0,       // How many rows have their GSTR-2B box cleared by what's on file.
   has_statement_column: Bool = false,
   has_tax_column: Bool = false,
 }
@@ -63,15 +65,22 @@ pub fn bare(title: Str) -> Text {
   kept
 }
 
-// Reads entries that are to be added to one of the shop's months.
-pub fn read_batch(text: Str, kind: Kind, shop: Shop, month: Size) -> Batch {
+// Reads entries that are to be added to one of the shop's months. With `joins_rates`, each of the
+// `mixed_bills` takes the place of its rows.
+pub fn read_batch(
+  text: Str,
+  kind: Kind,
+  shop: Shop,
+  month: Size,
+  joins_rates: Bool = false,
+) -> Batch {
   require month < shop.months.size
   claim result.is_faithful(kind, shop.months[..=month])
 
   separator = csv.guess_separator(text)
   repaired = csv.repair(text, separator, csv.Leniency { quotes: :allow_bare })
   var reader = csv.reader(repaired, separator)
-  read_rows(edit reader, kind, shop, month) catch problem {
+  read_rows(edit reader, kind, shop, month, joins_rates) catch problem {
     Batch { problems: ["This isn't a table: {problem}"] }
   }
 }
@@ -90,7 +99,13 @@ pub spec fn Batch.is_faithful(self, kind: Kind, months: [Month]) -> Bool {
   }
 }
 
-fn read_rows(edit reader: csv.Reader, kind: Kind, shop: Shop, month: Size) -> Batch {
+fn read_rows(
+  edit reader: csv.Reader,
+  kind: Kind,
+  shop: Shop,
+  month: Size,
+  joins_rates: Bool,
+) -> Batch {
   require month < shop.months.size
   claim if succeeds { result.is_faithful(kind, shop.months[..=month]) }
 
@@ -123,18 +138,40 @@ fn read_rows(edit reader: csv.Reader, kind: Kind, shop: Shop, month: Size) -> Ba
     }
   }
 
-  months = shop.months[..=month]
-  if kind == :purchase and not batch.has_tax_column {
-    (batch.entries, batch.left_out) = split_off_disputed(batch.entries, months)
-  }
-
-  if kind == :purchase and not batch.has_statement_column {
-    unreported = unreported_invoices(shop, month)
-    batch.keep_unreported(unreported, likenesses_of(unreported, months, context), context)
-  }
-
+  if kind == :purchase { batch.settle_invoices(shop, month, joins_rates) }
   batch.remarks = remarks(titles, columns, kind, batch.kept_unreported, context)
   batch
+}
+
+// Adds up the bills that have several rates if that's asked for, and keeps what the list only
+// assumes from overruling what's on file.
+fn Batch.settle_invoices(edit self, shop: Shop, month: Size, joins_rates: Bool) {
+  require month < shop.months.size
+  proved require every entry in @entries { entry.kind == :purchase and entry.accepted.is_empty() }
+  claim @is_faithful(:purchase, shop.months[..=month])
+
+  (months, context) = (shop.months[..=month], shop.context(month))
+  unreported = if @has_statement_column {
+    Set<EntryKey>()
+  } else {
+    unreported_invoices(shop, month)
+  }
+
+  alike = likenesses_of(unreported, months, context)
+  keep_unreported(edit @entries, unreported, alike, context)
+
+  bills = mixed_bills(@entries, context)
+  @mixed_bills = bills.values()
+  if joins_rates {
+    // The whole bill may look like an invoice that none of its rows does.
+    @entries = with_bills(@entries, bills)
+    keep_unreported(edit @entries, unreported, alike, context)
+  }
+
+  if not @has_tax_column { (@entries, @left_out) = split_off_disputed(@entries, months) }
+  if not @has_statement_column {
+    @kept_unreported = @entries.count(it => not it.is_in_statement)
+  }
 }
 
 // Says why a row's cells may not be under the right titles.
@@ -170,18 +207,22 @@ fn split_off_disputed(rows: [Entry], months: [Month]) -> (List<Entry>, List<Entr
 
 // A list that says nothing about GSTR-2B is no news of an invoice that's marked as not in it, even
 // if it spells that invoice differently.
-fn Batch.keep_unreported(edit self, unreported: Set<EntryKey>, alike: Set<Text>, context: Context) {
-  claim @has_statement_column == old @has_statement_column and @entries.size == old @entries.size
-  claim @has_tax_column == old @has_tax_column
-  claim every at, entry in old @entries {
-    is_kept_out = unreported.has(entry.key()) or has_a_likeness(entry, alike, context)
-    @entries[at] == Entry { ..entry, is_in_statement: entry.is_in_statement and not is_kept_out }
+fn keep_unreported(
+  edit rows: List<Entry>,
+  unreported: Set<EntryKey>,
+  alike: Set<Text>,
+  context: Context,
+) {
+  claim rows.size == old rows.size
+  claim every at, row in old rows {
+    is_kept_out = unreported.has(row.key()) or has_a_likeness(row, alike, context)
+    rows[at] == Entry { ..row, is_in_statement: row.is_in_statement and not is_kept_out }
   }
 
-  for edit entry in @entries {
-    if unreported.has(entry.key()) or has_a_likeness(entry, alike, context) {
-      entry.is_in_statement = false
-      @kept_unreported += 1
+  if unreported.is_empty() and alike.is_empty() { return }
+  for edit row in rows {
+    if unreported.has(row.key()) or has_a_likeness(row, alike, context) {
+      row.is_in_statement = false
     }
   }
 }
