@@ -6,17 +6,29 @@ import ./money { max_entered }
 
 // Returns each bill whose rows can be added into one "mixed" invoice, as that invoice.
 pub fn mixed_bills(rows: [Entry], context: Context) -> Map<EntryKey, Entry> {
-  claim every _, bill in result {
-    any row in rows { bill.kind == row.kind and bill.accepted == row.accepted }
-  }
+  proved require every row in rows { is_new_invoice(row) }
+  claim every _, bill in result { is_new_invoice(bill) }
 
   var copies = Map<EntryKey, List<Entry>>(), bills = Map<EntryKey, Entry>()
-  for row in rows { copies.get_or_insert(row.key(), []).push(row) }
+  for row in rows {
+    invariant every _, own in copies {
+      every it in own { is_new_invoice(it) }
+    }
+
+    copies.get_or_insert(row.key(), []).push(row)
+  }
+
   for key, own in copies {
+    invariant every _, bill in bills { is_new_invoice(bill) }
+
     if are_one_bill(own, context) and added_up(own) is some(bill) { bills[key] = bill }
   }
 
   bills
+}
+
+spec fn is_new_invoice(entry: Entry) -> Bool {
+  entry.kind == :purchase and entry.accepted.is_empty()
 }
 
 fn are_one_bill(rows: [Entry], context: Context) -> Bool {

@@ -175,9 +175,9 @@ pub fn Shop.remove(edit self, month: Int, id: Int) {
 }
 
 // Gives a month its GSTR-2B in place of any that it had, or with none takes that away.
-pub fn Shop.set_statement(edit self, month: Int, records: List<Record>?) {
+pub fn Shop.set_statement(edit self, month: Int, take records: List<Record>?) {
   require 0 <= month < @months.size
-  claim @months[month] == Month { ..old @months[month], statement: records }
+  claim @months[month] == Month { ..old @months[month], statement: old records }
   claim changes_only(month, self, old self)
   claim accepts_no_more(self, old self)
 

@@ -311,7 +311,7 @@ pub fn try_adding(take shop: Shop, month: Size, entries: [Entry]) -> (Worksheet,
 }
 
 // Returns the month's worksheet as it would be with this statement.
-pub fn try_statement(take shop: Shop, month: Size, records: List<Record>) -> Worksheet {
+pub fn try_statement(take shop: Shop, month: Size, take records: List<Record>) -> Worksheet {
   shop.months.truncate(month + 1)
   shop.set_statement(month, records)
   work_out(shop).pop() else panic("a shop has a month")
