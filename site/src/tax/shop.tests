@@ -2,7 +2,7 @@
 import json
 import ./book { Book, Client, read_backup }
 import ./entries { Kind }
-import ./fixtures { customer_note, day, purchase, sale, shop_with, supplier_note }
+import ./fixtures { customer_note, day, purchase, reported, sale, shop_with, supplier_note }
 import ./money { Rupees }
 import ./questions { asks }
 import ./register { Line, Outcome }
@@ -26,6 +26,7 @@ type Action =
   | accept(u8)
   | mark_reported(u8)
   | need_statement(Bool)
+  | set_statement(Set<Number>?)
   | start_next_month
 
 type Actions = List<Action> where it.size <= 20
@@ -77,6 +78,10 @@ fn take_step_in(edit books: Shop, month: Size, action: Action) {
       books.set_accepted(month, line.entry.id, line.entry.accepted + line.doubts)
     }
     :need_statement(is_needed) => books.months[month].rules.needs_statement = is_needed
+    :set_statement(invoices) => books.set_statement(
+      month,
+      invoices.map(them => them.keys().map(it => reported(Typed.invoice(it, :sound).entry()))),
+    )
     :start_next_month => start_next_month(edit books)
   }
 }
