@@ -5,7 +5,7 @@ import ../tax/copies { count_repeats }
 import ../tax/entries { Entry, Kind }
 import ../tax/importing { Batch, read_batch, suggested_columns }
 import ../tax/money { rupees }
-import ../tax/questions { subject }
+import ../tax/questions { questions, subject }
 import ../tax/worksheet
 import ./controls { FormDialog }
 import ./desk
@@ -115,7 +115,9 @@ view Preview(batch: Batch) {
   (sheet, lines) = @trial
   (entries, unreported) = (batch.entries, batch.kept_unreported)
   repeats = count_repeats(desk.shop, lines)
-  doubtful = lines.count(line => not line.doubts.is_empty())
+  asked = Set.of(questions(sheet).filter_map(question => question.line?.entry.id))
+  doubtful = lines.count(line => asked.has(line.entry.id))
+  unasked = lines.count(line => line.outcome == :held and not asked.has(line.entry.id))
 
   <div class="verdict" role="status">
     <p>
@@ -124,6 +126,11 @@ view Preview(batch: Batch) {
       <b>{rupees(sheet.account.set_off.cash.total())}</b>
     </p>
     if doubtful > 0 { <p class="warning">"{doubtful} would raise a question."</p> }
+    if unasked > 0 {
+      <p class="warning">
+        "{unasked} would be held back, since the month has no GSTR-2B statement yet."
+      </p>
+    }
     if repeats > 0 {
       <p class="warning">"{repeats} may have been entered already."</p>
     }

@@ -304,13 +304,16 @@ test "a cleared box is ignored while statements decide, and the forms don't say 
   expect cash_due(tab) == "₹72,000.00"
 }
 
-test "the form says why an invoice is held in a month that has no statement yet" {
+test "the forms say why an invoice is held in a month that has no statement yet" {
   tab = open_shop()
   import_statement(tab, [row_c])
   start_january(tab)
   tab.click("Purchases")
   tab.click("Change invoice PM/77 from Pune Motors")
   expect verdict(tab)[1] == "No earlier GSTR-2B statement has it, and January 2027 has none yet."
+  tab.click("Cancel")
+  expect import_lines(tab, [header, "Nashik Wires,27AAAFK0004A1ZE,N/7,07/01/2027,100,18,,9,9"])
+    == ["1 would be held back, since the month has no GSTR-2B statement yet."]
 }
 
 test "two tabs that import at once leave one statement, and never in another month" {
