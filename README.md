@@ -21,6 +21,8 @@ In these, the return can come out too low.
   about the pair.
 - **A lookalike of a held invoice is claimed** if it's sound, since it may be the corrected bill.
   That's so even if an import took its tax from the rate. The held one is still asked about.
+- **GSTR-2B's credit notes and amendments aren't read.** A supplier's note counts only once it's
+  entered, and an invoice that's amended is still matched with its record as it was.
 
 ## Using it
 
@@ -62,7 +64,8 @@ says so.
 If an import has no "In GSTR-2B" column, and a row repeats an invoice whose copies in this and
 earlier months all have that box cleared, the row's box is cleared too. So is that of a row which
 looks like such an invoice. The preview says how many rows that applies to. An imported "yes", a
-typed copy with its box ticked, or "It's in GSTR-2B now" releases the invoice.
+typed copy with its box ticked, or "It's in GSTR-2B now" releases the invoice. Where statements
+decide, the boxes are still kept in this way, but they're ignored and the preview is silent on them.
 
 Tax that's only taken from the rate corrects nothing. If an import has no tax columns, a purchase
 row is left out if this or an earlier month has a copy whose tax differs from it under any heading.
@@ -80,7 +83,7 @@ above about missing columns then apply to the invoice that they add up to.
 ## Matching with GSTR-2B
 
 **The statement.** A month takes one, pasted or from a CSV file. Importing again replaces it, and it
-can be removed. GSTR-2B's credit notes and amendments aren't read.
+can be removed.
 
 - It needs columns for GSTIN, number, date, taxable value and all three taxes, by the names that
   imports know. The supplier's name is optional. Titles may take two lines, where the lower wins.
@@ -93,8 +96,8 @@ can be removed. GSTR-2B's credit notes and amendments aren't read.
 - A statement may be empty. An unreadable row refuses it all, and is named.
 
 **Matching.** From the first month with a statement onward, wherever the rules ask for GSTR-2B,
-statements decide, and the boxes are ignored. An invoice is matched, as copies are, with its record
-in the latest statement that has one, up to this month.
+statements decide. The boxes are ignored, and "It's in GSTR-2B now" isn't offered. An invoice is
+matched, as copies are, with its record in the latest statement that has one, up to this month.
 
 - With no record, or an unavailable one, it's held back. Neither can be accepted. If the month has
   no statement yet, one notice replaces the questions about missing records.
@@ -133,16 +136,17 @@ without a panic, is only tested. The files are in site/src/tax.
 | A worksheet lists each of the month's entries once, and nothing else but suppliers' notes that have waited for it. A note that waits is carried from month to month, until one changes or deletes it. | When a note waits, and for how long, is only tested. It may wait for ever. That a carried note is listed unless its invoice is "Not claimable" is only tested too. | worksheet, register |
 | The totals of sales, purchases and both kinds of note are those of the lines that are counted, each for the figure that "Doubts err toward paying" gives below. Every sale is counted, and for no less than was billed. | | worksheet, checks, faults |
 | An entry's doubts about its heading, rate, amounts, date, category and GSTR-2B are just those that it has and that haven't been accepted, unless it's "Entered twice". They're compared with a second statement of each rule. | Telling a valid GSTIN and its state is only tested. | checks, faults, register |
-| An invoice that isn't "Entered twice" is claimed just if it has no open doubt, and for the tax that was billed. So none that's claimed is blocked, late, early, under the wrong heading, from a GSTIN that was found invalid, or out of GSTR-2B while the rules ask for that. | Finding lookalikes is only tested. So is that one "Entered twice" really has another copy on file, and which copy is claimed. | register, worksheet |
+| An invoice that isn't "Entered twice" is claimed just if it has no open doubt, and for the tax that was billed, or where statements decide, for the lesser of that and its record's under each heading. So none that's claimed is blocked, late, early, under the wrong heading, from a GSTIN that was found invalid, or out of GSTR-2B while the rules ask for that. | Finding lookalikes is only tested. So is that one "Entered twice" really has another copy on file, and which copy is claimed. | register, worksheet |
+| Where statements decide, an invoice is claimed only if the latest statement so far that has its record makes that available, and for no more than the record has under any heading, whatever has been ticked or accepted. A record is matched with an invoice just as a copy would be. | Reading a statement, adding its rows into records and finding which are unavailable are only tested. So is all that the tab and the download say of records. | worksheet, register, statement |
 | A customer's note that isn't "Entered twice" is counted just if its only open doubts are about its heading or its amounts. So none at an unlisted rate is counted until that's accepted. | Bringing it forward is only tested. | register, worksheet |
-| An invoice is never claimed twice, and a credit note is never counted twice, in one month or in two. Nothing is shown as held back or waiting once a copy of it has been counted. | A lookalike isn't a copy, so this says nothing about one. | register, worksheet |
+| An invoice is never claimed twice, and a credit note is never counted twice, in one month or in two, however many statements have it. Nothing is shown as held back or waiting once a copy of it has been counted. | A lookalike isn't a copy, so this says nothing about one. | register, worksheet |
 | Two entries of a kind are the same document if their GSTINs and numbers differ only in spaces or capitals, and they're dated in one financial year. They aren't if a letter, a digit, a punctuation mark or that year differs. | It covers ASCII's letters, digits and punctuation, and tabs, Unicode's spaces and the common invisible marks. Every other character is tested for whether it's dropped. | entries, identity |
 | A month never claims an invoice that it also has in a category that its rules block. If an earlier month has it in such a category, it's claimed only if the copy that's claimed is marked as accepted for that. | | worksheet, copies |
-| In each of the worksheet's four tables, every heading's column adds up to the last row, which is the figure that was worked out. The payment never shows a forbidden step. | The labels, the taxable values, which row a sale or an invoice is in, and drawing or downloading the rows are only tested. | report |
-| A month's worksheet depends only on the shop's details and on the months up to it. Adding, changing, deleting or accepting an entry in a month, even a note that has waited, leaves the other months' entries as they are. So does starting or removing a month. | That ticking a box, changing the rules and bringing entries forward leave earlier months alone is only tested. | worksheet, shop |
+| In each of the worksheet's four tables, every heading's column adds up to the last row, which is the figure that was worked out. The payment never shows a forbidden step. | The labels, the taxable values, which row a sale or an invoice is in, the figure for "More than GSTR-2B has", and drawing or downloading the rows are only tested. | report |
+| A month's worksheet depends only on the shop's details and on the months up to it. Adding, changing, deleting or accepting an entry in a month, even a note that has waited, leaves the other months' entries as they are. So does starting or removing a month. Importing or removing a statement changes no other month's entries or statement, and so no earlier month's worksheet. | That ticking a box, changing the rules and bringing entries forward leave earlier months alone is only tested. | worksheet, shop |
 | An import with no "In GSTR-2B" column never ticks the box of an invoice whose copies so far all have it cleared. | Finding that column, reading it if it's there, and clearing a lookalike's box are only tested. | importing, copies |
 | An import with no tax columns never has an invoice whose tax differs from that of a copy in this or an earlier month. | Finding those columns, and that the other rows come in, are only tested. | importing, copies |
-| Nothing that's typed or imported comes in accepted. Saving, adding or deleting such entries, ticking a box, starting a month and bringing entries forward accept nothing new, and a changed entry keeps no acceptance. | That the page passes on no acceptance is checked on every call, and that it passes on just what was read is only tested. Undo and backups bring back what they hold, and no claim would stop new code from writing the field itself. | drafts, importing, shop, worksheet |
+| Nothing that's typed or imported comes in accepted. Saving, adding or deleting such entries, ticking a box, importing a statement, starting a month and bringing entries forward accept nothing new, and a changed entry keeps no acceptance. | That the page passes on no acceptance is checked on every call, and that it passes on just what was read is only tested. Undo and backups bring back what they hold, and no claim would stop new code from writing the field itself. | drafts, importing, shop, worksheet |
 
 The compiler also checks three claims in site/src/app.stet. The page's code never uses the network.
 Only the views that have "Accept as it is" and "Ask again" can reach `Shop.set_accepted`. And a file's
@@ -156,6 +160,8 @@ Besides the middle column above:
   counts in, and what's brought forward. These are compared with simple models over generated months
   and sessions.
 - Finding lookalikes, which is compared with a model that tries every pair.
+- Which records a month lists, what it says became of them and their totals, which record a held
+  invoice may be, and which rows of a list add up to one bill. These are compared with models too.
 - That the sample order leaves the least cash that the law allows, which is compared with a search
   of every way to divide small amounts.
 - That no two entries get the same id.
@@ -166,9 +172,10 @@ Besides the middle column above:
 ## What's checked as it runs
 
 An amount that's out of range is refused as it's read from a form, a list, a backup or the browser's
-storage. A backup is also refused if it repeats an id, a rate or a step. A form or an import
-can't save an entry that's already marked as accepted. Arithmetic that would overflow stops with an
-error, and never gives a wrong figure.
+storage. So is a record whose rows add up to such an amount, and a bill whose rows do isn't offered
+as one. A backup is also refused if it repeats an id, a rate, a step or a statement's record. A form
+or an import can't save an entry that's already marked as accepted. Arithmetic that would overflow
+stops with an error, and never gives a wrong figure.
 
 ## Where the brief is silent
 
@@ -215,7 +222,8 @@ error, and never gives a wrong figure.
 It doesn't cover reverse charge, exports, cess, interest, late fees, composition or quarterly
 filing, or rule 86B's minimum in cash. Union territory tax is treated as state tax. Nothing is
 rounded to whole rupees. A browser has room for roughly 10,000 entries in all, and the page says
-when it's full. With 3,600 in one shop, a change takes about a third of a second.
+when it's full. A record in GSTR-2B takes about two thirds of an entry's room. With 3,600 entries in
+one shop, a change takes about a third of a second.
 
 ## The code
 
