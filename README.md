@@ -12,6 +12,14 @@ are experimental, and has been tried only in Chromium. Its rules are samples, an
     stet prove          # proves the claims
     stet release        # writes the site to site/dist
 
+## A question for the owner
+
+**Should a step be rounded down when there isn't the credit to round it up?** "Pay in whole rupees"
+was asked to round each step to the nearest rupee. But a credit of ₹27,000.90 would then pay ₹27,001,
+which is 10 paise that the shop doesn't have, and opening plus new credit would no longer equal
+what's used plus what's carried forward. So it pays ₹27,000, the other rupee is paid by a later step
+or in cash, and ₹0.90 is carried forward.
+
 ## Limits
 
 In these, the return can come out too low.
@@ -39,6 +47,22 @@ The first visit opens a made-up shop whose month has the usual slips in it.
 and the other checks. The last 50 changes can be undone until the page is reloaded or another tab
 saves. A form can't be saved if another tab has changed what it shows. The **Shops** menu has
 backups, which matter, since the browser holds the only copy.
+
+## Paying in whole rupees
+
+"Pay in whole rupees" is one of a month's rules. It's off in the samples, so going back to them
+turns it off, and it's off in shops and backups from before it was added. While it's on:
+
+- The tax due under each heading is rounded to the nearest rupee, and 50 paise go up. That's done
+  last, after notes to customers and any credit repaid. "Tax on sales" shows any difference as
+  "Rounding", which isn't carried forward.
+- Each step works out its amount as usual, and that's rounded in the same way before the next is
+  taken. But it's rounded down if rounding up would take more credit than is left.
+- The rest is paid in cash, so cash may be due while less than a rupee is left of a credit that could
+  pay it. The picture gives that as the reason.
+- Entries, opening credit, new credit, unused notes and credit carried forward keep their paise.
+- The worksheet and the download say "in whole rupees" for "to the paisa". The box alone doesn't make
+  them say that the rules differ from the samples.
 
 ## An invoice that's entered again
 
@@ -220,10 +244,10 @@ stops with an error, and never gives a wrong figure.
   imported again as described above.
 
 It doesn't cover reverse charge, exports, cess, interest, late fees, composition or quarterly
-filing, or rule 86B's minimum in cash. Union territory tax is treated as state tax. Nothing is
-rounded to whole rupees. A browser has room for roughly 10,000 entries in all, and the page says
-when it's full. A record in GSTR-2B takes about two thirds of an entry's room. With 3,600 entries in
-one shop, a change takes about a third of a second.
+filing, or rule 86B's minimum in cash. Union territory tax is treated as state tax. A browser has
+room for roughly 10,000 entries in all, and the page says when it's full. A record in GSTR-2B takes
+about two thirds of an entry's room. With 3,600 entries in one shop, a change takes about a third of
+a second.
 
 ## The code
 
