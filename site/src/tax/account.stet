@@ -1,6 +1,6 @@
 // A month's arithmetic: from what was brought forward and what was counted, to the cash that's due.
 import ./headings { Amounts, Heading }
-import ./money { Rupees }
+import ./money { Rupees, rounds_to }
 import ./set_off { Order, SetOff }
 
 // What one month hands on to the next.
@@ -26,6 +26,8 @@ pub type Account {
   // What suppliers' credit notes took back beyond the credit that there was. It's owed as tax.
   pub readonly credit_repaid: Amounts,
 
+  pub readonly in_whole_rupees: Bool,
+  pub readonly unrounded_tax: Amounts,
   pub readonly tax_due: Amounts,
   pub readonly unused_notes: Amounts,
   pub readonly set_off: SetOff,
@@ -44,13 +46,18 @@ pub type Account {
     credit = @opening.credit.under(heading) + @totals.purchases.under(heading)
     @credit_repaid.under(heading) == max(@totals.supplier_notes.under(heading) - credit, 0)
   }
-  // The tax due is that on sales and the credit repaid, less the notes to customers under the same
+  // The tax is that on sales and the credit repaid, less the notes to customers under the same
   // heading. What's left of those notes is carried forward.
   claim every heading: Heading {
     owed = @totals.sales.under(heading) + @credit_repaid.under(heading)
     notes = @totals.customer_notes.under(heading) + @opening.unused_notes.under(heading)
-    @tax_due.under(heading) == max(owed - notes, 0)
+    @unrounded_tax.under(heading) == max(owed - notes, 0)
       and @unused_notes.under(heading) == max(notes - owed, 0)
+  }
+  // That tax is what's due, to the nearest rupee or else to the paisa.
+  claim every heading: Heading {
+    (exact, due) = (@unrounded_tax.under(heading), @tax_due.under(heading))
+    if @in_whole_rupees { rounds_to(exact, due) } else { due == exact }
   }
 
 fn new_credit(totals: Totals, repaid: Amounts, heading: Heading) -> Rupees {
@@ -67,6 +74,11 @@ pub fn Account.new_credit(self, heading: Heading) -> Rupees {
   new_credit(@totals, @credit_repaid, heading)
 }
 
+// This is negative if the tax was rounded down.
+pub fn Account.rounding(self, heading: Heading) -> Rupees {
+  @tax_due.under(heading) - @unrounded_tax.under(heading)
+}
+
 pub fn Account.closing(self) -> Balance {
   claim result.credit == @set_off.credit_left and result.unused_notes == @unused_notes
 
@@ -75,11 +87,13 @@ pub fn Account.closing(self) -> Balance {
 
 pub fn settle(opening: Balance, totals: Totals, order: Order) -> Account {
   claim result.opening == opening and result.totals == totals
-  claim result.set_off.follows(order)
+  claim result.set_off.follows(order) and result.in_whole_rupees == order.in_whole_rupees
 
-  // Neither the shop nor the government gains a paisa: the cash, less what's carried forward, is
-  // the tax on sales less the tax on purchases and what was brought forward.
-  claim result.set_off.cash.total() - worth(result.closing())
+  // Neither the shop nor the government gains a paisa, except by rounding the tax: the cash, less
+  // what's carried forward, is the tax on sales less the tax on purchases and what was brought
+  // forward.
+  spec rounding = result.tax_due.total() - result.unrounded_tax.total()
+  claim result.set_off.cash.total() - worth(result.closing()) - rounding
     == totals.sales.total()
       - totals.customer_notes.total()
       - (totals.purchases.total() - totals.supplier_notes.total())
@@ -89,11 +103,14 @@ pub fn settle(opening: Balance, totals: Totals, order: Order) -> Account {
   credit_repaid = totals.supplier_notes.beyond(credit)
   owed = totals.sales.plus(credit_repaid)
   notes = totals.customer_notes.plus(opening.unused_notes)
-  tax_due = owed.beyond(notes)
+  unrounded_tax = owed.beyond(notes)
+  tax_due = if order.in_whole_rupees { unrounded_tax.to_nearest_rupees() } else { unrounded_tax }
   Account {
     opening,
     totals,
     credit_repaid,
+    in_whole_rupees: order.in_whole_rupees,
+    unrounded_tax,
     tax_due,
     unused_notes: notes.beyond(owed),
     set_off: set_off.apply(order, credit.beyond(totals.supplier_notes), tax_due),

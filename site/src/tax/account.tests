@@ -40,3 +40,20 @@ test "notes to customers beyond the month's tax lower the next month's, under th
   expect second.set_off.cash == Amounts { central: 9, state: 9 }
   expect second.unused_notes == Amounts { interstate: 5 }
 }
+
+test "in whole rupees, the tax is rounded after the notes and the credit repaid, and only the tax" {
+  totals = Totals {
+    sales: Amounts { interstate: 10.3, central: 10.6, state: 10 },
+    customer_notes: Amounts { central: 0.1, state: 10.9 },
+    purchases: Amounts { state: 0.7 },
+    supplier_notes: Amounts { interstate: 0.2 },
+  }
+
+  opening = Balance { credit: Amounts {}, unused_notes: Amounts { central: 0.01 } }
+  account = settle(opening, totals, Order { ..sample_order, in_whole_rupees: true })
+  expect account.credit_repaid == Amounts { interstate: 0.2 }
+  expect account.set_off.cash == Amounts { interstate: 11, central: 10 }
+  expect Heading.all.map(heading => account.rounding(heading)) == [0.5, -0.49, 0]
+  expect account.closing()
+    == Balance { credit: Amounts { state: 0.7 }, unused_notes: Amounts { state: 0.9 } }
+}

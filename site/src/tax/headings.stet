@@ -1,5 +1,5 @@
 // The three headings that tax falls under, and sums of money that are kept apart by heading.
-import ./money { Amount, Rupees, max_entered }
+import ./money { Amount, Rupees, is_whole, max_entered, nearest_rupee }
 
 pub table Heading | label: Str   | word: Str    | code: Str {
   interstate      | "Interstate" | "interstate" | "IGST"
@@ -81,6 +81,18 @@ pub fn Amounts.at_most(self, limit: Amounts) -> Amounts {
     interstate: min(@interstate, limit.interstate),
     central: min(@central, limit.central),
     state: min(@state, limit.state),
+  }
+}
+
+pub fn Amounts.are_whole(self) -> Bool {
+  is_whole(@interstate) and is_whole(@central) and is_whole(@state)
+}
+
+pub fn Amounts.to_nearest_rupees(self) -> Amounts {
+  Amounts {
+    interstate: nearest_rupee(@interstate),
+    central: nearest_rupee(@central),
+    state: nearest_rupee(@state),
   }
 }
 

@@ -15,6 +15,21 @@ pub fn tax_on(value: Amount, rate: Rate) -> Amount {
   Rupees.units((value.units * rate.units + 5_000) / 10_000)
 }
 
+pub fn is_whole(amount: Rupees) -> Bool { amount.units % 100 == 0 }
+
+pub fn without_paise(amount: Amount) -> Amount { Rupees.units(amount.units / 100 * 100) }
+
+pub fn nearest_rupee(amount: Amount) -> Amount {
+  claim rounds_to(amount, result)
+
+  without_paise(amount + 0.5)
+}
+
+// It's the nearest whole rupee, and 50 paise go up.
+pub spec fn rounds_to(exact: Rupees, rounded: Rupees) -> Bool {
+  is_whole(rounded) and -0.5 < rounded - exact <= 0.5
+}
+
 // Writes "12,34,567.80", in lakhs and crores whatever the browser's language is.
 pub fn figure(amount: Rupees) -> Text {
   paise = amount.abs().units

@@ -31,6 +31,12 @@ test "tax is rounded to the nearest paisa, and a half goes up" {
   expect tax_on(9_999_999_999.99, 100) == 9_999_999_999.99
 }
 
+test "an amount is rounded to the nearest rupee, and 50 paise go up" {
+  expect nearest_rupee(0.49) == 0 and nearest_rupee(0.5) == 1
+  expect nearest_rupee(2.5) == 3 and nearest_rupee(3) == 3
+  expect nearest_rupee(9_999_999_999.99) == 10_000_000_000
+}
+
 test "rates are read and written" {
   expect read_rate("18 %") == 18 and read_rate("0.25") == 0.25 and read_rate("101") is none
   expect percent(40) == "40%" and percent(0.25) == "0.25%" and percent(0) == "0%"

@@ -99,7 +99,17 @@ fn tax_rows(sheet: Worksheet) -> List<Row> {
   )
   add_unless_nil(edit rows, row("Credit to repay", account.credit_repaid))
   add_unless_nil(edit rows, row("Credit notes carried forward", account.unused_notes))
+  add_unless_nil(edit rows, rounding_row(sheet))
   ending_with(rows, row("Tax due", account.tax_due))
+}
+
+fn rounding_row(sheet: Worksheet) -> Row {
+  Row {
+    label: "Rounding",
+    interstate: sheet.account.rounding(:interstate),
+    central: sheet.account.rounding(:central),
+    state: sheet.account.rounding(:state),
+  }
 }
 
 fn sales_rows(sheet: Worksheet) -> List<Row> {

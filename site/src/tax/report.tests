@@ -8,6 +8,7 @@ test "in every table, each column adds up to the last row" (
 ) {
   var books =
     shop_with(first.map(entry => Entry { ..entry, gstin: local_gstin }) + [customer_note()])
+  books.months[0].rules.order.in_whole_rupees = each(false, true)
   start_next_month(edit books)
   books.add(1, second)
   for table in work_out(books).flat_map(sheet => tables(sheet)) {

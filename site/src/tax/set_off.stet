@@ -1,6 +1,6 @@
 // Applies credit to tax, a step at a time, and leaves the rest of the tax to be paid in cash.
 import ./headings { Amounts, Heading }
-import ./money { Amount, Rupees }
+import ./money { Amount, Rupees, nearest_rupee, without_paise }
 
 // Credit under one heading pays tax under the same or another.
 pub data Step { credit: Heading, tax: Heading }
@@ -11,6 +11,9 @@ pub data Order {
 
   // Whether a credit that goes to both of the other headings is shared so as to save cash.
   shares_to_save_cash: Bool,
+
+  // Whether the tax due, and what each step pays of it, are rounded as the GST portal needs.
+  in_whole_rupees: Bool = false,
 }
 
 // This follows sections 49 and 49A of the CGST Act, and rule 88A.
@@ -61,6 +64,7 @@ pub type SetOff {
   }
 
 pub fn apply(order: Order, credit: Amounts, tax: Amounts) -> SetOff {
+  require not order.in_whole_rupees or tax.are_whole()
   claim result.accounts_for(credit, tax) and result.follows(order)
   claim result.credit_used.total() == result.paid_by_credit.total()
 
@@ -68,11 +72,11 @@ pub fn apply(order: Order, credit: Amounts, tax: Amounts) -> SetOff {
   for at, step in order.steps {
     // Only the latest step can have kept credit back, and then this one takes all of it.
     invariant every earlier in 0..at {
-      done.is_spent(order.steps[earlier])
+      done.is_spent(order, order.steps[earlier])
         or (earlier == at - 1 and done.has_kept_back_for(order, earlier))
     }
 
-    amount = done.amount_for(order, at)
+    amount = order.payable(done.amount_for(order, at), done.credit_left.under(step.credit))
     if amount > 0 { done.transfer(step, amount) }
   }
 
@@ -134,14 +138,15 @@ pub spec fn SetOff.accounts_for(self, credit: Amounts, tax: Amounts) -> Bool {
 }
 
 // Credit never offsets a heading that the order forbids. And the shop never pays cash for tax while
-// it keeps credit that's allowed to pay that tax.
+// it keeps credit that's allowed to pay that tax, apart from paise when it pays in whole rupees.
 pub spec fn SetOff.follows(self, order: Order) -> Bool {
   (every transfer in @transfers { order.steps.has(transfer.step) })
-    and every step in order.steps { @is_spent(step) }
+    and every step in order.steps { @is_spent(order, step) }
 }
 
-spec fn SetOff.is_spent(self, step: Step) -> Bool {
-  @credit_left.under(step.credit) == 0 or @cash.under(step.tax) == 0
+spec fn SetOff.is_spent(self, order: Order, step: Step) -> Bool {
+  left = @credit_left.under(step.credit)
+  left == 0 or (order.in_whole_rupees and left < 1) or @cash.under(step.tax) == 0
 }
 
 spec fn SetOff.has_kept_back_for(self, order: Order, at: Size) -> Bool {
@@ -158,6 +163,11 @@ fn SetOff.amount_for(self, order: Order, at: Size) -> Amount {
   next = order.sharer(at) else return min(credit, tax)
   spare = credit - @shortfall(order, next.tax)
   min(min(credit, tax), max(@shortfall(order, step.tax), spare))
+}
+
+// Rounds a step's amount if the order asks for that, but never up to more credit than there is.
+fn Order.payable(self, amount: Amount, credit: Amount) -> Amount {
+  if @in_whole_rupees { min(nearest_rupee(amount), without_paise(credit)) } else { amount }
 }
 
 // Returns the step after this one, if the two share a credit between the other headings.

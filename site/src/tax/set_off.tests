@@ -115,3 +115,70 @@ test "a step that's listed twice keeps nothing back for itself" {
   done = apply(order, Amounts { central: 1, state: 2 }, Amounts { central: 2 })
   expect moves(done) == ["SGST to CGST 2.00"]
 }
+
+const in_rupees = Order { ..sample_order, in_whole_rupees: true }
+
+test "in whole rupees, a shared credit's first step is rounded before the second is taken" {
+  tax = Amounts { central: 100, state: 100 }
+  half = apply(in_rupees, Amounts { interstate: 60, central: 59.5 }, tax)
+  expect moves(half) == ["IGST to CGST 41.00", "IGST to SGST 19.00", "CGST to CGST 59.00"]
+
+  less = apply(in_rupees, Amounts { interstate: 60, central: 59.51 }, tax)
+  expect moves(less) == ["IGST to CGST 40.00", "IGST to SGST 20.00", "CGST to CGST 59.00"]
+}
+
+test "a step isn't rounded up to more credit than there is" {
+  credit = Amounts { interstate: 0.5, central: 27_000.9, state: 44_999.99 }
+  done = apply(in_rupees, credit, Amounts { central: 45_000, state: 45_000 })
+  expect moves(done) == ["CGST to CGST 27000.00", "SGST to SGST 44999.00"]
+  expect done.credit_left == Amounts { interstate: 0.5, central: 0.9, state: 0.99 }
+  expect done.cash == Amounts { central: 18_000, state: 1 }
+}
+
+// Each amount times a number of paise.
+fn Few.times(self, paise: Int) -> Amounts {
+  Amounts {
+    interstate: Rupees.units(@interstate * paise),
+    central: Rupees.units(@central * paise),
+    state: Rupees.units(@state * paise),
+  }
+}
+
+test "in whole rupees, each step pays what it would to the paisa from there, rounded" (
+  steps: List<Step>,
+  shares_to_save_cash: Bool,
+  credit: Few,
+  tax: Few,
+) {
+  order = Order { steps: each(steps, sample_order.steps), shares_to_save_cash }
+  (opening, due) = (credit.times(each(49, 50, 73)), tax.times(100))
+  var expected = SetOff { credit_left: opening, cash: due }
+  for at, step in order.steps {
+    exact = expected.amount_for(order, at).units
+    var whole = exact / 100
+    if exact % 100 >= 50 and (whole + 1) * 100 <= expected.credit_left.under(step.credit).units {
+      whole += 1
+    }
+
+    if whole > 0 { expected.transfer(step, Rupees(whole)) }
+  }
+
+  expect apply(Order { ..order, in_whole_rupees: true }, opening, due) == expected
+}
+
+test "in whole rupees, the sample order leaves at most ₹2 more cash than it has to" (
+  credit: Few,
+  odd: Few,
+  tax: Few,
+) {
+  done = apply(in_rupees, credit.times(100).plus(odd.times(8)), tax.times(100))
+  expect 0 <= done.cash.total() - Rupees(least_cash(credit, tax)) <= 2
+}
+
+// Had all the interstate credit gone to state tax, there would be no cash to pay.
+test "rounding a shared step can cost those ₹2" {
+  credit = Amounts { interstate: 3.56, central: 2, state: 2.96 }
+  done = apply(in_rupees, credit, Amounts { central: 2, state: 5 })
+  expect done.cash == Amounts { state: 2 }
+  expect done.credit_left == Amounts { interstate: 0.56, central: 2, state: 0.96 }
+}

@@ -47,6 +47,7 @@ pub type Worksheet {
   claim is_total(@account.totals.purchases, @purchases, :purchase)
   claim is_total(@account.totals.supplier_notes, @notes, :supplier_note)
   claim @account.set_off.follows(@context.rules.order)
+  claim @account.in_whole_rupees == @context.rules.order.in_whole_rupees
 
 pub fn Worksheet.lines(self) -> List<Line> {
   claim is_permutation(result, @sales + @purchases + @notes)
