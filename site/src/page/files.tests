@@ -47,7 +47,7 @@ fn backup_of_changed_sample() -> Text {
   tab.downloads()[0].text()
 }
 
-fn restore(tab: BrowserTab, text: Str) {
+pub fn restore(tab: BrowserTab, text: Str) {
   choose(tab, "Backups…")
   tab.add_file("backup.json", "application/json", text.bytes)
   tab.drop_files(css(".drop-zone p"), ["backup.json"])

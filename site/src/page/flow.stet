@@ -4,7 +4,7 @@ import ../tax/money { rupees }
 import ../tax/set_off { SetOff }
 import ./flow_layout { Band, Bar, lay_out }
 
-pub view Flow(done: SetOff) {
+pub view Flow(done: SetOff, in_whole_rupees: Bool) {
   live layout = lay_out(done)
 
   <section class="sheet flow-chart">
@@ -31,7 +31,7 @@ pub view Flow(done: SetOff) {
         <Bars bars={@layout.uses} class="uses" aria-label="Paid to"/>
       </div>
     }
-    for reason in stranded_credit(done) { <p class="reason">{reason}</p> }
+    for reason in stranded_credit(done, in_whole_rupees) { <p class="reason">{reason}</p> }
   </section>
 }
 
@@ -60,10 +60,17 @@ view Ribbon(band: Band) {
 }
 
 // Answers what a shopkeeper asks first: why pay cash, when there's credit left?
-fn stranded_credit(done: SetOff) -> List<Text> {
+fn stranded_credit(done: SetOff, in_whole_rupees: Bool) -> List<Text> {
   unpaid = Heading.all.filter(it => done.cash.under(it) > 0).map(it => Text(it.word))
   if unpaid.is_empty() { return [] }
   Heading.all.filter(it => done.credit_left.under(it) > 0).map(it => {
-    "{rupees(done.credit_left.under(it))} of {it.word} credit is carried forward, since the rules don't let it pay {unpaid.join(" or ")} tax."
+    left = done.credit_left.under(it)
+    reason: Text = if in_whole_rupees and left < 1 {
+      "tax is paid in whole rupees"
+    } else {
+      "the rules don't let it pay {unpaid.join(" or ")} tax"
+    }
+
+    "{rupees(left)} of {it.word} credit is carried forward, since {reason}."
   })
 }

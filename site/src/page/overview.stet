@@ -10,7 +10,7 @@ import ./flow { Flow }
 pub view Overview(on.answer) {
   <div class="summary">
     <CashDue on.answer={on.answer()}/>
-    <Flow done={desk.sheet.account.set_off}/>
+    <Flow done={desk.sheet.account.set_off} in_whole_rupees={desk.sheet.account.in_whole_rupees}/>
   </div>
   for at, table in report.tables(desk.sheet) key table.title {
     <section class="sheet part">

@@ -16,10 +16,10 @@ pub fn open_shop(browser: Str = "tab") -> BrowserTab {
   tab
 }
 
-fn add_sale(tab: BrowserTab) {
+pub fn add_sale(tab: BrowserTab, value: Str = "5,00,000", rate: Str = "18") {
   tab.click("Sales")
   tab.click("Add a sales summary")
-  fill(tab, [("Description", "Counter"), ("Taxable value", "5,00,000"), ("Rate (%)", "18")])
+  fill(tab, [("Description", "Counter"), ("Taxable value", value), ("Rate (%)", rate)])
   tab.click("Save")
 }
 

@@ -98,6 +98,17 @@ view StepOrder() {
   <small class="muted">
     "When a credit pays both of the other headings in a row, it first covers what each heading's own credit can't. If this is off, each step takes all that it can."
   </small>
+  <label>
+    <input
+      type="checkbox"
+      checked={@current.order.in_whole_rupees}
+      on.change={desk.change_rules(it => it.order.in_whole_rupees = checked)}
+    />
+    "Pay in whole rupees"
+  </label>
+  <small class="muted">
+    "The tax due and each step are rounded to the nearest rupee, but never up to more credit than there is. Credit that's carried forward keeps its paise."
+  </small>
 }
 
 view Checks() {

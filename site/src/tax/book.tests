@@ -9,4 +9,5 @@ test "the first release's backup opens, and is worked out by today's rules" {
   lines = work_out(shops[0])[0].lines().sorted_by(line => line.entry.id)
   expect lines.map(line => line.outcome) == [:counted, :refused, :duplicate, :counted]
   expect lines[3].entry.accepted == [:lookalike]
+  expect not shops[0].months[0].rules.order.in_whole_rupees
 }

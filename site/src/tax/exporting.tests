@@ -21,7 +21,8 @@ fn figures(cells: [Text]) -> List<Rupees> {
 test "the download reads back as the tables and the lines, whatever is entered" (
   entries: List<Entry>,
 ) {
-  books = shop_with(entries.map(entry => Entry { ..entry, gstin: local_gstin }))
+  var books = shop_with(entries.map(entry => Entry { ..entry, gstin: local_gstin }))
+  books.months[0].rules.order.in_whole_rupees = each(false, true)
   sheet = work_out(books)[0]
   text = worksheet_csv(books, sheet)
   for table in tables(sheet) {
@@ -43,11 +44,16 @@ test "the download reads back as the tables and the lines, whatever is entered" 
   expect part(text, "Questions").size == sheet.lines().count(line => not line.doubts.is_empty())
 }
 
-test "the download says whether its rules are the samples, whatever they are" (drawn: Rules) {
+test "the download says whether its rules are the samples, and how they round" (drawn: Rules) {
   var books = shop_with([])
   books.months[0].rules = each(sample_rules, drawn, Rules { ..sample_rules, order: drawn.order })
-  text = worksheet_csv(books, work_out(books)[0])
+  books.months[0].rules.order.in_whole_rupees = false
   are_samples = books.months[0].rules == sample_rules
+  is_rounded = each(false, true)
+  books.months[0].rules.order.in_whole_rupees = is_rounded
+  text = worksheet_csv(books, work_out(books)[0])
+  expect text.contains("in whole rupees") == is_rounded
+  expect text.contains("to the paisa") == not is_rounded
   expect text.contains("by the sample rules") == are_samples
   expect text.contains("by rules that differ from the samples") == not are_samples
 }

@@ -34,11 +34,13 @@ pub fn Rules.block(edit self, category: Category, is_blocked: Bool) {
 
 // Every copy of a worksheet says this, since the rules can be set to what the law forbids.
 pub fn Rules.remark(self) -> Text {
-  which = if self == sample_rules {
+  unrounded = Rules { ..self, order: Order { ..@order, in_whole_rupees: false } }
+  which = if unrounded == sample_rules {
     "the sample rules"
   } else {
     "rules that differ from the samples"
   }
 
-  "Worked out by {which}, to the paisa."
+  precision = if @order.in_whole_rupees { "in whole rupees" } else { "to the paisa" }
+  "Worked out by {which}, {precision}."
 }
