@@ -157,5 +157,5 @@ pub fn set_accepted(id: Int, doubts: List<Doubt>) {
 
 pub fn change_rules(make_change: pure fn(edit Rules)) {
   at = @month
-  change_shop(it => make_change(edit it.months[at].rules))
+  change_shop(it => it.change_rules(at, make_change))
 }

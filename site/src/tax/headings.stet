@@ -84,7 +84,7 @@ pub fn Amounts.at_most(self, limit: Amounts) -> Amounts {
   }
 }
 
-pub fn Amounts.are_whole(self) -> Bool {
+pub spec fn Amounts.are_whole(self) -> Bool {
   is_whole(@interstate) and is_whole(@central) and is_whole(@state)
 }
 

@@ -15,7 +15,7 @@ pub fn tax_on(value: Amount, rate: Rate) -> Amount {
   Rupees.units((value.units * rate.units + 5_000) / 10_000)
 }
 
-pub fn is_whole(amount: Rupees) -> Bool { amount.units % 100 == 0 }
+pub spec fn is_whole(amount: Rupees) -> Bool { amount.units % 100 == 0 }
 
 pub fn without_paise(amount: Amount) -> Amount { Rupees.units(amount.units / 100 * 100) }
 

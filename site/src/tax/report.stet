@@ -1,7 +1,7 @@
 // Lays a worksheet out as tables of figures, which the page shows and the download repeats.
 import ./entries { Kind }
 import ./headings { Amounts, Heading, Supply }
-import ./money { Rupees }
+import ./money { Rupees, is_whole }
 import ./reconciling { Fate }
 import ./register { Line, Outcome }
 import ./set_off { Step }
@@ -49,6 +49,7 @@ pub fn tables(sheet: Worksheet) -> List<Table> {
   }
 
   claim is_payment(result[2].rows, sheet) and is_ledger(result[3].rows, sheet)
+  claim if sheet.context.rules.order.in_whole_rupees { have_no_paise(result[2].rows) }
 
   [
     Table { title: "Tax on sales", rows: tax_rows(sheet) },
@@ -73,6 +74,12 @@ spec fn is_payment(rows: [Row], sheet: Worksheet) -> Bool {
       paid = rows[1 + Int(credit)]
       paid.under(tax) == 0 or sheet.context.rules.order.steps.has(Step { credit, tax })
     }
+  }
+}
+
+spec fn have_no_paise(rows: [Row]) -> Bool {
+  every row in rows {
+    row.value is none and every heading: Heading { is_whole(row.under(heading)) }
   }
 }
 
@@ -163,6 +170,7 @@ fn beyond_records(invoices: [Line]) -> Amounts {
 
 fn payment_rows(sheet: Worksheet) -> List<Row> {
   claim is_payment(result, sheet)
+  claim if sheet.context.rules.order.in_whole_rupees { have_no_paise(result) }
   claim every heading: Heading {
     add_up_to(result, heading, sheet.account.set_off.cash.under(heading))
   }
@@ -171,6 +179,7 @@ fn payment_rows(sheet: Worksheet) -> List<Row> {
   by_credit =
     Heading.all.map(credit => row("Paid by {credit.word} credit", done.paid_by(credit)).negated())
   proof set_off.payments_add_up(done.transfers, sheet.context.rules.order)
+  proof if sheet.account.in_whole_rupees { set_off.whole_payments_add_up(done.transfers) }
   ending_with([row("Tax due", sheet.account.tax_due)] + by_credit, row("Cash to pay", done.cash))
 }
 

@@ -1,6 +1,6 @@
 // Applies credit to tax, a step at a time, and leaves the rest of the tax to be paid in cash.
 import ./headings { Amounts, Heading }
-import ./money { Amount, Rupees, nearest_rupee, without_paise }
+import ./money { Amount, Rupees, is_whole, nearest_rupee, rounds_to, without_paise }
 
 // Credit under one heading pays tax under the same or another.
 pub data Step { credit: Heading, tax: Heading }
@@ -64,12 +64,14 @@ pub type SetOff {
   }
 
 pub fn apply(order: Order, credit: Amounts, tax: Amounts) -> SetOff {
-  require not order.in_whole_rupees or tax.are_whole()
+  proved require not order.in_whole_rupees or tax.are_whole()
   claim result.accounts_for(credit, tax) and result.follows(order)
   claim result.credit_used.total() == result.paid_by_credit.total()
 
   var done = SetOff { credit_left: credit, cash: tax }
   for at, step in order.steps {
+    invariant not order.in_whole_rupees or done.is_in_whole_rupees()
+
     // Only the latest step can have kept credit back, and then this one takes all of it.
     invariant every earlier in 0..at {
       done.is_spent(order, order.steps[earlier])
@@ -85,8 +87,9 @@ pub fn apply(order: Order, credit: Amounts, tax: Amounts) -> SetOff {
 
 // Under the sample rules, however much central credit the shop has, its state tax is paid in cash
 // once its state and interstate credit have run out. The same goes the other way round.
-pub proof fn local_credits_never_cross(done: SetOff, credit: Amounts, tax: Amounts) {
-  require done.accounts_for(credit, tax) and done.follows(sample_order)
+pub proof fn local_credits_never_cross(done: SetOff, order: Order, credit: Amounts, tax: Amounts) {
+  require order.steps == sample_order.steps
+  require done.accounts_for(credit, tax) and done.follows(order)
 
   claim done.cash.state >= tax.state - credit.state - credit.interstate
   claim done.cash.central >= tax.central - credit.central - credit.interstate
@@ -121,6 +124,13 @@ pub proof fn payments_add_up(transfers: [Transfer], order: Order) {
   if transfers.size > 0 { payments_add_up(transfers[..transfers.size - 1], order) }
 }
 
+pub proof fn whole_payments_add_up(transfers: [Transfer]) {
+  require every transfer in transfers { is_whole(transfer.amount) }
+  claim every step: Step { is_whole(moved(transfers, step)) }
+
+  if transfers.size > 0 { whole_payments_add_up(transfers[..transfers.size - 1]) }
+}
+
 fn SetOff.transfer(edit self, step: Step, amount: Amount) {
   @transfers.push(Transfer { step, amount })
   @credit_used.add(step.credit, amount)
@@ -141,7 +151,12 @@ pub spec fn SetOff.accounts_for(self, credit: Amounts, tax: Amounts) -> Bool {
 // it keeps credit that's allowed to pay that tax, apart from paise when it pays in whole rupees.
 pub spec fn SetOff.follows(self, order: Order) -> Bool {
   (every transfer in @transfers { order.steps.has(transfer.step) })
-    and every step in order.steps { @is_spent(order, step) }
+    and (every step in order.steps { @is_spent(order, step) })
+    and (not order.in_whole_rupees or @is_in_whole_rupees())
+}
+
+spec fn SetOff.is_in_whole_rupees(self) -> Bool {
+  @cash.are_whole() and every transfer in @transfers { is_whole(transfer.amount) }
 }
 
 spec fn SetOff.is_spent(self, order: Order, step: Step) -> Bool {
@@ -151,7 +166,8 @@ spec fn SetOff.is_spent(self, order: Order, step: Step) -> Bool {
 
 spec fn SetOff.has_kept_back_for(self, order: Order, at: Size) -> Bool {
   next = order.sharer(at) else return false
-  @credit_left.under(next.credit) <= @shortfall(order, next.tax)
+  extra = @credit_left.under(next.credit) - @shortfall(order, next.tax)
+  extra <= 0 or (order.in_whole_rupees and extra < 0.5)
 }
 
 // A step usually takes all that it can. But if interstate credit paid all of the central tax, the
@@ -167,6 +183,14 @@ fn SetOff.amount_for(self, order: Order, at: Size) -> Amount {
 
 // Rounds a step's amount if the order asks for that, but never up to more credit than there is.
 fn Order.payable(self, amount: Amount, credit: Amount) -> Amount {
+  proved require amount <= credit
+  claim result <= credit
+  claim if @in_whole_rupees {
+    is_whole(result) and (rounds_to(amount, result) or (result < amount and credit < result + 1))
+  } else {
+    result == amount
+  }
+
   if @in_whole_rupees { min(nearest_rupee(amount), without_paise(credit)) } else { amount }
 }
 

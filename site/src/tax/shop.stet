@@ -184,6 +184,13 @@ pub fn Shop.set_statement(edit self, month: Int, take records: List<Record>?) {
   @months[month].statement = records
 }
 
+pub fn Shop.change_rules(edit self, month: Int, make_change: pure fn(edit Rules)) {
+  require 0 <= month < @months.size
+  claim changes_only(month, self, old self)
+
+  make_change(edit @months[month].rules)
+}
+
 // Ticks an invoice's GSTR-2B box.
 pub fn Shop.mark_reported(edit self, id: Int) {
   claim accepts_no_more(self, old self)
