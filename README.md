@@ -12,13 +12,17 @@ are experimental, and has been tried only in Chromium. Its rules are samples, an
     stet prove          # proves the claims
     stet release        # writes the site to site/dist
 
-## A question for the owner
+## Questions for the owner
 
 **Should a step be rounded down when there isn't the credit to round it up?** "Pay in whole rupees"
 was asked to round each step to the nearest rupee. But a credit of ₹27,000.90 would then pay ₹27,001,
 which is 10 paise that the shop doesn't have, and opening plus new credit would no longer equal
 what's used plus what's carried forward. So it pays ₹27,000, the other rupee is paid by a later step
 or in cash, and ₹0.90 is carried forward.
+
+**Should a shared credit allow for the paise that can't be used?** As asked, it's divided to the paisa
+and then rounded. That can leave one heading a rupee or two short while the other's own credit is
+carried forward, so the cash can be up to ₹2 more than it has to be. No credit is lost.
 
 ## Limits
 
@@ -154,9 +158,10 @@ without a panic, is only tested. The files are in site/src/tax.
 | Rule | Where the proof stops | In |
 |-|-|-|
 | Opening credit plus new credit equals credit used plus credit carried forward, to the paisa, under every heading. Each month opens with the credit and the unused notes that the one before carried forward. | | account, worksheet |
-| Credit never offsets a heading that the month's rules forbid. Under the sample rules, central and state credit never pay each other's tax. | | set_off, worksheet |
-| Under each heading, the tax due is the tax on sales and any credit repaid, less the notes to customers. Credit is repaid only as far as suppliers' notes exceed that heading's credit. | | account |
-| All the tax due is paid by credit or in cash, and none in cash while there's credit left that may pay it. | The order of the steps is only tested. | account, set_off |
+| Credit never offsets a heading that the month's rules forbid. Under the sample rules, in whole rupees or not, central and state credit never pay each other's tax. | | set_off, worksheet |
+| Under each heading, the tax due is the tax on sales and any credit repaid, less the notes to customers. That's rounded to the nearest rupee, with 50 paise going up, just if the month pays in whole rupees. Credit is repaid only as far as suppliers' notes exceed that heading's credit. | | account |
+| All the tax due is paid by credit or in cash, and none in cash while there's credit left that may pay it, or in whole rupees, a rupee or more of such a credit. | The order of the steps is only tested. So is each one's amount before it's rounded. | account, set_off |
+| In a month that pays in whole rupees, every figure in the Payment table is a whole number of rupees. Rounding a step's amount gives the nearest rupee, or the one below if there isn't the credit for that. In any other month it changes nothing. | That each step pays just that figure is only tested. | report, set_off |
 | A worksheet lists each of the month's entries once, and nothing else but suppliers' notes that have waited for it. A note that waits is carried from month to month, until one changes or deletes it. | When a note waits, and for how long, is only tested. It may wait for ever. That a carried note is listed unless its invoice is "Not claimable" is only tested too. | worksheet, register |
 | The totals of sales, purchases and both kinds of note are those of the lines that are counted, each for the figure that "Doubts err toward paying" gives below. Every sale is counted, and for no less than was billed. | | worksheet, checks, faults |
 | An entry's doubts about its heading, rate, amounts, date, category and GSTR-2B are just those that it has and that haven't been accepted, unless it's "Entered twice". They're compared with a second statement of each rule. | Telling a valid GSTIN and its state is only tested. | checks, faults, register |
@@ -167,7 +172,7 @@ without a panic, is only tested. The files are in site/src/tax.
 | Two entries of a kind are the same document if their GSTINs and numbers differ only in spaces or capitals, and they're dated in one financial year. They aren't if a letter, a digit, a punctuation mark or that year differs. | It covers ASCII's letters, digits and punctuation, and tabs, Unicode's spaces and the common invisible marks. Every other character is tested for whether it's dropped. | entries, identity |
 | A month never claims an invoice that it also has in a category that its rules block. If an earlier month has it in such a category, it's claimed only if the copy that's claimed is marked as accepted for that. | | worksheet, copies |
 | In each of the worksheet's four tables, every heading's column adds up to the last row, which is the figure that was worked out. The payment never shows a forbidden step. | The labels, the taxable values, which row a sale or an invoice is in, the figure for "More than GSTR-2B has", and drawing or downloading the rows are only tested. | report |
-| A month's worksheet depends only on the shop's details and on the months up to it. Adding, changing, deleting or accepting an entry in a month, even a note that has waited, leaves the other months' entries as they are. So does starting or removing a month. Importing or removing a statement changes no other month's entries or statement, and so no earlier month's worksheet. | That ticking a box, changing the rules and bringing entries forward leave earlier months alone is only tested. | worksheet, shop |
+| A month's worksheet depends only on the shop's details and on the months up to it. Adding, changing, deleting or accepting an entry in a month, even a note that has waited, leaves the other months' entries as they are. So does starting or removing a month. Importing or removing a statement, or changing a month's rules, such as whether it pays in whole rupees, changes nothing that another month holds, and so no earlier month's worksheet. | That ticking an invoice's box and bringing entries forward leave earlier months alone is only tested. | worksheet, shop |
 | An import with no "In GSTR-2B" column never ticks the box of an invoice whose copies so far all have it cleared. | Finding that column, reading it if it's there, and clearing a lookalike's box are only tested. | importing, copies |
 | An import with no tax columns never has an invoice whose tax differs from that of a copy in this or an earlier month. | Finding those columns, and that the other rows come in, are only tested. | importing, copies |
 | Nothing that's typed or imported comes in accepted. Saving, adding or deleting such entries, ticking a box, importing a statement, starting a month and bringing entries forward accept nothing new, and a changed entry keeps no acceptance. | That the page passes on no acceptance is checked on every call, and that it passes on just what was read is only tested. Undo and backups bring back what they hold, and no claim would stop new code from writing the field itself. | drafts, importing, shop, worksheet |
@@ -187,7 +192,8 @@ Besides the middle column above:
 - Which records a month lists, what it says became of them and their totals, which record a held
   invoice may be, and which rows of a list add up to one bill. These are compared with models too.
 - That the sample order leaves the least cash that the law allows, which is compared with a search
-  of every way to divide small amounts.
+  of every way to divide small amounts. In whole rupees, it leaves at most ₹2 more than the best way
+  to divide whole rupees.
 - That no two entries get the same id.
 - Reading what's typed or imported, the preview, the questions, saving, and all that's drawn. Page
   tests compare the sample's figures with ones worked by hand, and generated downloads and backups
