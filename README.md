@@ -152,38 +152,63 @@ figures. What an earlier month claimed names that month, and has a total of its 
 
 ## What's proved
 
-These hold for any entries and any rules, whenever the calculation returns. That it does return,
-without a panic, is only tested. The files are in site/src/tax.
+These rules hold for any entries and any settings under Rules. The files are in site/src/tax. Three
+gaps apply to all of them:
 
-| Rule | Where the proof stops | In |
+- **The proofs cover the calculation, and not the page.** Reading what's typed or imported, passing
+  it on for the right month, saving it, and showing or downloading the result are only tested. So is
+  that the calculation finishes without an error.
+- **"The same invoice" means a copy,** with the same GSTIN, number and financial year. A bill that's
+  on file under two numbers is two invoices to the proofs. Finding such lookalikes is only tested.
+- **Telling whether a GSTIN is valid, and which state it's in, is only tested.**
+
+### Tax and payment
+
+| Rule | Only tested | In |
 |-|-|-|
-| Opening credit plus new credit equals credit used plus credit carried forward, to the paisa, under every heading. Each month opens with the credit and the unused notes that the one before carried forward. | | account, worksheet |
+| Opening credit plus new credit equals credit used plus credit carried forward, to the paisa, under every heading. | | account |
+| Each month opens with the credit and the unused notes that the one before carried forward. | | worksheet |
 | Credit never offsets a heading that the month's rules forbid. Under the sample rules, in whole rupees or not, central and state credit never pay each other's tax. | | set_off, worksheet |
-| Under each heading, the tax due is the tax on sales and any credit repaid, less the notes to customers. That's rounded to the nearest rupee, with 50 paise going up, just if the month pays in whole rupees. Credit is repaid only as far as suppliers' notes exceed that heading's credit. | | account |
-| All the tax due is paid by credit or in cash, and none in cash while there's credit left that may pay it, or in whole rupees, a rupee or more of such a credit. | The order of the steps is only tested. So is each one's amount before it's rounded. | account, set_off |
-| In a month that pays in whole rupees, every figure in the Payment table is a whole number of rupees. Rounding a step's amount gives the nearest rupee, or the one below if there isn't the credit for that. In any other month it changes nothing. | That each step pays just that figure is only tested. | report, set_off |
-| A worksheet lists each of the month's entries once, and nothing else but suppliers' notes that have waited for it. A note that waits is carried from month to month, until one changes or deletes it. | When a note waits, and for how long, is only tested. It may wait for ever. That a carried note is listed unless its invoice is "Not claimable" is only tested too. | worksheet, register |
-| The totals of sales, purchases and both kinds of note are those of the lines that are counted, each for the figure that "Doubts err toward paying" gives below. Every sale is counted, and for no less than was billed. | | worksheet, checks, faults |
-| An entry's doubts about its heading, rate, amounts, date, category and GSTR-2B are just those that it has and that haven't been accepted, unless it's "Entered twice". They're compared with a second statement of each rule. | Telling a valid GSTIN and its state is only tested. | checks, faults, register |
-| An invoice that isn't "Entered twice" is claimed just if it has no open doubt, and for the tax that was billed, or where statements decide, for the lesser of that and its record's under each heading. So none that's claimed is blocked, late, early, under the wrong heading, from a GSTIN that was found invalid, or out of GSTR-2B while the rules ask for that. | Finding lookalikes is only tested. So is that one "Entered twice" really has another copy on file, and which copy is claimed. | register, worksheet |
-| Where statements decide, an invoice is claimed only if the latest statement so far that has its record makes that available, and for no more than the record has under any heading, whatever has been ticked or accepted. A record is matched with an invoice just as a copy would be. | Reading a statement, adding its rows into records and finding which are unavailable are only tested. So is all that the tab and the download say of records. | worksheet, register, statement |
-| A customer's note that isn't "Entered twice" is counted just if its only open doubts are about its heading or its amounts. So none at an unlisted rate is counted until that's accepted. | Bringing it forward is only tested. | register, worksheet |
-| An invoice is never claimed twice, and a credit note is never counted twice, in one month or in two, however many statements have it. Nothing is shown as held back or waiting once a copy of it has been counted. | A lookalike isn't a copy, so this says nothing about one. | register, worksheet |
-| Two entries of a kind are the same document if their GSTINs and numbers differ only in spaces or capitals, and they're dated in one financial year. They aren't if a letter, a digit, a punctuation mark or that year differs. | It covers ASCII's letters, digits and punctuation, and tabs, Unicode's spaces and the common invisible marks. Every other character is tested for whether it's dropped. | entries, identity |
-| A month never claims an invoice that it also has in a category that its rules block. If an earlier month has it in such a category, it's claimed only if the copy that's claimed is marked as accepted for that. | | worksheet, copies |
-| In each of the worksheet's four tables, every heading's column adds up to the last row, which is the figure that was worked out. The payment never shows a forbidden step. | The labels, the taxable values, which row a sale or an invoice is in, the figure for "More than GSTR-2B has", and drawing or downloading the rows are only tested. | report |
-| A month's worksheet depends only on the shop's details and on the months up to it. Adding, changing, deleting or accepting an entry in a month, even a note that has waited, leaves the other months' entries as they are. So does starting or removing a month. Importing or removing a statement, or changing a month's rules, such as whether it pays in whole rupees, changes nothing that another month holds, and so no earlier month's worksheet. | That ticking an invoice's box and bringing entries forward leave earlier months alone is only tested. | worksheet, shop |
-| An import with no "In GSTR-2B" column never ticks the box of an invoice whose copies so far all have it cleared. | Finding that column, reading it if it's there, and clearing a lookalike's box are only tested. | importing, copies |
-| An import with no tax columns never has an invoice whose tax differs from that of a copy in this or an earlier month. | Finding those columns, and that the other rows come in, are only tested. | importing, copies |
-| Nothing that's typed or imported comes in accepted. Saving, adding or deleting such entries, ticking a box, importing a statement, starting a month and bringing entries forward accept nothing new, and a changed entry keeps no acceptance. | That the page passes on no acceptance is checked on every call, and that it passes on just what was read is only tested. Undo and backups bring back what they hold, and no claim would stop new code from writing the field itself. | drafts, importing, shop, worksheet |
+| Under each heading, the tax due is the tax on sales and any credit repaid, less the notes to customers. Credit is repaid only as far as suppliers' notes exceed that heading's credit. | | account |
+| All the tax due is paid, by credit or in cash. None is paid in cash while credit that may pay it is left. In whole rupees, less than a rupee of each such credit may be left. | The order of the steps, and how much each pays. | account, set_off |
+| In whole rupees, the tax due is rounded to the nearest rupee, with 50 paise going up, and no figure in the Payment table has paise. Otherwise the tax due isn't rounded. | | account, report |
+| In whole rupees, a step's amount is rounded in the same way, or down if there isn't the credit to round it up. Otherwise it isn't rounded. | That the step then pays just that amount. | set_off |
+| In the worksheet's four tables, each heading's column adds up to the last row, which is the figure that was worked out. The Payment table never shows a forbidden step. | The labels, the taxable values, which row a sale or an invoice is in, and the figure for "More than GSTR-2B has". | report |
+
+### What's counted
+
+| Rule | Only tested | In |
+|-|-|-|
+| An invoice is never claimed twice, and a credit note is never counted twice, in one month or in two, however many statements have it. | | register, worksheet |
+| Two invoices, or two notes of one kind, are copies if they're in one financial year and their GSTINs and numbers differ only in spaces or capitals. They aren't if a letter, a digit, a punctuation mark or that year differs. | Characters other than ASCII's, Unicode's spaces and the common invisible marks. | entries, identity |
+| Once an invoice or a note is counted, neither that month nor a later one shows a copy as held back or waiting. | | register |
+| A worksheet lists each of the month's entries once, and nothing else but suppliers' notes that have waited for it. | | worksheet |
+| The totals of sales, purchases and both kinds of note add up just the entries that are counted. A doubtful one counts for the figure that "Doubts err toward paying" gives below. Every sale is counted, for no less tax in all than was billed. | | worksheet, checks, faults |
+| An entry has a doubt about its heading, rate, amounts, date, category or GSTR-2B just if it has that fault and that hasn't been accepted. One that's "Entered twice" has no other doubts. | Turning the doubts into questions. | checks, faults, register |
+| An invoice that isn't "Entered twice" is claimed just if it has no open doubt. So none is claimed that's blocked, late, early, under the wrong heading or from an invalid GSTIN, or that's out of GSTR-2B while the rules ask for that. | That one "Entered twice" really has a copy on file, and which copy is claimed. | register, worksheet |
+| An invoice is claimed for the tax that was billed. Where statements decide, it's claimed only if its latest record so far is available, and for the lesser of the bill and that record under each heading, whatever has been ticked or accepted. | Making records from a statement's rows, and all that the tab and the download say of them. | worksheet, register, statement |
+| A month never claims an invoice that it also has in a blocked category. If an earlier month has it in such a category, it's claimed only once that's been accepted. | | worksheet, copies |
+| A customer's note that isn't "Entered twice" is counted just if it has no open doubt, other than about its heading or its amounts. So none at an unlisted rate is counted until that's accepted. | Bringing it forward. | register, worksheet |
+| A supplier's note that waits is carried into the next month, unless that month has changed or deleted it. It may wait for ever. | Which invoice it's against, when it waits, when it's listed, and telling whether it was changed or deleted. | worksheet, register |
+
+### Changes and imports
+
+| Rule | Only tested | In |
+|-|-|-|
+| A month's worksheet depends only on the shop's details and on the months up to it. | | worksheet |
+| Adding, changing, deleting or accepting an entry changes nothing that's entered in another month, not even a copy that was brought forward. Nor does changing a month's rules or its statement, or starting or removing a month. So none of these changes an earlier month's worksheet. | The same for "It's in GSTR-2B now" and "Bring forward". | shop, worksheet |
+| An import with no "In GSTR-2B" column never ticks the box of an invoice whose copies so far all have it cleared. | Finding that column. | importing, copies |
+| An import with no tax columns never adds an invoice whose tax differs from a copy's in this or an earlier month. | Finding those columns, and that the other rows come in. | importing, copies |
+| No doubt is accepted by typing, importing, changing or deleting an entry, ticking its box, importing a statement, starting a month or bringing entries forward. Changing an entry's details takes back what was accepted about it. | Undo and backups, which bring back what they hold. | drafts, importing, shop, worksheet |
 
 The compiler also checks three claims in site/src/app.stet. The page's code never uses the network.
-Only the views that have "Accept as it is" and "Ask again" can reach `Shop.set_accepted`. And a file's
-text is read only by `read_one`, which turns away several files at once.
+Only the views that have "Accept as it is" and "Ask again" can reach `Shop.set_accepted`, though no
+claim would stop new code from accepting a doubt in another way. And a file's text is read only by
+`read_one`. That it turns away several files at once is only tested.
 
 ## What's only tested
 
-Besides the middle column above:
+Besides the gaps and the middle columns above:
 
 - Which of an invoice's or a note's copies is counted, held or refused, which month a credit note
   counts in, and what's brought forward. These are compared with simple models over generated months
