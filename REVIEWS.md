@@ -103,3 +103,102 @@ the first eight, the return can be too low.
 - **Whole rupees can cost ₹2 that credit could have paid,** as README.md asks about. With opening
   credit of ₹2.51 interstate, ₹18,000 central and ₹17,998.99 state, cash is ₹0.00 with the box off,
   and ₹2.00 with it on. A separate search of small amounts found nothing worse.
+
+## 9 January 2027, a second review, at 08346bf
+
+The first review looked mostly at the rules. So I drove the built page in Chromium, with real clicks
+and keys, and looked at its forms, its storage, two tabs at once and a shop's details. It has four
+more bugs. I didn't try the first review's again, and no code has changed since then.
+
+These were right:
+
+- A statement in the portal's layout, with lines above its two lines of titles, separated by tabs,
+  commas or semicolons. Odd amounts such as `1.2E+05`, `Rs.50` and `(500)` were read or refused.
+- Ctrl+Z in an open form, and double clicks on "Add these", "Save and add another" and "Start".
+- Killing the browser a second after a save, and making room in a full one from a single tab.
+- A backup of 36 months, with 6,800 entries and 6,100 records. Restoring or changing it took under
+  2 s, and "Bring forward" through all its months took 9 s.
+
+The cases start from the same shop as above, whose cash to pay is ₹36,000.00, unless they say not.
+
+### Bugs
+
+**1. Once a tab has failed to save, its Undo erases what another tab has saved.** Nearly fill the
+browser: I imported 16,000 invoices into a second shop, Big. Open Patil Stores in tabs A and B. In A,
+import 1,500 invoices, and it says that the storage is full. In B, add a local sale of ₹1,00,000 at
+18%: ₹54,000.00, which is still there after a reload. In A, press Undo, to take the import back.
+
+- Right: the sale stays, and so ₹54,000.00. README.md says that changes can be undone only until
+  another tab saves.
+- Seen: ₹36,000.00 in both tabs, and after a reload. The sale is gone, neither tab has a notice, and
+  B's Undo is disabled.
+
+If A does as its notice says, in place of Undo, and removes Big, it still doesn't save.
+
+- Right: it saves, as it does if B has saved nothing, or else says that another tab is in the way.
+- Seen: it goes on saying that the storage is full, through later changes too. A reload brings Big
+  back, and loses the import and all that A has entered since. A backup from A has its work, but not
+  B's sale. Removing Big in B doesn't let A save either, though the storage is then nearly empty.
+
+**2. Picking the supplier of a blocked invoice changes its category, and so claims it.** With a
+"Category" column, import this, whose GSTIN has a slip in its last letter.
+
+    Pune Motors,27AAAFK0002A1ZQ,PM/60,01/12/2026,100000,18,,9000,9000,Cars and scooters
+
+It's "Not claimable", with "No valid GSTIN". Open it, click "Supplier", pick the one suggestion,
+"Pune Motors 27AAAFK0002A1ZG", and save.
+
+- Right: ₹36,000.00, as it is if that GSTIN is typed. Only the supplier was corrected, and the bill
+  is still for a car.
+- Seen: ₹18,000.00, with no question. The category that was on file is replaced by "Stock for sale".
+  The form shows that and "Claimed" before it's saved, but doesn't say that it changed anything.
+
+**3. A form brings back an entry that another tab has deleted.** Open PM/77's form in tab A. Delete
+PM/77 in tab B: ₹54,000.00. Press Save in A.
+
+- Right: it's refused, so ₹54,000.00. README.md says that a form can't be saved if another tab has
+  changed what it shows.
+- Seen: the form has no warning, and PM/77 is claimed again: ₹36,000.00, with no question.
+
+**4. After a shop's first month is corrected, a sale that's entered twice raises no question.** Add
+Patil Stores with November 2026 as its first month, and enter only the sale "Counter", of ₹5,00,000
+at 18%. In "Details and opening credit…", correct the month to December. Then import
+`Counter,500000,18` under `Name,Taxable value,Rate`.
+
+- Right: the preview says "1 may have been entered already", and a question asks about the two, as
+  in a shop that began in December.
+- Seen: ₹1,80,000.00, with neither. December's download dates the first sale 2026-11-30.
+- The other way round, correct December to November, start December and enter the same sale. It's
+  asked about as a lookalike of November's, though the two are in different months.
+
+**The first review's bug 2 covers amendments too,** which README.md and the dialog say aren't read.
+A sheet with the original "Invoice number" in its upper line of titles, and the revised one in its
+lower, is taken as the month's statement. With one row, which amends PC/101 to PC/101A, it gave
+"1 record" and ₹90,000.00. The preview did say that it would replace the month's statement.
+
+### For the owner to decide
+
+These follow README.md, or could be meant, but each could hurt a user. I saw each on the page.
+
+- **A supplier's note can take back more than its invoice earned,** with no question. Accept a record
+  that has ₹3,600 of PC/101's ₹36,000: ₹68,400.00. A note that cancels the whole bill then gives
+  ₹1,04,400.00, where ₹72,000.00 would undo the claim. A note of ₹10,00,000 against PM/77, which is
+  for ₹1,00,000, also counts in full.
+- **A note counts against a held invoice once any lookalike is claimed,** even another supplier's.
+  Hold Nashik Wires' N/1, of ₹50,000 at 18%, and enter a note that cancels it. Import Mysore Metals'
+  N/1 of the same value and rate: ₹36,000.00, not ₹27,000.00. The same happens if Nashik Wires
+  cancels a bill that has the wrong heading, and bills it again that day as N/2.
+- **A debit note in a list of customers' notes lowers the tax.** With "Debit" under "Note type", one
+  of ₹20,000 at 18% gives ₹32,400.00. The preview says only that the column is left out.
+- **A blank or missing cell under "Category" is taken as stock,** and claimed. The preview says so
+  only if there's no such column.
+- **The form's date has its month first in a browser that's set to US English,** though README.md
+  says that dates are day first in any browser. Typing 05 12 2026 saves 12 May, which is claimed in
+  December with no question.
+- **Changing a shop's first month moves every return,** with no warning, even once later months have
+  been started. Going from December to November, as one might to add an earlier month, makes
+  January's return December's.
+- **A statement isn't checked against its shop or its month.** One whose top lines name another GSTIN
+  and March 2027, with PC/101 dated in March, was taken for December with no warning.
+- **Restoring an older backup adds a second shop of the same name, and opens it.** Nothing in the
+  Shops menu says which is the older.
