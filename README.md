@@ -42,7 +42,8 @@ The first visit opens a made-up shop whose month has the usual slips in it.
 
 1. **Add a shop,** with its GSTIN and its opening credit.
 2. Type in its **Sales, Purchases and Credit notes,** or import them from pasted cells or a CSV
-   file. The form shows what will become of an entry before it's saved.
+   file. The form shows what will become of an entry before it's saved. Picking a known supplier
+   fills in the GSTIN, and the category only on a new invoice whose category hasn't been chosen.
 3. Import the month's **GSTR-2B,** to have the purchases matched with it.
 4. Copy the **Questions** into a message, and settle each as its answer comes.
 5. Print or download the **Worksheet,** and **start the next month.**

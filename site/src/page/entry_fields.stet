@@ -109,7 +109,7 @@ view SupplierField(edit draft: EntryDraft, problem: Text?) {
   fn pick(supplier: Supplier) {
     @draft.texts[:name] = supplier.name
     @draft.texts[:gstin] = supplier.gstin
-    @draft.texts[:category] = supplier.category.name
+    @draft.usual_category = supplier.category
   }
 
   <div class="supplier">

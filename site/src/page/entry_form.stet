@@ -15,15 +15,9 @@ data Opened { id: Int?, draft: EntryDraft }
 
 var opened: Opened? = none
 
-pub fn open_new(kind: Kind) { @opened = Opened { id: none, draft: blank_draft(kind) } }
+pub fn open_new(kind: Kind) { @opened = Opened { id: none, draft: EntryDraft { kind } } }
 
 pub fn open(entry: Entry) { @opened = Opened { id: entry.id, draft: draft_of(entry) } }
-
-fn blank_draft(kind: Kind) -> EntryDraft {
-  var draft = EntryDraft { kind }
-  draft.texts[:category] = "stock"
-  draft
-}
 
 // If another tab removes the shop or the month, the entry mustn't be saved in a different one.
 task close_on_leaving {

@@ -41,13 +41,14 @@ const other_fields: List<Text> = [
 ]
 
 type Move = pick(Bool) | choose(Category) | save_and_add_another
-type Moves = List<Move> where it.size <= 4
 
-test "picking a supplier changes only the name, the GSTIN and a category that nobody chose" (
-  is_new: Bool,
-  moves: Moves,
-) {
+const all_moves: List<Move> = [
+  :pick(true), :pick(false), :choose(:vehicles), :choose(:stock), :save_and_add_another,
+]
+
+test "picking a supplier changes only the name, the GSTIN and a category that nobody chose" {
   set_time_limit(120s)
+  (is_new, moves) = (each(true, false), [each(all_moves), each(all_moves), Move.pick(true)])
   tab = open_tab("/")
   tab.click("Purchases")
   tab.click(if is_new { "Add a purchase invoice" } else { "Change invoice 88 from Udupi Caterers" })

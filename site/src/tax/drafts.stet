@@ -35,11 +35,19 @@ pub table has_field(kind: Kind, field: Field) -> Bool {
 
 pub const tax_fields: List<Field> = [:interstate, :central, :state]
 
-pub data EntryDraft { kind: Kind, texts: Map<Field, Text> = Map() }
+pub data EntryDraft {
+  kind: Kind,
+  texts: Map<Field, Text> = Map(),
+  usual_category: Category = :stock,  // It stands in until `texts` has one.
+}
+
 pub data Problem { field: Field, message: Text }
 pub type Reading = readable(Entry) | unreadable(List<Problem>)
 
-pub fn EntryDraft.text(self, field: Field) -> Text { @texts.get(field) else "" }
+pub fn EntryDraft.text(self, field: Field) -> Text {
+  if @texts.get(field) is some(text) { return text }
+  if field == :category { @usual_category.name } else { "" }
+}
 
 fn EntryDraft.trimmed(self, field: Field) -> Text {
   if has_field(@kind, field) { unicode.trim(@text(field)) } else { "" }
