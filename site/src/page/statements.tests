@@ -26,7 +26,7 @@ const accept_motors = "Accept as it is: invoice PM/77 from Pune Motors"
 fn statement(lines: [Text]) -> Text { (opening + lines).join("\n") }
 
 // Returns what the dialog says of the text, and leaves it open.
-fn paste(tab: BrowserTab, text: Str) -> List<Text> {
+pub fn paste(tab: BrowserTab, text: Str) -> List<Text> {
   tab.click("GSTR-2B")
   tab.click("Import a statement")
   tab.type("Rows to import", text)
