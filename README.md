@@ -109,6 +109,17 @@ to add each into one "mixed" invoice, which is off at first. All of a bill's row
 date, category and GSTR-2B box, and have different listed rates, each fitting its tax. The rules
 above about missing columns then apply to the invoice that they add up to.
 
+## A sheet that isn't one of invoices
+
+A statement or a purchase list is refused if its titles name a note's number, date or type, as "Note
+number", "Credit note no." and "Type of note" do. So is one with two columns for the invoice's
+number, as GSTR-2B's sheet of amendments has. The dialog says what the sheet seems to be, and what to
+import instead. A column called "Notes", or one about a delivery note or a receipt note, is just left
+out.
+
+**Only the titles are judged.** Notes that are listed under an invoice's titles are read as invoices,
+whatever their cells say, and even beside a column called "Against invoice".
+
 ## Matching with GSTR-2B
 
 **The statement.** A month takes one, pasted or from a CSV file. Importing again replaces it, and it

@@ -8,6 +8,7 @@ import ./drafts { EntryDraft, Field, has_field, tax_fields }
 import ./entries { Entry, EntryKey, Kind }
 import ./several_rates { mixed_bills, with_bills }
 import ./shop { Month, Shop }
+import ./titles { why_not_invoices }
 
 pub data Batch {
   entries: List<Entry> = [],
@@ -99,6 +100,8 @@ pub spec fn Batch.is_faithful(self, kind: Kind, months: [Month]) -> Bool {
   }
 }
 
+const instead_of_purchases = "Import a list of invoices here instead. Suppliers' credit notes are imported under “Credit notes”."
+
 fn read_rows(
   edit reader: csv.Reader,
   kind: Kind,
@@ -111,6 +114,10 @@ fn read_rows(
 
   if not reader.next() { return Batch {} }
   titles = copy reader.row
+  if kind == :purchase and why_not_invoices([titles]) is some(reason) {
+    return Batch { problems: [reason, instead_of_purchases] }
+  }
+
   columns = titles.map(title => field_named(title, kind))
   var batch = Batch { problems: header_problems(columns, kind) }
   if not batch.problems.is_empty() { return batch }

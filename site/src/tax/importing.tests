@@ -74,8 +74,9 @@ test "each column goes to its own field, by any of its names" {
       text = "{titles.join(",")}\n{titled_cells.map(it => it.0).join(",")}"
       entries = read_batch(text, kind, shop_with([]), 0).entries
 
-      // A note's own number and date can't come from its invoice's columns.
-      if kind.is_note() and name.starts_with("Invoice") {
+      // A note's own number and date can't come from an invoice's columns, nor the other way round.
+      if (kind.is_note() and name.starts_with("Invoice"))
+          or (kind == :purchase and name.starts_with("Note")) {
         expect entries == []
       } else {
         expect entries == [entry_in_cells(kind)]

@@ -10,6 +10,7 @@ import ./identity { squeezed }
 import ./importing { bare, cell_problem, column_names, row_problem }
 import ./money { max_entered, read_amount, rupees }
 import ./statement { Record }
+import ./titles { is_about_a_note, why_not_invoices }
 
 pub data Reading {
   records: List<Record> = [],
@@ -39,6 +40,10 @@ pub fn read_statement(text: Str) -> Reading {
   }
 
   (columns, first_row) = find_titles(rows)
+  if why_not_invoices(title_lines(rows, first_row)) is some(reason) {
+    return Reading { problems: [reason, "Import GSTR-2B's sheet of invoices (B2B) instead."] }
+  }
+
   var reading = Reading { problems: title_problems(columns) }
   if not reading.problems.is_empty() { return reading }
 
@@ -78,7 +83,7 @@ fn read_rows(text: Str) -> List<Row> {
 // Returns the columns, and the position of the first row below their titles. If no titles have all
 // that's needed, it returns the nearest to that, so that what they lack can be named.
 fn find_titles(rows: [Row]) -> (List<Column?>, Size) {
-  var nearest = List<Column?>()
+  var nearest = List<Column?>(), below_nearest: Size = 0
   for at in 0..rows.size {
     columns = titles_ending_at(at, rows)
     if lacking(columns).is_empty() {
@@ -91,10 +96,23 @@ fn find_titles(rows: [Row]) -> (List<Column?>, Size) {
       return (columns, at + 1)
     }
 
-    if lacking(columns).size < lacking(nearest).size { nearest = columns }
+    if lacking(columns).size < lacking(nearest).size {
+      (nearest, below_nearest) = (columns, at + 1)
+    }
   }
 
-  (nearest, rows.size)
+  (nearest, below_nearest)
+}
+
+// The line below the titles is one of them too if it has no amount, even if it names no column
+// that's read.
+fn title_lines(rows: [Row], first_row: Size) -> List<List<Text>> {
+  var lines = rows[max(first_row - 2, 0)..first_row].map(row => row.cells)
+  if rows.get(first_row) is some(row) and row.cells.all(cell => read_amount(cell) is none) {
+    lines.push(row.cells)
+  }
+
+  lines
 }
 
 // The line above only names what this one leaves blank, and has nowhere else.
@@ -119,8 +137,11 @@ fn lacking(columns: [Column?]) -> List<Field> {
 }
 
 fn title_problems(columns: [Column?]) -> List<Text> {
-  var problems = lacking(columns)
-    .map(field => "The titles need a column called “{column_names(field).join("” or “")}”.")
+  var problems = lacking(columns).map(field => {
+    names = column_names(field).filter(name => not is_about_a_note(name))
+    "The titles need a column called “{names.join("” or “")}”."
+  })
+
   for column in all_columns {
     count = columns.count(it => it == column)
     if count > 1 {

@@ -49,14 +49,14 @@ const notes: List<Text> = [
   "Note", "Credit note", "DEBIT NOTE", "Credit/Debit Note", "Original note",
 ]
 
-const details: List<Text> = [" number", " No.", "_no", " date", " Date (dd/mm/yyyy)", "Type"]
+const endings: List<Text> = [" number", " No.", "_no", " date", " Date (dd/mm/yyyy)", "Type"]
 
 test "a sheet with a title for a note's number, date or type has no invoices" (
   place: Place,
   layout: Layout,
 ) {
   others: List<Text> = ["Type of note", "Date of credit note", "Note Supply type"]
-  for title in notes.flat_map(note => details.map(detail => note + detail)) + others {
+  for title in notes.flat_map(note => endings.map(ending => note + ending)) + others {
     expect seems("credit or debit notes", read_with(title, place, layout))
   }
 }
