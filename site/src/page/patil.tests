@@ -23,8 +23,10 @@ pub fn add_sale(tab: BrowserTab, value: Str = "5,00,000", rate: Str = "18") {
   tab.click("Save")
 }
 
-pub fn start_january(tab: BrowserTab) {
-  tab.click("Start January 2027")
+pub fn start_january(tab: BrowserTab) { start_month(tab, "January") }
+
+pub fn start_month(tab: BrowserTab, name: Str) {
+  tab.click("Start {name} 2027")
   add_sale(tab)
 }
 
@@ -90,13 +92,13 @@ pub fn add_joshi_note(tab: BrowserTab, number: Str, value: Str, rate: Str = "18"
 }
 
 // The note is against the invoice in this row of a list.
-pub fn add_supplier_note(tab: BrowserTab, invoice_row: Str, number: Str, value: Str) {
+pub fn add_supplier_note(tab: BrowserTab, invoice_row: Str, number: Str, value: Str, date: Str = "2026-12-20") {
   cells = invoice_row.split(',').list()
   tab.click("Credit notes")
   tab.click("Add a supplier's note")
   fill(tab, [
     ("Supplier", cells[0]), ("Supplier's GSTIN", cells[1]), ("Against invoice", cells[2]),
-    ("Note number", number), ("Date", "2026-12-20"), ("Taxable value", value), ("Rate (%)", "18"),
+    ("Note number", number), ("Date", date), ("Taxable value", value), ("Rate (%)", "18"),
   ])
   tab.click("Save")
 }

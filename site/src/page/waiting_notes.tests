@@ -2,7 +2,7 @@
 import test_tabs { BrowserTab, open_tab }
 import ./patil {
   add_supplier_note, answer, cables, change, clear_box, december_cash, header, import_lines,
-  open_questions, open_shop, remove_month, start_january,
+  note_outcomes, open_questions, open_shop, remove_month, start_january, start_month,
 }
 import ./steps { cash_due, rows }
 
@@ -109,4 +109,22 @@ test "a note that's still waiting can be changed in one later month, and deleted
     remove_month(tab)
     expect notes(tab).map(row => row.contains(date)) == [true]
   }
+}
+
+test "an April note stays with March's invoice, though a later invoice has its number" {
+  wires = "Nashik Wires,27AAAFK0004A1ZE,7,20/03/2027,50000,18,,4500,4500"
+  tab = open_shop()
+  for name in ["January", "February", "March"] { start_month(tab, name) }
+  _ = import_lines(tab, [header, wires])
+  expect cash_due(tab) == "₹81,000.00"
+  start_month(tab, "April")
+  add_supplier_note(tab, wires, "CN/1", "20,000", date: "2027-04-02")
+  expect cash_due(tab) == "₹93,600.00"
+  _ = import_lines(tab, [
+    "{header},Category",
+    "Nashik Wires,27AAAFK0004A1ZE,7,25/04/2027,10000,18,,900,900,Building work",
+  ])
+  expect cash_due(tab) == "₹93,600.00" and note_outcomes(tab) == ["Counted"]
+  change(tab, "credit note CN/1 from Nashik Wires", [("Date", "2027-04-25")])
+  expect cash_due(tab) == "₹90,000.00" and note_outcomes(tab) == ["Waits for invoice"]
 }
