@@ -268,6 +268,8 @@ stops with an error, and never gives a wrong figure.
   is held and one that looks like it has been claimed. If it takes back more credit than there is,
   the rest is added to the tax due. Notes to customers beyond the month's tax are carried forward
   under the same heading.
+- **A note's invoice** is looked for in the note's financial year and the one before. If both have
+  the number, the note is against the later invoice, unless that's dated after the note.
 - **A note that has waited** is listed in every later month, with the month that it came from, until
   it's counted. It's left off the list while its invoice is "Not claimable". If a month has no copy
   of the held invoice, a question asks which invoice the note is for. That can't be accepted, so

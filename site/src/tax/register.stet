@@ -37,8 +37,8 @@ pub data Line {
 
 pub fn Line.is_counted(self) -> Bool { @outcome == :counted }
 
-// What has become of an invoice so far.
-type Standing = claimed | held(Twin) | refused
+// What has become of an invoice so far, and the copy that decided it.
+data Standing { outcome: Outcome, invoice: Twin }
 
 pub type Register {
   pub readonly counted: Map<EntryKey, Twin> = Map(),
@@ -46,8 +46,8 @@ pub type Register {
   refused: Set<EntryKey> = Set(),  // Those in `uncounted` whose latest copy was refused.
   likenesses: Map<Text, Twin> = Map(),
 
-  // Each invoice on file, by its `reference`.
-  invoices: Map<Text, Standing> = Map(),
+  // The invoices on file that go by each `reference`.
+  invoices: Map<Text, Set<EntryKey>> = Map(),
 }
   claim is_filed_by_key(@counted) and is_filed_by_key(@uncounted)
 
@@ -456,11 +456,9 @@ fn Register.original(self, line: Line, month: YearMonth) -> Twin? {
 // Says whether the invoice that a note is against has been claimed, or none if it isn't on file.
 // A held invoice may have been claimed as a lookalike, such as one with its number corrected.
 fn Register.is_invoice_claimed(self, note: Entry, context: Context) -> Bool? {
-  match try @invoice_of(note) {
-    :claimed => true
-    :held(invoice) => lookalike(likenesses(invoice.entry, context), @likenesses) is not none
-    :refused => false
-  }
+  standing = try @invoice_of(note)
+  if standing.outcome != :held { return standing.outcome == :counted }
+  lookalike(likenesses(standing.invoice.entry, context), @likenesses) is not none
 }
 
 // Says what has become of an invoice, and in which month, or none if there's been no copy of it.
@@ -470,18 +468,36 @@ pub fn Register.decision(self, invoice: EntryKey) -> (Outcome, YearMonth)? {
 }
 
 pub fn Register.is_invoice_refused(self, note: Entry) -> Bool {
-  @invoice_of(note) is some(:refused)
+  @invoice_of(note)?.outcome == :refused
 }
 
 // An earlier month held the note's invoice, and this one has no copy of it.
 fn Register.is_invoice_missing(self, note: Entry, month: YearMonth) -> Bool {
-  @invoice_of(note) is some(:held(invoice)) and invoice.month != month
+  @invoice_of(note) is some(it) and it.outcome == :held and it.invoice.month != month
 }
 
-fn Register.invoice_of(self, note: Entry) -> read Standing? {
+// Numbers start again each April. If the note's year and the one before both have its invoice's
+// number, it's against the later invoice, unless that's dated after it.
+fn Register.invoice_of(self, note: Entry) -> Standing? {
   year = financial_year(note.date)
-  @invoices.get(reference(note.gstin, note.against, year))
-    else @invoices.get(reference(note.gstin, note.against, year - 1))
+  (later, earlier) = (@standings(note, year), @standings(note, year - 1))
+  is_later = earlier.is_empty() or later.any(it => it.invoice.entry.date <= note.date)
+
+  // Lookalikes such as K/1 and K-1 share a reference, and the note goes by one that's claimed, or
+  // else by the latest. If a month refuses one and holds another, it goes by the held one, and so
+  // stays in sight.
+  (if is_later { later } else { earlier })
+    .sorted_by(it => (it.outcome == :counted, it.invoice.month, it.outcome == :held))
+    .last()
+}
+
+// Returns the standing of each of a year's invoices that has the number which the note names.
+fn Register.standings(self, note: Entry, year: Int) -> List<Standing> {
+  keys = @invoices.get(reference(note.gstin, note.against, year)) else return []
+  keys.keys().filter_map(key => Standing {
+    outcome: (try @decision(key)).0,
+    invoice: try (@counted.get(key) else @uncounted.get(key)),
+  })
 }
 
 fn Register.record(edit self, line: Line, context: Context) {
@@ -504,7 +520,7 @@ fn Register.record(edit self, line: Line, context: Context) {
 
   if line.entry.kind == :purchase {
     name = reference(line.entry.gstin, line.entry.number, financial_year(line.entry.date))
-    @invoices[name] = standing_after(@invoices.get(name), line.outcome, twin)
+    @invoices.get_or_insert(name, Set()).add(line.entry.key())
   }
 
   if not line.is_counted() {
@@ -525,18 +541,6 @@ fn Register.is_displaced(self, entry: Entry, record: read Record?, context: Cont
     and other.entry.id > entry.id
     and tax_saved(other.entry, record, context) < tax_saved(entry, record, context)
     and not is_held(entry, open_doubts(entry, own_doubts(entry, record, context)))
-}
-
-// Lookalikes such as K/1 and K-1 share a standing. A month that refuses one and holds the other
-// leaves it as held, so that a note against the held one stays in sight.
-fn standing_after(before: read Standing?, outcome: Outcome, invoice: Twin) -> Standing {
-  if outcome == :counted or before is some(:claimed) { return :claimed }
-  if outcome == :held { return :held(invoice) }
-  if before is some(:held(other)) and other.month == invoice.month {
-    :held(other)
-  } else {
-    :refused
-  }
 }
 
 fn reference(issuer: Str, number: Str, year: Int) -> Text {
