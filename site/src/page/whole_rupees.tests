@@ -199,3 +199,28 @@ test "the sample shop pays in whole rupees until it goes back to the sample rule
   tab.click("Go back to the sample rules")
   expect cash_due(tab) == "₹23,579.60" and not tab.is_checked(box)
 }
+
+test "paise that can't be used don't leave a rupee to pay" {
+  tab = open_rounding_shop()
+  _ = import_lines(tab, [
+    header,
+    "Nashik Wires,27AAAFK0004A1ZE,N/1,07/12/2026,1024,5,,25.60,25.60",
+    "Mysore Metals,29AAAFK0003A1ZB,M/5,05/12/2026,250000,18,45000,,",
+  ])
+  expect cash_due(tab) == "₹0.00"
+  expect figures(tab, "Payment")[1]
+    == "Paid by interstate credit – −27,025.00 −17,975.00 −45,000.00"
+  expect carried(tab) == "Carried forward – 9,050.60 0.60 9,051.20"
+}
+
+test "nor do the paise of opening credit" {
+  tab = open_rounding_shop()
+  choose(tab, "Details and opening credit…")
+  fill(tab, [
+    ("Opening interstate credit", "2.51"),
+    ("Opening central credit", "18,000"),
+    ("Opening state credit", "17,998.99"),
+  ])
+  tab.click("Save")
+  expect cash_due(tab) == "₹0.00" and carried(tab) == "Carried forward 0.51 – 0.99 1.50"
+}
