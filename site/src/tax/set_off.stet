@@ -95,6 +95,36 @@ pub proof fn local_credits_never_cross(done: SetOff, order: Order, credit: Amoun
   claim done.cash.central >= tax.central - credit.central - credit.interstate
 }
 
+// Under the sample order, no lawful way of paying needs less cash. In whole rupees, that's of the
+// ways that pay whole rupees. The other way is given by the tax that each heading's credit pays.
+pub proof fn no_lawful_way_needs_less_cash(
+  done: SetOff,
+  order: Order,
+  credit: Amounts,
+  tax: Amounts,
+  by_interstate: Amounts,
+  by_central: Amounts,
+  by_state: Amounts,
+) {
+  require order.is_the_sample() and done.accounts_for(credit, tax) and done.follows(order)
+  require not order.in_whole_rupees
+    or (by_interstate.are_whole() and by_central.are_whole() and by_state.are_whole())
+
+  // It uses no more credit than there is, and pays no more tax than is due.
+  require by_interstate.total() <= credit.interstate
+  require by_central.total() <= credit.central and by_state.total() <= credit.state
+  require every it: Heading {
+    by_interstate.under(it) + by_central.under(it) + by_state.under(it) <= tax.under(it)
+  }
+
+  // Central and state credit never cross, and interstate credit goes first to interstate tax.
+  require by_central.state == 0 and by_state.central == 0
+  require by_interstate.interstate == min(order.usable(credit.interstate), tax.interstate)
+
+  claim done.cash.total()
+    <= tax.total() - by_interstate.total() - by_central.total() - by_state.total()
+}
+
 // Returns the tax that one heading's credit paid.
 pub fn SetOff.paid_by(self, credit: Heading) -> Amounts {
   claim every tax: Heading { result.under(tax) == moved(@transfers, Step { credit, tax }) }
@@ -153,6 +183,32 @@ pub spec fn SetOff.follows(self, order: Order) -> Bool {
   (every transfer in @transfers { order.steps.has(transfer.step) })
     and (every step in order.steps { @is_spent(order, step) })
     and (not order.in_whole_rupees or @is_in_whole_rupees())
+    and (not order.is_the_sample() or @leaves_least_cash(order))
+}
+
+spec fn Order.is_the_sample(self) -> Bool { @steps == sample_order.steps and @shares_to_save_cash }
+
+spec fn SetOff.leaves_least_cash(self, order: Order) -> Bool {
+  opaque
+  @cash.total() == least_cash_for(
+    @gap_at_first(order, :interstate),
+    @gap_at_first(order, :central),
+    @gap_at_first(order, :state),
+  )
+}
+
+// The tax due under a heading, less what could be used of that heading's credit.
+spec fn SetOff.gap_at_first(self, order: Order, heading: Heading) -> Rupees {
+  @paid_by_credit.under(heading)
+    + @cash.under(heading)
+    - @credit_used.under(heading)
+    - order.usable(@credit_left.under(heading))
+}
+
+// Spare interstate credit fills the other headings' gaps, and their spare credit fills its gap.
+spec fn least_cash_for(interstate: Rupees, central: Rupees, state: Rupees) -> Rupees {
+  max(max(central, 0) + max(state, 0) - max(-interstate, 0), 0)
+    + max(max(interstate, 0) - max(-central, 0) - max(-state, 0), 0)
 }
 
 spec fn SetOff.is_in_whole_rupees(self) -> Bool {
@@ -192,6 +248,11 @@ fn Order.payable(self, amount: Amount, credit: Amount) -> Amount {
   }
 
   if @in_whole_rupees { min(nearest_rupee(amount), without_paise(credit)) } else { amount }
+}
+
+// In whole rupees, a credit's paise can't be used, and are carried forward.
+fn Order.usable(self, credit: Amount) -> Amount {
+  if @in_whole_rupees { without_paise(credit) } else { credit }
 }
 
 // Returns the step after this one, if the two share a credit between the other headings.

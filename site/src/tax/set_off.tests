@@ -166,19 +166,18 @@ test "in whole rupees, each step pays what it would to the paisa from there, rou
   expect apply(Order { ..order, in_whole_rupees: true }, opening, due) == expected
 }
 
-test "in whole rupees, the sample order leaves at most ₹2 more cash than it has to" (
+test "in whole rupees, no lawful set-off leaves less cash than the sample order does" (
   credit: Few,
   odd: Few,
   tax: Few,
 ) {
   done = apply(in_rupees, credit.times(100).plus(odd.times(8)), tax.times(100))
-  expect 0 <= done.cash.total() - Rupees(least_cash(credit, tax)) <= 2
+  expect done.cash.total() == Rupees(least_cash(credit, tax))
 }
 
-// Had all the interstate credit gone to state tax, there would be no cash to pay.
-test "rounding a shared step can cost those ₹2" {
+test "interstate credit goes to the tax whose own credit is short by its paise" {
   credit = Amounts { interstate: 3.56, central: 2, state: 2.96 }
   done = apply(in_rupees, credit, Amounts { central: 2, state: 5 })
-  expect done.cash == Amounts { state: 2 }
-  expect done.credit_left == Amounts { interstate: 0.56, central: 2, state: 0.96 }
+  expect done.cash == Amounts {}
+  expect done.credit_left == Amounts { interstate: 0.56, state: 0.96 }
 }
