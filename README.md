@@ -12,18 +12,6 @@ are experimental, and has been tried only in Chromium. Its rules are samples, an
     stet prove          # proves the claims
     stet release        # writes the site to site/dist
 
-## Questions for the owner
-
-**Should a step be rounded down when there isn't the credit to round it up?** "Pay in whole rupees"
-was asked to round each step to the nearest rupee. But a credit of ₹27,000.90 would then pay ₹27,001,
-which is 10 paise that the shop doesn't have, and opening plus new credit would no longer equal
-what's used plus what's carried forward. So it pays ₹27,000, the other rupee is paid by a later step
-or in cash, and ₹0.90 is carried forward.
-
-**Should a shared credit allow for the paise that can't be used?** As asked, it's divided to the paisa
-and then rounded. That can leave one heading a rupee or two short while the other's own credit is
-carried forward, so the cash can be up to ₹2 more than it has to be. No credit is lost.
-
 ## Limits
 
 In these, the return can come out too low.
@@ -61,8 +49,10 @@ turns it off, and it's off in shops and backups from before it was added. While 
 - The tax due under each heading is rounded to the nearest rupee, and 50 paise go up. That's done
   last, after notes to customers and any credit repaid. "Tax on sales" shows any difference as
   "Rounding", which isn't carried forward.
-- Each step works out its amount as usual, and that's rounded in the same way before the next is
-  taken. But it's rounded down if rounding up would take more credit than is left.
+- Every step, shared or not, is worked out as if no credit had paise, and the paise are carried
+  forward. So a shared credit makes up for the paise that a heading's own credit can't use.
+- A step is never rounded up to more credit than there is. A credit of ₹27,000.90 pays at most
+  ₹27,000, and ₹0.90 is carried forward.
 - The rest is paid in cash, so cash may be due while less than a rupee is left of a credit that could
   pay it. The picture gives that as the reason.
 - Entries, opening credit, new credit, unused notes and credit carried forward keep their paise.
@@ -184,7 +174,7 @@ gaps apply to all of them:
 | Under each heading, the tax due is the tax on sales and any credit repaid, less the notes to customers. Credit is repaid only as far as suppliers' notes exceed that heading's credit. | | account |
 | All the tax due is paid, by credit or in cash. None is paid in cash while credit that may pay it is left. In whole rupees, less than a rupee of each such credit may be left. | The order of the steps, and how much each pays. | account, set_off |
 | In whole rupees, the tax due is rounded to the nearest rupee, with 50 paise going up, and no figure in the Payment table has paise. Otherwise the tax due isn't rounded. | | account, report |
-| In whole rupees, a step's amount is rounded in the same way, or down if there isn't the credit to round it up. Otherwise it isn't rounded. | That the step then pays just that amount. | set_off |
+| Under the sample order, no lawful way of paying needs less cash. In whole rupees, that's of the ways that pay whole rupees. A way is lawful if interstate credit goes first to interstate tax, and central and state credit never pay each other's. | That in whole rupees each step of any order pays what it would if no credit had paise. | set_off, worksheet |
 | In the worksheet's four tables, each heading's column adds up to the last row, which is the figure that was worked out. The Payment table never shows a forbidden step. | The labels, the taxable values, which row a sale or an invoice is in, and the figure for "More than GSTR-2B has". | report |
 
 ### What's counted
@@ -228,9 +218,6 @@ Besides the gaps and the middle columns above:
 - Finding lookalikes, which is compared with a model that tries every pair.
 - Which records a month lists, what it says became of them and their totals, which record a held
   invoice may be, and which rows of a list add up to one bill. These are compared with models too.
-- That the sample order leaves the least cash that the law allows, which is compared with a search
-  of every way to divide small amounts. In whole rupees, it leaves at most ₹2 more than the best way
-  to divide whole rupees.
 - That no two entries get the same id.
 - Reading what's typed or imported, the preview, the questions, saving, and all that's drawn. Page
   tests compare the sample's figures with ones worked by hand, and generated downloads and backups

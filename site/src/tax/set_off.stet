@@ -1,6 +1,6 @@
 // Applies credit to tax, a step at a time, and leaves the rest of the tax to be paid in cash.
 import ./headings { Amounts, Heading }
-import ./money { Amount, Rupees, is_whole, nearest_rupee, rounds_to, without_paise }
+import ./money { Amount, Rupees, is_whole, without_paise }
 
 // Credit under one heading pays tax under the same or another.
 pub data Step { credit: Heading, tax: Heading }
@@ -12,7 +12,7 @@ pub data Order {
   // Whether a credit that goes to both of the other headings is shared so as to save cash.
   shares_to_save_cash: Bool,
 
-  // Whether the tax due, and what each step pays of it, are rounded as the GST portal needs.
+  // Whether the tax due, and what each step pays of it, are whole rupees as the GST portal needs.
   in_whole_rupees: Bool = false,
 }
 
@@ -78,8 +78,15 @@ pub fn apply(order: Order, credit: Amounts, tax: Amounts) -> SetOff {
         or (earlier == at - 1 and done.has_kept_back_for(order, earlier))
     }
 
-    amount = order.payable(done.amount_for(order, at), done.credit_left.under(step.credit))
+    // No step of the sample order adds to the cash that will be needed.
+    invariant not order.is_the_sample()
+      or order.least_cash(done.credit_left, done.cash) == order.least_cash(credit, tax)
+    invariant not order.is_the_sample() or done.is_ready_for(order, at)
+
+    amount = done.amount_for(order, at)
+    spec before = done
     if amount > 0 { done.transfer(step, amount) }
+    proof sample_step_loses_nothing(order, at, before, done, amount)
   }
 
   done
@@ -123,6 +130,48 @@ pub proof fn no_lawful_way_needs_less_cash(
 
   claim done.cash.total()
     <= tax.total() - by_interstate.total() - by_central.total() - by_state.total()
+}
+
+// `after` is `before` once the step at this place has paid its amount.
+proof fn sample_step_loses_nothing(
+  order: Order,
+  at: Size,
+  before: SetOff,
+  after: SetOff,
+  amount: Amount,
+) {
+  require at < order.steps.size and amount == before.amount_for(order, at)
+  require not order.in_whole_rupees or is_whole(amount)
+
+  spec step = order.steps[at]
+
+  require every it: Heading {
+    after.credit_left.under(it)
+        == before.credit_left.under(it) - (if it == step.credit { amount } else { 0 })
+      and after.cash.under(it) == before.cash.under(it) - (if it == step.tax { amount } else { 0 })
+  }
+
+  claim if order.is_the_sample() and before.is_ready_for(order, at) {
+    order.least_cash(after.credit_left, after.cash)
+        == order.least_cash(before.credit_left, before.cash)
+      and after.is_ready_for(order, at + 1)
+  }
+
+  prove every it: Heading {
+    order.usable(after.credit_left.under(it))
+      == order.usable(before.credit_left.under(it)) - (if it == step.credit { amount } else { 0 })
+  }
+}
+
+// As the sample order reaches a step, each credit has paid its own tax before going to another's.
+// And interstate credit goes to state tax only once central tax has what it lacks.
+spec fn SetOff.is_ready_for(self, order: Order, at: Int) -> Bool {
+  (at < 1 or @is_spent(order, Step { credit: :interstate, tax: :interstate }))
+    and (at != 2
+      or @cash.central <= order.usable(@credit_left.central)
+      or order.usable(@credit_left.interstate) == 0)
+    and (at < 4 or @is_spent(order, Step { credit: :central, tax: :central }))
+    and (at < 6 or @is_spent(order, Step { credit: :state, tax: :state }))
 }
 
 // Returns the tax that one heading's credit paid.
@@ -179,6 +228,7 @@ pub spec fn SetOff.accounts_for(self, credit: Amounts, tax: Amounts) -> Bool {
 
 // Credit never offsets a heading that the order forbids. And the shop never pays cash for tax while
 // it keeps credit that's allowed to pay that tax, apart from paise when it pays in whole rupees.
+// The sample order leaves the least cash.
 pub spec fn SetOff.follows(self, order: Order) -> Bool {
   (every transfer in @transfers { order.steps.has(transfer.step) })
     and (every step in order.steps { @is_spent(order, step) })
@@ -190,23 +240,21 @@ spec fn Order.is_the_sample(self) -> Bool { @steps == sample_order.steps and @sh
 
 spec fn SetOff.leaves_least_cash(self, order: Order) -> Bool {
   opaque
-  @cash.total() == least_cash_for(
-    @gap_at_first(order, :interstate),
-    @gap_at_first(order, :central),
-    @gap_at_first(order, :state),
-  )
+  every credit: Amounts {
+    every tax: Amounts {
+      if @accounts_for(credit, tax) {
+        @cash.interstate + @cash.central + @cash.state == order.least_cash(credit, tax)
+      }
+    }
+  }
 }
 
-// The tax due under a heading, less what could be used of that heading's credit.
-spec fn SetOff.gap_at_first(self, order: Order, heading: Heading) -> Rupees {
-  @paid_by_credit.under(heading)
-    + @cash.under(heading)
-    - @credit_used.under(heading)
-    - order.usable(@credit_left.under(heading))
-}
-
-// Spare interstate credit fills the other headings' gaps, and their spare credit fills its gap.
-spec fn least_cash_for(interstate: Rupees, central: Rupees, state: Rupees) -> Rupees {
+// A heading's gap is its tax less its own credit. Spare interstate credit fills the other headings'
+// gaps, and their spare credit fills the interstate gap.
+spec fn Order.least_cash(self, credit: Amounts, tax: Amounts) -> Rupees {
+  interstate = tax.interstate - @usable(credit.interstate)
+  central = tax.central - @usable(credit.central)
+  state = tax.state - @usable(credit.state)
   max(max(central, 0) + max(state, 0) - max(-interstate, 0), 0)
     + max(max(interstate, 0) - max(-central, 0) - max(-state, 0), 0)
 }
@@ -222,8 +270,7 @@ spec fn SetOff.is_spent(self, order: Order, step: Step) -> Bool {
 
 spec fn SetOff.has_kept_back_for(self, order: Order, at: Size) -> Bool {
   next = order.sharer(at) else return false
-  extra = @credit_left.under(next.credit) - @shortfall(order, next.tax)
-  extra <= 0 or (order.in_whole_rupees and extra < 0.5)
+  order.usable(@credit_left.under(next.credit)) <= @shortfall(order, next.tax)
 }
 
 // A step usually takes all that it can. But if interstate credit paid all of the central tax, the
@@ -231,27 +278,20 @@ spec fn SetOff.has_kept_back_for(self, order: Order, at: Size) -> Bool {
 // back what the next heading lacks, once this one has what it lacks.
 fn SetOff.amount_for(self, order: Order, at: Size) -> Amount {
   step = order.steps[at]
-  (credit, tax) = (@credit_left.under(step.credit), @cash.under(step.tax))
+  (credit, tax) = (order.usable(@credit_left.under(step.credit)), @cash.under(step.tax))
   next = order.sharer(at) else return min(credit, tax)
   spare = credit - @shortfall(order, next.tax)
   min(min(credit, tax), max(@shortfall(order, step.tax), spare))
 }
 
-// Rounds a step's amount if the order asks for that, but never up to more credit than there is.
-fn Order.payable(self, amount: Amount, credit: Amount) -> Amount {
-  proved require amount <= credit
-  claim result <= credit
-  claim if @in_whole_rupees {
-    is_whole(result) and (rounds_to(amount, result) or (result < amount and credit < result + 1))
-  } else {
-    result == amount
-  }
-
-  if @in_whole_rupees { min(nearest_rupee(amount), without_paise(credit)) } else { amount }
-}
-
 // In whole rupees, a credit's paise can't be used, and are carried forward.
 fn Order.usable(self, credit: Amount) -> Amount {
+  claim if @in_whole_rupees {
+    is_whole(result) and 0 <= credit - result < 1
+  } else {
+    result == credit
+  }
+
   if @in_whole_rupees { without_paise(credit) } else { credit }
 }
 
@@ -268,5 +308,5 @@ fn Order.sharer(self, at: Size) -> Step? {
 fn SetOff.shortfall(self, order: Order, heading: Heading) -> Amount {
   unpaid = @cash.under(heading)
   if not order.steps.has(Step { credit: heading, tax: heading }) { return unpaid }
-  max(unpaid - @credit_left.under(heading), 0)
+  max(unpaid - order.usable(@credit_left.under(heading)), 0)
 }

@@ -118,13 +118,10 @@ test "a step that's listed twice keeps nothing back for itself" {
 
 const in_rupees = Order { ..sample_order, in_whole_rupees: true }
 
-test "in whole rupees, a shared credit's first step is rounded before the second is taken" {
-  tax = Amounts { central: 100, state: 100 }
-  half = apply(in_rupees, Amounts { interstate: 60, central: 59.5 }, tax)
-  expect moves(half) == ["IGST to CGST 41.00", "IGST to SGST 19.00", "CGST to CGST 59.00"]
-
-  less = apply(in_rupees, Amounts { interstate: 60, central: 59.51 }, tax)
-  expect moves(less) == ["IGST to CGST 40.00", "IGST to SGST 20.00", "CGST to CGST 59.00"]
+test "in whole rupees, a shared credit makes up for the paise of a heading's own credit" {
+  credit = Amounts { interstate: 60, central: each(59, 59.5, 59.51, 59.99) }
+  done = apply(in_rupees, credit, Amounts { central: 100, state: 100 })
+  expect moves(done) == ["IGST to CGST 41.00", "IGST to SGST 19.00", "CGST to CGST 59.00"]
 }
 
 test "a step isn't rounded up to more credit than there is" {
@@ -144,26 +141,18 @@ fn Few.times(self, paise: Int) -> Amounts {
   }
 }
 
-test "in whole rupees, each step pays what it would to the paisa from there, rounded" (
+test "in whole rupees, each step pays what it would if no credit had paise" (
   steps: List<Step>,
   shares_to_save_cash: Bool,
   credit: Few,
+  odd: Few,
   tax: Few,
 ) {
   order = Order { steps: each(steps, sample_order.steps), shares_to_save_cash }
-  (opening, due) = (credit.times(each(49, 50, 73)), tax.times(100))
-  var expected = SetOff { credit_left: opening, cash: due }
-  for at, step in order.steps {
-    exact = expected.amount_for(order, at).units
-    var whole = exact / 100
-    if exact % 100 >= 50 and (whole + 1) * 100 <= expected.credit_left.under(step.credit).units {
-      whole += 1
-    }
-
-    if whole > 0 { expected.transfer(step, Rupees(whole)) }
-  }
-
-  expect apply(Order { ..order, in_whole_rupees: true }, opening, due) == expected
+  (whole, paise, due) = (credit.times(100), odd.times(8), tax.times(100))
+  without = apply(order, whole, due)
+  expect apply(Order { ..order, in_whole_rupees: true }, whole.plus(paise), due)
+    == SetOff { ..without, credit_left: without.credit_left.plus(paise) }
 }
 
 test "in whole rupees, no lawful set-off leaves less cash than the sample order does" (
