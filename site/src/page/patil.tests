@@ -81,11 +81,11 @@ pub fn change(tab: BrowserTab, title: Str, fields: [(Str, Str)]) {
   tab.click("Save")
 }
 
-pub fn add_joshi_note(tab: BrowserTab, number: Str, value: Str, rate: Str = "18") {
+pub fn add_joshi_note(tab: BrowserTab, number: Str, value: Str, rate: Str = "18", date: Str = "2026-12-15") {
   tab.click("Credit notes")
   tab.click("Add a customer's note")
   fill(tab, [
-    ("Customer", "Joshi"), ("Note number", number), ("Date", "2026-12-15"),
+    ("Customer", "Joshi"), ("Note number", number), ("Date", date),
     ("Taxable value", value), ("Rate (%)", rate),
   ])
   tab.click("Save")

@@ -1,0 +1,107 @@
+// Changing or deleting an entry that has been brought forward.
+import test_tabs { BrowserTab, css }
+import ./patil {
+  add_joshi_note, answer, change, clear_box, header, import_lines, open_shop, start_january,
+  start_month,
+}
+import ./steps { cash_due }
+
+with test_tabs
+
+const cables = "invoice PC/101 from Pune Cables"
+const now_reported = "It's in GSTR-2B now: {cables}"
+
+fn open_list(tab: BrowserTab, month: Str, list: Str = "Purchases") {
+  tab.type("Month", month)
+  tab.click(list)
+}
+
+// Returns each month's cash to pay, and leaves the last one open.
+fn cash_by_month(tab: BrowserTab) -> List<Text> {
+  tab.texts(css(".month-picker option")).map(month => {
+    tab.type("Month", month)
+    cash_due(tab)
+  })
+}
+
+fn correct(tab: BrowserTab, title: Str, value: Str, half: Str) {
+  change(tab, title, [
+    ("Taxable value", value),
+    ("Central tax (CGST)", half),
+    ("State tax (SGST)", half),
+  ])
+}
+
+fn delete(tab: BrowserTab, title: Str) {
+  tab.click("Change {title}")
+  tab.click("Delete")
+}
+
+// PC/101 isn't in GSTR-2B, and has been brought into January.
+fn open_january() -> BrowserTab {
+  tab = open_shop()
+  clear_box(tab, "PC/101 from Pune Cables")
+  start_january(tab)
+  tab
+}
+
+test "January claims a held invoice as December has corrected it" {
+  tab = open_january()
+  open_list(tab, "December 2026")
+  correct(tab, cables, "20,000", "1,800")
+  tab.type("Month", "January 2027")
+  answer(tab, now_reported)
+  expect cash_by_month(tab) == ["₹72,000.00", "₹86,400.00"]
+}
+
+test "a correction reaches February after a reload, and its answer about GSTR-2B stands" {
+  tab = open_january()
+  start_month(tab, "February")
+  answer(tab, now_reported)
+  expect cash_due(tab) == "₹54,000.00"
+  tab.reload()
+  open_list(tab, "December 2026")
+  correct(tab, cables, "20,000", "1,800")
+  expect cash_by_month(tab) == ["₹72,000.00", "₹90,000.00", "₹86,400.00"]
+}
+
+test "January's own version stays when December's is deleted" {
+  tab = open_january()
+  tab.click("Purchases")
+  correct(tab, cables, "50,000", "4,500")
+  answer(tab, now_reported)
+  expect cash_due(tab) == "₹81,000.00"
+  open_list(tab, "December 2026")
+  delete(tab, cables)
+  expect cash_by_month(tab) == ["₹72,000.00", "₹81,000.00"]
+}
+
+test "an invoice is claimed once when its number and date are corrected, and not once it's deleted" {
+  wires = "invoice N/17 from Nashik Wires"
+  tab = open_shop()
+  _ = import_lines(tab, [
+    header,
+    "Nashik Wires,27AAAFK0004A1ZE,N/17,07/01/2027,50000,18,,4500,4500",
+  ])
+  start_january(tab)
+  expect cash_due(tab) == "₹81,000.00"
+  open_list(tab, "December 2026")
+  change(tab, wires, [("Invoice number", "N/7"), ("Date", "2026-12-07")])
+  expect cash_by_month(tab) == ["₹27,000.00", "₹90,000.00"]
+  tab.click("Undo")
+  expect cash_by_month(tab) == ["₹36,000.00", "₹81,000.00"]
+  open_list(tab, "December 2026")
+  delete(tab, wires)
+  expect cash_by_month(tab) == ["₹36,000.00", "₹90,000.00"]
+}
+
+test "January counts a customer's note as December has corrected it" {
+  note = "credit note CN/1 to Joshi"
+  tab = open_shop()
+  add_joshi_note(tab, "CN/1", "10,000", date: "2027-01-15")
+  start_january(tab)
+  expect cash_due(tab) == "₹88,200.00"
+  open_list(tab, "December 2026", list: "Credit notes")
+  correct(tab, note, "1,000", "90")
+  expect cash_by_month(tab) == ["₹36,000.00", "₹89,820.00"]
+}
