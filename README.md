@@ -41,6 +41,22 @@ and the other checks. The last 50 changes can be undone until the page is reload
 saves. A form can't be saved if another tab has changed what it shows. The **Shops** menu has
 backups, which matter, since the browser holds the only copy.
 
+## An entry that's brought forward
+
+An invoice or a note that's brought forward is one entry, though each month lists its own copy. A
+waiting note is brought into a month in the same way if a doubt about it is accepted there.
+
+- Changing or deleting it reaches the later months that it was brought into. Earlier months never
+  change.
+- A change takes back what those months had accepted about it.
+- A month's answer about GSTR-2B stands, whether that was "It's in GSTR-2B now" or the form's box.
+  Until it has one, its box follows the month before's.
+- Once anything but that box is changed in a later month, that version is that month's own. Changes
+  in earlier months no longer reach it, or the months that it was brought into from there.
+- If its own month counts it after all, the later copies are "Entered twice".
+- **What the page brought forward before its update of January 2027 isn't tied in this way.** Each
+  month's copy of such an entry has to be changed or deleted by itself.
+
 ## Paying in whole rupees
 
 "Pay in whole rupees" is one of a month's rules. It's off in the samples, so going back to them

@@ -1,7 +1,8 @@
 // An entry that's brought forward is one entry, whichever months are then worked on.
 import ./entries { Entry }
 import ./fixtures { customer_note, day, purchase, shop_with, supplier_note }
-import ./money { Rupees }
+import ./headings { Amounts }
+import ./money { Amount, Rupees }
 import ./shop { Shop }
 import ./worksheet { bring_forward, start_next_month, work_out }
 import ./drafts
@@ -196,4 +197,42 @@ test "once a supplier's note or its invoice is changed or deleted, no later mont
 
     if visit.deed != :remove_month { expect work_out(books)[..month] == before[..month] }
   }
+}
+
+fn notes_counted(books: Shop) -> List<Rupees> {
+  work_out(books).map(sheet => sheet.account.totals.supplier_notes.total())
+}
+
+fn note_of(half: Amount, date: Str) -> Entry {
+  Entry {
+    ..supplier_note(),
+    date: day(date),
+    value: 300,
+    tax: Amounts { central: half, state: half },
+  }
+}
+
+// The note is entered in December, and February claims its invoice.
+fn with_note(note: Entry) -> Shop {
+  var books = shop_with([Entry { ..purchase(), is_in_statement: false }, note])
+  for _ in 0..2 { start_next_month(edit books) }
+  books.mark_reported(books.months[2].entries[0].id)
+  books
+}
+
+test "February's own version of a note stays, though the copy that it came from follows December" {
+  var books = with_note(note_of(9, "2027-01-04"))
+  books.save(2, work_out(books)[2].notes[0].entry.id, note_of(10, "2027-01-04"))
+  books.save(0, 2, Entry { ..note_of(20, "2027-01-04"), number: each("KC/1", "KC/2") })
+  expect notes_counted(books) == [0, 0, 20] and work_out(books)[2].notes.size == 1
+}
+
+test "a note that a later month has accepted follows its own month, and is asked about again" {
+  var books = with_note(note_of(9, "2026-12-04"))
+  books.set_accepted(2, 2, [:wrong_amount])
+  books.save(0, 2, note_of(20, "2026-12-04"))
+  expect notes_counted(books) == [0, 0, 40]
+  expect work_out(books)[2].notes.map(line => line.doubts) == [[:wrong_amount]]
+  books.remove(0, 2)
+  expect notes_counted(books) == [0, 0, 0]
 }

@@ -68,7 +68,29 @@ pub data Entry {
   against: Text = "",            // The number of the invoice that a supplier's credit note reduces.
 
   accepted: List<Doubt> = [],
+  brought: Brought? = none,  // It's a copy from an earlier month, until its details are changed.
 } where value <= max_entered and tax.could_be_entered()
+
+pub data Brought {
+  origin: Int,                // The id of the entry whose details it has.
+  has_own_box: Bool = false,  // Whether its own month has answered about GSTR-2B.
+}
+
+// An entry and the copies that were brought forward from it have the same origin.
+pub fn Entry.origin(self) -> Int { @brought?.origin else @id }
+
+pub fn Entry.has_own_box(self) -> Bool { @brought?.has_own_box else false }
+
+pub fn Entry.brought_forward(self) -> Entry {
+  Entry { ..self, brought: Brought { origin: @origin() } }
+}
+
+// Its details are all but what each month keeps for itself.
+pub fn Entry.with_details_of(self, other: Entry) -> Entry {
+  Entry { ..other, id: @id, is_in_statement: @is_in_statement, accepted: @accepted, brought: @brought }
+}
+
+pub fn Entry.has_details_of(self, other: Entry) -> Bool { @with_details_of(other) == self }
 
 pub type EntryKey = summary(id: Int) | document(Kind, DocumentKey)
 

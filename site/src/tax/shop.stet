@@ -1,7 +1,7 @@
 // All that has been entered for one shop. Its returns are worked out from this, and aren't stored.
 import time { YearMonth }
 import ./checks { Context, Statements }
-import ./entries { Doubt, Entry }
+import ./entries { Brought, Doubt, Entry }
 import ./gstin
 import ./headings { Amounts }
 import ./rules { Rules, sample_rules }
@@ -22,14 +22,19 @@ pub data Month {
 
 pub fn Month.records(self) -> List<Record> { @statement else [] }
 
-// A note that its own month has changed since then is no longer the one that was withdrawn.
+// A note that its own month has changed since then is no longer the one that was withdrawn. One
+// that's still a copy has only followed an earlier month's change.
 pub fn Month.has_withdrawn(self, note: Entry) -> Bool {
   was = @withdrawn.last_where(it => it.id == note.id) else return false
-  Entry { ..was, accepted: note.accepted } == note
+  note.brought is not none or was.has_details_of(note)
 }
 
 pub fn Month.has_withdrawn_a_copy(self, note: Entry) -> Bool {
   @withdrawn.any(it => it.key() == note.key())
+}
+
+fn Month.has_a_copy_of(self, entry: Entry) -> Bool {
+  @entries.any(it => it.origin() == entry.origin())
 }
 
 pub data Profile {
@@ -130,7 +135,7 @@ pub fn Shop.add(edit self, month: Int, entries: [Entry]) {
 }
 
 // Puts the entry in place of the one with this id, or else adds it, and returns its id. What was
-// accepted about an entry no longer stands once it's been changed.
+// accepted about an entry no longer stands once it's been changed, here or in its later copies.
 //
 // A month may show a supplier's note that has waited since an earlier one. If that's changed, it's
 // withdrawn and entered in this month, or else it might count in a return that's been filed.
@@ -138,39 +143,103 @@ pub fn Shop.save(edit self, month: Int, id: Int?, entry: Entry) -> ignorable Int
   require 0 <= month < @months.size
   claim any saved_in in @months {
     any saved in saved_in.entries {
-      saved.id == result and Entry { ..saved, id: entry.id, accepted: entry.accepted } == entry
+      saved.id == result
+        and saved.has_details_of(entry)
+        and saved.is_in_statement == entry.is_in_statement
     }
   }
 
   claim if entry.accepted.is_empty() { accepts_no_more(self, old self) }
-  claim changes_only(month, self, old self)
+  claim if id is some(known) and (old self).entry(known) is some(was) {
+    if was.has_details_of(entry) and was.is_in_statement == entry.is_in_statement {
+      self == old self
+    } else {
+      reaches_copies(month, was.origin(), entry, self, old self)
+    }
+  } else {
+    changes_only(month, self, old self)
+  }
 
   if id is some(known) and @find(known) is some((at, place)) {
-    changed = Entry { ..entry, id: known }
-    if changed == (Entry { ..@months[at].entries[place], accepted: [] }) { return known }
+    was = @months[at].entries[place]
+    if was.has_details_of(entry) and was.is_in_statement == entry.is_in_statement { return known }
     if at == month {
-      @months[month].entries[place] = changed
+      @change_details(month, place, entry)
+      if was.is_in_statement != entry.is_in_statement {
+        @set_box(month, place, entry.is_in_statement)
+      }
+
       return known
     }
 
     @remove(month, known)
   }
 
-  @add(month, [entry])
+  @add(month, [Entry { ..entry, brought: none }])
   @next_id - 1
 }
 
+// Gives an entry and its later copies these details, and takes back what was accepted about them.
+// A copy whose details are changed becomes its month's own, and the later ones are copies of that.
+fn Shop.change_details(edit self, month: Size, place: Size, details: Entry) {
+  was = @months[month].entries[place]
+  var changed = Entry { ..was.with_details_of(details), accepted: [] }
+  if not was.has_details_of(details) { changed.brought = none }
+  @months[month].entries[place] = changed
+  for at in month + 1..@months.size { @months[at].follow(was, changed) }
+}
+
+fn Month.follow(edit self, was: Entry, changed: Entry) {
+  // The copy that was made by accepting a doubt goes on standing in for the note that had waited.
+  if @has_withdrawn(was) and @has_a_copy_of(was) { @withdrawn.push(changed) }
+
+  for edit entry in @entries {
+    if entry.origin() == was.origin() {
+      brought = Brought { origin: changed.origin(), has_own_box: entry.has_own_box() }
+      entry = Entry { ..entry.with_details_of(changed), accepted: [], brought }
+    }
+  }
+}
+
+// Ticks or clears an invoice's GSTR-2B box, and its copies' up to a month with an answer of its
+// own.
+fn Shop.set_box(edit self, month: Size, place: Size, is_ticked: Bool) {
+  edit invoice = @months[month].entries[place]
+  invoice.is_in_statement = is_ticked
+  if edit invoice.brought is some(brought) { brought.has_own_box = true }
+
+  origin = invoice.origin()
+  for at in month + 1..@months.size {
+    edit later = @months[at].entries.first_where(it => it.origin() == origin) else continue
+    if later.has_own_box() { return }
+    later.is_in_statement = is_ticked
+  }
+}
+
 // Deletes one of the month's entries, or withdraws a note that has waited since an earlier month.
+// Either way, its copies in later months go too.
 pub fn Shop.remove(edit self, month: Int, id: Int) {
   require 0 <= month < @months.size
   claim accepts_no_more(self, old self)
-  claim changes_only(month, self, old self)
+  claim if (old self).entry(id) is some(was) {
+    reaches_copies(month, was.origin(), none, self, old self)
+  } else {
+    self == old self
+  }
 
   (at, place) = @find(id) else return
+  origin = @months[at].entries[place].origin()
   if at == month {
     @months[month].entries.retain(entry => entry.id != id)
   } else {
-    @months[month].withdrawn.push(@months[at].entries[place])
+    // More than one month's copy of it may be waiting.
+    notes =
+      @months[..month].flat_map(earlier => earlier.entries.filter(it => it.origin() == origin))
+    @months[month].withdrawn.extend(notes)
+  }
+
+  for later in month + 1..@months.size {
+    @months[later].entries.retain(it => it.origin() != origin)
   }
 }
 
@@ -196,18 +265,20 @@ pub fn Shop.mark_reported(edit self, id: Int) {
   claim accepts_no_more(self, old self)
 
   (month, place) = @find(id) else return
-  @months[month].entries[place].is_in_statement = true
+  @set_box(month, place, true)
 }
 
-// Records the consultant's answer. Nothing else accepts a doubt. For a note that has waited, that's
-// a change like any other, and so it's entered in this month.
+// Records the consultant's answer. Nothing else accepts a doubt. A note that has waited is
+// withdrawn, and the answer is kept on a copy in this month.
 pub fn Shop.set_accepted(edit self, month: Int, id: Int, doubts: List<Doubt>) {
   require 0 <= month < @months.size
   claim changes_only(month, self, old self)
   claim every entry in @months[month].entries {
     was_accepted(entry, old self) or any before in old @months {
       any answered in before.entries {
-        Entry { ..entry, id, accepted: answered.accepted } == answered
+        answered.id == id
+          and entry.has_details_of(answered)
+          and entry.is_in_statement == answered.is_in_statement
       }
     }
   }
@@ -217,8 +288,8 @@ pub fn Shop.set_accepted(edit self, month: Int, id: Int, doubts: List<Doubt>) {
   if at == month {
     @months[month].entries[place] = answered
   } else {
-    @remove(month, id)
-    @add(month, [answered])
+    @months[month].withdrawn.push(@months[at].entries[place])
+    @add(month, [answered.brought_forward()])
   }
 }
 
@@ -263,6 +334,27 @@ spec fn changes_only(month: Int, now: Shop, before: Shop) -> Bool {
     and every at, was in before.months { at == month or now.months[at] == was }
 }
 
+// No earlier month changes, and a later one only in its copies of the entry with this origin. Any
+// that are left have the new details, if there are any, and nothing accepted.
+spec fn reaches_copies(month: Int, origin: Int, details: Entry?, now: Shop, before: Shop) -> Bool {
+  now.profile == before.profile
+    and now.months.size == before.months.size
+    and (every at in 0..month { now.months[at] == before.months[at] })
+    and every at in month + 1..now.months.size {
+      now.months[at].has_followed(before.months[at], origin, details)
+    }
+}
+
+spec fn Month.has_followed(self, was: Month, origin: Int, details: Entry?) -> Bool {
+  @rules == was.rules
+    and @statement == was.statement
+    and (every entry in was.entries { entry.origin() == origin or @entries.has(entry) })
+    and every entry in @entries {
+      (entry.origin() != origin and was.entries.has(entry))
+        or (details is some(it) and entry.has_details_of(it) and entry.accepted.is_empty())
+    }
+}
+
 pub spec fn accepts_no_more(now: Shop, before: Shop) -> Bool {
   every month in now.months {
     every entry in month.entries { was_accepted(entry, before) }
@@ -270,11 +362,11 @@ pub spec fn accepts_no_more(now: Shop, before: Shop) -> Bool {
 }
 
 // If anything is accepted about the entry, the shop has one with the same acceptances and the same
-// details. Only its GSTR-2B box may differ, and its id if it's been brought forward.
+// details. It may be a copy of that one, and its GSTR-2B box may differ.
 pub spec fn was_accepted(entry: Entry, shop: Shop) -> Bool {
   entry.accepted.is_empty() or any month in shop.months {
     any other in month.entries {
-      Entry { ..other, id: entry.id, is_in_statement: entry.is_in_statement } == entry
+      other.accepted == entry.accepted and entry.has_details_of(other)
     }
   }
 }

@@ -290,8 +290,11 @@ test "a new month starts with the last one's rules, and just the entries that it
   held = work_out(books)[last].lines().filter(line => line.outcome == :held)
   start_next_month(edit books)
   expect books.months[last + 1].rules == books.months[last].rules
-  expect books.months[last + 1].entries.map(it => Entry { ..it, id: 0 })
-    == held.map(line => Entry { ..line.entry, id: 0 })
+  expect books.months[last + 1].entries.map(it => Entry { ..it, id: 0 }) == held.map(line => Entry {
+    ..line.entry,
+    id: 0,
+    brought: Brought { origin: line.entry.origin() },
+  })
 }
 
 test "a shop's backup reads back as it was" (notes: Notes, actions: Actions) {

@@ -337,7 +337,7 @@ pub fn start_next_month(edit shop: Shop) {
   held = last.held()
   prove every entry in held { shop.has(entry) }
   shop.months.push(Month { rules: last.context.rules })
-  shop.add(shop.months.size - 1, held)
+  shop.add(shop.months.size - 1, held.map(entry => entry.brought_forward()))
 }
 
 // Returns the entries that a month holds back and the next has no copy of, as happens if they came
@@ -362,7 +362,7 @@ pub fn bring_forward(edit shop: Shop, month: Size) {
     held = left_behind_by(shop, at).filter(entry => entry.id >= first_id)
     if held.is_empty() { return }
     first_id = shop.next_id
-    shop.add(at + 1, held)
+    shop.add(at + 1, held.map(entry => entry.brought_forward()))
   }
 }
 
