@@ -46,8 +46,8 @@ backups, which matter, since the browser holds the only copy.
 An invoice or a note that's brought forward is one entry, though each month lists its own copy. A
 waiting note is brought into a month in the same way if a doubt about it is accepted there.
 
-- Changing or deleting it reaches the later months that it was brought into. Earlier months never
-  change.
+- Changing or deleting it reaches the later months that it was brought into. Its form names them
+  beforehand, and a notice does afterward. Earlier months never change.
 - A change takes back what those months had accepted about it.
 - A month's answer about GSTR-2B stands, whether that was "It's in GSTR-2B now" or the form's box.
   Until it has one, its box follows the month before's.

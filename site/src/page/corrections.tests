@@ -105,3 +105,29 @@ test "January counts a customer's note as December has corrected it" {
   correct(tab, note, "1,000", "90")
   expect cash_by_month(tab) == ["₹36,000.00", "₹89,820.00"]
 }
+
+// Returns what PC/101's form says of later months, and leaves it open.
+fn later_months(tab: BrowserTab, month: Str) -> List<Text> {
+  open_list(tab, month)
+  tab.click("Change {cables}")
+  tab.texts(css(".later-months"))
+}
+
+test "the form names the months that a change will reach, and the page those that it has" {
+  warning = "so changing or deleting it here does so there too."
+  tab = open_january()
+  for name in ["February", "March"] { tab.click("Start {name} 2027") }
+  expect later_months(tab, "December 2026")
+    == ["It was brought into January 2027, February 2027 and March 2027, {warning}"]
+  tab.click("Cancel")
+
+  open_list(tab, "February 2027")
+  correct(tab, cables, "50,000", "4,500")
+  expect tab.is_visible("Changed in March 2027 too.")
+  expect later_months(tab, "March 2027") == []
+  tab.click("Cancel")
+
+  expect later_months(tab, "December 2026") == ["It was brought into January 2027, {warning}"]
+  tab.click("Delete")
+  expect tab.is_visible("Deleted in January 2027 too.")
+}

@@ -2,7 +2,9 @@
 import json { Json }
 import storage
 import extra/undo
+import widgets/toasts
 import ../tax/book { Book, sample_book }
+import ../tax/calendar { month_titles }
 import ../tax/entries { Doubt, Entry }
 import ../tax/questions
 import ../tax/rules { Rules }
@@ -97,6 +99,14 @@ fn change_shop(make_change: pure fn(edit Shop)) {
   change_book(saved => saved.change(id, make_change))
 }
 
+// Changes or deletes an entry, and names the later months whose copies that has reached.
+fn change_entry(verb: Str, make_change: pure fn(edit Shop)) {
+  (before, at) = (copy @shop, @month)
+  change_shop(make_change)
+  reached = @shop.changed_after(at, before)
+  if not reached.is_empty() { toasts.show("{verb} in {month_titles(reached)} too.") }
+}
+
 pub fn add_shop(profile: Profile) { open_shop(change_book(saved => saved.add(Shop { profile }))) }
 
 // Opens the first shop that's added, and returns how many were.
@@ -128,7 +138,7 @@ pub fn save_entry(id: Int?, entry: Entry) {
   require entry.accepted.is_empty()
 
   at = @month
-  change_shop(it => _ = it.save(at, id, entry))
+  change_entry("Changed", it => _ = it.save(at, id, entry))
 }
 
 pub fn add_entries(entries: List<Entry>) {
@@ -140,7 +150,7 @@ pub fn add_entries(entries: List<Entry>) {
 
 pub fn remove_entry(id: Int) {
   at = @month
-  change_shop(it => it.remove(at, id))
+  change_entry("Deleted", it => it.remove(at, id))
 }
 
 pub fn set_statement(records: List<Record>?) {
@@ -148,7 +158,7 @@ pub fn set_statement(records: List<Record>?) {
   change_shop(it => it.set_statement(at, records))
 }
 
-pub fn mark_reported(id: Int) { change_shop(it => it.mark_reported(id)) }
+pub fn mark_reported(id: Int) { change_entry("Changed", it => it.mark_reported(id)) }
 
 pub fn set_accepted(id: Int, doubts: List<Doubt>) {
   at = @month

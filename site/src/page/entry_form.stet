@@ -1,5 +1,6 @@
 // The dialog in which an entry is added or changed. It checks the entry while it's being typed.
 import widgets/toasts
+import ../tax/calendar { month_titles }
 import ../tax/drafts { EntryDraft, Problem, draft_of }
 import ../tax/entries { Entry, Kind }
 import ../tax/money { rupees }
@@ -74,6 +75,7 @@ view EntryForm(id: Int?, start: EntryDraft, on.close) {
           <p class="muted">"The entry is checked here once it's filled in."</p>
         }
       </div>
+      if id is some(known) { <LaterMonths id={known}/> }
       if @is_out_of_date { <OutOfDate/> }
       <footer>
         if id is some(saved_id) {
@@ -97,6 +99,16 @@ view EntryForm(id: Int?, start: EntryDraft, on.close) {
       </footer>
     </form>
   </FormDialog>
+}
+
+view LaterMonths(id: Int) {
+  entry = desk.shop.entry(id) else return
+  months = desk.shop.brought_into(desk.month, entry)
+  if not months.is_empty() {
+    <p class="alert later-months">
+      "It was brought into {month_titles(months)}, so changing or deleting it here does so there too."
+    </p>
+  }
 }
 
 // What saving the entry would do to the return.

@@ -9,6 +9,13 @@ pub const month_names: List<Text> = [
 // Writes "December 2026".
 pub fn month_title(month: YearMonth) -> Text { "{month_names[month.month - 1]} {month.year}" }
 
+// Writes "January 2027, February 2027 and March 2027".
+pub fn month_titles(months: [YearMonth]) -> Text {
+  var titles = months.map(month_title)
+  last = titles.pop() else return ""
+  if titles.is_empty() { last } else { "{titles.join(", ")} and {last}" }
+}
+
 // Writes "4 Dec 2026".
 pub fn short_date(date: Date) -> Text {
   "{date.day} {month_names[date.month - 1][..3]} {date.year}"

@@ -305,6 +305,26 @@ pub fn Shop.withdrawn_in(self, from: Size, note: Entry) -> YearMonth? {
   @profile.month_at(from + try @months[from..].find_where(month => month.has_withdrawn(note)))
 }
 
+// Returns the months after this one that have a copy of the entry.
+pub fn Shop.brought_into(self, month: Size, entry: Entry) -> List<YearMonth> {
+  var found = List<YearMonth>()
+  for at in month + 1..@months.size {
+    if @months[at].has_a_copy_of(entry) { found.push(@profile.month_at(at)) }
+  }
+
+  found
+}
+
+// Returns the months after this one whose entries aren't as they were.
+pub fn Shop.changed_after(self, month: Size, before: Shop) -> List<YearMonth> {
+  var found = List<YearMonth>()
+  for at in month + 1..min(@months.size, before.months.size) {
+    if @months[at].entries != before.months[at].entries { found.push(@profile.month_at(at)) }
+  }
+
+  found
+}
+
 pub fn Shop.entry(self, id: Int) -> Entry? {
   (month, place) = try @find(id)
   @months[month].entries[place]
