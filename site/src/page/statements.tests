@@ -259,6 +259,26 @@ test "an invoice that takes a record's number keeps no acceptance" {
   expect cash_due(tab) == "₹54,000.00" and open_questions(tab)[0].starts_with("18% of ₹99,000.00")
 }
 
+test "an invoice that takes a record's number keeps its note, which waits until it's claimed" {
+  is_in_january = each(false, true)
+  tab = open_shop()
+  add_supplier_note(tab, motors, "CN/2", "10,000")
+  expect cash_due(tab) == "₹37,800.00"
+  import_statement(tab, [row_c, row_m.replace("PM/77", "PM/0077/26-27").replace("9000", "8100")])
+  expect cash_due(tab) == "₹54,000.00"
+  if is_in_january { start_january(tab) }
+
+  answer(tab, take_number)
+  expect cash_due(tab) == if is_in_january { "₹90,000.00" } else { "₹54,000.00" }
+  expect open_questions(tab) == [
+    "Central tax is ₹9,000.00 on the bill, and ₹8,100.00 in GSTR-2B. State tax is ₹9,000.00 on the bill, and ₹8,100.00 in GSTR-2B. Which is right?",
+  ]
+  answer(tab, "Accept as it is: invoice PM/0077/26-27 from Pune Motors")
+  expect cash_due(tab) == if is_in_january { "₹75,600.00" } else { "₹39,600.00" }
+  expect open_questions(tab) == []
+  if is_in_january { expect december_cash(tab) == "₹54,000.00" }
+}
+
 test "a statement that can't be read changes nothing, and an empty one holds everything back" {
   tab = open_shop()
   import_statement(tab, [row_c])
