@@ -141,6 +141,11 @@ pub fn save_entry(id: Int?, entry: Entry) {
   change_entry("Changed", it => _ = it.save(at, id, entry))
 }
 
+pub fn take_number(id: Int, number: Text) {
+  at = @month
+  change_entry("Changed", it => it.take_number(at, id, number))
+}
+
 pub fn add_entries(entries: List<Entry>) {
   require entries.all(entry => entry.accepted.is_empty())
 

@@ -69,7 +69,7 @@ view Answers(line: Line, likely: Record?) {
       <Answer
         label="Take the record's number"
         about={title}
-        on.give={desk.save_entry(id, Entry { ..line.entry, number: record.number, accepted: [] })}
+        on.give={desk.take_number(id, record.number)}
       />
     }
     if line.doubts.has(:not_in_statement) and line.outcome == :held {

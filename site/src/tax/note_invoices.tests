@@ -1,7 +1,9 @@
 // Which invoice a supplier's note is against.
 import ./entries { Entry }
-import ./fixtures { day, purchase, shop_with, supplier_note }
+import ./fixtures { day, purchase, reported, shop_with, supplier_note }
+import ./headings { Amounts }
 import ./money { Rupees }
+import ./statement { Record }
 import ./worksheet { start_next_month, work_out }
 
 table Day    | text: Str {
@@ -44,4 +46,45 @@ test "a note goes by the latest invoice of its number that isn't dated after it"
   line = work_out(books)[4].notes[0]
   expect line.is_counted() == (against is none or against?.fate == :claimed)
   expect line.doubts == if against is none { [:unknown_invoice] } else { [] }
+}
+
+type Way = accepted | corrected | entered_again
+type Month = Int where 0 <= it <= 2
+
+// K/1 is held from December on, since its record has another number and less tax. Then it takes
+// that number, perhaps after a wrong one, and is put right. Its note may name either number.
+test "a note waits for an invoice that takes a record's number, and counts once that's claimed" (
+  entered: Month,
+  renumbered: Month,
+  put_right: Month,
+  way: Way,
+  is_renumbered_twice: Bool,
+  names_new_number: Bool,
+) {
+  (noted, claimed) =
+    (if names_new_number { max(entered, renumbered) } else { entered }, max(renumbered, put_right))
+  corrected = Entry { ..purchase("K/26/9"), value: 900, tax: Amounts { central: 81, state: 81 } }
+  var books = shop_with([purchase()])
+  books.set_statement(0, [Record { ..reported(corrected), value: 1_000 }])
+  for _ in 0..3 { start_next_month(edit books) }
+  books.add(noted, [supplier_note(if names_new_number { "K/26/9" } else { "K/1" })])
+
+  invoices = books.months.map(month => month.entries[0].id)
+  if is_renumbered_twice {
+    books.take_number(renumbered, invoices[renumbered], "K/26/8")
+  }
+
+  books.take_number(renumbered, invoices[renumbered], "K/26/9")
+  match way {
+    :accepted => books.set_accepted(claimed, invoices[claimed], [:unlike_record])
+    :corrected => books.save(claimed, invoices[claimed], corrected)
+    :entered_again => books.save(claimed, none, corrected)
+  }
+
+  for month, sheet in work_out(books) {
+    expect sheet.account.totals.purchases.total() == if month == claimed { 162 } else { 0 }
+    due = max(noted, claimed)
+    expect sheet.notes.map(line => (line.is_counted(), line.doubts.size))
+      == if noted <= month <= due { [(month == due, 0)] } else { [] }
+  }
 }

@@ -179,6 +179,12 @@ pub fn Shop.save(edit self, month: Int, id: Int?, entry: Entry) -> ignorable Int
   @next_id - 1
 }
 
+// Gives one of the month's invoices the number that its record in GSTR-2B has.
+pub fn Shop.take_number(edit self, month: Int, id: Int, number: Str) {
+  invoice = @entry(id) else return
+  @save(month, id, Entry { ..invoice, number, accepted: [] })
+}
+
 // Gives an entry and its later copies these details, and takes back what was accepted about them.
 // A copy whose details are changed becomes its month's own, and the later ones are copies of that.
 fn Shop.change_details(edit self, month: Size, place: Size, details: Entry) {
