@@ -164,6 +164,11 @@ zeros, one question names both, even in a month with no statement yet. It offers
 that record's number, which is a change like any other. Of several such records, it names the first
 in the oldest statement.
 
+An invoice that takes a record's number keeps its notes, from any month, and they wait until it's
+claimed. They aren't changed, since it's still found by the number that it had. If another invoice
+has that number too, they count once either is claimed. A number that's retyped in the form isn't
+remembered in this way.
+
 The tab and the download list the month's records, after any earlier ones that aren't in the books,
 and say what became of each one's invoice. They total each outcome by heading, in the records' own
 figures. What an earlier month claimed names that month, and has a total of its own.

@@ -67,6 +67,10 @@ pub data Entry {
   is_in_statement: Bool = true,  // Whether the supplier has reported it, so that GSTR-2B lists it.
   against: Text = "",            // The number of the invoice that a supplier's credit note reduces.
 
+  // The numbers that an invoice had before it took its record's, which its notes may still name.
+  // It's none rather than empty so that it takes no room in the browser's storage.
+  former_numbers: List<Text>? = none,
+
   accepted: List<Doubt> = [],
   brought: Brought? = none,  // It's a copy from an earlier month, until its details are changed.
 } where value <= max_entered and tax.could_be_entered()
@@ -85,9 +89,9 @@ pub fn Entry.brought_forward(self) -> Entry {
   Entry { ..self, brought: Brought { origin: @origin() } }
 }
 
-// Its details are all but what each month keeps for itself.
+// Its details are what its form has, apart from the GSTR-2B box.
 pub fn Entry.with_details_of(self, other: Entry) -> Entry {
-  Entry { ..other, id: @id, is_in_statement: @is_in_statement, accepted: @accepted, brought: @brought }
+  Entry { ..other, id: @id, is_in_statement: @is_in_statement, former_numbers: @former_numbers, accepted: @accepted, brought: @brought }
 }
 
 pub fn Entry.has_details_of(self, other: Entry) -> Bool { @with_details_of(other) == self }
@@ -139,6 +143,8 @@ pub fn Entry.title(self) -> Text {
     :purchase | :supplier_note => "{@kind.noun} {@number} from {@name}"
   }
 }
+
+pub fn Entry.numbers(self) -> List<Text> { (@former_numbers else []) + [@number] }
 
 pub fn Entry.rate_text(self) -> Text { @rate.map(percent) else "mixed" }
 

@@ -46,7 +46,7 @@ pub type Register {
   refused: Set<EntryKey> = Set(),  // Those in `uncounted` whose latest copy was refused.
   likenesses: Map<Text, Twin> = Map(),
 
-  // The invoices on file that go by each `reference`.
+  // The invoices on file that go by each `reference`, or did before they took a record's number.
   invoices: Map<Text, Set<EntryKey>> = Map(),
 }
   claim is_filed_by_key(@counted) and is_filed_by_key(@uncounted)
@@ -506,6 +506,9 @@ fn Register.record(edit self, line: Line, context: Context) {
       == ((old @counted).has(key) or (line.is_counted() and key == line.entry.key()))
   }
 
+  // A copy that's left out may be the one that has the invoice's former numbers.
+  if line.entry.kind == :purchase { file_invoice(edit @invoices, line.entry) }
+
   twin = Twin { entry: line.entry, month: context.month }
   if line.outcome == :duplicate {
     // This may yet prove to be the right copy, so what looks like it is still in doubt.
@@ -516,11 +519,6 @@ fn Register.record(edit self, line: Line, context: Context) {
     }
 
     return
-  }
-
-  if line.entry.kind == :purchase {
-    name = reference(line.entry.gstin, line.entry.number, financial_year(line.entry.date))
-    @invoices.get_or_insert(name, Set()).add(line.entry.key())
   }
 
   if not line.is_counted() {
@@ -541,6 +539,13 @@ fn Register.is_displaced(self, entry: Entry, record: read Record?, context: Cont
     and other.entry.id > entry.id
     and tax_saved(other.entry, record, context) < tax_saved(entry, record, context)
     and not is_held(entry, open_doubts(entry, own_doubts(entry, record, context)))
+}
+
+fn file_invoice(edit invoices: Map<Text, Set<EntryKey>>, invoice: Entry) {
+  for number in invoice.numbers() {
+    name = reference(invoice.gstin, number, financial_year(invoice.date))
+    invoices.get_or_insert(name, Set()).add(invoice.key())
+  }
 }
 
 fn reference(issuer: Str, number: Str, year: Int) -> Text {

@@ -164,7 +164,7 @@ pub fn Shop.save(edit self, month: Int, id: Int?, entry: Entry) -> ignorable Int
     was = @months[at].entries[place]
     if was.has_details_of(entry) and was.is_in_statement == entry.is_in_statement { return known }
     if at == month {
-      @change_details(month, place, entry)
+      @change(month, place, was.with_details_of(entry))
       if was.is_in_statement != entry.is_in_statement {
         @set_box(month, place, entry.is_in_statement)
       }
@@ -179,18 +179,28 @@ pub fn Shop.save(edit self, month: Int, id: Int?, entry: Entry) -> ignorable Int
   @next_id - 1
 }
 
-// Gives one of the month's invoices the number that its record in GSTR-2B has.
+// Gives one of the month's invoices the number that its record in GSTR-2B has. Its notes are left
+// as they are, in whichever months, and find it by the number that it had.
 pub fn Shop.take_number(edit self, month: Int, id: Int, number: Str) {
-  invoice = @entry(id) else return
-  @save(month, id, Entry { ..invoice, number, accepted: [] })
+  require 0 <= month < @months.size
+  claim accepts_no_more(self, old self)
+  claim if (old @months[month].entries).first_where(it => it.id == id) is some(was) {
+    reaches_copies(month, was.origin(), Entry { ..was, number }, self, old self)
+  } else {
+    self == old self
+  }
+
+  place = @months[month].entries.find_where(it => it.id == id) else return
+  invoice = @months[month].entries[place]
+  @change(month, place, Entry { ..invoice, number, former_numbers: invoice.numbers() })
 }
 
-// Gives an entry and its later copies these details, and takes back what was accepted about them.
-// A copy whose details are changed becomes its month's own, and the later ones are copies of that.
-fn Shop.change_details(edit self, month: Size, place: Size, details: Entry) {
+// Changes an entry and its later copies, and takes back what was accepted about them. A copy whose
+// details are changed becomes its month's own, and the later ones are copies of that.
+fn Shop.change(edit self, month: Size, place: Size, version: Entry) {
   was = @months[month].entries[place]
-  var changed = Entry { ..was.with_details_of(details), accepted: [] }
-  if not was.has_details_of(details) { changed.brought = none }
+  var changed = Entry { ..version, accepted: [] }
+  if not was.has_details_of(version) { changed.brought = none }
   @months[month].entries[place] = changed
   for at in month + 1..@months.size { @months[at].follow(was, changed) }
 }
@@ -202,7 +212,7 @@ fn Month.follow(edit self, was: Entry, changed: Entry) {
   for edit entry in @entries {
     if entry.origin() == was.origin() {
       brought = Brought { origin: changed.origin(), has_own_box: entry.has_own_box() }
-      entry = Entry { ..entry.with_details_of(changed), accepted: [], brought }
+      entry = Entry { ..changed, id: entry.id, is_in_statement: entry.is_in_statement, brought }
     }
   }
 }
