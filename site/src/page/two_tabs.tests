@@ -1,5 +1,8 @@
 // No tab erases what another has saved, even once the browser has been full.
+import json
 import test_tabs { BrowserTab, css, open_tab }
+import ../tax/book { Book, Client }
+import ../tax/fixtures { shop_with }
 import ./files { restore }
 import ./patil { add_sale, header, import_lines, open_shop, outcomes }
 import ./steps { cash_due, choose }
@@ -57,4 +60,49 @@ test "a form doesn't bring back an entry that another tab has deleted" {
   for target in ["Purchases", motors, "Delete"] { other.click(target) }
   tab.press_in("Taxable value", "enter")
   expect outcomes(other) == ["Claimed"] and tab.is_disabled("Save")
+}
+
+// A tab that's frozen in the background doesn't hear of another's save.
+type Event = change | undo | redo | change_when_full | undo_when_full | other_saves(is_heard: Bool)
+type Events = List<Event> where it.size <= 6
+
+fn saved(tab: BrowserTab) -> Book {
+  json.decode<Book>(tab.stored(:unsent, "shops") else "") catch _ { panic("it's a book") }
+}
+
+test "whatever a tab does, another's save stays, and the tab says why if its own work isn't saved" (
+  events: Events,
+) {
+  set_time_limit(120s)
+  var book = Book { clients: [Client { id: 1, shop: shop_with([]) }], next_id: 2 }
+  tab = open_tab("/")
+  tab.store(:unsent, "shops", json.encode(book))
+  tab.reload()
+  tab.click("Rules")
+  var is_parted = false
+  for count, event in events {
+    tab.set_storage_full(event is :change_when_full | :undo_when_full)
+    match event {
+      :change | :change_when_full => tab.click("Equipment")
+      :undo | :undo_when_full => tab.press("ctrl+z")
+      :redo => tab.press("ctrl+shift+z")
+      :other_saves(is_heard) => {
+        if not notices(tab).is_empty() { is_parted = true }
+        book = saved(tab)
+        book.clients[0].shop.profile.name = "Saved at step {count}"
+        tab.store(:unsent, "shops", json.encode(book), is_heard: is_heard)
+        if not is_heard { continue }
+      }
+    }
+
+    shop = saved(tab).clients[0].shop
+    expect shop.profile == book.clients[0].shop.profile
+    if is_parted {
+      expect notices(tab) == [in_the_way]
+    } else if shop.months[0].rules.blocked.has(:equipment) != tab.is_checked("Equipment") {
+      expect notices(tab).map(it => it.contains("storage is full or off")) == [true]
+    } else if event == :change {
+      expect notices(tab) == []
+    }
+  }
 }
