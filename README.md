@@ -38,8 +38,15 @@ The first visit opens a made-up shop whose month has the usual slips in it.
 
 **Rules** has which credit may pay which tax and in what order, the rates, the blocked categories
 and the other checks. The last 50 changes can be undone until the page is reloaded or another tab
-saves. A form can't be saved if another tab has changed what it shows. The **Shops** menu has
-backups, which matter, since the browser holds the only copy.
+saves, and Undo then says why it has stopped. A form can't be saved if another tab has changed or
+deleted what it shows. The **Shops** menu has backups, which matter, since the browser holds the only
+copy.
+
+A tab never erases what another has saved. If the browser is full, it says so, and keeps its changes
+until there's room. But if another tab saves meanwhile, it can neither save nor undo. It then says
+how to keep its work: download a backup, reload, and restore that, which adds its version of each
+shop that differs beside the saved one. A browser has no lock on its storage, so one of two saves
+within a few milliseconds may still be lost.
 
 ## An entry that's brought forward
 

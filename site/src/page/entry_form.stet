@@ -46,10 +46,7 @@ view EntryForm(id: Int?, start: EntryDraft, on.close) {
 
   live title = "{if id is none { "Add a" } else { "Change the" }} {words_for(start.kind).one}"
 
-  live is_out_of_date = id is some(known)
-    and desk.shop.entry(known) is some(on_file)
-    and (draft_of(on_file) != start
-      or desk.shop.months[..=desk.month].any(it => it.has_withdrawn(on_file)))
+  live is_out_of_date = id is some(known) and not is_still_shown(known, start)
 
   fn save() -> Bool {
     @has_tried = true
@@ -99,6 +96,12 @@ view EntryForm(id: Int?, start: EntryDraft, on.close) {
       </footer>
     </form>
   </FormDialog>
+}
+
+// Another tab may have changed the entry since its form was opened, or deleted it.
+fn is_still_shown(id: Int, start: EntryDraft) -> Bool {
+  on_file = desk.shop.entry(id) else return false
+  draft_of(on_file) == start and not desk.shop.months[..=desk.month].any(it => it.has_withdrawn(on_file))
 }
 
 view LaterMonths(id: Int) {

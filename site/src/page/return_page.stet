@@ -98,7 +98,11 @@ view StorageNotices() {
       "What this browser had saved can't be read, so this is the sample."
     </p>
   }
-  if desk.has_save_failed {
+  if desk.is_other_tab_in_the_way {
+    <p class="alert danger notice" role="alert">
+      "Another tab has saved since this one last could, so this one can't save or undo without erasing that. To keep your work, download a backup here, reload this tab, and restore the backup. It adds your version of each shop that differs, so make room first if the storage is still full."
+    </p>
+  } else if desk.has_save_failed {
     <p class="alert danger notice" role="alert">
       "The last change isn't saved, since this browser's storage is full or off. Download a backup, and then remove a shop that's no longer needed."
     </p>

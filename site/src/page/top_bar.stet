@@ -15,7 +15,7 @@ pub view TopBar() {
     <button
       class="on-cover icon"
       aria-label="Undo"
-      data-tip="Undo"
+      data-tip={if desk.is_history_cut { desk.why_no_undo } else { "Undo" }}
       disabled={not desk.can_undo}
       on.click={desk.undo_change()}
     >

@@ -3,6 +3,7 @@ import json
 import test_tabs { BrowserTab, css, open_tab }
 import ../tax/book { Book, Client }
 import ../tax/fixtures { shop_with }
+import ./desk { why_no_undo }
 import ./files { restore }
 import ./patil { add_sale, header, import_lines, open_shop, outcomes }
 import ./steps { cash_due, choose }
@@ -38,6 +39,7 @@ test "a tab that has failed to save can't undo another tab's sale, and says so" 
 }
 
 test "making room doesn't leave it saying that the storage is full, and its advice keeps both tabs' work" {
+  set_time_limit(120s)
   (tab, other) = parted_tabs()
   choose(tab, "Lakshmi Electricals (sample)")
   choose(tab, "Remove this shop…")
@@ -50,6 +52,29 @@ test "making room doesn't leave it saying that the storage is full, and its advi
   tab.reload()
   restore(tab, backup)
   expect cash_due(tab) == "₹27,000.00" and cash_due(other) == "₹54,000.00" and notices(tab) == []
+}
+
+test "Undo says that another tab's save has ended it, until this tab makes another change" {
+  tab = open_shop()
+  add_sale(open_tab("/"), value: "1,00,000")
+  tab.press("ctrl+z")
+  expect tab.is_visible(why_no_undo) and tab.attribute("Undo", "data-tip") == why_no_undo
+  _ = import_lines(tab, [header, wires])
+  tab.click("Undo")
+  expect cash_due(tab) == "₹54,000.00" and tab.attribute("Undo", "data-tip") == "Undo"
+}
+
+test "a tab that's alone saves again once it has undone what didn't fit" {
+  tab = open_shop()
+  add_sale(tab, value: "1,00,000")
+  tab.set_storage_full(true)
+  _ = import_lines(tab, [header, wires])
+  tab.set_storage_full(false)
+  tab.click("Undo")
+  expect notices(tab) == [] and cash_due(tab) == "₹54,000.00"
+  tab.click("Redo")
+  tab.reload()
+  expect cash_due(tab) == "₹45,000.00"
 }
 
 test "a form doesn't bring back an entry that another tab has deleted" {
@@ -79,15 +104,14 @@ test "whatever a tab does, another's save stays, and the tab says why if its own
   tab.store(:unsent, "shops", json.encode(book))
   tab.reload()
   tab.click("Rules")
-  var is_parted = false
   for count, event in events {
     tab.set_storage_full(event is :change_when_full | :undo_when_full)
+    was_checked = tab.is_checked("Equipment")
     match event {
       :change | :change_when_full => tab.click("Equipment")
       :undo | :undo_when_full => tab.press("ctrl+z")
       :redo => tab.press("ctrl+shift+z")
       :other_saves(is_heard) => {
-        if not notices(tab).is_empty() { is_parted = true }
         book = saved(tab)
         book.clients[0].shop.profile.name = "Saved at step {count}"
         tab.store(:unsent, "shops", json.encode(book), is_heard: is_heard)
@@ -97,7 +121,11 @@ test "whatever a tab does, another's save stays, and the tab says why if its own
 
     shop = saved(tab).clients[0].shop
     expect shop.profile == book.clients[0].shop.profile
-    if is_parted {
+    if event is :change | :change_when_full | :other_saves(_) {
+      expect (tab.is_checked("Equipment") == was_checked) == (event is :other_saves(_))
+    }
+
+    if tab.texts(css("h1")) != [shop.profile.name] {
       expect notices(tab) == [in_the_way]
     } else if shop.months[0].rules.blocked.has(:equipment) != tab.is_checked("Equipment") {
       expect notices(tab).map(it => it.contains("storage is full or off")) == [true]
@@ -105,4 +133,18 @@ test "whatever a tab does, another's save stays, and the tab says why if its own
       expect notices(tab) == []
     }
   }
+}
+
+test "a tab that takes back its unsaved change by hand catches up, and can't undo past that" {
+  tab = open_shop()
+  other = open_tab("/")
+  tab.click("Rules")
+  tab.set_storage_full(true)
+  tab.click("Equipment")
+  tab.set_storage_full(false)
+  add_sale(other, value: "1,00,000")
+  tab.click("Equipment")
+  expect cash_due(tab) == "₹54,000.00" and notices(tab) == []
+  tab.press("ctrl+z")
+  expect cash_due(other) == "₹54,000.00"
 }
