@@ -23,6 +23,8 @@ In these, the return can come out too low.
   That's so even if an import took its tax from the rate. The held one is still asked about.
 - **GSTR-2B's credit notes and amendments aren't read.** A supplier's note counts only once it's
   entered, and an invoice that's amended is still matched with its record as it was.
+- **A note goes by an invoice that's dated after it** if that's the only one on file with the number.
+  So if its real invoice was never entered, it waits for the wrong one.
 
 ## Using it
 
@@ -226,7 +228,8 @@ gaps apply to all of them:
 | Rule | Only tested | In |
 |-|-|-|
 | A month's worksheet depends only on the shop's details and on the months up to it. | | worksheet |
-| Adding, changing, deleting or accepting an entry changes nothing that's entered in another month, not even a copy that was brought forward. Nor does changing a month's rules or its statement, or starting or removing a month. So none of these changes an earlier month's worksheet. | The same for "It's in GSTR-2B now" and "Bring forward". | shop, worksheet |
+| Adding or accepting an entry changes nothing that's entered in another month. Nor does changing a month's rules or its statement, or starting or removing a month. Changing or deleting an entry, or giving it a record's number, changes nothing in an earlier month. So none of these changes an earlier month's worksheet. | The same for "It's in GSTR-2B now" and "Bring forward". | shop, worksheet |
+| Once an entry is deleted, no later month has a copy that's tied to it. Once it's changed, any such copy has the new details, with nothing accepted. Those months' other entries, their rules and their statements stay. | Tying a copy to its entry as it's brought forward, and untying it when it's changed. That a change keeps the copies and their answers about GSTR-2B. Suppliers' notes that wait, and naming the months. | shop |
 | An import with no "In GSTR-2B" column never ticks the box of an invoice whose copies so far all have it cleared. | Finding that column. | importing, copies |
 | An import with no tax columns never adds an invoice whose tax differs from a copy's in this or an earlier month. | Finding those columns, and that the other rows come in. | importing, copies |
 | No doubt is accepted by typing, importing, changing or deleting an entry, ticking its box, importing a statement, starting a month or bringing entries forward. Changing an entry's details takes back what was accepted about it. | Undo and backups, which bring back what they hold. | drafts, importing, shop, worksheet |
@@ -246,6 +249,10 @@ Besides the gaps and the middle columns above:
 - Finding lookalikes, which is compared with a model that tries every pair.
 - Which records a month lists, what it says became of them and their totals, which record a held
   invoice may be, and which rows of a list add up to one bill. These are compared with models too.
+- That a sheet whose titles are of notes or amendments is refused, which is tried with such titles in
+  every column and on either line.
+- That a tab doesn't erase what another has saved, which is tried over generated sessions with a full
+  browser and missed saves.
 - That no two entries get the same id.
 - Reading what's typed or imported, the preview, the questions, saving, and all that's drawn. Page
   tests compare the sample's figures with ones worked by hand, and generated downloads and backups
@@ -291,9 +298,10 @@ stops with an error, and never gives a wrong figure.
   it's settled by changing or deleting the note, or entering the invoice. If copies of a note name
   different invoices, each waits until one is counted.
 - **Changing or deleting such a note** holds from the month in which that's done. A changed note
-  moves to that month, and so does one whose doubt is accepted. Any repeat of it is judged again
+  moves to that month, and one whose doubt is accepted is brought into it. Any repeat of it is judged again
   there. Its own month still lists it as it was, and names the later one. Removing the later month
-  gives it back, and so does changing it in its own. If an earlier month claims its invoice after
+  gives it back, and so does changing it in its own, though a change that only reaches it as a copy
+  doesn't. If an earlier month claims its invoice after
   all, that month counts the note as it was. The changed one is then "Entered twice", unless it was
   given another number or GSTIN, and so counts as well.
 - **A new month** starts with a copy of the last one's rules and of its held entries. An earlier

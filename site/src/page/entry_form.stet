@@ -101,12 +101,14 @@ view EntryForm(id: Int?, start: EntryDraft, on.close) {
 // Another tab may have changed the entry since its form was opened, or deleted it.
 fn is_still_shown(id: Int, start: EntryDraft) -> Bool {
   on_file = desk.shop.entry(id) else return false
-  draft_of(on_file) == start and not desk.shop.months[..=desk.month].any(it => it.has_withdrawn(on_file))
+  draft_of(on_file) == start
+    and not desk.shop.months[..=desk.month].any(it => it.has_withdrawn(on_file))
 }
 
 view LaterMonths(id: Int) {
   entry = desk.shop.entry(id) else return
   months = desk.shop.brought_into(desk.month, entry)
+
   if not months.is_empty() {
     <p class="alert later-months">
       "It was brought into {month_titles(months)}, so changing or deleting it here does so there too."

@@ -81,7 +81,13 @@ pub fn change(tab: BrowserTab, title: Str, fields: [(Str, Str)]) {
   tab.click("Save")
 }
 
-pub fn add_joshi_note(tab: BrowserTab, number: Str, value: Str, rate: Str = "18", date: Str = "2026-12-15") {
+pub fn add_joshi_note(
+  tab: BrowserTab,
+  number: Str,
+  value: Str,
+  rate: Str = "18",
+  date: Str = "2026-12-15",
+) {
   tab.click("Credit notes")
   tab.click("Add a customer's note")
   fill(tab, [
@@ -92,7 +98,13 @@ pub fn add_joshi_note(tab: BrowserTab, number: Str, value: Str, rate: Str = "18"
 }
 
 // The note is against the invoice in this row of a list.
-pub fn add_supplier_note(tab: BrowserTab, invoice_row: Str, number: Str, value: Str, date: Str = "2026-12-20") {
+pub fn add_supplier_note(
+  tab: BrowserTab,
+  invoice_row: Str,
+  number: Str,
+  value: Str,
+  date: Str = "2026-12-20",
+) {
   cells = invoice_row.split(',').list()
   tab.click("Credit notes")
   tab.click("Add a supplier's note")

@@ -91,7 +91,14 @@ pub fn Entry.brought_forward(self) -> Entry {
 
 // Its details are what its form has, apart from the GSTR-2B box.
 pub fn Entry.with_details_of(self, other: Entry) -> Entry {
-  Entry { ..other, id: @id, is_in_statement: @is_in_statement, former_numbers: @former_numbers, accepted: @accepted, brought: @brought }
+  Entry {
+    ..other,
+    id: @id,
+    is_in_statement: @is_in_statement,
+    former_numbers: @former_numbers,
+    accepted: @accepted,
+    brought: @brought,
+  }
 }
 
 pub fn Entry.has_details_of(self, other: Entry) -> Bool { @with_details_of(other) == self }

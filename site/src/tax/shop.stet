@@ -164,11 +164,11 @@ pub fn Shop.save(edit self, month: Int, id: Int?, entry: Entry) -> ignorable Int
     was = @months[at].entries[place]
     if was.has_details_of(entry) and was.is_in_statement == entry.is_in_statement { return known }
     if at == month {
-      @change(month, place, was.with_details_of(entry))
       if was.is_in_statement != entry.is_in_statement {
         @set_box(month, place, entry.is_in_statement)
       }
 
+      @change(month, place, @months[month].entries[place].with_details_of(entry))
       return known
     }
 
@@ -198,6 +198,11 @@ pub fn Shop.take_number(edit self, month: Int, id: Int, number: Str) {
 // Changes an entry and its later copies, and takes back what was accepted about them. A copy whose
 // details are changed becomes its month's own, and the later ones are copies of that.
 fn Shop.change(edit self, month: Size, place: Size, version: Entry) {
+  claim reaches_copies(month, (old @months[month].entries[place]).origin(), version, self, old self)
+  claim @months[month].entries.get(place) is some(it)
+    and it == Entry { ..version, accepted: [], brought: it.brought }
+  claim accepts_no_more(self, old self)
+
   was = @months[month].entries[place]
   var changed = Entry { ..version, accepted: [] }
   if not was.has_details_of(version) { changed.brought = none }
@@ -206,6 +211,9 @@ fn Shop.change(edit self, month: Size, place: Size, version: Entry) {
 }
 
 fn Month.follow(edit self, was: Entry, changed: Entry) {
+  proved require changed.accepted.is_empty()
+  claim @has_followed(old self, was.origin(), changed)
+
   // The copy that was made by accepting a doubt goes on standing in for the note that had waited.
   if @has_withdrawn(was) and @has_a_copy_of(was) { @withdrawn.push(changed) }
 
@@ -220,6 +228,9 @@ fn Month.follow(edit self, was: Entry, changed: Entry) {
 // Ticks or clears an invoice's GSTR-2B box, and its copies' up to a month with an answer of its
 // own.
 fn Shop.set_box(edit self, month: Size, place: Size, is_ticked: Bool) {
+  claim changes_only_boxes(month, (old @months[month].entries[place]).origin(), self, old self)
+  claim @months[month].entries[place].is_in_statement == is_ticked
+
   edit invoice = @months[month].entries[place]
   invoice.is_in_statement = is_ticked
   if edit invoice.brought is some(brought) { brought.has_own_box = true }
@@ -388,6 +399,29 @@ spec fn Month.has_followed(self, was: Month, origin: Int, details: Entry?) -> Bo
     and every entry in @entries {
       (entry.origin() != origin and was.entries.has(entry))
         or (details is some(it) and entry.has_details_of(it) and entry.accepted.is_empty())
+    }
+}
+
+// No earlier month changes, and the others only in the boxes of the entries with this origin.
+spec fn changes_only_boxes(month: Int, origin: Int, now: Shop, before: Shop) -> Bool {
+  now.profile == before.profile
+    and now.months.size == before.months.size
+    and (every at in 0..month { now.months[at] == before.months[at] })
+    and every at in month..now.months.size {
+      now.months[at].has_all_but_boxes(before.months[at], origin)
+    }
+}
+
+spec fn Month.has_all_but_boxes(self, was: Month, origin: Int) -> Bool {
+  Month { ..self, entries: was.entries } == was
+    and @entries.size == was.entries.size
+    and every place, entry in was.entries {
+      now = @entries[place]
+      now == entry
+        or (entry.origin() == origin
+          and now.origin() == origin
+          and Entry { ..now, is_in_statement: entry.is_in_statement, brought: entry.brought }
+            == entry)
     }
 }
 
