@@ -23,8 +23,8 @@ In these, the return can come out too low.
   That's so even if an import took its tax from the rate. The held one is still asked about.
 - **GSTR-2B's credit notes and amendments aren't read.** A supplier's note counts only once it's
   entered, and an invoice that's amended is still matched with its record as it was.
-- **A note goes by an invoice that's dated after it** if that's the only one on file with the number.
-  So if its real invoice was never entered, it waits for the wrong one.
+- **A note goes by an invoice that's dated after it** if that's the only one on file with the
+  number. So if its real invoice was never entered, it waits for the wrong one.
 
 ## Using it
 
@@ -41,8 +41,8 @@ The first visit opens a made-up shop whose month has the usual slips in it.
 **Rules** has which credit may pay which tax and in what order, the rates, the blocked categories
 and the other checks. The last 50 changes can be undone until the page is reloaded or another tab
 saves, and Undo then says why it has stopped. A form can't be saved if another tab has changed or
-deleted what it shows. The **Shops** menu has backups, which matter, since the browser holds the only
-copy.
+deleted what it shows. The **Shops** menu has backups, which matter, since the browser holds the
+only copy.
 
 A tab never erases what another has saved. If the browser is full, it says so, and keeps its changes
 until there's room. But if another tab saves meanwhile, it can neither save nor undo. It then says
@@ -78,11 +78,11 @@ turns it off, and it's off in shops and backups from before it was added. While 
   forward. So a shared credit makes up for the paise that a heading's own credit can't use.
 - A step is never rounded up to more credit than there is. A credit of ₹27,000.90 pays at most
   ₹27,000, and ₹0.90 is carried forward.
-- The rest is paid in cash, so cash may be due while less than a rupee is left of a credit that could
-  pay it. The picture gives that as the reason.
+- The rest is paid in cash, so cash may be due while less than a rupee is left of a credit that
+  could pay it. The picture gives that as the reason.
 - Entries, opening credit, new credit, unused notes and credit carried forward keep their paise.
-- The worksheet and the download say "in whole rupees" for "to the paisa". The box alone doesn't make
-  them say that the rules differ from the samples.
+- The worksheet and the download say "in whole rupees" for "to the paisa". The box alone doesn't
+  make them say that the rules differ from the samples.
 
 ## An invoice that's entered again
 
@@ -128,12 +128,12 @@ above about missing columns then apply to the invoice that they add up to.
 
 A statement or a purchase list is refused if its titles name a note's number, date or type, as "Note
 number", "Credit note no." and "Type of note" do. So is one with two columns for the invoice's
-number, as GSTR-2B's sheet of amendments has. The dialog says what the sheet seems to be, and what to
-import instead. A column called "Notes", or one about a delivery note or a receipt note, is just left
-out.
+number, as GSTR-2B's sheet of amendments has. The dialog says what the sheet seems to be, and what
+to import instead. A column called "Notes", or one about a delivery note or a receipt note, is just
+left out.
 
-**Only the titles are judged.** Notes that are listed under an invoice's titles are read as invoices,
-whatever their cells say, and even beside a column called "Against invoice".
+**Only the titles are judged.** Notes that are listed under an invoice's titles are read as
+invoices, whatever their cells say, and even beside a column called "Against invoice".
 
 ## Matching with GSTR-2B
 
@@ -249,10 +249,10 @@ Besides the gaps and the middle columns above:
 - Finding lookalikes, which is compared with a model that tries every pair.
 - Which records a month lists, what it says became of them and their totals, which record a held
   invoice may be, and which rows of a list add up to one bill. These are compared with models too.
-- That a sheet whose titles are of notes or amendments is refused, which is tried with such titles in
-  every column and on either line.
-- That a tab doesn't erase what another has saved, which is tried over generated sessions with a full
-  browser and missed saves.
+- That a sheet whose titles are of notes or amendments is refused, which is tried with such titles
+  in every column and on either line.
+- That a tab doesn't erase what another has saved, which is tried over generated sessions with a
+  full browser and missed saves.
 - That no two entries get the same id.
 - Reading what's typed or imported, the preview, the questions, saving, and all that's drawn. Page
   tests compare the sample's figures with ones worked by hand, and generated downloads and backups
@@ -298,12 +298,12 @@ stops with an error, and never gives a wrong figure.
   it's settled by changing or deleting the note, or entering the invoice. If copies of a note name
   different invoices, each waits until one is counted.
 - **Changing or deleting such a note** holds from the month in which that's done. A changed note
-  moves to that month, and one whose doubt is accepted is brought into it. Any repeat of it is judged again
-  there. Its own month still lists it as it was, and names the later one. Removing the later month
-  gives it back, and so does changing it in its own, though a change that only reaches it as a copy
-  doesn't. If an earlier month claims its invoice after
-  all, that month counts the note as it was. The changed one is then "Entered twice", unless it was
-  given another number or GSTIN, and so counts as well.
+  moves to that month, and one whose doubt is accepted is brought into it. Any repeat of it is
+  judged again there. Its own month still lists it as it was, and names the later one. Removing the
+  later month gives it back, and so does changing it in its own, though a change that only reaches
+  it as a copy doesn't. If an earlier month claims its invoice after all, that month counts the note
+  as it was. The changed one is then "Entered twice", unless it was given another number or GSTIN,
+  and so counts as well.
 - **A new month** starts with a copy of the last one's rules and of its held entries. An earlier
   month isn't locked, and a change to it alters those that follow, as the page warns. If it holds an
   entry that the next month has no copy of, it says so, and offers to bring that forward.

@@ -122,11 +122,12 @@ fn snapshot() -> Snapshot { Snapshot { book: @book, place: @place } }
 
 pub const why_no_undo = "Another tab has saved since, so this one can't undo or redo. Your work is saved, and can be changed back by hand."
 
-pub fn undo_change() { travel((edit steps, edit now) => steps.undo(edit now)) }
+pub fn undo_change() { retrace((edit steps, edit now) => steps.undo(edit now)) }
 
-pub fn redo_change() { travel((edit steps, edit now) => steps.redo(edit now)) }
+pub fn redo_change() { retrace((edit steps, edit now) => steps.redo(edit now)) }
 
-fn travel(step: fn(edit undo.History<Snapshot>, edit Snapshot) -> Bool) {
+// Takes a step back or forward through the history, unless that would erase another tab's save.
+fn retrace(step: fn(edit undo.History<Snapshot>, edit Snapshot) -> Bool) {
   catch_up()
   if @is_other_tab_in_the_way { return }
   if @is_history_cut { return toasts.show(why_no_undo, kind: :warning) }
