@@ -1,5 +1,6 @@
 // Patil Stores imports its GSTR-2B statements.
 import test_tabs { BrowserTab, css, open_tab }
+import ../tax/fixtures { portal_titles }
 import ./patil {
   add_supplier_note, answer, cables, change, clear_box, december_cash, header, import_lines, motors,
   open_questions, open_shop, outcomes, remove_month, start_january,
@@ -7,13 +8,6 @@ import ./patil {
 import ./steps { cash_due, choose, rows, verdict }
 
 with test_tabs
-
-const opening: List<Text> = [
-  "Goods and Services Tax - GSTR-2B,,,,,,,,,,",
-  "Taxable inward supplies received from registered persons,,,,,,,,,,",
-  "GSTIN of supplier,Trade/Legal name,Invoice Details,,,Supply Attract Reverse Charge,Taxable Value (₹),Tax Amount,,,ITC Availability",
-  ",,Invoice number,Invoice Date,Invoice Value(₹),,,Integrated Tax(₹),Central Tax(₹),State/UT Tax(₹),",
-]
 
 pub const row_c =
   "27AAAFK0001A1ZH,PUNE CABLES,pc / 101,03/12/2026,236000,No,200000,0,18000,18000,Yes"
@@ -23,7 +17,7 @@ const row_n = "27AAAFK0004A1ZE,NASHIK WIRES,N/7,07/12/2026,59000,No,50000,0,4500
 
 const accept_motors = "Accept as it is: invoice PM/77 from Pune Motors"
 
-fn statement(lines: [Text]) -> Text { (opening + lines).join("\n") }
+fn statement(lines: [Text]) -> Text { (portal_titles + lines).join("\n") }
 
 // Returns what the dialog says of the text, and leaves it open.
 pub fn paste(tab: BrowserTab, text: Str) -> List<Text> {
@@ -282,7 +276,7 @@ test "an invoice that takes a record's number keeps its note, which waits until 
 test "a statement that can't be read changes nothing, and an empty one holds everything back" {
   tab = open_shop()
   import_statement(tab, [row_c])
-  without_state_tax = (opening + [row_c, row_m]).map(line => {
+  without_state_tax = (portal_titles + [row_c, row_m]).map(line => {
     cells = line.split(',').list()
     "{cells[..9].join(",")},{cells[10]}"
   })

@@ -3,6 +3,7 @@ import ./entries { Entry }
 import ./fixtures { customer_note, day, purchase, shop_with, supplier_note }
 import ./headings { Amounts }
 import ./money { Amount, Rupees }
+import ./results { notes_counted }
 import ./shop { Shop }
 import ./worksheet { bring_forward, start_next_month, work_out }
 import ./drafts
@@ -197,10 +198,6 @@ test "once a supplier's note or its invoice is changed or deleted, no later mont
 
     if visit.deed != :remove_month { expect work_out(books)[..month] == before[..month] }
   }
-}
-
-fn notes_counted(books: Shop) -> List<Rupees> {
-  work_out(books).map(sheet => sheet.account.totals.supplier_notes.total())
 }
 
 fn note_of(half: Amount, date: Str) -> Entry {

@@ -5,6 +5,7 @@ import ./headings { Amounts }
 import ./importing { Batch, read_batch }
 import ./money { Rupees }
 import ./register { Outcome }
+import ./results { outcomes }
 import ./rules { Rules, sample_rules }
 import ./shop { Month, Shop }
 import ./worksheet { start_next_month, try_adding, work_out }
@@ -96,10 +97,6 @@ test "nothing in a later month changes an earlier month's return" (periods: Peri
   for count in 1..=periods.size {
     expect work_out(shop_of(periods[..count])) == sheets[..count]
   }
-}
-
-fn outcomes(books: Shop, month: Size = 0) -> List<Outcome> {
-  work_out(books)[month].purchases.sorted_by(line => line.entry.id).map(line => line.outcome)
 }
 
 test "the first blocked copy is the one that's refused, whatever has been accepted about it" {

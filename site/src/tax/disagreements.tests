@@ -4,6 +4,7 @@ import ./fixtures { customer_note, day, purchase, shop_with, supplier_note }
 import ./headings { Amounts }
 import ./money { Rupees }
 import ./register { Outcome }
+import ./results { outcomes }
 import ./rules { sample_rules }
 import ./shop { Month }
 import ./worksheet { work_out }
@@ -55,29 +56,26 @@ test "the copy that stands is the first of those that leave the most to pay" (pe
   }
 }
 
-fn outcomes(entries: [Entry]) -> List<Outcome> {
-  work_out(shop_with(entries))[0].lines().sorted_by(it => it.entry.id).map(it => it.outcome)
-}
-
 test "a customer's notes are compared by what they'd count for, and not by what was billed" {
   overbilled = Entry { ..sized(customer_note(), 3), value: 100 }
-  expect outcomes([sized(customer_note(), 2), overbilled]) == [:duplicate, :counted]
+  expect outcomes(shop_with([sized(customer_note(), 2), overbilled])) == [:duplicate, :counted]
 }
 
 test "of two lookalikes the first is claimed, whatever tax they and their copies have" {
   (first, other, again) = (each(1..=3), each(1..=3), each(1..=3))
   entries = [sized(purchase(), first), sized(purchase("K-1"), other), sized(purchase(), again)]
-  expect outcomes(entries)[1] == :held
+  expect outcomes(shop_with(entries))[1] == :held
 }
 
 test "a lookalike stays held when a smaller copy takes the place of the entry that it's like" {
   first = sized(each(purchase(), customer_note()), 2)
-  expect outcomes([first, Entry { ..first, number: "N/9" }, sized(first, 1)])
+  expect outcomes(shop_with([first, Entry { ..first, number: "N/9" }, sized(first, 1)]))
     == [:duplicate, :held, :counted]
 }
 
 test "a note's larger copy is only a repeat if it would have to wait, and the smaller needn't" {
   unreported = Entry { ..sized(purchase("K/2"), 5), is_in_statement: false }
   notes = [supplier_note("K/1"), sized(supplier_note("K/2"), 2)]
-  expect outcomes([purchase(), unreported] + notes) == [:counted, :held, :counted, :duplicate]
+  expect outcomes(shop_with([purchase(), unreported] + notes))
+    == [:counted, :held, :counted, :duplicate]
 }

@@ -1,4 +1,4 @@
-// Sound entries for a shop in Karnataka, which tests then spoil in one way or another.
+// What the tests start from: a shop in Karnataka, and sound entries to spoil in one way or another.
 import time { Date, YearMonth }
 import ./checks { Context }
 import ./entries { Entry }
@@ -33,6 +33,11 @@ pub fn sale() -> Entry {
 
 pub fn purchase(number: Str = "K/1") -> Entry {
   Entry { ..sale(), kind: :purchase, name: "Kaveri", gstin: local_gstin, number }
+}
+
+// Its GSTR-2B box is cleared.
+pub fn unreported(number: Str = "K/1") -> Entry {
+  Entry { ..purchase(number), is_in_statement: false }
 }
 
 pub fn customer_note() -> Entry {
@@ -76,3 +81,18 @@ pub fn shop_with(entries: [Entry]) -> Shop {
   made.add(0, entries)
   made
 }
+
+// The same, with a statement in that month.
+pub fn shop_reporting(entries: [Entry], records: [Record]) -> Shop {
+  var books = shop_with(entries)
+  books.set_statement(0, records.map(it => it))
+  books
+}
+
+// The lines above the rows of a statement, as the GST portal writes them.
+pub const portal_titles: List<Text> = [
+  "Goods and Services Tax - GSTR-2B,,,,,,,,,,",
+  "Taxable inward supplies received from registered persons,,,,,,,,,,",
+  "GSTIN of supplier,Trade/Legal name,Invoice Details,,,Supply Attract Reverse Charge,Taxable Value (₹),Tax Amount,,,ITC Availability",
+  ",,Invoice number,Invoice Date,Invoice Value(₹),,,Integrated Tax(₹),Central Tax(₹),State/UT Tax(₹),",
+]

@@ -1,6 +1,5 @@
 import unicode
-
-fn day(text: Str) -> Date { Date.parse(text) else panic("that's a date") }
+import ./fixtures { day }
 
 fn key(number: Str, date: Str = "2026-12-04") -> DocumentKey {
   document_key("29AAGCB7383J1Z4", number, day(date))

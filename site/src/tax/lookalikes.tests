@@ -2,19 +2,10 @@
 import ./entries { Entry }
 import ./fixtures { customer_note, day, purchase, sale, shop_with }
 import ./money { Rupees }
-import ./register { Line, Outcome }
+import ./results { lines, outcomes }
 import ./rules { sample_rules }
 import ./shop { Month, Shop }
 import ./states { State }
-import ./worksheet { work_out }
-
-fn lines(books: Shop, month: Size = 0) -> List<Line> {
-  work_out(books)[month].lines().sorted_by(line => line.entry.id)
-}
-
-fn outcomes(entries: [Entry]) -> List<Outcome> {
-  lines(shop_with(entries)).map(line => line.outcome)
-}
 
 // Only its number can make this look like `purchase`.
 fn later_purchase(number: Str) -> Entry {
@@ -23,7 +14,7 @@ fn later_purchase(number: Str) -> Entry {
 
 test "an invoice that's entered again with other punctuation is held" {
   for (first, again) in [("26-27/001", "2627001"), ("1001", "1,001"), ("1001", "'1001")] {
-    expect outcomes([purchase(first), later_purchase(again)]) == [:counted, :held]
+    expect outcomes(shop_with([purchase(first), later_purchase(again)])) == [:counted, :held]
   }
 }
 
@@ -47,11 +38,13 @@ fn pick(choices: Str, place: u8?) -> Text {
 test "an invoice is claimed once, however its number is punctuated" (number: Number) {
   one = number.map(it => pick(marks, it.one) + pick(characters, it.character)).join("")
   other = number.map(it => pick(marks, it.other) + pick(characters, it.character)).join("")
-  expect outcomes([purchase(one), later_purchase(other)]).count(it => it == :counted) == 1
+  expect outcomes(shop_with([purchase(one), later_purchase(other)])).count(it => it == :counted)
+    == 1
 }
 
 test "invoices whose numbers are different numbers are both claimed" (one: u16, other: u16) {
-  expect (outcomes([purchase("K/{one}"), later_purchase("K/{other}")]) == [:counted, :counted])
+  expect (outcomes(shop_with([purchase("K/{one}"), later_purchase("K/{other}")]))
+      == [:counted, :counted])
     == (one != other)
 }
 
@@ -114,7 +107,8 @@ test "an invoice is claimed just if it looks like none that's been claimed or bl
 
 test "an invoice that was accepted as a lookalike is still claimed only once" {
   accepted = Entry { ..purchase("K/2"), accepted: [:lookalike] }
-  expect outcomes([purchase(), accepted, later_purchase("K-2")]) == [:counted, :counted, :held]
+  expect outcomes(shop_with([purchase(), accepted, later_purchase("K-2")]))
+    == [:counted, :counted, :held]
 }
 
 fn claimed_ids(books: Shop, month: Size) -> List<Int> {
@@ -145,6 +139,6 @@ test "whatever has been accepted, adding a lookalike of a claimed invoice change
 }
 
 test "a held lookalike is only a repeat once a corrected copy of it is claimed" {
-  expect outcomes([purchase(), purchase("K/2"), later_purchase("K/2")])
+  expect outcomes(shop_with([purchase(), purchase("K/2"), later_purchase("K/2")]))
     == [:counted, :duplicate, :counted]
 }

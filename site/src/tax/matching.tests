@@ -1,78 +1,18 @@
 // What becomes of invoices once a shop has statements, which is compared with a plain model.
 import json
 import ./book { Book, Client, read_backup }
-import ./entries { Category, Doubt, Entry }
-import ./fixtures { day, distant_gstin, purchase, reported, shop_with, supplier_note }
+import ./entries { Entry }
+import ./fixtures { day, distant_gstin, purchase, reported, shop_reporting, supplier_note }
 import ./headings { Amounts }
-import ./money { Amount, Rupees }
+import ./money { Rupees }
+import ./periods { Period, Periods, Typed, shop_of }
 import ./questions { asks }
 import ./register { Outcome }
 import ./report { tables }
-import ./rules { Rules, sample_rules }
-import ./shop { Month, Shop }
+import ./results { outcomes }
+import ./shop { Shop }
 import ./statement { Record }
 import ./worksheet { start_next_month, work_out }
-
-pub type Invoice = Int where 1 <= it <= 2
-type Use = Category where it is :stock | :services | :equipment | :food
-
-// Central or state tax. The rules allow ₹1 for rounding.
-pub table Half | amount: Amount {
-  usual        | 90
-  rupee_less   | 89
-  just_too_low | 88.99
-  rupee_more   | 91
-  double       | 180
-}
-
-pub data Typed { invoice: Invoice, half: Half, is_ticked: Bool, is_accepted: Bool, category: Use }
-pub data Reported { central: Half, state: Half, is_available: Bool }
-
-// A statement has a place for each invoice's record.
-pub data Period { is_rule_off: Bool, copies: List<Typed>, statement: (Reported?, Reported?)? }
-  where copies.size <= 4
-
-pub type Periods = List<Period> where 1 <= it.size <= 4
-
-// Each invoice has a day of its own, so that the two don't look alike.
-fn bill(invoice: Invoice, number: Str) -> Entry {
-  Entry { ..purchase(number), date: day("2026-12-0{invoice}"), rate: none }
-}
-
-fn Typed.entry(self) -> Entry {
-  Entry {
-    ..bill(@invoice, "K/{@invoice}"),
-    tax: Amounts { central: @half.amount, state: @half.amount },
-    category: @category,
-    is_in_statement: @is_ticked,
-    accepted: if @is_accepted { Doubt.all.map(it => it) } else { [] },
-  }
-}
-
-pub fn Period.record(self, invoice: Invoice) -> Reported? {
-  (first, second) = try @statement
-  if invoice == 1 { first } else { second }
-}
-
-fn Period.month(self) -> Month {
-  records = [Invoice(1), 2].filter_map(invoice => @record(invoice).map(it => Record {
-    ..reported(bill(invoice, "k / {invoice}")),
-    tax: Amounts { central: it.central.amount, state: it.state.amount },
-    is_available: it.is_available,
-  }))
-
-  Month {
-    rules: Rules { ..sample_rules, needs_statement: not @is_rule_off },
-    statement: if @statement is none { none } else { records },
-  }
-}
-
-pub fn shop_of(periods: [Period]) -> Shop {
-  var books = shop_with([])
-  books.months = periods.map(period => period.month())
-  for at, period in periods { books.add(at, period.copies.map(it => it.entry())) }
-  books
-}
 
 // Returns the central and state tax that a copy in the last of these months could be claimed for.
 fn claimable(typed: Typed, periods: [Period]) -> (Rupees, Rupees)? {
@@ -148,19 +88,9 @@ test "a backup keeps each statement, and tells an empty one from none" (periods:
   expect read_backup(backup_of(shop_of(periods))) == some([shop_of(periods)])
 }
 
-pub fn shop_reporting(entries: [Entry], records: [Record]) -> Shop {
-  var books = shop_with(entries)
-  books.set_statement(0, records.map(it => it))
-  books
-}
-
 test "a backup is refused if a statement has an invoice twice" {
   expect read_backup(backup_of(shop_reporting([], [reported(), reported(purchase("k/ 1"))])))
     is none
-}
-
-fn outcomes(books: Shop) -> List<Outcome> {
-  work_out(books)[0].lines().sorted_by(it => it.entry.id).map(it => it.outcome)
 }
 
 test "a record is for one supplier's invoice, of one number and one financial year" {

@@ -1,7 +1,7 @@
 import ./entries { Entry }
-import ./fixtures { purchase, reported, supplier_note }
-import ./matching { Periods, shop_of, shop_reporting }
+import ./fixtures { purchase, reported, shop_reporting, supplier_note }
 import ./money { Rupees }
+import ./periods { Periods, shop_of }
 import ./report { record_totals }
 import ./worksheet { Worksheet, start_next_month, work_out }
 

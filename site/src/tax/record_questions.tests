@@ -1,9 +1,9 @@
 // The questions about records that are missing, and records that aren't in the books.
 import ./entries { Entry }
 import ./exporting { worksheet_csv }
-import ./fixtures { day, distant_gstin, local_gstin, purchase, reported }
-import ./matching { Periods, shop_of, shop_reporting }
+import ./fixtures { day, distant_gstin, local_gstin, purchase, reported, shop_reporting }
 import ./money { Rupees }
+import ./periods { Periods, shop_of }
 import ./questions { Question, message, questions, statement_notice }
 import ./shop { Shop }
 import ./statement { Record }

@@ -1,6 +1,5 @@
-import ./entries { Category }
 import ./fixtures {
-  context, customer_note, day, distant_gstin, local_gstin, purchase, sale, supplier_note,
+  context, customer_note, day, distant_gstin, purchase, sale, supplier_note, unreported,
 }
 import ./money { Rupees }
 
@@ -11,31 +10,30 @@ fn lines_of(edit register: Register, entries: [Entry], month: Str = "2026-12") -
   register.review(numbered, context(month)).sorted_by(line => line.entry.id)
 }
 
-fn outcomes(entries: [Entry]) -> List<Outcome> {
+// Returns what a new register makes of the entries, in one review and with no shop around it.
+fn reviewed(entries: [Entry]) -> List<Outcome> {
   var register = Register()
   lines_of(edit register, entries).map(line => line.outcome)
 }
 
-fn unreported(number: Str = "K/1") -> Entry { Entry { ..purchase(number), is_in_statement: false } }
-
 test "an invoice entered twice is claimed once, however it's spaced" {
-  expect outcomes([purchase("K/1"), purchase(" k / 1"), purchase("K/ 1")])
+  expect reviewed([purchase("K/1"), purchase(" k / 1"), purchase("K/ 1")])
     == [:counted, :duplicate, :duplicate]
 }
 
 test "an invoice is claimed once, though a chat program wraps its number in invisible marks" {
   copied = Entry { ..purchase("\u{2066}K/1\u{2069}"), date: day("2026-12-05") }
-  expect outcomes([purchase("K/1"), copied]) == [:counted, :duplicate]
+  expect reviewed([purchase("K/1"), copied]) == [:counted, :duplicate]
 }
 
 test "a second copy can't be accepted" {
-  expect outcomes([purchase(), Entry { ..purchase(), accepted: Doubt.all.map(it => it) }])
+  expect reviewed([purchase(), Entry { ..purchase(), accepted: Doubt.all.map(it => it) }])
     == [:counted, :duplicate]
 }
 
 test "of two copies the sound one is claimed, and two doubtful ones are held as one" {
-  expect outcomes([unreported(), purchase()]) == [:duplicate, :counted]
-  expect outcomes([unreported(), unreported()]) == [:held, :duplicate]
+  expect reviewed([unreported(), purchase()]) == [:duplicate, :counted]
+  expect reviewed([unreported(), unreported()]) == [:held, :duplicate]
 }
 
 test "an invoice that was held can be claimed in a later month, but only in one" {
@@ -55,14 +53,14 @@ test "a lookalike is held until it's accepted" {
     Entry { ..other_day, gstin: distant_gstin, tax: Amounts { interstate: 180 } },
     purchase("K/2"),
   ] {
-    expect outcomes([purchase(), other]) == [:counted, :held]
-    expect outcomes([purchase(), Entry { ..other, accepted: [:lookalike] }]) == [:counted, :counted]
+    expect reviewed([purchase(), other]) == [:counted, :held]
+    expect reviewed([purchase(), Entry { ..other, accepted: [:lookalike] }]) == [:counted, :counted]
 
     // An acceptance says nothing about an entry that comes after it.
-    expect outcomes([Entry { ..other, accepted: [:lookalike] }, purchase()]) == [:counted, :held]
+    expect reviewed([Entry { ..other, accepted: [:lookalike] }, purchase()]) == [:counted, :held]
   }
 
-  expect outcomes([purchase(), Entry { ..other_day, number: "K/2" }]) == [:counted, :counted]
+  expect reviewed([purchase(), Entry { ..other_day, number: "K/2" }]) == [:counted, :counted]
 }
 
 test "a number may come again in the next financial year, but is doubted if the amount does too" {
@@ -74,9 +72,9 @@ test "a number may come again in the next financial year, but is doubted if the 
 }
 
 test "a credit note entered twice is counted once" {
-  expect outcomes([customer_note(), Entry { ..customer_note(), number: "cn / 1" }])
+  expect reviewed([customer_note(), Entry { ..customer_note(), number: "cn / 1" }])
     == [:counted, :duplicate]
-  expect outcomes([purchase(), supplier_note(), supplier_note()])
+  expect reviewed([purchase(), supplier_note(), supplier_note()])
     == [:counted, :counted, :duplicate]
 }
 
@@ -128,15 +126,15 @@ test "over any months, each invoice that has a sound copy is claimed exactly onc
 }
 
 test "a doubtful note to a customer doesn't lower the tax" {
-  expect outcomes([Entry { ..customer_note(), date: day("2027-01-01") }]) == [:held]
-  expect outcomes([Entry { ..customer_note(), date: day("2026-03-31") }]) == [:refused]
-  expect outcomes([customer_note(), Entry { ..customer_note(), number: "CN-1" }])
+  expect reviewed([Entry { ..customer_note(), date: day("2027-01-01") }]) == [:held]
+  expect reviewed([Entry { ..customer_note(), date: day("2026-03-31") }]) == [:refused]
+  expect reviewed([customer_note(), Entry { ..customer_note(), number: "CN-1" }])
     == [:counted, :held]
 }
 
 test "a supplier's note takes credit back however old it is, but not before its month" {
-  expect outcomes([Entry { ..supplier_note(), date: day("2025-01-01") }]) == [:counted]
-  expect outcomes([Entry { ..supplier_note(), date: day("2027-01-01") }]) == [:held]
+  expect reviewed([Entry { ..supplier_note(), date: day("2025-01-01") }]) == [:counted]
+  expect reviewed([Entry { ..supplier_note(), date: day("2027-01-01") }]) == [:held]
 }
 
 test "a supplier's note finds an invoice of the financial year before" {
@@ -147,7 +145,7 @@ test "a supplier's note finds an invoice of the financial year before" {
 }
 
 test "a supplier's note doesn't wait on a lookalike, or without a valid GSTIN" {
-  expect outcomes([purchase(), purchase("K-1"), supplier_note()]) == [:counted, :held, :counted]
+  expect reviewed([purchase(), purchase("K-1"), supplier_note()]) == [:counted, :held, :counted]
 
   var register = Register()
   _ = lines_of(edit register, [Entry { ..purchase(), gstin: "" }])
@@ -156,6 +154,6 @@ test "a supplier's note doesn't wait on a lookalike, or without a valid GSTIN" {
 
 test "at an unlisted rate, only what would lower the tax is held" {
   entries = [sale(), purchase(), customer_note(), supplier_note("K/9")]
-  expect outcomes(entries.map(it => Entry { ..it, value: it.value * 2, rate: 9 }))
+  expect reviewed(entries.map(it => Entry { ..it, value: it.value * 2, rate: 9 }))
     == [:counted, :held, :held, :counted]
 }

@@ -7,6 +7,7 @@ import ./money { Rupees }
 import ./questions { asks }
 import ./register { Line, Outcome }
 import ./report { Table, tables }
+import ./results { notes_counted }
 import ./worksheet { start_next_month, work_out }
 
 type Number = Int where 1 <= it <= 2
@@ -156,11 +157,7 @@ test "a note that has waited moves to the month in which it's changed" {
 
   books.save(1, 2, supplier_note("K/9"))
   expect figures(books)[0] == december
-  expect work_out(books).map(sheet => sheet.account.totals.supplier_notes.total()) == [0, 18]
-}
-
-fn notes_counted(books: Shop) -> List<Rupees> {
-  work_out(books).map(sheet => sheet.account.totals.supplier_notes.total())
+  expect notes_counted(books) == [0, 18]
 }
 
 test "a note's repeat takes its place in the month that deletes it or gives it another number" {

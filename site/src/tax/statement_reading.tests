@@ -1,12 +1,5 @@
-import ./fixtures { day, distant_gstin, local_gstin }
+import ./fixtures { day, distant_gstin, local_gstin, portal_titles }
 import ./money { Rupees }
-
-const opening: List<Text> = [
-  "Goods and Services Tax - GSTR-2B,,,,,,,,,,",
-  "Taxable inward supplies received from registered persons,,,,,,,,,,",
-  "GSTIN of supplier,Trade/Legal name,Invoice Details,,,Supply Attract Reverse Charge,Taxable Value (₹),Tax Amount,,,ITC Availability",
-  ",,Invoice number,Invoice Date,Invoice Value(₹),,,Integrated Tax(₹),Central Tax(₹),State/UT Tax(₹),",
-]
 
 const row = "29AAGCB7383J1Z4,Kaveri,K/1,04/12/2026,1006,No,1000,1,2,3,Yes"
 
@@ -22,14 +15,14 @@ fn record() -> Record {
   }
 }
 
-fn with_rows(rows: [Text]) -> Reading { read_statement((opening + rows).join("\n")) }
+fn with_rows(rows: [Text]) -> Reading { read_statement((portal_titles + rows).join("\n")) }
 
 test "the portal's layout is read, from a file or from pasted cells, and may be empty" {
   separator = each(",", "\t", ";")
-  rows = opening + [row, ",,,,,,,,,,", "Total,,,,1006,,1000,1,2,3,", ",Total,,,1006"]
+  rows = portal_titles + [row, ",,,,,,,,,,", "Total,,,,1006,,1000,1,2,3,", ",Total,,,1006"]
   expect read_statement(rows.join("\r\n").replace(",", separator))
     == Reading { records: [record()] }
-  expect read_statement(opening.join("\n").replace(",", separator)) == Reading {}
+  expect read_statement(portal_titles.join("\n").replace(",", separator)) == Reading {}
 }
 
 const plain_titles = "GSTIN,Number,Date,Taxable value,IGST,CGST,SGST"
@@ -58,7 +51,9 @@ test "the lower title wins" {
 }
 
 test "a missing or repeated column is named" {
-  expect read_statement("{opening.join("\n").replace("State/UT Tax(₹)", "Cess")}\n{row}").problems
+  expect read_statement(
+    "{portal_titles.join("\n").replace("State/UT Tax(₹)", "Cess")}\n{row}"
+  ).problems
     == ["The titles need a column called “SGST” or “State tax” or “State/UT tax” or “UTGST”."]
   expect read_statement("{plain_titles},Central tax").problems
     == ["The titles have 2 columns for “CGST”."]
@@ -91,7 +86,7 @@ test "an unreadable row is named by its line" {
 
 test "ditto marks in pasted cells don't hide a row" {
   ditto = row.replace("Kaveri", "\"")
-  text = (opening + [ditto, ditto.replace("K/1", "K/2")]).join("\n").replace(",", "\t")
+  text = (portal_titles + [ditto, ditto.replace("K/1", "K/2")]).join("\n").replace(",", "\t")
   expect read_statement(text).problems
     == ["Line 5 runs on into the next, since a cell begins with a \". Take that mark out."]
 }

@@ -1,10 +1,11 @@
-import ./fixtures { customer_note, day, distant_gstin, purchase, sale, shop_with, supplier_note }
+import ./fixtures {
+  customer_note, day, distant_gstin, purchase, sale, shop_with, supplier_note, unreported,
+}
+import ./results { notes_counted }
 
 fn carried(shop: Shop) -> List<Amounts> {
   work_out(shop).map(sheet => sheet.account.set_off.credit_left)
 }
-
-fn unreported() -> Entry { Entry { ..purchase(), is_in_statement: false } }
 
 test "each kind of entry goes to its own total" {
   large_sale = Entry { ..sale(), value: 3_000, tax: Amounts { central: 270, state: 270 } }
@@ -86,7 +87,7 @@ test "a note's larger copy counts, whichever months the copies have waited from"
   books.mark_reported(3)
   books.add(each(0..=2), [supplier_note()])
   books.add(each(0..=2), [larger_note()])
-  expect work_out(books).map(sheet => sheet.account.totals.supplier_notes.total()) == [0, 0, 36]
+  expect notes_counted(books) == [0, 0, 36]
 }
 
 test "a waiting note's copy that's dated next month is brought forward, and may be the one to count" {
