@@ -1,78 +1,41 @@
 // Changing or deleting an entry that has been brought forward.
 import test_tabs { BrowserTab, css }
 import ./patil {
-  add_joshi_note, answer, change, clear_box, header, import_lines, open_shop, start_january,
-  start_month,
+  add_joshi_note, cables_invoice, header, january_with_held_invoice, now_reported, open_shop,
+  start_january, start_month,
 }
-import ./steps { cash_due }
+import ./steps { answer, cash_by_month, cash_due, change, correct, delete, import_lines, open_list }
 
 with test_tabs
 
-const cables = "invoice PC/101 from Pune Cables"
-const now_reported = "It's in GSTR-2B now: {cables}"
-
-fn open_list(tab: BrowserTab, month: Str, list: Str = "Purchases") {
-  tab.type("Month", month)
-  tab.click(list)
-}
-
-// Returns each month's cash to pay, and leaves the last one open.
-fn cash_by_month(tab: BrowserTab) -> List<Text> {
-  tab.texts(css(".month-picker option")).map(month => {
-    tab.type("Month", month)
-    cash_due(tab)
-  })
-}
-
-fn correct(tab: BrowserTab, title: Str, value: Str, half: Str) {
-  change(tab, title, [
-    ("Taxable value", value),
-    ("Central tax (CGST)", half),
-    ("State tax (SGST)", half),
-  ])
-}
-
-fn delete(tab: BrowserTab, title: Str) {
-  tab.click("Change {title}")
-  tab.click("Delete")
-}
-
-// PC/101 isn't in GSTR-2B, and has been brought into January.
-fn open_january() -> BrowserTab {
-  tab = open_shop()
-  clear_box(tab, "PC/101 from Pune Cables")
-  start_january(tab)
-  tab
-}
-
 test "January claims a held invoice as December has corrected it" {
-  tab = open_january()
+  tab = january_with_held_invoice()
   open_list(tab, "December 2026")
-  correct(tab, cables, "20,000", "1,800")
+  correct(tab, cables_invoice, "20,000", "1,800")
   tab.type("Month", "January 2027")
   answer(tab, now_reported)
   expect cash_by_month(tab) == ["₹72,000.00", "₹86,400.00"]
 }
 
 test "a correction reaches February after a reload, and its answer about GSTR-2B stands" {
-  tab = open_january()
+  tab = january_with_held_invoice()
   start_month(tab, "February")
   answer(tab, now_reported)
   expect cash_due(tab) == "₹54,000.00"
   tab.reload()
   open_list(tab, "December 2026")
-  correct(tab, cables, "20,000", "1,800")
+  correct(tab, cables_invoice, "20,000", "1,800")
   expect cash_by_month(tab) == ["₹72,000.00", "₹90,000.00", "₹86,400.00"]
 }
 
 test "January's own version stays when December's is deleted" {
-  tab = open_january()
+  tab = january_with_held_invoice()
   tab.click("Purchases")
-  correct(tab, cables, "50,000", "4,500")
+  correct(tab, cables_invoice, "50,000", "4,500")
   answer(tab, now_reported)
   expect cash_due(tab) == "₹81,000.00"
   open_list(tab, "December 2026")
-  delete(tab, cables)
+  delete(tab, cables_invoice)
   expect cash_by_month(tab) == ["₹72,000.00", "₹81,000.00"]
 }
 
@@ -109,20 +72,20 @@ test "January counts a customer's note as December has corrected it" {
 // Returns what PC/101's form says of later months, and leaves it open.
 fn later_months(tab: BrowserTab, month: Str) -> List<Text> {
   open_list(tab, month)
-  tab.click("Change {cables}")
+  tab.click("Change {cables_invoice}")
   tab.texts(css(".later-months"))
 }
 
 test "the form names the months that a change will reach, and the page those that it has" {
   warning = "so changing or deleting it here does so there too."
-  tab = open_january()
+  tab = january_with_held_invoice()
   for name in ["February", "March"] { tab.click("Start {name} 2027") }
   expect later_months(tab, "December 2026")
     == ["It was brought into January 2027, February 2027 and March 2027, {warning}"]
   tab.click("Cancel")
 
   open_list(tab, "February 2027")
-  correct(tab, cables, "50,000", "4,500")
+  correct(tab, cables_invoice, "50,000", "4,500")
   expect tab.is_visible("Changed in March 2027 too.")
   expect later_months(tab, "March 2027") == []
   tab.click("Cancel")

@@ -1,6 +1,6 @@
 import csv
-import test_tabs { BrowserTab, css, open_tab }
-import ./steps { cash_due, choose, start_invoice }
+import test_tabs { css, open_tab }
+import ./steps { cash_due, choose, restore, start_invoice }
 
 with test_tabs
 
@@ -45,13 +45,6 @@ fn backup_of_changed_sample() -> Text {
   choose(tab, "Backups…")
   tab.click("Download a backup of all shops")
   tab.downloads()[0].text()
-}
-
-pub fn restore(tab: BrowserTab, text: Str) {
-  choose(tab, "Backups…")
-  tab.add_file("backup.json", "application/json", text.bytes)
-  tab.drop_files(css(".drop-zone p"), ["backup.json"])
-  tab.click("Close")
 }
 
 test "a backup adds its shops to another browser's, once" {

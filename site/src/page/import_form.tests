@@ -1,5 +1,5 @@
 import test_tabs { BrowserTab, css, open_tab }
-import ./steps { cash_due, rows }
+import ./steps { cash_due, paste_rows, rows }
 
 with test_tabs
 
@@ -19,8 +19,7 @@ fn open_import() -> BrowserTab {
 test "pasted invoices are previewed, added, and undone in one step" {
   tab = open_import()
   expect tab.is_disabled("Add these")
-  tab.type("Rows to import", invoices)
-  expect tab.texts(css(".verdict p")) == [
+  expect paste_rows(tab, invoices) == [
     "2 entries, with ₹58,500.00 of tax. Cash to pay would be ₹21,779.60",
     "1 would raise a question.",
     "1 may have been entered already.",
@@ -45,8 +44,7 @@ test "a file that's imported twice is claimed once" {
 
 test "one bad row stops the import, and is named" {
   tab = open_import()
-  tab.type("Rows to import", invoices.replace("07/12", "12/17"))
-  expect tab.texts(css(".verdict p"))
+  expect paste_rows(tab, invoices.replace("07/12", "12/17"))
     == ["Line 3, Date: Enter a real date, with the day before the month."]
   expect tab.is_disabled("Add these")
 }

@@ -1,8 +1,10 @@
 // A purchase list that has a row for each rate of a bill.
 import test_tabs { BrowserTab, css }
-import ./patil { header, import_lines, open_questions, open_shop, outcomes }
-import ./statements { import_statement, record_outcomes, row_c, row_m }
-import ./steps { cash_due, rows }
+import ./patil { header, open_shop, row_c, row_m }
+import ./steps {
+  asked, cash_due, import_lines, import_statement, outcomes, paste_purchases, paste_rows,
+  record_outcomes, rows,
+}
 
 with test_tabs
 
@@ -10,14 +12,8 @@ const at_18 = "Nashik Wires,27AAAFK0004A1ZE,N/8,07/12/2026,100000,18,,9000,9000"
 const at_5 = "Nashik Wires,27AAAFK0004A1ZE,N/8,07/12/2026,10000,5,,250,250"
 const offer = "Add each bill below into one “mixed” invoice"
 
-fn paste(tab: BrowserTab, lines: [Str]) {
-  tab.click("Purchases")
-  tab.click("Import purchase invoices")
-  tab.type("Rows to import", "{header}\n{lines.join("\n")}")
-}
-
 fn import_as_one(tab: BrowserTab) {
-  paste(tab, [at_18, at_5])
+  paste_purchases(tab, [header, at_18, at_5])
   expect not tab.is_checked(offer)
   tab.click(offer)
   expect tab.texts(css(".verdict p"))[0]
@@ -47,15 +43,15 @@ test "a bill's rows are added into one invoice, which matches its record and is 
     "27AAAFK0004A1ZE,NASHIK WIRES,N/8,07/12/2026,128500,No,10000,0,250,250,Yes",
   ])
   expect record_outcomes(tab) == ["Claimed", "Claimed", "Claimed"]
-  expect open_questions(tab) == [] and cash_due(tab) == "₹17,500.00"
+  expect asked(tab) == [] and cash_due(tab) == "₹17,500.00"
   import_as_one(tab)
   expect outcomes(tab)[2..] == ["Claimed", "Entered twice"] and cash_due(tab) == "₹17,500.00"
 }
 
 test "a list that repeats a row gets no offer" {
   tab = open_shop()
-  paste(tab, [at_18, at_18])
+  paste_purchases(tab, [header, at_18, at_18])
   expect not tab.is_visible(offer)
-  tab.type("Rows to import", [header, at_18, at_18, at_5].join("\n"))
+  paste_rows(tab, [header, at_18, at_18, at_5].join("\n"))
   expect not tab.is_visible(offer)
 }

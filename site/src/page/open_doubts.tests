@@ -1,10 +1,12 @@
 // A doubt that's still open doesn't lower the cash that the page shows.
 import test_tabs { css }
 import ./patil {
-  add_joshi_note, add_supplier_note, answer, cables, change, clear_box, december_cash, header,
-  import_lines, motors, note_outcomes, open_questions, open_shop, outcomes, start_january,
+  add_joshi_note, add_supplier_note, cables, header, motors, open_shop, start_january,
 }
-import ./steps { cash_due }
+import ./steps {
+  answer, asked, cash_by_month, cash_due, change, clear_box, import_lines, note_outcomes, outcomes,
+  paste_purchases,
+}
 
 with test_tabs
 
@@ -19,7 +21,7 @@ test "a customer's note at an unlisted rate is held and brought forward until it
   start_january(tab)
   expect cash_due(tab) == "₹90,000.00" and note_outcomes(tab) == ["Held back Unlisted rate"]
   answer(tab, "Accept as it is: credit note CN/1 to Joshi")
-  expect cash_due(tab) == "₹88,800.00" and december_cash(tab) == "₹36,000.00"
+  expect cash_by_month(tab) == ["₹36,000.00", "₹88,800.00"]
 }
 
 const smaller_cables = "Pune Cables,27AAAFK0001A1ZH,PC / 101,03/12/2026,20000,18,,1800,1800"
@@ -35,7 +37,7 @@ test "what an earlier month claimed stands, though a later copy has less tax" {
   start_january(tab)
   _ = import_lines(tab, [header, smaller_cables])
   expect outcomes(tab) == ["Entered twice"]
-  expect cash_due(tab) == "₹90,000.00" and december_cash(tab) == "₹36,000.00"
+  expect cash_by_month(tab) == ["₹36,000.00", "₹90,000.00"]
 }
 
 test "of two copies of a supplier's note, the one with more tax is counted" {
@@ -55,7 +57,7 @@ test "of two copies of a customer's note, the one with less tax is counted" {
 test "copies whose taxes differ only in their headings are asked about that" {
   tab = open_shop()
   _ = import_lines(tab, [header, cables.replace(",18000,18000", "36000,,")])
-  expect open_questions(tab) == [
+  expect asked(tab) == [
     "It repeats invoice PC/101 from Pune Cables. Both have ₹36,000.00 of tax, but the headings differ. Which is right?",
   ]
 }
@@ -90,21 +92,20 @@ test "a list with no tax columns doesn't correct an invoice's heading" {
     == ["1 would raise a question.", "1 may have been entered already.", cables_left_out]
   expect outcomes(tab) == ["Held back", "Claimed", "Entered twice"]
   _ = import_lines(tab, [header, cables])
-  expect cash_due(tab) == "₹36,000.00" and open_questions(tab)[0].contains("the headings differ")
+  expect cash_due(tab) == "₹36,000.00" and asked(tab)[0].contains("the headings differ")
 }
 
 test "the preview says why there's nothing to add, if every row is left out" {
   tab = open_shop()
-  tab.click("Import purchase invoices")
-  tab.type("Rows to import", "{without_tax(header)}\n{without_tax(cables.replace(",18,", ",5,"))}")
-  expect tab.texts(css(".verdict p")) == [cables_left_out] and tab.is_disabled("Add these")
+  said = paste_purchases(tab, [without_tax(header), without_tax(cables.replace(",18,", ",5,"))])
+  expect said == [cables_left_out] and tab.is_disabled("Add these")
 }
 
 test "an imported invoice at an unlisted rate is held until the consultant accepts it" {
   tab = open_shop()
   _ = import_lines(tab, [header, "Nashik Wires,27AAAFK0004A1ZE,N/1,07/12/2026,10000,12,,600,600"])
   expect tab.texts(css("td:last-child"))[2] == "Held back Unlisted rate"
-  expect open_questions(tab).size == 1 and not tab.is_visible("Accepted as they are")
+  expect asked(tab).size == 1 and not tab.is_visible("Accepted as they are")
   expect cash_due(tab) == "₹36,000.00"
   answer(tab, "Accept as it is: invoice N/1 from Nashik Wires")
   expect cash_due(tab) == "₹34,800.00" and tab.is_visible("Accepted as they are")

@@ -1,10 +1,20 @@
 // Patil Stores, the small shop that several files of page tests start from.
-import test_tabs { BrowserTab, css, open_tab, wait }
-import ./steps { add_shop, cash_due, choose, fill }
+import test_tabs { BrowserTab, open_tab }
+import ./steps { add_sale, add_shop, cash_due, clear_box, fill, import_lines }
 
 pub const header = "Name,GSTIN,Number,Date,Taxable value,Rate,IGST,CGST,SGST"
 pub const cables = "Pune Cables,27AAAFK0001A1ZH,PC/101,03/12/2026,200000,18,,18000,18000"
 pub const motors = "Pune Motors,27AAAFK0002A1ZG,PM/77,10/12/2026,100000,18,,9000,9000"
+
+// The same two invoices, as a statement has them.
+pub const row_c =
+  "27AAAFK0001A1ZH,PUNE CABLES,pc / 101,03/12/2026,236000,No,200000,0,18000,18000,Yes"
+
+pub const row_m = "27AAAFK0002A1ZG,PUNE MOTORS,PM/77,10/12/2026,118000,No,100000,0,9000,9000,Yes"
+
+pub const cables_invoice = "invoice PC/101 from Pune Cables"
+pub const cables_note = "credit note CN/5 from Pune Cables"
+pub const now_reported = "It's in GSTR-2B now: {cables_invoice}"
 
 // It's December 2026, with one sale, and both invoices have been imported once.
 pub fn open_shop(browser: Str = "tab") -> BrowserTab {
@@ -16,11 +26,21 @@ pub fn open_shop(browser: Str = "tab") -> BrowserTab {
   tab
 }
 
-pub fn add_sale(tab: BrowserTab, value: Str = "5,00,000", rate: Str = "18") {
-  tab.click("Sales")
-  tab.click("Add a sales summary")
-  fill(tab, [("Description", "Counter"), ("Taxable value", value), ("Rate (%)", rate)])
-  tab.click("Save")
+// PC/101 isn't in GSTR-2B, and has been brought into January.
+pub fn january_with_held_invoice() -> BrowserTab {
+  tab = open_shop()
+  clear_box(tab, "PC/101 from Pune Cables")
+  start_january(tab)
+  tab
+}
+
+// The same, and CN/5 has waited for it since December.
+pub fn january_with_waiting_note() -> BrowserTab {
+  tab = open_shop()
+  clear_box(tab, "PC/101 from Pune Cables")
+  add_supplier_note(tab, cables, "CN/5", "20,000")
+  start_january(tab)
+  tab
 }
 
 pub fn start_january(tab: BrowserTab) { start_month(tab, "January") }
@@ -28,57 +48,6 @@ pub fn start_january(tab: BrowserTab) { start_month(tab, "January") }
 pub fn start_month(tab: BrowserTab, name: Str) {
   tab.click("Start {name} 2027")
   add_sale(tab)
-}
-
-pub fn remove_month(tab: BrowserTab) {
-  choose(tab, "Remove this month…")
-  tab.click("Remove")
-}
-
-// Returns the warnings that the preview gave.
-pub fn import_lines(tab: BrowserTab, lines: [Str]) -> List<Text> {
-  tab.click("Purchases")
-  tab.click("Import purchase invoices")
-  tab.type("Rows to import", lines.join("\n"))
-  warnings = tab.texts(css(".verdict .warning"))
-  tab.click("Add these")
-  warnings
-}
-
-pub fn clear_box(tab: BrowserTab, invoice: Str) {
-  tab.click("Change invoice {invoice}")
-  tab.click("It's listed in GSTR-2B")
-  tab.click("Save")
-}
-
-pub fn outcomes(tab: BrowserTab) -> List<Text> {
-  tab.click("Purchases")
-  tab.texts(css("td .badge"))
-}
-
-pub fn open_questions(tab: BrowserTab) -> List<Text> {
-  tab.click(css("[role=tab]:nth-of-type(5)"))
-  tab.texts(css(".ask"))
-}
-
-pub fn answer(tab: BrowserTab, label: Str) {
-  _ = open_questions(tab)
-  tab.click(label)
-  wait(1s)
-}
-
-pub fn december_cash(tab: BrowserTab) -> Text {
-  tab.type("Month", "December 2026")
-  cash = cash_due(tab)
-  tab.type("Month", "January 2027")
-  cash
-}
-
-// The entry has to be in the list that's showing.
-pub fn change(tab: BrowserTab, title: Str, fields: [(Str, Str)]) {
-  tab.click("Change {title}")
-  fill(tab, fields)
-  tab.click("Save")
 }
 
 pub fn add_joshi_note(
@@ -113,9 +82,4 @@ pub fn add_supplier_note(
     ("Note number", number), ("Date", date), ("Taxable value", value), ("Rate (%)", "18"),
   ])
   tab.click("Save")
-}
-
-pub fn note_outcomes(tab: BrowserTab) -> List<Text> {
-  tab.click("Credit notes")
-  tab.texts(css("td:last-child"))
 }

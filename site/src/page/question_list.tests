@@ -3,7 +3,7 @@ import ./steps { cash_due, fill }
 
 with test_tabs
 
-fn open_questions() -> BrowserTab {
+fn sample_at_questions() -> BrowserTab {
   tab = open_tab("/")
   tab.click("Answer 6 questions")
   tab
@@ -24,13 +24,13 @@ test "the worksheet says what's held back, and leads to the questions" {
 }
 
 test "an invoice that reaches GSTR-2B is claimed, less its credit note" {
-  tab = open_questions()
+  tab = sample_at_questions()
   tab.click("It's in GSTR-2B now: invoice NL/455 from Nandi Lighting")
   expect cash_due(tab) == "₹20,519.60" and tab.is_visible("Questions 5")
 }
 
 test "only a matter of judgment can be accepted, and that can be taken back" {
-  tab = open_questions()
+  tab = sample_at_questions()
   expect tab.count(css("button", text: "Accept as it is")) == 1
   tab.click("Accept as it is: invoice YW-3067 from Yamuna Wires")
   expect cash_due(tab) == "₹18,089.60"
@@ -42,7 +42,7 @@ test "only a matter of judgment can be accepted, and that can be taken back" {
 }
 
 test "an acceptance lasts until the entry is changed" {
-  tab = open_questions()
+  tab = sample_at_questions()
   tab.click("Accept as it is: invoice YW-3067 from Yamuna Wires")
   tab.click("Purchases")
   tab.click("Change invoice YW-3067 from Yamuna Wires")
@@ -55,13 +55,13 @@ test "an acceptance lasts until the entry is changed" {
 }
 
 test "deleting a second copy leaves the first one claimed" {
-  tab = open_questions()
+  tab = sample_at_questions()
   tab.click("Delete this copy: invoice KC / 2026 / 118 from Kaveri Cables")
   expect cash_due(tab) == "₹23,579.60" and tab.count(css(".question")) == 5
 }
 
 test "the questions are copied as a numbered message" {
-  tab = open_questions()
+  tab = sample_at_questions()
   tab.click("Copy as a message")
   lines = (tab.copied() else "").lines().map(line => Text(line))
   expect lines[0] == "Questions for Lakshmi Electricals (sample), December 2026 GST return"
@@ -69,7 +69,7 @@ test "the questions are copied as a numbered message" {
 }
 
 test "a double click answers one question, and not the one that moves up in its place" {
-  tab = open_questions()
+  tab = sample_at_questions()
   tab.resize(1280, 900)
   tab.point_at("It's in GSTR-2B now: invoice NL/455 from Nandi Lighting", 100.0, 10.0)
   for _ in 0..2 {

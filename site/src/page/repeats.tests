@@ -1,10 +1,7 @@
 // What a consultant sees when a shopkeeper sends the same purchase list again.
 import test_tabs { BrowserTab }
-import ./patil {
-  answer, cables, clear_box, december_cash, header, import_lines, motors, open_questions, open_shop,
-  outcomes, start_january,
-}
-import ./steps { cash_due, fill }
+import ./patil { cables, header, motors, open_shop, start_january }
+import ./steps { answer, asked, cash_by_month, cash_due, clear_box, fill, import_lines, outcomes }
 
 with test_tabs
 
@@ -33,7 +30,7 @@ test "a blocked invoice stays unclaimed when its list is imported again" {
     == ["2 would raise a question.", "2 may have been entered already."]
   expect cash_due(tab) == "₹54,000.00"
   expect outcomes(tab) == ["Claimed", "Not claimable", "Entered twice", "Entered twice"]
-  expect open_questions(tab) == [
+  expect asked(tab) == [
     "It repeats invoice PC/101 from Pune Cables. Is it the same one, handed in twice?",
     "It's entered as “Cars and scooters”, which earns no credit. Is that what it was for?",
     "It repeats invoice PM/77 from Pune Motors. Is it the same one, handed in twice?",
@@ -62,14 +59,14 @@ test "an invoice that December blocked is held in January until that's accepted"
   set_category(tab, "PM/77", "Cars and scooters")
   start_january(tab)
   _ = import_lines(tab, [header, motors.replace("PM/77", "PM / 77")])
-  expect cash_due(tab) == "₹90,000.00" and december_cash(tab) == "₹54,000.00"
+  expect cash_by_month(tab) == ["₹54,000.00", "₹90,000.00"]
   expect outcomes(tab) == ["Held back"]
-  expect open_questions(tab) == [
+  expect asked(tab) == [
     "The December 2026 return has it as “Cars and scooters”, which earns no credit. Was it really for “Stock for sale”?",
   ]
 
   answer(tab, "Accept as it is: invoice PM / 77 from Pune Motors")
-  expect cash_due(tab) == "₹72,000.00" and december_cash(tab) == "₹54,000.00"
+  expect cash_by_month(tab) == ["₹54,000.00", "₹72,000.00"]
   tab.reload()
   expect cash_due(tab) == "₹72,000.00"
   answer(tab, "Ask again: invoice PM / 77 from Pune Motors")
@@ -81,7 +78,7 @@ test "a blocked copy of an invoice that an earlier month claimed is only a repea
   start_january(tab)
   type_motors(tab, "PM/77", "Cars and scooters")
   expect outcomes(tab) == ["Entered twice"]
-  expect cash_due(tab) == "₹90,000.00" and december_cash(tab) == "₹36,000.00"
+  expect cash_by_month(tab) == ["₹36,000.00", "₹90,000.00"]
 }
 
 test "another supplier's invoice is claimed, though it has a blocked one's number" {
@@ -116,10 +113,10 @@ test "an invoice that's brought forward stays out of GSTR-2B until it's said to 
   clear_box(tab, "PC/101 from Pune Cables")
   start_january(tab)
   _ = import_lines(tab, [header, cables, motors])
-  expect cash_due(tab) == "₹90,000.00" and december_cash(tab) == "₹72,000.00"
+  expect cash_by_month(tab) == ["₹72,000.00", "₹90,000.00"]
   expect outcomes(tab) == ["Held back", "Entered twice", "Entered twice"]
   answer(tab, "It's in GSTR-2B now: invoice PC/101 from Pune Cables")
-  expect cash_due(tab) == "₹54,000.00" and december_cash(tab) == "₹72,000.00"
+  expect cash_by_month(tab) == ["₹72,000.00", "₹54,000.00"]
 }
 
 test "a typed copy with its box ticked releases an invoice that wasn't in GSTR-2B" {
@@ -143,7 +140,7 @@ test "a blocked invoice that's entered again with another mark in its number is 
   warnings = import_lines(tab, [header, motors.replace("PM/77", "PM-77")])
   expect cash_due(tab) == "₹54,000.00"
   expect warnings == ["1 would raise a question.", "1 may have been entered already."]
-  expect open_questions(tab)[0]
+  expect asked(tab)[0]
     == "It looks like invoice PM/77 from Pune Motors, whose category “Cars and scooters” earns no credit. Are they really two different ones?"
   answer(tab, "Accept as it is: invoice PM-77 from Pune Motors")
   expect cash_due(tab) == "₹36,000.00"

@@ -1,57 +1,33 @@
 // Patil Stores imports its GSTR-2B statements.
 import test_tabs { BrowserTab, css, open_tab }
 import ../tax/fixtures { portal_titles }
-import ./patil {
-  add_supplier_note, answer, cables, change, clear_box, december_cash, header, import_lines, motors,
-  open_questions, open_shop, outcomes, remove_month, start_january,
+import ./patil { add_supplier_note, cables, header, motors, open_shop, row_c, row_m, start_january }
+import ./steps {
+  answer, asked, cash_by_month, cash_due, change, choose, clear_box, import_lines, import_statement,
+  outcomes, paste_purchases, paste_statement, portal_sheet, record_outcomes, remove_month, restore,
+  rows, verdict,
 }
-import ./steps { cash_due, choose, rows, verdict }
 
 with test_tabs
 
-pub const row_c =
-  "27AAAFK0001A1ZH,PUNE CABLES,pc / 101,03/12/2026,236000,No,200000,0,18000,18000,Yes"
-
-pub const row_m = "27AAAFK0002A1ZG,PUNE MOTORS,PM/77,10/12/2026,118000,No,100000,0,9000,9000,Yes"
 const row_n = "27AAAFK0004A1ZE,NASHIK WIRES,N/7,07/12/2026,59000,No,50000,0,4500,4500,Yes"
 
 const accept_motors = "Accept as it is: invoice PM/77 from Pune Motors"
-
-fn statement(lines: [Text]) -> Text { (portal_titles + lines).join("\n") }
-
-// Returns what the dialog says of the text, and leaves it open.
-pub fn paste(tab: BrowserTab, text: Str) -> List<Text> {
-  tab.click("GSTR-2B")
-  tab.click("Import a statement")
-  tab.type("Rows to import", text)
-  tab.texts(css(".verdict p"))
-}
-
-pub fn import_statement(tab: BrowserTab, lines: [Text]) -> ignorable List<Text> {
-  preview = paste(tab, statement(lines))
-  tab.click("Use this statement")
-  preview
-}
 
 fn remove_statement(tab: BrowserTab) {
   tab.click("GSTR-2B")
   tab.click("Remove the statement")
 }
 
-pub fn record_outcomes(tab: BrowserTab) -> List<Text> {
-  tab.click("GSTR-2B")
-  tab.texts(css(".records td:last-child"))
-}
-
 fn offers(tab: BrowserTab) -> List<Text> {
-  _ = open_questions(tab)
+  _ = asked(tab)
   tab.texts(css(".answers button"))
 }
 
 fn expect_motors_missing(tab: BrowserTab) {
   tab.click("Worksheet")
   expect cash_due(tab) == "₹54,000.00" and outcomes(tab) == ["Claimed", "Held back"]
-  expect open_questions(tab)
+  expect asked(tab)
     == ["It isn't in your GSTR-2B statement. Can you ask the supplier to report it?"]
   expect offers(tab) == ["Change"]
 }
@@ -84,19 +60,16 @@ test "an invoice with no record is held though it's ticked, until the rule or th
 test "a statement comes from a file, and comes back with a backup" {
   set_time_limit(120s)
   tab = open_shop()
-  _ = paste(tab, "")
+  paste_statement(tab, "")
   expect tab.is_disabled("Use this statement") and tab.count(css(".verdict")) == 0
-  tab.add_file("2b.csv", "text/csv", statement([row_c]).bytes)
+  tab.add_file("2b.csv", "text/csv", portal_sheet([row_c]).bytes)
   tab.drop_files(css(".drop-zone"), ["2b.csv"])
   tab.click("Use this statement")
   choose(tab, "Backups…")
   tab.click("Download a backup of all shops")
 
   other = open_tab("/", browser: "office")
-  choose(other, "Backups…")
-  other.add_file("backup.json", "application/json", tab.downloads()[0].text().bytes)
-  other.drop_files(css(".drop-zone p"), ["backup.json"])
-  other.click("Close")
+  restore(other, tab.downloads()[0].text())
   expect_motors_missing(other)
 }
 
@@ -110,16 +83,16 @@ test "a held invoice and its note wait for the next month's statement" {
   expect cash_due(tab) == "₹54,000.00" and tab.texts(css("td .badge")) == ["Waits for invoice"]
   start_january(tab)
   expect cash_due(tab) == "₹90,000.00" and outcomes(tab) == ["Held back"]
-  expect open_questions(tab) == [] and tab.texts(css(".notice")) == [january_notice]
+  expect asked(tab) == [] and tab.texts(css(".notice")) == [january_notice]
   tab.click("Worksheet")
   expect tab.is_visible(january_notice)
   expect tab.texts(css(".cash-due footer")) == ["₹18,000.00 of credit is held back on 1 invoice."]
 
   import_statement(tab, [row_c, row_m])
-  expect cash_due(tab) == "₹73,800.00" and open_questions(tab) == []
+  expect cash_due(tab) == "₹73,800.00" and asked(tab) == []
   expect tab.count(css(".notice")) == 0
   expect record_outcomes(tab) == ["Claimed in December 2026", "Claimed"]
-  expect december_cash(tab) == "₹54,000.00"
+  expect cash_by_month(tab) == ["₹54,000.00", "₹73,800.00"]
 }
 
 test "a printout has the notice that stands for its questions" {
@@ -141,7 +114,7 @@ fn open_with_motors_tax(central: Str, state: Str, browser: Str) -> BrowserTab {
 test "tax that differs from the record's is held, and once accepted counts for the lesser" {
   lower = open_with_motors_tax("8100", "8100", "first")
   expect cash_due(lower) == "₹54,000.00"
-    and open_questions(lower) == [
+    and asked(lower) == [
       "Central tax is ₹9,000.00 on the bill, and ₹8,100.00 in GSTR-2B. State tax is ₹9,000.00 on the bill, and ₹8,100.00 in GSTR-2B. Which is right?",
     ]
   answer(lower, accept_motors)
@@ -165,7 +138,7 @@ test "tax that differs from the record's is held, and once accepted counts for t
 
 test "a record may differ by what's allowed for rounding, and not a paisa more" {
   tab = open_with_motors_tax("8999", "9001", "first")
-  expect open_questions(tab) == []
+  expect asked(tab) == []
   tab.click("Worksheet")
   expect tab.texts(css(".cash-due dd")) == ["₹0.00", "₹18,001.00", "₹18,000.00"]
   expect cash_due(open_with_motors_tax("8998.99", "9000", "second")) == "₹54,000.00"
@@ -176,14 +149,14 @@ test "an unavailable record can't be accepted, but a later statement's takes its
   for row in [row_m.replace("No", "Yes"), row_m.replace("Yes", "No")] {
     import_statement(tab, [row_c, row])
     expect cash_due(tab) == "₹54,000.00" and offers(tab) == ["Change"]
-    expect open_questions(tab)[0].contains("its credit is unavailable")
+    expect asked(tab)[0].contains("its credit is unavailable")
     expect record_outcomes(tab) == ["Claimed", "Held back Unavailable in GSTR-2B"]
   }
 
   start_january(tab)
-  expect open_questions(tab).size == 1
+  expect asked(tab).size == 1
   import_statement(tab, [row_m])
-  expect cash_due(tab) == "₹72,000.00" and december_cash(tab) == "₹54,000.00"
+  expect cash_by_month(tab) == ["₹54,000.00", "₹72,000.00"]
 }
 
 test "a blocked invoice isn't claimable, though it has its record" {
@@ -209,13 +182,13 @@ test "a record that isn't in the books is asked for once, and listed until it's 
     "Not in the books 50,000.00 – 4,500.00 4,500.00 9,000.00",
     "Total 3,50,000.00 – 31,500.00 31,500.00 63,000.00",
   ]
-  expect open_questions(tab) == [
+  expect asked(tab) == [
     "GSTR-2B has it, for ₹50,000.00 before tax, but it isn't in the books. Can you send the bill?",
   ]
 
   start_january(tab)
   expect record_outcomes(tab) == ["Not in the books From December 2026"]
-  expect open_questions(tab) == []
+  expect asked(tab) == []
   _ = import_lines(tab, [header, "Nashik Wires,27AAAFK0004A1ZE,N/7,07/12/2026,50000,18,,4500,4500"])
   expect outcomes(tab) == ["Claimed"] and cash_due(tab) == "₹81,000.00"
   expect record_outcomes(tab) == []
@@ -229,11 +202,11 @@ test "an invoice can take its likely record's number, and a record picks among c
   tab = open_shop()
   import_statement(tab, [row_c, row_m.replace("PM/77", "PM/0077/26-27")])
   expect cash_due(tab) == "₹54,000.00"
-    and open_questions(tab) == [
+    and asked(tab) == [
       "GSTR-2B doesn't have PM/77, but has PM/0077/26-27 of 10 Dec 2026 for ₹1,00,000.00, which isn't in the books. Are they the same invoice?",
     ]
   answer(tab, take_number)
-  expect cash_due(tab) == "₹36,000.00" and open_questions(tab) == []
+  expect cash_due(tab) == "₹36,000.00" and asked(tab) == []
 
   _ = import_lines(tab, [
     header,
@@ -250,7 +223,7 @@ test "an invoice that takes a record's number keeps no acceptance" {
   answer(tab, accept_motors)
   import_statement(tab, [row_c, row_m.replace("PM/77", "PM-077")])
   answer(tab, take_number)
-  expect cash_due(tab) == "₹54,000.00" and open_questions(tab)[0].starts_with("18% of ₹99,000.00")
+  expect cash_due(tab) == "₹54,000.00" and asked(tab)[0].starts_with("18% of ₹99,000.00")
 }
 
 test "an invoice that takes a record's number keeps its note, which waits until it's claimed" {
@@ -264,13 +237,13 @@ test "an invoice that takes a record's number keeps its note, which waits until 
 
   answer(tab, take_number)
   expect cash_due(tab) == if is_in_january { "₹90,000.00" } else { "₹54,000.00" }
-  expect open_questions(tab) == [
+  expect asked(tab) == [
     "Central tax is ₹9,000.00 on the bill, and ₹8,100.00 in GSTR-2B. State tax is ₹9,000.00 on the bill, and ₹8,100.00 in GSTR-2B. Which is right?",
   ]
   answer(tab, "Accept as it is: invoice PM/0077/26-27 from Pune Motors")
   expect cash_due(tab) == if is_in_january { "₹75,600.00" } else { "₹39,600.00" }
-  expect open_questions(tab) == []
-  if is_in_january { expect december_cash(tab) == "₹54,000.00" }
+  expect asked(tab) == []
+  if is_in_january { expect cash_by_month(tab) == ["₹54,000.00", "₹75,600.00"] }
 }
 
 test "a statement that can't be read changes nothing, and an empty one holds everything back" {
@@ -283,7 +256,7 @@ test "a statement that can't be read changes nothing, and an empty one holds eve
 
   for (text, problem) in [
     (
-      statement([row_c, row_m.replace("9000,9000", "9x00,9000")]),
+      portal_sheet([row_c, row_m.replace("9000,9000", "9x00,9000")]),
       "Line 6, CGST: Enter an amount such as 1,250.50, with no minus sign.",
     ),
     (
@@ -291,14 +264,14 @@ test "a statement that can't be read changes nothing, and an empty one holds eve
       "The titles need a column called “SGST” or “State tax” or “State/UT tax” or “UTGST”.",
     ),
   ] {
-    expect paste(tab, text) == [problem] and tab.is_disabled("Use this statement")
+    expect paste_statement(tab, text) == [problem] and tab.is_disabled("Use this statement")
     tab.click("Cancel")
     expect cash_due(tab) == "₹54,000.00"
   }
 
   import_statement(tab, [])
   expect tab.is_visible("This month's statement is empty.") and cash_due(tab) == "₹90,000.00"
-  expect outcomes(tab) == ["Held back", "Held back"] and open_questions(tab).size == 2
+  expect outcomes(tab) == ["Held back", "Held back"] and asked(tab).size == 2
 }
 
 test "a cleared box is ignored while statements decide, and the forms don't say otherwise" {
@@ -310,9 +283,7 @@ test "a cleared box is ignored while statements decide, and the forms don't say 
   tab.click("Change invoice PC/101 from Pune Cables")
   expect tab.is_visible("This box is ignored, since the imported statements decide.")
   tab.click("Cancel")
-  tab.click("Import purchase invoices")
-  tab.type("Rows to import", "{header}\n{cables}")
-  expect not tab.texts(css(".verdict p")).any(it => it.contains("GSTR-2B"))
+  expect not paste_purchases(tab, [header, cables]).any(it => it.contains("GSTR-2B"))
   tab.click("Add these")
   remove_statement(tab)
   expect cash_due(tab) == "₹72,000.00"
@@ -333,14 +304,14 @@ test "the forms say why an invoice is held in a month that has no statement yet"
 test "two tabs that import at once leave one statement, and never in another month" {
   tab = open_shop()
   other = open_tab("/")
-  _ = paste(other, statement([row_m]))
+  paste_statement(other, portal_sheet([row_m]))
   import_statement(tab, [row_c])
   expect other.is_visible("It replaces the statement that this month has.")
   other.click("Use this statement")
   expect cash_due(tab) == "₹72,000.00" and tab.is_disabled("Undo")
 
   start_january(other)
-  _ = paste(other, statement([row_c]))
+  paste_statement(other, portal_sheet([row_c]))
   tab.type("Month", "January 2027")
   remove_month(tab)
   expect not other.is_visible("Use this statement") and cash_due(other) == "₹72,000.00"

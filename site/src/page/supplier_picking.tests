@@ -1,8 +1,8 @@
 // Picking one of the suppliers that a form suggests.
 import test_tabs { css, open_tab }
 import ../tax/entries { Category }
-import ./patil { header, import_lines, open_shop }
-import ./steps { cash_due, fill }
+import ./patil { header, open_shop }
+import ./steps { cash_due, fill, import_lines }
 
 with test_tabs
 

@@ -4,9 +4,8 @@ import test_tabs { BrowserTab, css, open_tab }
 import ../tax/book { Book, Client }
 import ../tax/fixtures { shop_with }
 import ./desk { why_no_undo }
-import ./files { restore }
-import ./patil { add_sale, header, import_lines, open_shop, outcomes }
-import ./steps { cash_due, choose }
+import ./patil { header, open_shop }
+import ./steps { add_sale, cash_due, choose, import_lines, outcomes, restore }
 
 with test_tabs
 
@@ -78,11 +77,11 @@ test "a tab that's alone saves again once it has undone what didn't fit" {
 }
 
 test "a form doesn't bring back an entry that another tab has deleted" {
-  motors = "Change invoice PM/77 from Pune Motors"
+  change_motors = "Change invoice PM/77 from Pune Motors"
   tab = open_shop()
   other = open_tab("/")
-  tab.click(motors)
-  for target in ["Purchases", motors, "Delete"] { other.click(target) }
+  tab.click(change_motors)
+  for target in ["Purchases", change_motors, "Delete"] { other.click(target) }
   tab.press_in("Taxable value", "enter")
   expect outcomes(other) == ["Claimed"] and tab.is_disabled("Save")
 }

@@ -1,32 +1,22 @@
 // What a consultant sees of a supplier's note that waits from one month to the next.
 import test_tabs { BrowserTab, open_tab }
 import ./patil {
-  add_supplier_note, answer, cables, change, clear_box, december_cash, header, import_lines,
-  note_outcomes, open_questions, open_shop, remove_month, start_january, start_month,
+  add_supplier_note, cables_note, header, january_with_waiting_note, now_reported, open_shop,
+  start_january, start_month,
 }
-import ./steps { cash_due, rows }
+import ./steps {
+  answer, asked, cash_by_month, cash_due, change, import_lines, note_outcomes, remove_month, rows,
+}
 
 with test_tabs
-
-const cables_note = "credit note CN/5 from Pune Cables"
-const now_reported = "It's in GSTR-2B now: invoice PC/101 from Pune Cables"
 
 fn notes(tab: BrowserTab) -> List<Text> {
   tab.click("Credit notes")
   rows(tab, "Credit notes from suppliers")
 }
 
-// PC/101 isn't in GSTR-2B, and CN/5 has waited for it since December.
-fn open_january() -> BrowserTab {
-  tab = open_shop()
-  clear_box(tab, "PC/101 from Pune Cables")
-  add_supplier_note(tab, cables, "CN/5", "20,000")
-  start_january(tab)
-  tab
-}
-
 test "removing a month gives back a note that was changed in it" {
-  tab = open_january()
+  tab = january_with_waiting_note()
   answer(tab, now_reported)
   expect cash_due(tab) == "₹57,600.00"
   tab.click("Credit notes")
@@ -41,7 +31,7 @@ test "removing a month gives back a note that was changed in it" {
 }
 
 test "a note that January deletes stays in December, and comes back if January is removed" {
-  tab = open_january()
+  tab = january_with_waiting_note()
   answer(tab, now_reported)
   for target in ["Credit notes", "Change {cables_note}", "Delete"] { tab.click(target) }
   tab.reload()
@@ -56,7 +46,7 @@ test "a note that January deletes stays in December, and comes back if January i
 }
 
 test "a note that has waited can't be saved over another tab's change to it" {
-  tab = open_january()
+  tab = january_with_waiting_note()
   answer(tab, now_reported)
   other = open_tab("/")
   for target in ["Credit notes", "Change {cables_note}"] { tab.click(target) }
@@ -71,11 +61,11 @@ test "a waiting note is listed in January, and asked about once its invoice has 
   _ = import_lines(tab, [header, metals])
   add_supplier_note(tab, metals, "CN/9", "20,000")
   start_january(tab)
-  expect cash_due(tab) == "₹90,000.00" and december_cash(tab) == "₹36,000.00"
+  expect cash_by_month(tab) == ["₹36,000.00", "₹90,000.00"]
   expect notes(tab) == [
     "Mysore Metals Interstate, Karnataka CN/9 20 Dec 2026 20,000.00 18% 3,600.00 – – Waits for invoice From December 2026",
   ]
-  expect open_questions(tab) == [
+  expect asked(tab) == [
     "The supplier is in Karnataka, so it should have interstate tax, but it has central or state tax. Can they send a corrected one?",
   ]
 
@@ -84,19 +74,19 @@ test "a waiting note is listed in January, and asked about once its invoice has 
     ("Invoice number", "M/5-R"), ("Date", "2027-01-06"), ("Interstate tax (IGST)", "18,000"),
     ("Central tax (CGST)", ""), ("State tax (SGST)", ""),
   ])
-  expect cash_due(tab) == "₹72,000.00" and december_cash(tab) == "₹36,000.00"
-  expect open_questions(tab) == [
+  expect cash_by_month(tab) == ["₹36,000.00", "₹72,000.00"]
+  expect asked(tab) == [
     "Its invoice, M/5, hasn't been claimed, and isn't in the January 2027 return. Which invoice is it for?",
   ]
   expect not tab.is_visible("Accept as it is: credit note CN/9 from Mysore Metals")
 
   change(tab, "credit note CN/9 from Mysore Metals", [("Against invoice", "M/5-R")])
-  expect cash_due(tab) == "₹75,600.00" and december_cash(tab) == "₹36,000.00"
-  expect open_questions(tab) == []
+  expect cash_by_month(tab) == ["₹36,000.00", "₹75,600.00"]
+  expect asked(tab) == []
 }
 
 test "a note that's still waiting can be changed in one later month, and deleted in the next" {
-  tab = open_january()
+  tab = january_with_waiting_note()
   tab.click("Credit notes")
   change(tab, cables_note, [("Date", "2026-12-21")])
   tab.click("Start February 2027")

@@ -1,15 +1,15 @@
 // Patil Stores pays in whole rupees.
 import test_tabs { BrowserTab, css, open_tab }
-import ./files { restore }
-import ./patil {
-  add_joshi_note, add_sale, december_cash, header, import_lines, open_shop, start_january,
+import ./patil { add_joshi_note, header, open_shop, start_january }
+import ./steps {
+  add_sale, cash_by_month, cash_due, choose, fill, import_lines, paste_purchases, restore, rows,
+  verdict,
 }
-import ./steps { cash_due, choose, fill, rows, verdict }
 
 with test_tabs
 
 const box = "Pay in whole rupees"
-const wires = "Nashik Wires,27AAAFK0004A1ZE,N/1,07/12/2026,1012,5,,25.30,25.30"
+const wires_with_paise = "Nashik Wires,27AAAFK0004A1ZE,N/1,07/12/2026,1012,5,,25.30,25.30"
 
 fn click_box(tab: BrowserTab) {
   tab.click("Rules")
@@ -73,9 +73,7 @@ test "whole tax has no row for rounding, and 50 paise go up but 49 don't" {
 test "credit keeps its paise into the next month, whose box is its own" {
   set_time_limit(120s)
   tab = open_rounding_shop()
-  tab.click("Purchases")
-  tab.click("Import purchase invoices")
-  tab.type("Rows to import", "{header}\n{wires}")
+  paste_purchases(tab, [header, wires_with_paise])
   expect verdict(tab)[0] == "1 entry, with ₹50.60 of tax. Cash to pay would be ₹35,950.00"
   tab.click("Add these")
   expect figures(tab, "Credit ledger")[1..] == [
@@ -91,7 +89,7 @@ test "credit keeps its paise into the next month, whose box is its own" {
   tab.click("Rules")
   expect tab.is_checked(box)
   tab.click(box)
-  expect cash_due(tab) == "₹89,899.20" and december_cash(tab) == "₹35,950.00"
+  expect cash_by_month(tab) == ["₹35,950.00", "₹89,899.20"]
 }
 
 test "credit pays tax that has been rounded up" {
@@ -112,7 +110,7 @@ test "credit pays tax that has been rounded up" {
 test "interstate credit is shared in whole rupees, and the picture says why paise are left" {
   tab = open_shop()
   metals = "Mysore Metals,29AAAFK0003A1ZB,M/5,05/12/2026,150001,18,27000.18,,"
-  _ = import_lines(tab, [header, wires, metals])
+  _ = import_lines(tab, [header, wires_with_paise, metals])
   expect cash_due(tab) == "₹8,949.22"
   click_box(tab)
   expect figures(tab, "Payment") == [

@@ -1,8 +1,10 @@
 // Sheets of notes or of amendments, offered where invoices are asked for.
-import test_tabs { css }
-import ./patil { header, import_lines, open_shop, start_january }
-import ./statements { import_statement, paste, record_outcomes, row_c, row_m }
-import ./steps { cash_due }
+import test_tabs
+import ./patil { header, open_shop, row_c, row_m, start_january }
+import ./steps {
+  cash_due, import_lines, import_statement, paste_purchases, paste_rows, paste_statement,
+  record_outcomes,
+}
 
 with test_tabs
 
@@ -15,7 +17,7 @@ test "a sheet of credit notes isn't a statement, and releases no invoice" {
     GSTIN of supplier,Trade/Legal name,Note number,Note type,Note date,Taxable Value (₹),Integrated Tax(₹),Central Tax(₹),State/UT Tax(₹)
     27AAAFK0004A1ZE,NASHIK WIRES,9,Credit Note,07/01/2027,50000,0,4500,4500
     """
-  expect paste(tab, notes) == [
+  expect paste_statement(tab, notes) == [
     "This seems to be a sheet of credit or debit notes, since it has the title “Note number”.",
     "Import GSTR-2B's sheet of invoices (B2B) instead.",
   ]
@@ -32,7 +34,7 @@ test "a sheet of amendments doesn't replace the month's statement" {
     ,,,Invoice number,Invoice Date,,Integrated Tax(₹),Central Tax(₹),State/UT Tax(₹)
     PC/101,03/12/2026,27AAAFK0001A1ZH,PC/101A,03/12/2026,200000,0,18000,18000
     """
-  expect paste(tab, amendments) == [
+  expect paste_statement(tab, amendments) == [
     "This seems to be a sheet of amendments, since it has 2 columns for the invoice's number.",
     "Import GSTR-2B's sheet of invoices (B2B) instead.",
   ]
@@ -47,9 +49,7 @@ test "a list of notes is refused under Purchases, and taken under Credit notes" 
     Name,GSTIN,Note number,Note date,Taxable value,Rate,IGST,CGST,SGST,Against invoice
     Pune Cables,27AAAFK0001A1ZH,CN/5,20/12/2026,20000,18,,1800,1800,PC/101
     """
-  tab.click("Import purchase invoices")
-  tab.type("Rows to import", notes)
-  expect tab.texts(css(".verdict p")) == [
+  expect paste_purchases(tab, [notes]) == [
     "This seems to be a sheet of credit or debit notes, since it has the title “Note number”.",
     "Import a list of invoices here instead. Suppliers' credit notes are imported under “Credit notes”.",
   ]
@@ -58,7 +58,7 @@ test "a list of notes is refused under Purchases, and taken under Credit notes" 
     tab.click(target)
   }
 
-  tab.type("Rows to import", notes)
+  paste_rows(tab, notes)
   tab.click("Add these")
   expect cash_due(tab) == "₹39,600.00"
 }
