@@ -4,7 +4,9 @@ import ./patil {
   add_joshi_note, cables_invoice, header, january_with_held_invoice, now_reported, open_shop,
   start_january, start_month,
 }
-import ./steps { answer, cash_by_month, cash_due, change, correct, delete, import_lines, open_list }
+import ./steps {
+  answer, cash_by_month, cash_due, change, correct, delete, import_lines, open_list, outcomes,
+}
 
 with test_tabs
 
@@ -93,4 +95,34 @@ test "the form names the months that a change will reach, and the page those tha
   expect later_months(tab, "December 2026") == ["It was brought into January 2027, {warning}"]
   tab.click("Delete")
   expect tab.is_visible("Deleted in January 2027 too.")
+}
+
+test "December's answer about GSTR-2B reaches both later months, where the invoice is then a repeat" {
+  tab = january_with_held_invoice()
+  start_month(tab, "February")
+  tab.type("Month", "December 2026")
+  answer(tab, now_reported)
+  expect tab.is_visible("Changed in January 2027 and February 2027 too.")
+  expect cash_by_month(tab) == ["₹36,000.00", "₹90,000.00", "₹90,000.00"]
+  expect outcomes(tab) == ["Entered twice"]
+}
+
+test "an invoice that January deleted can be brought forward again, and still follows December" {
+  tab = january_with_held_invoice()
+  start_month(tab, "February")
+  open_list(tab, "January 2027")
+  delete(tab, cables_invoice)
+  tab.type("Month", "February 2027")
+  expect outcomes(tab) == []
+
+  tab.type("Month", "December 2026")
+  expect tab.is_visible("1 entry that's held back here isn't in January 2027.")
+  tab.click("Bring forward")
+  tab.type("Month", "February 2027")
+  answer(tab, now_reported)
+  expect cash_by_month(tab) == ["₹72,000.00", "₹90,000.00", "₹54,000.00"]
+
+  open_list(tab, "December 2026")
+  correct(tab, cables_invoice, "20,000", "1,800")
+  expect cash_by_month(tab) == ["₹72,000.00", "₹90,000.00", "₹86,400.00"]
 }

@@ -5,7 +5,8 @@ import ./patil {
   start_january, start_month,
 }
 import ./steps {
-  answer, asked, cash_by_month, cash_due, change, import_lines, note_outcomes, remove_month, rows,
+  answer, asked, cash_by_month, cash_due, change, correct, import_lines, note_outcomes, open_list,
+  remove_month, rows,
 }
 
 with test_tabs
@@ -117,4 +118,34 @@ test "an April note stays with March's invoice, though a later invoice has its n
   expect cash_due(tab) == "₹93,600.00" and note_outcomes(tab) == ["Counted"]
   change(tab, "credit note CN/1 from Nashik Wires", [("Date", "2027-04-25")])
   expect cash_due(tab) == "₹90,000.00" and note_outcomes(tab) == ["Waits for invoice"]
+}
+
+test "a note that January changed waits again once December changes it, and the larger counts" {
+  tab = january_with_waiting_note()
+  answer(tab, now_reported)
+  expect cash_due(tab) == "₹57,600.00"
+  tab.click("Credit notes")
+  correct(tab, cables_note, "10,000", "900")
+  expect cash_due(tab) == "₹55,800.00"
+
+  open_list(tab, "December 2026", list: "Credit notes")
+  correct(tab, cables_note, "30,000", "2,700")
+  expect cash_by_month(tab) == ["₹72,000.00", "₹59,400.00"]
+  expect asked(tab) == [
+    "It repeats credit note CN/5 from Pune Cables, whose tax is ₹5,400.00, and is different from this one's. Which is right?",
+  ]
+}
+
+test "a note waits unlisted while its invoice is too late, and counts with it if the rules change" {
+  late = "Nashik Wires,27AAAFK0004A1ZE,N/3,31/03/2026,50000,18,,4500,4500"
+  tab = open_shop()
+  _ = import_lines(tab, [header, late])
+  add_supplier_note(tab, late, "CN/3", "10,000", date: "2026-12-15")
+  expect note_outcomes(tab) == ["Waits for invoice"] and cash_due(tab) == "₹36,000.00"
+  start_january(tab)
+  expect note_outcomes(tab) == [] and cash_due(tab) == "₹90,000.00"
+
+  open_list(tab, "December 2026", list: "Rules")
+  tab.type("Last return to claim the year before", "December")
+  expect cash_by_month(tab) == ["₹28,800.00", "₹90,000.00"]
 }

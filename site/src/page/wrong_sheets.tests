@@ -71,3 +71,24 @@ test "a purchase list may have a column of remarks called Notes" {
   ])
   expect cash_due(tab) == "₹27,000.00"
 }
+
+test "a purchase list may have a column for a delivery note, which is left out" {
+  tab = open_shop()
+  said = paste_purchases(tab, [
+    "Name;GSTIN;Bill no;Date;Taxable value;Rate;Delivery note no",
+    "Nashik Wires;27AAAFK0004A1ZE;N/4;7-Dec-26;50,000;18;D/9",
+  ])
+  expect said.has("The column “Delivery note no” is left out.")
+  tab.click("Add these")
+  expect cash_due(tab) == "₹27,000.00"
+}
+
+test "a sheet with no column for the number is told only the titles that an invoice's may have" {
+  tab = open_shop()
+  expect paste_purchases(tab, ["Name,GSTIN,Date,Taxable value,Rate"])
+    == ["The first line needs a column called “Number”."]
+  tab.click("Cancel")
+  expect paste_statement(tab, "GSTIN,Date,Taxable value,IGST,CGST,SGST") == [
+    "The titles need a column called “Number” or “Invoice number” or “Invoice no” or “Bill no”.",
+  ]
+}

@@ -179,6 +179,14 @@ test "a missing or repeated column stops the import" {
   ]
 }
 
+test "a list that can't be split into cells is refused, unless its titles already are" {
+  broken = "Kaveri,29AAGCB7383J1Z4,1,4/12/26,100,\"18"
+  problems = invoices(["Name,GSTIN,Number,Date,Taxable value,Rate", broken]).problems
+  expect problems.size == 1 and problems[0].starts_with("This isn't a table: ")
+  expect invoices(["Name,GSTIN,Number,Date,Taxable value", broken]).problems
+    == ["The first line needs a column called “Rate”."]
+}
+
 test "the suggested columns are all understood" (kind: Kind) {
   expect read_batch(suggested_columns(kind).join(","), kind, shop_with([]), 0)
     == Batch { has_statement_column: kind == :purchase, has_tax_column: true }

@@ -98,3 +98,14 @@ test "any other column, and whatever is below the titles, leaves the invoice to 
     expect read_with(title, place, layout) == (1, [])
   }
 }
+
+test "a statement that begins with notes is refused, though invoices follow under their own titles" {
+  (titles, cells) = (plain.join(","), row.join(","))
+  of_notes = each(titles.replace("Number", "Note number"), titles.replace("Date", "Note date"))
+  text = [of_notes, cells, cells, titles, cells].join("\n")
+  expect seems("credit or debit notes", read_as(:one_line, text))
+}
+
+test "a list with an invoice's titles is read as invoices, even beside “Against invoice”" {
+  expect read_with("Against invoice", 9, each(Layout.all)) == (1, [])
+}
