@@ -37,8 +37,23 @@ pub fn Book.remove(edit self, id: Int) {
 // Returns the shops in a backup, or none if it's damaged or isn't one.
 pub fn read_backup(text: Str) -> List<Shop>? {
   shops = (try json.try_decode<Book>(text)).clients.map(client => client.shop)
-  if shops.all(it => it.has_no_repeats()) { shops } else { none }
+  if shops.all(it => has_no_repeats(it)) { shops } else { none }
 }
+
+// The page never repeats an id, a rate, a step or a record, but a file that's been edited by hand
+// may.
+pub fn has_no_repeats(shop: Shop) -> Bool {
+  ids = shop.months.flat_map(month => month.entries.map(entry => entry.id))
+  are_distinct(ids)
+    and ids.all(id => id < shop.next_id)
+    and shop.months.all(
+      month => are_distinct(month.rules.rates)
+        and are_distinct(month.rules.order.steps)
+        and are_distinct(month.records().map(record => record.key()))
+    )
+}
+
+fn are_distinct<T: Key + Copy + Owned>(items: [T]) -> Bool { Set.of(items).size == items.size }
 
 // Adds each shop that isn't here already just as it is, and returns their ids.
 pub fn Book.add_missing(edit self, shops: [Shop]) -> List<Int> {

@@ -1,6 +1,6 @@
 // Plays drawn sessions of what the page lets a consultant do, and checks the shop after each step.
 import json
-import ./book { Book, Client, read_backup }
+import ./book { Book, Client, has_no_repeats, read_backup }
 import ./entries { Kind }
 import ./fixtures { customer_note, day, purchase, reported, sale, shop_with, supplier_note }
 import ./money { Rupees }
@@ -113,7 +113,7 @@ test "nothing that's done in the latest month changes an earlier month's figures
     (before, earlier) = (figures(books), books.months.size - 1)
     take_step(edit books, action)
     expect figures(books)[..earlier] == before[..earlier]
-    expect books.has_no_repeats()
+    expect has_no_repeats(books)
   }
 }
 
