@@ -143,7 +143,7 @@ fn change_shop(make_change: pure fn(edit Shop)) {
   change_book(saved => saved.change(id, make_change))
 }
 
-// Changes or deletes an entry, and names the later months whose copies that has reached.
+// Changes or deletes an entry, and names the later months whose followers that has reached.
 fn change_entry(verb: Str, make_change: pure fn(edit Shop)) {
   (before, at) = (copy @shop, @month)
   change_shop(make_change)

@@ -126,7 +126,7 @@ fn follow_months(edit model: Map<Int, Known>, books: Shop) {
   }
 }
 
-test "a change reaches just the later copies, which keep their own answers about GSTR-2B" (
+test "a change reaches just the followers, which keep their own answers about GSTR-2B" (
   visits: Visits,
 ) {
   var books = shop_with([
@@ -176,8 +176,8 @@ fn listings(books: Shop, name: Str) -> List<Int> {
   work_out(books).map(sheet => sheet.lines().count(line => line.entry.name == name))
 }
 
-// A supplier's note is copied while it's dated after the month, and then it waits. The month that
-// accepts a doubt about it takes a copy too.
+// A supplier's note is brought forward while it's dated after the month, and then it waits. The
+// month that accepts a doubt about it gets a follower too.
 test "once a supplier's note or its invoice is changed or deleted, no later month has it as it was" (
   dated: Dated,
   visits: Visits,
@@ -217,7 +217,7 @@ fn with_note(note: Entry) -> Shop {
   books
 }
 
-test "February's own version of a note stays, though the copy that it came from follows December" {
+test "February's own version of a note stays, though the one that it came from follows December" {
   var books = with_note(note_of(9, "2027-01-04"))
   books.save(2, work_out(books)[2].notes[0].entry.id, note_of(10, "2027-01-04"))
   books.save(0, 2, Entry { ..note_of(20, "2027-01-04"), number: each("KC/1", "KC/2") })

@@ -72,7 +72,7 @@ pub data Entry {
   former_numbers: List<Text>? = none,
 
   accepted: List<Doubt> = [],
-  brought: Brought? = none,  // It's a copy from an earlier month, until its details are changed.
+  brought: Brought? = none,  // It follows an earlier month's entry. See later_versions.stet.
 } where value <= max_entered and tax.could_be_entered()
 
 pub data Brought {
@@ -80,7 +80,7 @@ pub data Brought {
   has_own_box: Bool = false,  // Whether its own month has answered about GSTR-2B.
 }
 
-// An entry and the copies that were brought forward from it have the same origin.
+// An entry and its followers, which were brought forward from it, have the same origin.
 pub fn Entry.origin(self) -> Int { @brought?.origin else @id }
 
 pub fn Entry.has_own_box(self) -> Bool { @brought?.has_own_box else false }
@@ -105,8 +105,8 @@ pub fn Entry.has_details_of(self, other: Entry) -> Bool { @with_details_of(other
 
 pub type EntryKey = summary(id: Int) | document(Kind, DocumentKey)
 
-// Entries with the same key are the same document. A sales summary isn't one, and so is only ever
-// the same as itself.
+// Entries with the same key are copies of one document. A sales summary isn't a document, and so is
+// only ever the same as itself.
 pub fn Entry.key(self) -> EntryKey {
   if @kind == :sale {
     :summary(@id)

@@ -81,7 +81,7 @@ test "a repeat of an invoice that was claimed isn't asked about a category that'
   ]
 }
 
-test "a copy that's brought forward still names the month that blocked it, and any lookalike" {
+test "an invoice that's brought forward still names the month that blocked it, and any lookalike" {
   var books = shop_with([Entry { ..purchase(), category: :food }])
   start_next_month(edit books)
   books.add(1, [purchase(), Entry { ..purchase("K/2"), accepted: [:lookalike] }])

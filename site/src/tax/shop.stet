@@ -16,7 +16,7 @@ pub data Month {
   entries: List<Entry> = [],
 
   // The earlier months' waiting notes that were changed or deleted in this one, as they then were.
-  // Their own months keep them, but they wait no longer.
+  // Their own months keep them, but they wait no longer. See later_versions.stet.
   withdrawn: List<Entry> = [],
 
   statement: List<Record>? = none,  // Its GSTR-2B, which may be empty.

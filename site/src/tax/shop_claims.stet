@@ -23,9 +23,15 @@ spec fn changes_only(month: Int, now: Shop, before: Shop) -> Bool {
     and every at, was in before.months { at == month or now.months[at] == was }
 }
 
-// No earlier month changes, and a later one only in its copies of the entry with this origin. Any
-// that are left have the new details, if there are any, and nothing accepted.
-spec fn reaches_copies(month: Int, origin: Int, details: Entry?, now: Shop, before: Shop) -> Bool {
+// No earlier month changes, and a later one only in its followers of the entry with this origin.
+// Any that are left have the new details, if there are any, and nothing accepted.
+spec fn reaches_followers(
+  month: Int,
+  origin: Int,
+  details: Entry?,
+  now: Shop,
+  before: Shop,
+) -> Bool {
   now.profile == before.profile
     and now.months.size == before.months.size
     and (every at in 0..month { now.months[at] == before.months[at] })
@@ -74,7 +80,7 @@ pub spec fn accepts_no_more(now: Shop, before: Shop) -> Bool {
 }
 
 // If anything is accepted about the entry, the shop has one with the same acceptances and the same
-// details. It may be a copy of that one, and its GSTR-2B box may differ.
+// details. It may be a follower of that one, and its GSTR-2B box may differ.
 pub spec fn was_accepted(entry: Entry, shop: Shop) -> Bool {
   entry.accepted.is_empty() or any month in shop.months {
     any other in month.entries {

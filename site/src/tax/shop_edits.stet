@@ -1,5 +1,4 @@
-// What the consultant can do to a shop. How that reaches its later months is in
-// later_versions.stet.
+// What the consultant can do to a shop. later_versions.stet explains followers and withdrawn notes.
 part of shop
 
 // Adds the entries to a month, each with a new id.
@@ -25,7 +24,7 @@ pub fn Shop.add(edit self, month: Int, entries: [Entry]) {
 }
 
 // Puts the entry in place of the one with this id, or else adds it, and returns its id. What was
-// accepted about an entry no longer stands once it's been changed, here or in its later copies.
+// accepted about an entry no longer stands once it's been changed, here or in its followers.
 //
 // A month may show a supplier's note that has waited since an earlier one. If that's changed, it's
 // withdrawn and entered in this month, or else it might count in a return that's been filed.
@@ -44,7 +43,7 @@ pub fn Shop.save(edit self, month: Int, id: Int?, entry: Entry) -> ignorable Int
     if was.has_details_of(entry) and was.is_in_statement == entry.is_in_statement {
       self == old self
     } else {
-      reaches_copies(month, was.origin(), entry, self, old self)
+      reaches_followers(month, was.origin(), entry, self, old self)
     }
   } else {
     changes_only(month, self, old self)
@@ -54,6 +53,8 @@ pub fn Shop.save(edit self, month: Int, id: Int?, entry: Entry) -> ignorable Int
     was = @months[at].entries[place]
     if was.has_details_of(entry) and was.is_in_statement == entry.is_in_statement { return known }
     if at == month {
+      // The box goes first, while the entry has the origin by which its followers are found. New
+      // details can make its id the origin, and in damaged storage that may be another entry's too.
       if was.is_in_statement != entry.is_in_statement {
         @set_box(month, place, entry.is_in_statement)
       }
@@ -75,7 +76,7 @@ pub fn Shop.take_number(edit self, month: Int, id: Int, number: Str) {
   require 0 <= month < @months.size
   claim accepts_no_more(self, old self)
   claim if (old @months[month].entries).first_where(it => it.id == id) is some(was) {
-    reaches_copies(month, was.origin(), Entry { ..was, number }, self, old self)
+    reaches_followers(month, was.origin(), Entry { ..was, number }, self, old self)
   } else {
     self == old self
   }
@@ -86,12 +87,12 @@ pub fn Shop.take_number(edit self, month: Int, id: Int, number: Str) {
 }
 
 // Deletes one of the month's entries, or withdraws a note that has waited since an earlier month.
-// Either way, its copies in later months go too.
+// Either way, its followers in later months go too.
 pub fn Shop.remove(edit self, month: Int, id: Int) {
   require 0 <= month < @months.size
   claim accepts_no_more(self, old self)
   claim if (old self).entry(id) is some(was) {
-    reaches_copies(month, was.origin(), none, self, old self)
+    reaches_followers(month, was.origin(), none, self, old self)
   } else {
     self == old self
   }
@@ -101,15 +102,10 @@ pub fn Shop.remove(edit self, month: Int, id: Int) {
   if at == month {
     @months[month].entries.retain(entry => entry.id != id)
   } else {
-    // More than one month's copy of it may be waiting.
-    notes =
-      @months[..month].flat_map(earlier => earlier.entries.filter(it => it.origin() == origin))
-    @months[month].withdrawn.extend(notes)
+    @withdraw(month, origin)
   }
 
-  for later in month + 1..@months.size {
-    @months[later].entries.retain(it => it.origin() != origin)
-  }
+  @remove_followers(month, origin)
 }
 
 // Ticks an invoice's GSTR-2B box.
@@ -121,7 +117,7 @@ pub fn Shop.mark_reported(edit self, id: Int) {
 }
 
 // Records the consultant's answer. Nothing else accepts a doubt. A note that has waited is
-// withdrawn, and the answer is kept on a copy in this month.
+// withdrawn, and the answer is kept on a follower in this month.
 pub fn Shop.set_accepted(edit self, month: Int, id: Int, doubts: List<Doubt>) {
   require 0 <= month < @months.size
   claim changes_only(month, self, old self)

@@ -198,7 +198,7 @@ fn waiting_at(month: Month, sheets: [Worksheet], at: Size) -> List<Entry> {
   if at == 0 { return [] }
   last = sheets[at - 1]
   left = last.unlisted + last.notes.filter(it => it.outcome == :waiting).map(it => it.entry)
-  stand_ins = last.spares.filter(note => month.has_withdrawn_a_copy(note))
+  stand_ins = last.spares.filter(note => month.has_withdrawn_a_copy_of(note))
   prove every note in left { note.kind == :supplier_note }
   prove every note in left + stand_ins { note.kind == :supplier_note }
   (left + stand_ins).filter(note => not month.has_withdrawn(note))
@@ -210,7 +210,7 @@ fn spares_at(month: Month, sheets: [Worksheet], at: Size) -> List<Entry> {
   }
 
   if at == 0 { return [] }
-  sheets[at - 1].spares.filter(note => not month.has_withdrawn_a_copy(note))
+  sheets[at - 1].spares.filter(note => not month.has_withdrawn_a_copy_of(note))
 }
 
 // `waiting` has the suppliers' credit notes whose invoices haven't been claimed yet. Each is judged
@@ -326,8 +326,8 @@ pub fn displaced_by(entry: Entry, now: Worksheet, trial: Worksheet) -> Line? {
   )
 }
 
-// Starts the next month with the last one's rules, and a copy of each entry that it held back. If
-// the original is counted after all, its copy becomes a duplicate.
+// Starts the next month with the last one's rules, and a follower of each entry that it held back.
+// If that entry is counted after all, its follower becomes a duplicate.
 pub fn start_next_month(edit shop: Shop) {
   claim shop.profile == old shop.profile and shop.months.size == old shop.months.size + 1
   claim every at, before in old shop.months { shop.months[at] == before }
@@ -351,7 +351,7 @@ pub fn left_behind(sheet: Worksheet, next: Month) -> List<Entry> {
   sheet.held().filter(entry => not copies.has(entry.key()))
 }
 
-// Copies what a month has left behind to the next, and on for as long as it's held.
+// Brings what a month has left behind into the next, and on for as long as it's held.
 pub fn bring_forward(edit shop: Shop, month: Size) {
   claim accepts_no_more(shop, old shop)
 

@@ -31,7 +31,7 @@ test "a held invoice is brought forward, and its credit note follows it when it'
     == [[:waiting], [:waiting], [:counted], []]
 }
 
-test "settling both the original and its copy claims the invoice once" {
+test "settling both an invoice and its follower claims the invoice once" {
   var books = shop_with([unreported()])
   start_next_month(edit books)
   books.mark_reported(1)

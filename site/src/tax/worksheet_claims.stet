@@ -52,7 +52,7 @@ spec fn Worksheet.left_waiting(self) -> [Entry] {
 
 // A note goes on waiting unless the next month withdraws it, and then its spares take its place.
 spec fn Worksheet.passed_to(self, next: Month) -> [Entry] {
-  (@left_waiting() + @spares.filter(note => next.has_withdrawn_a_copy(note))).filter(
+  (@left_waiting() + @spares.filter(note => next.has_withdrawn_a_copy_of(note))).filter(
     note => not next.has_withdrawn(note)
   )
 }
