@@ -35,22 +35,23 @@ pub fn reconcile(
   carried = earlier.filter(it => {
     it.fate == :unentered
       and not own.has(it.record.key())
-      and register.decision(it.record.key()) is none
+      and register.standing(it.record.key()) is none
   })
 
   carried + statement.map(record => finding(record, month, register))
 }
 
 fn finding(record: Record, month: YearMonth, register: Register) -> Finding {
-  decision = register.decision(record.key())
-  fate: Fate = match decision {
+  standing = register.standing(record.key())
+  decided_in = standing?.decided_by.month
+  fate: Fate = match standing?.outcome {
     none => :unentered
-    some((:counted, counted_in)) => if counted_in == month { :claimed } else { :claimed_earlier }
-    some((:refused, _)) => :refused
+    some(:counted) => if decided_in == month { :claimed } else { :claimed_earlier }
+    some(:refused) => :refused
     some(_) => :held
   }
 
-  Finding { record, reported_in: month, fate, decided_in: decision.map(it => it.1) }
+  Finding { record, reported_in: month, fate, decided_in }
 }
 
 pub fn Finding.label(self) -> Text {

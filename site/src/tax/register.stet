@@ -1,5 +1,6 @@
 // Decides what becomes of each entry, and remembers from month to month what has been counted, so
-// that nothing is counted twice.
+// that nothing is counted twice. turns.stet has the order in which entries are judged, and
+// lookalikes.stet and note_invoices.stet have what one entry is compared with.
 import time { YearMonth }
 import ./checks { Context, holds_back }
 import ./entries { Doubt, Entry, EntryKey }
@@ -43,8 +44,9 @@ fn Line.make_repeat_of(edit self, twin: Twin) {
   (@outcome, @doubts, @twin) = (:duplicate, [:duplicate], twin)
 }
 
-// What has become of an invoice so far, and the copy that decided it.
-data Standing { outcome: Outcome, invoice: Twin }
+// What has become of an invoice so far, which is that it's counted, held or refused. `decided_by`
+// is the copy that was claimed, or else the latest.
+pub data Standing { outcome: Outcome, decided_by: read Twin }
 
 pub type Register {
   pub readonly counted: Map<EntryKey, Twin> = Map(),
@@ -93,7 +95,7 @@ pub fn Register.review(
     key = entry.key()
     record = record_of(key, records, context)
     line = @judge(entry, record, blocked_copies.get(key), blocked_likenesses, context)
-    @record(line, context)
+    @remember(line, context)
     lines.push(line)
   }
 
@@ -156,15 +158,12 @@ fn Register.judge_as_new(
   var found = own_doubts(entry, record, context)
   if is_earlier(blocked_copy, context) { found.push(:blocked_earlier) }
   if twin is not none { found.push(:lookalike) }
-  if entry.kind == :supplier_note and @is_invoice_claimed(entry, context) is none {
-    found.push(:unknown_invoice)
-  }
+  invoice = @look_for_invoice(entry, context)
+  if invoice == :not_on_file { found.push(:unknown_invoice) }
 
   var doubts = open_doubts(entry, found)
-  outcome = @outcome(entry, doubts, context)
-  if outcome == :waiting and @is_invoice_missing(entry, context.month) {
-    doubts.push(:missing_invoice)
-  }
+  outcome = outcome_of(entry, doubts, invoice)
+  if outcome == :waiting and invoice == :left_behind { doubts.push(:missing_invoice) }
 
   Line {
     entry,
@@ -178,13 +177,13 @@ fn Register.judge_as_new(
   }
 }
 
-fn Register.outcome(self, entry: Entry, doubts: [Doubt], context: Context) -> Outcome {
+fn outcome_of(entry: Entry, doubts: [Doubt], invoice: NoteInvoice) -> Outcome {
   if doubts.has(:blocked) or doubts.has(:too_late) { return :refused }
   if is_held(entry, doubts) { return :held }
-  is_early = entry.kind == :supplier_note and @is_invoice_claimed(entry, context) == false
 
   // Without a valid GSTIN the note might never meet its invoice, so it isn't left to wait.
-  if is_early and not doubts.has(:bad_gstin) { :waiting } else { :counted }
+  is_unclaimed = invoice is :unclaimed | :left_behind
+  if is_unclaimed and not doubts.has(:bad_gstin) { :waiting } else { :counted }
 }
 
 // Returns the entry that this one repeats. One that was held in an earlier month doesn't stand in
@@ -201,15 +200,15 @@ fn Register.original(self, line: Line, month: YearMonth) -> Twin? {
   if twin.month != month or line.is_counted() { return none }
 
   // A note that's dated after the month is brought forward, since a copy that waits may meet it.
-  is_early_note = line.entry.kind == :supplier_note and line.outcome == :held
-  if is_early_note and twin.entry.date.year_month() <= month { return none }
+  is_dated_later = line.entry.kind == :supplier_note and line.outcome == :held
+  if is_dated_later and twin.entry.date.year_month() <= month { return none }
 
   // If copies of a note name different invoices, both wait, since either may be claimed first.
   is_against_another = outline(line.entry.against) != outline(twin.entry.against)
   if line.outcome == :waiting and is_against_another { none } else { twin }
 }
 
-fn Register.record(edit self, line: Line, context: Context) {
+fn Register.remember(edit self, line: Line, context: Context) {
   claim every key: EntryKey {
     @counted.has(key)
       == ((old @counted).has(key) or (line.is_counted() and key == line.entry.key()))
@@ -241,10 +240,13 @@ fn Register.record(edit self, line: Line, context: Context) {
   for likeness in likenesses(line.entry, context) { @likenesses[likeness] = twin }
 }
 
-// Says what has become of an invoice, and in which month, or none if there's been no copy of it.
-pub fn Register.decision(self, invoice: EntryKey) -> (Outcome, YearMonth)? {
-  if @counted.get(invoice) is some(twin) { return (:counted, twin.month) }
-  (if @refused.has(invoice) { :refused } else { :held }, (try @uncounted.get(invoice)).month)
+// Returns none if there's been no copy of the invoice.
+pub fn Register.standing(self, invoice: EntryKey) -> Standing? {
+  from self
+
+  if @counted.get(invoice) is some(twin) { return Standing { outcome: :counted, decided_by: twin } }
+  latest = try @uncounted.get(invoice)
+  Standing { outcome: if @refused.has(invoice) { :refused } else { :held }, decided_by: latest }
 }
 
 fn record_of(key: EntryKey, records: Map<EntryKey, Record>, context: Context) -> read Record? {

@@ -82,12 +82,16 @@ spec fn Line.has_true_doubts(self, context: Context) -> Bool {
 // A doubt holds back only what would lower the tax, unless the entry belongs to a later month.
 spec fn Line.follows_from_doubts(self) -> Bool {
   if @doubts.has(:blocked) or @doubts.has(:too_late) { return @outcome == :refused }
-  is_early = @doubts.has(:too_early)
+  is_dated_later = @doubts.has(:too_early)
   match @entry.kind {
     :sale => @outcome == :counted
     :purchase => @outcome == if @doubts.is_empty() { :counted } else { :held }
     :customer_note => @outcome == if @has_safe_figure() { :counted } else { :held }
-    :supplier_note => if is_early { @outcome == :held } else { @outcome is :counted | :waiting }
+    :supplier_note => if is_dated_later {
+      @outcome == :held
+    } else {
+      @outcome is :counted | :waiting
+    }
   }
 }
 

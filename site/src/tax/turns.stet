@@ -19,7 +19,7 @@ fn queue_up(
     key = entry.key()
     record = record_of(key, records, context)
     var rank = Rank {
-      turn: turn(entry, record, blocked_copies.get(key), context),
+      turn: turn_of(entry, record, blocked_copies.get(key), context),
       place,
       tax_saved: tax_saved(entry, record, context),
     }
@@ -34,25 +34,29 @@ fn queue_up(
   queue.sorted_by(it => it.0).map(it => it.1)
 }
 
-data Rank { turn: (Bool, Bool, Bool), place: Int, tax_saved: Rupees }
+data Rank { turn: Turn, place: Int, tax_saved: Rupees }
 Rank is Ordered
 
-fn turn(
-  entry: Entry,
-  record: read Record?,
-  blocked_copy: read Twin?,
-  context: Context,
-) -> (Bool, Bool, Bool) {
+// Each of these sends an entry back in the queue, and the first counts for the most.
+data Turn {
+  is_doubtful: Bool,
+
+  // A corrected bill goes before a wrong one, even if it isn't in GSTR-2B yet.
+  has_own_fault: Bool,
+
+  // An earlier month has a blocked copy, and that hasn't been accepted on this one.
+  has_open_block: Bool,
+}
+
+Turn is Ordered
+
+fn turn_of(entry: Entry, record: read Record?, blocked_copy: read Twin?, context: Context) -> Turn {
   doubts = open_doubts(entry, own_doubts(entry, record, context))
-  (
-    // Sound entries go first.
-    is_held(entry, doubts),
-    // A corrected bill goes before a wrong one, even if it isn't in GSTR-2B yet.
-    is_held(entry, doubts.filter(doubt => not doubt.is_about_gstr2b())),
-    // A copy on which an earlier month's block has been accepted goes before one on which it
-    // hasn't.
-    is_earlier(blocked_copy, context) and not entry.has_accepted(:blocked_earlier),
-  )
+  Turn {
+    is_doubtful: is_held(entry, doubts),
+    has_own_fault: is_held(entry, doubts.filter(doubt => not doubt.is_about_gstr2b())),
+    has_open_block: is_earlier(blocked_copy, context) and not entry.has_accepted(:blocked_earlier),
+  }
 }
 
 fn tax_saved(entry: Entry, record: read Record?, context: Context) -> Rupees {
