@@ -1,7 +1,7 @@
 // The dialog that takes a month's GSTR-2B, and shows what it would do before it's saved.
 import ../tax/calendar { month_title }
 import ../tax/money { rupees }
-import ../tax/statement_reading { Reading, read_statement }
+import ../tax/statement_reading { StatementReading, read_statement }
 import ../tax/worksheet
 import ./desk
 import ./import_form { PasteDialog, Problems }
@@ -31,7 +31,7 @@ pub view StatementForm(on.close) {
   </PasteDialog>
 }
 
-view Preview(reading: Reading) {
+view Preview(reading: StatementReading) {
   live sheet = worksheet.try_statement(desk.shop, desk.month, reading.records)
 
   records = reading.records

@@ -42,7 +42,7 @@ pub data EntryDraft {
 }
 
 pub data Problem { field: Field, message: Text }
-pub type Reading = readable(Entry) | unreadable(List<Problem>)
+pub type EntryReading = readable(Entry) | unreadable(List<Problem>)
 
 pub fn EntryDraft.text(self, field: Field) -> Text {
   if @texts.get(field) is some(text) { return text }
@@ -76,7 +76,7 @@ fn text_of(entry: Entry, field: Field) -> Text {
 }
 
 // This refuses only what can't be read. An entry that's readable but wrong is kept, and questioned.
-pub fn EntryDraft.read(self, context: Context) -> Reading {
+pub fn EntryDraft.read(self, context: Context) -> EntryReading {
   claim if result is :readable(entry) { entry.kind == @kind and entry.accepted.is_empty() }
 
   problems =

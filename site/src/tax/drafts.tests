@@ -1,12 +1,12 @@
 import ./fixtures { context, customer_note, day, distant_gstin, purchase, sale, supplier_note }
 
-fn retyped(entry: Entry, changes: [(Field, Str)]) -> Reading {
+fn retyped(entry: Entry, changes: [(Field, Str)]) -> EntryReading {
   var draft = draft_of(entry)
   for (field, text) in changes { draft.texts[field] = text }
   draft.read(context())
 }
 
-fn faulty_fields(reading: Reading) -> List<Field> {
+fn faulty_fields(reading: EntryReading) -> List<Field> {
   if reading is :unreadable(problems) { problems.map(it => it.field) } else { [] }
 }
 

@@ -1,5 +1,4 @@
 // Reads many entries at once, from CSV or from cells that were copied out of a spreadsheet.
-import csv
 import ./checks { Context }
 import ./copies {
   has_a_likeness, has_other_tax, is_unreported, likenesses_of, taxes_on_file, unreported_invoices,
@@ -8,6 +7,9 @@ import ./drafts { EntryDraft, Field, has_field, tax_fields }
 import ./entries { Entry, EntryKey, Kind }
 import ./several_rates { mixed_bills, with_bills }
 import ./shop { Month, Shop }
+import ./spreadsheet {
+  Spreadsheet, bare, cell_problem, column_names, row_problem, table_problem, usual_name,
+}
 import ./titles { why_not_invoices }
 
 pub data Batch {
@@ -17,53 +19,19 @@ pub data Batch {
   problems: List<Text> = [],      // Nothing should be imported while there are any.
   remarks: List<Text> = [],       // What was assumed or left out.
   kept_unreported: Int = 0,       // How many rows have their GSTR-2B box cleared by what's on file.
-  has_statement_column: Bool = false,
+  has_box_column: Bool = false,   // Whether it has "In GSTR-2B", which ticks or clears the box.
   has_tax_column: Bool = false,
 }
 
-// The first name is the one that the page suggests, and the rest are those that other software
-// uses.
-pub fn column_names(field: Field) -> List<Text> {
-  match field {
-    :name => [
-      "Name", "Supplier", "Customer", "Description", "Party", "Supplier name", "Party name",
-      "Trade/Legal name",
-    ]
-    :gstin => ["GSTIN", "Supplier's GSTIN", "Supplier GSTIN", "GSTIN of supplier"]
-    :destination => ["Sold to", "Place of supply"]
-    :number => ["Number", "Invoice number", "Invoice no", "Bill no", "Note number", "Note no"]
-    :date => ["Date", "Invoice date", "Note date"]
-    :against => ["Against invoice", "Original invoice"]
-    :category => ["Category"]
-    :in_statement => ["In GSTR-2B", "GSTR-2B"]
-    :value => ["Taxable value", "Taxable amount"]
-    :rate => ["Rate", "Tax rate", "GST rate"]
-    :interstate => ["IGST", "Interstate tax", "Integrated tax"]
-    :central => ["CGST", "Central tax"]
-    :state => ["SGST", "State tax", "State/UT tax", "UTGST"]
-  }
-}
-
 pub fn suggested_columns(kind: Kind) -> List<Text> {
-  Field.all.filter(field => has_field(kind, field)).map(field => column_names(field)[0])
+  Field.all.filter(field => has_field(kind, field)).map(field => usual_name(field, kind))
 }
 
 fn field_named(title: Str, kind: Kind) -> Field? {
-  // On a credit note, this column would be the invoice's and not the note's own.
-  if kind.is_note() and bare(title).starts_with("invoice") { return none }
   Field.all.first_where(
-    field => has_field(kind, field) and column_names(field).any(name => bare(name) == bare(title))
+    field => has_field(kind, field)
+      and column_names(field, kind).any(name => bare(name) == bare(title))
   )
-}
-
-// Keeps just the letters and digits, so that "Rate (%)" is "rate".
-pub fn bare(title: Str) -> Text {
-  var kept = ""
-  for c in title.lower_ascii().chars {
-    if c is 'a'..='z' | '0'..='9' { kept.push_char(c) }
-  }
-
-  kept
 }
 
 // Reads entries that are to be added to one of the shop's months. With `joins_rates`, each of the
@@ -78,11 +46,8 @@ pub fn read_batch(
   require month < shop.months.size
   claim result.is_faithful(kind, shop.months[..=month])
 
-  separator = csv.guess_separator(text)
-  repaired = csv.repair(text, separator, csv.Leniency { quotes: :allow_bare })
-  var reader = csv.reader(repaired, separator)
-  read_rows(edit reader, kind, shop, month, joins_rates) catch problem {
-    Batch { problems: ["This isn't a table: {problem}"] }
+  read_entries(Spreadsheet(text), kind, shop, month, joins_rates) catch problem {
+    Batch { problems: [table_problem(problem)] }
   }
 }
 
@@ -94,7 +59,7 @@ pub spec fn Batch.is_faithful(self, kind: Kind, months: [Month]) -> Bool {
     entry.kind == kind
       and entry.accepted.is_empty()
       and (kind != :purchase
-        or @has_statement_column
+        or @has_box_column
         or not (entry.is_in_statement and is_unreported(entry.key(), months)))
       and (kind != :purchase or @has_tax_column or not has_other_tax(entry, months))
   }
@@ -102,8 +67,8 @@ pub spec fn Batch.is_faithful(self, kind: Kind, months: [Month]) -> Bool {
 
 const instead_of_purchases = "Import a list of invoices here instead. Suppliers' credit notes are imported under “Credit notes”."
 
-fn read_rows(
-  edit reader: csv.Reader,
+fn read_entries(
+  sheet: Spreadsheet,
   kind: Kind,
   shop: Shop,
   month: Size,
@@ -112,6 +77,7 @@ fn read_rows(
   require month < shop.months.size
   claim if succeeds { result.is_faithful(kind, shop.months[..=month]) }
 
+  var reader = sheet.reader()
   if not reader.next() { return Batch {} }
   titles = copy reader.row
   if kind == :purchase and why_not_invoices([titles]) is some(reason) {
@@ -122,7 +88,7 @@ fn read_rows(
   var batch = Batch { problems: header_problems(columns, kind) }
   if not batch.problems.is_empty() { return batch }
 
-  batch.has_statement_column = columns.has(:in_statement)
+  batch.has_box_column = columns.has(:in_statement)
   batch.has_tax_column = tax_fields.any(field => columns.has(field))
   context = shop.context(month)
   while reader.next() {
@@ -139,7 +105,7 @@ fn read_rows(
       :readable(entry) => batch.entries.push(entry)
       :unreadable(problems) => for problem in problems {
         batch.problems.push(
-          cell_problem(reader.line, column_names(problem.field)[0], problem.message)
+          cell_problem(reader.line, usual_name(problem.field, kind), problem.message)
         )
       }
     }
@@ -158,11 +124,7 @@ fn Batch.settle_invoices(edit self, shop: Shop, month: Size, joins_rates: Bool) 
   claim @is_faithful(:purchase, shop.months[..=month])
 
   (months, context) = (shop.months[..=month], shop.context(month))
-  unreported = if @has_statement_column {
-    Set<EntryKey>()
-  } else {
-    unreported_invoices(shop, month)
-  }
+  unreported = if @has_box_column { Set<EntryKey>() } else { unreported_invoices(shop, month) }
 
   alike = likenesses_of(unreported, months, context)
   keep_unreported(edit @entries, unreported, alike, context)
@@ -176,23 +138,9 @@ fn Batch.settle_invoices(edit self, shop: Shop, month: Size, joins_rates: Bool) 
   }
 
   if not @has_tax_column { (@entries, @left_out) = split_off_disputed(@entries, months) }
-  if not @has_statement_column {
+  if not @has_box_column {
     @kept_unreported = @entries.count(it => not it.is_in_statement)
   }
-}
-
-// Says why a row's cells may not be under the right titles.
-pub fn row_problem(cells: [Text], line: Int, width: Size, titles: Str) -> Text? {
-  // A spreadsheet doesn't escape a ditto mark, so two of them quote the rows in between.
-  if cells.any(cell => cell.has('\t') and (cell.has('\n') or cell.has('\r'))) {
-    return "Line {line} runs on into the next, since a cell begins with a \". Take that mark out."
-  }
-
-  if cells.size > width { "Line {line} has more cells than {titles}." } else { none }
-}
-
-pub fn cell_problem(line: Int, column: Str, message: Str) -> Text {
-  "Line {line}, {column}: {message}"
 }
 
 // Tax that's only taken from the rate corrects nothing. This returns the rows that agree with their
@@ -252,7 +200,7 @@ fn row_draft(cells: [Text], columns: [Field?], kind: Kind) -> EntryDraft {
 
 fn header_problems(columns: [Field?], kind: Kind) -> List<Text> {
   Field.all.filter(field => has_field(kind, field)).filter_map(field => {
-    (count, name) = (columns.count(it => it == field), column_names(field)[0])
+    (count, name) = (columns.count(it => it == field), usual_name(field, kind))
     is_needed = field is :name | :gstin | :number | :date | :value | :rate
     if count > 1 { return "The first line has {count} columns for “{name}”." }
     if count == 0 and is_needed { "The first line needs a column called “{name}”." } else { none }
@@ -282,7 +230,7 @@ fn remarks(
     if has_field(kind, field) and not columns.has(field) {
       rows = if field == :in_statement and kept_unreported > 0 { "any other" } else { "each" }
       found.push(
-        "There's no “{column_names(field)[0]}” column, so {rows} is taken to be {assumed}."
+        "There's no “{usual_name(field, kind)}” column, so {rows} is taken to be {assumed}."
       )
     }
   }

@@ -66,7 +66,8 @@ fn entry_in_cells(kind: Kind) -> Entry {
 
 test "each column goes to its own field, by any of its names" {
   kind = each(Kind.all)
-  expect titled_cells.sum(it => it.1.size) == Field.all.sum(it => column_names(it).size)
+  known = Field.all.flat_map(field => Kind.all.flat_map(it => column_names(field, it)))
+  expect Set.of(titled_cells.flat_map(it => it.1)) == Set.of(known)
   for at, (_, names) in titled_cells {
     for name in names {
       var titles = titled_cells.map(it => it.1[0])
@@ -189,7 +190,7 @@ test "a list that can't be split into cells is refused, unless its titles alread
 
 test "the suggested columns are all understood" (kind: Kind) {
   expect read_batch(suggested_columns(kind).join(","), kind, shop_with([]), 0)
-    == Batch { has_statement_column: kind == :purchase, has_tax_column: true }
+    == Batch { has_box_column: kind == :purchase, has_tax_column: true }
 }
 
 test "no text makes the reader panic" (kind: Kind, text: Text) {

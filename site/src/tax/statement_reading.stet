@@ -1,18 +1,19 @@
 // Reads a GSTR-2B statement, from CSV or from cells that were copied out of a spreadsheet.
-import csv
 import unicode
 import ./calendar { read_date }
 import ./drafts { EntryDraft, Field, read_answer, read_optional_amount }
-import ./entries { EntryKey }
+import ./entries { EntryKey, Kind }
 import ./gstin
 import ./headings { Amounts }
 import ./identity { squeezed }
-import ./importing { bare, cell_problem, column_names, row_problem }
 import ./money { max_entered, read_amount, rupees }
+import ./spreadsheet {
+  Spreadsheet, bare, cell_problem, column_names, row_problem, table_problem, usual_name,
+}
 import ./statement { Record }
-import ./titles { is_about_a_note, why_not_invoices }
+import ./titles { why_not_invoices }
 
-pub data Reading {
+pub data StatementReading {
   records: List<Record> = [],
   problems: List<Text> = [],  // Nothing should be imported while there are any.
   remarks: List<Text> = [],   // What was assumed.
@@ -24,27 +25,29 @@ const needed: List<Field> = [:gstin, :number, :date, :value, :interstate, :centr
 const flags: List<Column> = [:availability, :reverse_charge]
 const all_columns: List<Column> = [Column.field(:name)] + needed.map(it => Column.field(it)) + flags
 
-fn Column.names(self) -> List<Text> {
+fn Column.names(self, kind: Kind = :purchase) -> List<Text> {
   match self {
-    :field(field) => column_names(field)
+    :field(field) => column_names(field, kind)
     :availability => ["ITC Availability"]
     :reverse_charge => ["Supply Attract Reverse Charge"]
   }
 }
 
-data Row { line: Int, cells: List<Text> }
+data SheetRow { line: Int, cells: List<Text> }
 
-pub fn read_statement(text: Str) -> Reading {
-  rows = read_rows(text) catch problem {
-    return Reading { problems: ["This isn't a table: {problem}"] }
+pub fn read_statement(text: Str) -> StatementReading {
+  rows = all_rows(Spreadsheet(text)) catch problem {
+    return StatementReading { problems: [table_problem(problem)] }
   }
 
   (columns, first_row) = find_titles(rows)
   if why_not_invoices(title_lines(rows, first_row)) is some(reason) {
-    return Reading { problems: [reason, "Import GSTR-2B's sheet of invoices (B2B) instead."] }
+    return StatementReading {
+      problems: [reason, "Import GSTR-2B's sheet of invoices (B2B) instead."],
+    }
   }
 
-  var reading = Reading { problems: title_problems(columns) }
+  var reading = StatementReading { problems: title_problems(columns) }
   if not reading.problems.is_empty() { return reading }
 
   var records = Map<EntryKey, Record>(), seen = Set<List<Text>>()
@@ -72,17 +75,15 @@ pub fn read_statement(text: Str) -> Reading {
   reading
 }
 
-fn read_rows(text: Str) -> List<Row> {
-  separator = csv.guess_separator(text)
-  repaired = csv.repair(text, separator, csv.Leniency { quotes: :allow_bare })
-  var reader = csv.reader(repaired, separator), rows = List<Row>()
-  while reader.next() { rows.push(Row { line: reader.line, cells: reader.row }) }
+fn all_rows(sheet: Spreadsheet) -> List<SheetRow> {
+  var reader = sheet.reader(), rows = List<SheetRow>()
+  while reader.next() { rows.push(SheetRow { line: reader.line, cells: reader.row }) }
   rows
 }
 
 // Returns the columns, and the position of the first row below their titles. If no titles have all
 // that's needed, it returns the nearest to that, so that what they lack can be named.
-fn find_titles(rows: [Row]) -> (List<Column?>, Size) {
+fn find_titles(rows: [SheetRow]) -> (List<Column?>, Size) {
   var nearest = List<Column?>(), below_nearest: Size = 0
   for at in 0..rows.size {
     columns = titles_ending_at(at, rows)
@@ -106,7 +107,7 @@ fn find_titles(rows: [Row]) -> (List<Column?>, Size) {
 
 // The line below the titles is one of them too if it has no amount, even if it names no column
 // that's read.
-fn title_lines(rows: [Row], first_row: Size) -> List<List<Text>> {
+fn title_lines(rows: [SheetRow], first_row: Size) -> List<List<Text>> {
   var lines = rows[max(first_row - 2, 0)..first_row].map(row => row.cells)
   if rows.get(first_row) is some(row) and row.cells.all(cell => read_amount(cell) is none) {
     lines.push(row.cells)
@@ -116,7 +117,7 @@ fn title_lines(rows: [Row], first_row: Size) -> List<List<Text>> {
 }
 
 // The line above only names what this one leaves blank, and has nowhere else.
-fn titles_ending_at(at: Size, rows: [Row]) -> List<Column?> {
+fn titles_ending_at(at: Size, rows: [SheetRow]) -> List<Column?> {
   lower = rows[at].cells
   upper: List<Text> = if at == 0 { [] } else { rows[at - 1].cells }
   own = lower.map(title => column_named(title))
@@ -127,8 +128,14 @@ fn titles_ending_at(at: Size, rows: [Row]) -> List<Column?> {
   })
 }
 
+// A note's titles are found too, so that a sheet of notes is refused. Otherwise it could be skipped
+// as lines above the titles of some invoices.
 const columns_by_title: Map<Text, Column> =
-  Map.of(all_columns.flat_map(column => column.names().map(name => (bare(name), column))), it => it)
+  Map.of(titles_for(:purchase) + titles_for(:supplier_note), it => it)
+
+fn titles_for(kind: Kind) -> List<(Text, Column)> {
+  all_columns.flat_map(column => column.names(kind: kind).map(name => (bare(name), column)))
+}
 
 fn column_named(title: Str) -> Column? { columns_by_title.get(bare(title)) }
 
@@ -137,10 +144,9 @@ fn lacking(columns: [Column?]) -> List<Field> {
 }
 
 fn title_problems(columns: [Column?]) -> List<Text> {
-  var problems = lacking(columns).map(field => {
-    names = column_names(field).filter(name => not is_about_a_note(name))
-    "The titles need a column called “{names.join("” or “")}”."
-  })
+  var problems = lacking(columns).map(
+    field => "The titles need a column called “{column_names(field, :purchase).join("” or “")}”."
+  )
 
   for column in all_columns {
     count = columns.count(it => it == column)
@@ -175,7 +181,7 @@ fn read_row(line: Int, cells: [Text], columns: [Column?], edit problems: List<Te
 
   for field in needed {
     if draft.problem(field) is some(message) {
-      found.push(cell_problem(line, column_names(field)[0], message))
+      found.push(cell_problem(line, usual_name(field, :purchase), message))
     }
   }
 

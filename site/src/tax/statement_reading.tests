@@ -15,14 +15,14 @@ fn record() -> Record {
   }
 }
 
-fn with_rows(rows: [Text]) -> Reading { read_statement((portal_titles + rows).join("\n")) }
+fn with_rows(rows: [Text]) -> StatementReading { read_statement((portal_titles + rows).join("\n")) }
 
 test "the portal's layout is read, from a file or from pasted cells, and may be empty" {
   separator = each(",", "\t", ";")
   rows = portal_titles + [row, ",,,,,,,,,,", "Total,,,,1006,,1000,1,2,3,", ",Total,,,1006"]
   expect read_statement(rows.join("\r\n").replace(",", separator))
-    == Reading { records: [record()] }
-  expect read_statement(portal_titles.join("\n").replace(",", separator)) == Reading {}
+    == StatementReading { records: [record()] }
+  expect read_statement(portal_titles.join("\n").replace(",", separator)) == StatementReading {}
 }
 
 const plain_titles = "GSTIN,Number,Date,Taxable value,IGST,CGST,SGST"
@@ -30,7 +30,7 @@ const plain_row = "29aagcb7383j 1z4,K/1,4/12/26,1000,1,2,3"
 
 test "one line of titles will do, with no name, whatever is above it" {
   above = each("", "\u{feff}", "GSTR-2B\n\n", "GSTIN,{distant_gstin}\nDate,14/01/2027\n")
-  expect read_statement("{above}{plain_titles}\n{plain_row}") == Reading {
+  expect read_statement("{above}{plain_titles}\n{plain_row}") == StatementReading {
     records: [Record { ..record(), name: "" }],
     remarks: [
       "There's no “ITC Availability” column, so nothing is held back for that.",

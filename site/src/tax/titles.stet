@@ -1,5 +1,5 @@
 // Tells from its titles that a sheet lists something other than invoices.
-import ./importing { bare, column_names }
+import ./spreadsheet { bare, column_names }
 
 // Says what the sheet seems to be, if it isn't one of invoices. Its titles may take several lines.
 pub fn why_not_invoices(lines: [List<Text>]) -> Text? {
@@ -21,7 +21,7 @@ pub fn why_not_invoices(lines: [List<Text>]) -> Text? {
 }
 
 // The title names a note's number, date or type, as "Credit note no." and "Type of note" do.
-pub fn is_about_a_note(title: Str) -> Bool {
+fn is_about_a_note(title: Str) -> Bool {
   [bare(title), bare(title.cut('(').0)].any(whole => {
     var words = whole
     for filler in fillers { words = words.replace(filler, "") }
@@ -41,5 +41,5 @@ const goods_notes: List<Text> = ["deliverynote", "receiptnote"]
 fn is_a_number(title: Str) -> Bool {
   words = bare(title)
   name = words.trim_prefix("original").trim_prefix("revised")
-  column_names(:number).any(it => bare(it) == name)
+  column_names(:number, :purchase).any(it => bare(it) == name)
 }
