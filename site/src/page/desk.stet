@@ -4,6 +4,7 @@ import storage
 import extra/undo
 import widgets/toasts
 import ../tax/book { Book, sample_book }
+import ../tax/bringing_forward
 import ../tax/calendar { month_titles }
 import ../tax/entries { Doubt, Entry }
 import ../tax/questions
@@ -169,13 +170,13 @@ pub fn remove_month(at: Place) {
 }
 
 pub fn start_next_month() {
-  change_shop(it => worksheet.start_next_month(edit it))
+  change_shop(it => bringing_forward.start_next_month(edit it))
   open_month(@shop.months.size - 1)
 }
 
 pub fn bring_forward() {
   at = @month
-  change_shop(it => worksheet.bring_forward(edit it, at))
+  change_shop(it => bringing_forward.bring_forward(edit it, at))
 }
 
 pub fn save_entry(id: Int?, entry: Entry) {

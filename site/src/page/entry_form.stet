@@ -5,7 +5,7 @@ import ../tax/drafts { EntryDraft, Problem, draft_of }
 import ../tax/entries { Entry, Kind }
 import ../tax/money { rupees }
 import ../tax/questions
-import ../tax/worksheet { displaced_by }
+import ../tax/trials { displaced_by, try_saving }
 import ./controls { FormDialog, OutOfDate }
 import ./desk
 import ./entry_fields { EntryFields }
@@ -120,7 +120,7 @@ view LaterMonths(id: Int) {
 view Verdict(id: Int?, entry: Entry) {
   var tried = entry
 
-  live trial = worksheet.try_out(desk.shop, desk.month, id, @tried)
+  live trial = try_saving(desk.shop, desk.month, id, @tried)
 
   // A trial works out every month again, which is too slow for each key once a shop is large.
   task follow_typing {

@@ -6,7 +6,7 @@ import ../tax/entries { Entry, Kind }
 import ../tax/importing { Batch, read_batch, suggested_columns }
 import ../tax/money { rupees }
 import ../tax/questions { questions, subject }
-import ../tax/worksheet
+import ../tax/trials { try_adding }
 import ./controls { FormDialog }
 import ./desk
 import ./files { read_one }
@@ -110,7 +110,7 @@ pub view Problems(problems: [Text]) {
 }
 
 view Preview(batch: Batch) {
-  live trial = worksheet.try_adding(desk.shop, desk.month, batch.entries)
+  live trial = try_adding(desk.shop, desk.month, batch.entries)
 
   (sheet, lines) = @trial
   (entries, unreported) = (batch.entries, batch.kept_unreported)

@@ -1,8 +1,8 @@
 // Moving between a shop's months, and starting the next.
 import icons { Icon }
 import widgets/toasts
+import ../tax/bringing_forward { left_behind }
 import ../tax/calendar { month_after, month_title }
-import ../tax/worksheet { left_behind }
 import ./desk
 
 pub view MonthPicker() {

@@ -2,7 +2,7 @@
 import ../tax/calendar { month_title }
 import ../tax/money { rupees }
 import ../tax/statement_reading { StatementReading, read_statement }
-import ../tax/worksheet
+import ../tax/trials { try_statement }
 import ./desk
 import ./import_form { PasteDialog, Problems }
 
@@ -32,7 +32,7 @@ pub view StatementForm(on.close) {
 }
 
 view Preview(reading: StatementReading) {
-  live sheet = worksheet.try_statement(desk.shop, desk.month, reading.records)
+  live sheet = try_statement(desk.shop, desk.month, reading.records)
 
   records = reading.records
   held = @sheet.purchases.count(line => line.outcome == :held)

@@ -5,7 +5,7 @@ import ./headings { Amounts }
 import ./money { Amount, Rupees }
 import ./results { notes_counted }
 import ./shop { Shop }
-import ./worksheet { bring_forward, start_next_month, work_out }
+import ./worksheet { work_out }
 import ./drafts
 
 table Dated | text: Str {

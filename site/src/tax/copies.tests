@@ -1,4 +1,5 @@
 // Compares what becomes of an invoice's copies with a plain model, over generated months.
+import ./bringing_forward { start_next_month }
 import ./entries { Category, Doubt, Entry }
 import ./fixtures { local_gstin, purchase, shop_with }
 import ./headings { Amounts }
@@ -8,7 +9,8 @@ import ./register { Outcome }
 import ./results { outcomes }
 import ./rules { Rules, sample_rules }
 import ./shop { Month, Shop }
-import ./worksheet { start_next_month, try_adding, work_out }
+import ./trials { try_adding }
+import ./worksheet { work_out }
 
 type Invoice = Int where 1 <= it <= 2
 type Use = Category where it is :stock | :equipment | :vehicles

@@ -1,9 +1,10 @@
+import ./bringing_forward { start_next_month }
 import ./entries { Entry }
 import ./fixtures { local_gstin, purchase, reported, shop_with, supplier_note }
 import ./headings { Amounts }
 import ./money { Rupees }
 import ./rules { Rules, sample_rules }
-import ./worksheet { start_next_month, work_out }
+import ./worksheet { work_out }
 
 // Returns the rows below a title, as far as the next blank row.
 fn part(text: Str, title: Str) -> List<List<Text>> {

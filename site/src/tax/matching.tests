@@ -1,6 +1,7 @@
 // What becomes of invoices once a shop has statements, which is compared with a plain model.
 import json
 import ./book { Book, Client, read_backup }
+import ./bringing_forward { start_next_month }
 import ./entries { Entry }
 import ./fixtures { day, distant_gstin, purchase, reported, shop_reporting, supplier_note }
 import ./headings { Amounts }
@@ -12,7 +13,7 @@ import ./report { tables }
 import ./results { outcomes }
 import ./shop { Shop }
 import ./statement { Record }
-import ./worksheet { start_next_month, work_out }
+import ./worksheet { work_out }
 
 // Returns the central and state tax that a copy in the last of these months could be claimed for.
 fn claimable(typed: Typed, periods: [Period]) -> (Rupees, Rupees)? {

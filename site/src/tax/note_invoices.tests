@@ -1,10 +1,11 @@
 // Which invoice a supplier's note is against.
+import ./bringing_forward { start_next_month }
 import ./entries { Entry }
 import ./fixtures { day, purchase, reported, shop_with, supplier_note }
 import ./headings { Amounts }
 import ./money { Rupees }
 import ./statement { Record }
-import ./worksheet { start_next_month, work_out }
+import ./worksheet { work_out }
 
 table Day    | text: Str {
   in_march   | "2027-03-20"

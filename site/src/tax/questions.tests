@@ -1,8 +1,9 @@
+import ./bringing_forward { start_next_month }
 import ./entries { Entry }
 import ./fixtures { customer_note, day, purchase, sale, shop_with, supplier_note }
 import ./headings { Amounts }
 import ./sample { sample_shop }
-import ./worksheet { start_next_month, work_out }
+import ./worksheet { work_out }
 
 fn asked(entries: [Entry]) -> List<Text> {
   questions(work_out(shop_with(entries))[0]).flat_map(question => question.asks)

@@ -1,9 +1,10 @@
+import ./bringing_forward { start_next_month }
 import ./entries { Entry }
 import ./fixtures { purchase, reported, shop_reporting, supplier_note }
 import ./money { Rupees }
 import ./periods { Periods, shop_of }
 import ./report { record_totals }
-import ./worksheet { Worksheet, start_next_month, work_out }
+import ./worksheet { Worksheet, work_out }
 
 // The invoice's fate and the month that decided it, as the purchases in these months show them.
 fn expected_fate(invoice: Int, sheets: [Worksheet]) -> (Fate, YearMonth?) {

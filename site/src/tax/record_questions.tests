@@ -1,4 +1,5 @@
 // The questions about records that are missing, and records that aren't in the books.
+import ./bringing_forward { start_next_month }
 import ./entries { Entry }
 import ./exporting { worksheet_csv }
 import ./fixtures { day, distant_gstin, local_gstin, purchase, reported, shop_reporting }
@@ -7,7 +8,7 @@ import ./periods { Periods, shop_of }
 import ./questions { Question, message, questions, statement_notice }
 import ./shop { Shop }
 import ./statement { Record }
-import ./worksheet { start_next_month, work_out }
+import ./worksheet { work_out }
 
 fn asked(books: Shop, month: Size = 0) -> List<Question> { questions(work_out(books)[month]) }
 

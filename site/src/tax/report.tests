@@ -1,8 +1,9 @@
+import ./bringing_forward { start_next_month }
 import ./entries { Entry }
 import ./fixtures { customer_note, distant_gstin, local_gstin, purchase, sale, shop_with }
 import ./money { tax_on }
 import ./shop { Shop }
-import ./worksheet { start_next_month, work_out }
+import ./worksheet { work_out }
 
 test "in every table, each column adds up to the last row" (
   first: List<Entry>,

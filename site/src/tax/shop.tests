@@ -1,6 +1,7 @@
 // Plays drawn sessions of what the page lets a consultant do, and checks the shop after each step.
 import json
 import ./book { Book, Client, has_no_repeats, read_backup }
+import ./bringing_forward { start_next_month }
 import ./entries { Kind }
 import ./fixtures { customer_note, day, purchase, reported, sale, shop_with, supplier_note }
 import ./money { Rupees }
@@ -8,7 +9,7 @@ import ./questions { asks }
 import ./register { Line, Outcome }
 import ./report { Table, tables }
 import ./results { notes_counted }
-import ./worksheet { start_next_month, work_out }
+import ./worksheet { work_out }
 
 type Number = Int where 1 <= it <= 2
 type Flaw = sound | unreported | blocked | odd_amount | next_month

@@ -9,9 +9,7 @@ import ./money { Rupees }
 import ./reconciling { Finding, reconcile }
 import ./register { Line, Register, Twin, are_apart, counts_once, is_filed_by_key, is_new }
 import ./rules { Rules }
-import ./shop {
-  Month, Profile, Shop, accepts_no_more, has_a_statement, is_context_of, was_accepted,
-}
+import ./shop { Month, Profile, Shop, has_a_statement, is_context_of }
 import ./statement { Record }
 
 part worksheet_claims
@@ -57,10 +55,6 @@ pub fn Worksheet.lines(self) -> List<Line> {
 
 pub fn Worksheet.shows_gstr2b(self) -> Bool {
   @context.statements == :this_month or not @findings.is_empty()
-}
-
-fn Worksheet.held(self) -> List<Entry> {
-  @lines().filter(line => line.outcome == :held).map(line => line.entry)
 }
 
 pub fn work_out(shop: Shop) -> List<Worksheet> {
@@ -292,83 +286,4 @@ fn total(lines: [Line], kind: Kind) -> Amounts {
   }
 
   sum
-}
-
-// Returns the month's worksheet as it would be if the entry were saved, and the entry's line in it.
-pub fn try_out(take shop: Shop, month: Size, id: Int?, entry: Entry) -> (Worksheet, Line?) {
-  shop.months.truncate(month + 1)
-  saved_id = shop.save(month, id, entry)
-  sheet = work_out(shop).pop() else panic("a shop has a month")
-  (sheet, sheet.lines().first_where(line => line.entry.id == saved_id))
-}
-
-// The same for several new entries.
-pub fn try_adding(take shop: Shop, month: Size, entries: [Entry]) -> (Worksheet, List<Line>) {
-  first_id = shop.next_id
-  shop.months.truncate(month + 1)
-  shop.add(month, entries)
-  sheet = work_out(shop).pop() else panic("a shop has a month")
-  (sheet, sheet.lines().filter(line => line.entry.id >= first_id))
-}
-
-// Returns the month's worksheet as it would be with this statement.
-pub fn try_statement(take shop: Shop, month: Size, take records: List<Record>) -> Worksheet {
-  shop.months.truncate(month + 1)
-  shop.set_statement(month, records)
-  work_out(shop).pop() else panic("a shop has a month")
-}
-
-// Returns the line in a trial for a copy of the entry that's counted now, and no longer would be.
-pub fn displaced_by(entry: Entry, now: Worksheet, trial: Worksheet) -> Line? {
-  counted = Set.of(now.lines().filter(line => line.is_counted()).map(line => line.entry.id))
-  trial.lines().first_where(
-    line => line.outcome == :duplicate and line.twin?.entry == entry and counted.has(line.entry.id)
-  )
-}
-
-// Starts the next month with the last one's rules, and a follower of each entry that it held back.
-// If that entry is counted after all, its follower becomes a duplicate.
-pub fn start_next_month(edit shop: Shop) {
-  claim shop.profile == old shop.profile and shop.months.size == old shop.months.size + 1
-  claim every at, before in old shop.months { shop.months[at] == before }
-  claim accepts_no_more(shop, old shop)
-
-  last = work_out(shop).pop() else panic("a shop has a month")
-  held = last.held()
-  prove every entry in held { shop.has(entry) }
-  shop.months.push(Month { rules: last.context.rules })
-  shop.add(shop.months.size - 1, held.map(entry => entry.brought_forward()))
-}
-
-// Returns the entries that a month holds back and the next has no copy of, as happens if they came
-// to be held after it was started.
-pub fn left_behind(sheet: Worksheet, next: Month) -> List<Entry> {
-  claim every entry in result {
-    any line in sheet.sales + sheet.purchases + sheet.notes { line.entry == entry }
-  }
-
-  copies = Set.of(next.entries.map(entry => entry.key()))
-  sheet.held().filter(entry => not copies.has(entry.key()))
-}
-
-// Brings what a month has left behind into the next, and on for as long as it's held.
-pub fn bring_forward(edit shop: Shop, month: Size) {
-  claim accepts_no_more(shop, old shop)
-
-  var first_id = 0
-  for at in month..shop.months.size - 1 {
-    invariant accepts_no_more(shop, old shop)
-
-    held = left_behind_by(shop, at).filter(entry => entry.id >= first_id)
-    if held.is_empty() { return }
-    first_id = shop.next_id
-    shop.add(at + 1, held.map(entry => entry.brought_forward()))
-  }
-}
-
-fn left_behind_by(shop: Shop, month: Size) -> List<Entry> {
-  claim every entry in result { shop.has(entry) }
-
-  sheet = work_out(shop)[month]
-  left_behind(sheet, shop.months[month + 1])
 }

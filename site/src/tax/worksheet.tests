@@ -1,3 +1,4 @@
+import ./bringing_forward { start_next_month }
 import ./fixtures {
   customer_note, day, distant_gstin, purchase, sale, shop_with, supplier_note, unreported,
 }
