@@ -12,7 +12,7 @@ import ./rules { Rules }
 import ./shop { Month, Profile, Shop, has_a_statement, is_context_of }
 import ./statement { Record }
 
-part worksheet_claims
+part waiting_notes, worksheet_claims
 
 pub type Worksheet {
   pub readonly context: Context,
@@ -20,12 +20,9 @@ pub type Worksheet {
   pub readonly purchases: List<Line>,
   pub readonly notes: List<Line>,
 
-  // Suppliers' notes from earlier months that aren't listed, since their invoices are refused. They
-  // go on waiting, in case a later month has such an invoice after all.
-  pub readonly unlisted: List<Entry>,
-
-  // The repeats of notes that are waiting. One takes its note's place if that's withdrawn.
-  pub readonly spares: List<Entry>,
+  // Suppliers' notes that are handed on to the next month too. See waiting_notes.stet.
+  unlisted: List<Entry>,
+  spares: List<Entry>,
 
   // The month's records in GSTR-2B, after any earlier ones that aren't in the books.
   pub readonly findings: List<Finding>,
@@ -149,21 +146,8 @@ fn with_last_month(take done: Progress, profile: Profile, months: [Month]) -> Pr
   at = done.sheets.size
   (context, blocked) = (profile.context(months), blocked_copies(profile, months))
   take_in(edit done.records, months[at].records())
-  opening = opening_of(profile, done.sheets, at)
-  waiting = waiting_at(months[at], done.sheets, at)
-  spares = spares_at(months[at], done.sheets, at)
-  findings: [Finding] = if at == 0 { [] } else { done.sheets[at - 1].findings }
-  sheet = work_out_month(
-    months[at],
-    context,
-    blocked,
-    done.records,
-    opening,
-    waiting,
-    spares,
-    findings,
-    edit done.register,
-  )
+  opening = opening_of(profile, months[at], done.sheets, at)
+  sheet = work_out_month(months[at], context, opening, blocked, done.records, edit done.register)
   done.sheets.push(sheet)
   done
 }
@@ -176,54 +160,36 @@ fn take_in(edit records: Map<EntryKey, Record>, statement: [Record]) {
   for record in statement { records[record.key()] = record }
 }
 
-fn opening_of(profile: Profile, sheets: [Worksheet], at: Size) -> Balance {
+// What a month takes over from the worksheet before it.
+data Opening { balance: Balance, waiting: Waiting, findings: [Finding] }
+
+fn opening_of(profile: Profile, month: Month, sheets: [Worksheet], at: Size) -> Opening {
+  waiting = waiting_at(month, sheets, at)
   if at == 0 {
-    Balance { credit: profile.opening_credit }
+    Opening { balance: Balance { credit: profile.opening_credit }, waiting, findings: [] }
   } else {
-    sheets[at - 1].account.closing()
+    Opening {
+      balance: sheets[at - 1].account.closing(),
+      waiting,
+      findings: sheets[at - 1].findings,
+    }
   }
 }
 
-// Returns the suppliers' notes that are waiting for their invoices as a month begins.
-fn waiting_at(month: Month, sheets: [Worksheet], at: Size) -> List<Entry> {
-  claim identical(result, waiting_for(month, sheets, at))
-  claim every note in result { note.kind == :supplier_note }
-
-  if at == 0 { return [] }
-  last = sheets[at - 1]
-  left = last.unlisted + last.notes.filter(it => it.outcome == :waiting).map(it => it.entry)
-  stand_ins = last.spares.filter(note => month.has_withdrawn_a_copy_of(note))
-  prove every note in left { note.kind == :supplier_note }
-  prove every note in left + stand_ins { note.kind == :supplier_note }
-  (left + stand_ins).filter(note => not month.has_withdrawn(note))
-}
-
-fn spares_at(month: Month, sheets: [Worksheet], at: Size) -> List<Entry> {
-  claim every note in result {
-    note.kind == :supplier_note and spares_before(sheets, at).has(note)
-  }
-
-  if at == 0 { return [] }
-  sheets[at - 1].spares.filter(note => not month.has_withdrawn_a_copy_of(note))
-}
-
-// `waiting` has the suppliers' credit notes whose invoices haven't been claimed yet. Each is judged
-// again, and counts in the return that claims its invoice.
 fn work_out_month(
   month: Month,
   context: Context,
+  opening: Opening,
   blocked: Map<EntryKey, Twin>,
   records: Map<EntryKey, Record>,
-  opening: Balance,
-  waiting: [Entry],
-  spares: [Entry],
-  earlier_findings: [Finding],
   edit register: Register,
 ) -> Worksheet {
-  proved require every note in waiting + spares { note.kind == :supplier_note }
   proved require is_filed_by_key(blocked)
-  claim result.context == context and result.account.opening == opening and result.is_sound()
-  claim result.lists(month.entries, waiting) and result.has_spares_from(spares)
+  claim result.context == context
+    and result.account.opening == opening.balance
+    and result.is_sound()
+  claim result.lists(month.entries, opening.waiting.notes)
+  claim result.has_spares_from(opening.waiting.spares)
   claim every line in result.purchases {
     if line.is_counted() { is_new(line.entry.key(), old register, register) }
   }
@@ -246,35 +212,26 @@ fn work_out_month(
     blocked_copies: blocked,
     records: records,
   )
-  listed = waiting.filter(note => not register.is_invoice_refused(note))
-  unlisted = waiting.filter(note => register.is_invoice_refused(note))
-  notes = register.review(listed + entries.filter(entry => entry.kind.is_note()), context)
+  notes = review_notes(opening.waiting, entries, context, edit register)
   sales = register.review(entries.filter(entry => entry.kind == :sale), context)
-  repeats = notes.filter(line => could_stand_in(line, context)).map(line => line.entry)
 
   totals = Totals {
     sales: total(sales, :sale),
-    customer_notes: total(notes, :customer_note),
+    customer_notes: total(notes.lines, :customer_note),
     purchases: total(purchases, :purchase),
-    supplier_notes: total(notes, :supplier_note),
+    supplier_notes: total(notes.lines, :supplier_note),
   }
 
   Worksheet {
     context,
     sales,
     purchases,
-    notes,
-    unlisted,
-    spares: (spares + repeats).filter(note => not register.counted.has(note.key())),
-    findings: reconcile(earlier_findings, month.records(), context.month, register),
-    account: account.settle(opening, totals, context.rules.order),
+    notes: notes.lines,
+    unlisted: notes.unlisted,
+    spares: notes.spares,
+    findings: reconcile(opening.findings, month.records(), context.month, register),
+    account: account.settle(opening.balance, totals, context.rules.order),
   }
-}
-
-fn could_stand_in(line: Line, context: Context) -> Bool {
-  line.entry.kind == :supplier_note
-    and line.outcome == :duplicate
-    and not context.raises(line.entry, :too_early)
 }
 
 fn total(lines: [Line], kind: Kind) -> Amounts {
