@@ -1,18 +1,16 @@
 // A month's entries of one kind, as they were billed, with what became of each.
 import fields
 import icons { Icon }
-import time { Date }
 import extra/data_table
-import ../tax/calendar { month_title, short_date }
+import ../tax/calendar { month_title }
 import ../tax/checks { Context }
 import ../tax/entries { Entry, Kind }
-import ../tax/headings { Heading }
-import ../tax/money { Percent, Rupees, percent }
+import ../tax/money { Percent, percent }
 import ../tax/register { Line, Outcome }
 import ./desk
 import ./entry_form
-import ./figures { Figure }
 import ./import_form { ImportForm }
+import ./listing { Below, Bill, BillCell, Listing }
 import ./wording { outcome_label, words_for }
 
 data Listed {
@@ -20,13 +18,8 @@ data Listed {
   title: Text,
   name: Text,
   place: Text,
-  number: Text,
-  date: Date,
-  value: Rupees,
+  bill: Bill,
   rate: Percent?,
-  interstate: Rupees,
-  central: Rupees,
-  state: Rupees,
   outcome: Text,
   result: Outcome,
   doubts: Text,
@@ -42,13 +35,8 @@ fn listed(line: Line, context: Context) -> Listed {
     title: entry.title(),
     name: entry.name,
     place: place(line, context),
-    number: entry.number,
-    date: entry.date,
-    value: entry.value,
+    bill: Bill(entry.number, entry.date, entry.value, entry.tax),
     rate: entry.rate,
-    interstate: entry.tax.interstate,
-    central: entry.tax.central,
-    state: entry.tax.state,
     outcome: outcome_label(line),
     result: line.outcome,
     doubts: line.doubts.filter(it => it != :duplicate).map(it => Text(it.label)).join(", "),
@@ -75,21 +63,12 @@ fn place(line: Line, context: Context) -> Text {
 }
 
 fn columns(kind: Kind) -> List<data_table.Column> {
-  var made: List<data_table.Column> = [
-    data_table.column("name", words_for(kind).name, cell_class: "wrap", also_shows: ["place"]),
-  ]
-  if kind != :sale {
-    made.push(data_table.column("date", "Number and date", also_shows: ["number"]))
-  }
-
-  made.push(data_table.column("value", "Taxable value"))
-  made.push(data_table.column("rate", "Rate"))
-  for heading in Heading.all { made.push(data_table.column(heading.name, heading.code)) }
-  made + [
-    data_table.column("outcome", "Outcome", filter: true, cell_class: "wrap", also_shows: [
-      "doubts", "other_months",
-    ]),
-  ]
+  var made: List<data_table.Column> = [listing.name_column(words_for(kind).name, "place")]
+  if kind != :sale { made.push(listing.date_column()) }
+  made
+    + [listing.value_column(), data_table.column("rate", "Rate")]
+    + listing.tax_columns()
+    + [listing.outcome_column(["doubts", "other_months"])]
 }
 
 pub view EntryList(kind: Kind) {
@@ -117,16 +96,7 @@ pub view EntryList(kind: Kind) {
     if @lines.is_empty() {
       <p class="empty">"There are none in this month yet."</p>
     } else {
-      if @lines.size > 5 or @table.shown_query.is_filtered() {
-        <div class="row">
-          <data_table.Search table={@table} label="Search"/>
-          <data_table.Filter table={@table} field="outcome"/>
-        </div>
-      }
-      <data_table.Table table={@table} label={@words.title}>
-        view cell(row, field) { <Cell row={row} field={field}/> }
-      </data_table.Table>
-      if @table.page_count > 1 or @lines.size > 25 { <data_table.Footer table={@table}/> }
+      <Listing table={@table} label={@words.title} cell={Cell}/>
     }
   </section>
   if @is_importing {
@@ -140,24 +110,20 @@ fn open(id: Int) {
   }
 }
 
-view Cell(row: Listed, field: Str) {
+view Cell(row: Listed, field: Text) {
   match field {
     "name" => <div>
       <button class="plain row-link" aria-label="Change {row.title}" on.click={open(row.id)}>
         {row.name}
       </button>
-      " " <small>{row.place}</small>
+      " " <Below text={row.place}/>
     </div>
-    "date" => <div>{row.number} " " <small>{short_date(row.date)}</small></div>
-    "value" => <Figure amount={row.value}/>
     "rate" => if row.rate is some(rate) { "{percent(rate)}" } else { "Mixed" }
-    "interstate" => <Figure amount={row.interstate}/>
-    "central" => <Figure amount={row.central}/>
-    "state" => <Figure amount={row.state}/>
-    else => <div>
+    "outcome" => <div>
       <span class="badge" data-outcome={row.result}>{row.outcome}</span> " "
-      <small class="warning">{row.doubts}</small>
-      if not row.other_months.is_empty() { " " <small>{row.other_months}</small> }
+      <Below text={row.doubts} is_warning/>
+      if not row.other_months.is_empty() { " " <Below text={row.other_months}/> }
     </div>
+    else => <BillCell bill={row.bill} field={field}/>
   }
 }

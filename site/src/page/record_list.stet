@@ -1,30 +1,16 @@
 // The GSTR-2B tab: each record, with what became of its invoice.
 import fields
 import icons { Icon }
-import time { Date }
 import extra/data_table
-import ../tax/calendar { month_title, short_date }
-import ../tax/headings { Heading }
-import ../tax/money { Rupees }
+import ../tax/calendar { month_title }
 import ../tax/reconciling { Fate, Finding }
 import ../tax/report { record_totals }
 import ./desk
-import ./figures { Figure, Figures }
+import ./figures { Figures }
+import ./listing { Below, Bill, BillCell, Listing }
 import ./statement_form { StatementForm }
 
-data Listed {
-  name: Text,
-  gstin: Text,
-  number: Text,
-  date: Date,
-  value: Rupees,
-  interstate: Rupees,
-  central: Rupees,
-  state: Rupees,
-  outcome: Text,
-  fate: Fate,
-  remarks: Text,
-}
+data Listed { name: Text, gstin: Text, bill: Bill, outcome: Text, fate: Fate, remarks: Text }
 
 Listed is fields.Fields
 
@@ -33,12 +19,7 @@ fn listed(finding: Finding) -> Listed {
   Listed {
     name: record.supplier(),
     gstin: record.gstin,
-    number: record.number,
-    date: record.date,
-    value: record.value,
-    interstate: record.tax.interstate,
-    central: record.tax.central,
-    state: record.tax.state,
+    bill: Bill(record.number, record.date, record.value, record.tax),
     outcome: finding.label(),
     fate: finding.fate,
     remarks: finding.remarks(desk.sheet.context.month).join(". "),
@@ -46,17 +27,9 @@ fn listed(finding: Finding) -> Listed {
 }
 
 fn columns() -> List<data_table.Column> {
-  var made: List<data_table.Column> = [
-    data_table.column("name", "Supplier", cell_class: "wrap", also_shows: ["gstin"]),
-    data_table.column("date", "Number and date", also_shows: ["number"]),
-    data_table.column("value", "Taxable value"),
-  ]
-  for heading in Heading.all { made.push(data_table.column(heading.name, heading.code)) }
-  made + [
-    data_table.column("outcome", "Outcome", filter: true, cell_class: "wrap", also_shows: [
-      "remarks",
-    ]),
-  ]
+  [listing.name_column("Supplier", "gstin"), listing.date_column(), listing.value_column()]
+    + listing.tax_columns()
+    + [listing.outcome_column(["remarks"])]
 }
 
 pub view RecordList() {
@@ -113,39 +86,25 @@ pub view RecordList() {
 }
 
 view Records() {
-  live count = desk.sheet.findings.size
   live table = data_table.table(
     desk.sheet.findings.map(it => listed(it)),
-    row => "{row.gstin} {row.date} {row.number}",
+    row => "{row.gstin} {row.bill.date} {row.bill.number}",
     columns(),
   )
 
-  if @count > 5 or @table.shown_query.is_filtered() {
-    <div class="row">
-      <data_table.Search table={@table} label="Search"/>
-      <data_table.Filter table={@table} field="outcome"/>
-    </div>
-  }
-  <data_table.Table table={@table} label="GSTR-2B records">
-    view cell(row, field) { <Cell row={row} field={field}/> }
-  </data_table.Table>
-  if @table.page_count > 1 or @count > 25 { <data_table.Footer table={@table}/> }
+  <Listing table={@table} label="GSTR-2B records" cell={Cell}/>
 }
 
-view Cell(row: Listed, field: Str) {
+view Cell(row: Listed, field: Text) {
   match field {
     "name" => <div>
       <b>{row.name}</b>
-      if row.gstin != row.name { " " <small>{row.gstin}</small> }
+      if row.gstin != row.name { " " <Below text={row.gstin}/> }
     </div>
-    "date" => <div>{row.number} " " <small>{short_date(row.date)}</small></div>
-    "value" => <Figure amount={row.value}/>
-    "interstate" => <Figure amount={row.interstate}/>
-    "central" => <Figure amount={row.central}/>
-    "state" => <Figure amount={row.state}/>
-    else => <div>
+    "outcome" => <div>
       <span class="badge" data-outcome={row.fate}>{row.outcome}</span> " "
-      <small>{row.remarks}</small>
+      <Below text={row.remarks}/>
     </div>
+    else => <BillCell bill={row.bill} field={field}/>
   }
 }
