@@ -25,7 +25,7 @@ claim never uses Files.read_text except [files.read_one]
 
 type Shortcut = undo | redo
 
-const commands = [
+const shortcut_keys = [
   shortcuts.Command { id: Shortcut.undo, label: "Undo", keys: "mod+z" },
   shortcuts.Command { id: Shortcut.redo, label: "Redo", keys: "mod+shift+z" },
 ]
@@ -33,7 +33,7 @@ const commands = [
 view Page() {
   var listener = shortcuts.Listener()
 
-  <div on.keydown={if @listener.press(event, commands) is some(shortcut) { run(shortcut) }}>
+  <div on.keydown={if @listener.press(event, shortcut_keys) is some(shortcut) { run(shortcut) }}>
     <TopBar/>
     <ReturnPage/>
     <ShopDialog/>

@@ -1,16 +1,11 @@
-// The page's state: the saved shops, and which return is open. Every change goes through here.
+// The page's state: the saved shops, and which return is open. This saves each change, undoes it,
+// and keeps it from erasing another tab's. The changes themselves are in commands.stet.
 import json { Json }
 import storage
 import extra/undo
 import widgets/toasts
 import ../tax/book { Book, sample_book }
-import ../tax/bringing_forward
-import ../tax/calendar { month_titles }
-import ../tax/entries { Doubt, Entry }
 import ../tax/questions
-import ../tax/rules { Rules }
-import ../tax/shop { Profile, Shop }
-import ../tax/statement { Record }
 import ../tax/worksheet
 
 // A shop's id, and the index of one of its months.
@@ -81,7 +76,8 @@ pub fn open_shop(id: Int) {
   @chosen.set(Place { client: id, month: found.months.size - 1 })
 }
 
-fn change_book<R: Owned>(make_change: pure fn(edit Book) -> R) -> R {
+// Every change goes through here, so that it starts from the newest save and can be undone.
+pub fn change_book<R: Owned>(make_change: pure fn(edit Book) -> R) -> R {
   catch_up()
   before = snapshot()
   answer = save(make_change)
@@ -137,85 +133,4 @@ fn retrace(step: fn(edit undo.History<Snapshot>, edit Snapshot) -> Bool) {
   if not step(edit @history, edit wanted) { return }
   save(saved => if saved == shown { saved = copy wanted.book })
   @chosen.set(wanted.place)
-}
-
-fn change_shop(make_change: pure fn(edit Shop)) {
-  id = @place.client
-  change_book(saved => saved.change(id, make_change))
-}
-
-// Changes or deletes an entry, and names the later months whose followers that has reached.
-fn change_entry(verb: Str, make_change: pure fn(edit Shop)) {
-  (before, at) = (copy @shop, @month)
-  change_shop(make_change)
-  reached = @shop.changed_after(at, before)
-  if not reached.is_empty() { toasts.show("{verb} in {month_titles(reached)} too.") }
-}
-
-pub fn add_shop(profile: Profile) { open_shop(change_book(saved => saved.add(Shop { profile }))) }
-
-// Opens the first shop that's added, and returns how many were.
-pub fn add_missing_shops(shops: List<Shop>) -> Int {
-  ids = change_book(saved => saved.add_missing(shops))
-  if ids.first() is some(id) { open_shop(id) }
-  ids.size
-}
-
-pub fn set_profile(profile: Profile) { change_shop(it => it.profile = profile) }
-
-pub fn remove_shop(id: Int) { change_book(saved => saved.remove(id)) }
-
-pub fn remove_month(at: Place) {
-  change_book(saved => saved.change(at.client, it => it.remove_if_latest(at.month)))
-}
-
-pub fn start_next_month() {
-  change_shop(it => bringing_forward.start_next_month(edit it))
-  open_month(@shop.months.size - 1)
-}
-
-pub fn bring_forward() {
-  at = @month
-  change_shop(it => bringing_forward.bring_forward(edit it, at))
-}
-
-pub fn save_entry(id: Int?, entry: Entry) {
-  require entry.accepted.is_empty()
-
-  at = @month
-  change_entry("Changed", it => _ = it.save(at, id, entry))
-}
-
-pub fn take_number(id: Int, number: Text) {
-  at = @month
-  change_entry("Changed", it => it.take_number(at, id, number))
-}
-
-pub fn add_entries(entries: List<Entry>) {
-  require entries.all(entry => entry.accepted.is_empty())
-
-  at = @month
-  change_shop(it => it.add(at, entries))
-}
-
-pub fn remove_entry(id: Int) {
-  at = @month
-  change_entry("Deleted", it => it.remove(at, id))
-}
-
-pub fn set_statement(records: List<Record>?) {
-  at = @month
-  change_shop(it => it.set_statement(at, records))
-}
-
-pub fn mark_reported(id: Int) { change_entry("Changed", it => it.mark_reported(id)) }
-
-pub fn set_accepted(id: Int, doubts: List<Doubt>) {
-  at = @month
-  change_shop(it => it.set_accepted(at, id, doubts))
-}
-
-pub fn change_rules(make_change: pure fn(edit Rules)) {
-  at = @month
-  change_shop(it => it.change_rules(at, make_change))
 }

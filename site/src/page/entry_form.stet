@@ -6,6 +6,7 @@ import ../tax/entries { Entry, Kind }
 import ../tax/money { rupees }
 import ../tax/questions
 import ../tax/trials { displaced_by, try_saving }
+import ./commands
 import ./controls { FormDialog, OutOfDate }
 import ./desk
 import ./entry_fields { EntryFields }
@@ -51,7 +52,7 @@ view EntryForm(id: Int?, start: EntryDraft, on.close) {
   fn save() -> Bool {
     @has_tried = true
     :readable(entry) = copy @reading else return false
-    desk.save_entry(id, entry)
+    commands.save_entry(id, entry)
     true
   }
 
@@ -81,7 +82,7 @@ view EntryForm(id: Int?, start: EntryDraft, on.close) {
             class="ghost danger apart"
             disabled={@is_out_of_date}
             on.click={
-              desk.remove_entry(saved_id)
+              commands.remove_entry(saved_id)
               on.close()
             }
           >

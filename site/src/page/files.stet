@@ -4,6 +4,7 @@ import json
 import widgets/toasts
 import ../tax/book { read_backup }
 import ../tax/exporting { worksheet_csv }
+import ./commands
 import ./desk
 
 pub fn download_worksheet() {
@@ -35,7 +36,7 @@ pub action restore_backup(files: List<File>) {
   text = await read_one(files, not_a_backup) else return
   shops = read_backup(text) else return toasts.show(not_a_backup, kind: :error)
 
-  added = desk.add_missing_shops(shops)
+  added = commands.add_missing_shops(shops)
   if added == 0 {
     return toasts.show("Everything in that backup is here already.")
   }

@@ -7,6 +7,7 @@ import ../tax/importing { Batch, read_batch, suggested_columns }
 import ../tax/money { rupees }
 import ../tax/questions { questions, subject }
 import ../tax/trials { try_adding }
+import ./commands
 import ./controls { FormDialog }
 import ./desk
 import ./files { read_one }
@@ -27,7 +28,7 @@ pub view ImportForm(kind: Kind, on.close) {
     verb="Add these"
     text={edit @text}
     is_ready={@is_ready}
-    on.import={desk.add_entries(@batch.entries)}
+    on.import={commands.add_entries(@batch.entries)}
     on.close={on.close()}
   >
     view hint() {

@@ -3,13 +3,14 @@ import icons { Icon }
 import widgets/toasts
 import ../tax/bringing_forward { left_behind }
 import ../tax/calendar { month_after, month_title }
+import ./commands
 import ./desk
 
 pub view MonthPicker() {
   live next = month_title(month_after(desk.sheet.context.month))
 
   fn start_next() {
-    desk.start_next_month()
+    commands.start_next_month()
     brought = desk.shop.months[desk.month].entries.size
     if brought > 0 {
       toasts.show(
@@ -58,7 +59,7 @@ view LeftBehindNotice() {
     )
     <div class="alert warning notice row" role="status">
       <p>"{entries} in {next}."</p>
-      <button class="small end" on.click={desk.bring_forward()}>"Bring forward"</button>
+      <button class="small end" on.click={commands.bring_forward()}>"Bring forward"</button>
     </div>
   }
 }

@@ -6,6 +6,7 @@ import ../tax/questions { Question }
 import ../tax/reconciling { Fate }
 import ../tax/register { Line }
 import ../tax/statement { Record }
+import ./commands
 import ./desk
 import ./entry_form
 import ./wording { outcome_label }
@@ -69,21 +70,21 @@ view Answers(line: Line, likely: Record?) {
       <Answer
         label="Take the record's number"
         about={title}
-        on.give={desk.take_number(id, record.number)}
+        on.give={commands.take_number(id, record.number)}
       />
     }
     if line.doubts.has(:not_in_statement) and line.outcome == :held {
-      <Answer label="It's in GSTR-2B now" about={title} on.give={desk.mark_reported(id)}/>
+      <Answer label="It's in GSTR-2B now" about={title} on.give={commands.mark_reported(id)}/>
     }
     if line.doubts.all(doubt => doubt.can_be_accepted) {
       <Answer
         label="Accept as it is"
         about={title}
-        on.give={desk.set_accepted(id, line.entry.accepted + line.doubts)}
+        on.give={commands.set_accepted(id, line.entry.accepted + line.doubts)}
       />
     }
     if line.doubts.has(:duplicate) or line.doubts.has(:lookalike) {
-      <Answer label="Delete this copy" about={title} on.give={desk.remove_entry(id)}/>
+      <Answer label="Delete this copy" about={title} on.give={commands.remove_entry(id)}/>
     }
     <button class="small ghost" aria-label="Change {title}" on.click={entry_form.open(line.entry)}>
       <Icon name={icons.pencil}/>"Change"
@@ -126,7 +127,7 @@ view Accepted() {
             <Answer
               label="Ask again"
               about={entry.title()}
-              on.give={desk.set_accepted(entry.id, [])}
+              on.give={commands.set_accepted(entry.id, [])}
             />
           </li>
         }

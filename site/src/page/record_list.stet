@@ -5,6 +5,7 @@ import extra/data_table
 import ../tax/calendar { month_title }
 import ../tax/reconciling { Fate, Finding }
 import ../tax/report { record_totals }
+import ./commands
 import ./desk
 import ./figures { Figures }
 import ./listing { Below, Bill, BillCell, Listing }
@@ -51,7 +52,7 @@ pub view RecordList() {
         </p>
       </hgroup>
       if @has_statement {
-        <button class="ghost danger" on.click={desk.set_statement(none)}>
+        <button class="ghost danger" on.click={commands.set_statement(none)}>
           "Remove the statement"
         </button>
       }

@@ -8,6 +8,7 @@ import ../tax/headings { Heading }
 import ../tax/money { percent, read_rate }
 import ../tax/rules { ClosingMonth, sample_rules }
 import ../tax/set_off { Step, sample_order }
+import ./commands
 import ./controls { Remark }
 import ./desk
 import ./figures { Figure }
@@ -24,7 +25,7 @@ pub view RuleEditor() {
     </hgroup>
     <button
       disabled={@current == sample_rules}
-      on.click={desk.change_rules(it => it = sample_rules)}
+      on.click={commands.change_rules(it => it = sample_rules)}
     >
       <Icon name={icons.rotate_ccw}/>"Go back to the sample rules"
     </button>
@@ -49,7 +50,7 @@ view Permissions() {
             type="checkbox"
             aria-label={step_title(step)}
             checked={@current.order.steps.has(step)}
-            on.change={desk.change_rules(it => it.order.permit(step, checked))}
+            on.change={commands.change_rules(it => it.order.permit(step, checked))}
           />
           "{tax.label} tax"
         </label>
@@ -75,7 +76,7 @@ view StepOrder() {
     id={step => step}
     name={step => step_title(step)}
     label="Order of steps"
-    on.move={desk.change_rules(it => value.apply(edit it.order.steps, step => step))}
+    on.move={commands.change_rules(it => value.apply(edit it.order.steps, step => step))}
   >
     view row(step) {
       <span class="step">
@@ -91,7 +92,7 @@ view StepOrder() {
       type="checkbox"
       role="switch"
       checked={@current.order.shares_to_save_cash}
-      on.change={desk.change_rules(it => it.order.shares_to_save_cash = checked)}
+      on.change={commands.change_rules(it => it.order.shares_to_save_cash = checked)}
     />
     "Share credit to save cash"
   </label>
@@ -102,7 +103,7 @@ view StepOrder() {
     <input
       type="checkbox"
       checked={@current.order.in_whole_rupees}
-      on.change={desk.change_rules(it => it.order.in_whole_rupees = checked)}
+      on.change={commands.change_rules(it => it.order.in_whole_rupees = checked)}
     />
     "Pay in whole rupees"
   </label>
@@ -118,7 +119,7 @@ view Checks() {
     <input
       inputmode="decimal"
       value={@current.tolerance}
-      on.change={desk.change_rules(it => it.tolerance = value)}
+      on.change={commands.change_rules(it => it.tolerance = value)}
     />
   </label>
   <label>
@@ -131,7 +132,7 @@ view Checks() {
     <input
       type="checkbox"
       checked={@current.needs_statement}
-      on.change={desk.change_rules(it => it.needs_statement = checked)}
+      on.change={commands.change_rules(it => it.needs_statement = checked)}
     />
     "Hold back invoices that aren't in GSTR-2B"
   </label>
@@ -142,7 +143,7 @@ view Checks() {
         <input
           type="checkbox"
           checked={@current.blocked.has(category)}
-          on.change={desk.change_rules(it => it.block(category, checked))}
+          on.change={commands.change_rules(it => it.block(category, checked))}
         />
         {category.label}
       </label>
@@ -152,7 +153,7 @@ view Checks() {
 
 fn set_closing_month(chosen: Str) {
   month = ClosingMonth.of(chosen.to_int() else 0) else panic("the options are all closing months")
-  desk.change_rules(it => it.closing_month = month)
+  commands.change_rules(it => it.closing_month = month)
 }
 
 view Rates() {
@@ -161,7 +162,7 @@ view Rates() {
   fn set_rates(chosen: [combobox.Option]) {
     rates = chosen.filter_map(option => read_rate(option.label))
     @problem = if rates.size < chosen.size { "A rate is a percentage from 0 to 100." } else { none }
-    desk.change_rules(it => it.rates = Set.of(rates).keys().sorted())
+    commands.change_rules(it => it.rates = Set.of(rates).keys().sorted())
   }
 
   <div class="rates">

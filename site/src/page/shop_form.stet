@@ -3,6 +3,7 @@ import locale
 import ../tax/calendar { month_names }
 import ../tax/gstin
 import ../tax/profile_draft { ProfileDraft, amount_problem, blank_profile, draft_of }
+import ./commands
 import ./controls { FormDialog, OutOfDate, Remark }
 import ./desk
 
@@ -47,7 +48,7 @@ view ShopForm(is_new: Bool, start: ProfileDraft, on.close) {
   fn save() {
     @has_tried = true
     profile = @draft.read() else return
-    if is_new { desk.add_shop(profile) } else { desk.set_profile(profile) }
+    if is_new { commands.add_shop(profile) } else { commands.set_profile(profile) }
     on.close()
   }
 

@@ -3,6 +3,7 @@ import ../tax/calendar { month_title }
 import ../tax/money { rupees }
 import ../tax/statement_reading { StatementReading, read_statement }
 import ../tax/trials { try_statement }
+import ./commands
 import ./desk
 import ./import_form { PasteDialog, Problems }
 
@@ -17,7 +18,7 @@ pub view StatementForm(on.close) {
     verb="Use this statement"
     text={edit @text}
     is_ready={@is_ready}
-    on.import={desk.set_statement(@reading.records)}
+    on.import={commands.set_statement(@reading.records)}
     on.close={on.close()}
   >
     view hint() {

@@ -4,6 +4,7 @@ import widgets/dialog
 import widgets/menus
 import ../tax/calendar { month_title }
 import ./backup_form { BackupForm }
+import ./commands
 import ./desk
 import ./shop_form
 
@@ -72,7 +73,7 @@ action remove_month() {
   title = month_title(desk.sheet.context.month)
   statement = if desk.sheet.context.statements == :this_month { ", its GSTR-2B" } else { "" }
   if await is_sure("Remove {title}?", "Its entries{statement} and its rules go with it.") {
-    desk.remove_month(place)
+    commands.remove_month(place)
   }
 }
 
@@ -81,7 +82,7 @@ action remove_shop() {
 
   id = desk.place.client
   if await is_sure("Remove {desk.shop.profile.name}?", "All of its months go with it.") {
-    desk.remove_shop(id)
+    commands.remove_shop(id)
   }
 }
 
