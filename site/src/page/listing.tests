@@ -1,7 +1,7 @@
 // What the lists of entries and of records have in common.
 import test_tabs { BrowserTab, css, wait }
 import ./patil { header, open_shop, row_c, row_m }
-import ./steps { cash_due, import_lines, import_statement, rows }
+import ./steps { cash_due, portal_sheet, rows }
 
 with test_tabs
 
@@ -20,8 +20,13 @@ fn open_with_invoices(count: Int) -> BrowserTab {
   }
 
   tab = open_shop()
-  _ = import_lines(tab, [header, invoices.join("\n")])
-  import_statement(tab, [row_c, row_m] + records)
+
+  // The shared steps type a key at a time, which is too slow for lists this long.
+  tab.click("Import purchase invoices")
+  tab.paste("Rows to import", "{header}\n{invoices.join("\n")}")
+  for target in ["Add these", "GSTR-2B", "Import a statement"] { tab.click(target) }
+  tab.paste("Rows to import", portal_sheet([row_c, row_m] + records))
+  tab.click("Use this statement")
   tab
 }
 
